@@ -1,0 +1,100 @@
+// Where a team lead sets up a campaign.
+import editing { Draft }
+import locale
+import router
+import widgets/combobox
+import ../../share/campaign { Campaign, Drift, ShiftLength, Timing }
+import ../../src/campaigns
+import ./layout { Field, Shell }
+import ./zone_field { ZoneField }
+
+const mars_drift = Drift { minutes: 39, seconds: 35 }
+
+view NewCampaign() at "/new-campaign" in Shell {
+  live specialties = await Server.campaigns.usual_specialties()
+  var zone = locale.zone_name() else "UTC"
+  var draft = Draft<Campaign>.blank().preset((edit new) => {
+    new.specialties.set(@specialties)
+    new.timing.zone.set(@zone)
+    new.timing.drift.set(mars_drift)
+    new.timing.length.set(ShiftLength { hours: 8, minutes: 0 })
+    new.timing.day_count.set(90)
+  })
+
+  <title>"New campaign"</title>
+  <h1>"New campaign"</h1>
+  <form
+    class="card"
+    edits={edit @draft}
+    key={1}
+    on.submit={
+      id = await Server.campaigns.add(form)
+      router.push("/#{id}")
+    }
+  >
+    <CampaignFields draft={edit @draft}/>
+    <footer>
+      <button type="button" on.click={router.push("/")}>"Cancel"</button>
+      <button class="primary">"Create campaign"</button>
+    </footer>
+  </form>
+}
+
+view CampaignFields(edit draft: Draft<Campaign>) {
+  live chosen = @draft.specialties.map(it => combobox.Option { value: it.text(), label: it.text() })
+
+  fn choose(options: [combobox.Option]) {
+    @draft.specialties.clear()
+    for option in options { editing.enter(edit @draft.specialties.add(), option.value) }
+  }
+
+  <Field label="Name" value={edit @draft.name} placeholder="Jezero delta traverse" required/>
+  <div class="stack labeled" form-part={edit @draft.specialties}>
+    <label for="specialties">"Specialties"</label>
+    <combobox.MultiSelect
+      id="specialties"
+      allows_custom={true}
+      options={[]}
+      chosen={@chosen}
+      on.change={choose(value)}
+    />
+    <small class="muted">
+      "Planners pair up within a specialty. Type one and press Enter to add it."
+    </small>
+  </div>
+  <TimingFields timing={edit @draft.timing}/>
+}
+
+view TimingFields(edit timing: Draft<Timing>) {
+  <div class="fields">
+    <Field label="First date" type="date" value={edit @timing.first_date} required/>
+    <Field label="First start time" type="time" value={edit @timing.first_start} required/>
+    <ZoneField label="Time zone" zone={edit @timing.zone}/>
+  </div>
+  <div class="fields">
+    <fieldset>
+      <legend>"Daily drift"</legend>
+      <div class="amounts">
+        <Amount aria-label="Drift minutes" unit="min" value={edit @timing.drift.minutes}/>
+        <Amount aria-label="Drift seconds" unit="s" value={edit @timing.drift.seconds}/>
+      </div>
+      <small class="muted">"A Martian day is 39 min 35 s longer than ours."</small>
+    </fieldset>
+    <fieldset>
+      <legend>"Shift length"</legend>
+      <div class="amounts">
+        <Amount aria-label="Shift hours" unit="h" value={edit @timing.length.hours}/>
+        <Amount aria-label="Shift minutes" unit="min" value={edit @timing.length.minutes}/>
+      </div>
+    </fieldset>
+    <Field label="Number of days" inputmode="numeric" value={edit @timing.day_count} required/>
+  </div>
+}
+
+view Amount(unit: Str, ...input) {
+  <div>
+    <label class="input">
+      <input inputmode="numeric" required .../><span class="muted">{unit}</span>
+    </label>
+  </div>
+}

@@ -1,0 +1,34 @@
+// Campaigns, which team leads set up.
+import calls
+import unicode
+import server/backend { Staff, Tx, User }
+import ../share/campaign { Campaign, Specialties }
+import ./state { SavedCampaign, State }
+import ./zones
+
+pub data Listed { key id: Text, campaign: Campaign }
+
+export query list(_user: User, db: State) -> List<Listed> {
+  db.campaigns.all().reversed().map(row => Listed { id: row.key(), campaign: row.value().details })
+}
+
+// A new campaign starts with the specialties of the last one.
+export query usual_specialties(_lead: Staff, db: State) -> Specialties {
+  newest = db.campaigns.all().reversed().limit(1).values()
+  newest.first()?.details.specialties else ["Mobility", "Robotic arm", "Sampling", "Science"]
+}
+
+export mutation add(_lead: Staff, edit db: State, edit tx: Tx, campaign: Campaign) -> Text {
+  check_specialties(campaign.specialties)
+  _ = zones.chosen(campaign.timing.zone)
+  id = tx.new_id()
+  db.campaigns.insert(id, SavedCampaign { details: campaign, added_by: tx.user_id })
+  id
+}
+
+// With both "Arm" and "arm", planners who do the same job would never be matched.
+fn check_specialties(specialties: [Text]) {
+  if Set.of(specialties.map(name => unicode.name_key(name))).size < specialties.size {
+    fail calls.invalid("Two of those specialties have the same name.", field: "specialties")
+  }
+}

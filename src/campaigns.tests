@@ -1,0 +1,68 @@
+import test_tabs { BrowserTab, css }
+import server/scenarios { anonymous }
+import ./account { joined, signed_in }
+import ./main { play }
+import ./samples { jezero }
+
+with scenarios
+
+fn fill_in_jezero(tab: BrowserTab) {
+  tab.click("New campaign")
+  tab.type("Name", "Jezero")
+  for unwanted in ["Robotic arm", "Sampling", "Science"] { tab.click("Remove: {unwanted}") }
+  tab.type("Specialties", "Arm")
+  tab.press_in("Specialties", "enter")
+  tab.type("First date", "2027-03-02")
+  tab.type("First start time", "09:00")
+  tab.type("Time zone", "UTC")
+  tab.type("Drift minutes", "180")
+  tab.type("Drift seconds", "0")
+  tab.type("Shift hours", "6")
+  tab.type("Number of days", "8")
+}
+
+test "a team lead sets up a campaign" with test_tabs {
+  play(() => {
+    lead = signed_in("admin")
+    tab = lead.open_tab("/")
+    fill_in_jezero(tab)
+    tab.click("Create campaign")
+    expect lead.send(Server.campaigns.list()).map(it => it.campaign) == [jezero()]
+  })
+}
+
+test "a mistake in a campaign is explained, and nothing is saved" with test_tabs {
+  (field, typed, message) = each(
+    ("Number of days", "0", "Enter from 1 to 366 days."),
+    ("Shift hours", "0", "A shift has to last at least a minute."),
+    ("Time zone", "Mars/Jezero", "Choose a time zone from the list."),
+    ("Specialties", "arm,", "Two of those specialties have the same name."),
+    ("Specialties", "{"x".repeat(41)},", "Enter a specialty of up to 40 characters."),
+  )
+
+  play(() => {
+    lead = signed_in("admin")
+    tab = lead.open_tab("/")
+    fill_in_jezero(tab)
+    tab.type(field, typed)
+    tab.click("Create campaign")
+    expect tab.has_text(css("form"), message)
+    expect lead.send(Server.campaigns.list()).is_empty()
+  })
+}
+
+test "a planner can't add a campaign, and a visitor can't see any" with test_tabs {
+  play(() => {
+    ann = joined("ann")
+    expect not ann.open_tab("/").is_visible("New campaign")
+    expect not ann.open_tab("/new-campaign").is_visible("Create campaign")
+    expect ann.send(Server.campaigns.add(jezero())) fails e and e.kind is :forbidden
+    expect anonymous().send(Server.campaigns.list()) fails e and e.kind is :signed_out
+  })
+}
+
+test "a time zone is found by its city" {
+  play(() => {
+    expect joined("ann").send(Server.zones.search("los ang")) == ["America/Los_Angeles"]
+  })
+}

@@ -1,0 +1,25 @@
+// Values that the tests share.
+import time
+import ../share/campaign { CalendarDate, Campaign, ClockTime, Drift, ShiftLength, Timing }
+
+pub fn date(text: Str) -> CalendarDate { time.Date.parse(text) else panic("not a date") }
+pub fn clock(text: Str) -> ClockTime { time.TimeOfDay.parse(text) else panic("not a time") }
+
+// Eight shifts of six hours, which go once round the clock. A scene starts the day before them.
+//
+//     1  Tue Mar 2  09:00–15:00      5  Sat Mar 6   21:00–03:00
+//     2  Wed Mar 3  12:00–18:00      6  Mon Mar 8   00:00–06:00
+//     3  Thu Mar 4  15:00–21:00      7  Tue Mar 9   03:00–09:00
+//     4  Fri Mar 5  18:00–00:00      8  Wed Mar 10  06:00–12:00
+pub fn jezero() -> Campaign {
+  timing = Timing {
+    zone: "UTC",
+    first_date: date("2027-03-02"),
+    first_start: clock("09:00"),
+    drift: Drift { minutes: 180, seconds: 0 },
+    length: ShiftLength { hours: 6, minutes: 0 },
+    day_count: 8,
+  }
+
+  Campaign { name: "Jezero", specialties: ["Mobility", "Arm"], timing }
+}
