@@ -2,7 +2,8 @@
 import calls
 import unicode
 import server/backend { Staff, Tx, User }
-import ../share/campaign { Campaign, Specialties }
+import ../share/campaign { Campaign, Specialties, Timing }
+import ./shifts
 import ./state { SavedCampaign, State }
 import ./zones
 
@@ -20,7 +21,7 @@ export query usual_specialties(_lead: Staff, db: State) -> Specialties {
 
 export mutation add(_lead: Staff, edit db: State, edit tx: Tx, campaign: Campaign) -> Text {
   check_specialties(campaign.specialties)
-  _ = zones.chosen(campaign.timing.zone)
+  check_timing(campaign.timing, tx.now)
   id = tx.new_id()
   db.campaigns.insert(id, SavedCampaign { details: campaign, added_by: tx.user_id })
   id
@@ -30,5 +31,19 @@ export mutation add(_lead: Staff, edit db: State, edit tx: Tx, campaign: Campaig
 fn check_specialties(specialties: [Text]) {
   if Set.of(specialties.map(name => unicode.name_key(name))).size < specialties.size {
     fail calls.invalid("Two of those specialties have the same name.", field: "specialties")
+  }
+}
+
+// A campaign may already be under way, since a team can start using the app partway through one.
+fn check_timing(timing: Timing, now: Moment) {
+  _ = zones.chosen(timing.zone)
+  if shifts.is_start_skipped(timing) {
+    fail calls.invalid("The clocks skip that start time on that date, as summer time begins.")
+  }
+
+  if shifts.count_begun(shifts.of(timing), now) == timing.day_count {
+    fail calls.invalid(
+      "All of those shifts have passed. Check the first date and the number of days."
+    )
   }
 }

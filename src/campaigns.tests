@@ -2,7 +2,7 @@ import test_tabs { BrowserTab, css }
 import server/scenarios { anonymous }
 import ./account { joined, signed_in }
 import ./main { play }
-import ./samples { jezero }
+import ./samples { at, date, jezero }
 
 with scenarios
 
@@ -34,6 +34,7 @@ test "a team lead sets up a campaign" with test_tabs {
 test "a mistake in a campaign is explained, and nothing is saved" with test_tabs {
   (field, typed, message) = each(
     ("Number of days", "0", "Enter from 1 to 366 days."),
+    ("First date", "2026-03-02", "All of those shifts have passed."),
     ("Shift hours", "0", "A shift has to last at least a minute."),
     ("Time zone", "Mars/Jezero", "Choose a time zone from the list."),
     ("Specialties", "arm,", "Two of those specialties have the same name."),
@@ -64,5 +65,16 @@ test "a planner can't add a campaign, and a visitor can't see any" with test_tab
 test "a time zone is found by its city" {
   play(() => {
     expect joined("ann").send(Server.zones.search("los ang")) == ["America/Los_Angeles"]
+  })
+}
+
+test "a campaign can't start at a time that the clocks skip" {
+  var campaign = jezero()
+  campaign.timing.zone = "America/Los_Angeles"
+  campaign.timing.first_date = date("2027-03-14")
+  campaign.timing.first_start = at("02:30")
+  play(() => {
+    expect signed_in("admin").send(Server.campaigns.add(campaign)) fails e
+      and e.message.contains("The clocks skip")
   })
 }

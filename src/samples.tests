@@ -3,7 +3,7 @@ import time
 import ../share/campaign { CalendarDate, Campaign, ClockTime, Drift, ShiftLength, Timing }
 
 pub fn date(text: Str) -> CalendarDate { time.Date.parse(text) else panic("not a date") }
-pub fn clock(text: Str) -> ClockTime { time.TimeOfDay.parse(text) else panic("not a time") }
+pub fn at(text: Str) -> ClockTime { time.TimeOfDay.parse(text) else panic("not a time") }
 
 // Eight shifts of six hours, which go once round the clock. A scene starts the day before them.
 //
@@ -15,7 +15,7 @@ pub fn jezero() -> Campaign {
   timing = Timing {
     zone: "UTC",
     first_date: date("2027-03-02"),
-    first_start: clock("09:00"),
+    first_start: at("09:00"),
     drift: Drift { minutes: 180, seconds: 0 },
     length: ShiftLength { hours: 6, minutes: 0 },
     day_count: 8,

@@ -10,6 +10,11 @@ pub fn chosen(name: Str) -> Zone {
   tzdata.load(name) else fail calls.invalid("Choose a time zone from the list.")
 }
 
+// For a name that `chosen` has accepted. The tz database never drops one.
+pub fn saved(name: Str) -> Zone {
+  tzdata.load(name) else panic("a zone is checked before it's saved")
+}
+
 export query search(_user: User, words: Text) -> List<Text> {
   wanted = words.trim().replace(" ", "_")
   var found = tzdata.names().filter(name => is_offered(name) and text_search.contains(name, wanted))
