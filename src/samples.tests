@@ -1,6 +1,8 @@
 // Values that the tests share.
 import time
 import ../share/campaign { CalendarDate, Campaign, ClockTime, Drift, ShiftLength, Timing }
+import ../share/clock { Weekday }
+import ../share/hours { Hours, WorkWindow }
 
 pub fn date(text: Str) -> CalendarDate { time.Date.parse(text) else panic("not a date") }
 pub fn at(text: Str) -> ClockTime { time.TimeOfDay.parse(text) else panic("not a time") }
@@ -22,4 +24,20 @@ pub fn jezero() -> Campaign {
   }
 
   Campaign { name: "Jezero", specialties: ["Mobility", "Arm"], timing }
+}
+
+pub fn window(from: Str, until: Str) -> WorkWindow {
+  WorkWindow { id: 1, weekdays: Weekday.all.map(day => day), from: at(from), until: at(until) }
+}
+
+pub fn daily(from: Str, until: Str) -> Hours { Hours { zone: "UTC", windows: [window(from, until)] } }
+
+// The days that are true, numbered as they are on the page.
+pub fn day_numbers(days: [Bool]) -> List<Int> {
+  var numbers = List<Int>()
+  for day, is_true in days {
+    if is_true { numbers.push(day + 1) }
+  }
+
+  numbers
 }
