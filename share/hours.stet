@@ -49,17 +49,23 @@ pub fn Hours.contain(self, shift: LocalShift) -> Bool {
     }
   }
 
-  shift.spans.all(span => are_open_throughout(@windows, span) and not @time_off.any(off => off.touches(span)))
+  shift.spans.all(
+    span => are_open_throughout(@windows, span) and not @time_off.any(off => off.touches(span))
+  )
 }
 
 // This steps from the end of one window into the next, so windows that touch count as one.
 fn are_open_throughout(windows: [WorkWindow], span: Span) -> Bool {
-  claim result == every minute in span.start..span.end { any window in windows { is_open(window, minute) } }
+  claim result == every minute in span.start..span.end {
+    any window in windows { is_open(window, minute) }
+  }
 
   var at = span.start
   while at < span.end {
     invariant span.start <= at
-    invariant every minute in span.start..at { any window in windows { is_open(window, minute) } }
+    invariant every minute in span.start..at {
+      any window in windows { is_open(window, minute) }
+    }
 
     at = open_until(windows, at) else return false
   }
@@ -71,12 +77,19 @@ fn are_open_throughout(windows: [WorkWindow], span: Span) -> Bool {
 fn open_until(windows: [WorkWindow], at: Int) -> Int? {
   claim (result is none) == every window in windows { not is_open(window, at) }
   claim if result is some(end) {
-    at < end and every minute in at..end { any window in windows { is_open(window, minute) } }
+    at < end and every minute in at..end {
+      any window in windows { is_open(window, minute) }
+    }
   }
 
   for window in windows {
-    if window.opening_on(day_of(at)) is some(today) and today.start <= at < today.end { return today.end }
-    if window.opening_on(day_of(at) - 1) is some(overnight) and at < overnight.end { return overnight.end }
+    if window.opening_on(day_of(at)) is some(today) and today.start <= at < today.end {
+      return today.end
+    }
+
+    if window.opening_on(day_of(at) - 1) is some(overnight) and at < overnight.end {
+      return overnight.end
+    }
   }
 
   none

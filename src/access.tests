@@ -13,6 +13,8 @@ test "each route keeps users apart" with scenarios {
     :shared("/_calls/account/join"),
     :shared("/_calls/reset/*"),
     :shared("/_calls/campaigns/list"),
+    :shared("/_calls/campaigns/one"),
+    :shared("/_calls/zones/search"),
   ])
 }
 
@@ -49,7 +51,8 @@ fn set_up_users(name: Str) -> Customer {
     people: [user],
     staff: [copy admin, copy clerk],  // They may see every user's data.
     staff_only: [
-      "/_calls/people/*", "/_calls/campaigns/add", "/_calls/campaigns/usual_specialties",
+      "/_calls/people/*", "/_calls/campaigns/add", "/_calls/campaigns/preview",
+      "/_calls/campaigns/usual_specialties",
     ],
     refused: [(signed_out, "/_calls/account/my_name"), (clerk, only_for_admins)],
     leavers: [(leaver, admin.new_call(Server.people.set_disabled(leaver_id, true)))],

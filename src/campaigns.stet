@@ -1,8 +1,11 @@
 // Campaigns, which team leads set up.
 import calls
 import unicode
-import server/backend { Staff, Tx, User }
+import server/backend { Now, Staff, Tx, User }
+import ../share/calendar { Calendar }
 import ../share/campaign { Campaign, Specialties, Timing }
+import ./access
+import ./account
 import ./shifts
 import ./state { SavedCampaign, State }
 import ./zones
@@ -11,6 +14,25 @@ pub data Listed { key id: Text, campaign: Campaign }
 
 export query list(_user: User, db: State) -> List<Listed> {
   db.campaigns.all().reversed().map(row => Listed { id: row.key(), campaign: row.value().details })
+}
+
+pub data ShownCampaign { campaign: Campaign, added_by: Text, calendar: Calendar }
+
+export query one(_user: User, now: Now, db: State, id: Text) -> ShownCampaign {
+  saved = access.find_campaign(db, id)
+  timing = saved.details.timing
+  ShownCampaign {
+    campaign: saved.details,
+    added_by: account.name_of(db, saved.added_by),
+    calendar: shifts.calendar_in(timing.zone, shifts.of(timing), now),
+  }
+}
+
+// The shifts that a form's timing would give.
+export query preview(_lead: Staff, now: Now, timing: Timing?) -> Calendar? {
+  typed = try timing
+  _ = zones.chosen(typed.zone)
+  shifts.calendar_in(typed.zone, shifts.of(typed), now)
 }
 
 // A new campaign starts with the specialties of the last one.

@@ -1,5 +1,5 @@
 import test_tabs { BrowserTab, css }
-import server/scenarios { anonymous }
+import server/scenarios { anonymous, wait }
 import ./account { joined, signed_in }
 import ./main { play }
 import ./samples { at, date, jezero }
@@ -26,7 +26,9 @@ test "a team lead sets up a campaign" with test_tabs {
     lead = signed_in("admin")
     tab = lead.open_tab("/")
     fill_in_jezero(tab)
+    expect tab.is_visible("The last shift is on Wed, Mar 10, 06:00–12:00.")
     tab.click("Create campaign")
+    expect tab.is_visible("8 days · 6 h shifts · 180 min later each day · set up by Admin")
     expect lead.send(Server.campaigns.list()).map(it => it.campaign) == [jezero()]
   })
 }
@@ -76,5 +78,30 @@ test "a campaign can't start at a time that the clocks skip" {
   play(() => {
     expect signed_in("admin").send(Server.campaigns.add(campaign)) fails e
       and e.message.contains("The clocks skip")
+  })
+}
+
+// Each of a day's bars on the chart, as its left edge, its top and its height.
+fn bars(tab: BrowserTab, day: Int) -> List<Text> {
+  selector = "g.shift:nth-of-type({day}) rect"
+  List.filled_by(tab.count(css(selector)), i => {
+    bar = css("{selector}:nth-child({i + 1})")
+    ["x", "y", "height"].map(name => tab.attribute(bar, name) else "").join(" ")
+  })
+}
+
+test "the table and the chart show each shift, even across midnight" with test_tabs {
+  play(() => {
+    _ = signed_in("admin").send(Server.campaigns.add(jezero()))
+    wait(52h)
+    tab = joined("ann").open_tab("/")
+    tab.click("Jezero")
+    expect tab.texts(css("tbody td:nth-child(2)"))[3..6]
+      == ["Fri, Mar 5", "Sat, Mar 6", "Mon, Mar 8"]
+    expect tab.texts(css("tbody td:nth-child(3)"))[3..6]
+      == ["18:00–00:00", "21:00–03:00 next day", "00:00–06:00"]
+    expect bars(tab, 4) == ["31 1080 360"]
+    expect bars(tab, 5) == ["41 1260 180", "51 0 180"]
+    expect tab.is_visible("Day 2 of 8") and tab.count(css("g.past")) == 2
   })
 }

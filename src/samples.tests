@@ -30,7 +30,9 @@ pub fn window(from: Str, until: Str) -> WorkWindow {
   WorkWindow { id: 1, weekdays: Weekday.all.map(day => day), from: at(from), until: at(until) }
 }
 
-pub fn daily(from: Str, until: Str) -> Hours { Hours { zone: "UTC", windows: [window(from, until)] } }
+pub fn daily(from: Str, until: Str) -> Hours {
+  Hours { zone: "UTC", windows: [window(from, until)] }
+}
 
 // The days that are true, numbered as they are on the page.
 pub fn day_numbers(days: [Bool]) -> List<Int> {

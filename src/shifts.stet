@@ -1,6 +1,7 @@
 // When each of a campaign's shifts is, and what the clocks in any place show during it. Days are
 // numbered from 0 in the code, and from 1 on the page.
 import zone { LocalTime, Zone }
+import ../share/calendar { Calendar }
 import ../share/campaign { Timing }
 import ../share/clock { LocalShift, Span }
 import ./zones
@@ -46,6 +47,15 @@ pub fn count_begun(shifts: [Shift], now: Moment) -> Size {
   claim result <= shifts.size
 
   shifts.count(shift => shift.starts <= now)
+}
+
+pub fn calendar_in(zone_name: Str, shifts: [Shift], now: Moment) -> Calendar {
+  place = zones.saved(zone_name)
+  Calendar {
+    zone: zone_name,
+    shifts: shifts.map(shift => shift.on_clocks(place)),
+    begun: count_begun(shifts, now),
+  }
 }
 
 pub fn Shift.on_clocks(self, place: Zone) -> LocalShift {

@@ -2,12 +2,13 @@
 // import that file here.
 import calls { CallError }
 import site
-import ./layout { Layout }
 import ./account_screen
 import ./campaign_form
 import ./home_screen
+import ./layout { Layout }
 import ./people_screen
 import ./reset_screens
+import ./shifts_screen
 import ./sign_in { SignInForm }
 
 // The page's settings, which an ordinary app leaves as they are.

@@ -1,11 +1,14 @@
 // Where a team lead sets up a campaign.
+import calls
 import editing { Draft }
 import locale
 import router
 import widgets/combobox
 import ../../share/campaign { Campaign, Drift, ShiftLength, Timing }
 import ../../src/campaigns
+import ./drift_chart { DriftChart }
 import ./layout { Field, Shell }
+import ./words
 import ./zone_field { ZoneField }
 
 const mars_drift = Drift { minutes: 39, seconds: 35 }
@@ -23,21 +26,24 @@ view NewCampaign() at "/new-campaign" in Shell {
 
   <title>"New campaign"</title>
   <h1>"New campaign"</h1>
-  <form
-    class="card"
-    edits={edit @draft}
-    key={1}
-    on.submit={
-      id = await Server.campaigns.add(form)
-      router.push("/#{id}")
-    }
-  >
-    <CampaignFields draft={edit @draft}/>
-    <footer>
-      <button type="button" on.click={router.push("/")}>"Cancel"</button>
-      <button class="primary">"Create campaign"</button>
-    </footer>
-  </form>
+  <div class="beside">
+    <form
+      class="card"
+      edits={edit @draft}
+      key={1}
+      on.submit={
+        id = await Server.campaigns.add(form)
+        router.push("/campaigns/{id}")
+      }
+    >
+      <CampaignFields draft={edit @draft}/>
+      <footer>
+        <button type="button" on.click={router.push("/")}>"Cancel"</button>
+        <button class="primary">"Create campaign"</button>
+      </footer>
+    </form>
+    <Preview timing={@draft.timing.value()}/>
+  </div>
 }
 
 view CampaignFields(edit draft: Draft<Campaign>) {
@@ -97,4 +103,21 @@ view Amount(unit: Str, ...input) {
       <input inputmode="numeric" required .../><span class="muted">{unit}</span>
     </label>
   </div>
+}
+
+view Preview(timing: Timing?) {
+  live latest = Server.campaigns.preview(timing)
+  live shown = calls.keep_previous(@latest)
+
+  <aside class="card stack">
+    <h2>"How the shift will drift"</h2>
+    if @shown.value is some(some(calendar)) and calendar.shifts.last() is some(last) {
+      <DriftChart calendar={calendar}/>
+      <p class="muted">
+        "The last shift is on {words.shift_date(last)}, {words.shift_times(last)}."
+      </p>
+    } else {
+      <p class="empty">"Fill in the dates and times to see the shifts."</p>
+    }
+  </aside>
 }

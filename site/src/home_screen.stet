@@ -18,6 +18,8 @@ view Home() at "/" in Shell {
     <p class="empty">"There are no campaigns yet. A team lead can add the first."</p>
   }
   <ul class="list">
-    for row in @listed { <li><h3>{row.campaign.name}</h3></li> }
+    for row in @listed {
+      <li><a href="/campaigns/{row.id}">{row.campaign.name}</a></li>
+    }
   </ul>
 }

@@ -1,0 +1,39 @@
+// The heading and the links that a campaign's screens share.
+import router
+import ../../share/calendar { Calendar }
+import ../../src/campaigns
+import ./layout { Shell }
+import ./words
+
+pub view CampaignLayout(id: Text, children: view()) at "/campaigns/{id}" in Shell {
+  live shown = await Server.campaigns.one(id)
+  live timing = @shown.campaign.timing
+  live screen = router.segments().get(2) else ""
+
+  <title>{@shown.campaign.name}</title>
+  <header>
+    <hgroup>
+      <h1>{@shown.campaign.name}</h1>
+      <p>
+        "{words.days(@timing.day_count)} · {words.length(@timing.length)} shifts · {words.drift(@timing.drift)} later each day · set up by {@shown.added_by}"
+      </p>
+    </hgroup>
+    <Progress calendar={@shown.calendar}/>
+  </header>
+  <nav class="subnav" aria-label="Campaign">
+    <a href="/campaigns/{id}" aria-current={if @screen == "" { "page" }}>
+      "Shifts"
+    </a>
+  </nav>
+  children()
+}
+
+view Progress(calendar: Calendar) {
+  if calendar.days_left() == 0 {
+    <span class="badge">"Finished"</span>
+  } else if calendar.begun == 0 {
+    <span class="badge primary">"Not started"</span>
+  } else {
+    <span class="badge success">"Day {calendar.begun} of {calendar.shifts.size}"</span>
+  }
+}
