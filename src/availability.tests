@@ -1,4 +1,3 @@
-import time
 import ../share/clock { Weekday }
 import ../share/hours { TimeOff, WorkWindow }
 import ./samples { daily, date, day_numbers, jezero, window }

@@ -6,6 +6,9 @@ import ./samples { at, date, jezero }
 
 with scenarios
 
+// Returns its id.
+pub fn add_jezero() -> Text { signed_in("admin").send(Server.campaigns.add(jezero())) }
+
 fn fill_in_jezero(tab: BrowserTab) {
   tab.click("New campaign")
   tab.type("Name", "Jezero")

@@ -1,10 +1,15 @@
 // These tests break each rule on purpose. The mutations never do, so nothing else would notice if
 // a rule were weakened or removed.
-import ./samples { jezero }
+import ./samples { daily, jezero }
 
 fn sample_state() -> State {
   var db = State {}
   db.campaigns.insert("c", SavedCampaign { details: jezero(), added_by: "lead" })
+  for id in ["ann", "bo", "cy", "di"] {
+    db.specialties.insert(("c", id), "Mobility")
+    db.hours.insert(("c", id), Private(id, SavedHours { details: daily("09:00", "18:00") }))
+  }
+
   db
 }
 
@@ -28,4 +33,13 @@ test "only a team lead adds, changes or deletes a campaign" {
   renamed = SavedCampaign { details: Campaign { ..jezero(), name: "Gale" }, added_by: "lead" }
   expect is_allowed(who, db => db.campaigns.put(each("c", "d"), renamed)) == (who == "lead")
   expect is_allowed(who, db => db.campaigns.remove("c")) == (who == "lead")
+}
+
+test "only you set your specialty and hours" {
+  who = each("cy", "di", "lead")
+  all_day = Private("cy", SavedHours { details: daily("00:00", "00:00") })
+  expect is_allowed(who, db => db.hours.put(("c", "cy"), all_day)) == (who == "cy")
+  expect is_allowed(who, db => db.specialties.put(("c", "cy"), "Arm")) == (who == "cy")
+  expect is_allowed(who, db => db.hours.remove(("c", "cy"))) == (who != "di")
+  expect is_allowed(who, db => db.specialties.remove(("c", "cy"))) == (who != "di")
 }

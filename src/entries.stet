@@ -1,0 +1,81 @@
+// A planner's entry in a campaign, which has their specialty and the hours that they can work.
+import calls { Edit }
+import server/backend { Now, Tx, User }
+import server/private_rows { Private }
+import ../share/calendar { Calendar }
+import ../share/campaign { Specialty }
+import ../share/hours { Hours }
+import ./access
+import ./availability
+import ./shifts
+import ./state { SavedHours, State }
+import ./zones
+
+pub data Entry { specialty: Specialty, hours: Hours }
+
+export query mine(user: User, db: State, id: Text) -> Entry? { own_entry(db, user, id) }
+
+fn own_entry(db: State, user: User, id: Str) -> Entry? {
+  Entry {
+    specialty: try db.specialties.get((id, user.id)),
+    hours: try access.own_hours(db, user, id),
+  }
+}
+
+// Joins the campaign if the form began from none, and otherwise changes the entry.
+export mutation save(
+  user: User,
+  edit db: State,
+  edit tx: Tx,
+  id: Text,
+  change: Edit<Entry?>,
+) -> Entry? {
+  _ = access.schedule_to_change(db, id, tx.now)
+  entry = change.over(own_entry(db, user, id))
+    else fail calls.invalid("Give your specialty and your hours.")
+  _ = zones.chosen(entry.hours.zone)
+  set_specialty(edit db, id, tx.user_id, entry.specialty)
+  db.hours.put((id, tx.user_id), Private(tx.user_id, SavedHours { details: entry.hours }))
+  entry
+}
+
+fn set_specialty(edit db: State, id: Str, planner_id: Str, specialty: Specialty) {
+  if not access.find_campaign(db, id).details.specialties.has(specialty) {
+    fail calls.invalid("That isn't one of this campaign's specialties.", field: "specialty")
+  }
+
+  db.specialties.put((id, planner_id), specialty)
+}
+
+export mutation leave(edit db: State, edit tx: Tx, id: Text) {
+  _ = access.schedule_to_change(db, id, tx.now)
+  remove(edit db, id, tx.user_id)
+}
+
+pub fn remove(edit db: State, id: Str, planner_id: Str) {
+  db.specialties.remove((id, planner_id))
+  db.hours.remove((id, planner_id))
+}
+
+// How some hours fit a campaign. `workable` says, for each day, whether they contain its shift.
+pub data Fit { hours: Hours, calendar: Calendar, workable: List<Bool> }
+
+export query my_fit(user: User, now: Now, db: State, id: Text) -> Fit? {
+  fit_of(db, id, try access.own_hours(db, user, id), now)
+}
+
+// The same for hours that are still being typed.
+export query preview(_user: User, now: Now, db: State, id: Text, hours: Hours?) -> Fit? {
+  typed = try hours
+  _ = zones.chosen(typed.zone)
+  fit_of(db, id, typed, now)
+}
+
+fn fit_of(db: State, id: Str, hours: Hours, now: Moment) -> Fit {
+  schedule = access.find_schedule(db, id, now)
+  Fit {
+    hours,
+    calendar: shifts.calendar_in(hours.zone, schedule.shifts, now),
+    workable: availability.workable_days(hours, schedule.shifts),
+  }
+}
