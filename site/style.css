@@ -51,3 +51,5 @@ fieldset[name=code] { display: contents }
 
 .legend { display: flex; flex-wrap: wrap; gap: .25rem 1rem; margin: 0; padding: 0; list-style: none; color: var(--muted-foreground); font-size: .8125rem }
 .swatch { display: inline-block; width: .75em; height: .75em; margin-inline-end: .45em; border-radius: 2px; background: var(--tone); print-color-adjust: exact }
+
+.prompt { border-color: var(--mine); background: color-mix(in oklab, var(--mine) 8%, var(--card)) }

@@ -1,3 +1,4 @@
+import test_tabs { css }
 import server/scenarios { TestClient, kill, start, wait }
 import ./account { joined }
 import ./campaigns { add_jezero }
@@ -58,5 +59,61 @@ test "nobody joins or leaves a campaign that has finished" {
     wait(9 * 24h)
     expect ann.send(Server.entries.leave(id)) fails e and e.message.contains("has finished")
     expect entered(id, "bo", daily("09:00", "18:00")) fails e and e.message.contains("has finished")
+  })
+}
+
+// ## Through the page
+
+test "a planner sees what their hours cover as they type, and then joins" with test_tabs {
+  play(() => {
+    (id, ann) = (add_jezero(), joined("ann"))
+    tab = ann.open_tab("/campaigns/{id}")
+    tab.click("Give your hours")
+    expect tab.is_visible("You can work 3 of the 8 days to come")
+    tab.type("Specialty", "Mobility")
+    tab.type("From", "15:00")
+    tab.type("Until", "06:00")
+    expect tab.is_visible("You can work 4 of the 8 days to come")
+
+    // Day 6 starts at midnight on Monday, which is in Sunday's night.
+    tab.click("Sun")
+    tab.click("Add time off")
+    tab.type("First day off", "2027-03-04")
+    tab.type("Last day off", "2027-03-04")
+    tab.click("Join campaign")
+    tab.click("Shifts")
+    fits = tab.texts(css("tbody td:nth-child(4)")).map(text => text == "You can work it")
+    expect day_numbers(fits) == [4, 5] and tab.count(css("g.tone-mine")) == 2
+
+    // Nine dates have a morning and an evening each, less a day off and Sunday's night.
+    expect tab.count(css("rect.tone-free")) == 14
+  })
+}
+
+test "shifts are shown on the planner's own clocks, and past ones aren't counted" with test_tabs {
+  play(() => {
+    id = add_jezero()
+    ann = entered(id, "ann", Hours { ..daily("18:00", "06:00"), zone: "Asia/Tokyo" })
+    wait(25h)
+    tab = ann.open_tab("/campaigns/{id}")
+    expect tab.texts(css("tbody tr:nth-child(2) td"))
+      == ["2", "Wed, Mar 3", "21:00–03:00 next day", "You can work it"]
+    expect tab.is_visible("You can work 2 of the 7 days to come") and tab.is_visible("Tokyo time")
+  })
+}
+
+test "time off that ends before it begins is explained, and a planner can leave" with test_tabs {
+  play(() => {
+    id = add_jezero()
+    ann = entered(id, "ann", daily("09:00", "18:00"))
+    tab = ann.open_tab("/campaigns/{id}/hours")
+    tab.click("Add time off")
+    tab.type("First day off", "2027-03-04")
+    tab.type("Last day off", "2027-03-03")
+    tab.click("Save hours")
+    expect tab.has_text(css("form"), "Time off can't end before it begins.")
+    tab.click("Leave campaign")
+    tab.click("Leave")
+    expect ann.send(Server.entries.mine(id)) is none and tab.is_visible("Give your hours")
   })
 }

@@ -27,7 +27,7 @@ pub fn jezero() -> Campaign {
 }
 
 pub fn window(from: Str, until: Str) -> WorkWindow {
-  WorkWindow { id: 1, weekdays: Weekday.all.map(day => day), from: at(from), until: at(until) }
+  WorkWindow { id: 1, weekdays: Weekday.all[..], from: at(from), until: at(until) }
 }
 
 pub fn daily(from: Str, until: Str) -> Hours {

@@ -5,6 +5,7 @@ import site
 import ./account_screen
 import ./campaign_form
 import ./home_screen
+import ./hours_screen
 import ./layout { Layout }
 import ./people_screen
 import ./reset_screens

@@ -24,6 +24,9 @@ pub view CampaignLayout(id: Text, children: view()) at "/campaigns/{id}" in Shel
     <a href="/campaigns/{id}" aria-current={if @screen == "" { "page" }}>
       "Shifts"
     </a>
+    <a href="/campaigns/{id}/hours" aria-current={if @screen == "hours" { "page" }}>
+      "My hours"
+    </a>
   </nav>
   children()
 }

@@ -14,5 +14,6 @@
 
 svg { display: block; width: 100%; height: 17rem; background: var(--card); outline: 1px solid var(--border); border-radius: 2px }
 line { stroke: var(--border); vector-effect: non-scaling-stroke }
+.tone-free { fill: var(--tone); shape-rendering: crispEdges }
 .shift { fill: var(--tone) }
 .shift:hover { fill: var(--foreground) }

@@ -2,6 +2,7 @@
 // step down the chart, and one that crosses midnight goes on at the top of the next column.
 import ../../share/calendar { Calendar }
 import ../../share/clock { Span, day_of, minutes_per_day }
+import ../../share/hours { Hours }
 import ./tones { Tone }
 import ./words
 
@@ -14,7 +15,8 @@ data Piece { day: Int, top: Int, height: Int }
 const column_width = 10
 const most_date_labels = 6
 
-pub view DriftChart(calendar: Calendar, marks: [Mark] = []) {
+// `hours` are shaded behind the shifts.
+pub view DriftChart(calendar: Calendar, marks: [Mark] = [], hours: Hours? = none) {
   live first_day = day_of(calendar.shifts.first()?.start() else 0)
   live columns = day_of((calendar.shifts.last()?.end() else 1) - 1) - @first_day + 1
 
@@ -28,6 +30,17 @@ pub view DriftChart(calendar: Calendar, marks: [Mark] = []) {
       role="img"
       aria-label="Each day's shift, in {words.zone_time(calendar.zone)}"
     >
+      if hours is some(own) {
+        for i, piece in free_pieces(own, @first_day, @columns) key i {
+          <rect
+            class="tone-free"
+            x={(piece.day - @first_day) * column_width}
+            y={piece.top}
+            width={column_width}
+            height={piece.height}
+          />
+        }
+      }
       for hour in [6, 12, 18] {
         <line x1="0" x2={@columns * column_width} y1={hour * 60} y2={hour * 60}/>
       }
@@ -82,4 +95,18 @@ fn pieces(spans: [Span]) -> List<Piece> {
   }
 
   found
+}
+
+fn free_pieces(hours: Hours, first_day: Int, columns: Int) -> List<Piece> {
+  // The night before the first date may run into it.
+  var openings = List<Span>()
+  for day in first_day - 1..first_day + columns {
+    openings.append(hours.windows.filter_map(window => window.opening_on(day)))
+  }
+
+  pieces(openings).filter(piece => {
+    date = Span { start: piece.day * minutes_per_day, end: (piece.day + 1) * minutes_per_day }
+    first_day <= piece.day < first_day + columns
+      and not hours.time_off.any(off => off.touches(date))
+  })
 }

@@ -1,0 +1,95 @@
+// Where a planner joins a campaign, and changes their specialty or hours.
+import calls
+import editing { Draft }
+import locale
+import router
+import widgets/dialog
+import widgets/toasts
+import ../../share/hours { Hours }
+import ../../src/campaigns
+import ../../src/entries { Entry }
+import ./campaign_layout { CampaignLayout }
+import ./fit_chart { FitChart }
+import ./hours_fields { HoursFields, daytime }
+
+view HoursScreen(id: Text) at "/campaigns/{id}/hours" in CampaignLayout {
+  live shown = await Server.campaigns.one(id)
+  live entry = await Server.entries.mine(id)
+
+  if @shown.calendar.days_left() == 0 {
+    <p class="empty">"This campaign has finished, so its hours can't be changed."</p>
+  } else {
+    <EntryForm id={id} entry={@entry} specialties={@shown.campaign.specialties}/>
+  }
+}
+
+view EntryForm(id: Text, entry: Entry?, specialties: [Text]) {
+  var device_zone = locale.zone_name() else "UTC"
+  var draft = Draft.of(entry).preset((edit new) => {
+    if entry is none {
+      new.hours.set(Hours { zone: @device_zone, windows: [daytime(0)] })
+    }
+  })
+
+  <div class="beside">
+    <form
+      class="card"
+      edits={edit @draft}
+      key={id}
+      on.submit={
+        await Server.entries.save(id, form)
+        toasts.show("Your hours are saved.", kind: :success)
+        router.push("/campaigns/{id}")
+      }
+    >
+      <label>
+        "Specialty"
+        <select value={edit @draft.specialty} required>
+          <option value="">"Choose…"</option>
+          for name in specialties { <option value={name}>{name}</option> }
+        </select>
+      </label>
+      <HoursFields hours={edit @draft.hours}/>
+      <footer>
+        if entry is not none {
+          <button type="button" class="ghost danger" on.click={await leave(id)}>
+            "Leave campaign"
+          </button>
+        }
+        <button class="primary">
+          if entry is none { "Join campaign" } else { "Save hours" }
+        </button>
+      </footer>
+    </form>
+    <Preview id={id} hours={@draft.hours.value()}/>
+  </div>
+}
+
+fn leave(id: Text) {
+  detail = "Your hours for it will be deleted."
+  if await dialog.confirm(
+    "Leave this campaign?",
+    detail: detail,
+    accept: "Leave",
+    is_destructive: true,
+  ) {
+    await Server.entries.leave(id)
+    router.push("/campaigns/{id}")
+  }
+}
+
+view Preview(id: Text, hours: Hours?) {
+  live latest = Server.entries.preview(id, hours)
+  live shown = calls.keep_previous(@latest)
+
+  <aside class="card stack">
+    if @shown.value is some(some(fit)) {
+      <FitChart fit={fit}/>
+    } else {
+      <p class="empty">"Fill in your hours to see which shifts they contain."</p>
+    }
+    <p class="muted">
+      "A shift counts only if all of it is inside your hours. Nobody else sees your hours or time off, only which days you could work."
+    </p>
+  </aside>
+}
