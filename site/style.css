@@ -43,7 +43,7 @@ fieldset[name=code] { display: contents }
 .tone-plain { --tone: light-dark(#b98a6e, #a87c62) }
 .tone-mine { --tone: var(--mine) }
 .tone-theirs { --tone: var(--theirs) }
-.tone-both { --tone: linear-gradient(var(--mine) 50%, var(--theirs) 50%) }
+.tone-both { --tone: light-dark(#a583cf, #c5a8ea) }
 .tone-covered { --tone: light-dark(#2f7d5b, #58b58a) }
 .tone-open { --tone: light-dark(#cbc7c1, #56514c) }
 .tone-free { --tone: light-dark(#fdeccf, #3a2c1a) }

@@ -42,6 +42,33 @@ pub fn schedule_to_change(db: State, id: Str, now: Moment) -> Schedule {
   schedule
 }
 
+// ## Planners
+
+// Someone who has joined a campaign.
+pub check Planner {
+  pub readonly campaign_id: Text,
+  pub readonly id: Text,
+  pub readonly specialty: Text,
+}
+
+pub fn find_planner(db: State, user_id: Str, campaign_id: Str) -> Planner? {
+  Planner { campaign_id, id: user_id, specialty: try db.specialties.get((campaign_id, user_id)) }
+}
+
+// The ids of the planners whose workable days `me` may see, to choose a partner by.
+pub fn possible_partners(db: State, me: Planner) -> List<Text> {
+  planner_ids(db, me.campaign_id, me.specialty).filter(id => id != me.id)
+}
+
+fn planner_ids(db: State, campaign_id: Str, specialty: Str) -> List<Text> {
+  var ids = List<Text>()
+  for row in db.specialties.all().under(campaign_id) {
+    if row.value() == specialty { ids.push(row.key().1) }
+  }
+
+  ids
+}
+
 // ## Hours
 // These are the only two functions that can look inside saved hours, as main.stet claims.
 

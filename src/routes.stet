@@ -5,6 +5,7 @@ import ./account
 import ./account_mail
 import ./campaigns
 import ./entries
+import ./matches
 import ./people
 import ./reset
 import ./state { database }
@@ -22,6 +23,7 @@ pub fn add(edit router: backend.Router) {
   account.add_routes(edit router)
   campaigns.add_routes(edit router)
   entries.add_routes(edit router)
+  matches.add_routes(edit router)
   people.add_routes(edit router)
   reset.add_routes(edit router)
   zones.add_routes(edit router)

@@ -43,3 +43,6 @@ pub fn day_numbers(days: [Bool]) -> List<Int> {
 
   numbers
 }
+
+// Reads a pattern such as "xx.", in which x is a day that someone can work.
+pub fn days(pattern: Str) -> List<Bool> { pattern.bytes.map(mark => mark == 'x') }

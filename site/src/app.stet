@@ -7,6 +7,7 @@ import ./campaign_form
 import ./home_screen
 import ./hours_screen
 import ./layout { Layout }
+import ./partner_screen
 import ./people_screen
 import ./reset_screens
 import ./shifts_screen

@@ -27,6 +27,9 @@ pub view CampaignLayout(id: Text, children: view()) at "/campaigns/{id}" in Shel
     <a href="/campaigns/{id}/hours" aria-current={if @screen == "hours" { "page" }}>
       "My hours"
     </a>
+    <a href="/campaigns/{id}/partner" aria-current={if @screen == "partner" { "page" }}>
+      "Find a partner"
+    </a>
   </nav>
   children()
 }
@@ -39,4 +42,13 @@ view Progress(calendar: Calendar) {
   } else {
     <span class="badge success">"Day {calendar.begun} of {calendar.shifts.size}"</span>
   }
+}
+
+pub view JoinPrompt(id: Str) {
+  <div class="card row prompt">
+    <p>
+      "Give your specialty and the hours you can work, and see who could share a seat with you."
+    </p>
+    <a class="button primary end" href="/campaigns/{id}/hours">"Give your hours"</a>
+  </div>
 }

@@ -5,16 +5,18 @@ import ./words
 
 // A campaign's shifts, drawn over a planner's own hours.
 pub view FitChart(fit: Fit) {
-  live count = fit.workable[fit.calendar.begun..].count(is_workable => is_workable)
-
   <header class="row">
-    <h2>"You can work {@count} of the {words.days(fit.calendar.days_left())} to come"</h2>
+    <h2>"You can work {days_alone(fit)} of the {words.days(fit.calendar.days_left())} to come"</h2>
     <span class="muted">{words.zone_time(fit.calendar.zone)}</span>
   </header>
-  <DriftChart calendar={fit.calendar} marks={fit.workable.map(fit_mark)} hours={fit.hours}/>
+  <DriftChart calendar={fit.calendar} marks={fit.workable.map(fit_mark)} hours={copy fit.hours}/>
   <Legend
     keys={[(:mine, "You can work it"), (:open, "Outside your hours"), (:free, "Your hours")]}
   />
+}
+
+pub fn days_alone(fit: Fit) -> Int {
+  fit.workable[fit.calendar.begun..].count(is_workable => is_workable)
 }
 
 pub fn fit_mark(is_workable: Bool) -> Mark {

@@ -39,7 +39,7 @@ view EntryForm(id: Text, entry: Entry?, specialties: [Text]) {
       on.submit={
         await Server.entries.save(id, form)
         toasts.show("Your hours are saved.", kind: :success)
-        router.push("/campaigns/{id}")
+        router.push("/campaigns/{id}/partner")
       }
     >
       <label>

@@ -4,7 +4,7 @@ import extra/data_table
 import ../../share/calendar { Calendar }
 import ../../src/campaigns
 import ../../src/entries
-import ./campaign_layout { CampaignLayout }
+import ./campaign_layout { CampaignLayout, JoinPrompt }
 import ./drift_chart { DriftChart }
 import ./fit_chart { FitChart, fit_mark }
 import ./words
@@ -15,12 +15,7 @@ view ShiftsScreen(id: Text) at "/campaigns/{id}" in CampaignLayout {
   live calendar = @fit?.calendar else @shown.calendar
 
   if @fit is none and @calendar.days_left() > 0 {
-    <div class="card row prompt">
-      <p>
-        "Give your specialty and the hours you can work, and see who could share a seat with you."
-      </p>
-      <a class="button primary end" href="/campaigns/{id}/hours">"Give your hours"</a>
-    </div>
+    <JoinPrompt id={id}/>
   }
   <div class="card stack">
     if @fit is some(fit) {

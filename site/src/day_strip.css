@@ -1,0 +1,3 @@
+.strip { display: block; width: 100%; height: 1.5rem }
+rect { fill: var(--tone) }
+rect:hover { fill: var(--foreground) }

@@ -1,0 +1,74 @@
+import test_tabs { BrowserTab, css }
+import server/scenarios { TestClient, wait }
+import ./account { joined }
+import ./campaigns { add_jezero }
+import ./entries { entered }
+import ./main { play }
+import ./samples { daily }
+
+with scenarios
+
+pub data Team { id: Text, ann: TestClient, bo: TestClient, cy: TestClient }
+
+// Three Mobility planners in Jezero. Ann can work days 1, 2 and 3, Bo 3, 4, 5 and 6, and Cy 1, 2
+// and 8. None of them can work day 7.
+pub fn mobility_team() -> Team {
+  id = add_jezero()
+  Team {
+    cy: entered(id, "cy", daily("06:00", "18:00")),
+    bo: entered(id, "bo", daily("15:00", "06:00")),
+    ann: entered(id, "ann", daily("09:00", "21:00")),
+    id,
+  }
+}
+
+// The tone of each of the marks that `selector` finds in a drawing.
+pub fn tones(tab: BrowserTab, selector: Str) -> Text {
+  found = List.filled_by(tab.count(css(selector)), i => {
+    classes = tab.attribute(css("{selector}:nth-of-type({i + 1})"), "class") else ""
+    classes.split(' ').list().filter_map(name => name.strip_prefix("tone-")).join("")
+  })
+
+  found.join(" ")
+}
+
+test "partners of the same specialty are ranked by the days that the two could cover"
+    with test_tabs {
+  play(() => {
+    Team { id, ann, .. } = mobility_team()
+    _ = entered(id, "di", daily("00:00", "00:00"), "Arm")
+    _ = entered(add_jezero(), "ed", daily("00:00", "00:00"))
+    tab = ann.open_tab("/campaigns/{id}/partner")
+    expect tab.is_visible("Alone, you can work 3 of the 8 days to come.")
+    expect tab.texts(css(".matches h3")) == ["bo", "cy"]
+    expect tab.texts(css(".place")) == ["1", "2"]
+    expect tab.texts(css(".score")) == ["6 of 8 days", "4 of 8 days"]
+    expect tab.texts(css(".who small")) == [
+      "Adds 3 days · 1 you could swap · 2 left open",
+      "Adds 1 day · 2 you could swap · 4 left open",
+    ]
+    expect tones(tab, ".matches li:first-child rect")
+      == "mine mine both theirs theirs theirs open open"
+  })
+}
+
+test "the ranking changes as days pass" {
+  play(() => {
+    Team { id, ann, .. } = mobility_team()
+    wait(7 * 24h)
+    ranked = ann.send(Server.matches.list(id)).map(it => "{it.name} {it.offer.days_together}")
+    expect ranked == ["cy 1", "bo 0"]
+  })
+}
+
+test "someone who hasn't joined sees no planners, and nor does the only one of a specialty"
+    with test_tabs {
+  play(() => {
+    id = mobility_team().id
+    stranger = joined("mal")
+    expect stranger.send(Server.matches.list(id)).is_empty()
+    expect stranger.open_tab("/campaigns/{id}/partner").is_visible("Give your hours")
+    tab = entered(id, "di", daily("09:00", "18:00"), "Arm").open_tab("/campaigns/{id}/partner")
+    expect tab.has_text(css(".empty"), "Nobody else of your specialty")
+  })
+}
