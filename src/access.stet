@@ -1,12 +1,13 @@
 // Who may see and do what. Queries and mutations get their rows from these functions, and don't
 // test the user themselves. An export that takes `Staff` is only for team leads and admins.
 import calls
-import server/backend { User }
+import server/backend { Tx, User }
 import server/private_rows
 import ../share/hours { Hours }
+import ./account
 import ./availability
 import ./shifts { Shift }
-import ./state { SavedCampaign, State }
+import ./state { Request, SavedCampaign, State }
 
 // ## Campaigns
 // Everyone who is signed in may see every campaign.
@@ -49,15 +50,38 @@ pub check Planner {
   pub readonly campaign_id: Text,
   pub readonly id: Text,
   pub readonly specialty: Text,
+  pub readonly partner_id: Text?,
 }
 
 pub fn find_planner(db: State, user_id: Str, campaign_id: Str) -> Planner? {
-  Planner { campaign_id, id: user_id, specialty: try db.specialties.get((campaign_id, user_id)) }
+  specialty = try db.specialties.get((campaign_id, user_id))
+  Planner {
+    campaign_id,
+    id: user_id,
+    specialty,
+    partner_id: db.partners.get((campaign_id, user_id)),
+  }
+}
+
+// The planner who is making a change, in a campaign that hasn't finished.
+pub fn acting_planner(db: State, tx: Tx, campaign_id: Str) -> Planner {
+  _ = schedule_to_change(db, campaign_id, tx.now)
+  find_planner(db, tx.user_id, campaign_id)
+    else fail calls.forbidden("Give your hours for this campaign first.")
+}
+
+// The same, if they're this planner's partner.
+pub fn partner_of(db: State, tx: Tx, campaign_id: Str, partner_id: Str) -> Planner {
+  me = acting_planner(db, tx, campaign_id)
+  if me.partner_id != partner_id { fail calls.forbidden("You two aren't partners now.") }
+  me
 }
 
 // The ids of the planners whose workable days `me` may see, to choose a partner by.
 pub fn possible_partners(db: State, me: Planner) -> List<Text> {
-  planner_ids(db, me.campaign_id, me.specialty).filter(id => id != me.id)
+  if me.partner_id is not none { return [] }
+  planner_ids(db, me.campaign_id, me.specialty)
+    .filter(id => id != me.id and not db.partners.has((me.campaign_id, id)))
 }
 
 fn planner_ids(db: State, campaign_id: Str, specialty: Str) -> List<Text> {
@@ -67,6 +91,55 @@ fn planner_ids(db: State, campaign_id: Str, specialty: Str) -> List<Text> {
   }
 
   ids
+}
+
+// The rules would all hold if nobody could pair up, so this claims exactly when two planners can.
+pub fn check_can_pair(db: State, me: Planner, other_id: Str) {
+  claim succeeds
+    == (other_id != me.id
+      and db.specialties.row((me.campaign_id, other_id)) == me.specialty
+      and me.partner_id is none
+      and db.partners.row((me.campaign_id, other_id)) is none)
+
+  if me.partner_id is not none {
+    fail calls.invalid("You already have a partner in this campaign.")
+  }
+
+  if other_id == me.id { fail calls.invalid("You can't be your own partner.") }
+  other = find_planner(db, other_id, me.campaign_id)
+    else fail calls.not_found("That planner isn't in this campaign now.")
+  name = account.name_of(db, other_id)
+  if other.specialty != me.specialty {
+    fail calls.invalid("{name} has a different specialty from yours.")
+  }
+
+  if other.partner_id is not none { fail calls.invalid("{name} has found another partner.") }
+}
+
+// ## Requests
+// Only the two planners know about a request.
+
+pub type Standing = not_asked | i_asked | they_asked | i_declined | they_declined
+
+pub fn standing(db: State, me: Planner, other_id: Str) -> Standing {
+  standing_for(
+    mine: db.requests.get((me.campaign_id, me.id, other_id)),
+    theirs: db.requests.get((me.campaign_id, other_id, me.id)),
+  )
+}
+
+table standing_for(mine: Request?, theirs: Request?) -> Standing {
+  _               | some(:waiting)  => :they_asked
+  some(:waiting)  | _               => :i_asked
+  some(:declined) | _               => :they_declined
+  none            | some(:declined) => :i_declined
+  none            | none            => :not_asked
+}
+
+pub fn check_asked_by(db: State, me: Planner, asker_id: Str) {
+  if standing(db, me, asker_id) is not :they_asked {
+    fail calls.invalid("That request isn't open. It may have been withdrawn.")
+  }
 }
 
 // ## Hours

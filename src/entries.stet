@@ -7,6 +7,7 @@ import ../share/campaign { Specialty }
 import ../share/hours { Hours }
 import ./access
 import ./availability
+import ./partnerships
 import ./shifts
 import ./state { SavedHours, State }
 import ./zones
@@ -44,6 +45,12 @@ fn set_specialty(edit db: State, id: Str, planner_id: Str, specialty: Specialty)
     fail calls.invalid("That isn't one of this campaign's specialties.", field: "specialty")
   }
 
+  if db.specialties.get((id, planner_id)) == specialty { return }
+  if db.partners.has((id, planner_id)) {
+    fail calls.invalid("End your partnership before you change your specialty.", field: "specialty")
+  }
+
+  partnerships.drop_requests(edit db, id, planner_id)
   db.specialties.put((id, planner_id), specialty)
 }
 
@@ -53,6 +60,8 @@ export mutation leave(edit db: State, edit tx: Tx, id: Text) {
 }
 
 pub fn remove(edit db: State, id: Str, planner_id: Str) {
+  partnerships.split_up(edit db, id, planner_id)
+  partnerships.drop_requests(edit db, id, planner_id)
   db.specialties.remove((id, planner_id))
   db.hours.remove((id, planner_id))
 }

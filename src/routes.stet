@@ -6,6 +6,7 @@ import ./account_mail
 import ./campaigns
 import ./entries
 import ./matches
+import ./partnerships
 import ./people
 import ./reset
 import ./state { database }
@@ -24,6 +25,7 @@ pub fn add(edit router: backend.Router) {
   campaigns.add_routes(edit router)
   entries.add_routes(edit router)
   matches.add_routes(edit router)
+  partnerships.add_routes(edit router)
   people.add_routes(edit router)
   reset.add_routes(edit router)
   zones.add_routes(edit router)

@@ -24,3 +24,67 @@ pub fn entries_are_own(before: State, after: State, author: Author) -> Bool {
       (key, _, hours) => key.1 == author.id or (author.is_lead and hours is none),
     )
 }
+
+pub fn requests_are_own(before: State, after: State, author: Author) -> Bool {
+  after.requests.all_changes(
+    before.requests,
+    ((_, asker_id, asked_id), _, request) => match request {
+      some(:waiting) => author.id == asker_id
+      some(:declined) => author.id == asked_id
+      none => true
+    },
+  )
+}
+
+// ## Partnerships
+
+// One of the two is making this change, and the other's request was waiting for them.
+pub fn both_agreed(before: State, after: State, author: Author) -> Bool {
+  after.partners.all_changes(before.partners, ((id, planner_id), _, new_partner) => {
+    partner_id = new_partner else return true
+    (author.id == planner_id and before.requests.get((id, partner_id, planner_id)) == :waiting)
+      or (author.id == partner_id and before.requests.get((id, planner_id, partner_id)) == :waiting)
+  })
+}
+
+pub fn ended_by_pair_or_lead(before: State, after: State, author: Author) -> Bool {
+  after.partners.all_changes(before.partners, ((_, planner_id), old_partner, _) => {
+    partner_id = old_partner else return true
+    author.id == planner_id or author.id == partner_id or author.is_lead
+  })
+}
+
+// If this planner has a partner, it's someone else of their specialty, whose partner they are.
+fn is_pair_sound(db: State, id: Str, planner_id: Str) -> Bool {
+  partner_id = db.partners.get((id, planner_id)) else return true
+  partner_id != planner_id
+    and db.partners.get((id, partner_id)) == planner_id
+    and db.specialties.has((id, planner_id))
+    and db.specialties.get((id, planner_id)) == db.specialties.get((id, partner_id))
+}
+
+pub fn changed_pairs_are_sound(before: State, after: State) -> Bool {
+  after.partners.all_changes(before.partners, ((id, planner_id), old_partner, _) => {
+    is_pair_sound(after, id, planner_id) and is_pair_sound(after, id, old_partner else planner_id)
+  })
+    and after.specialties.all_changes(
+      before.specialties,
+      ((id, planner_id), _, _) => is_pair_sound(after, id, planner_id),
+    )
+}
+
+// The same of every row, and not just those that changed.
+pub spec fn are_all_pairs_sound(db: State) -> Bool {
+  every id: Text {
+    every planner_id: Text {
+      if db.partners.row((id, planner_id)) is some(partner_id) {
+        partner_id != planner_id
+          and db.partners.row((id, partner_id)) == planner_id
+          and db.specialties.row((id, planner_id)) is some(specialty)
+          and db.specialties.row((id, partner_id)) == specialty
+      }
+    }
+  }
+}
+
+pub proof fn new_server_is_sound() { claim are_all_pairs_sound(State {}) }

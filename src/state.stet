@@ -20,6 +20,9 @@ pub data SavedHours { details: Hours }
 // A campaign's id, and a planner's.
 pub type EntryKey = (Text, Text)
 
+// A request to be partners. One that's accepted or withdrawn is removed.
+pub type Request = waiting | declined
+
 pub type State {
   // By user id. Show these to others, and not email addresses.
   pub names: store.Table<Text, UserName> = store.Table(),
@@ -28,6 +31,12 @@ pub type State {
   // A planner who has joined a campaign has a row in both of these.
   pub specialties: store.Table<EntryKey, Specialty> = store.Table(),
   pub hours: store.Table<EntryKey, Private<SavedHours>> = store.Table(),
+
+  // By campaign, the planner who asked, and the one who was asked.
+  pub requests: store.Table<(Text, Text, Text), Request> = store.Table(),
+
+  // The id of each planner's partner. The key leaves no room for a second one.
+  pub partners: store.Table<EntryKey, Text> = store.Table(),
 }
 
 pub State is store.Tables
@@ -54,7 +63,7 @@ pub State is saved_state.Stored {
   // nothing is saved. To add a rule, copy one of these, and test it in state.tests.
   fn rules(before: State, after: State, edit tx: saved_state.Tx) {
     // A new table won't compile until it's listed here, as a reminder to give it a rule.
-    State { names: _, campaigns: _, specialties: _, hours: _ } = after
+    State { names: _, campaigns: _, specialties: _, hours: _, requests: _, partners: _ } = after
     author = Author { id: tx.user_id, is_lead: tx.role >= Role.lead.rank() }
 
     kept_names = tx.keeps_rule(
@@ -74,5 +83,35 @@ pub State is saved_state.Stored {
       rules.entries_are_own(before, after, author),
     )
     proved require kept_entries
+
+    kept_requests = tx.keeps_rule(
+      "only you ask or decline in your name",
+      rules.requests_are_own(before, after, author),
+    )
+    proved require kept_requests
+
+    kept_consent = tx.keeps_rule(
+      "both planners agree to a partnership",
+      rules.both_agreed(before, after, author),
+    )
+    proved require kept_consent
+
+    is_ended_fairly = rules.ended_by_pair_or_lead(before, after, author)
+    tx.guard_rule("only one of the pair or a team lead ends a partnership", is_ended_fairly)
+    if not tx.skips_proof {
+      proved require if rules.are_all_pairs_sound(before) { is_ended_fairly }
+    }
+  }
+
+  // These run after every change too, and on all the rows when a new release starts.
+  fn invariants(before: State, after: State, edit checks: saved_state.Checks) {
+    kept_pairs = rules.changed_pairs_are_sound(before, after)
+    checks.guard_rule(
+      "partners are two planners of one specialty, who have only each other",
+      kept_pairs,
+    )
+    proved require if rules.are_all_pairs_sound(before) and checks.have_passed() {
+      rules.are_all_pairs_sound(after)
+    }
   }
 }

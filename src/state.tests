@@ -2,6 +2,7 @@
 // a rule were weakened or removed.
 import ./samples { daily, jezero }
 
+// Ann and Bo are partners, and Cy has asked Di.
 fn sample_state() -> State {
   var db = State {}
   db.campaigns.insert("c", SavedCampaign { details: jezero(), added_by: "lead" })
@@ -10,17 +11,27 @@ fn sample_state() -> State {
     db.hours.insert(("c", id), Private(id, SavedHours { details: daily("09:00", "18:00") }))
   }
 
+  force_pair(edit db, "ann", "bo")
+  db.requests.insert(("c", "cy", "di"), :waiting)
   db
+}
+
+fn force_pair(edit db: State, one: Str, other: Str) {
+  db.partners.put(("c", one), other)
+  db.partners.put(("c", other), one)
 }
 
 // Returns whether the rules let `user_id` make this edit to the sample.
 fn is_allowed(user_id: Str, make_edit: fn(edit State)) -> Bool {
-  before = sample_state()
+  broken_rule(sample_state(), user_id, make_edit) is none
+}
+
+fn broken_rule(before: State, user_id: Str, make_edit: fn(edit State)) -> Text? {
   role = if user_id == "lead" { Role.lead } else { Role.planner }
   var after = copy before, tx = saved_state.fake_tx(user_id, Moment.epoch(), role.rank())
   make_edit(edit after)
   saved_state.run_rules(before, after, edit tx)
-  tx.broken_rule is none
+  tx.broken_rule.map(rule => "{rule.text()}")
 }
 
 test "only a team lead can set someone else's name" {
@@ -42,4 +53,37 @@ test "only you set your specialty and hours" {
   expect is_allowed(who, db => db.specialties.put(("c", "cy"), "Arm")) == (who == "cy")
   expect is_allowed(who, db => db.hours.remove(("c", "cy"))) == (who != "di")
   expect is_allowed(who, db => db.specialties.remove(("c", "cy"))) == (who != "di")
+}
+
+test "only you ask or decline in your name" {
+  who = each("cy", "di", "lead")
+  expect is_allowed(who, db => db.requests.put(("c", "di", "cy"), :waiting)) == (who == "di")
+  expect is_allowed(who, db => db.requests.put(("c", "cy", "di"), :declined)) == (who == "di")
+}
+
+test "both planners agree to a partnership" {
+  who = each("ann", "cy", "di", "lead")
+  expect is_allowed(who, db => force_pair(edit db, "cy", "di")) == (who == "di")
+
+  var declined = sample_state()
+  declined.requests.put(("c", "cy", "di"), :declined)
+  expect broken_rule(declined, who, db => force_pair(edit db, "cy", "di"))
+    == "both planners agree to a partnership"
+}
+
+test "only one of the pair or a team lead ends a partnership" {
+  who = each("ann", "bo", "cy", "lead")
+  expect is_allowed(who, db => db.partners.clear()) == (who != "cy")
+}
+
+test "partners are two planners of one specialty, who have only each other" {
+  rule = "partners are two planners of one specialty, who have only each other"
+  var before = sample_state()
+  before.specialties.put(("c", "di"), "Arm")
+  for asked in ["ann", "cy", "outsider"] { before.requests.put(("c", "cy", asked), :waiting) }
+
+  asked = each("ann", "cy", "di", "outsider")
+  expect broken_rule(before, asked, db => force_pair(edit db, asked, "cy")) == rule
+  expect broken_rule(before, "ann", db => db.partners.remove(("c", "ann"))) == rule
+  expect broken_rule(before, "ann", db => db.specialties.put(("c", "ann"), "Arm")) == rule
 }

@@ -66,7 +66,7 @@ view EntryForm(id: Text, entry: Entry?, specialties: [Text]) {
 }
 
 fn leave(id: Text) {
-  detail = "Your hours for it will be deleted."
+  detail = "Your hours for it will be deleted, and any partnership will end."
   if await dialog.confirm(
     "Leave this campaign?",
     detail: detail,

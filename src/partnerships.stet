@@ -1,0 +1,83 @@
+// Asking for a partnership, answering, and ending one.
+import calls { Seen }
+import server/backend { Tx }
+import ./access { Planner }
+import ./account
+import ./matches { Offer }
+import ./state { State }
+
+// If the other planner has just asked too, then both have agreed.
+export mutation ask(edit db: State, edit tx: Tx, id: Text, seen: Seen<Offer>) {
+  (me, other_id) = (check_offer(db, tx, id, seen), seen.value.planner_id)
+  match access.standing(db, me, other_id) {
+    :they_asked => pair_up(edit db, me, other_id)
+    :they_declined =>
+      fail calls.invalid("{account.name_of(db, other_id)} has declined, so it's for them to ask.")
+    :i_asked => {}
+    :not_asked | :i_declined => {
+      db.requests.remove((id, other_id, me.id))
+      db.requests.put((id, me.id, other_id), :waiting)
+    }
+  }
+}
+
+export mutation accept(edit db: State, edit tx: Tx, id: Text, seen: Seen<Offer>) {
+  (me, asker_id) = (check_offer(db, tx, id, seen), seen.value.planner_id)
+  access.check_asked_by(db, me, asker_id)
+  pair_up(edit db, me, asker_id)
+}
+
+export mutation decline(edit db: State, edit tx: Tx, id: Text, asker_id: Text) {
+  me = access.acting_planner(db, tx, id)
+  access.check_asked_by(db, me, asker_id)
+  db.requests.put((id, asker_id, me.id), :declined)
+}
+
+export mutation withdraw(edit db: State, edit tx: Tx, id: Text, asked_id: Text) {
+  me = access.acting_planner(db, tx, id)
+  if me.partner_id == asked_id {
+    fail calls.invalid("{account.name_of(db, asked_id)} has already accepted, so you're partners.")
+  }
+
+  if access.standing(db, me, asked_id) is :i_asked { db.requests.remove((id, me.id, asked_id)) }
+}
+
+// This names the partner, so that a screen that's out of date can't end a newer partnership.
+export mutation end(edit db: State, edit tx: Tx, id: Text, partner_id: Text) {
+  me = access.partner_of(db, tx, id, partner_id)
+  split_up(edit db, id, me.id)
+}
+
+// Returns the caller, if the two are still free to pair up on the terms that the caller saw.
+fn check_offer(db: State, tx: Tx, id: Str, seen: Seen<Offer>) -> Planner {
+  (me, other_id) = (access.acting_planner(db, tx, id), seen.value.planner_id)
+  access.check_can_pair(db, me, other_id)
+  offer = matches.offer_between(db, access.find_schedule(db, id, tx.now), me, other_id)
+  seen.check_unchanged(
+    offer,
+    message: "The days that you two could cover have changed. Take another look.",
+  )
+  me
+}
+
+fn pair_up(edit db: State, me: Planner, other_id: Str) {
+  db.partners.put((me.campaign_id, me.id), other_id)
+  db.partners.put((me.campaign_id, other_id), me.id)
+  drop_requests(edit db, me.campaign_id, me.id)
+  drop_requests(edit db, me.campaign_id, other_id)
+}
+
+// Ends the planner's partnership, if they have one.
+pub fn split_up(edit db: State, id: Str, planner_id: Str) {
+  partner_id = db.partners.get((id, planner_id)) else return
+  db.partners.remove((id, planner_id))
+  db.partners.remove((id, partner_id))
+}
+
+// Removes the requests to and from a planner.
+pub fn drop_requests(edit db: State, id: Str, planner_id: Str) {
+  for key in db.requests.all().under(id).keys() {
+    (_, asker_id, asked_id) = key
+    if asker_id == planner_id or asked_id == planner_id { db.requests.remove(key) }
+  }
+}
