@@ -8,6 +8,7 @@ import ../share/hours { Hours }
 import ./access
 import ./availability
 import ./partnerships
+import ./rosters
 import ./shifts
 import ./state { SavedHours, State }
 import ./zones
@@ -31,12 +32,13 @@ export mutation save(
   id: Text,
   change: Edit<Entry?>,
 ) -> Entry? {
-  _ = access.schedule_to_change(db, id, tx.now)
+  schedule = access.schedule_to_change(db, id, tx.now)
   entry = change.over(own_entry(db, user, id))
     else fail calls.invalid("Give your specialty and your hours.")
   _ = zones.chosen(entry.hours.zone)
   set_specialty(edit db, id, tx.user_id, entry.specialty)
   db.hours.put((id, tx.user_id), Private(tx.user_id, SavedHours { details: entry.hours }))
+  rosters.replan(edit db, schedule, tx.user_id)
   entry
 }
 

@@ -4,13 +4,14 @@ import server/backend { Tx }
 import ./access { Planner }
 import ./account
 import ./matches { Offer }
+import ./rosters
 import ./state { State }
 
 // If the other planner has just asked too, then both have agreed.
 export mutation ask(edit db: State, edit tx: Tx, id: Text, seen: Seen<Offer>) {
   (me, other_id) = (check_offer(db, tx, id, seen), seen.value.planner_id)
   match access.standing(db, me, other_id) {
-    :they_asked => pair_up(edit db, me, other_id)
+    :they_asked => pair_up(edit db, tx, me, other_id)
     :they_declined =>
       fail calls.invalid("{account.name_of(db, other_id)} has declined, so it's for them to ask.")
     :i_asked => {}
@@ -24,7 +25,7 @@ export mutation ask(edit db: State, edit tx: Tx, id: Text, seen: Seen<Offer>) {
 export mutation accept(edit db: State, edit tx: Tx, id: Text, seen: Seen<Offer>) {
   (me, asker_id) = (check_offer(db, tx, id, seen), seen.value.planner_id)
   access.check_asked_by(db, me, asker_id)
-  pair_up(edit db, me, asker_id)
+  pair_up(edit db, tx, me, asker_id)
 }
 
 export mutation decline(edit db: State, edit tx: Tx, id: Text, asker_id: Text) {
@@ -60,11 +61,12 @@ fn check_offer(db: State, tx: Tx, id: Str, seen: Seen<Offer>) -> Planner {
   me
 }
 
-fn pair_up(edit db: State, me: Planner, other_id: Str) {
+fn pair_up(edit db: State, tx: Tx, me: Planner, other_id: Str) {
   db.partners.put((me.campaign_id, me.id), other_id)
   db.partners.put((me.campaign_id, other_id), me.id)
   drop_requests(edit db, me.campaign_id, me.id)
   drop_requests(edit db, me.campaign_id, other_id)
+  rosters.replan(edit db, access.find_schedule(db, me.campaign_id, tx.now), me.id)
 }
 
 // Ends the planner's partnership, if they have one.
@@ -72,6 +74,7 @@ pub fn split_up(edit db: State, id: Str, planner_id: Str) {
   partner_id = db.partners.get((id, planner_id)) else return
   db.partners.remove((id, planner_id))
   db.partners.remove((id, partner_id))
+  db.rosters.remove(rosters.key_of(id, planner_id, partner_id))
 }
 
 // Removes the requests to and from a planner.

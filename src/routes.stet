@@ -9,6 +9,7 @@ import ./matches
 import ./partnerships
 import ./people
 import ./reset
+import ./rosters
 import ./state { database }
 import ./zones
 
@@ -28,6 +29,7 @@ pub fn add(edit router: backend.Router) {
   partnerships.add_routes(edit router)
   people.add_routes(edit router)
   reset.add_routes(edit router)
+  rosters.add_routes(edit router)
   zones.add_routes(edit router)
   backend.add_sign_out(edit router, database)
   router.background(() => account_mail.send_codes(database))

@@ -7,7 +7,9 @@ import server/store
 import ../share/campaign { Campaign, Specialty }
 import ../share/hours { Hours }
 import ./roles { Role }
+import ./roster_rules
 import ./rules { Author }
+import ./sharing { Taker }
 
 // A form shows the message that follows each `where`.
 pub type UserName = Text
@@ -23,6 +25,12 @@ pub type EntryKey = (Text, Text)
 // A request to be partners. One that's accepted or withdrawn is removed.
 pub type Request = waiting | declined
 
+// A campaign's id, and then two partners' ids in order.
+pub type PairKey = (Text, Text, Text)
+
+// Who takes each of the campaign's days.
+pub data SavedRoster { takers: List<Taker> }
+
 pub type State {
   // By user id. Show these to others, and not email addresses.
   pub names: store.Table<Text, UserName> = store.Table(),
@@ -37,6 +45,7 @@ pub type State {
 
   // The id of each planner's partner. The key leaves no room for a second one.
   pub partners: store.Table<EntryKey, Text> = store.Table(),
+  pub rosters: store.Table<PairKey, SavedRoster> = store.Table(),
 }
 
 pub State is store.Tables
@@ -63,7 +72,16 @@ pub State is saved_state.Stored {
   // nothing is saved. To add a rule, copy one of these, and test it in state.tests.
   fn rules(before: State, after: State, edit tx: saved_state.Tx) {
     // A new table won't compile until it's listed here, as a reminder to give it a rule.
-    State { names: _, campaigns: _, specialties: _, hours: _, requests: _, partners: _ } = after
+    State {
+      names: _,
+      campaigns: _,
+      specialties: _,
+      hours: _,
+      requests: _,
+      partners: _,
+      rosters: _,
+    } = after
+
     author = Author { id: tx.user_id, is_lead: tx.role >= Role.lead.rank() }
 
     kept_names = tx.keeps_rule(
@@ -101,6 +119,15 @@ pub State is saved_state.Stored {
     if not tx.skips_proof {
       proved require if rules.are_all_pairs_sound(before) { is_ended_fairly }
     }
+
+    tx.guard_rule(
+      "a day goes to someone whose hours contain its shift, or else is open",
+      roster_rules.days_fit_hours(before, after, tx.now),
+    )
+    tx.guard_rule(
+      "a shift that has begun never changes hands",
+      roster_rules.past_is_fixed(before, after, tx.now),
+    )
   }
 
   // These run after every change too, and on all the rows when a new release starts.

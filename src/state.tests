@@ -1,8 +1,10 @@
 // These tests break each rule on purpose. The mutations never do, so nothing else would notice if
 // a rule were weakened or removed.
-import ./samples { daily, jezero }
+import ./samples { at, daily, date, jezero }
 
-// Ann and Bo are partners, and Cy has asked Di.
+const during_day_one = date("2027-03-02").at(at("10:00"))
+
+// Everyone can work days 1 and 2. Ann and Bo are partners, and Cy has asked Di.
 fn sample_state() -> State {
   var db = State {}
   db.campaigns.insert("c", SavedCampaign { details: jezero(), added_by: "lead" })
@@ -12,8 +14,14 @@ fn sample_state() -> State {
   }
 
   force_pair(edit db, "ann", "bo")
+  db.rosters.insert(("c", "ann", "bo"), SavedRoster { takers: List.filled(8, Taker.nobody) })
+  for day in 0..2 { force_day(edit db, day, :first) }
   db.requests.insert(("c", "cy", "di"), :waiting)
   db
+}
+
+fn force_day(edit db: State, day: Int, taker: Taker) {
+  _ = db.rosters.update(("c", "ann", "bo"), roster => { roster.takers[day] = taker })
 }
 
 fn force_pair(edit db: State, one: Str, other: Str) {
@@ -28,7 +36,7 @@ fn is_allowed(user_id: Str, make_edit: fn(edit State)) -> Bool {
 
 fn broken_rule(before: State, user_id: Str, make_edit: fn(edit State)) -> Text? {
   role = if user_id == "lead" { Role.lead } else { Role.planner }
-  var after = copy before, tx = saved_state.fake_tx(user_id, Moment.epoch(), role.rank())
+  var after = copy before, tx = saved_state.fake_tx(user_id, during_day_one, role.rank())
   make_edit(edit after)
   saved_state.run_rules(before, after, edit tx)
   tx.broken_rule.map(rule => "{rule.text()}")
@@ -43,7 +51,10 @@ test "only a team lead adds, changes or deletes a campaign" {
   who = each("lead", "ann")
   renamed = SavedCampaign { details: Campaign { ..jezero(), name: "Gale" }, added_by: "lead" }
   expect is_allowed(who, db => db.campaigns.put(each("c", "d"), renamed)) == (who == "lead")
-  expect is_allowed(who, db => db.campaigns.remove("c")) == (who == "lead")
+  expect is_allowed(who, db => {
+    db.campaigns.remove("c")
+    db.rosters.clear()
+  }) == (who == "lead")
 }
 
 test "only you set your specialty and hours" {
@@ -86,4 +97,23 @@ test "partners are two planners of one specialty, who have only each other" {
   expect broken_rule(before, asked, db => force_pair(edit db, asked, "cy")) == rule
   expect broken_rule(before, "ann", db => db.partners.remove(("c", "ann"))) == rule
   expect broken_rule(before, "ann", db => db.specialties.put(("c", "ann"), "Arm")) == rule
+}
+
+test "a day goes to someone whose hours contain its shift, or else is open" {
+  expect is_allowed("ann", db => force_day(edit db, 1, :second))
+  expect not is_allowed("ann", db => force_day(edit db, 1, :nobody))
+  expect not is_allowed("ann", db => force_day(edit db, 2, each(:first, :second)))
+
+  shorter = Private("ann", SavedHours { details: daily("09:00", "17:59") })
+  expect not is_allowed("ann", db => db.hours.put(("c", "ann"), shorter))
+  expect not is_allowed("lead", db => {
+    _ = db.campaigns.update("c", saved => { saved.details.timing.drift.minutes = 181 })
+  })
+}
+
+test "a shift that has begun never changes hands" {
+  expect not is_allowed("ann", db => force_day(edit db, 0, each(:second, :nobody)))
+  expect not is_allowed("lead", db => {
+    _ = db.campaigns.update("c", saved => { saved.details.timing.length.hours = 5 })
+  })
 }

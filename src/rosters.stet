@@ -1,0 +1,61 @@
+// Each pair's roster, which says who takes each day.
+import server/backend { Now, User }
+import ./access { Schedule }
+import ./account
+import ./sharing { Day, Taker }
+import ./state { PairKey, SavedRoster, State }
+
+// In `days`, the planner who asked for this is `first`, and their partner is `second`.
+pub data Roster { partner_id: Text, partner_name: Text, days: List<Day> }
+
+export query mine(user: User, now: Now, db: State, id: Text) -> Roster? {
+  partner_id = try access.find_planner(db, user.id, id)?.partner_id
+  days = days_of(db, access.find_schedule(db, id, now), user.id, partner_id)
+  Roster { partner_name: account.name_of(db, partner_id), partner_id, days }
+}
+
+// The saved roster, brought up to date with the two planners' hours.
+pub fn days_of(db: State, schedule: Schedule, first_id: Str, second_id: Str) -> List<Day> {
+  first_can = access.workable_days(db, schedule, first_id)
+  second_can = access.workable_days(db, schedule, second_id)
+  saved = load(db, schedule.campaign_id, first_id, second_id)
+  var days = List.filled_by(schedule.shifts.size, i => Day {
+    first_can: first_can[i],
+    second_can: second_can[i],
+    taker: saved.get(i) else :nobody,
+  })
+
+  takers = sharing.share(days, schedule.begun)
+  for i, taker in takers { days[i].taker = taker }
+  days
+}
+
+// Call this after any change to what a planner can work.
+pub fn replan(edit db: State, schedule: Schedule, planner_id: Str) {
+  partner_id = db.partners.get((schedule.campaign_id, planner_id)) else return
+  takers = days_of(db, schedule, planner_id, partner_id).map(day => day.taker)
+  store(edit db, schedule.campaign_id, planner_id, partner_id, takers)
+}
+
+// ## Saving
+// A pair has one row, in which the planner with the lower id is `first`.
+
+pub fn key_of(id: Str, one_id: Str, other_id: Str) -> PairKey {
+  if one_id < other_id { (id, one_id, other_id) } else { (id, other_id, one_id) }
+}
+
+fn load(db: State, id: Str, first_id: Str, second_id: Str) -> List<Taker> {
+  takers = db.rosters.get(key_of(id, first_id, second_id))?.takers else []
+  if first_id < second_id { takers } else { takers.map(swapped) }
+}
+
+fn store(edit db: State, id: Str, first_id: Str, second_id: Str, take takers: List<Taker>) {
+  roster = SavedRoster { takers: if first_id < second_id { takers } else { takers.map(swapped) } }
+  db.rosters.put(key_of(id, first_id, second_id), roster)
+}
+
+table swapped(taker: Taker) -> Taker {
+  :first  => :second
+  :second => :first
+  :nobody => :nobody
+}

@@ -1,0 +1,65 @@
+import server/scenarios { TestClient, kill, start, wait }
+import ./entries { save_entry }
+import ./main { play }
+import ./matches { Team, mobility_team }
+import ./partnerships { offer, paired_team, send_accept, send_ask }
+import ./samples { daily }
+
+with scenarios
+
+// A planner's roster, with M for a day of their own, P for their partner's and a dot for an open
+// one.
+pub fn roster_text(id: Str, planner: TestClient) -> Text {
+  days = planner.send(Server.rosters.mine(id))?.days else []
+  days.map(day => letter_for(day.taker)).join("")
+}
+
+table letter_for(taker: Taker) -> Text {
+  :first  => "M"
+  :second => "P"
+  :nobody => "."
+}
+
+test "both partners see the same roster, even after a restart, and nobody else gets it" {
+  play(() => {
+    Team { id, ann, bo, cy } = paired_team()
+    kill()
+    start([])
+    expect roster_text(id, ann) == "MMMPPP.." and roster_text(id, bo) == "PPPMMM.."
+    expect cy.send(Server.rosters.mine(id)) is none
+  })
+}
+
+test "new hours pass a day to the partner, open one and fill one, but leave the past alone" {
+  play(() => {
+    Team { id, ann, .. } = paired_team()
+    wait(25h)
+    save_entry(ann, id, daily("06:00", "12:00"))
+    expect roster_text(id, ann) == "M.PPPP.M"
+    wait(10 * 24h)
+    expect roster_text(id, ann) == "M.PPPP.M"
+  })
+}
+
+test "a pair that forms late isn't given the days that have passed" {
+  play(() => {
+    Team { id, ann, bo, .. } = mobility_team()
+    wait(52h)
+    send_ask(id, ann, "bo")
+    send_accept(id, bo, "ann")
+    expect roster_text(id, ann) == "..MPPP.."
+  })
+}
+
+test "a partnership and its roster are saved together, even if the server crashes" {
+  play(() => {
+    Team { id, ann, bo, .. } = mobility_team()
+    send_ask(id, ann, "bo")
+    accepting = Server.partnerships.accept(id, offer(id, bo, "ann"))
+    same_call = bo.with_header("idempotency-key", "accept")
+    _ = simulate(() => same_call.post_call(accepting))
+    same_call.send(accepting)
+    wait(52h)
+    expect roster_text(id, ann) == "MMMPPP.."
+  })
+}
