@@ -16,15 +16,29 @@ export query list(_user: User, db: State) -> List<Listed> {
   db.campaigns.all().reversed().map(row => Listed { id: row.key(), campaign: row.value().details })
 }
 
-pub data ShownCampaign { campaign: Campaign, added_by: Text, calendar: Calendar }
+// Where a planner stands in a campaign that they've joined.
+pub data Place { specialty: Text, partner_name: Text?, requests_waiting: Int }
 
-export query one(_user: User, now: Now, db: State, id: Text) -> ShownCampaign {
+pub data ShownCampaign { campaign: Campaign, added_by: Text, calendar: Calendar, my_place: Place? }
+
+export query one(user: User, now: Now, db: State, id: Text) -> ShownCampaign {
   saved = access.find_campaign(db, id)
   timing = saved.details.timing
   ShownCampaign {
     campaign: saved.details,
     added_by: account.name_of(db, saved.added_by),
     calendar: shifts.calendar_in(timing.zone, shifts.of(timing), now),
+    my_place: place_of(db, user, id),
+  }
+}
+
+fn place_of(db: State, user: User, id: Str) -> Place? {
+  me = try access.find_planner(db, user.id, id)
+  Place {
+    specialty: me.specialty,
+    partner_name: me.partner_id.map(partner_id => account.name_of(db, partner_id)),
+    requests_waiting: access.possible_partners(db, me)
+      .count(other_id => access.standing(db, me, other_id) is :they_asked),
   }
 }
 

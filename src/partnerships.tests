@@ -1,4 +1,5 @@
 import tasks
+import test_tabs { css }
 import server/scenarios { TestClient, wait }
 import ./account { joined, signed_in }
 import ./entries { save_entry }
@@ -110,5 +111,60 @@ test "two planners who ask each other at once are partners" {
       _ = tasks.map_index(2, i => asks[i].0.send(Server.partnerships.ask(id, asks[i].1)))
       expect standings(id, cy).is_empty()
     })
+  })
+}
+
+// ## Through the page
+
+test "one planner asks, the other accepts, and either can end it" with test_tabs {
+  play(() => {
+    Team { id, ann, bo, .. } = mobility_team()
+    (anns, bos) = (ann.open_tab("/campaigns/{id}/partner"), bo.open_tab("/campaigns/{id}/partner"))
+    anns.click("Ask bo to pair up")
+    wait(5s)
+    expect anns.is_visible("Waiting") and bos.is_visible("1 asked")
+
+    bos.set_network(each(:ok, :lost_reply(1)))
+    bos.click("Accept ann")
+    wait(45s)
+    expect anns.is_visible("You share a seat with bo") and bos.is_visible("Our roster")
+    expect not bos.has_text(css("body"), "already have a partner")
+
+    anns.click("End partnership")
+    anns.click("End it")
+    wait(5s)
+    expect bos.is_visible("Ask ann to pair up")
+  })
+}
+
+test "after a request is declined, only the one who declined can ask" with test_tabs {
+  play(() => {
+    Team { id, ann, bo, .. } = mobility_team()
+    send_ask(id, ann, "bo")
+    tab = bo.open_tab("/campaigns/{id}/partner")
+    tab.click("Decline ann")
+    tab.click("Decline request")
+    expect ann.open_tab("/campaigns/{id}/partner").is_visible("They declined")
+    ann.send(Server.partnerships.withdraw(id, offer(id, ann, "bo").value.planner_id))
+    expect send_ask(id, ann, "bo") fails e and e.message.contains("bo has declined")
+
+    tab.click("Ask ann to pair up")
+    expect standings(id, ann) == ["bo they_asked", "cy not_asked"]
+    wait(1s)
+    tab.click("Withdraw your request to ann")
+    expect standings(id, ann) == ["bo not_asked", "cy not_asked"]
+  })
+}
+
+test "of two planners who accept the same asker, the second is told why they can't" with test_tabs {
+  play(() => {
+    Team { id, ann, bo, cy } = mobility_team()
+    for name in ["bo", "cy"] { send_ask(id, ann, name) }
+    tab = cy.open_tab("/campaigns/{id}/partner")
+    tab.set_network(:late_request(2s))
+    tab.click("Accept ann")
+    send_accept(id, bo, "ann")
+    wait(5s)
+    expect tab.has_text(css("body"), "ann has found another partner.")
   })
 }

@@ -1,7 +1,8 @@
+import test_tabs { css }
 import server/scenarios { TestClient, kill, start, wait }
 import ./entries { save_entry }
 import ./main { play }
-import ./matches { Team, mobility_team }
+import ./matches { Team, mobility_team, tones }
 import ./partnerships { offer, paired_team, send_accept, send_ask }
 import ./samples { daily }
 
@@ -61,5 +62,22 @@ test "a partnership and its roster are saved together, even if the server crashe
     same_call.send(accepting)
     wait(52h)
     expect roster_text(id, ann) == "MMMPPP.."
+  })
+}
+
+// ## Through the page
+
+test "a pair sees who takes each day, and which days are open" with test_tabs {
+  play(() => {
+    Team { id, bo, .. } = paired_team()
+    wait(52h)
+    tab = bo.open_tab("/campaigns/{id}/partner")
+    expect tab.texts(css(".stats dt")) == ["Days to come", "You take", "ann takes", "Still open"]
+    expect tab.texts(css(".stats dd")) == ["6", "3", "1", "2"]
+    expect tones(tab, "g.shift") == "theirs theirs theirs mine mine mine open open"
+    expect tab.texts(css("tbody tr:first-child td"))[..4]
+      == ["3", "Thu, Mar 4", "15:00–21:00", "ann"]
+    tab.click("Show past days")
+    expect tab.texts(css("tbody td:nth-child(4)")).join(" ") == "ann ann ann You You You Open Open"
   })
 }

@@ -28,7 +28,10 @@ pub view CampaignLayout(id: Text, children: view()) at "/campaigns/{id}" in Shel
       "My hours"
     </a>
     <a href="/campaigns/{id}/partner" aria-current={if @screen == "partner" { "page" }}>
-      "Find a partner"
+      if @shown.my_place?.partner_name is not none { "Our roster" } else { "Find a partner" }
+      if @shown.my_place is some(place) and place.requests_waiting > 0 {
+        <span class="badge primary">"{place.requests_waiting} asked"</span>
+      }
     </a>
   </nav>
   children()

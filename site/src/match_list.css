@@ -5,3 +5,4 @@ li { display: flex; flex-wrap: wrap; align-items: center; gap: .75rem; padding: 
 .score { color: var(--muted-foreground); white-space: nowrap }
 .score strong { color: var(--foreground); font-size: 1.5rem }
 .days { flex-basis: 100% }
+.actions { justify-content: end; min-width: 12rem; margin-inline-start: auto }

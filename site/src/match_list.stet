@@ -5,10 +5,11 @@ import ../../src/matches { Match }
 import ./day_strip { DayStrip }
 import ./drift_chart { Mark }
 import ./fit_chart { days_alone }
+import ./match_buttons { MatchButtons }
 import ./tones { Legend }
 import ./words
 
-pub view MatchList(fit: Fit, ranked: [Match]) {
+pub view MatchList(id: Text, fit: Fit, ranked: [Match]) {
   <header>
     <hgroup>
       <h2>"Who could share your seat"</h2>
@@ -30,28 +31,32 @@ pub view MatchList(fit: Fit, ranked: [Match]) {
   <ol class="matches">
     for found in ranked key found.offer.planner_id {
       place = 1 + ranked.count(other => other.offer.days_together > found.offer.days_together)
-      <MatchRow fit={fit} found={found} place={place}/>
+      <MatchRow id={id} fit={fit} found={found} place={place}/>
     }
   </ol>
 }
 
-view MatchRow(fit: Fit, found: Match, place: Int) {
+view MatchRow(id: Text, fit: Fit, found: Match, place: Int) {
   live together = found.offer.days_together
   live marks = List.filled_by(
     found.workable.size,
     day => mark_for(fit.workable.get(day) == true, found.workable[day]),
   )
 
-  <li class="card">
+  <li class="card" class.prompt={found.standing is :they_asked}>
     <span class="place">{place}</span>
     <Avatar name={found.name}/>
     <div class="who">
-      <h3>{found.name}</h3>
+      <div class="row">
+        <h3>{found.name}</h3>
+        if found.standing is :they_asked { <span class="badge primary">"Asked you"</span> }
+      </div>
       <small class="muted">
         "Adds {words.days(@together - days_alone(fit))} · {found.days_shared} you could swap · {fit.calendar.days_left() - @together} left open"
       </small>
     </div>
     <p class="score"><strong>{@together}</strong>" of {words.days(fit.calendar.days_left())}"</p>
+    <div class="row actions"><MatchButtons id={id} found={found}/></div>
     <div class="days">
       <DayStrip
         calendar={fit.calendar}

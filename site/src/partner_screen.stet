@@ -1,16 +1,25 @@
-// Where a planner looks for a partner.
+// Where a planner looks for a partner, and then sees their roster.
+import ../../src/campaigns
 import ../../src/entries
 import ../../src/matches
+import ../../src/rosters
 import ./campaign_layout { CampaignLayout, JoinPrompt }
 import ./match_list { MatchList }
+import ./roster_view { RosterView }
 
 view PartnerScreen(id: Text) at "/campaigns/{id}/partner" in CampaignLayout {
+  live shown = await Server.campaigns.one(id)
   live fit = await Server.entries.my_fit(id)
   live ranked = await Server.matches.list(id)
+  live roster = await Server.rosters.mine(id)
 
-  match @fit {
-    none => <JoinPrompt id={id}/>
-    some(fit) if fit.calendar.days_left() == 0 => <p class="empty">"This campaign has finished."</p>
-    some(fit) => <MatchList fit={fit} ranked={@ranked}/>
+  if @fit is some(fit) and @roster is some(roster) {
+    <RosterView id={id} fit={fit} roster={roster}/>
+  } else if @shown.calendar.days_left() == 0 {
+    <p class="empty">"This campaign has finished."</p>
+  } else if @fit is some(fit) {
+    <MatchList id={id} fit={fit} ranked={@ranked}/>
+  } else {
+    <JoinPrompt id={id}/>
   }
 }

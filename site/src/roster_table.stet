@@ -1,0 +1,55 @@
+// A pair's roster, with a row for each day.
+import fields
+import extra/data_table
+import ../../share/calendar { Calendar }
+import ../../src/rosters { Roster }
+import ./roster_view { taker_mark }
+import ./tones { Tone }
+import ./words
+
+data RosterRow { day: Int, date: Text, times: Text, who: Text, tone: Tone }
+
+RosterRow is fields.Fields
+
+fn roster_rows(calendar: Calendar, roster: Roster, first_day: Int) -> List<RosterRow> {
+  var rows = List<RosterRow>()
+  for i in first_day..min(calendar.shifts.size, roster.days.size) {
+    (shift, day) = (calendar.shifts[i], roster.days[i])
+    mark = taker_mark(day.taker, "You", roster.partner_name)
+    rows.push(RosterRow {
+      day: i + 1,
+      date: words.shift_date(shift),
+      times: words.shift_times(shift),
+      who: mark.note,
+      tone: mark.tone,
+    })
+  }
+
+  rows
+}
+
+pub view RosterTable(calendar: Calendar, roster: Roster) {
+  var shows_past = calendar.days_left() == 0
+  live columns = [
+    data_table.column("day", "Day", width: 80),
+    data_table.column("date", "Date", sortable: false),
+    data_table.column("times", "Shift", sortable: false),
+    data_table.column("who", "Taken by", filter: true),
+  ]
+  live rows = roster_rows(calendar, roster, if @shows_past { 0 } else { calendar.begun })
+  live table = data_table.table(@rows, row => "{row.day}", @columns)
+
+  <data_table.DataTable table={@table} label="Roster">
+    view filters() {
+      if calendar.begun > 0 {
+        <label><input type="checkbox" checked={edit @shows_past}/>"Show past days"</label>
+      }
+    }
+    view cell(row, field) {
+      match field {
+        "who" => <span><i class="swatch tone-{row.tone.name}"></i>{row.who}</span>
+        else => "{@table.cell_text(row, field)}"
+      }
+    }
+  </data_table.DataTable>
+}
