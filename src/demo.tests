@@ -1,0 +1,58 @@
+// A campaign of a realistic size, to look at in screenshots:
+//
+//     echo 'demo().maya.open_tab("/").screenshot("home")' | stet eval src/main.stet
+import server/scenarios { TestClient, anonymous, checkpoint }
+import ../share/campaign { Campaign, Drift, ShiftLength, Specialty, Timing }
+import ../share/hours { Hours, TimeOff }
+import ./account { UserName, mailed_code, signed_in }
+import ./campaigns
+import ./entries { save_entry }
+import ./partnerships { send_accept, send_ask }
+import ./people
+import ./reset
+import ./samples { at, daily, date }
+
+pub data Demo { id: Text, maya: TestClient, priya: TestClient }
+
+const pasadena = "America/Los_Angeles"
+
+// Maya is still looking for a partner, and Priya has one.
+pub fn demo() -> Demo {
+  id = signed_in("admin").send(Server.campaigns.add(delta_traverse()))
+  holiday = TimeOff { id: 1, first: date("2027-04-05"), last: date("2027-04-07") }
+  maya = enrolled(id, "Maya Okafor", Hours { ..local(pasadena, "05:00", "23:00"), time_off: [holiday] })
+  priya = enrolled(id, "Priya Raman", local(pasadena, "11:00", "04:00"))
+  tomas = enrolled(id, "Tomas Iglesias", local("Europe/Madrid", "07:00", "23:30"))
+  lena = enrolled(id, "Lena Marchetti-Dubois", local("Europe/Paris", "06:00", "00:00"))
+  _ = enrolled(id, "Jun Watanabe", local("Australia/Sydney", "06:00", "23:00"))
+  _ = enrolled(id, "Sam Whitfield", local(pasadena, "07:00", "20:00"))
+  _ = enrolled(id, "Noor Haddad", local(pasadena, "07:00", "22:00"), "Robotic arm")
+  send_ask(id, priya, "Lena Marchetti-Dubois")
+  send_accept(id, lena, "Priya Raman")
+  send_ask(id, tomas, "Maya Okafor")
+  Demo { id, maya, priya }
+}
+
+fn delta_traverse() -> Campaign {
+  timing = Timing {
+    zone: pasadena,
+    first_date: date("2027-02-24"),
+    first_start: at("08:00"),
+    drift: Drift { minutes: 39, seconds: 35 },
+    length: ShiftLength { hours: 8, minutes: 0 },
+    day_count: 90,
+  }
+
+  Campaign { name: "Jezero delta traverse", specialties: ["Mobility", "Robotic arm", "Sampling"], timing }
+}
+
+fn local(zone: Str, from: Str, until: Str) -> Hours { Hours { ..daily(from, until), zone } }
+
+fn enrolled(id: Str, name: UserName, hours: Hours, specialty: Specialty = "Mobility") -> TestClient {
+  (login, since) = (name.cut(' ').0.lower_ascii(), checkpoint())
+  signed_in("admin").send(Server.people.invite(name, "{login}@example.com", :planner))
+  anonymous().send(Server.reset.set_password(mailed_code(login, since), "a-password"))
+  planner = signed_in(login)
+  save_entry(planner, id, hours, specialty)
+  planner
+}
