@@ -20,7 +20,8 @@ const pasadena = "America/Los_Angeles"
 pub fn demo() -> Demo {
   id = signed_in("admin").send(Server.campaigns.add(delta_traverse()))
   holiday = TimeOff { id: 1, first: date("2027-04-05"), last: date("2027-04-07") }
-  maya = enrolled(id, "Maya Okafor", Hours { ..local(pasadena, "05:00", "23:00"), time_off: [holiday] })
+  maya =
+    enrolled(id, "Maya Okafor", Hours { ..local(pasadena, "05:00", "23:00"), time_off: [holiday] })
   priya = enrolled(id, "Priya Raman", local(pasadena, "11:00", "04:00"))
   tomas = enrolled(id, "Tomas Iglesias", local("Europe/Madrid", "07:00", "23:30"))
   lena = enrolled(id, "Lena Marchetti-Dubois", local("Europe/Paris", "06:00", "00:00"))
@@ -43,12 +44,21 @@ fn delta_traverse() -> Campaign {
     day_count: 90,
   }
 
-  Campaign { name: "Jezero delta traverse", specialties: ["Mobility", "Robotic arm", "Sampling"], timing }
+  Campaign {
+    name: "Jezero delta traverse",
+    specialties: ["Mobility", "Robotic arm", "Sampling"],
+    timing,
+  }
 }
 
 fn local(zone: Str, from: Str, until: Str) -> Hours { Hours { ..daily(from, until), zone } }
 
-fn enrolled(id: Str, name: UserName, hours: Hours, specialty: Specialty = "Mobility") -> TestClient {
+fn enrolled(
+  id: Str,
+  name: UserName,
+  hours: Hours,
+  specialty: Specialty = "Mobility",
+) -> TestClient {
   (login, since) = (name.cut(' ').0.lower_ascii(), checkpoint())
   signed_in("admin").send(Server.people.invite(name, "{login}@example.com", :planner))
   anonymous().send(Server.reset.set_password(mailed_code(login, since), "a-password"))

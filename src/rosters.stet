@@ -1,5 +1,6 @@
 // Each pair's roster, which says who takes each day.
-import server/backend { Now, User }
+import calls
+import server/backend { Now, Tx, User }
 import ./access { Schedule }
 import ./account
 import ./sharing { Day, Taker }
@@ -12,6 +13,41 @@ export query mine(user: User, now: Now, db: State, id: Text) -> Roster? {
   partner_id = try access.find_planner(db, user.id, id)?.partner_id
   days = days_of(db, access.find_schedule(db, id, now), user.id, partner_id)
   Roster { partner_name: account.name_of(db, partner_id), partner_id, days }
+}
+
+// Either partner may take a day or hand it over, as long as whoever gets it can work it.
+export mutation assign(
+  edit db: State,
+  edit tx: Tx,
+  id: Text,
+  partner_id: Text,
+  day: Int,
+  to_me: Bool,
+) {
+  me = access.partner_of(db, tx, id, partner_id)
+  schedule = access.find_schedule(db, id, tx.now)
+  var days = days_of(db, schedule, me.id, partner_id)
+  if not (0 <= day < days.size) { fail calls.not_found("This campaign has no such day.") }
+  if day < schedule.begun { fail calls.invalid("That shift has already begun.") }
+  if to_me and not days[day].first_can {
+    fail calls.invalid("Your hours don't contain all of that shift.")
+  }
+
+  if not to_me and not days[day].second_can {
+    fail calls.invalid("Your partner's hours don't contain all of that shift.")
+  }
+
+  days[day].taker = if to_me { :first } else { :second }
+  store(edit db, id, me.id, partner_id, days.map(it => it.taker))
+}
+
+// Shares out the days to come afresh, which undoes any swaps.
+export mutation even_out(edit db: State, edit tx: Tx, id: Text, partner_id: Text) {
+  me = access.partner_of(db, tx, id, partner_id)
+  schedule = access.find_schedule(db, id, tx.now)
+  var days = days_of(db, schedule, me.id, partner_id)
+  for day in schedule.begun..days.size { days[day].taker = :nobody }
+  store(edit db, id, me.id, partner_id, sharing.share(days, schedule.begun))
 }
 
 // The saved roster, brought up to date with the two planners' hours.

@@ -1,3 +1,4 @@
+import tasks
 import test_tabs { css }
 import server/scenarios { TestClient, kill, start, wait }
 import ./entries { save_entry }
@@ -65,6 +66,56 @@ test "a partnership and its roster are saved together, even if the server crashe
   })
 }
 
+pub fn partner_id(id: Str, planner: TestClient) -> Text {
+  planner.send(Server.rosters.mine(id))?.partner_id else panic("they have no partner")
+}
+
+test "a day can't go to someone who can't work it, or change once it has begun" {
+  (day, to_me, message) = each(
+    (3, true, "Your hours don't contain all of that shift."),
+    (6, false, "Your partner's hours don't contain all of that shift."),
+    (2, false, "That shift has already begun."),
+    (8, true, "This campaign has no such day."),
+    (-1, true, "This campaign has no such day."),
+  )
+
+  play(() => {
+    Team { id, ann, .. } = paired_team()
+    wait(79h)
+    expect ann.send(Server.rosters.assign(id, partner_id(id, ann), day, to_me)) fails e
+      and e.message == message
+  })
+}
+
+test "someone outside a pair can't change its roster or end it" {
+  play(() => {
+    Team { id, ann, cy, .. } = paired_team()
+    bo_id = partner_id(id, ann)
+    expect cy.send(Server.rosters.assign(id, bo_id, 2, false)) fails e and e.kind is :forbidden
+    expect cy.send(Server.rosters.even_out(id, bo_id)) fails e and e.kind is :forbidden
+    expect cy.send(Server.partnerships.end(id, bo_id)) fails e and e.kind is :forbidden
+  })
+}
+
+test "a day that's handed over just as the partner gives up those hours isn't left with them" {
+  play(() => {
+    simulate(only: [], () => {
+      Team { id, ann, bo, .. } = paired_team()
+      handing_over = Server.rosters.assign(id, partner_id(id, ann), 2, false)
+      _ = tasks.map_index(2, i => {
+        if i == 0 {
+          _ = ann.post_call(handing_over)
+        } else {
+          save_entry(bo, id, daily("18:00", "06:00"))
+        }
+      })
+
+      wait(4 * 24h)
+      expect roster_text(id, ann) == "MMMPPP.."
+    })
+  })
+}
+
 // ## Through the page
 
 test "a pair sees who takes each day, and which days are open" with test_tabs {
@@ -77,7 +128,26 @@ test "a pair sees who takes each day, and which days are open" with test_tabs {
     expect tones(tab, "g.shift") == "theirs theirs theirs mine mine mine open open"
     expect tab.texts(css("tbody tr:first-child td"))[..4]
       == ["3", "Thu, Mar 4", "15:00–21:00", "ann"]
+    expect tab.texts(css(".open-days li")) == ["Days 7–8 · Mar 9 to Mar 10"]
     tab.click("Show past days")
     expect tab.texts(css("tbody td:nth-child(4)")).join(" ") == "ann ann ann You You You Open Open"
+  })
+}
+
+test "partners swap the one day that both can work, and even out again" with test_tabs {
+  play(() => {
+    Team { id, ann, bo, .. } = paired_team()
+    tab = ann.open_tab("/campaigns/{id}/partner")
+    expect tab.count(css("tbody button")) == 1
+    tab.click("Hand over day 3")
+    save_entry(bo, id, daily("15:00", "07:00"))
+    expect roster_text(id, bo) == "PPMMMM.."
+
+    wait(1s)
+    for button in each<List<Text>>(["Take day 3"], ["Even out", "Share them out"]) {
+      tab.click(button)
+    }
+
+    expect roster_text(id, bo) == "PPPMMM.."
   })
 }

@@ -2,7 +2,6 @@
   display: grid;
   grid-template-columns: auto minmax(0, 1fr);
   column-gap: .5rem;
-  margin-top: .5rem;
   color: var(--muted-foreground);
   font-size: .75rem;
   font-variant-numeric: tabular-nums;

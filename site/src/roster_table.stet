@@ -7,7 +7,7 @@ import ./roster_view { taker_mark }
 import ./tones { Tone }
 import ./words
 
-data RosterRow { day: Int, date: Text, times: Text, who: Text, tone: Tone }
+data RosterRow { day: Int, date: Text, times: Text, who: Text, tone: Tone, can_swap: Bool }
 
 RosterRow is fields.Fields
 
@@ -22,19 +22,21 @@ fn roster_rows(calendar: Calendar, roster: Roster, first_day: Int) -> List<Roste
       times: words.shift_times(shift),
       who: mark.note,
       tone: mark.tone,
+      can_swap: i >= calendar.begun and day.first_can and day.second_can,
     })
   }
 
   rows
 }
 
-pub view RosterTable(calendar: Calendar, roster: Roster) {
+pub view RosterTable(id: Text, calendar: Calendar, roster: Roster) {
   var shows_past = calendar.days_left() == 0
   live columns = [
     data_table.column("day", "Day", width: 80),
     data_table.column("date", "Date", sortable: false),
     data_table.column("times", "Shift", sortable: false),
     data_table.column("who", "Taken by", filter: true),
+    data_table.actions_column("Swap", width: 128),
   ]
   live rows = roster_rows(calendar, roster, if @shows_past { 0 } else { calendar.begun })
   live table = data_table.table(@rows, row => "{row.day}", @columns)
@@ -48,8 +50,24 @@ pub view RosterTable(calendar: Calendar, roster: Roster) {
     view cell(row, field) {
       match field {
         "who" => <span><i class="swatch tone-{row.tone.name}"></i>{row.who}</span>
+        "actions" => if row.can_swap {
+          <SwapButton id={id} partner_id={roster.partner_id} row={row}/>
+        }
         else => "{@table.cell_text(row, field)}"
       }
     }
   </data_table.DataTable>
+}
+
+view SwapButton(id: Text, partner_id: Text, row: RosterRow) {
+  live to_me = row.tone is :theirs
+  live verb = if @to_me { "Take" } else { "Hand over" }
+
+  <button
+    class="small"
+    aria-label="{@verb} day {row.day}"
+    on.click={await Server.rosters.assign(id, partner_id, row.day - 1, @to_me)}
+  >
+    {@verb}
+  </button>
 }

@@ -1,11 +1,14 @@
 // What an agreed pair sees: who takes each day, and which days are open.
+import icons { Icon }
 import widgets/dialog
+import widgets/toasts
 import ../../share/calendar { Calendar }
 import ../../src/entries { Fit }
 import ../../src/partnerships
 import ../../src/rosters { Roster }
 import ../../src/sharing { Taker }
 import ./drift_chart { DriftChart, Mark }
+import ./open_days { OpenDays }
 import ./roster_table { RosterTable }
 import ./tones { Legend }
 import ./words
@@ -16,7 +19,12 @@ pub view RosterView(id: Text, fit: Fit, roster: Roster) {
   <header>
     <h2>"You share a seat with {roster.partner_name}"</h2>
     <div class="row">
-      <button class="ghost danger" on.click={await end(id, roster)}>"End partnership"</button>
+      if fit.calendar.days_left() > 0 {
+        <button class="ghost" on.click={await even_out(id, roster)}>
+          <Icon name={icons.scale}/>"Even out"
+        </button>
+        <button class="ghost danger" on.click={await end(id, roster)}>"End partnership"</button>
+      }
     </div>
   </header>
   <Totals calendar={fit.calendar} roster={roster}/>
@@ -33,8 +41,9 @@ pub view RosterView(id: Text, fit: Fit, roster: Roster) {
       <span class="muted">{words.zone_time(fit.calendar.zone)}</span>
     </header>
     <DriftChart calendar={fit.calendar} marks={@marks} hours={copy fit.hours}/>
+    <OpenDays calendar={fit.calendar} is_open={roster.days.map(day => day.taker is :nobody)}/>
   </div>
-  <RosterTable calendar={fit.calendar} roster={roster}/>
+  <RosterTable id={id} calendar={fit.calendar} roster={roster}/>
 }
 
 view Totals(calendar: Calendar, roster: Roster) {
@@ -55,6 +64,14 @@ pub fn taker_mark(taker: Taker, first_name: Str, second_name: Str) -> Mark {
     :first => Mark { tone: :mine, note: first_name }
     :second => Mark { tone: :theirs, note: second_name }
     :nobody => Mark { tone: :open, note: "Open" }
+  }
+}
+
+fn even_out(id: Text, roster: Roster) {
+  detail = "The days that you can both work will be shared out again, which undoes your swaps."
+  if await dialog.confirm("Even out your totals?", detail: detail, accept: "Share them out") {
+    await Server.rosters.even_out(id, roster.partner_id)
+    toasts.show("Your totals are as even as your hours allow.", kind: :success)
   }
 }
 

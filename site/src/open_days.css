@@ -1,0 +1,1 @@
+ul { display: contents }

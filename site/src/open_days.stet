@@ -1,0 +1,44 @@
+import ../../share/calendar { Calendar }
+import ../../share/clock { day_of }
+import ./words
+
+// Lists the stretches of open days that are still to come.
+pub view OpenDays(calendar: Calendar, is_open: [Bool]) {
+  live stretches = open_stretches(calendar, is_open)
+
+  <div class="row open-days">
+    <strong>
+      if @stretches.is_empty() { "No day to come is open." } else { "Open" }
+    </strong>
+    <ul>
+      for (first, last) in @stretches key first {
+        <li class="badge warning">{describe(calendar, first, last)}</li>
+      }
+    </ul>
+  </div>
+}
+
+// The first and last day of each stretch.
+fn open_stretches(calendar: Calendar, is_open: [Bool]) -> List<(Int, Int)> {
+  var stretches = List<(Int, Int)>()
+  for day in calendar.begun..min(is_open.size, calendar.shifts.size) {
+    if not is_open[day] { continue }
+    if stretches.last() is some((_, last)) and last == day - 1 {
+      stretches[stretches.size - 1].1 = day
+    } else {
+      stretches.push((day, day))
+    }
+  }
+
+  stretches
+}
+
+fn describe(calendar: Calendar, first: Int, last: Int) -> Text {
+  from = words.short_date(day_of(calendar.shifts[first].start()))
+  until = words.short_date(day_of(calendar.shifts[last].start()))
+  if first == last {
+    "Day {first + 1} · {from}"
+  } else {
+    "Days {first + 1}–{last + 1} · {from} to {until}"
+  }
+}
