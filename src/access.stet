@@ -36,9 +36,7 @@ pub fn Schedule.is_finished(self) -> Bool { @begun == @shifts.size }
 // A campaign that has finished is only a record.
 pub fn schedule_to_change(db: State, id: Str, now: Moment) -> Schedule {
   schedule = find_schedule(db, id, now)
-  if schedule.is_finished() {
-    fail calls.invalid("This campaign has finished, so nothing in it can change.")
-  }
+  if schedule.is_finished() { fail calls.invalid("This campaign has finished.") }
 
   schedule
 }

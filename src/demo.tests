@@ -5,12 +5,12 @@ import server/scenarios { TestClient, anonymous, checkpoint }
 import ../share/campaign { Campaign, Drift, ShiftLength, Specialty, Timing }
 import ../share/hours { Hours, TimeOff }
 import ./account { UserName, mailed_code, signed_in }
-import ./campaigns
 import ./entries { save_entry }
 import ./partnerships { send_accept, send_ask }
 import ./people
 import ./reset
 import ./samples { at, daily, date }
+import ./setup
 
 pub data Demo { id: Text, maya: TestClient, priya: TestClient }
 
@@ -18,7 +18,7 @@ const pasadena = "America/Los_Angeles"
 
 // Maya is still looking for a partner, and Priya has one.
 pub fn demo() -> Demo {
-  id = signed_in("admin").send(Server.campaigns.add(delta_traverse()))
+  id = signed_in("admin").send(Server.setup.add(delta_traverse()))
   holiday = TimeOff { id: 1, first: date("2027-04-05"), last: date("2027-04-07") }
   maya =
     enrolled(id, "Maya Okafor", Hours { ..local(pasadena, "05:00", "23:00"), time_off: [holiday] })

@@ -10,6 +10,7 @@ import ./partnerships
 import ./people
 import ./reset
 import ./rosters
+import ./setup
 import ./state { database }
 import ./zones
 
@@ -30,6 +31,7 @@ pub fn add(edit router: backend.Router) {
   people.add_routes(edit router)
   reset.add_routes(edit router)
   rosters.add_routes(edit router)
+  setup.add_routes(edit router)
   zones.add_routes(edit router)
   backend.add_sign_out(edit router, database)
   router.background(() => account_mail.send_codes(database))

@@ -1,11 +1,15 @@
-// Where a team lead sets up a campaign.
+// Where a team lead sets up a campaign, and changes or deletes it later.
 import calls
 import editing { Draft }
 import locale
 import router
 import widgets/combobox
+import widgets/dialog
 import ../../share/campaign { Campaign, Drift, ShiftLength, Timing }
+import ../../src/account
 import ../../src/campaigns
+import ../../src/setup
+import ./campaign_layout { CampaignLayout }
 import ./drift_chart { DriftChart }
 import ./layout { Field, Shell }
 import ./words
@@ -14,7 +18,7 @@ import ./zone_field { ZoneField }
 const mars_drift = Drift { minutes: 39, seconds: 35 }
 
 view NewCampaign() at "/new-campaign" in Shell {
-  live specialties = await Server.campaigns.usual_specialties()
+  live specialties = await Server.setup.usual_specialties()
   var zone = locale.zone_name() else "UTC"
   var draft = Draft<Campaign>.blank().preset((edit new) => {
     new.specialties.set(@specialties)
@@ -32,7 +36,7 @@ view NewCampaign() at "/new-campaign" in Shell {
       edits={edit @draft}
       key={1}
       on.submit={
-        id = await Server.campaigns.add(form)
+        id = await Server.setup.add(form)
         router.push("/campaigns/{id}")
       }
     >
@@ -40,6 +44,47 @@ view NewCampaign() at "/new-campaign" in Shell {
       <footer>
         <button type="button" on.click={router.push("/")}>"Cancel"</button>
         <button class="primary">"Create campaign"</button>
+      </footer>
+    </form>
+    <Preview timing={@draft.timing.value()}/>
+  </div>
+}
+
+view CampaignSettings(id: Text) at "/campaigns/{id}/settings" in CampaignLayout {
+  live campaign = await Server.setup.to_edit(id)
+  live decision = calls.deciding_on(@campaign)
+  var draft = Draft.of(@campaign)
+
+  fn delete() {
+    detail = "Everyone's hours, partnerships and rosters for it will go too."
+    if await dialog.confirm(
+      "Delete {@campaign.name}?",
+      detail: detail,
+      accept: "Delete",
+      is_destructive: true,
+    ) {
+      await Server.setup.delete(id, @decision.seen)
+      router.push("/")
+    }
+  }
+
+  <div class="beside">
+    <form
+      class="card"
+      edits={edit @draft}
+      key={id}
+      on.submit={
+        await Server.setup.update(id, form)
+        router.push("/campaigns/{id}")
+      }
+    >
+      <CampaignFields draft={edit @draft}/>
+      <p class="muted">"If you change the times, each pair's days are shared out afresh."</p>
+      <footer>
+        <button type="button" class="ghost danger" on.click={await delete()}>
+          "Delete campaign"
+        </button>
+        <button class="primary">"Save changes"</button>
       </footer>
     </form>
     <Preview timing={@draft.timing.value()}/>
@@ -106,7 +151,7 @@ view Amount(unit: Str, ...input) {
 }
 
 view Preview(timing: Timing?) {
-  live latest = Server.campaigns.preview(timing)
+  live latest = Server.setup.preview(timing)
   live shown = calls.keep_previous(@latest)
 
   <aside class="card stack">

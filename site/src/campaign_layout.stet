@@ -1,12 +1,14 @@
 // The heading and the links that a campaign's screens share.
 import router
 import ../../share/calendar { Calendar }
+import ../../src/account
 import ../../src/campaigns
 import ./layout { Shell }
 import ./words
 
 pub view CampaignLayout(id: Text, children: view()) at "/campaigns/{id}" in Shell {
   live shown = await Server.campaigns.one(id)
+  live is_lead = await Server.account.is_lead()
   live timing = @shown.campaign.timing
   live screen = router.segments().get(2) else ""
 
@@ -33,6 +35,11 @@ pub view CampaignLayout(id: Text, children: view()) at "/campaigns/{id}" in Shel
         <span class="badge primary">"{place.requests_waiting} asked"</span>
       }
     </a>
+    if @is_lead {
+      <a href="/campaigns/{id}/settings" aria-current={if @screen == "settings" { "page" }}>
+        "Settings"
+      </a>
+    }
   </nav>
   children()
 }

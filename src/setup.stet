@@ -1,0 +1,116 @@
+// Adding, changing and deleting campaigns, which only a team lead may do.
+import calls { Edit, Seen }
+import unicode
+import server/backend { Now, Staff, Tx }
+import ../share/calendar { Calendar }
+import ../share/campaign { Campaign, Specialties, Timing }
+import ./access
+import ./entries
+import ./roster_rules
+import ./rosters
+import ./shifts
+import ./state { SavedCampaign, State }
+import ./zones
+
+// The shifts that a form's timing would give.
+export query preview(_lead: Staff, now: Now, timing: Timing?) -> Calendar? {
+  typed = try timing
+  _ = zones.chosen(typed.zone)
+  shifts.calendar_in(typed.zone, shifts.of(typed), now)
+}
+
+// A new campaign starts with the specialties of the last one.
+export query usual_specialties(_lead: Staff, db: State) -> Specialties {
+  newest = db.campaigns.all().reversed().limit(1).values()
+  newest.first()?.details.specialties else ["Mobility", "Robotic arm", "Sampling", "Science"]
+}
+
+export query to_edit(_lead: Staff, db: State, id: Text) -> Campaign {
+  access.find_campaign(db, id).details
+}
+
+export mutation add(_lead: Staff, edit db: State, edit tx: Tx, campaign: Campaign) -> Text {
+  check_specialties(campaign.specialties)
+  check_timing(campaign.timing, tx.now)
+  id = tx.new_id()
+  db.campaigns.insert(id, SavedCampaign { details: campaign, added_by: tx.user_id })
+  id
+}
+
+export mutation update(
+  _lead: Staff,
+  edit db: State,
+  edit tx: Tx,
+  id: Text,
+  change: Edit<Campaign>,
+) -> Campaign {
+  saved = access.find_campaign(db, id)
+  campaign = change.over(saved.details)
+  check_specialties(campaign.specialties)
+  check_none_stranded(db, id, campaign.specialties)
+  if campaign.timing != saved.details.timing { check_timing(campaign.timing, tx.now) }
+  if moves_shifts(saved.details.timing, campaign.timing) { clear_rosters(edit db, id, tx.now) }
+
+  db.campaigns.put(id, SavedCampaign { ..saved, details: campaign })
+  schedule = access.find_schedule(db, id, tx.now)
+  for (_, planner_id) in db.partners.all().under(id).keys() {
+    rosters.replan(edit db, schedule, planner_id)
+  }
+
+  campaign
+}
+
+export mutation delete(_lead: Staff, edit db: State, id: Text, seen: Seen<Campaign>) {
+  seen.check_unchanged(access.find_campaign(db, id).details)
+  for (_, planner_id) in db.specialties.all().under(id).keys() {
+    entries.remove(edit db, id, planner_id)
+  }
+
+  db.campaigns.remove(id)
+}
+
+// Adding days, or dropping some from the end, leaves the others where they are.
+fn moves_shifts(was: Timing, now: Timing) -> Bool {
+  Timing { ..was, day_count: now.day_count } != now
+}
+
+fn clear_rosters(edit db: State, id: Str, now: Moment) {
+  for key in db.rosters.all().under(id).keys() {
+    if not roster_rules.worked(db, key, now).is_empty() {
+      fail calls.invalid(
+        "A pair has already worked a shift, so the times are fixed. You can still change the number of days."
+      )
+    }
+
+    db.rosters.remove(key)
+  }
+}
+
+fn check_none_stranded(db: State, id: Str, specialties: [Text]) {
+  for chosen in db.specialties.all().under(id).values() {
+    if not specialties.has(chosen) {
+      fail calls.invalid("{chosen} has planners, so it can't be removed.", field: "specialties")
+    }
+  }
+}
+
+// With both "Arm" and "arm", planners who do the same job would never be matched.
+fn check_specialties(specialties: [Text]) {
+  if Set.of(specialties.map(name => unicode.name_key(name))).size < specialties.size {
+    fail calls.invalid("Two of those specialties have the same name.", field: "specialties")
+  }
+}
+
+// A campaign may already be under way, since a team can start using the app partway through one.
+fn check_timing(timing: Timing, now: Moment) {
+  _ = zones.chosen(timing.zone)
+  if shifts.is_start_skipped(timing) {
+    fail calls.invalid("The clocks skip that start time on that date, as summer time begins.")
+  }
+
+  if shifts.count_begun(shifts.of(timing), now) == timing.day_count {
+    fail calls.invalid(
+      "All of those shifts have passed. Check the first date and the number of days."
+    )
+  }
+}

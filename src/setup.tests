@@ -1,0 +1,155 @@
+import test_tabs { BrowserTab, css }
+import server/scenarios { anonymous, wait }
+import ./account { joined, signed_in }
+import ./campaigns
+import ./main { play }
+import ./matches { Team }
+import ./partnerships { paired_team }
+import ./rosters { partner_id, roster_text }
+import ./samples { at, date, jezero }
+
+with scenarios
+
+fn fill_in_jezero(tab: BrowserTab) {
+  tab.click("New campaign")
+  tab.type("Name", "Jezero")
+  for unwanted in ["Robotic arm", "Sampling", "Science"] { tab.click("Remove: {unwanted}") }
+  tab.type("Specialties", "Arm")
+  tab.press_in("Specialties", "enter")
+  tab.type("First date", "2027-03-02")
+  tab.type("First start time", "09:00")
+  tab.type("Time zone", "UTC")
+  tab.type("Drift minutes", "180")
+  tab.type("Drift seconds", "0")
+  tab.type("Shift hours", "6")
+  tab.type("Number of days", "8")
+}
+
+test "a team lead sets up a campaign" with test_tabs {
+  play(() => {
+    lead = signed_in("admin")
+    tab = lead.open_tab("/")
+    fill_in_jezero(tab)
+    expect tab.is_visible("The last shift is on Wed, Mar 10, 06:00–12:00.")
+    tab.click("Create campaign")
+    expect tab.is_visible("8 days · 6 h shifts · 180 min later each day · set up by Admin")
+    expect lead.send(Server.campaigns.list()).map(it => it.campaign) == [jezero()]
+  })
+}
+
+test "a mistake in a campaign is explained, and nothing is saved" with test_tabs {
+  (field, typed, message) = each(
+    ("Number of days", "0", "Enter from 1 to 366 days."),
+    ("First date", "2026-03-02", "All of those shifts have passed."),
+    ("Shift hours", "0", "A shift has to last at least a minute."),
+    ("Time zone", "Mars/Jezero", "Choose a time zone from the list."),
+    ("Specialties", "arm,", "Two of those specialties have the same name."),
+    ("Specialties", "{"x".repeat(41)},", "Enter a specialty of up to 40 characters."),
+  )
+
+  play(() => {
+    lead = signed_in("admin")
+    tab = lead.open_tab("/")
+    fill_in_jezero(tab)
+    tab.type(field, typed)
+    tab.click("Create campaign")
+    expect tab.has_text(css("form"), message)
+    expect lead.send(Server.campaigns.list()).is_empty()
+  })
+}
+
+test "a planner can't add a campaign, and a visitor can't see any" with test_tabs {
+  play(() => {
+    ann = joined("ann")
+    expect not ann.open_tab("/").is_visible("New campaign")
+    expect not ann.open_tab("/new-campaign").is_visible("Create campaign")
+    expect ann.send(Server.setup.add(jezero())) fails e and e.kind is :forbidden
+    expect anonymous().send(Server.campaigns.list()) fails e and e.kind is :signed_out
+  })
+}
+
+test "a time zone is found by its city" {
+  play(() => {
+    expect joined("ann").send(Server.zones.search("los ang")) == ["America/Los_Angeles"]
+  })
+}
+
+test "a campaign can't start at a time that the clocks skip" {
+  var campaign = jezero()
+  campaign.timing.zone = "America/Los_Angeles"
+  campaign.timing.first_date = date("2027-03-14")
+  campaign.timing.first_start = at("02:30")
+  play(() => {
+    expect signed_in("admin").send(Server.setup.add(campaign)) fails e
+      and e.message.contains("The clocks skip")
+  })
+}
+
+// ## Changing a campaign
+
+fn change(id: Str, make_edit: fn(edit Campaign)) {
+  lead = signed_in("admin")
+  was = lead.send(Server.setup.to_edit(id))
+  var now = copy was
+  make_edit(edit now)
+  _ = lead.send(Server.setup.update(id, Edit.of(was, now)))
+}
+
+test "moving the shifts shares each pair's days out afresh" with test_tabs {
+  play(() => {
+    Team { id, ann, .. } = paired_team()
+    tab = signed_in("admin").open_tab("/campaigns/{id}/settings")
+    tab.type("First start time", "15:00")
+    tab.click("Save changes")
+    expect roster_text(id, ann) == "MPPP..MM"
+  })
+}
+
+test "moving the shifts into the past doesn't say that anyone worked them" {
+  play(() => {
+    Team { id, ann, .. } = paired_team()
+    change(id, campaign => { campaign.timing.first_date = date("2027-02-28") })
+    expect roster_text(id, ann) == ".MMPPP.."
+  })
+}
+
+test "once a pair has worked, only the number of days can change, and their swaps stay" {
+  play(() => {
+    Team { id, ann, .. } = paired_team()
+    ann.send(Server.rosters.assign(id, partner_id(id, ann), 2, false))
+    wait(52h)
+    expect change(id, campaign => { campaign.timing.drift.seconds = 1 }) fails e
+      and e.message.contains("the times are fixed")
+    expect change(id, campaign => { campaign.timing.day_count = 1 }) fails e
+      and e.message.contains("have passed")
+    change(id, campaign => { campaign.timing.day_count = 4 })
+    expect roster_text(id, ann) == "MMPP"
+    change(id, campaign => { campaign.timing.day_count = 10 })
+    expect roster_text(id, ann) == "MMPPPP..MM"
+  })
+}
+
+test "a specialty can be removed only if it has no planners" {
+  play(() => {
+    id = paired_team().id
+    expect change(id, campaign => { campaign.specialties = ["Arm"] }) fails e
+      and e.message == "Mobility has planners, so it can't be removed."
+    change(id, campaign => { campaign.specialties = ["Mobility"] })
+  })
+}
+
+test "only a team lead changes or deletes a campaign, and its entries go with it" with test_tabs {
+  play(() => {
+    Team { id, ann, .. } = paired_team()
+    expect not ann.open_tab("/campaigns/{id}").is_visible("Settings")
+    expect ann.send(Server.setup.update(id, Edit.of(jezero(), jezero()))) fails e
+      and e.kind is :forbidden
+    expect ann.send(Server.setup.delete(id, Seen.of(jezero()))) fails e and e.kind is :forbidden
+
+    tab = signed_in("admin").open_tab("/campaigns/{id}/settings")
+    tab.click("Delete campaign")
+    tab.click("Delete")
+    expect tab.address() == "/" and tab.has_text(css(".empty"), "no campaigns")
+    expect ann.send(Server.entries.my_fit(id)) is none and ann.send(Server.rosters.mine(id)) is none
+  })
+}
