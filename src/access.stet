@@ -1,7 +1,7 @@
 // Who may see and do what. Queries and mutations get their rows from these functions, and don't
 // test the user themselves. An export that takes `Staff` is only for team leads and admins.
 import calls
-import server/backend { Tx, User }
+import server/backend { Staff, Tx, User }
 import server/private_rows
 import ../share/hours { Hours }
 import ./account
@@ -80,6 +80,11 @@ pub fn possible_partners(db: State, me: Planner) -> List<Text> {
   if me.partner_id is not none { return [] }
   planner_ids(db, me.campaign_id, me.specialty)
     .filter(id => id != me.id and not db.partners.has((me.campaign_id, id)))
+}
+
+// A team lead sees the planners who have a partner too.
+pub fn all_planners(db: State, _lead: Staff, campaign_id: Str, specialty: Str) -> List<Text> {
+  planner_ids(db, campaign_id, specialty)
 }
 
 fn planner_ids(db: State, campaign_id: Str, specialty: Str) -> List<Text> {

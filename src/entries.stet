@@ -61,6 +61,12 @@ export mutation leave(edit db: State, edit tx: Tx, id: Text) {
   remove(edit db, id, tx.user_id)
 }
 
+pub fn remove_from_unfinished(edit db: State, planner_id: Str, now: Moment) {
+  for id in db.campaigns.all().keys() {
+    if not access.find_schedule(db, id, now).is_finished() { remove(edit db, id, planner_id) }
+  }
+}
+
 pub fn remove(edit db: State, id: Str, planner_id: Str) {
   partnerships.split_up(edit db, id, planner_id)
   partnerships.drop_requests(edit db, id, planner_id)

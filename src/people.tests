@@ -34,6 +34,7 @@ test "an admin invites a team lead, demotes them, and disables them" with scenar
     office.click("Make ann@example.com planner")
     expect ann.send(Server.people.list()) fails e and e.kind is :forbidden
     office.click("Disable ann@example.com")
+    office.click("Disable them")
     expect ann.send(Server.people.list()) fails e and e.kind is :signed_out
   })
 }

@@ -4,6 +4,7 @@ import server/http
 import ./account
 import ./account_mail
 import ./campaigns
+import ./coverage
 import ./entries
 import ./matches
 import ./partnerships
@@ -25,6 +26,7 @@ pub fn config() -> http.Config {
 pub fn add(edit router: backend.Router) {
   account.add_routes(edit router)
   campaigns.add_routes(edit router)
+  coverage.add_routes(edit router)
   entries.add_routes(edit router)
   matches.add_routes(edit router)
   partnerships.add_routes(edit router)

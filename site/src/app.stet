@@ -4,6 +4,7 @@ import calls { CallError }
 import site
 import ./account_screen
 import ./campaign_form
+import ./coverage_screen
 import ./home_screen
 import ./hours_screen
 import ./layout { Layout }

@@ -36,6 +36,9 @@ pub view CampaignLayout(id: Text, children: view()) at "/campaigns/{id}" in Shel
       }
     </a>
     if @is_lead {
+      <a href="/campaigns/{id}/coverage" aria-current={if @screen == "coverage" { "page" }}>
+        "Coverage"
+      </a>
       <a href="/campaigns/{id}/settings" aria-current={if @screen == "settings" { "page" }}>
         "Settings"
       </a>

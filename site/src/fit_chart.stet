@@ -15,9 +15,7 @@ pub view FitChart(fit: Fit) {
   />
 }
 
-pub fn days_alone(fit: Fit) -> Int {
-  fit.workable[fit.calendar.begun..].count(is_workable => is_workable)
-}
+pub fn days_alone(fit: Fit) -> Int { fit.calendar.count_to_come(fit.workable, true) }
 
 pub fn fit_mark(is_workable: Bool) -> Mark {
   if is_workable {

@@ -1,4 +1,5 @@
 // The staff's list of accounts. For anyone else the query is refused, and they get the error page.
+import widgets/dialog
 import ../../src/account
 import ../../src/people { Person }
 import ../../src/roles { Role }
@@ -57,10 +58,7 @@ view PersonRow(person: Person, is_admin: Bool) {
         </button>
       }
       verb = if person.is_disabled { "Enable" } else { "Disable" }
-      <button
-        aria-label="{verb} {person.email}"
-        on.click={await Server.people.set_disabled(person.id, not person.is_disabled)}
-      >
+      <button aria-label="{verb} {person.email}" on.click={await switch_access(person)}>
         {verb}
       </button>
       if person.is_invited {
@@ -73,4 +71,18 @@ view PersonRow(person: Person, is_admin: Bool) {
       }
     }
   </li>
+}
+
+fn switch_access(person: Person) {
+  detail = "They'll be taken out of every campaign that hasn't finished."
+  if person.is_disabled {
+    await Server.people.set_disabled(person.id, false)
+  } else if await dialog.confirm(
+    "Disable {person.name}?",
+    detail: detail,
+    accept: "Disable them",
+    is_destructive: true,
+  ) {
+    await Server.people.set_disabled(person.id, true)
+  }
 }

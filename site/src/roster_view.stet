@@ -47,15 +47,15 @@ pub view RosterView(id: Text, fit: Fit, roster: Roster) {
 }
 
 view Totals(calendar: Calendar, roster: Roster) {
-  live to_come = roster.days[min(calendar.begun, roster.days.size)..].map(day => day.taker)
+  live takers = roster.days.map(day => day.taker)
 
   <dl class="stats">
-    <div><dt>"Days to come"</dt><dd>{@to_come.size}</dd></div>
-    <div><dt>"You take"</dt><dd>{@to_come.count(taker => taker is :first)}</dd></div>
+    <div><dt>"Days to come"</dt><dd>{calendar.days_left()}</dd></div>
+    <div><dt>"You take"</dt><dd>{calendar.count_to_come(@takers, :first)}</dd></div>
     <div>
-      <dt>"{roster.partner_name} takes"</dt><dd>{@to_come.count(taker => taker is :second)}</dd>
+      <dt>"{roster.partner_name} takes"</dt><dd>{calendar.count_to_come(@takers, :second)}</dd>
     </div>
-    <div><dt>"Still open"</dt><dd>{@to_come.count(taker => taker is :nobody)}</dd></div>
+    <div><dt>"Still open"</dt><dd>{calendar.count_to_come(@takers, :nobody)}</dd></div>
   </dl>
 }
 

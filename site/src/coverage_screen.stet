@@ -1,0 +1,162 @@
+// Shows a team lead which days each specialty has covered, and by whom.
+import widgets/dialog
+import widgets/tabs
+import ../../share/calendar { Calendar }
+import ../../src/campaigns
+import ../../src/coverage { Cover, Pair, Unpaired }
+import ./campaign_layout { CampaignLayout }
+import ./day_strip { DayStrip }
+import ./drift_chart { Mark }
+import ./open_days { OpenDays }
+import ./roster_view { taker_mark }
+import ./tones { Legend }
+import ./words
+
+view CoverageScreen(
+  id: Text,
+  edit specialty: Text = "",
+) at "/campaigns/{id}/coverage" in CampaignLayout {
+  live shown = await Server.campaigns.one(id)
+  live covers = await Server.coverage.by_specialty(id)
+  live calendar = @shown.calendar
+
+  <div class="card stack overview">
+    <header class="row">
+      <h2>"Days that a pair covers"</h2>
+      <Legend keys={[(:covered, "Covered"), (:open, "Open")]}/>
+    </header>
+    for cover in @covers { <CoverLine calendar={@calendar} cover={cover}/> }
+    <small class="muted">
+      "Counts are of the days to come. Dates are in {words.zone_time(@calendar.zone)}."
+    </small>
+  </div>
+
+  chosen =
+    @covers.get(@covers.find_where(cover => cover.specialty == @specialty) else 0) else return
+
+  <tabs.Tabs
+    id="specialties"
+    aria-label="Specialties"
+    items={@covers.map(cover => cover.specialty)}
+    selected={chosen.specialty}
+    on.select={@specialty = value}
+  >
+    view label(name) { {name} }
+  </tabs.Tabs>
+  <tabs.Panel id="specialties" class="stack">
+    <Planners id={id} calendar={@calendar} cover={chosen}/>
+  </tabs.Panel>
+}
+
+view CoverLine(calendar: Calendar, cover: Cover) {
+  live count = calendar.count_to_come(cover.covered, true)
+  live marks = cover.covered.map(is_covered => if is_covered {
+    Mark { tone: :covered, note: "Covered" }
+  } else {
+    Mark { tone: :open, note: "Open" }
+  })
+
+  <div class="line">
+    <div>
+      <strong>{cover.specialty}</strong>
+      <small>"{@count} of {words.days(calendar.days_left())}"</small>
+    </div>
+    <div class="days">
+      <DayStrip
+        calendar={calendar}
+        marks={@marks}
+        label="The days that {cover.specialty} has covered"
+      />
+    </div>
+  </div>
+}
+
+view Planners(id: Text, calendar: Calendar, cover: Cover) {
+  <OpenDays calendar={calendar} is_open={cover.covered.map(is_covered => not is_covered)}/>
+  <div class="card stack pairs">
+    <h2>"Pairs"</h2>
+    if cover.pairs.is_empty() { <p class="muted">"No pair has formed yet."</p> }
+    for pair in cover.pairs key (pair.first.id, pair.second.id) {
+      <PairLine id={id} calendar={calendar} pair={pair}/>
+    }
+  </div>
+  <div class="card stack unpaired">
+    <h2>"Looking for a partner"</h2>
+    if cover.unpaired.is_empty() { <p class="muted">"Nobody is looking."</p> }
+    for alone in cover.unpaired key alone.planner.id {
+      <UnpairedLine id={id} calendar={calendar} alone={alone}/>
+    }
+  </div>
+}
+
+view PairLine(id: Text, calendar: Calendar, pair: Pair) {
+  live names = "{pair.first.name} and {pair.second.name}"
+  live marks = pair.takers.map(taker => taker_mark(taker, pair.first.name, pair.second.name))
+
+  fn split() {
+    if await dialog.confirm(
+      "Split {@names}?",
+      detail: "Their roster will be deleted.",
+      accept: "Split them",
+      is_destructive: true,
+    ) {
+      await Server.coverage.split_pair(id, pair.first.id, pair.second.id)
+    }
+  }
+
+  <div class="line">
+    <div>
+      <p>
+        <i class="swatch tone-mine"></i>
+        "{pair.first.name} · {calendar.count_to_come(pair.takers, :first)}"
+      </p>
+      <p>
+        <i class="swatch tone-theirs"></i>
+        "{pair.second.name} · {calendar.count_to_come(pair.takers, :second)}"
+      </p>
+    </div>
+    <div class="days">
+      <DayStrip calendar={calendar} marks={@marks} label="The roster of {@names}"/>
+    </div>
+    if calendar.days_left() > 0 {
+      <button class="ghost small" aria-label="Split {@names}" on.click={await split()}>
+        "Split"
+      </button>
+    }
+  </div>
+}
+
+view UnpairedLine(id: Text, calendar: Calendar, alone: Unpaired) {
+  live name = alone.planner.name
+  live marks = alone.workable.map(can => if can {
+    Mark { note: "Could work it" }
+  } else {
+    Mark { tone: :open, note: "Can't work it" }
+  })
+
+  fn remove() {
+    if await dialog.confirm(
+      "Take {@name} out of this campaign?",
+      detail: "Their hours for it will be deleted.",
+      accept: "Take them out",
+      is_destructive: true,
+    ) {
+      await Server.coverage.remove_planner(id, alone.planner.id)
+    }
+  }
+
+  <div class="line">
+    <div>
+      <p>{@name}</p>
+      <small>"Could work {words.days(calendar.count_to_come(alone.workable, true))}"</small>
+    </div>
+    <div class="days">
+      <DayStrip calendar={calendar} marks={@marks} label="The days that {@name} could work"/>
+    </div>
+    if calendar.days_left() > 0 {
+      <button class="ghost small" aria-label="Remove {@name}" on.click={await remove()}>
+        "Remove"
+      </button>
+    }
+  </div>
+}

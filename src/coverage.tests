@@ -1,0 +1,64 @@
+import test_tabs { css }
+import server/scenarios { wait }
+import ./account { signed_in }
+import ./entries { entered }
+import ./main { play }
+import ./matches { Team, tones }
+import ./partnerships { paired_team, send_accept, send_ask }
+import ./people
+import ./rosters { partner_id, roster_text }
+import ./samples { daily }
+
+with scenarios
+
+test "a team lead sees what the pairs cover between them, and who is still looking" with test_tabs {
+  play(() => {
+    Team { id, cy, .. } = paired_team()
+    send_ask(id, entered(id, "di", daily("18:00", "00:00")), "cy")
+    send_accept(id, cy, "di")
+    _ = entered(id, "ed", daily("03:00", "15:00"), "Arm")
+    wait(25h)
+
+    tab = signed_in("admin").open_tab("/campaigns/{id}/coverage")
+    expect tab.texts(css(".overview .line small")) == ["6 of 7 days", "0 of 7 days"]
+    expect tones(tab, ".overview .line:first-of-type rect") == "{"covered ".repeat(6)}open covered"
+    expect tab.texts(css(".open-days li")) == ["Day 7 · Mar 9"]
+    expect tab.texts(css(".pairs p")) == ["ann · 2", "bo · 3", "cy · 2", "di · 1"]
+    expect tones(tab, ".pairs .line:last-child rect") == "mine mine open theirs open open open mine"
+
+    tab.click(css("[role=tab]", text: "Arm"))
+    expect tab.is_visible("No pair has formed yet.") and tab.is_visible("Could work 2 days")
+    expect tones(tab, ".unpaired rect") == "plain open open open open open plain plain"
+  })
+}
+
+test "only a team lead sees the coverage, splits a pair or takes a planner out" with test_tabs {
+  play(() => {
+    Team { id, ann, bo, cy } = paired_team()
+    (lead, ann_id, bo_id) = (signed_in("admin"), partner_id(id, bo), partner_id(id, ann))
+    expect cy.send(Server.coverage.by_specialty(id)) fails e and e.kind is :forbidden
+    expect cy.send(Server.coverage.split_pair(id, ann_id, bo_id)) fails e and e.kind is :forbidden
+    expect cy.send(Server.coverage.remove_planner(id, bo_id)) fails e and e.kind is :forbidden
+    expect lead.send(Server.coverage.remove_planner(id, bo_id)) fails e
+      and e.message.contains("split the pair first")
+    expect lead.send(Server.coverage.split_pair(id, ann_id, "someone")) fails e
+      and e.message.contains("aren't partners")
+
+    tab = lead.open_tab("/campaigns/{id}/coverage")
+    for button in ["Split ann and bo", "Split them", "Remove bo", "Take them out"] {
+      tab.click(button)
+    }
+
+    expect tab.texts(css(".unpaired p")) == ["ann", "cy"]
+  })
+}
+
+test "a planner who is disabled gives up their seat, unless the campaign has finished" {
+  (delay, roster) = each((25h, ""), (9 * 24h, "MMMPPP.."))
+  play(() => {
+    Team { id, ann, .. } = paired_team()
+    wait(delay)
+    signed_in("admin").send(Server.people.set_disabled(partner_id(id, ann), true))
+    expect roster_text(id, ann) == roster
+  })
+}
