@@ -7,10 +7,18 @@ import ./account
 import ./shifts
 import ./state { State }
 
-pub data Listed { key id: Text, campaign: Campaign }
+pub data Listed { key id: Text, campaign: Campaign, begun: Int, my_place: Place? }
 
-export query list(_user: User, db: State) -> List<Listed> {
-  db.campaigns.all().reversed().map(row => Listed { id: row.key(), campaign: row.value().details })
+// The newest is first, but those that have finished come last.
+export query list(user: User, now: Now, db: State) -> List<Listed> {
+  listed = db.campaigns.all().reversed().map(row => Listed {
+    id: row.key(),
+    campaign: row.value().details,
+    begun: shifts.count_begun(shifts.of(row.value().details.timing), now),
+    my_place: place_of(db, user, row.key()),
+  })
+
+  listed.sorted_by(it => it.begun == it.campaign.timing.day_count)
 }
 
 // Where a planner stands in a campaign that they've joined.

@@ -2,6 +2,8 @@ import test_tabs { BrowserTab, css }
 import server/scenarios { anonymous, wait }
 import ./account { joined, signed_in }
 import ./main { play }
+import ./matches { Team, mobility_team }
+import ./partnerships { send_accept, send_ask }
 import ./samples { at, date, jezero }
 import ./setup
 
@@ -32,5 +34,20 @@ test "the table and the chart show each shift, even across midnight" with test_t
     expect bars(tab, 4) == ["31 1080 360"]
     expect bars(tab, 5) == ["41 1260 180", "51 0 180"]
     expect tab.is_visible("Day 2 of 8") and tab.count(css("g.past")) == 2
+  })
+}
+
+test "the list of campaigns tells each planner where they stand" with test_tabs {
+  play(() => {
+    Team { id, ann, bo, cy } = mobility_team()
+    expect joined("di").open_tab("/").is_visible("You haven't joined")
+    tab = ann.open_tab("/")
+    expect tab.is_visible("Mobility, no partner yet") and tab.is_visible("Not started")
+    for asker in [bo, cy] { send_ask(id, asker, "ann") }
+    wait(5s)
+    expect tab.is_visible("2 planners have asked you")
+    send_accept(id, ann, "cy")
+    wait(5s)
+    expect tab.is_visible("Mobility, with cy")
   })
 }

@@ -1,6 +1,5 @@
 // The heading and the links that a campaign's screens share.
 import router
-import ../../share/calendar { Calendar }
 import ../../src/account
 import ../../src/campaigns
 import ./layout { Shell }
@@ -16,11 +15,9 @@ pub view CampaignLayout(id: Text, children: view()) at "/campaigns/{id}" in Shel
   <header>
     <hgroup>
       <h1>{@shown.campaign.name}</h1>
-      <p>
-        "{words.days(@timing.day_count)} · {words.length(@timing.length)} shifts · {words.drift(@timing.drift)} later each day · set up by {@shown.added_by}"
-      </p>
+      <p>"{words.timing(@timing)} · set up by {@shown.added_by}"</p>
     </hgroup>
-    <Progress calendar={@shown.calendar}/>
+    <Progress begun={@shown.calendar.begun} day_count={@timing.day_count}/>
   </header>
   <nav class="subnav" aria-label="Campaign">
     <a href="/campaigns/{id}" aria-current={if @screen == "" { "page" }}>
@@ -47,13 +44,13 @@ pub view CampaignLayout(id: Text, children: view()) at "/campaigns/{id}" in Shel
   children()
 }
 
-view Progress(calendar: Calendar) {
-  if calendar.days_left() == 0 {
+pub view Progress(begun: Int, day_count: Int) {
+  if begun == day_count {
     <span class="badge">"Finished"</span>
-  } else if calendar.begun == 0 {
+  } else if begun == 0 {
     <span class="badge primary">"Not started"</span>
   } else {
-    <span class="badge success">"Day {calendar.begun} of {calendar.shifts.size}"</span>
+    <span class="badge success">"Day {begun} of {day_count}"</span>
   }
 }
 

@@ -1,7 +1,7 @@
 // How times and amounts are written. Clocks have 24 hours, since a shift may start at any of them.
 import locale
 import time
-import ../../share/campaign { Drift, ShiftLength }
+import ../../share/campaign { Drift, ShiftLength, Timing }
 import ../../share/clock { LocalShift, day_of, minute_of_day, weekday_of }
 
 // "Mar 2"
@@ -29,7 +29,12 @@ pub fn zone_time(zone: Str) -> Text {
   "{city.replace("_", " ")} time"
 }
 
-pub fn drift(amount: Drift) -> Text {
+// "90 days · 8 h shifts · 40 min later each day"
+pub fn timing(of: Timing) -> Text {
+  "{days(of.day_count)} · {length(of.length)} shifts · {drift(of.drift)} later each day"
+}
+
+fn drift(amount: Drift) -> Text {
   if amount.seconds == 0 {
     "{amount.minutes} min"
   } else {
@@ -37,7 +42,7 @@ pub fn drift(amount: Drift) -> Text {
   }
 }
 
-pub fn length(amount: ShiftLength) -> Text {
+fn length(amount: ShiftLength) -> Text {
   if amount.minutes == 0 { "{amount.hours} h" } else { "{amount.hours} h {amount.minutes} min" }
 }
 

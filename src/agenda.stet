@@ -1,0 +1,57 @@
+// The shifts that a planner has ahead of them.
+import server/backend { Now, User }
+import ../share/clock { LocalShift }
+import ./access
+import ./rosters
+import ./shifts { Shift }
+import ./state { State }
+import ./zones
+
+// `local` is the shift on the clocks in `zone`, which is the planner's own.
+pub data Duty {
+  campaign_id: Text,
+  campaign_name: Text,
+  day: Int,
+  shift: Shift,
+  zone: Text,
+  local: LocalShift,
+  has_clash: Bool = false,
+}
+
+// These are from every campaign, with the soonest first. One that's under way is included.
+export query mine(user: User, now: Now, db: State) -> List<Duty> {
+  duties = db.campaigns.all().keys().flat_map(id => duties_in(db, user, id, now))
+  duties
+    .sorted_by(duty => duty.shift.starts)
+    .map(duty => Duty { ..duty, has_clash: duties.any(other => clash(duty, other)) })
+}
+
+fn clash(one: Duty, other: Duty) -> Bool {
+  one.shift.starts < other.shift.ends
+    and other.shift.starts < one.shift.ends
+    and one.campaign_id != other.campaign_id
+}
+
+fn duties_in(db: State, user: User, id: Str, now: Moment) -> List<Duty> {
+  partner_id = access.find_planner(db, user.id, id)?.partner_id else return []
+  zone = access.own_hours(db, user, id)?.zone else panic("a planner has hours")
+  (schedule, place) = (access.find_schedule(db, id, now), zones.saved(zone))
+  campaign_name = access.find_campaign(db, id).details.name
+
+  var duties = List<Duty>()
+  for day, planned in rosters.days_of(db, schedule, user.id, partner_id) {
+    shift = schedule.shifts[day]
+    if planned.taker is :first and shift.ends > now {
+      duties.push(Duty {
+        campaign_id: id,
+        campaign_name,
+        day,
+        shift,
+        zone,
+        local: shift.on_clocks(place),
+      })
+    }
+  }
+
+  duties
+}

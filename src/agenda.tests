@@ -1,0 +1,43 @@
+import test_tabs { css }
+import server/scenarios { wait }
+import ../share/campaign { Campaign }
+import ./account { joined, signed_in }
+import ./entries { save_entry }
+import ./main { play }
+import ./matches { Team }
+import ./partnerships { paired_team, send_accept, send_ask }
+import ./samples { at, daily, jezero }
+import ./setup
+
+with scenarios
+
+test "a planner's next shifts are their own, and include one that's under way" with test_tabs {
+  play(() => {
+    ann = paired_team().ann
+    wait(52h)
+    tab = ann.open_tab("/")
+    expect tab.texts(css(".duties h3")) == ["Wed, Mar 3", "Thu, Mar 4"]
+    expect tab.texts(css(".duties .times")) == ["12:00–18:00", "15:00–21:00"]
+    expect tab.texts(css(".duties a")) == ["Jezero, day 2", "Jezero, day 3"]
+  })
+}
+
+test "shifts in two campaigns clash if they overlap, but not if they only touch" with test_tabs {
+  (first_start, clashes) = each(("14:59", 2), ("15:00", 0))
+  var gale = Campaign { ..jezero(), name: "Gale" }
+  gale.timing.first_start = at(first_start)
+  gale.timing.day_count = 1
+  play(() => {
+    Team { ann, cy, .. } = paired_team()
+    id = signed_in("admin").send(Server.setup.add(gale))
+    save_entry(ann, id, daily("09:00", "21:00"))
+    save_entry(cy, id, daily("06:00", "18:00"))
+    send_ask(id, ann, "cy")
+    send_accept(id, cy, "ann")
+
+    tab = ann.open_tab("/")
+    expect tab.texts(css(".duties a"))[..3] == ["Jezero, day 1", "Gale, day 1", "Jezero, day 2"]
+    expect tab.count(css(".duties .badge")) == clashes
+    expect tab.has_text(css("body"), "2 of your shifts clash") == (clashes > 0)
+  })
+}
