@@ -2,6 +2,7 @@
 import server/backend { Now, User }
 import ../share/clock { LocalShift }
 import ./access
+import ./ical { CalendarEvent }
 import ./rosters
 import ./shifts { Shift }
 import ./state { State }
@@ -24,6 +25,18 @@ export query mine(user: User, now: Now, db: State) -> List<Duty> {
   duties
     .sorted_by(duty => duty.shift.starts)
     .map(duty => Duty { ..duty, has_clash: duties.any(other => clash(duty, other)) })
+}
+
+// The planner's shifts in one campaign, as a file for their calendar app.
+export query calendar_file(user: User, now: Now, db: State, id: Text) -> Text {
+  events = duties_in(db, user, id, now).map(duty => CalendarEvent {
+    id: "{id}-{duty.day + 1}",
+    title: "{duty.campaign_name}: day {duty.day + 1}",
+    starts: duty.shift.starts,
+    ends: duty.shift.ends,
+  })
+
+  ical.write(events, now)
 }
 
 fn clash(one: Duty, other: Duty) -> Bool {

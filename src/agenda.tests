@@ -41,3 +41,16 @@ test "shifts in two campaigns clash if they overlap, but not if they only touch"
     expect tab.has_text(css("body"), "2 of your shifts clash") == (clashes > 0)
   })
 }
+
+test "a planner downloads their own shifts for their calendar" with test_tabs {
+  play(() => {
+    Team { id, bo, .. } = paired_team()
+    tab = bo.open_tab("/campaigns/{id}/partner")
+    tab.click("Download my shifts")
+    text = tab.downloads()[0].text()
+    expect text.lines().count(line => line == "BEGIN:VEVENT") == 3
+    expect text.contains(
+      "DTSTART:20270306T210000Z\r\nDTEND:20270307T030000Z\r\nSUMMARY:Jezero: day 5\r\n"
+    )
+  })
+}

@@ -1,8 +1,10 @@
 // What an agreed pair sees: who takes each day, and which days are open.
+import browser
 import icons { Icon }
 import widgets/dialog
 import widgets/toasts
 import ../../share/calendar { Calendar }
+import ../../src/agenda
 import ../../src/entries { Fit }
 import ../../src/partnerships
 import ../../src/rosters { Roster }
@@ -20,6 +22,9 @@ pub view RosterView(id: Text, fit: Fit, roster: Roster) {
     <h2>"You share a seat with {roster.partner_name}"</h2>
     <div class="row">
       if fit.calendar.days_left() > 0 {
+        <button class="ghost" on.click={await download_shifts(id)}>
+          <Icon name={icons.calendar_plus}/>"Download my shifts"
+        </button>
         <button class="ghost" on.click={await even_out(id, roster)}>
           <Icon name={icons.scale}/>"Even out"
         </button>
@@ -65,6 +70,11 @@ pub fn taker_mark(taker: Taker, first_name: Str, second_name: Str) -> Mark {
     :second => Mark { tone: :theirs, note: second_name }
     :nobody => Mark { tone: :open, note: "Open" }
   }
+}
+
+fn download_shifts(id: Text) {
+  text = await Server.agenda.calendar_file(id)
+  Files.download(File([text], "shifts.ics"))
 }
 
 fn even_out(id: Text, roster: Roster) {
