@@ -87,7 +87,7 @@ test "a campaign can't start at a time that the clocks skip" {
 
 // ## Changing a campaign
 
-fn change(id: Str, make_edit: fn(edit Campaign)) {
+pub fn change_campaign(id: Str, make_edit: fn(edit Campaign)) {
   lead = signed_in("admin")
   was = lead.send(Server.setup.to_edit(id))
   var now = copy was
@@ -108,7 +108,7 @@ test "moving the shifts shares each pair's days out afresh" with test_tabs {
 test "moving the shifts into the past doesn't say that anyone worked them" {
   play(() => {
     Team { id, ann, .. } = paired_team()
-    change(id, campaign => { campaign.timing.first_date = date("2027-02-28") })
+    change_campaign(id, campaign => { campaign.timing.first_date = date("2027-02-28") })
     expect roster_text(id, ann) == ".MMPPP.."
   })
 }
@@ -118,13 +118,13 @@ test "once a pair has worked, only the number of days can change, and their swap
     Team { id, ann, .. } = paired_team()
     ann.send(Server.rosters.assign(id, partner_id(id, ann), 2, false))
     wait(52h)
-    expect change(id, campaign => { campaign.timing.drift.seconds = 1 }) fails e
+    expect change_campaign(id, campaign => { campaign.timing.drift.seconds = 1 }) fails e
       and e.message.contains("the times are fixed")
-    expect change(id, campaign => { campaign.timing.day_count = 1 }) fails e
+    expect change_campaign(id, campaign => { campaign.timing.day_count = 1 }) fails e
       and e.message.contains("have passed")
-    change(id, campaign => { campaign.timing.day_count = 4 })
+    change_campaign(id, campaign => { campaign.timing.day_count = 4 })
     expect roster_text(id, ann) == "MMPP"
-    change(id, campaign => { campaign.timing.day_count = 10 })
+    change_campaign(id, campaign => { campaign.timing.day_count = 10 })
     expect roster_text(id, ann) == "MMPPPP..MM"
   })
 }
@@ -132,9 +132,9 @@ test "once a pair has worked, only the number of days can change, and their swap
 test "a specialty can be removed only if it has no planners" {
   play(() => {
     id = paired_team().id
-    expect change(id, campaign => { campaign.specialties = ["Arm"] }) fails e
+    expect change_campaign(id, campaign => { campaign.specialties = ["Arm"] }) fails e
       and e.message == "Mobility has planners, so it can't be removed."
-    change(id, campaign => { campaign.specialties = ["Mobility"] })
+    change_campaign(id, campaign => { campaign.specialties = ["Mobility"] })
   })
 }
 

@@ -6,6 +6,7 @@ import server/saved_state
 import server/store
 import ../share/campaign { Campaign, Specialty }
 import ../share/hours { Hours }
+import ./notices
 import ./roles { Role }
 import ./roster_rules
 import ./rules { Author }
@@ -67,6 +68,10 @@ pub State is saved_state.Stored {
   keeps_members = true
   keeps_jobs = true
   staff_role = Role.lead.rank()  // The lowest rank for an export that takes `Staff`.
+
+  fn add_to_change(before: State, edit after: State, edit tx: saved_state.Tx) {
+    notices.queue_for_change(before, after, edit tx)
+  }
 
   // This runs after every change, whichever mutation, job or sign-up made it. If a rule is broken,
   // nothing is saved. To add a rule, copy one of these, and test it in state.tests.

@@ -1,0 +1,116 @@
+// Mail that tells a planner when someone else has changed their plans.
+import error
+import json { Json }
+import smtp
+import server/backend { Tx }
+import server/jobs
+import server/mail
+import ./account
+import ./mail_settings { Mailer }
+import ./state { database, State }
+
+type Topic = asked | roster | ended
+
+// `other_id` is the planner who asked, or the partner.
+data Notice { topic: Topic, campaign_id: Text, to_id: Text, other_id: Text }
+
+Notice is Json { is_saved = true }
+
+data Notices {}
+
+Notices is jobs.Queue {
+  name = "notices"
+  Value = Notice
+}
+
+// A notice waits this long, so that a run of swaps makes one mail, and a slip that's undone none.
+const delay = 5m
+
+// This sees every change, so no mutation has to remember to tell anyone.
+pub fn queue_for_change(before: State, after: State, edit tx: Tx) {
+  for notice in notices_for(before, after) {
+    owner: Text = "{notice.topic.name}/{notice.campaign_id}/{notice.to_id}/{notice.other_id}"
+    if notice.to_id != tx.user_id and Notices {}.count_for(tx, owner) == 0 {
+      Notices {}.add(edit tx, owner, notice)
+    }
+  }
+}
+
+fn notices_for(before: State, after: State) -> List<Notice> {
+  var notices = List<Notice>()
+  _ = after.requests.all_changes(before.requests, ((campaign_id, other_id, to_id), _, request) => {
+    if request == :waiting {
+      notices.push(Notice { topic: :asked, campaign_id, to_id, other_id })
+    }
+
+    true
+  })
+
+  _ = after.rosters.all_changes(before.rosters, (key, _, roster) => {
+    notices.append(to_both(key, if roster is none { :ended } else { :roster }))
+    true
+  })
+
+  // Shifts can move while each stays with the same partner.
+  _ = after.campaigns.all_changes(before.campaigns, (id, was, now) => {
+    if was?.details.timing != now?.details.timing {
+      for key in after.rosters.all().under(id).keys() { notices.append(to_both(key, :roster)) }
+    }
+
+    true
+  })
+
+  notices
+}
+
+fn to_both(pair: state.PairKey, topic: Topic) -> List<Notice> {
+  (campaign_id, first_id, second_id) = pair
+  [
+    Notice { topic, campaign_id, to_id: first_id, other_id: second_id },
+    Notice { topic, campaign_id, to_id: second_id, other_id: first_id },
+  ]
+}
+
+// This is none for news that's no longer true.
+fn subject_of(db: State, notice: Notice) -> Text? {
+  Notice { topic, campaign_id, to_id, other_id } = notice
+  campaign = db.campaigns.get(campaign_id)?.details.name else "A deleted campaign"
+  name = account.name_of(db, other_id)
+  are_partners = db.partners.get((campaign_id, to_id)) == other_id
+  match topic {
+    :asked if db.requests.get((campaign_id, other_id, to_id)) == :waiting =>
+      "{campaign}: {name} would like to share a seat with you"
+    :roster if are_partners => "{campaign}: you have a new roster with {name}"
+    :ended if not are_partners => "{campaign}: your partnership with {name} has ended"
+    else => none
+  }
+}
+
+// Sends the notices until the server stops. account_mail.stet logs what's wrong with the settings.
+pub fn send_all() {
+  (mailer, site_url) = (mail_settings.mailer(), mail_settings.site_url()) catch _ { return }
+  Notices {}.run_calls(database, :one_peer, job => send(mailer, site_url, job))
+}
+
+fn send(mailer: Mailer, site_url: Href, job: jobs.Job<Notice>) {
+  waited = Clock.now() - job.added_at
+  if waited < delay { fail jobs.again_in(delay - waited) }
+
+  subject = subject_of(database.state(), job.value) else return
+  member = database.members().get(job.value.to_id) else return
+  if member.disabled { return }
+  address =
+    smtp.Address.parse_international(member.name) else fail jobs.give_up(error.other("bad address"))
+  link: Href = "{site_url}/campaigns/{job.value.campaign_id}/partner"
+  message = smtp.Mail {
+    sender: smtp.Mailbox { name: "", address: mailer.sender },
+    to: [smtp.Mailbox { name: "", address }],
+    // A name may have a line break, but a subject can't.
+    subject: subject.words().list().join(" "),
+    text: "{subject}.\n\n{link}\n",
+  }
+
+  with mail.Transport = mailer.relay {
+    jobs.require_sent(mail.try_send(job.idempotency_key, message))
+  }
+}

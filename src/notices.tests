@@ -1,0 +1,54 @@
+import server/scenarios { Checkpoint, checkpoint, kill, last_as_reply, start, wait }
+import ./main { play }
+import ./matches { Team, mobility_team }
+import ./partnerships { offer, paired_team, send_ask }
+import ./rosters { partner_id }
+import ./setup { change_campaign }
+
+with scenarios
+
+// How many mails someone has had, and the first line of the latest.
+fn mail_to(name: Str, since: Checkpoint) -> (Int, Text) {
+  sent = since.outgoing_calls("MAIL {name}@example.com")
+  if sent.is_empty() { (0, "") } else { (sent.size, last_as_reply(sent).body.lines()[0]) }
+}
+
+test "a request is mailed, even across a restart, unless it's withdrawn first" {
+  play(() => {
+    (Team { id, ann, .. }, since) = (mobility_team(), checkpoint())
+    for name in ["bo", "cy"] { send_ask(id, ann, name) }
+    ann.send(Server.partnerships.withdraw(id, offer(id, ann, "cy").value.planner_id))
+    kill()
+    start([])
+    wait(10m)
+    expect mail_to("bo", since) == (1, "Jezero: ann would like to share a seat with you.")
+    expect mail_to("cy", since).0 == 0 and mail_to("ann", since).0 == 0
+  })
+}
+
+test "a partner gets one mail for a run of swaps, and another when the partnership ends" {
+  play(() => {
+    Team { id, ann, .. } = paired_team()
+    wait(10m)
+    (since, bo_id) = (checkpoint(), partner_id(id, ann))
+    for to_me in [false, true, false] { ann.send(Server.rosters.assign(id, bo_id, 2, to_me)) }
+    wait(10m)
+    expect mail_to("bo", since) == (1, "Jezero: you have a new roster with ann.")
+
+    ann.send(Server.partnerships.end(id, bo_id))
+    wait(10m)
+    expect mail_to("bo", since) == (2, "Jezero: your partnership with ann has ended.")
+    expect mail_to("ann", since).0 == 0
+  })
+}
+
+test "both partners hear that the shifts have changed, even if no day changes hands" {
+  play(() => {
+    id = paired_team().id
+    wait(10m)
+    since = checkpoint()
+    change_campaign(id, campaign => { campaign.timing.length.hours = 5 })
+    wait(10m)
+    expect mail_to("ann", since).0 == 1 and mail_to("bo", since).0 == 1
+  })
+}
