@@ -36,9 +36,14 @@ fn escaped(text: Str) -> Text {
 
 // A long line goes on in the next, after a space.
 fn folded(line: Str) -> Text {
-  start = line.first_bytes(max_line_bytes)
-  rest = line.strip_prefix(start) else never
-  if rest.is_empty() { "{start}\r\n" } else { "{start}\r\n{folded(" {rest}")}" }
+  var done = "", rest = Text(line)
+  while rest.size > max_line_bytes {
+    start = Text(rest.first_bytes(max_line_bytes))
+    done.add("{start}\r\n")
+    rest = " {rest.strip_prefix(start) else never}"
+  }
+
+  "{done}{rest}\r\n"
 }
 
 expect escaped("a,b;c\\\r\nd") == `a\,b\;c\\\nd`
