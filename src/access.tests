@@ -1,9 +1,18 @@
+import calls { Edit, Seen }
 import server/access_test { Customer }
-import server/scenarios { anonymous }
+import server/scenarios { TestClient, anonymous }
 import server/two_worlds
+import ../share/campaign { Campaign }
+import ../share/hours { TimeOff }
 import ./account { joined, signed_in }
+import ./entries { Entry, entered, save_entry }
 import ./main { play }
+import ./matches { Team, mobility_team }
+import ./partnerships { offer, paired_team, send_accept, send_ask }
 import ./people { invited }
+import ./rosters { partner_id }
+import ./samples { daily, date, jezero }
+import ./setup
 
 // This fails if a user can see or change what's another's, or use what's only for staff. It finds
 // each export by itself. What the app is meant to share is listed here.
@@ -15,12 +24,18 @@ test "each route keeps users apart" with scenarios {
     :shared("/_calls/campaigns/list"),
     :shared("/_calls/campaigns/one"),
     :shared("/_calls/zones/search"),
+
+    // Anyone may try their hours against a campaign, and join it, which shows them its planners.
+    :shared_input("POST /_calls/entries/preview", "id"),
+    :shared_input("POST /_calls/entries/leave", "id"),
+    :shared_input("POST /_calls/entries/save", "id"),
+    :shared_input("POST /_calls/entries/save", "specialty"),
+    :grants_access("POST /_calls/entries/save"),
   ])
 }
 
 // The test above lets a `:shared` route send anything. This one plays a scene twice, changing only
-// a secret, and fails if any route then sends an outsider something different. Copy it for each
-// thing that your app hides, such as a private title or a bid.
+// a secret, and fails if any route then sends an outsider something different.
 test "only staff can tell what a member's email address is" with scenarios {
   set_time_limit(5m)
   two_worlds.run(play, worlds => {
@@ -30,6 +45,40 @@ test "only staff can tell what a member's email address is" with scenarios {
       outsiders: [bo, anonymous()],
       () => admin.post_call(Server.people.invite("Ann", "ann@example.com", :planner)),
       () => admin.post_call(Server.people.invite("Ann", "amy@example.com", :planner)),
+    )
+  })
+}
+
+// Ann's two sets of hours differ in every way, but both contain just days 1, 2 and 3.
+test "nobody learns more of a planner's hours than which days they could work" with scenarios {
+  set_time_limit(5m)
+  has_partner = each(false, true)
+  holiday = TimeOff { id: 1, first: date("2027-03-08"), last: date("2027-03-20") }
+  in_madrid = Hours { ..daily("09:30", "23:00"), zone: "Europe/Madrid", time_off: [holiday] }
+  two_worlds.run(play, worlds => {
+    Team { id, ann, bo, cy } = if has_partner { paired_team() } else { mobility_team() }
+    was = ann.send(Server.entries.mine(id))
+    savings = [daily("08:00", "21:00"), copy in_madrid].map(
+      hours => Server.entries.save(id, Edit.of(was, some(Entry { specialty: "Mobility", hours })))
+    )
+    _ = worlds.secretly_either(
+      owner: ann,
+      outsiders: [bo, cy, signed_in("admin"), anonymous()],
+      () => ann.post_call(savings[0]),
+      () => ann.post_call(savings[1]),
+    )
+  })
+}
+
+test "only the two planners can tell that one has asked the other" with scenarios {
+  set_time_limit(5m)
+  two_worlds.run(play, worlds => {
+    Team { id, ann, cy, .. } = mobility_team()
+    asking = Server.partnerships.ask(id, offer(id, ann, "bo"))
+    _ = worlds.secretly(
+      owner: ann,
+      outsiders: [cy, signed_in("admin")],
+      () => ann.post_call(asking),
     )
   })
 }
@@ -47,11 +96,31 @@ fn set_up_users(name: Str) -> Customer {
   expect signed_out.post("/_calls/sign_out", "").status() == 204
   ((clerk, _), (leaver, leaver_id)) =
     (invited("clerk-{name}", :lead), invited("left-{name}", :lead))
+  friend = joined("friend-{name}")
+  use_every_feature(name, user, friend, admin)
   Customer {
-    people: [user],
+    people: [user, friend],
     staff: [copy admin, copy clerk],  // They may see every user's data.
-    staff_only: ["/_calls/people/*", "/_calls/setup/*"],
+    staff_only: ["/_calls/people/*", "/_calls/setup/*", "/_calls/coverage/*"],
     refused: [(signed_out, "/_calls/account/my_name"), (clerk, only_for_admins)],
     leavers: [(leaver, admin.new_call(Server.people.set_disabled(leaver_id, true)))],
+  }
+}
+
+// This leaves `user` with a partner in one campaign, and a request to answer in another.
+fn use_every_feature(name: Str, user: TestClient, friend: TestClient, admin: TestClient) {
+  (friend_name, hours) = (Text("friend-{name}"), daily("09:00", "21:00"))
+  _ = admin.send(Server.setup.preview(jezero().timing))
+  for is_accepted in [true, false] {
+    id = admin.send(Server.setup.add(Campaign { ..jezero(), specialties: [name] }))
+    _ = user.send(Server.entries.preview(id, hours))
+    save_entry(user, id, hours, name)
+    save_entry(friend, id, daily("12:00", "06:00"), name)
+    send_ask(id, friend, name)
+    if is_accepted {
+      send_accept(id, user, friend_name)
+      user.send(Server.rosters.assign(id, partner_id(id, user), 2, true))
+      user.send(Server.rosters.even_out(id, partner_id(id, user)))
+    }
   }
 }

@@ -18,8 +18,8 @@ pub data Match {
 
 // The best match is first. Someone who hasn't joined, or who has a partner, has none.
 export query list(user: User, now: Now, db: State, id: Text) -> List<Match> {
-  schedule = access.find_schedule(db, id, now)
   me = access.find_planner(db, user.id, id) else return []
+  schedule = access.find_schedule(db, id, now)
   ranked_for(db, schedule, me).map(ranked => Match {
     offer: offer_of(ranked),
     name: ranked.candidate.name,
