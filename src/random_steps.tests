@@ -1,0 +1,106 @@
+// Three planners do things in any order, and what they're shown is compared with a simple model.
+import calls { Seen }
+import server/scenarios { TestClient, wait }
+import ./entries { save_entry }
+import ./main { play }
+import ./matches { Offer, Team, mobility_team }
+import ./partnerships { offer, send_ask }
+import ./rosters
+import ./samples { daily }
+
+type Who = Int where 0 <= it < 3
+
+// Jezero's shifts start and end on multiples of three hours, so the model counts in those.
+type Slot = Int where 0 <= it < 8
+
+type Action =
+  | ask
+  | accept
+  | decline
+  | withdraw
+  | end
+  | even_out
+  | let_a_day_pass
+  | set_hours(Slot, Slot)
+  | assign(Slot, Bool)
+
+data Step { who: Who, other: Who, action: Action }
+
+data Person { client: TestClient, id: Text, from: Slot, until: Slot }
+
+// The first shift fills slots 3 and 4, and each is one slot later than the last.
+fn Person.can_work(self, day: Int) -> Bool {
+  length = (@until - @from - 1).floor_mod(8) + 1
+  [day + 3, day + 4].all(slot => (slot - @from).floor_mod(8) < length)
+}
+
+fn take_step(id: Str, edit people: List<Person>, step: Step) {
+  (client, other_id) = (copy people[step.who].client, copy people[step.other].id)
+  listed = client.send(Server.matches.list(id)).map(it => it.offer)
+  seen = Seen.of(listed.first_where(it => it.planner_id == other_id)
+    else Offer { planner_id: other_id, days_together: 0 })
+  match step.action {
+    :ask => client.send(Server.partnerships.ask(id, seen))
+    :accept => client.send(Server.partnerships.accept(id, seen))
+    :decline => client.send(Server.partnerships.decline(id, other_id))
+    :withdraw => client.send(Server.partnerships.withdraw(id, other_id))
+    :end => client.send(Server.partnerships.end(id, other_id))
+    :even_out => client.send(Server.rosters.even_out(id, other_id))
+    :assign(day, to_me) => client.send(Server.rosters.assign(id, other_id, day, to_me))
+    :let_a_day_pass => wait(27h)
+    :set_hours(from, until) => {
+      save_entry(client, id, daily("{(from * 3).zero_pad(2)}:00", "{(until * 3).zero_pad(2)}:00"))
+      people[step.who].from = from
+      people[step.who].until = until
+    }
+  }
+}
+
+fn check_what_is_shown(id: Str, people: [Person], me: Person, begun: Int) {
+  for found in me.client.send(Server.matches.list(id)) {
+    other = people.first_where(it => it.id == found.offer.planner_id) else never
+    covered = List.filled_by(8, day => day >= begun and (me.can_work(day) or other.can_work(day)))
+    expect found.offer.days_together == covered.count(it => it)
+  }
+
+  roster = me.client.send(Server.rosters.mine(id)) else return
+  partner = people.first_where(it => it.id == roster.partner_id) else never
+  theirs = partner.client.send(Server.rosters.mine(id)) else panic("the partner has no roster")
+  expect theirs.partner_id == me.id and partner.id != me.id
+  for day in begun..8 {
+    expect match (roster.days[day].taker, theirs.days[day].taker) {
+      (:first, :second) => me.can_work(day)
+      (:second, :first) => partner.can_work(day)
+      (:nobody, :nobody) => not me.can_work(day) and not partner.can_work(day)
+      else => false
+    }
+  }
+}
+
+test "whatever the planners do, their rankings and rosters fit their hours" (steps: List<Step>)
+    with scenarios {
+  set_time_limit(5m)
+  play(() => {
+    Team { id, ann, bo, cy } = mobility_team()
+    var people: List<Person> = [
+      Person { client: ann, id: offer(id, bo, "ann").value.planner_id, from: 3, until: 7 },
+      Person { client: bo, id: offer(id, ann, "bo").value.planner_id, from: 5, until: 2 },
+      Person { client: cy, id: offer(id, ann, "cy").value.planner_id, from: 2, until: 6 },
+    ]
+
+    // With requests already waiting, most runs get as far as a partnership.
+    for (asker, name) in [(ann, "bo"), (bo, "cy"), (cy, "ann")] { send_ask(id, asker, name) }
+
+    var begun = 0
+    for step in steps {
+      if step.action is :let_a_day_pass {
+        if begun == 8 { continue }
+        begun += 1
+      }
+
+      // A step may be refused, but it mustn't crash, or get as far as breaking a rule.
+      take_step(id, edit people, step) catch e { expect e.kind is :invalid | :forbidden }
+      for person in people { check_what_is_shown(id, people, person, begun) }
+    }
+  })
+}
