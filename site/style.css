@@ -14,7 +14,7 @@
 fieldset[name=code] { display: contents }
 
 /* Fields side by side, and a field whose label can't go around it. */
-.fields { display: grid; grid-template-columns: repeat(auto-fit, minmax(min(14rem, 100%), 1fr)); gap: 1rem; align-items: start }
+.fields { display: grid; grid-template-columns: repeat(auto-fit, minmax(min(11rem, 100%), 1fr)); gap: 1rem; align-items: start }
 .labeled { --gap: .375rem }
 .amounts { display: grid; grid-template-columns: repeat(2, minmax(0, 1fr)); gap: .5rem }
 
@@ -46,7 +46,7 @@ fieldset[name=code] { display: contents }
 .tone-theirs { --tone: var(--theirs) }
 .tone-both { --tone: light-dark(#a583cf, #c5a8ea) }
 .tone-covered { --tone: light-dark(#2f7d5b, #58b58a) }
-.tone-open { --tone: light-dark(#cbc7c1, #56514c) }
+.tone-open { --tone: light-dark(#cbc7c1, #6b655f) }
 .tone-free { --tone: light-dark(#fdeccf, #3a2c1a) }
 .past { opacity: .35 }
 

@@ -31,6 +31,9 @@ test "the table and the chart show each shift, even across midnight" with test_t
       == ["Fri, Mar 5", "Sat, Mar 6", "Mon, Mar 8"]
     expect tab.texts(css("tbody td:nth-child(3)"))[3..6]
       == ["18:00–00:00", "21:00–03:00 next day", "00:00–06:00"]
+    expect tab.texts(css(".dates span")) == ["Mar 2", "Mar 4", "Mar 6", "Mar 8", "Mar 10"]
+    expect tab.attribute(css("g.shift:nth-of-type(4)"), "data-tip")
+      == "Day 4 · Fri, Mar 5 · 18:00–00:00"
     expect bars(tab, 4) == ["31 1080 360"]
     expect bars(tab, 5) == ["41 1260 180", "51 0 180"]
     expect tab.is_visible("Day 2 of 8") and tab.count(css("g.past")) == 2

@@ -23,7 +23,8 @@ test "a team lead sees what the pairs cover between them, and who is still looki
     expect tab.texts(css(".overview .line small")) == ["6 of 7 days", "0 of 7 days"]
     expect tones(tab, ".overview .line:first-of-type rect") == "{"covered ".repeat(6)}open covered"
     expect tab.texts(css(".open-days li")) == ["Day 7 · Mar 9"]
-    expect tab.texts(css(".pairs p")) == ["ann · 2", "bo · 3", "cy · 2", "di · 1"]
+    expect tab.texts(css(".pairs p"))
+      == ["ann · 2 days", "bo · 3 days", "cy · 2 days", "di · 1 day"]
     expect tones(tab, ".pairs .line:last-child rect") == "mine mine open theirs open open open mine"
 
     tab.click(css("[role=tab]", text: "Arm"))

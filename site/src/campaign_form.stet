@@ -121,6 +121,7 @@ view TimingFields(edit timing: Draft<Timing>) {
     <Field label="First date" type="date" value={edit @timing.first_date} required/>
     <Field label="First start time" type="time" value={edit @timing.first_start} required/>
     <ZoneField label="Time zone" zone={edit @timing.zone}/>
+    <Field label="Number of days" inputmode="numeric" value={edit @timing.day_count} required/>
   </div>
   <div class="fields">
     <fieldset>
@@ -138,7 +139,6 @@ view TimingFields(edit timing: Draft<Timing>) {
         <Amount aria-label="Shift minutes" unit="min" value={edit @timing.length.minutes}/>
       </div>
     </fieldset>
-    <Field label="Number of days" inputmode="numeric" value={edit @timing.day_count} required/>
   </div>
 }
 

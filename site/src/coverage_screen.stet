@@ -108,11 +108,11 @@ view PairLine(id: Text, calendar: Calendar, pair: Pair) {
     <div>
       <p>
         <i class="swatch tone-mine"></i>
-        "{pair.first.name} · {calendar.count_to_come(pair.takers, :first)}"
+        "{pair.first.name} · {words.days(calendar.count_to_come(pair.takers, :first))}"
       </p>
       <p>
         <i class="swatch tone-theirs"></i>
-        "{pair.second.name} · {calendar.count_to_come(pair.takers, :second)}"
+        "{pair.second.name} · {words.days(calendar.count_to_come(pair.takers, :second))}"
       </p>
     </div>
     <div class="days">

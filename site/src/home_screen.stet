@@ -25,12 +25,12 @@ view Home() at "/" in Shell {
     <p class="empty">"There are no campaigns yet. A team lead can add the first."</p>
   }
   <ul class="campaigns">
-    for row in @listed { <CampaignCard row={row}/> }
+    for row in @listed { <CampaignCard row={row} is_lead={@is_lead}/> }
   </ul>
   if not @duties.is_empty() { <NextShifts duties={@duties}/> }
 }
 
-view CampaignCard(row: Listed) {
+view CampaignCard(row: Listed, is_lead: Bool) {
   <li class="card">
     <div class="row">
       <h2><a href="/campaigns/{row.id}">{row.campaign.name}</a></h2>
@@ -40,13 +40,14 @@ view CampaignCard(row: Listed) {
       "From {locale.date(row.campaign.timing.first_date)} · {words.timing(row.campaign.timing)}"
     </p>
     if row.begun < row.campaign.timing.day_count {
-      <div class="row next-step"><NextStep id={row.id} place={row.my_place}/></div>
+      <div class="row next-step"><NextStep id={row.id} place={row.my_place} is_lead={is_lead}/></div>
     }
   </li>
 }
 
-view NextStep(id: Text, place: Place?) {
+view NextStep(id: Text, place: Place?, is_lead: Bool) {
   match place {
+    none if is_lead => <a class="button" href="/campaigns/{id}/coverage">"See the coverage"</a>
     none => {
       <span class="muted">"You haven't joined"</span>
       <a class="button" href="/campaigns/{id}/hours">"Give your hours"</a>

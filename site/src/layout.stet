@@ -35,7 +35,7 @@ pub view Shell(children: view()) in Layout {
     <header>
       <a class="brand" href="/"><Icon name={icons.orbit}/>"Mars Time"</a>
       <nav>
-        <a href="/" aria-current={if @area == "campaigns" { "page" }}>
+        <a href="/" aria-current={if @area == "campaigns" or @area == "new-campaign" { "page" }}>
           <Icon name={icons.calendar_clock}/>"Campaigns"
         </a>
         if @is_lead {

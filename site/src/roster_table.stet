@@ -32,7 +32,7 @@ fn roster_rows(calendar: Calendar, roster: Roster, first_day: Int) -> List<Roste
 pub view RosterTable(id: Text, calendar: Calendar, roster: Roster) {
   var shows_past = calendar.days_left() == 0
   live columns = [
-    data_table.column("day", "Day", width: 80),
+    data_table.column("day", "Day", width: 96),
     data_table.column("date", "Date", sortable: false),
     data_table.column("times", "Shift", sortable: false),
     data_table.column("who", "Taken by", filter: true),
@@ -49,6 +49,7 @@ pub view RosterTable(id: Text, calendar: Calendar, roster: Roster) {
     }
     view cell(row, field) {
       match field {
+        "day" => "Day {row.day}"
         "who" => <span><i class="swatch tone-{row.tone.name}"></i>{row.who}</span>
         "actions" => if row.can_swap {
           <SwapButton id={id} partner_id={roster.partner_id} row={row}/>

@@ -50,8 +50,8 @@ view ShiftTable(calendar: Calendar, workable: [Bool]) {
     data_table.column("day", "Day", width: 80),
     data_table.column("date", "Date", sortable: false),
     data_table.column("times", "Shift", sortable: false),
-    data_table.column("fit", "Fit", filter: not workable.is_empty(), hidden: workable.is_empty()),
-  ]
+    data_table.column("fit", "Fit", filter: true),
+  ].filter(column => column.field != "fit" or not workable.is_empty())
   live table = data_table.table(shift_rows(calendar, workable), row => "{row.day}", @columns)
 
   <data_table.DataTable table={@table} label="Shifts" cards={false}/>
