@@ -111,3 +111,18 @@ pub fn TimeOff.touches(self, span: Span) -> Bool {
   prove if start < end { is_off(self, start) }
   start < end
 }
+
+// Someone whose hours all start after midnight, and end the same day, never works through one.
+pub proof fn day_worker_is_never_kept_up(hours: Hours, shift: LocalShift, span: Span) {
+  require every window in hours.windows {
+    0 < since_midnight(window.from) < since_midnight(window.until)
+  }
+
+  require shift.spans.has(span) and span.start < span.end
+  claim if hours.contain(shift) { day_of(span.start) == day_of(span.end - 1) }
+
+  midnight = day_of(span.end - 1) * minutes_per_day
+  if span.start < midnight {
+    prove every window in hours.windows { not is_open(window, midnight) }
+  }
+}

@@ -1,5 +1,7 @@
+import calls { Edit }
 import test_tabs { css }
 import server/scenarios { wait }
+import ../share/hours { Hours, TimeOff }
 import ./account { signed_in }
 import ./entries { entered }
 import ./main { play }
@@ -7,7 +9,8 @@ import ./matches { Team, tones }
 import ./partnerships { paired_team, send_accept, send_ask }
 import ./people
 import ./rosters { partner_id, roster_text }
-import ./samples { daily }
+import ./samples { daily, date, jezero, window }
+import ./setup
 
 with scenarios
 
@@ -61,5 +64,35 @@ test "a planner who is disabled gives up their seat, unless the campaign has fin
     wait(delay)
     signed_in("admin").send(Server.people.set_disabled(partner_id(id, ann), true))
     expect roster_text(id, ann) == roster
+  })
+}
+
+test "the longest campaign works with ten pairs, whose hours have as many parts as they may" {
+  set_time_limit(2m)
+  var longest = jezero()
+  longest.timing.day_count = 366
+  hours = Hours {
+    zone: "UTC",
+    windows: List.filled_by(14, i => window("{(i + 9).zero_pad(2)}:00", "{i + 10}:00")),
+    time_off: List.filled_by(40, id => TimeOff {
+      id,
+      first: date("2027-03-02"),
+      last: date("2027-03-02"),
+    }),
+  }
+
+  play(() => {
+    lead = signed_in("admin")
+    id = lead.send(Server.setup.add(jezero()))
+    for pair in 0..10 {
+      asked = entered(id, "bo{pair}", hours)
+      send_ask(id, entered(id, "ann{pair}", hours), "bo{pair}")
+      send_accept(id, asked, "ann{pair}")
+    }
+
+    // The shift goes round the clock 46 times, and fits on three days of each, less one day off.
+    _ = lead.send(Server.setup.update(id, Edit.of(jezero(), longest)))
+    covers = lead.send(Server.coverage.by_specialty(id))
+    expect covers[0].pairs.size == 10 and covers[0].covered.count(it => it) == 46 * 3 - 1
   })
 }

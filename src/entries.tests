@@ -117,3 +117,16 @@ test "time off that ends before it begins is explained, and a planner can leave"
     expect ann.send(Server.entries.mine(id)) is none and tab.is_visible("Give your hours")
   })
 }
+
+test "a planner picks another time zone, and adds a second set of hours" with test_tabs {
+  play(() => {
+    id = add_jezero()
+    ann = entered(id, "ann", daily("21:00", "03:00"))
+    tab = ann.open_tab("/campaigns/{id}/hours")
+    tab.type("Your time zone", "toky")
+    tab.click("Asia/Tokyo")
+    tab.click("Add hours")
+    tab.click("Save hours")
+    expect day_numbers(ann.send(Server.entries.my_fit(id))?.workable else []) == [1, 2, 6, 7, 8]
+  })
+}

@@ -151,3 +151,18 @@ test "partners swap the one day that both can work, and even out again" with tes
     expect roster_text(id, bo) == "PPPMMM.."
   })
 }
+
+test "a finished campaign's roster can be read, but not changed" with test_tabs {
+  play(() => {
+    Team { id, ann, .. } = paired_team()
+    wait(9 * 24h)
+    tab = ann.open_tab("/campaigns/{id}/partner")
+    expect tab.texts(css("tbody td:nth-child(4)")).join(" ") == "You You You bo bo bo Open Open"
+    expect tab.count(css("tbody button")) == 0 and not tab.is_visible("End partnership")
+    bo_id = partner_id(id, ann)
+    expect ann.send(Server.partnerships.end(id, bo_id)) fails e
+      and e.message == "This campaign has finished."
+    expect ann.send(Server.rosters.even_out(id, bo_id)) fails e
+      and e.message == "This campaign has finished."
+  })
+}

@@ -53,7 +53,12 @@ view NameForm(name: account.UserName) {
       toasts.show("Your name is saved.", kind: :success)
     }
   >
-    <Field label="The name that other planners see" value={edit @draft} required autocomplete="name"/>
+    <Field
+      label="The name that other planners see"
+      value={edit @draft}
+      required
+      autocomplete="name"
+    />
     <button>"Save name"</button>
   </form>
 }

@@ -40,7 +40,9 @@ view CampaignCard(row: Listed, is_lead: Bool) {
       "From {locale.date(row.campaign.timing.first_date)} · {words.timing(row.campaign.timing)}"
     </p>
     if row.begun < row.campaign.timing.day_count {
-      <div class="row next-step"><NextStep id={row.id} place={row.my_place} is_lead={is_lead}/></div>
+      <div class="row next-step">
+        <NextStep id={row.id} place={row.my_place} is_lead={is_lead}/>
+      </div>
     }
   </li>
 }

@@ -23,7 +23,9 @@ pub view Welcome() {
   <main class="welcome">
     <div class="stack">
       <h1>"Mars Time Seat Sharing"</h1>
-      <p class="muted">"A rover's planning shift starts about forty minutes later every day. Find a partner whose hours fill in around yours, and share the seat."</p>
+      <p class="muted">
+        "A rover's planning shift starts about forty minutes later every day. Find a partner whose hours fill in around yours, and share the seat."
+      </p>
       <div class="stack wide-only">
         <DriftChart calendar={example} marks={example.shifts.map(example_mark)}/>
         <Legend keys={[(:mine, "Your days"), (:theirs, "Your partner's days")]}/>
