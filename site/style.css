@@ -30,7 +30,7 @@ fieldset[name=code] { display: contents }
 .card > header { justify-content: space-between }
 
 .subnav + *, .stats + .card { margin-top: 1.5rem }
-.subnav { display: flex; gap: 1.25rem; overflow-x: auto; border-bottom: 1px solid var(--border) }
+.subnav { display: flex; gap: min(1.25rem, 3vw); overflow-x: auto; border-bottom: 1px solid var(--border) }
 .subnav a { display: flex; align-items: center; gap: .375rem; padding-block: .5rem; color: var(--muted-foreground); font-weight: 500; text-decoration: none; white-space: nowrap }
 .subnav a:hover { color: var(--foreground) }
 .subnav a[aria-current] { color: var(--foreground); box-shadow: inset 0 -2px var(--primary) }
