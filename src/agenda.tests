@@ -1,6 +1,7 @@
 import test_tabs { css }
 import server/scenarios { wait }
 import ../share/campaign { Campaign }
+import ../share/hours { Hours }
 import ./account { joined, signed_in }
 import ./entries { save_entry }
 import ./main { play }
@@ -19,6 +20,14 @@ test "a planner's next shifts are their own, and include one that's under way" w
     expect tab.texts(css(".duties h3")) == ["Wed, Mar 3", "Thu, Mar 4"]
     expect tab.texts(css(".duties .times")) == ["12:00–18:00", "15:00–21:00"]
     expect tab.texts(css(".duties a")) == ["Jezero, day 2", "Jezero, day 3"]
+  })
+}
+
+test "a planner's next shifts are on their own clocks" with test_tabs {
+  play(() => {
+    Team { id, ann, .. } = paired_team()
+    save_entry(ann, id, Hours { ..daily("14:30", "20:30"), zone: "Asia/Kolkata" })
+    expect ann.open_tab("/").texts(css(".duties .times")) == ["14:30–20:30"]
   })
 }
 

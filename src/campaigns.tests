@@ -1,5 +1,6 @@
 import test_tabs { BrowserTab, css }
 import server/scenarios { anonymous, wait }
+import ../share/campaign { Campaign, Timing }
 import ./account { joined, signed_in }
 import ./main { play }
 import ./matches { Team, mobility_team }
@@ -52,5 +53,15 @@ test "the list of campaigns tells each planner where they stand" with test_tabs 
     send_accept(id, ann, "cy")
     wait(5s)
     expect tab.is_visible("Mobility, with cy")
+  })
+}
+
+test "the newest campaign is listed first, unless it has finished" {
+  play(() => {
+    (lead, older, newer) = (signed_in("admin"), add_jezero(), add_jezero())
+    one_day = Campaign { ..jezero(), timing: Timing { ..jezero().timing, day_count: 1 } }
+    finished = lead.send(Server.setup.add(one_day))
+    wait(25h)
+    expect lead.send(Server.campaigns.list()).map(it => it.id) == [newer, older, finished]
   })
 }

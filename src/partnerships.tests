@@ -89,6 +89,17 @@ test "partners are out of the rankings and keep their specialty, until one of th
   })
 }
 
+test "a request from before a partnership doesn't come back when that ends" {
+  play(() => {
+    Team { id, ann, bo, cy } = mobility_team()
+    bo_id = offer(id, ann, "bo").value.planner_id
+    for (asker, name) in [(ann, "cy"), (bo, "cy"), (ann, "bo")] { send_ask(id, asker, name) }
+    send_accept(id, bo, "ann")
+    ann.send(Server.partnerships.end(id, bo_id))
+    expect standings(id, cy) == ["ann not_asked", "bo not_asked"]
+  })
+}
+
 test "three planners who ask in a ring all accept at once, and one pair forms" {
   play(() => {
     simulate(only: [], () => {

@@ -158,6 +158,7 @@ test "a finished campaign's roster can be read, but not changed" with test_tabs 
     wait(9 * 24h)
     tab = ann.open_tab("/campaigns/{id}/partner")
     expect tab.texts(css("tbody td:nth-child(4)")).join(" ") == "You You You bo bo bo Open Open"
+    expect tab.is_visible("No day to come is open.")
     expect tab.count(css("tbody button")) == 0 and not tab.is_visible("End partnership")
     bo_id = partner_id(id, ann)
     expect ann.send(Server.partnerships.end(id, bo_id)) fails e

@@ -153,3 +153,17 @@ test "only a team lead changes or deletes a campaign, and its entries go with it
     expect ann.send(Server.entries.my_fit(id)) is none and ann.send(Server.rosters.mine(id)) is none
   })
 }
+
+test "a campaign isn't changed or deleted from a screen that's out of date" {
+  play(() => {
+    (id, lead) = (paired_team().id, signed_in("admin"))
+    change_campaign(id, campaign => { campaign.name = "Gale" })
+    expect lead.send(Server.setup.update(id, Edit.of(jezero(), Campaign {
+      ..jezero(),
+      name: "Gusev",
+    }))) fails e and e.code == "changed_elsewhere"
+
+    expect lead.send(Server.setup.delete(id, Seen.of(jezero()))) fails e
+      and e.code == "changed_elsewhere"
+  })
+}

@@ -1,4 +1,4 @@
-import ../share/campaign { Drift }
+import ../share/campaign { Drift, ShiftLength }
 import ./samples { at, date, jezero }
 
 fn starts(timing: Timing) -> List<Text> {
@@ -55,4 +55,9 @@ test "a shift that starts or ends just as the clocks change isn't split" {
 test "a shift has begun from its first instant" {
   all = of(jezero().timing)
   expect count_begun(all, all[2].starts - 1ms) == 2 and count_begun(all, all[2].starts) == 3
+}
+
+test "every shift lasts its hours and minutes" {
+  timing = Timing { ..jezero().timing, length: ShiftLength { hours: 7, minutes: 45 } }
+  expect of(timing).all(shift => shift.ends - shift.starts == 465m)
 }
