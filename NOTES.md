@@ -7,6 +7,8 @@ The brief is silent on these. Each has the answer that the app gives today.
 - **Do days that have passed count toward a ranking?** No. Nobody could cover them any more, so every count is of the shifts that haven't begun.
 - **May a planner be in two campaigns whose shifts overlap?** Yes, since each campaign is planned by itself. Their home screen marks the shifts that clash.
 - **May several pairs share one specialty?** Yes. Each pair shares a seat of its own, and the team lead sees which days no pair covers.
+- **Should a roster outlast its partnership?** It doesn't. Ending one deletes the whole roster, including who worked the past days, so the app isn't a timesheet.
+- **Should there be a limit on days in a row?** There's none. A planner who wants rest days unticks weekdays or adds time off.
 
 ## Rules that must always hold
 1. A day goes only to someone whose hours contain the entire shift, even one that crosses midnight.
@@ -27,3 +29,30 @@ The brief is silent on these. Each has the answer that the app gives today.
 | A planner | Every campaign's shifts, their own hours, requests and roster, and which days each unpaired planner of their specialty could work | Join or leave a campaign, give their hours, ask and answer, swap days with their partner, and end the partnership |
 | A team lead | Also every pair's roster, and which days each planner could work. Not anyone's hours or requests | Also add, change and delete campaigns, take a planner out of one, and invite or disable planners. They can't pair people up |
 | An admin | What a team lead does | Also give out roles |
+
+## Other rules
+Campaigns
+- A "day" is one shift. Each starts 24 hours plus the drift after the last, to the nearest minute, so now and then a date has no start. Summer time moves the clocks, and not the shifts.
+- A campaign has up to 366 days and 20 specialties, a drift of up to 720 min 59 s, and shifts of under 24 hours.
+- It may start in the past, but needs a shift still to come. A first start that the clocks skip is refused, and one that they show twice means the earlier.
+- It has finished once its last shift begins. Planners can then change nothing, but a lead can add days.
+- Changing its times shares out every roster afresh. That's refused once a current pair has worked a shift, though the number of days can still change.
+- A specialty that has planners can't be removed or renamed.
+
+Hours
+- Hours belong to one campaign. A planner can have 14 sets of them, and 40 stretches of time off.
+- Hours that don't end later than they start run into the next day, and belong to the weekday on which they start. Sets that touch or overlap count as one. A shift may start or end exactly on their edge.
+- Time off is whole dates on the planner's clocks, and rules out any shift that has a minute in one.
+
+Partners
+- A ranking leaves out planners who have a partner. Those who tie share a place, and are listed by the days that both could work, and then by name.
+- A planner may ask several others. Two who ask each other are partners. Pairing up, changing specialty or leaving drops a planner's requests, including declined ones.
+- After a request is declined, only the one who declined can ask.
+- Asking or accepting is refused once if the number of days has changed since it was shown.
+- A planner who has a partner can't change specialty. Leaving ends the partnership, and disabling an account takes it out of every campaign that hasn't finished.
+
+Rosters
+- Days that both can work go to even out the two totals, in runs. Days from before the pair formed stay open.
+- A day stays with its planner until they can't work it, one of the pair swaps it, or one presses Even out. A swap needs no approval, but only goes to someone who can work that day.
+- A planner is mailed five minutes after someone else asks them, changes their roster or ends their partnership, unless that's no longer news. Changes within that time make one mail.
+- A downloaded calendar file doesn't follow later changes.

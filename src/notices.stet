@@ -23,7 +23,7 @@ Notices is jobs.Queue {
   Value = Notice
 }
 
-// A notice waits this long, so that a run of swaps makes one mail, and a slip that's undone none.
+// A notice waits this long, so that a run of swaps makes one mail, and a withdrawn request none.
 const delay = 5m
 
 // This sees every change, so no mutation has to remember to tell anyone.

@@ -89,7 +89,7 @@ view Preview(id: Text, hours: Hours?) {
       <p class="empty">"Fill in your hours to see which shifts they contain."</p>
     }
     <p class="muted">
-      "A shift counts only if all of it is inside your hours. Nobody else sees your hours or time off, only which days you could work."
+      "A shift counts only if all of it is inside your hours. Others see which days you could work, but not your hours or time off themselves."
     </p>
   </aside>
 }
