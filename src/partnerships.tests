@@ -102,11 +102,11 @@ test "a request from before a partnership doesn't come back when that ends" {
 
 test "three planners who ask in a ring all accept at once, and one pair forms" {
   play(() => {
+    Team { id, ann, bo, cy } = mobility_team()
+    (planners, names) = ([ann, bo, cy], ["ann", "bo", "cy"])
+    for i in 0..3 { send_ask(id, planners[i], names[(i + 1) % 3]) }
+    offers = List.filled_by(3, i => offer(id, planners[i], names[(i + 2) % 3]))
     simulate(only: [], () => {
-      Team { id, ann, bo, cy } = mobility_team()
-      (planners, names) = ([ann, bo, cy], ["ann", "bo", "cy"])
-      for i in 0..3 { send_ask(id, planners[i], names[(i + 1) % 3]) }
-      offers = List.filled_by(3, i => offer(id, planners[i], names[(i + 2) % 3]))
       replies =
         tasks.map_index(3, i => planners[i].post_call(Server.partnerships.accept(id, offers[i])))
       expect replies.map(reply => Int(reply.status())).sorted() == [200, 400, 400]
@@ -116,9 +116,9 @@ test "three planners who ask in a ring all accept at once, and one pair forms" {
 
 test "two planners who ask each other at once are partners" {
   play(() => {
+    Team { id, ann, bo, cy } = mobility_team()
+    asks = [(copy ann, offer(id, ann, "bo")), (copy bo, offer(id, bo, "ann"))]
     simulate(only: [], () => {
-      Team { id, ann, bo, cy } = mobility_team()
-      asks = [(copy ann, offer(id, ann, "bo")), (copy bo, offer(id, bo, "ann"))]
       _ = tasks.map_index(2, i => asks[i].0.send(Server.partnerships.ask(id, asks[i].1)))
       expect standings(id, cy).is_empty()
     })

@@ -99,9 +99,9 @@ test "someone outside a pair can't change its roster or end it" {
 
 test "a day that's handed over just as the partner gives up those hours isn't left with them" {
   play(() => {
+    Team { id, ann, bo, .. } = paired_team()
+    handing_over = Server.rosters.assign(id, partner_id(id, ann), 2, false)
     simulate(only: [], () => {
-      Team { id, ann, bo, .. } = paired_team()
-      handing_over = Server.rosters.assign(id, partner_id(id, ann), 2, false)
       _ = tasks.map_index(2, i => {
         if i == 0 {
           _ = ann.post_call(handing_over)
