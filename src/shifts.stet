@@ -6,11 +6,24 @@ import ../share/campaign { Timing }
 import ../share/clock { LocalShift, Span }
 import ./zones
 
-pub data Shift { starts: Moment, ends: Moment }
+pub data Shift { starts: Moment, ends: Moment } where starts < ends
 
 // Mars doesn't keep summer time, so the shifts are evenly spaced whatever the clocks do.
 pub fn of(timing: Timing) -> List<Shift> {
   claim result.size == timing.day_count
+  claim result[0].starts == first_start(timing)
+  claim every shift in result {
+    shift.ends - shift.starts == 1m * (timing.length.hours * 60 + timing.length.minutes)
+  }
+
+  // Each starts on the nearest minute to where 24 hours and the drift, once a day, would put it.
+  claim every day in 0..result.size {
+    waited = result[day].starts.micros() - result[0].starts.micros()
+    exact = day * ((24 * 60 + timing.drift.minutes) * 60 + timing.drift.seconds) * 1_000_000
+    waited % 60_000_000 == 0 and -30_000_000 < waited - exact <= 30_000_000
+  }
+
+  claim are_in_order(result)
 
   first = first_start(timing)
   drift_seconds = timing.drift.minutes * 60 + timing.drift.seconds
@@ -21,6 +34,11 @@ pub fn of(timing: Timing) -> List<Shift> {
   })
 }
 
+// Each is over before the next starts, so nobody is ever needed for two at once.
+pub spec fn are_in_order(shifts: [Shift]) -> Bool {
+  every day in 1..shifts.size { shifts[day - 1].ends < shifts[day].starts }
+}
+
 // Each start is rounded by itself, so that the error doesn't grow from day to day.
 fn minutes_after_first(day: Size, drift_seconds: Size) -> Int {
   claim -30 <= result * 60 - day * (24 * 60 * 60 + drift_seconds) <= 30
@@ -29,6 +47,14 @@ fn minutes_after_first(day: Size, drift_seconds: Size) -> Int {
 }
 
 fn first_start(timing: Timing) -> Moment {
+  spec place = zones.saved(timing.zone)
+  spec entered = LocalTime { date: timing.first_date, time: timing.first_start }
+
+  // If the clocks ever show what the lead entered, this is the first time that they do.
+  claim every moment: Moment {
+    if place.shows(moment, entered) { place.shows(result, entered) and result <= moment }
+  }
+
   match find_first_start(timing) {
     :unique(moment) | :ambiguous(moment, _) | :skipped(_, moment) => moment
   }
@@ -45,6 +71,9 @@ fn find_first_start(timing: Timing) -> zone.LocalResult {
 // How many shifts have begun, which is also the number of the first day that's still to come.
 pub fn count_begun(shifts: [Shift], now: Moment) -> Size {
   claim result <= shifts.size
+  claim if are_in_order(shifts) {
+    every day in 0..shifts.size { (day < result) == (shifts[day].starts <= now) }
+  }
 
   shifts.count(shift => shift.starts <= now)
 }
@@ -58,21 +87,74 @@ pub fn calendar_in(zone_name: Str, shifts: [Shift], now: Moment) -> Calendar {
   }
 }
 
+// ## On the clocks
+
+const micros_per_minute = 60_000_000
+
+// The local minute that the clocks in `place` show at this moment.
+pub spec fn minute_shown(place: Zone, moment: Moment) -> Int {
+  (moment.micros() + place.offset_at(moment).seconds * 1_000_000).floor_div(60_000_000)
+}
+
+spec fn is_shown_during(place: Zone, from: Moment, until: Moment, minute: Int) -> Bool {
+  any moment: Moment {
+    from <= moment < until and minute_shown(place, moment) == minute
+  }
+}
+
+// The spans have every minute that the clocks show during the shift, and no others.
 pub fn Shift.on_clocks(self, place: Zone) -> LocalShift {
+  claim every moment: Moment {
+    if @starts <= moment < @ends {
+      any span in result.spans { span.start <= minute_shown(place, moment) < span.end }
+    }
+  }
+
+  claim every span in result.spans {
+    every minute in span.start..span.end { is_shown_during(place, @starts, @ends, minute) }
+  }
+
   var spans = List<Span>(), at = @starts
   loop {
-    until = min(place.next_change(at) else @ends, @ends)
-    offset_seconds = place.offset_at(at).seconds
-    spans.push(Span {
-      start: local_minute(at, offset_seconds),
-      end: local_minute(until, offset_seconds),
-    })
+    invariant @starts <= at < @ends
+    invariant every moment: Moment {
+      if @starts <= moment < at {
+        any span in spans { span.start <= minute_shown(place, moment) < span.end }
+      }
+    }
 
+    invariant every span in spans {
+      every minute in span.start..span.end { is_shown_during(place, @starts, @ends, minute) }
+    }
+
+    until = min(place.next_change(at) else @ends, @ends)
+    spans.push(steady_span(place, at, until))
     if until == @ends { return LocalShift { spans } }
     at = until
   }
 }
 
-fn local_minute(moment: Moment, offset_seconds: Int) -> Int {
-  (moment.ms().floor_div(1000) + offset_seconds).floor_div(60)
+// The same for a stretch in which the clocks aren't put forward or back.
+fn steady_span(place: Zone, from: Moment, until: Moment) -> Span {
+  proved require from < until
+  proved require every moment: Moment {
+    if from <= moment < until { place.offset_at(moment) == place.offset_at(from) }
+  }
+
+  claim every moment: Moment {
+    if from <= moment < until { result.start <= minute_shown(place, moment) < result.end }
+  }
+
+  claim every minute in result.start..result.end { is_shown_during(place, from, until, minute) }
+
+  offset = place.offset_at(from).seconds * 1_000_000
+  start = (from.micros() + offset).floor_div(micros_per_minute)
+  end = (until.micros() + offset).ceil_div(micros_per_minute)
+  prove every minute in start..end { is_shown_during(place, from, until, minute) } by {
+    moment =
+      Moment.checked_from_micros(max(from.micros(), minute * micros_per_minute - offset)) else from
+    prove from <= moment < until and minute_shown(place, moment) == minute
+  }
+
+  Span { start, end }
 }
