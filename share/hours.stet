@@ -38,15 +38,17 @@ spec fn is_off(off: TimeOff, minute: Int) -> Bool {
   off.first.day_number() <= day_of(minute) <= off.last.day_number()
 }
 
+pub spec fn Hours.are_free_at(self, minute: Int) -> Bool {
+  (any window in @windows { is_open(window, minute) })
+    and (every off in @time_off { not is_off(off, minute) })
+}
+
 // ## Testing a whole shift
 
 // `shift` has to be on the clocks of these hours' zone.
 pub fn Hours.contain(self, shift: LocalShift) -> Bool {
   claim result == every span in shift.spans {
-    every minute in span.start..span.end {
-      (any window in @windows { is_open(window, minute) })
-        and (every off in @time_off { not is_off(off, minute) })
-    }
+    every minute in span.start..span.end { @are_free_at(minute) }
   }
 
   shift.spans.all(

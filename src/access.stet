@@ -23,9 +23,19 @@ pub type Schedule {
   pub readonly shifts: List<Shift>,
   pub readonly begun: Size,
 }
+  claim @begun <= @shifts.size
+
+// These are the shifts that the campaign has in `db`, and just those that start by `now` have
+// begun.
+pub spec fn Schedule.is_current(self, db: State, now: Moment) -> Bool {
+  db.campaigns.row(@campaign_id) is some(saved)
+    and @shifts == shifts.of(saved.details.timing)
+    and every day in 0..@shifts.size { (day < @begun) == (@shifts[day].starts <= now) }
+}
 
 pub fn find_schedule(db: State, id: Str, now: Moment) -> Schedule {
-  claim if succeeds { result.campaign_id == id and db.campaigns.has(id) }
+  claim succeeds == db.campaigns.has(id)
+  claim if succeeds { result.campaign_id == id and result.is_current(db, now) }
 
   all = shifts.of(find_campaign(db, id).details.timing)
   Schedule { campaign_id: id, begun: shifts.count_begun(all, now), shifts: all }
@@ -155,10 +165,20 @@ pub fn own_hours(db: State, user: User, campaign_id: Str) -> Hours? {
   stored.read(private_rows.read_as(user.id))?.details
 }
 
+// Whether the hours that a planner has saved for this campaign contain the entire shift.
+pub spec fn can_work(db: State, campaign_id: Str, planner_id: Str, shift: Shift) -> Bool {
+  db.hours.row((campaign_id, planner_id)) is some(stored)
+    and stored.read(private_rows.read_as(planner_id)) is some(saved)
+    and availability.contain_all_of(saved.details, shift)
+}
+
 // This is all that anyone else learns of a planner's hours. Only this module can make a Schedule,
 // so a caller can't ask about times of its own choosing.
 pub fn workable_days(db: State, schedule: Schedule, planner_id: Str) -> List<Bool> {
   claim result.size == schedule.shifts.size
+  claim every day in 0..result.size {
+    result[day] == can_work(db, schedule.campaign_id, planner_id, schedule.shifts[day])
+  }
 
   if db.hours.get((schedule.campaign_id, planner_id)) is some(stored)
       and stored.read(private_rows.read_as(planner_id)) is some(saved) {

@@ -19,9 +19,24 @@ pub data Duty {
   has_clash: Bool = false,
 }
 
+// Nobody is told to turn up for a shift that their hours don't contain.
+spec fn are_workable(db: State, user: User, now: Moment, duties: [Duty]) -> Bool {
+  every duty in duties {
+    duty.shift.starts <= now or access.can_work(db, duty.campaign_id, user.id, duty.shift)
+  }
+}
+
 // These are from every campaign, with the soonest first. One that's under way is included.
 export query mine(user: User, now: Now, db: State) -> List<Duty> {
-  duties = db.campaigns.all().keys().flat_map(id => duties_in(db, user, id, now))
+  claim if succeeds { are_workable(db, user, now, result) }
+
+  var duties = List<Duty>()
+  for id in db.campaigns.all().keys() {
+    invariant are_workable(db, user, now, duties)
+
+    duties.append(duties_in(db, user, id, now))
+  }
+
   duties
     .sorted_by(duty => duty.shift.starts)
     .map(duty => Duty { ..duty, has_clash: duties.any(other => clash(duty, other)) })
@@ -46,6 +61,8 @@ fn clash(one: Duty, other: Duty) -> Bool {
 }
 
 fn duties_in(db: State, user: User, id: Str, now: Moment) -> List<Duty> {
+  claim if succeeds { are_workable(db, user, now, result) }
+
   partner_id = access.find_planner(db, user.id, id)?.partner_id else return []
   zone = access.own_hours(db, user, id)?.zone else panic("a planner has hours")
   (schedule, place) = (access.find_schedule(db, id, now), zones.saved(zone))

@@ -21,7 +21,19 @@ pub data Cover {
   unpaired: List<Unpaired>,
 }
 
+spec fn fits_hours(db: State, schedule: Schedule, cover: Cover) -> Bool {
+  every pair in cover.pairs {
+    db.partners.row((schedule.campaign_id, pair.first.id)) == pair.second.id
+      and rosters.fit_hours(db, schedule, pair.first.id, pair.second.id, pair.takers)
+  }
+}
+
 export query by_specialty(lead: Staff, now: Now, db: State, id: Text) -> List<Cover> {
+  claim if succeeds {
+    schedule = access.find_schedule(db, id, now)
+    every cover in result { fits_hours(db, schedule, cover) }
+  }
+
   schedule = access.find_schedule(db, id, now)
   access.find_campaign(db, id).details.specialties.map(specialty => {
     cover_of(db, schedule, specialty, access.all_planners(db, lead, id, specialty))
@@ -29,6 +41,8 @@ export query by_specialty(lead: Staff, now: Now, db: State, id: Text) -> List<Co
 }
 
 fn cover_of(db: State, schedule: Schedule, specialty: Str, planner_ids: [Text]) -> Cover {
+  claim fits_hours(db, schedule, result)
+
   var pairs = List<Pair>(), unpaired = List<Unpaired>()
   for planner in planner_ids.map(id => named(db, id)).sorted_by(it => it.name[..]) {
     partner_id = db.partners.get((schedule.campaign_id, planner.id)) else {

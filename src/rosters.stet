@@ -10,6 +10,15 @@ import ./state { PairKey, SavedRoster, State }
 pub data Roster { partner_id: Text, partner_name: Text, days: List<Day> }
 
 export query mine(user: User, now: Now, db: State, id: Text) -> Roster? {
+  claim if db.campaigns.has(id) and db.specialties.has((id, user.id)) {
+    succeeds and result?.partner_id == db.partners.row((id, user.id))
+  }
+
+  claim if succeeds and result is some(roster) {
+    schedule = access.find_schedule(db, id, now)
+    fit_hours(db, schedule, user.id, roster.partner_id, roster.days.map(day => day.taker))
+  }
+
   partner_id = try access.find_planner(db, user.id, id)?.partner_id
   days = days_of(db, access.find_schedule(db, id, now), user.id, partner_id)
   Roster { partner_name: account.name_of(db, partner_id), partner_id, days }
@@ -50,8 +59,47 @@ export mutation even_out(edit db: State, edit tx: Tx, id: Text, partner_id: Text
   store(edit db, id, me.id, partner_id, sharing.share(days, schedule.begun))
 }
 
+// Each day to come goes to a partner whose hours contain its entire shift, and is open only if
+// neither's do.
+pub spec fn fit_hours(
+  db: State,
+  schedule: Schedule,
+  first_id: Str,
+  second_id: Str,
+  takers: [Taker],
+) -> Bool {
+  takers.size == schedule.shifts.size and every day in schedule.begun..takers.size {
+    first_can = access.can_work(db, schedule.campaign_id, first_id, schedule.shifts[day])
+    second_can = access.can_work(db, schedule.campaign_id, second_id, schedule.shifts[day])
+    match takers[day] {
+      :first => first_can
+      :second => second_can
+      :nobody => not first_can and not second_can
+    }
+  }
+}
+
 // The saved roster, brought up to date with the two planners' hours.
 pub fn days_of(db: State, schedule: Schedule, first_id: Str, second_id: Str) -> List<Day> {
+  claim fit_hours(db, schedule, first_id, second_id, result.map(day => day.taker))
+  claim result.size == schedule.shifts.size
+  claim every day in 0..result.size {
+    result[day].first_can
+        == access.can_work(db, schedule.campaign_id, first_id, schedule.shifts[day])
+      and result[day].second_can
+        == access.can_work(db, schedule.campaign_id, second_id, schedule.shifts[day])
+  }
+
+  // A day stays with whoever it's saved for, if it has begun or they can still work it.
+  claim every day in 0..result.size {
+    saved = saved_taker(db, schedule.campaign_id, first_id, second_id, day)
+    if day < schedule.begun
+        or (saved == :first and result[day].first_can)
+        or (saved == :second and result[day].second_can) {
+      result[day].taker == saved
+    }
+  }
+
   first_can = access.workable_days(db, schedule, first_id)
   second_can = access.workable_days(db, schedule, second_id)
   saved = load(db, schedule.campaign_id, first_id, second_id)
@@ -78,6 +126,17 @@ pub fn replan(edit db: State, schedule: Schedule, planner_id: Str) {
 
 pub fn key_of(id: Str, one_id: Str, other_id: Str) -> PairKey {
   if one_id < other_id { (id, one_id, other_id) } else { (id, other_id, one_id) }
+}
+
+spec fn saved_taker(db: State, id: Str, first_id: Str, second_id: Str, day: Int) -> Taker {
+  taker = db.rosters.row(key_of(id, first_id, second_id))?.takers.get(day) else :nobody
+  if taker == :nobody {
+    :nobody
+  } else if (taker == :first) == (first_id < second_id) {
+    :first
+  } else {
+    :second
+  }
 }
 
 fn load(db: State, id: Str, first_id: Str, second_id: Str) -> List<Taker> {
