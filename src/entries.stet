@@ -63,6 +63,8 @@ export mutation leave(edit db: State, edit tx: Tx, id: Text) {
 
 pub fn remove_from_unfinished(edit db: State, planner_id: Str, now: Moment) {
   for id in db.campaigns.all().keys() {
+    invariant drops_only_leavers_requests(old db, db)
+
     if not access.find_schedule(db, id, now).is_finished() { remove(edit db, id, planner_id) }
   }
 }
@@ -72,6 +74,16 @@ pub fn remove(edit db: State, id: Str, planner_id: Str) {
   partnerships.drop_requests(edit db, id, planner_id)
   db.specialties.remove((id, planner_id))
   db.hours.remove((id, planner_id))
+}
+
+// What a loop over `remove` keeps true, for the proof of the rule about requests.
+pub spec fn drops_only_leavers_requests(before: State, after: State) -> Bool {
+  every key: (Text, Text, Text) {
+    after.requests.row(key) == before.requests.row(key)
+      or (after.requests.row(key) is none
+        and (after.specialties.row((key.0, key.1)) is none
+          or after.specialties.row((key.0, key.2)) is none))
+  }
 }
 
 // How some hours fit a campaign. `workable` says, for each day, whether they contain its shift.

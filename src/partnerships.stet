@@ -79,7 +79,20 @@ pub fn split_up(edit db: State, id: Str, planner_id: Str) {
 
 // Removes the requests to and from a planner.
 pub fn drop_requests(edit db: State, id: Str, planner_id: Str) {
-  for key in db.requests.all().under(id).keys() {
+  claim identical(db, State { ..old db, requests: db.requests })
+  claim db.requests.has_same_origin(old db.requests)
+  claim every key: (Text, Text, Text) {
+    is_theirs = key.0 == id and (key.1 == planner_id or key.2 == planner_id)
+    db.requests.row(key) == if is_theirs { none } else { (old db).requests.row(key) }
+  }
+
+  keys = db.requests.all().under(id).keys()
+  for done, key in keys {
+    invariant every other: (Text, Text, Text) {
+      is_dropped = keys[..done].has(other) and (other.1 == planner_id or other.2 == planner_id)
+      db.requests.row(other) == if is_dropped { none } else { (old db).requests.row(other) }
+    }
+
     (_, asker_id, asked_id) = key
     if asker_id == planner_id or asked_id == planner_id { db.requests.remove(key) }
   }

@@ -25,15 +25,27 @@ pub fn entries_are_own(before: State, after: State, author: Author) -> Bool {
     )
 }
 
+// ## Requests
+
 pub fn requests_are_own(before: State, after: State, author: Author) -> Bool {
-  after.requests.all_changes(
-    before.requests,
-    ((_, asker_id, asked_id), _, request) => match request {
-      some(:waiting) => author.id == asker_id
-      some(:declined) => author.id == asked_id
-      none => true
-    },
-  )
+  after.requests.all_changes(before.requests, ((id, asker_id, asked_id), was, now) => {
+    has_lapsed =
+      has_moved_on(before, after, id, asker_id) or has_moved_on(before, after, id, asked_id)
+    match (was, now) {
+      (none, some(:waiting)) => author.id == asker_id
+      (some(:waiting), some(:declined)) => author.id == asked_id
+      (some(:waiting), none) => author.id == asker_id or has_lapsed
+      (some(:declined), none) => author.id == asked_id or has_lapsed
+      else => false
+    }
+  })
+}
+
+// Whether this planner has paired up, left or changed specialty.
+fn has_moved_on(before: State, after: State, id: Str, planner_id: Str) -> Bool {
+  (after.partners.has((id, planner_id)) and not before.partners.has((id, planner_id)))
+    or not after.specialties.has((id, planner_id))
+    or after.specialties.get((id, planner_id)) != before.specialties.get((id, planner_id))
 }
 
 // ## Partnerships

@@ -63,6 +63,8 @@ export mutation update(
 export mutation delete(_lead: Staff, edit db: State, id: Text, seen: Seen<Campaign>) {
   seen.check_unchanged(access.find_campaign(db, id).details)
   for (_, planner_id) in db.specialties.all().under(id).keys() {
+    invariant entries.drops_only_leavers_requests(old db, db)
+
     entries.remove(edit db, id, planner_id)
   }
 

@@ -108,7 +108,7 @@ pub State is saved_state.Stored {
     proved require kept_entries
 
     kept_requests = tx.keeps_rule(
-      "only you ask or decline in your name",
+      "only you ask, withdraw or decline in your name",
       rules.requests_are_own(before, after, author),
     )
     proved require kept_requests

@@ -8,16 +8,17 @@ const during_day_one = date("2027-03-02").at(at("10:00"))
 fn sample_state() -> State {
   var db = State {}
   db.campaigns.insert("c", SavedCampaign { details: jezero(), added_by: "lead" })
-  for id in ["ann", "bo", "cy", "di"] {
-    db.specialties.insert(("c", id), "Mobility")
-    db.hours.insert(("c", id), Private(id, SavedHours { details: daily("09:00", "18:00") }))
-  }
-
+  for id in ["ann", "bo", "cy", "di"] { force_entry(edit db, id) }
   force_pair(edit db, "ann", "bo")
   db.rosters.insert(("c", "ann", "bo"), SavedRoster { takers: List.filled(8, Taker.nobody) })
   for day in 0..2 { force_day(edit db, day, :first) }
   db.requests.insert(("c", "cy", "di"), :waiting)
   db
+}
+
+fn force_entry(edit db: State, id: Str) {
+  db.specialties.insert(("c", id), "Mobility")
+  db.hours.insert(("c", id), Private(id, SavedHours { details: daily("09:00", "18:00") }))
 }
 
 fn force_day(edit db: State, day: Int, taker: Taker) {
@@ -70,6 +71,31 @@ test "only you ask or decline in your name" {
   who = each("cy", "di", "lead")
   expect is_allowed(who, db => db.requests.put(("c", "di", "cy"), :waiting)) == (who == "di")
   expect is_allowed(who, db => db.requests.put(("c", "cy", "di"), :declined)) == (who == "di")
+  expect not is_allowed(who, db => db.requests.put(("c", "di", "cy"), :declined))
+}
+
+test "only the asker withdraws a request, and only the one who declined it takes that back" {
+  who = each("ann", "cy", "di", "lead")
+  expect is_allowed(who, db => db.requests.remove(("c", "cy", "di"))) == (who == "cy")
+
+  var declined = sample_state()
+  declined.requests.put(("c", "cy", "di"), :declined)
+  expect (broken_rule(declined, who, db => db.requests.remove(("c", "cy", "di"))) is none)
+    == (who == "di")
+  expect broken_rule(declined, who, db => db.requests.put(("c", "cy", "di"), :waiting))
+    == "only you ask, withdraw or decline in your name"
+}
+
+test "a planner who changes specialty drops their own requests, and nobody else's" {
+  var before = sample_state()
+  force_entry(edit before, "ed")
+  who = each("di", "ed")
+  broken = broken_rule(before, who, db => {
+    db.specialties.put(("c", who), "Arm")
+    db.requests.clear()
+  })
+
+  expect (broken is none) == (who == "di")
 }
 
 test "both planners agree to a partnership" {
