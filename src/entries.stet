@@ -9,6 +9,7 @@ import ./access
 import ./availability
 import ./partnerships
 import ./rosters
+import ./rules
 import ./shifts
 import ./state { SavedHours, State }
 import ./zones
@@ -64,6 +65,7 @@ export mutation leave(edit db: State, edit tx: Tx, id: Text) {
 pub fn remove_from_unfinished(edit db: State, planner_id: Str, now: Moment) {
   for id in db.campaigns.all().keys() {
     invariant drops_only_leavers_requests(old db, db)
+    invariant if rules.is_sound(old db) { rules.is_sound(db) }
 
     if not access.find_schedule(db, id, now).is_finished() { remove(edit db, id, planner_id) }
   }

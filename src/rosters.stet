@@ -3,6 +3,7 @@ import calls
 import server/backend { Now, Tx, User }
 import ./access { Schedule }
 import ./account
+import ./rules
 import ./sharing { Day, Taker }
 import ./state { PairKey, SavedRoster, State }
 
@@ -119,6 +120,41 @@ pub fn replan(edit db: State, schedule: Schedule, planner_id: Str) {
   partner_id = db.partners.get((schedule.campaign_id, planner_id)) else return
   takers = days_of(db, schedule, planner_id, partner_id).map(day => day.taker)
   store(edit db, schedule.campaign_id, planner_id, partner_id, takers)
+}
+
+// The same for every pair in the campaign.
+pub fn replan_all(edit db: State, schedule: Schedule) {
+  claim are_all_that_differ(old db, db)
+  claim if rules.are_all_pairs_sound(old db) {
+    every key: PairKey {
+      if key.0 == schedule.campaign_id and rules.is_pair(db, key) {
+        db.rosters.row(key) is not none
+      } else {
+        db.rosters.row(key) == (old db).rosters.row(key)
+      }
+    }
+  }
+
+  keys = db.partners.all().under(schedule.campaign_id).keys()
+  for done, (_, planner_id) in keys {
+    invariant are_all_that_differ(old db, db)
+    invariant if rules.are_all_pairs_sound(old db) {
+      every key: PairKey {
+        if key.0 == schedule.campaign_id and rules.is_pair(db, key) {
+          if keys[..done].has((key.0, key.1)) { db.rosters.row(key) is not none }
+        } else {
+          db.rosters.row(key) == (old db).rosters.row(key)
+        }
+      }
+    }
+
+    replan(edit db, schedule, planner_id)
+  }
+}
+
+pub spec fn are_all_that_differ(before: State, after: State) -> Bool {
+  identical(after, State { ..before, rosters: after.rosters })
+    and after.rosters.has_same_origin(before.rosters)
 }
 
 // ## Saving

@@ -1,6 +1,6 @@
 // What each of the rules in state.stet means. Every function here compares the saved data before a
 // change with the data after it.
-import ./state { State }
+import ./state { PairKey, State }
 
 // Whoever is making the change.
 pub data Author { id: Text, is_lead: Bool }
@@ -99,4 +99,40 @@ pub spec fn are_all_pairs_sound(db: State) -> Bool {
   }
 }
 
-pub proof fn new_server_is_sound() { claim are_all_pairs_sound(State {}) }
+// ## Whose rosters there are
+
+pub fn rosters_are_own(before: State, after: State, author: Author) -> Bool {
+  after.rosters.all_changes(before.rosters, ((_, first_id, second_id), _, _) => {
+    author.id == first_id or author.id == second_id or author.is_lead
+  })
+}
+
+// There's a roster under these ids just when they're a pair's, with the lower one first.
+fn is_roster_matched(db: State, id: Str, first_id: Str, second_id: Str) -> Bool {
+  db.rosters.has((id, first_id, second_id))
+    == (first_id < second_id and db.partners.get((id, first_id)) == second_id)
+}
+
+pub fn changed_rosters_are_matched(before: State, after: State) -> Bool {
+  after.rosters.all_changes(before.rosters, ((id, first_id, second_id), _, _) => {
+    is_roster_matched(after, id, first_id, second_id)
+  })
+    and after.partners.all_changes(before.partners, ((id, planner_id), was, now) => {
+      is_roster_matched(after, id, planner_id, was else planner_id)
+        and is_roster_matched(after, id, planner_id, now else planner_id)
+    })
+}
+
+pub spec fn is_pair(db: State, key: PairKey) -> Bool {
+  key.1 < key.2 and db.partners.row((key.0, key.1)) == key.2
+}
+
+pub spec fn are_all_rosters_matched(db: State) -> Bool {
+  every key: PairKey { (db.rosters.row(key) is not none) == is_pair(db, key) }
+}
+
+// ## What's true of the saved data before any change
+
+pub spec fn is_sound(db: State) -> Bool { are_all_pairs_sound(db) and are_all_rosters_matched(db) }
+
+pub proof fn new_server_is_sound() { claim is_sound(State {}) }

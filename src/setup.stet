@@ -8,8 +8,9 @@ import ./access
 import ./entries
 import ./roster_rules
 import ./rosters
+import ./rules
 import ./shifts
-import ./state { SavedCampaign, State }
+import ./state { PairKey, SavedCampaign, State }
 import ./zones
 
 // The shifts that a form's timing would give.
@@ -52,11 +53,7 @@ export mutation update(
   if moves_shifts(saved.details.timing, campaign.timing) { clear_rosters(edit db, id, tx.now) }
 
   db.campaigns.put(id, SavedCampaign { ..saved, details: campaign })
-  schedule = access.find_schedule(db, id, tx.now)
-  for (_, planner_id) in db.partners.all().under(id).keys() {
-    rosters.replan(edit db, schedule, planner_id)
-  }
-
+  rosters.replan_all(edit db, access.find_schedule(db, id, tx.now))
   campaign
 }
 
@@ -64,6 +61,7 @@ export mutation delete(_lead: Staff, edit db: State, id: Text, seen: Seen<Campai
   seen.check_unchanged(access.find_campaign(db, id).details)
   for (_, planner_id) in db.specialties.all().under(id).keys() {
     invariant entries.drops_only_leavers_requests(old db, db)
+    invariant if rules.is_sound(old db) { rules.is_sound(db) }
 
     entries.remove(edit db, id, planner_id)
   }
@@ -77,7 +75,20 @@ fn moves_shifts(was: Timing, now: Timing) -> Bool {
 }
 
 fn clear_rosters(edit db: State, id: Str, now: Moment) {
-  for key in db.rosters.all().under(id).keys() {
+  claim rosters.are_all_that_differ(old db, db)
+  claim if succeeds {
+    every key: PairKey {
+      db.rosters.row(key) == if key.0 == id { none } else { (old db).rosters.row(key) }
+    }
+  }
+
+  keys = db.rosters.all().under(id).keys()
+  for done, key in keys {
+    invariant every other: PairKey {
+      db.rosters.row(other)
+        == if keys[..done].has(other) { none } else { (old db).rosters.row(other) }
+    }
+
     if not roster_rules.worked(db, key, now).is_empty() {
       fail calls.invalid(
         "A pair has already worked a shift, so the times are fixed. You can still change the number of days."

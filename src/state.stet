@@ -125,6 +125,12 @@ pub State is saved_state.Stored {
       proved require if rules.are_all_pairs_sound(before) { is_ended_fairly }
     }
 
+    kept_rosters = tx.keeps_rule(
+      "only one of the pair or a team lead changes a roster",
+      rules.rosters_are_own(before, after, author),
+    )
+    proved require kept_rosters
+
     tx.guard_rule(
       "a day goes to someone whose hours contain its shift, or else is open",
       roster_rules.days_fit_hours(before, after, tx.now),
@@ -133,6 +139,11 @@ pub State is saved_state.Stored {
       "a shift that has begun never changes hands",
       roster_rules.past_is_fixed(before, after, tx.now),
     )
+
+    // The invariants below refuse a change that breaks them. This says that no change tries to.
+    if not tx.skips_proof {
+      proved require if rules.is_sound(before) { rules.is_sound(after) }
+    }
   }
 
   // These run after every change too, and on all the rows when a new release starts.
@@ -144,6 +155,14 @@ pub State is saved_state.Stored {
     )
     proved require if rules.are_all_pairs_sound(before) and checks.have_passed() {
       rules.are_all_pairs_sound(after)
+    }
+
+    checks.guard_rule(
+      "each pair has a roster, and each roster a pair",
+      rules.changed_rosters_are_matched(before, after),
+    )
+    proved require if rules.is_sound(before) and checks.have_passed() {
+      rules.are_all_rosters_matched(after)
     }
   }
 }

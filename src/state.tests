@@ -1,5 +1,6 @@
 // These tests break each rule on purpose. The mutations never do, so nothing else would notice if
 // a rule were weakened or removed.
+import ./rosters
 import ./samples { at, daily, date, jezero }
 
 const during_day_one = date("2027-03-02").at(at("10:00"))
@@ -10,8 +11,7 @@ fn sample_state() -> State {
   db.campaigns.insert("c", SavedCampaign { details: jezero(), added_by: "lead" })
   for id in ["ann", "bo", "cy", "di"] { force_entry(edit db, id) }
   force_pair(edit db, "ann", "bo")
-  db.rosters.insert(("c", "ann", "bo"), SavedRoster { takers: List.filled(8, Taker.nobody) })
-  for day in 0..2 { force_day(edit db, day, :first) }
+  force_day(edit db, 0, :first)
   db.requests.insert(("c", "cy", "di"), :waiting)
   db
 }
@@ -25,9 +25,21 @@ fn force_day(edit db: State, day: Int, taker: Taker) {
   _ = db.rosters.update(("c", "ann", "bo"), roster => { roster.takers[day] = taker })
 }
 
-fn force_pair(edit db: State, one: Str, other: Str) {
+fn force_partners(edit db: State, one: Str, other: Str) {
   db.partners.put(("c", one), other)
   db.partners.put(("c", other), one)
+}
+
+// This gives them a roster too, in which the first has day 2.
+fn force_pair(edit db: State, one: Str, other: Str) {
+  force_partners(edit db, one, other)
+  takers = List.filled_by(8, day => if day == 1 { Taker.first } else { Taker.nobody })
+  db.rosters.put(rosters.key_of("c", one, other), SavedRoster { takers })
+}
+
+fn force_split(edit db: State) {
+  db.partners.clear()
+  db.rosters.clear()
 }
 
 // Returns whether the rules let `user_id` make this edit to the sample.
@@ -54,7 +66,7 @@ test "only a team lead adds, changes or deletes a campaign" {
   expect is_allowed(who, db => db.campaigns.put(each("c", "d"), renamed)) == (who == "lead")
   expect is_allowed(who, db => {
     db.campaigns.remove("c")
-    db.rosters.clear()
+    force_split(edit db)
   }) == (who == "lead")
 }
 
@@ -110,7 +122,7 @@ test "both planners agree to a partnership" {
 
 test "only one of the pair or a team lead ends a partnership" {
   who = each("ann", "bo", "cy", "lead")
-  expect is_allowed(who, db => db.partners.clear()) == (who != "cy")
+  expect is_allowed(who, db => force_split(edit db)) == (who != "cy")
 }
 
 test "partners are two planners of one specialty, who have only each other" {
@@ -120,9 +132,25 @@ test "partners are two planners of one specialty, who have only each other" {
   for asked in ["ann", "cy", "outsider"] { before.requests.put(("c", "cy", asked), :waiting) }
 
   asked = each("ann", "cy", "di", "outsider")
-  expect broken_rule(before, asked, db => force_pair(edit db, asked, "cy")) == rule
+  expect broken_rule(before, asked, db => force_partners(edit db, asked, "cy")) == rule
   expect broken_rule(before, "ann", db => db.partners.remove(("c", "ann"))) == rule
   expect broken_rule(before, "ann", db => db.specialties.put(("c", "ann"), "Arm")) == rule
+}
+
+test "each pair has a roster, and each roster a pair" {
+  (before, rule) = (sample_state(), "each pair has a roster, and each roster a pair")
+  expect broken_rule(before, "ann", db => db.rosters.clear()) == rule
+  expect broken_rule(before, "ann", db => db.partners.clear()) == rule
+  expect broken_rule(before, "di", db => force_partners(edit db, "cy", "di")) == rule
+  expect broken_rule(before, "di", db => {
+    force_pair(edit db, "cy", "di")
+    db.rosters.put(("c", "di", "cy"), db.rosters.get(("c", "cy", "di")) else never)
+  }) == rule
+}
+
+test "only one of the pair or a team lead changes a roster" {
+  who = each("ann", "bo", "cy", "lead")
+  expect is_allowed(who, db => force_day(edit db, 1, :second)) == (who != "cy")
 }
 
 test "a day goes to someone whose hours contain its shift, or else is open" {
