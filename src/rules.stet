@@ -1,6 +1,6 @@
 // What each of the rules in state.stet means. Every function here compares the saved data before a
 // change with the data after it.
-import ./state { PairKey, State }
+import ./state { EntryKey, PairKey, State }
 
 // Whoever is making the change.
 pub data Author { id: Text, is_lead: Bool }
@@ -13,6 +13,8 @@ pub fn leads_run_campaigns(before: State, after: State, author: Author) -> Bool 
   after.campaigns.all_changes(before.campaigns, (_, _, _) => author.is_lead)
 }
 
+// ## Entries
+
 // A team lead may remove an entry, but not write one.
 pub fn entries_are_own(before: State, after: State, author: Author) -> Bool {
   after.specialties.all_changes(
@@ -23,6 +25,30 @@ pub fn entries_are_own(before: State, after: State, author: Author) -> Bool {
       before.hours,
       (key, _, hours) => key.1 == author.id or (author.is_lead and hours is none),
     )
+}
+
+// So nobody's hours are kept once they've left, or the campaign is deleted.
+fn is_entry_whole(db: State, key: EntryKey) -> Bool {
+  if not db.specialties.has(key) { return not db.hours.has(key) }
+  db.campaigns.has(key.0) and db.hours.get(key)?.owner == key.1
+}
+
+pub fn changed_entries_are_whole(before: State, after: State) -> Bool {
+  after.specialties.all_changes(before.specialties, (key, _, _) => is_entry_whole(after, key))
+    and after.hours.all_changes(before.hours, (key, _, _) => is_entry_whole(after, key))
+    and after.campaigns.all_changes(before.campaigns, (id, _, campaign) => {
+      campaign is not none or after.specialties.count_under(id) == 0
+    })
+}
+
+pub spec fn are_all_entries_whole(db: State) -> Bool {
+  every key: EntryKey {
+    if db.specialties.row(key) is none {
+      db.hours.row(key) is none
+    } else {
+      db.campaigns.row(key.0) is not none and db.hours.row(key)?.owner == key.1
+    }
+  }
 }
 
 // ## Requests
@@ -133,6 +159,20 @@ pub spec fn are_all_rosters_matched(db: State) -> Bool {
 
 // ## What's true of the saved data before any change
 
-pub spec fn is_sound(db: State) -> Bool { are_all_pairs_sound(db) and are_all_rosters_matched(db) }
+pub spec fn is_sound(db: State) -> Bool {
+  are_all_entries_whole(db) and are_all_pairs_sound(db) and are_all_rosters_matched(db)
+}
 
 pub proof fn new_server_is_sound() { claim is_sound(State {}) }
+
+pub fn has_sound_rows(db: State) -> Bool {
+  claim if result { is_sound(db) }
+
+  db.specialties.all().keys().all(key => is_entry_whole(db, key))
+    and db.hours.all().keys().all(key => is_entry_whole(db, key))
+    and db.rosters.all().keys().all(key => is_roster_matched(db, key.0, key.1, key.2))
+    and db.partners.all().keys().all(key => {
+      is_pair_sound(db, key.0, key.1)
+        and is_roster_matched(db, key.0, key.1, db.partners.get(key) else key.1)
+    })
+}

@@ -10,7 +10,7 @@ import ./roster_rules
 import ./rosters
 import ./rules
 import ./shifts
-import ./state { PairKey, SavedCampaign, State }
+import ./state { EntryKey, PairKey, SavedCampaign, State }
 import ./zones
 
 // The shifts that a form's timing would give.
@@ -59,7 +59,12 @@ export mutation update(
 
 export mutation delete(_lead: Staff, edit db: State, id: Text, seen: Seen<Campaign>) {
   seen.check_unchanged(access.find_campaign(db, id).details)
-  for (_, planner_id) in db.specialties.all().under(id).keys() {
+  keys = db.specialties.all().under(id).keys()
+  for done, (_, planner_id) in keys {
+    invariant every key: EntryKey {
+      if key.0 == id and db.specialties.row(key) is not none { keys[done..].has(key) }
+    }
+
     invariant entries.drops_only_leavers_requests(old db, db)
     invariant if rules.is_sound(old db) { rules.is_sound(db) }
 

@@ -148,21 +148,25 @@ pub State is saved_state.Stored {
 
   // These run after every change too, and on all the rows when a new release starts.
   fn invariants(before: State, after: State, edit checks: saved_state.Checks) {
-    kept_pairs = rules.changed_pairs_are_sound(before, after)
     checks.guard_rule(
       "partners are two planners of one specialty, who have only each other",
-      kept_pairs,
+      rules.changed_pairs_are_sound(before, after),
     )
-    proved require if rules.are_all_pairs_sound(before) and checks.have_passed() {
-      rules.are_all_pairs_sound(after)
-    }
-
     checks.guard_rule(
       "each pair has a roster, and each roster a pair",
       rules.changed_rosters_are_matched(before, after),
     )
-    proved require if rules.is_sound(before) and checks.have_passed() {
-      rules.are_all_rosters_matched(after)
+    checks.guard_rule(
+      "an entry has a campaign, a specialty and the planner's own hours",
+      rules.changed_entries_are_whole(before, after),
+    )
+
+    // At a start, `before` is empty. This tests the same rules then, in a way that a proof can
+    // follow.
+    is_good_start = before.campaigns.size() > 0 or rules.has_sound_rows(after)
+    checks.guard_rule("the stored rows are sound", is_good_start)
+    proved require if rules.is_sound(before) and is_good_start and checks.have_passed() {
+      rules.is_sound(after)
     }
   }
 }

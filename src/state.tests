@@ -67,6 +67,8 @@ test "only a team lead adds, changes or deletes a campaign" {
   expect is_allowed(who, db => {
     db.campaigns.remove("c")
     force_split(edit db)
+    db.specialties.clear()
+    db.hours.clear()
   }) == (who == "lead")
 }
 
@@ -75,8 +77,28 @@ test "only you set your specialty and hours" {
   all_day = Private("cy", SavedHours { details: daily("00:00", "00:00") })
   expect is_allowed(who, db => db.hours.put(("c", "cy"), all_day)) == (who == "cy")
   expect is_allowed(who, db => db.specialties.put(("c", "cy"), "Arm")) == (who == "cy")
-  expect is_allowed(who, db => db.hours.remove(("c", "cy"))) == (who != "di")
-  expect is_allowed(who, db => db.specialties.remove(("c", "cy"))) == (who != "di")
+  expect is_allowed(who, db => {
+    db.hours.remove(("c", "cy"))
+    db.specialties.remove(("c", "cy"))
+  }) == (who != "di")
+
+  rule = "only you set your specialty and hours"
+  expect broken_rule(sample_state(), "di", db => db.hours.remove(("c", "cy"))) == rule
+  expect broken_rule(sample_state(), "di", db => db.specialties.remove(("c", "cy"))) == rule
+}
+
+test "an entry has a campaign, a specialty and the planner's own hours" {
+  (before, rule) =
+    (sample_state(), "an entry has a campaign, a specialty and the planner's own hours")
+  expect broken_rule(before, "cy", db => db.hours.remove(("c", "cy"))) == rule
+  expect broken_rule(before, "cy", db => db.specialties.remove(("c", "cy"))) == rule
+
+  readable_by_di = Private("di", SavedHours { details: daily("09:00", "18:00") })
+  expect broken_rule(before, "cy", db => db.hours.put(("c", "cy"), readable_by_di)) == rule
+  expect broken_rule(before, "lead", db => {
+    db.campaigns.remove("c")
+    force_split(edit db)
+  }) == rule
 }
 
 test "only you ask or decline in your name" {
