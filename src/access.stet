@@ -29,7 +29,8 @@ pub type Schedule {
 // begun.
 pub spec fn Schedule.is_current(self, db: State, now: Moment) -> Bool {
   db.campaigns.row(@campaign_id) is some(saved)
-    and @shifts == shifts.of(saved.details.timing)
+    and identical(@shifts, shifts.of(saved.details.timing))
+    and @begun == shifts.count_begun(@shifts, now)
     and every day in 0..@shifts.size { (day < @begun) == (@shifts[day].starts <= now) }
 }
 
@@ -165,11 +166,15 @@ pub fn own_hours(db: State, user: User, campaign_id: Str) -> Hours? {
   stored.read(private_rows.read_as(user.id))?.details
 }
 
-// Whether the hours that a planner has saved for this campaign contain the entire shift.
+// This is only for claims, and never runs.
+pub spec fn saved_hours(db: State, campaign_id: Str, planner_id: Str) -> Hours? {
+  stored = try db.hours.row((campaign_id, planner_id))
+  stored.read(private_rows.read_as(planner_id))?.details
+}
+
 pub spec fn can_work(db: State, campaign_id: Str, planner_id: Str, shift: Shift) -> Bool {
-  db.hours.row((campaign_id, planner_id)) is some(stored)
-    and stored.read(private_rows.read_as(planner_id)) is some(saved)
-    and availability.contain_all_of(saved.details, shift)
+  saved_hours(db, campaign_id, planner_id) is some(hours)
+    and availability.contain_all_of(hours, shift)
 }
 
 // This is all that anyone else learns of a planner's hours. Only this module can make a Schedule,

@@ -8,6 +8,7 @@ import ../share/hours { Hours }
 import ./access
 import ./availability
 import ./partnerships
+import ./roster_rules
 import ./rosters
 import ./rules
 import ./shifts
@@ -66,6 +67,7 @@ pub fn remove_from_unfinished(edit db: State, planner_id: Str, now: Moment) {
   for id in db.campaigns.all().keys() {
     invariant drops_only_leavers_requests(old db, db)
     invariant if rules.is_sound(old db) { rules.is_sound(db) }
+    invariant if rules.is_sound(old db) { roster_rules.only_removes(old db, db) }
 
     if not access.find_schedule(db, id, now).is_finished() { remove(edit db, id, planner_id) }
   }

@@ -29,6 +29,8 @@ const delay = 5m
 // This sees every change, so no mutation has to remember to tell anyone.
 pub fn queue_for_change(before: State, after: State, edit tx: Tx) {
   for notice in notices_for(before, after) {
+    invariant tx.now == old tx.now
+
     owner: Text = "{notice.topic.name}/{notice.campaign_id}/{notice.to_id}/{notice.other_id}"
     if notice.to_id != tx.user_id and Notices {}.count_for(tx, owner) == 0 {
       Notices {}.add(edit tx, owner, notice)

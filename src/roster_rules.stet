@@ -1,12 +1,59 @@
 // What the rules about rosters in state.stet mean.
 import ./access
 import ./rosters
+import ./rules
 import ./sharing { Taker }
 import ./shifts { Shift }
 import ./state { PairKey, State }
 
+// ## What's proved of every change
+
+pub spec fn is_fitting(db: State, key: PairKey, now: Moment) -> Bool {
+  roster = db.rosters.row(key) else return false
+  campaign = db.campaigns.row(key.0) else return false
+  all = shifts.of(campaign.details.timing)
+  (first, second) = (access.saved_hours(db, key.0, key.1), access.saved_hours(db, key.0, key.2))
+  rosters.takers_fit(roster.takers, all, shifts.count_begun(all, now), first, second)
+}
+
+// If `all_affected` passes over a roster, then nothing that the roster depends on has changed.
+// Nothing calls this.
+pub fn is_passed_over(before: State, after: State, key: PairKey) -> Bool {
+  claim if result
+      and after.rosters.has_same_origin(before.rosters)
+      and after.hours.has_same_origin(before.hours)
+      and after.campaigns.has_same_origin(before.campaigns)
+      and rules.is_sound(after)
+      and after.rosters.row(key) is not none {
+    after.rosters.row(key) == before.rosters.row(key)
+      and after.campaigns.row(key.0) == before.campaigns.row(key.0)
+      and after.hours.row((key.0, key.1)) == before.hours.row((key.0, key.1))
+      and after.hours.row((key.0, key.2)) == before.hours.row((key.0, key.2))
+  }
+
+  all_affected(before, after, tested => tested != key)
+}
+
+pub proof fn time_spoils_no_roster(db: State, key: PairKey, now: Moment, later: Moment) {
+  require is_fitting(db, key, now) and now <= later
+  claim is_fitting(db, key, later)
+}
+
+// Any roster that's left is as it was, and so are its planners' hours.
+pub spec fn only_removes(before: State, after: State) -> Bool {
+  every key: PairKey {
+    if after.rosters.row(key) is not none {
+      identical(after.rosters.row(key), before.rosters.row(key))
+        and identical(after.hours.row((key.0, key.1)), before.hours.row((key.0, key.1)))
+        and identical(after.hours.row((key.0, key.2)), before.hours.row((key.0, key.2)))
+    }
+  }
+}
+
+// ## What's checked as each change is made
+
 pub fn days_fit_hours(before: State, after: State, now: Moment) -> Bool {
-  all_affected(before, after, key => fits(after, key, now) catch _ { false })
+  all_affected(before, after, key => fits(after, key, now))
 }
 
 pub fn past_is_fixed(before: State, after: State, now: Moment) -> Bool {
@@ -22,14 +69,17 @@ fn all_affected(before: State, after: State, holds: fn(PairKey) -> Bool) -> Bool
       partner_id = after.partners.get((id, planner_id)) else return true
       holds(rosters.key_of(id, planner_id, partner_id))
     })
-    and after.campaigns.all_changes(before.campaigns, (id, _, _) => {
-      after.rosters.all().under(id).keys().all(key => holds(key))
-    })
+    and (after.campaigns.all_changes(before.campaigns, (_, _, _) => false)
+      or after.rosters.all()
+        .keys()
+        .all(key => before.campaigns.get(key.0) == after.campaigns.get(key.0) or holds(key)))
 }
 
 fn fits(db: State, key: PairKey, now: Moment) -> Bool {
+  claim result == is_fitting(db, key, now)
+
   (id, first_id, second_id) = key
-  schedule = access.find_schedule(db, id, now)
+  schedule = access.find_schedule(db, id, now) catch _ { return false }
   takers = db.rosters.get(key)?.takers else []
   if takers.size != schedule.shifts.size { return false }
 

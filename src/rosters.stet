@@ -1,10 +1,13 @@
 // Each pair's roster, which says who takes each day.
 import calls
 import server/backend { Now, Tx, User }
+import ../share/hours { Hours }
 import ./access { Schedule }
 import ./account
+import ./availability
 import ./rules
 import ./sharing { Day, Taker }
+import ./shifts { Shift }
 import ./state { PairKey, SavedRoster, State }
 
 // In `days`, the planner who asked for this is `first`, and their partner is `second`.
@@ -48,7 +51,7 @@ export mutation assign(
   }
 
   days[day].taker = if to_me { :first } else { :second }
-  store(edit db, id, me.id, partner_id, days.map(it => it.taker))
+  store(edit db, schedule, me.id, partner_id, days.map(it => it.taker))
 }
 
 // Shares out the days to come afresh, which undoes any swaps.
@@ -57,11 +60,32 @@ export mutation even_out(edit db: State, edit tx: Tx, id: Text, partner_id: Text
   schedule = access.find_schedule(db, id, tx.now)
   var days = days_of(db, schedule, me.id, partner_id)
   for day in schedule.begun..days.size { days[day].taker = :nobody }
-  store(edit db, id, me.id, partner_id, sharing.share(days, schedule.begun))
+  store(edit db, schedule, me.id, partner_id, sharing.share(days, schedule.begun))
 }
 
 // Each day to come goes to a partner whose hours contain its entire shift, and is open only if
 // neither's do.
+pub spec fn takers_fit(
+  takers: [Taker],
+  all: [Shift],
+  begun: Size,
+  first: Hours?,
+  second: Hours?,
+) -> Bool {
+  opaque
+
+  takers.size == all.size and every day in begun..all.size {
+    first_can = first is some(hours) and availability.contain_all_of(hours, all[day])
+    second_can = second is some(hours) and availability.contain_all_of(hours, all[day])
+    match takers[day] {
+      :first => first_can
+      :second => second_can
+      :nobody => not first_can and not second_can
+    }
+  }
+}
+
+// The same for the hours that these two have saved.
 pub spec fn fit_hours(
   db: State,
   schedule: Schedule,
@@ -69,15 +93,14 @@ pub spec fn fit_hours(
   second_id: Str,
   takers: [Taker],
 ) -> Bool {
-  takers.size == schedule.shifts.size and every day in schedule.begun..takers.size {
-    first_can = access.can_work(db, schedule.campaign_id, first_id, schedule.shifts[day])
-    second_can = access.can_work(db, schedule.campaign_id, second_id, schedule.shifts[day])
-    match takers[day] {
-      :first => first_can
-      :second => second_can
-      :nobody => not first_can and not second_can
-    }
-  }
+  first = access.saved_hours(db, schedule.campaign_id, first_id)
+  second = access.saved_hours(db, schedule.campaign_id, second_id)
+  takers_fit(takers, schedule.shifts, schedule.begun, first, second)
+}
+
+// The same of a pair's saved roster.
+pub spec fn is_saved_to_fit(db: State, schedule: Schedule, key: PairKey) -> Bool {
+  db.rosters.row(key) is some(roster) and fit_hours(db, schedule, key.1, key.2, roster.takers)
 }
 
 // The saved roster, brought up to date with the two planners' hours.
@@ -119,7 +142,7 @@ pub fn days_of(db: State, schedule: Schedule, first_id: Str, second_id: Str) -> 
 pub fn replan(edit db: State, schedule: Schedule, planner_id: Str) {
   partner_id = db.partners.get((schedule.campaign_id, planner_id)) else return
   takers = days_of(db, schedule, planner_id, partner_id).map(day => day.taker)
-  store(edit db, schedule.campaign_id, planner_id, partner_id, takers)
+  store(edit db, schedule, planner_id, partner_id, takers)
 }
 
 // The same for every pair in the campaign.
@@ -128,7 +151,7 @@ pub fn replan_all(edit db: State, schedule: Schedule) {
   claim if rules.are_all_pairs_sound(old db) {
     every key: PairKey {
       if key.0 == schedule.campaign_id and rules.is_pair(db, key) {
-        db.rosters.row(key) is not none
+        is_saved_to_fit(db, schedule, key)
       } else {
         db.rosters.row(key) == (old db).rosters.row(key)
       }
@@ -141,7 +164,7 @@ pub fn replan_all(edit db: State, schedule: Schedule) {
     invariant if rules.are_all_pairs_sound(old db) {
       every key: PairKey {
         if key.0 == schedule.campaign_id and rules.is_pair(db, key) {
-          if keys[..done].has((key.0, key.1)) { db.rosters.row(key) is not none }
+          if keys[..done].has((key.0, key.1)) { is_saved_to_fit(db, schedule, key) }
         } else {
           db.rosters.row(key) == (old db).rosters.row(key)
         }
@@ -180,9 +203,20 @@ fn load(db: State, id: Str, first_id: Str, second_id: Str) -> List<Taker> {
   if first_id < second_id { takers } else { takers.map(swapped) }
 }
 
-fn store(edit db: State, id: Str, first_id: Str, second_id: Str, take takers: List<Taker>) {
+fn store(
+  edit db: State,
+  schedule: Schedule,
+  first_id: Str,
+  second_id: Str,
+  take takers: List<Taker>,
+) {
+  spec key = key_of(schedule.campaign_id, first_id, second_id)
+  proved require fit_hours(db, schedule, first_id, second_id, takers)
+  claim are_all_that_differ(old db, db) and db.rosters.differs_only_at(old db.rosters, key)
+  claim is_saved_to_fit(db, schedule, key)
+
   roster = SavedRoster { takers: if first_id < second_id { takers } else { takers.map(swapped) } }
-  db.rosters.put(key_of(id, first_id, second_id), roster)
+  db.rosters.put(key_of(schedule.campaign_id, first_id, second_id), roster)
 }
 
 table swapped(taker: Taker) -> Taker {

@@ -54,6 +54,12 @@ export mutation update(
 
   db.campaigns.put(id, SavedCampaign { ..saved, details: campaign })
   rosters.replan_all(edit db, access.find_schedule(db, id, tx.now))
+  prove if rules.is_sound(old db) {
+    every key: PairKey {
+      key.0 != id or db.rosters.row(key) is none or roster_rules.is_fitting(db, key, tx.now)
+    }
+  }
+
   campaign
 }
 
@@ -67,6 +73,7 @@ export mutation delete(_lead: Staff, edit db: State, id: Text, seen: Seen<Campai
 
     invariant entries.drops_only_leavers_requests(old db, db)
     invariant if rules.is_sound(old db) { rules.is_sound(db) }
+    invariant if rules.is_sound(old db) { roster_rules.only_removes(old db, db) }
 
     entries.remove(edit db, id, planner_id)
   }

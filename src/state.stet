@@ -131,9 +131,10 @@ pub State is saved_state.Stored {
     )
     proved require kept_rosters
 
+    do_days_fit = roster_rules.days_fit_hours(before, after, tx.now)
     tx.guard_rule(
       "a day goes to someone whose hours contain its shift, or else is open",
-      roster_rules.days_fit_hours(before, after, tx.now),
+      do_days_fit,
     )
     tx.guard_rule(
       "a shift that has begun never changes hands",
@@ -143,6 +144,7 @@ pub State is saved_state.Stored {
     // The invariants below refuse a change that breaks them. This says that no change tries to.
     if not tx.skips_proof {
       proved require if rules.is_sound(before) { rules.is_sound(after) }
+      proved require if rules.is_sound(before) { do_days_fit }
     }
   }
 
