@@ -16,6 +16,21 @@ pub spec fn is_fitting(db: State, key: PairKey, now: Moment) -> Bool {
   rosters.takers_fit(roster.takers, all, shifts.count_begun(all, now), first, second)
 }
 
+// A day's shift and who took it, if it has begun and wasn't left open.
+pub spec fn worked_on(db: State, key: PairKey, day: Size, now: Moment) -> (Shift, Taker)? {
+  taker = rosters.taker_on(db, key, day)
+  if taker == :nobody { return none }
+  campaign = try db.campaigns.row(key.0)
+  shift = try shifts.on_day(campaign.details.timing, day)
+  if shift.starts <= now { (shift, taker) } else { none }
+}
+
+pub spec fn is_past_kept(before: State, after: State, key: PairKey, now: Moment) -> Bool {
+  every day: Size {
+    worked_on(before, key, day, now) == worked_on(after, key, day, now)
+  }
+}
+
 // If `all_affected` passes over a roster, then nothing that the roster depends on has changed.
 // Nothing calls this.
 pub fn is_passed_over(before: State, after: State, key: PairKey) -> Bool {
@@ -57,9 +72,7 @@ pub fn days_fit_hours(before: State, after: State, now: Moment) -> Bool {
 }
 
 pub fn past_is_fixed(before: State, after: State, now: Moment) -> Bool {
-  all_affected(before, after, key => (worked(before, key, now) == worked(after, key, now)) catch _ {
-    false
-  })
+  all_affected(before, after, key => has_same_past(before, after, key, now))
 }
 
 // Tests each roster that's saved after the change, if it, its hours or its campaign have changed.
@@ -98,14 +111,31 @@ fn fits(db: State, key: PairKey, now: Moment) -> Bool {
   true
 }
 
-// The shifts that a pair has begun, and who took each.
-pub fn worked(db: State, key: PairKey, now: Moment) -> List<(Shift, Taker)> {
-  takers = db.rosters.get(key)?.takers else return []
-  schedule = access.find_schedule(db, key.0, now)
-  var found = List<(Shift, Taker)>()
-  for day, taker in takers {
-    if day < schedule.begun and taker != :nobody { found.push((schedule.shifts[day], taker)) }
+fn has_same_past(before: State, after: State, key: PairKey, now: Moment) -> Bool {
+  claim result == is_past_kept(before, after, key, now)
+
+  (was, is_now) = (worked(before, key, now), worked(after, key, now))
+  for day in 0..max(was.size, is_now.size) {
+    if (was.get(day) else none) != (is_now.get(day) else none) { return false }
   }
 
-  found
+  true
+}
+
+pub fn has_worked(db: State, key: PairKey, now: Moment) -> Bool {
+  claim result == any day: Size { worked_on(db, key, day, now) is not none }
+
+  worked(db, key, now).any(day => day is not none)
+}
+
+fn worked(db: State, key: PairKey, now: Moment) -> List<(Shift, Taker)?> {
+  claim every day: Size { (result.get(day) else none) == worked_on(db, key, day, now) }
+
+  roster = db.rosters.get(key) else return []
+  campaign = db.campaigns.get(key.0) else return []
+  all = shifts.of(campaign.details.timing)
+  List.filled_by(all.size, day => {
+    taker = roster.takers.get(day) else :nobody
+    if all[day].starts <= now and taker != :nobody { some((all[day], taker)) } else { none }
+  })
 }

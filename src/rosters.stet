@@ -100,7 +100,9 @@ pub spec fn fit_hours(
 
 // The same of a pair's saved roster.
 pub spec fn is_saved_to_fit(db: State, schedule: Schedule, key: PairKey) -> Bool {
-  db.rosters.row(key) is some(roster) and fit_hours(db, schedule, key.1, key.2, roster.takers)
+  db.rosters.row(key) is some(roster)
+    and roster.takers.size == schedule.shifts.size
+    and fit_hours(db, schedule, key.1, key.2, roster.takers)
 }
 
 // The saved roster, brought up to date with the two planners' hours.
@@ -148,6 +150,10 @@ pub fn replan(edit db: State, schedule: Schedule, planner_id: Str) {
 // The same for every pair in the campaign.
 pub fn replan_all(edit db: State, schedule: Schedule) {
   claim are_all_that_differ(old db, db)
+  claim every key: PairKey {
+    every day in 0..schedule.begun { taker_on(db, key, day) == taker_on(old db, key, day) }
+  }
+
   claim if rules.are_all_pairs_sound(old db) {
     every key: PairKey {
       if key.0 == schedule.campaign_id and rules.is_pair(db, key) {
@@ -161,6 +167,10 @@ pub fn replan_all(edit db: State, schedule: Schedule) {
   keys = db.partners.all().under(schedule.campaign_id).keys()
   for done, (_, planner_id) in keys {
     invariant are_all_that_differ(old db, db)
+    invariant every key: PairKey {
+      every day in 0..schedule.begun { taker_on(db, key, day) == taker_on(old db, key, day) }
+    }
+
     invariant if rules.are_all_pairs_sound(old db) {
       every key: PairKey {
         if key.0 == schedule.campaign_id and rules.is_pair(db, key) {
@@ -187,8 +197,13 @@ pub fn key_of(id: Str, one_id: Str, other_id: Str) -> PairKey {
   if one_id < other_id { (id, one_id, other_id) } else { (id, other_id, one_id) }
 }
 
+pub spec fn taker_on(db: State, key: PairKey, day: Int) -> Taker {
+  db.rosters.row(key)?.takers.get(day) else :nobody
+}
+
+// The same, with the two planners in either order.
 spec fn saved_taker(db: State, id: Str, first_id: Str, second_id: Str, day: Int) -> Taker {
-  taker = db.rosters.row(key_of(id, first_id, second_id))?.takers.get(day) else :nobody
+  taker = taker_on(db, key_of(id, first_id, second_id), day)
   if taker == :nobody {
     :nobody
   } else if (taker == :first) == (first_id < second_id) {
@@ -212,6 +227,11 @@ fn store(
 ) {
   spec key = key_of(schedule.campaign_id, first_id, second_id)
   proved require fit_hours(db, schedule, first_id, second_id, takers)
+  proved require every day in 0..schedule.begun {
+    takers[day] == saved_taker(db, schedule.campaign_id, first_id, second_id, day)
+  }
+
+  claim every day in 0..schedule.begun { taker_on(db, key, day) == taker_on(old db, key, day) }
   claim are_all_that_differ(old db, db) and db.rosters.differs_only_at(old db.rosters, key)
   claim is_saved_to_fit(db, schedule, key)
 

@@ -157,10 +157,29 @@ pub spec fn are_all_rosters_matched(db: State) -> Bool {
   every key: PairKey { (db.rosters.row(key) is not none) == is_pair(db, key) }
 }
 
+// It has a place for each of the campaign's days, and no more.
+fn is_roster_full(db: State, key: PairKey) -> Bool {
+  roster = db.rosters.get(key) else return true
+  db.campaigns.get(key.0) is some(campaign)
+    and campaign.details.timing.day_count == roster.takers.size
+}
+
+pub spec fn are_all_rosters_full(db: State) -> Bool {
+  every key: PairKey {
+    if db.rosters.row(key) is some(roster) {
+      db.campaigns.row(key.0) is some(campaign)
+        and campaign.details.timing.day_count == roster.takers.size
+    }
+  }
+}
+
 // ## What's true of the saved data before any change
 
 pub spec fn is_sound(db: State) -> Bool {
-  are_all_entries_whole(db) and are_all_pairs_sound(db) and are_all_rosters_matched(db)
+  are_all_entries_whole(db)
+    and are_all_pairs_sound(db)
+    and are_all_rosters_matched(db)
+    and are_all_rosters_full(db)
 }
 
 pub proof fn new_server_is_sound() { claim is_sound(State {}) }
@@ -171,6 +190,7 @@ pub fn has_sound_rows(db: State) -> Bool {
   db.specialties.all().keys().all(key => is_entry_whole(db, key))
     and db.hours.all().keys().all(key => is_entry_whole(db, key))
     and db.rosters.all().keys().all(key => is_roster_matched(db, key.0, key.1, key.2))
+    and db.rosters.all().keys().all(key => is_roster_full(db, key))
     and db.partners.all().keys().all(key => {
       is_pair_sound(db, key.0, key.1)
         and is_roster_matched(db, key.0, key.1, db.partners.get(key) else key.1)

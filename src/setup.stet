@@ -51,12 +51,22 @@ export mutation update(
   check_none_stranded(db, id, campaign.specialties)
   if campaign.timing != saved.details.timing { check_timing(campaign.timing, tx.now) }
   if moves_shifts(saved.details.timing, campaign.timing) { clear_rosters(edit db, id, tx.now) }
+  proof if campaign.timing != saved.details.timing
+      and not moves_shifts(saved.details.timing, campaign.timing) {
+    shifts.day_count_spares_the_past(saved.details.timing, campaign.timing, tx.now)
+  }
 
   db.campaigns.put(id, SavedCampaign { ..saved, details: campaign })
   rosters.replan_all(edit db, access.find_schedule(db, id, tx.now))
   prove if rules.is_sound(old db) {
     every key: PairKey {
       key.0 != id or db.rosters.row(key) is none or roster_rules.is_fitting(db, key, tx.now)
+    }
+  }
+
+  prove if rules.is_sound(old db) {
+    every key: PairKey {
+      key.0 != id or roster_rules.is_past_kept(old db, db, key, tx.now)
     }
   }
 
@@ -94,14 +104,26 @@ fn clear_rosters(edit db: State, id: Str, now: Moment) {
     }
   }
 
+  claim if succeeds {
+    every key: PairKey {
+      every day: Size {
+        key.0 != id or roster_rules.worked_on(old db, key, day, now) is none
+      }
+    }
+  }
+
   keys = db.rosters.all().under(id).keys()
   for done, key in keys {
+    invariant every cleared in keys[..done] {
+      every day: Size { roster_rules.worked_on(old db, cleared, day, now) is none }
+    }
+
     invariant every other: PairKey {
       db.rosters.row(other)
         == if keys[..done].has(other) { none } else { (old db).rosters.row(other) }
     }
 
-    if not roster_rules.worked(db, key, now).is_empty() {
+    if roster_rules.has_worked(db, key, now) {
       fail calls.invalid(
         "A pair has already worked a shift, so the times are fixed. You can still change the number of days."
       )
@@ -128,6 +150,10 @@ fn check_specialties(specialties: [Text]) {
 
 // A campaign may already be under way, since a team can start using the app partway through one.
 fn check_timing(timing: Timing, now: Moment) {
+  claim if succeeds {
+    shifts.on_day(timing, timing.day_count - 1) is some(last) and now < last.starts
+  }
+
   _ = zones.chosen(timing.zone)
   if shifts.is_start_skipped(timing) {
     fail calls.invalid("The clocks skip that start time on that date, as summer time begins.")

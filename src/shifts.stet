@@ -1,8 +1,9 @@
 // When each of a campaign's shifts is, and what the clocks in any place show during it. Days are
 // numbered from 0 in the code, and from 1 on the page.
+import tzdata
 import zone { LocalTime, Zone }
 import ../share/calendar { Calendar }
-import ../share/campaign { Timing }
+import ../share/campaign { CalendarDate, ClockTime, Timing }
 import ../share/clock { LocalShift, Span }
 import ./zones
 
@@ -11,7 +12,7 @@ pub data Shift { starts: Moment, ends: Moment } where starts < ends
 // Mars doesn't keep summer time, so the shifts are evenly spaced whatever the clocks do.
 pub fn of(timing: Timing) -> List<Shift> {
   claim result.size == timing.day_count
-  claim result[0].starts == first_start(timing)
+  claim result[0].starts == first_showing(timing.zone, timing.first_date, timing.first_start)
   claim every shift in result {
     shift.ends - shift.starts == 1m * (timing.length.hours * 60 + timing.length.minutes)
   }
@@ -24,8 +25,10 @@ pub fn of(timing: Timing) -> List<Shift> {
   }
 
   claim are_in_order(result)
+  claim every day: Size { result.get(day) == on_day(timing, day) }
 
-  first = first_start(timing)
+  first = first_showing(timing.zone, timing.first_date, timing.first_start)
+    else panic("a zone is checked before it's saved")
   drift_seconds = timing.drift.minutes * 60 + timing.drift.seconds
   length = 1h * timing.length.hours + 1m * timing.length.minutes
   List.filled_by(timing.day_count, day => {
@@ -39,6 +42,31 @@ pub spec fn are_in_order(shifts: [Shift]) -> Bool {
   every day in 1..shifts.size { shifts[day - 1].ends < shifts[day].starts }
 }
 
+// One day's shift, for claims. It's none if the campaign has no such day.
+pub spec fn on_day(timing: Timing, day: Size) -> Shift? {
+  opaque
+
+  if day >= timing.day_count { return none }
+  first = try first_showing(timing.zone, timing.first_date, timing.first_start)
+  starts = first + 1m * minutes_after_first(day, timing.drift.minutes * 60 + timing.drift.seconds)
+  ends = starts + 1m * (timing.length.hours * 60 + timing.length.minutes)
+  if starts < ends { Shift { starts, ends } } else { none }
+}
+
+// Changing the number of days moves no shift. If one is still to come, it drops none that has
+// begun.
+pub proof fn day_count_spares_the_past(was: Timing, timing: Timing, now: Moment) {
+  require Timing { ..was, day_count: timing.day_count } == timing
+  require on_day(timing, timing.day_count - 1) is some(last) and now < last.starts
+  claim every day in 0..was.day_count {
+    if day < timing.day_count {
+      on_day(was, day) == on_day(timing, day)
+    } else if on_day(was, day) is some(dropped) {
+      now < dropped.starts
+    }
+  }
+}
+
 // Each start is rounded by itself, so that the error doesn't grow from day to day.
 fn minutes_after_first(day: Size, drift_seconds: Size) -> Int {
   claim -30 <= result * 60 - day * (24 * 60 * 60 + drift_seconds) <= 30
@@ -46,26 +74,27 @@ fn minutes_after_first(day: Size, drift_seconds: Size) -> Int {
   (day * (86_400 + drift_seconds) + 30) / 60
 }
 
-fn first_start(timing: Timing) -> Moment {
-  spec place = zones.saved(timing.zone)
-  spec entered = LocalTime { date: timing.first_date, time: timing.first_start }
+// This is none if there's no such zone.
+fn first_showing(zone_name: Str, date: CalendarDate, time: ClockTime) -> Moment? {
+  spec entered = LocalTime { date, time }
 
-  // If the clocks ever show what the lead entered, this is the first time that they do.
-  claim every moment: Moment {
-    if place.shows(moment, entered) { place.shows(result, entered) and result <= moment }
+  // If the clocks ever show that date and time, this is when they first do.
+  claim if tzdata.load(zone_name) is some(place) {
+    result is some(first) and every moment: Moment {
+      if place.shows(moment, entered) { place.shows(first, entered) and first <= moment }
+    }
   }
 
-  match find_first_start(timing) {
+  clocks = try tzdata.load(zone_name)
+  match clocks.to_moment(LocalTime { date, time }) {
     :unique(moment) | :ambiguous(moment, _) | :skipped(_, moment) => moment
   }
 }
 
 // Whether the clocks jump over the time at which the campaign is said to start.
-pub fn is_start_skipped(timing: Timing) -> Bool { find_first_start(timing) is :skipped(_, _) }
-
-fn find_first_start(timing: Timing) -> zone.LocalResult {
-  zones.saved(timing.zone)
-    .to_moment(LocalTime { date: timing.first_date, time: timing.first_start })
+pub fn is_start_skipped(timing: Timing) -> Bool {
+  entered = LocalTime { date: timing.first_date, time: timing.first_start }
+  zones.saved(timing.zone).to_moment(entered) is :skipped(_, _)
 }
 
 // How many shifts have begun, which is also the number of the first day that's still to come.

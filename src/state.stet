@@ -136,15 +136,15 @@ pub State is saved_state.Stored {
       "a day goes to someone whose hours contain its shift, or else is open",
       do_days_fit,
     )
-    tx.guard_rule(
-      "a shift that has begun never changes hands",
-      roster_rules.past_is_fixed(before, after, tx.now),
-    )
 
-    // The invariants below refuse a change that breaks them. This says that no change tries to.
+    is_past_fixed = roster_rules.past_is_fixed(before, after, tx.now)
+    tx.guard_rule("a shift that has begun never changes hands", is_past_fixed)
+
     if not tx.skips_proof {
+      // The invariants below refuse a change that breaks them. This says that no change tries to.
       proved require if rules.is_sound(before) { rules.is_sound(after) }
       proved require if rules.is_sound(before) { do_days_fit }
+      proved require if rules.is_sound(before) { is_past_fixed }
     }
   }
 

@@ -193,3 +193,10 @@ test "a shift that has begun never changes hands" {
     _ = db.campaigns.update("c", saved => { saved.details.timing.length.hours = 5 })
   })
 }
+
+test "a new pair can't be given a shift that has begun" {
+  expect broken_rule(sample_state(), "di", db => {
+    force_pair(edit db, "cy", "di")
+    _ = db.rosters.update(("c", "cy", "di"), roster => { roster.takers[0] = :first })
+  }) == "a shift that has begun never changes hands"
+}
