@@ -88,6 +88,15 @@ pub fn partner_of(db: State, tx: Tx, campaign_id: Str, partner_id: Str) -> Plann
 
 // The ids of the planners whose workable days `me` may see, to choose a partner by.
 pub fn possible_partners(db: State, me: Planner) -> List<Text> {
+  claim result.all_distinct(id => id)
+  claim every id: Text {
+    result.has(id)
+      == (me.partner_id is none
+        and id != me.id
+        and db.specialties.row((me.campaign_id, id)) == me.specialty
+        and db.partners.row((me.campaign_id, id)) is none)
+  }
+
   if me.partner_id is not none { return [] }
   planner_ids(db, me.campaign_id, me.specialty)
     .filter(id => id != me.id and not db.partners.has((me.campaign_id, id)))
@@ -99,9 +108,22 @@ pub fn all_planners(db: State, _lead: Staff, campaign_id: Str, specialty: Str) -
 }
 
 fn planner_ids(db: State, campaign_id: Str, specialty: Str) -> List<Text> {
+  claim result.all_distinct(id => id)
+  claim every id: Text {
+    result.has(id) == (db.specialties.row((campaign_id, id)) == specialty)
+  }
+
+  keys = db.specialties.all().under(campaign_id).keys()
   var ids = List<Text>()
-  for row in db.specialties.all().under(campaign_id) {
-    if row.value() == specialty { ids.push(row.key().1) }
+  for done, key in keys {
+    invariant ids.all_distinct(id => id)
+    invariant every id: Text {
+      ids.has(id)
+        == (keys[..done].has((campaign_id, id))
+          and db.specialties.row((campaign_id, id)) == specialty)
+    }
+
+    if db.specialties.get(key) == specialty { ids.push(key.1) }
   }
 
   ids

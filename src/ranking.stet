@@ -11,12 +11,29 @@ pub fn rank(mine: [Bool], candidates: [Candidate], begun: Size) -> List<Ranked> 
   require begun <= mine.size
   require candidates.all(candidate => candidate.workable.size == mine.size)
   claim is_permutation(result.map(ranked => ranked.candidate), candidates)
+  claim is_permutation(
+    result.map(ranked => ranked.candidate.id),
+    candidates.map(candidate => candidate.id),
+  )
   claim every ranked in result {
     ranked.together
       == range_list(begun, mine.size).count(day => mine[day] or ranked.candidate.workable[day])
   }
 
   claim every i in 1..result.size { result[i - 1].together >= result[i].together }
+
+  claim every ranked in result {
+    ranked.shared
+      == range_list(begun, mine.size).count(day => mine[day] and ranked.candidate.workable[day])
+  }
+
+  claim every i in 1..result.size {
+    (above, below) = (result[i - 1], result[i])
+    if above.together == below.together {
+      above.shared > below.shared
+        or (above.shared == below.shared and above.candidate.name <= below.candidate.name)
+    }
+  }
 
   var ranking = candidates.map(candidate => score(mine, candidate, begun))
   ranking.sort_by(ranked => (-ranked.together, -ranked.shared, ranked.candidate.name[..]))
