@@ -34,6 +34,12 @@ export mutation save(
   id: Text,
   change: Edit<Entry?>,
 ) -> Entry? {
+  claim if succeeds {
+    change.over(own_entry(old db, user, id)) is some(typed)
+      and db.specialties.row((id, tx.user_id)) == typed.specialty
+      and access.saved_hours(db, id, tx.user_id) == typed.hours
+  }
+
   schedule = access.schedule_to_change(db, id, tx.now)
   entry = change.over(own_entry(db, user, id))
     else fail calls.invalid("Give your specialty and your hours.")

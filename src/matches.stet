@@ -71,6 +71,9 @@ export query list(user: User, now: Now, db: State, id: Text) -> List<Match> {
 }
 
 pub fn offer_between(db: State, schedule: Schedule, me: Planner, other_id: Str) -> Offer {
+  claim result.planner_id == other_id
+  claim result.days_together == days_covered(db, schedule, me.id, other_id)
+
   ranked = ranked_for(db, schedule, me)
   offer_of(ranked.first_where(it => it.candidate.id == other_id) else panic("they can't pair up"))
 }

@@ -7,8 +7,35 @@ import ./matches { Offer }
 import ./rosters
 import ./state { State }
 
+// The campaign hasn't finished, the two are free to pair up, and the offer's count is still right.
+spec fn is_good_offer(db: State, id: Str, my_id: Str, offer: Offer, now: Moment) -> Bool {
+  schedule = access.find_schedule(db, id, now) catch _ { return false }
+  not schedule.is_finished()
+    and matches.could_pair(db, id, my_id, offer.planner_id)
+    and offer.days_together == matches.days_covered(db, schedule, my_id, offer.planner_id)
+}
+
+spec fn are_partners(db: State, id: Str, one_id: Str, other_id: Str) -> Bool {
+  db.partners.row((id, one_id)) == other_id and db.partners.row((id, other_id)) == one_id
+}
+
 // If the other planner has just asked too, then both have agreed.
 export mutation ask(edit db: State, edit tx: Tx, id: Text, seen: Seen<Offer>) {
+  spec my_id = old tx.user_id
+  spec asked_id = seen.value.planner_id
+  spec has_asked_me = (old db).requests.row((id, asked_id, my_id)) == :waiting
+  spec has_declined = (old db).requests.row((id, my_id, asked_id)) == :declined
+  claim succeeds
+    == (is_good_offer(old db, id, my_id, seen.value, old tx.now)
+      and (has_asked_me or not has_declined))
+  claim if succeeds {
+    if has_asked_me {
+      are_partners(db, id, my_id, asked_id)
+    } else {
+      db.requests.row((id, my_id, asked_id)) == :waiting
+    }
+  }
+
   (me, other_id) = (check_offer(db, tx, id, seen), seen.value.planner_id)
   match access.standing(db, me, other_id) {
     :they_asked => pair_up(edit db, tx, me, other_id)
@@ -23,6 +50,11 @@ export mutation ask(edit db: State, edit tx: Tx, id: Text, seen: Seen<Offer>) {
 }
 
 export mutation accept(edit db: State, edit tx: Tx, id: Text, seen: Seen<Offer>) {
+  spec my_id = old tx.user_id
+  spec has_asked_me = (old db).requests.row((id, seen.value.planner_id, my_id)) == :waiting
+  claim succeeds == (is_good_offer(old db, id, my_id, seen.value, old tx.now) and has_asked_me)
+  claim if succeeds { are_partners(db, id, my_id, seen.value.planner_id) }
+
   (me, asker_id) = (check_offer(db, tx, id, seen), seen.value.planner_id)
   access.check_asked_by(db, me, asker_id)
   pair_up(edit db, tx, me, asker_id)
@@ -51,6 +83,13 @@ export mutation end(edit db: State, edit tx: Tx, id: Text, partner_id: Text) {
 
 // Returns the caller, if the two are still free to pair up on the terms that the caller saw.
 fn check_offer(db: State, tx: Tx, id: Str, seen: Seen<Offer>) -> Planner {
+  claim succeeds == is_good_offer(db, id, tx.user_id, seen.value, tx.now)
+  claim if succeeds {
+    result.campaign_id == id
+      and result.id == tx.user_id
+      and matches.could_pair(db, id, tx.user_id, seen.value.planner_id)
+  }
+
   (me, other_id) = (access.acting_planner(db, tx, id), seen.value.planner_id)
   access.check_can_pair(db, me, other_id)
   offer = matches.offer_between(db, access.find_schedule(db, id, tx.now), me, other_id)

@@ -5,6 +5,7 @@ import ../share/hours { Hours }
 import ./access { Schedule }
 import ./account
 import ./availability
+import ./roster_rules
 import ./rules
 import ./sharing { Day, Taker }
 import ./shifts { Shift }
@@ -37,6 +38,24 @@ export mutation assign(
   day: Int,
   to_me: Bool,
 ) {
+  spec my_id = old tx.user_id
+  claim if access.find_schedule(old db, id, old tx.now) returns planned {
+    succeeds
+      == ((old db).specialties.has((id, my_id))
+        and (old db).partners.row((id, my_id)) == partner_id
+        and planned.begun <= day < planned.shifts.size
+        and access.can_work(
+          old db,
+          id,
+          if to_me { my_id } else { partner_id },
+          planned.shifts[day],
+        ))
+  }
+
+  claim if succeeds {
+    saved_taker(db, id, my_id, partner_id, day) == if to_me { :first } else { :second }
+  }
+
   me = access.partner_of(db, tx, id, partner_id)
   schedule = access.find_schedule(db, id, tx.now)
   var days = days_of(db, schedule, me.id, partner_id)
@@ -52,6 +71,7 @@ export mutation assign(
 
   days[day].taker = if to_me { :first } else { :second }
   store(edit db, schedule, me.id, partner_id, days.map(it => it.taker))
+  prove roster_rules.is_fitting(db, key_of(id, me.id, partner_id), tx.now)
 }
 
 // Shares out the days to come afresh, which undoes any swaps.
