@@ -203,6 +203,7 @@ pub spec fn can_work(db: State, campaign_id: Str, planner_id: Str, shift: Shift)
 // so a caller can't ask about times of its own choosing.
 pub fn workable_days(db: State, schedule: Schedule, planner_id: Str) -> List<Bool> {
   claim result.size == schedule.shifts.size
+  claim result == days_for(saved_hours(db, schedule.campaign_id, planner_id), schedule.shifts)
   claim every day in 0..result.size {
     result[day] == can_work(db, schedule.campaign_id, planner_id, schedule.shifts[day])
   }
@@ -213,4 +214,10 @@ pub fn workable_days(db: State, schedule: Schedule, planner_id: Str) -> List<Boo
   }
 
   List.filled(schedule.shifts.size, false)
+}
+
+pub spec fn days_for(saved: Hours?, all: [Shift]) -> [Bool] {
+  opaque
+
+  all.map(shift => saved is some(hours) and availability.contain_all_of(hours, shift))
 }

@@ -1,9 +1,10 @@
 // The shifts that a planner has ahead of them.
 import server/backend { Now, User }
 import ../share/clock { LocalShift }
-import ./access
+import ./access { Schedule }
 import ./ical { CalendarEvent }
 import ./rosters
+import ./sharing { Day }
 import ./shifts { Shift }
 import ./state { State }
 import ./zones
@@ -30,13 +31,19 @@ spec fn are_workable(db: State, user: User, now: Moment, duties: [Duty]) -> Bool
 export query mine(user: User, now: Now, db: State) -> List<Duty> {
   claim if succeeds { are_workable(db, user, now, result) }
 
-  var duties = List<Duty>()
-  for id in db.campaigns.all().keys() {
-    invariant are_workable(db, user, now, duties)
+  in_order(db.campaigns.all().keys().map(id => duties_in(db, user, id, now)))
+}
 
-    duties.append(duties_in(db, user, id, now))
+fn in_order(by_campaign: [List<Duty>]) -> List<Duty> {
+  claim every duty in result {
+    any given in by_campaign {
+      any it in given {
+        it.shift == duty.shift and it.campaign_id == duty.campaign_id
+      }
+    }
   }
 
+  duties = by_campaign.flat_map(it => copy it)
   duties
     .sorted_by(duty => duty.shift.starts)
     .map(duty => Duty { ..duty, has_clash: duties.any(other => clash(duty, other)) })
@@ -60,20 +67,30 @@ fn clash(one: Duty, other: Duty) -> Bool {
     and one.campaign_id != other.campaign_id
 }
 
-fn duties_in(db: State, user: User, id: Str, now: Moment) -> List<Duty> {
+pub fn duties_in(db: State, user: User, id: Str, now: Moment) -> List<Duty> {
   claim if succeeds { are_workable(db, user, now, result) }
 
   partner_id = access.find_planner(db, user.id, id)?.partner_id else return []
   zone = access.own_hours(db, user, id)?.zone else panic("a planner has hours")
-  (schedule, place) = (access.find_schedule(db, id, now), zones.saved(zone))
-  campaign_name = access.find_campaign(db, id).details.name
+  schedule = access.find_schedule(db, id, now)
+  days = rosters.days_of(db, schedule, user.id, partner_id)
+  duties_on(days, schedule, access.find_campaign(db, id).details.name, zone, now)
+}
 
+fn duties_on(
+  days: [Day],
+  schedule: Schedule,
+  campaign_name: Str,
+  zone: Str,
+  now: Moment,
+) -> List<Duty> {
+  place = zones.saved(zone)
   var duties = List<Duty>()
-  for day, planned in rosters.days_of(db, schedule, user.id, partner_id) {
+  for day, planned in days {
     shift = schedule.shifts[day]
     if planned.taker is :first and shift.ends > now {
       duties.push(Duty {
-        campaign_id: id,
+        campaign_id: schedule.campaign_id,
         campaign_name,
         day,
         shift,

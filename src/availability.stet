@@ -21,7 +21,9 @@ pub fn workable_days(hours: Hours, all_shifts: [Shift]) -> List<Bool> {
   claim every day in 0..result.size { result[day] == contain_all_of(hours, all_shifts[day]) }
 
   place = zones.saved(hours.zone)
-  all_shifts.map(shift => is_workable(hours, place, shift))
+  var days = List<Bool>()
+  for shift in all_shifts { days.push(is_workable(hours, place, shift)) }
+  days
 }
 
 fn is_workable(hours: Hours, place: Zone, shift: Shift) -> Bool {

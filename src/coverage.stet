@@ -40,24 +40,45 @@ export query by_specialty(lead: Staff, now: Now, db: State, id: Text) -> List<Co
   })
 }
 
-fn cover_of(db: State, schedule: Schedule, specialty: Str, planner_ids: [Text]) -> Cover {
+pub fn cover_of(db: State, schedule: Schedule, specialty: Str, planner_ids: [Text]) -> Cover {
   claim fits_hours(db, schedule, result)
 
-  var pairs = List<Pair>(), unpaired = List<Unpaired>()
-  for planner in planner_ids.map(id => named(db, id)).sorted_by(it => it.name[..]) {
-    partner_id = db.partners.get((schedule.campaign_id, planner.id)) else {
-      unpaired.push(Unpaired { planner, workable: access.workable_days(db, schedule, planner.id) })
+  (partners, singles) = sort_out(db, schedule.campaign_id, planner_ids)
+  pairs = partners.map(((first, second)) => Pair {
+    first,
+    second,
+    takers: rosters.days_of(db, schedule, first.id, second.id).map(day => day.taker),
+  })
+
+  unpaired = singles.map(planner => Unpaired {
+    planner,
+    workable: access.workable_days(db, schedule, planner.id),
+  })
+
+  Cover { specialty, covered: covered_by(pairs, schedule.shifts.size), pairs, unpaired }
+}
+
+// Returns the pairs, and those who have no partner. Both are in order of name.
+fn sort_out(db: State, id: Str, planner_ids: [Text]) -> (List<(Named, Named)>, List<Named>) {
+  claim every pair in result.0 { db.partners.row((id, pair.0.id)) == pair.1.id }
+
+  var pairs = List<(Named, Named)>(), singles = List<Named>()
+  for planner in planner_ids.map(planner_id => named(db, planner_id)).sorted_by(it => it.name[..]) {
+    partner_id = db.partners.get((id, planner.id)) else {
+      singles.push(planner)
       continue
     }
 
-    if pairs.any(pair => pair.second.id == planner.id) { continue }
-    takers = rosters.days_of(db, schedule, planner.id, partner_id).map(day => day.taker)
-    pairs.push(Pair { first: planner, second: named(db, partner_id), takers })
+    if not pairs.any(pair => pair.1.id == planner.id) {
+      pairs.push((planner, named(db, partner_id)))
+    }
   }
 
-  covered =
-    List.filled_by(schedule.shifts.size, day => pairs.any(pair => pair.takers[day] != :nobody))
-  Cover { specialty, covered, pairs, unpaired }
+  (pairs, singles)
+}
+
+fn covered_by(pairs: [Pair], day_count: Size) -> List<Bool> {
+  List.filled_by(day_count, day => pairs.any(pair => pair.takers[day] != :nobody))
 }
 
 fn named(db: State, id: Str) -> Named { Named { id, name: account.name_of(db, id) } }

@@ -86,14 +86,17 @@ fn ranked_for(db: State, schedule: Schedule, me: Planner) -> List<Ranked> {
 
   claim every i in 1..result.size { result[i - 1].together >= result[i].together }
 
-  candidates = access.possible_partners(db, me).map(id => Candidate {
+  candidates = candidates_for(db, schedule, me)
+  prove candidates.map(candidate => candidate.id) == access.possible_partners(db, me)
+  ranking.rank(access.workable_days(db, schedule, me.id), candidates, schedule.begun)
+}
+
+pub fn candidates_for(db: State, schedule: Schedule, me: Planner) -> List<Candidate> {
+  access.possible_partners(db, me).map(id => Candidate {
     id,
     name: account.name_of(db, id),
     workable: access.workable_days(db, schedule, id),
   })
-
-  prove candidates.map(candidate => candidate.id) == access.possible_partners(db, me)
-  ranking.rank(access.workable_days(db, schedule, me.id), candidates, schedule.begun)
 }
 
 fn offer_of(ranked: Ranked) -> Offer {

@@ -148,14 +148,17 @@ pub fn days_of(db: State, schedule: Schedule, first_id: Str, second_id: Str) -> 
 
   first_can = access.workable_days(db, schedule, first_id)
   second_can = access.workable_days(db, schedule, second_id)
-  saved = load(db, schedule.campaign_id, first_id, second_id)
-  var days = List.filled_by(schedule.shifts.size, i => Day {
+  mend(load(db, schedule.campaign_id, first_id, second_id), first_can, second_can, schedule.begun)
+}
+
+fn mend(saved: [Taker], first_can: [Bool], second_can: [Bool], begun: Size) -> List<Day> {
+  var days = List.filled_by(first_can.size, i => Day {
     first_can: first_can[i],
     second_can: second_can[i],
     taker: saved.get(i) else :nobody,
   })
 
-  takers = sharing.share(days, schedule.begun)
+  takers = sharing.share(days, begun)
   for i, taker in takers { days[i].taker = taker }
   days
 }

@@ -1,0 +1,169 @@
+// Proves that a reply tells others no more of a planner's hours than which days they could work.
+// Nothing calls this code. Each function makes one call twice, with only those hours changed, and
+// compares the replies or refusals. Add one for each new query.
+import server/backend { Now, Staff, Tx, User }
+import server/private_rows { Private }
+import ../share/hours { Hours }
+import ./access
+import ./account
+import ./agenda
+import ./campaigns
+import ./coverage
+import ./entries
+import ./matches
+import ./rosters
+import ./setup
+import ./state { SavedHours, State }
+
+// Hours that a planner might have given instead.
+pub data Secret { campaign_id: Text, owner_id: Text, hours: Private<SavedHours> }
+
+fn with_secret(take db: State, secret: Secret) -> State {
+  db.hours.put((secret.campaign_id, secret.owner_id), secret.hours)
+  db
+}
+
+// The data with those hours. It's none if they're the viewer's own, or don't fit the same days.
+fn other_world(db: State, secret: Secret, viewer_id: Str, now: Moment) -> State? {
+  Secret { campaign_id, owner_id, .. } = secret
+  if viewer_id == owner_id { return none }
+  other = with_secret(copy db, secret)
+  schedule = access.find_schedule(db, campaign_id, now) catch _ { return other }
+  if access.workable_days(db, schedule, owner_id)
+      != access.workable_days(other, schedule, owner_id) {
+    return none
+  }
+
+  prove every id: Text {
+    access.days_for(access.saved_hours(db, campaign_id, id), schedule.shifts)
+      == access.days_for(access.saved_hours(other, campaign_id, id), schedule.shifts)
+  }
+
+  other
+}
+
+type Outcome<T, E> = replied(T) | refused(E)
+
+inline fn outcome<T, E>(db: State, call: fn(State) -> T fails E) -> Outcome<T, E> {
+  :replied(call(db) catch refusal { return :refused(refusal) })
+}
+
+inline fn agree<T, E>(db: State, other: State, call: fn(State) -> T fails E) -> Fact fails nothing {
+  (one, two) = (outcome(db, call), outcome(other, call))
+  proof_only(identical(one, two))
+}
+
+pub type Fact = ProofOnly<Bool>
+
+// ## Queries that shouldn't depend on anyone else's hours at all
+
+pub type Query =
+  | entry
+  | fit
+  | preview(Hours?)
+  | campaign
+  | campaigns
+  | name
+  | to_edit(Staff)
+  | usual_specialties(Staff)
+
+pub fn other_queries_hide(
+  db: State,
+  secret: Secret,
+  user: User,
+  now: Now,
+  id: Text,
+  query: Query,
+) -> Fact fails nothing {
+  claim result
+
+  if user.id == secret.owner_id { return proof_only(true) }
+  other = with_secret(copy db, secret)
+  match query {
+    :entry => agree(db, other, it => entries.mine(user, it, id))
+    :fit => agree(db, other, it => entries.my_fit(user, now, it, id))
+    :preview(typed) => agree(db, other, it => entries.preview(user, now, it, id, typed))
+    :campaign => agree(db, other, it => campaigns.one(user, now, it, id))
+    :campaigns => agree(db, other, it => campaigns.list(user, now, it))
+    :name => agree(db, other, it => account.my_name(user, it))
+    :to_edit(lead) => agree(db, other, it => setup.to_edit(lead, it, id))
+    :usual_specialties(lead) => agree(db, other, it => setup.usual_specialties(lead, it))
+  }
+}
+
+// ## Queries that go by the days that others could work
+
+pub fn roster_hides(db: State, secret: Secret, user: User, now: Now, id: Text) -> Fact
+    fails nothing {
+  claim result
+
+  other = other_world(db, secret, user.id, now) else return proof_only(true)
+  agree(db, other, it => rosters.mine(user, now, it, id))
+}
+
+pub fn ranking_hides(db: State, secret: Secret, user: User, now: Now, id: Text) -> Fact
+    fails nothing {
+  claim result
+
+  other = other_world(db, secret, user.id, now) else return proof_only(true)
+  if access.find_planner(db, user.id, id) is some(me)
+      and outcome(db, it => access.find_schedule(it, id, now)) is :replied(schedule) {
+    are_same_candidates = agree(db, other, it => matches.candidates_for(it, schedule, me))
+    prove are_same_candidates
+    are_same_days = agree(db, other, it => access.workable_days(it, schedule, me.id))
+    prove are_same_days
+  }
+
+  agree(db, other, it => matches.list(user, now, it, id))
+}
+
+pub fn agenda_hides(db: State, secret: Secret, user: User, now: Now) -> Fact fails nothing {
+  claim result
+
+  other = other_world(db, secret, user.id, now) else return proof_only(true)
+  prove every id: Text {
+    if agenda.duties_in(db, user, id, now) returns one
+        and agenda.duties_in(other, user, id, now) returns two {
+      identical(one, two)
+    }
+  }
+
+  prove every id: Text {
+    if db.campaigns.has(id) {
+      (if agenda.duties_in(db, user, id, now) fails _ { false })
+        and (if agenda.duties_in(other, user, id, now) fails _ { false })
+    }
+  }
+
+  is_same_duties =
+    agree(db, other, it => it.campaigns.all().keys().map(id => agenda.duties_in(it, user, id, now)))
+  prove is_same_duties
+  agree(db, other, it => agenda.mine(user, now, it))
+}
+
+pub fn calendar_hides(db: State, secret: Secret, user: User, now: Now, id: Text) -> Fact
+    fails nothing {
+  claim result
+
+  other = other_world(db, secret, user.id, now) else return proof_only(true)
+  agree(db, other, it => agenda.calendar_file(user, now, it, id))
+}
+
+pub fn coverage_hides(db: State, secret: Secret, lead: Staff, now: Now, id: Text) -> Fact
+    fails nothing {
+  claim result
+
+  other = other_world(db, secret, lead.id, now) else return proof_only(true)
+  if outcome(db, it => access.find_schedule(it, id, now)) is :replied(schedule) {
+    prove every specialty: Text {
+      every ids: List<Text> {
+        if coverage.cover_of(db, schedule, specialty, ids) returns one
+            and coverage.cover_of(other, schedule, specialty, ids) returns two {
+          identical(one, two)
+        }
+      }
+    }
+  }
+
+  agree(db, other, it => coverage.by_specialty(lead, now, it, id))
+}
