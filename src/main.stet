@@ -13,13 +13,34 @@ import server/http
 import server/private_rows
 import server/saved_state
 import ./access
+import ./agenda
+import ./coverage
+import ./matches
+import ./partnerships
 import ./people
 import ./privacy
+import ./roster_rules
+import ./rosters
 import ./routes
 import ./state { database }
 
 // Saved hours are read only for their owner, or to say which days they could work.
 claim never uses private_rows.read_as except [access.own_hours, access.workable_days]
+
+// Before a new export goes by someone's workable days, give it a proof in privacy.stet.
+claim never uses access.workable_days except [
+  agenda.mine,
+  agenda.calendar_file,
+  coverage.by_specialty,
+  matches.list,
+  rosters.mine,
+  partnerships.ask,
+  partnerships.accept,
+  rosters.assign,
+  rosters.even_out,
+  rosters.replan,
+  roster_rules.days_fit_hours,
+]
 
 fn main() {
   system.private_file_modes()  // so that this machine's other users can't read what it saves

@@ -74,8 +74,8 @@ pub fn offer_between(db: State, schedule: Schedule, me: Planner, other_id: Str) 
   claim result.planner_id == other_id
   claim result.days_together == days_covered(db, schedule, me.id, other_id)
 
-  ranked = ranked_for(db, schedule, me)
-  offer_of(ranked.first_where(it => it.candidate.id == other_id) else panic("they can't pair up"))
+  mine = access.workable_days(db, schedule, me.id)
+  offer_of(ranking.score(mine, candidate_of(db, schedule, other_id), schedule.begun))
 }
 
 fn ranked_for(db: State, schedule: Schedule, me: Planner) -> List<Ranked> {
@@ -92,11 +92,11 @@ fn ranked_for(db: State, schedule: Schedule, me: Planner) -> List<Ranked> {
 }
 
 pub fn candidates_for(db: State, schedule: Schedule, me: Planner) -> List<Candidate> {
-  access.possible_partners(db, me).map(id => Candidate {
-    id,
-    name: account.name_of(db, id),
-    workable: access.workable_days(db, schedule, id),
-  })
+  access.possible_partners(db, me).map(id => candidate_of(db, schedule, id))
+}
+
+fn candidate_of(db: State, schedule: Schedule, id: Str) -> Candidate {
+  Candidate { id, name: account.name_of(db, id), workable: access.workable_days(db, schedule, id) }
 }
 
 fn offer_of(ranked: Ranked) -> Offer {

@@ -82,7 +82,7 @@ export mutation end(edit db: State, edit tx: Tx, id: Text, partner_id: Text) {
 }
 
 // Returns the caller, if the two are still free to pair up on the terms that the caller saw.
-fn check_offer(db: State, tx: Tx, id: Str, seen: Seen<Offer>) -> Planner {
+pub fn check_offer(db: State, tx: Tx, id: Str, seen: Seen<Offer>) -> Planner {
   claim succeeds == is_good_offer(db, id, tx.user_id, seen.value, tx.now)
   claim if succeeds {
     result.campaign_id == id

@@ -1,6 +1,7 @@
 // Proves that a reply tells others no more of a planner's hours than which days they could work.
 // Nothing calls this code. Each function makes one call twice, with only those hours changed, and
 // compares the replies or refusals. Add one for each new query.
+import calls { Seen }
 import server/backend { Now, Staff, Tx, User }
 import server/private_rows { Private }
 import ../share/hours { Hours }
@@ -10,7 +11,8 @@ import ./agenda
 import ./campaigns
 import ./coverage
 import ./entries
-import ./matches
+import ./matches { Offer }
+import ./partnerships
 import ./rosters
 import ./setup
 import ./state { SavedHours, State }
@@ -166,4 +168,98 @@ pub fn coverage_hides(db: State, secret: Secret, lead: Staff, now: Now, id: Text
   }
 
   agree(db, other, it => coverage.by_specialty(lead, now, it, id))
+}
+
+// ## Mutations
+// These compare only the reply or the refusal, and not what's saved.
+
+inline fn writes_agree<T, E>(
+  db: State,
+  other: State,
+  tx: Tx,
+  call: fn(edit State, edit Tx) -> T fails E,
+) -> Fact fails nothing {
+  agree(db, other, it => {
+    var draft = copy it, draft_tx = copy tx
+
+    // allow(lost-edit): this is a dry run.
+    call(edit draft, edit draft_tx)
+  })
+}
+
+pub type Removal =
+  | decline
+  | withdraw
+  | end
+  | leave
+  | split_pair(Staff, Text)
+  | remove_planner(Staff)
+
+pub fn removals_hide(
+  db: State,
+  secret: Secret,
+  tx: Tx,
+  id: Text,
+  who: Text,
+  removal: Removal,
+) -> Fact fails nothing {
+  claim result
+
+  writes_agree(db, with_secret(copy db, secret), tx, (it, its_tx) => match removal {
+    :decline => partnerships.decline(edit it, edit its_tx, id, who)
+    :withdraw => partnerships.withdraw(edit it, edit its_tx, id, who)
+    :end => partnerships.end(edit it, edit its_tx, id, who)
+    :leave => entries.leave(edit it, edit its_tx, id)
+    :split_pair(lead, second_id) =>
+      coverage.split_pair(lead, edit it, edit its_tx, id, who, second_id)
+    :remove_planner(lead) => coverage.remove_planner(lead, edit it, edit its_tx, id, who)
+  })
+}
+
+pub fn ask_hides(db: State, secret: Secret, tx: Tx, id: Text, seen: Seen<Offer>) -> Fact
+    fails nothing {
+  claim result
+
+  other = other_world(db, secret, tx.user_id, tx.now) else return proof_only(true)
+  is_same_offer = agree(db, other, it => partnerships.check_offer(it, tx, id, seen))
+  prove is_same_offer
+  writes_agree(db, other, tx, (it, its_tx) => partnerships.ask(edit it, edit its_tx, id, seen))
+}
+
+pub fn accept_hides(db: State, secret: Secret, tx: Tx, id: Text, seen: Seen<Offer>) -> Fact
+    fails nothing {
+  claim result
+
+  other = other_world(db, secret, tx.user_id, tx.now) else return proof_only(true)
+  is_same_offer = agree(db, other, it => partnerships.check_offer(it, tx, id, seen))
+  prove is_same_offer
+  writes_agree(db, other, tx, (it, its_tx) => partnerships.accept(edit it, edit its_tx, id, seen))
+}
+
+pub fn assign_hides(
+  db: State,
+  secret: Secret,
+  tx: Tx,
+  id: Text,
+  who: Text,
+  day: Int,
+  to_me: Bool,
+) -> Fact fails nothing {
+  claim result
+
+  other = other_world(db, secret, tx.user_id, tx.now) else return proof_only(true)
+  writes_agree(
+    db,
+    other,
+    tx,
+    (it, its_tx) => rosters.assign(edit it, edit its_tx, id, who, day, to_me),
+  )
+}
+
+pub fn even_out_hides(db: State, secret: Secret, tx: Tx, id: Text, who: Text) -> Fact
+    fails nothing {
+  claim result
+
+  other = other_world(db, secret, tx.user_id, tx.now) else return proof_only(true)
+  writes_agree(db, other, tx, (it, its_tx) => rosters.even_out(edit it, edit its_tx, id, who))
 }

@@ -40,7 +40,7 @@ pub fn rank(mine: [Bool], candidates: [Candidate], begun: Size) -> List<Ranked> 
   ranking
 }
 
-fn score(mine: [Bool], candidate: Candidate, begun: Size) -> Ranked {
+pub fn score(mine: [Bool], candidate: Candidate, begun: Size) -> Ranked {
   var together = 0, shared = 0
   for day in begun..mine.size {
     if mine[day] or candidate.workable[day] { together += 1 }
