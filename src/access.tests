@@ -9,10 +9,12 @@ import ./entries { Entry, entered, save_entry }
 import ./main { play }
 import ./matches { Team, mobility_team }
 import ./partnerships { offer, paired_team, send_accept, send_ask }
-import ./people { invited }
+import ./people { id_of, invited }
 import ./rosters { partner_id }
 import ./samples { daily, date, jezero }
 import ./setup
+import ./coverage
+import ./reset
 
 // This fails if a user can see or change what's another's, or use what's only for staff. It finds
 // each export by itself. What the app is meant to share is listed here.
@@ -52,21 +54,28 @@ test "only staff can tell what a member's email address is" with scenarios {
 // Ann's two sets of hours differ in every way, but both contain just days 1, 2 and 3.
 test "nobody learns more of a planner's hours than which days they could work" with scenarios {
   set_time_limit(5m)
-  has_partner = each(false, true)
+  (has_partner, is_split) = each((false, false), (true, false), (true, true))
   holiday = TimeOff { id: 1, first: date("2027-03-08"), last: date("2027-03-20") }
   in_madrid = Hours { ..daily("09:30", "23:00"), zone: "Europe/Madrid", time_off: [holiday] }
   two_worlds.run(play, worlds => {
     Team { id, ann, bo, cy } = if has_partner { paired_team() } else { mobility_team() }
+    (lead, ann_id, bo_id) = lead_and_ids()
     was = ann.send(Server.entries.mine(id))
     savings = [daily("08:00", "21:00"), copy in_madrid].map(
       hours => Server.entries.save(id, Edit.of(was, some(Entry { specialty: "Mobility", hours })))
     )
     _ = worlds.secretly_either(
       owner: ann,
-      outsiders: [bo, cy, signed_in("admin"), anonymous()],
+      outsiders: [bo, cy, lead, anonymous()],
       () => ann.post_call(savings[0]),
       () => ann.post_call(savings[1]),
     )
+
+    // With her own id as the partner's, the split is refused, and any pair is left for the reads.
+    second_id = if is_split { bo_id } else { ann_id }
+    for outsider in [bo, cy, lead] {
+      probe(outsider, id, ann_id, second_id, [daily("08:00", "21:00"), copy in_madrid])
+    }
   })
 }
 
@@ -74,13 +83,27 @@ test "only the two planners can tell that one has asked the other" with scenario
   set_time_limit(5m)
   two_worlds.run(play, worlds => {
     Team { id, ann, cy, .. } = mobility_team()
+    (lead, ann_id, bo_id) = lead_and_ids()
     asking = Server.partnerships.ask(id, offer(id, ann, "bo"))
-    _ = worlds.secretly(
-      owner: ann,
-      outsiders: [cy, signed_in("admin")],
-      () => ann.post_call(asking),
-    )
+    _ = worlds.secretly(owner: ann, outsiders: [cy, lead], () => ann.post_call(asking))
+
+    for outsider in [cy, lead] {
+      probe(outsider, id, ann_id, bo_id, [daily("09:00", "21:00")])
+    }
   })
+}
+
+fn lead_and_ids() -> (TestClient, Text, Text) {
+  lead = signed_in("admin")
+  (lead, id_of(lead, "ann"), id_of(lead, "bo"))
+}
+
+// The calls that two_worlds can't make up by itself. It compares their replies too.
+fn probe(outsider: TestClient, id: Str, ann_id: Str, bo_id: Str, guesses: [Hours]) {
+  for guess in guesses { _ = outsider.post_call(Server.entries.preview(id, guess)) }
+  _ = outsider.post_call(Server.coverage.split_pair(id, ann_id, bo_id))
+  _ = outsider.post_call(Server.partnerships.decline(id, ann_id))
+  _ = outsider.post_call(Server.reset.set_password("a-wrong-code", "a-password"))
 }
 
 // List what a lower role may use after `except`, so that a route that's added later is refused too.
