@@ -49,7 +49,7 @@ Partners
 - A planner may ask several others. Two who ask each other are partners. Pairing up, changing specialty or leaving drops a planner's requests, including declined ones.
 - After a request is declined, only the one who declined can ask.
 - Asking or accepting is refused once if the number of days has changed since it was shown.
-- A planner who has a partner can't change specialty. Leaving ends the partnership, and disabling an account takes it out of every campaign that hasn't finished.
+- A planner who has a partner can't change specialty. Leaving ends the partnership, and disabling an account takes it out of every campaign that hasn't finished. If a lead resumes a finished campaign, its disabled planners are taken out then.
 
 Rosters
 - Days that both can work go to even out the two totals, in runs. Days from before the pair formed stay open.

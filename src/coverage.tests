@@ -10,7 +10,7 @@ import ./partnerships { paired_team, send_accept, send_ask }
 import ./people
 import ./rosters { partner_id, roster_text }
 import ./samples { daily, date, jezero, window }
-import ./setup
+import ./setup { change_campaign }
 
 with scenarios
 
@@ -64,6 +64,20 @@ test "a planner who is disabled gives up their seat, unless the campaign has fin
     wait(delay)
     signed_in("admin").send(Server.people.set_disabled(partner_id(id, ann), true))
     expect roster_text(id, ann) == roster
+  })
+}
+
+test "a planner who was disabled after a campaign finished gets none of the days that are added" {
+  play(() => {
+    Team { id, ann, .. } = paired_team()
+    wait(9 * 24h)
+    signed_in("admin").send(Server.people.set_disabled(partner_id(id, ann), true))
+    change_campaign(id, campaign => { campaign.name = "Gale" })
+    expect roster_text(id, ann) == "MMMPPP.."
+
+    change_campaign(id, campaign => { campaign.timing.day_count = 16 })
+    expect roster_text(id, ann) == ""
+    expect ann.send(Server.matches.list(id)).map(it => it.name) == ["cy"]
   })
 }
 

@@ -79,6 +79,17 @@ pub fn remove_from_unfinished(edit db: State, planner_id: Str, now: Moment) {
   }
 }
 
+// Someone who is disabled stays in the campaigns that have finished, so call this if one resumes.
+pub fn remove_disabled(edit db: State, tx: Tx, id: Str) {
+  for (_, planner_id) in db.specialties.all().under(id).keys() {
+    invariant drops_only_leavers_requests(old db, db)
+    invariant if rules.is_sound(old db) { rules.is_sound(db) }
+    invariant if rules.is_sound(old db) { roster_rules.only_removes(old db, db) }
+
+    if tx.members.get(planner_id)?.disabled == true { remove(edit db, id, planner_id) }
+  }
+}
+
 pub fn remove(edit db: State, id: Str, planner_id: Str) {
   partnerships.split_up(edit db, id, planner_id)
   partnerships.drop_requests(edit db, id, planner_id)

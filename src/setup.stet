@@ -49,7 +49,12 @@ export mutation update(
   campaign = change.over(saved.details)
   check_specialties(campaign.specialties)
   check_none_stranded(db, id, campaign.specialties)
-  if campaign.timing != saved.details.timing { check_timing(campaign.timing, tx.now) }
+  if campaign.timing != saved.details.timing {
+    check_timing(campaign.timing, tx.now)
+    entries.remove_disabled(edit db, tx, id)
+  }
+
+  prove if rules.is_sound(old db) { rules.is_sound(db) and roster_rules.only_removes(old db, db) }
   if moves_shifts(saved.details.timing, campaign.timing) { clear_rosters(edit db, id, tx.now) }
   proof if campaign.timing != saved.details.timing
       and not moves_shifts(saved.details.timing, campaign.timing) {
@@ -66,7 +71,9 @@ export mutation update(
 
   prove if rules.is_sound(old db) {
     every key: PairKey {
-      key.0 != id or roster_rules.is_past_kept(old db, db, key, tx.now)
+      key.0 != id
+        or db.rosters.row(key) is none
+        or roster_rules.is_past_kept(old db, db, key, tx.now)
     }
   }
 
