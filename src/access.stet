@@ -216,6 +216,7 @@ pub fn workable_days(db: State, schedule: Schedule, planner_id: Str) -> List<Boo
   List.filled(schedule.shifts.size, false)
 }
 
+// For each shift, whether these hours contain it. Someone who has given none can work no day.
 pub spec fn days_for(saved: Hours?, all: [Shift]) -> [Bool] {
   opaque
 

@@ -28,10 +28,22 @@ spec fn fits_hours(db: State, schedule: Schedule, cover: Cover) -> Bool {
   }
 }
 
+// A lead is told that a day to come is covered just when one of the pairs has someone for it.
+spec fn shows_the_gaps(db: State, schedule: Schedule, cover: Cover) -> Bool {
+  cover.covered.size == schedule.shifts.size and every day in schedule.begun..schedule.shifts.size {
+    cover.covered[day] == any pair in cover.pairs {
+      access.can_work(db, schedule.campaign_id, pair.first.id, schedule.shifts[day])
+        or access.can_work(db, schedule.campaign_id, pair.second.id, schedule.shifts[day])
+    }
+  }
+}
+
 export query by_specialty(lead: Staff, now: Now, db: State, id: Text) -> List<Cover> {
   claim if succeeds {
     schedule = access.find_schedule(db, id, now)
-    every cover in result { fits_hours(db, schedule, cover) }
+    every cover in result {
+      fits_hours(db, schedule, cover) and shows_the_gaps(db, schedule, cover)
+    }
   }
 
   schedule = access.find_schedule(db, id, now)
@@ -42,6 +54,7 @@ export query by_specialty(lead: Staff, now: Now, db: State, id: Text) -> List<Co
 
 pub fn cover_of(db: State, schedule: Schedule, specialty: Str, planner_ids: [Text]) -> Cover {
   claim fits_hours(db, schedule, result)
+  claim shows_the_gaps(db, schedule, result)
 
   (partners, singles) = sort_out(db, schedule.campaign_id, planner_ids)
   pairs = partners.map(((first, second)) => Pair {

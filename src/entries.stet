@@ -122,6 +122,10 @@ export query preview(_user: User, now: Now, db: State, id: Text, hours: Hours?) 
 }
 
 fn fit_of(db: State, id: Str, hours: Hours, now: Moment) -> Fit {
+  claim if succeeds {
+    result.workable == access.days_for(hours, access.find_schedule(db, id, now).shifts)
+  }
+
   schedule = access.find_schedule(db, id, now)
   Fit {
     hours,
