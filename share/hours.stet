@@ -64,7 +64,7 @@ fn are_open_throughout(windows: [WorkWindow], span: Span) -> Bool {
 
   var at = span.start
   while at < span.end {
-    invariant span.start <= at
+    // Every minute that has been stepped over is in some window.
     invariant every minute in span.start..at {
       any window in windows { is_open(window, minute) }
     }

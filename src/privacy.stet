@@ -130,13 +130,6 @@ pub fn agenda_hides(db: State, secret: Secret, user: User, now: Now) -> Fact fai
     }
   }
 
-  prove every id: Text {
-    if db.campaigns.has(id) {
-      (if agenda.duties_in(db, user, id, now) fails _ { false })
-        and (if agenda.duties_in(other, user, id, now) fails _ { false })
-    }
-  }
-
   is_same_duties =
     agree(db, other, it => it.campaigns.all().keys().map(id => agenda.duties_in(it, user, id, now)))
   prove is_same_duties

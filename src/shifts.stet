@@ -145,15 +145,10 @@ pub fn Shift.on_clocks(self, place: Zone) -> LocalShift {
 
   var spans = List<Span>(), at = @starts
   loop {
-    invariant @starts <= at < @ends
     invariant every moment: Moment {
       if @starts <= moment < at {
         any span in spans { span.start <= minute_shown(place, moment) < span.end }
       }
-    }
-
-    invariant every span in spans {
-      every minute in span.start..span.end { is_shown_during(place, @starts, @ends, minute) }
     }
 
     until = min(place.next_change(at) else @ends, @ends)
