@@ -55,6 +55,7 @@ inline fn agree<T, E>(db: State, other: State, call: fn(State) -> T fails E) -> 
   proof_only(identical(one, two))
 }
 
+// A Bool that only a proof can read.
 pub type Fact = ProofOnly<Bool>
 
 // ## Queries that shouldn't depend on anyone else's hours at all

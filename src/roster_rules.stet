@@ -6,8 +6,9 @@ import ./sharing { Taker }
 import ./shifts { Shift }
 import ./state { PairKey, State }
 
-// ## What's proved of every change
+// ## For the proofs
 
+// This pair has a roster, whose days to come fit the hours that they've saved.
 pub spec fn is_fitting(db: State, key: PairKey, now: Moment) -> Bool {
   roster = db.rosters.row(key) else return false
   campaign = db.campaigns.row(key.0) else return false
@@ -65,7 +66,8 @@ pub spec fn only_removes(before: State, after: State) -> Bool {
   }
 }
 
-// ## What's checked as each change is made
+// ## The checks on each change
+// state.stet proves that every change passes them.
 
 pub fn days_fit_hours(before: State, after: State, now: Moment) -> Bool {
   all_affected(before, after, key => fits(after, key, now))

@@ -163,8 +163,8 @@ pub State is saved_state.Stored {
       rules.changed_entries_are_whole(before, after),
     )
 
-    // At a start, `before` is empty. This tests the same rules then, in a way that a proof can
-    // follow.
+    // At a start, `before` is empty. This then tests every row for all that the proofs in `rules`
+    // take for granted.
     is_good_start = before.campaigns.size() > 0 or rules.has_sound_rows(after)
     checks.guard_rule("the stored rows are sound", is_good_start)
     proved require if rules.is_sound(before) and is_good_start and checks.have_passed() {

@@ -200,3 +200,10 @@ test "a new pair can't be given a shift that has begun" {
     _ = db.rosters.update(("c", "cy", "di"), roster => { roster.takers[0] = :first })
   }) == "a shift that has begun never changes hands"
 }
+
+test "a release starts on sound rows, but not on a roster with more days than its campaign" {
+  var db = sample_state()
+  expect rules.has_sound_rows(db)
+  _ = db.rosters.update(("c", "ann", "bo"), roster => { roster.takers.push(:first) })
+  expect not rules.has_sound_rows(db)
+}
