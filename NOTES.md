@@ -7,7 +7,7 @@ The brief is silent on these. Each has the answer that the app gives today.
 - **Do days that have passed count toward a ranking?** No. Nobody could cover them any more, so every count is of the shifts that haven't begun.
 - **May a planner be in two campaigns whose shifts overlap?** Yes, since each campaign is planned by itself. Their home screen marks the shifts that clash.
 - **May several pairs share one specialty?** Yes. Each pair shares a seat of its own, and the team lead sees which days no pair covers.
-- **Should a roster outlast its partnership?** It doesn't. Ending one deletes the whole roster, including who worked the past days, so the app isn't a timesheet.
+- **Should a roster outlast its partnership?** It doesn't. Ending one deletes the whole roster, including who worked the past days, so the app isn't a timesheet. That also happens when a lead resumes a finished campaign in which one of the pair has since been disabled.
 - **Should there be a limit on days in a row?** There's none. A planner who wants rest days unticks weekdays or adds time off.
 
 ## Rules that must always hold
@@ -17,11 +17,12 @@ The brief is silent on these. Each has the answer that the app gives today.
 4. Nobody has two partners in a campaign. If you're my partner then I'm yours, and nobody is their own.
 5. Partners have the same specialty.
 6. Possible partners are ranked by how many days the two could cover, with the most first.
-7. Once a shift has begun, it never changes hands.
+7. Once a shift has begun, it never changes hands. Each pair has a roster, and each roster a pair.
 8. Only a team lead adds, changes or deletes a campaign.
-9. Only you set your specialty and hours, and only you ask in your name.
-10. Only one of the pair or a team lead ends a partnership.
+9. Only you set your specialty and hours, and only you ask, withdraw or decline in your name. Nobody else removes a request, unless one of its two planners pairs up, leaves or changes specialty.
+10. Only one of the pair or a team lead changes a roster or ends a partnership.
 11. Nobody else sees your hours, your time zone or your time off. Others learn only which days you could work.
+12. Your hours are deleted when you leave a campaign, or it's deleted.
 
 | Who | May see | May do |
 |-|-|-|
