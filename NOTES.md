@@ -40,6 +40,9 @@ Campaigns
 - Changing its times shares out every roster afresh. That's refused once a current pair has worked a shift, though the number of days can still change.
 - A specialty that has planners can't be removed or renamed.
 
+Time zones
+- A zone has to be one that the list offers, which is UTC or a place. Names such as EST and Etc/GMT+5 are refused, since they ignore summer time. A campaign that's already saved in one can keep it.
+
 Hours
 - Hours belong to one campaign. A planner can have 14 sets of them, and 40 stretches of time off.
 - Hours that don't end later than they start run into the next day, and belong to the weekday on which they start. Sets that touch or overlap count as one. A shift may start or end exactly on their edge.

@@ -43,7 +43,7 @@ export mutation save(
   schedule = access.schedule_to_change(db, id, tx.now)
   entry = change.over(own_entry(db, user, id))
     else fail calls.invalid("Give your specialty and your hours.")
-  _ = zones.chosen(entry.hours.zone)
+  zones.check_listed(entry.hours.zone)
   set_specialty(edit db, id, tx.user_id, entry.specialty)
   db.hours.put((id, tx.user_id), Private(tx.user_id, SavedHours { details: entry.hours }))
   rosters.replan(edit db, schedule, tx.user_id)
@@ -117,7 +117,7 @@ export query my_fit(user: User, now: Now, db: State, id: Text) -> Fit? {
 // The same for hours that are still being typed.
 export query preview(_user: User, now: Now, db: State, id: Text, hours: Hours?) -> Fit? {
   typed = try hours
-  _ = zones.chosen(typed.zone)
+  zones.check_listed(typed.zone)
   fit_of(db, id, typed, now)
 }
 

@@ -16,7 +16,7 @@ import ./zones
 // The shifts that a form's timing would give.
 export query preview(_lead: Staff, now: Now, timing: Timing?) -> Calendar? {
   typed = try timing
-  _ = zones.chosen(typed.zone)
+  zones.check_listed(typed.zone)
   shifts.calendar_in(typed.zone, shifts.of(typed), now)
 }
 
@@ -50,7 +50,7 @@ export mutation update(
   check_specialties(campaign.specialties)
   check_none_stranded(db, id, campaign.specialties)
   if campaign.timing != saved.details.timing {
-    check_timing(campaign.timing, tx.now)
+    check_timing(campaign.timing, tx.now, saved_zone: saved.details.timing.zone)
     entries.remove_disabled(edit db, tx, id)
   }
 
@@ -156,12 +156,13 @@ fn check_specialties(specialties: [Text]) {
 }
 
 // A campaign may already be under way, since a team can start using the app partway through one.
-fn check_timing(timing: Timing, now: Moment) {
+fn check_timing(timing: Timing, now: Moment, saved_zone: Str? = none) {
   claim if succeeds {
     shifts.on_day(timing, timing.day_count - 1) is some(last) and now < last.starts
   }
 
-  _ = zones.chosen(timing.zone)
+  // A campaign can keep a zone that isn't listed, since its times may be fixed by now.
+  if saved_zone != timing.zone { zones.check_listed(timing.zone) }
   if shifts.is_start_skipped(timing) {
     fail calls.invalid("The clocks skip that start time on that date, as summer time begins.")
   }

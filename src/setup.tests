@@ -87,6 +87,12 @@ test "a campaign can't start at a time that the clocks skip" {
 
 // ## Changing a campaign
 
+test "a campaign that's saved in a zone that isn't listed can still be given more days" {
+  (longer, now) = (Timing { ..jezero().timing, zone: "EST", day_count: 9 }, date("2027-03-03"))
+  check_timing(longer, now.at(at("00:00")), saved_zone: "EST")
+  expect check_timing(longer, now.at(at("00:00")), saved_zone: "UTC") fails _
+}
+
 pub fn change_campaign(id: Str, make_edit: fn(edit Campaign)) {
   lead = signed_in("admin")
   was = lead.send(Server.setup.to_edit(id))

@@ -6,11 +6,13 @@ import zone { Zone }
 import server/backend { User }
 
 // For a name that has just come from a form.
-pub fn chosen(name: Str) -> Zone {
-  tzdata.load(name) else fail calls.invalid("Choose a time zone from the list.")
+pub fn check_listed(name: Str) {
+  if not is_listed(name) { fail calls.invalid("Choose a time zone from the list.") }
 }
 
-// For a name that `chosen` has accepted. The tz database never drops one.
+pub fn is_listed(name: Str) -> Bool { is_offered(name) and tzdata.load(name) is not none }
+
+// For a name that has been checked. The tz database never drops one.
 pub fn saved(name: Str) -> Zone {
   tzdata.load(name) else panic("a zone is checked before it's saved")
 }
