@@ -1,3 +1,4 @@
+import test_tabs { css }
 import server/scenarios
 import ../share/hours { Hours }
 import ./account { joined, signed_in }
@@ -44,5 +45,19 @@ test "every form takes just the time zones that the list offers" {
 
       expect (name, answers) == (name, [is_on_list; 3])
     }
+  })
+}
+
+test "a form shows no figures, and no error, while its zone is half typed" with test_tabs {
+  (screen, label, figure) = each(
+    ("hours", "Your time zone", "You can work 3 of the 8 days to come"),
+    ("settings", "Time zone", "The last shift is on"),
+  )
+
+  play(() => {
+    tab = signed_in("admin").open_tab("/campaigns/{add_jezero()}/{screen}")
+    expect tab.has_text(css("aside"), figure)
+    tab.type(label, "Tok")
+    expect not tab.has_text(css("aside"), figure) and not tab.has_text(css("body"), refusal)
   })
 }
