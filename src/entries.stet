@@ -116,6 +116,9 @@ export query my_fit(user: User, now: Now, db: State, id: Text) -> Fit? {
 
 // The same for hours that are still being typed.
 export query preview(_user: User, now: Now, db: State, id: Text, hours: Hours?) -> Fit? {
+  // After a refusal, the form would go on showing the last answer.
+  claim if db.campaigns.has(id) { succeeds }
+
   typed = try hours
   zones.check_listed(typed.zone)
   fit_of(db, id, typed, now)

@@ -15,6 +15,9 @@ import ./zones
 
 // The shifts that a form's timing would give.
 export query preview(_lead: Staff, now: Now, timing: Timing?) -> Calendar? {
+  // After a refusal, the form would go on showing the last answer.
+  claim succeeds
+
   typed = try timing
   zones.check_listed(typed.zone)
   shifts.calendar_in(typed.zone, shifts.of(typed), now)
