@@ -120,7 +120,7 @@ export query preview(_user: User, now: Now, db: State, id: Text, hours: Hours?) 
   claim if db.campaigns.has(id) { succeeds }
 
   typed = try hours
-  zones.check_listed(typed.zone)
+  if not zones.is_listed(typed.zone) { return none }
   fit_of(db, id, typed, now)
 }
 

@@ -19,7 +19,7 @@ export query preview(_lead: Staff, now: Now, timing: Timing?) -> Calendar? {
   claim succeeds
 
   typed = try timing
-  zones.check_listed(typed.zone)
+  if not zones.is_listed(typed.zone) { return none }
   shifts.calendar_in(typed.zone, shifts.of(typed), now)
 }
 

@@ -162,7 +162,7 @@ view Preview(timing: Timing?) {
         "The last shift is on {words.shift_date(last)}, {words.shift_times(last)}."
       </p>
     } else {
-      <p class="empty">"Fill in the dates and times to see the shifts."</p>
+      <p class="empty">"Fill in the dates, times and time zone to see the shifts."</p>
     }
   </aside>
 }

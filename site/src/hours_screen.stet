@@ -86,7 +86,7 @@ view Preview(id: Text, hours: Hours?) {
     if @shown.value is some(some(fit)) {
       <FitChart fit={fit}/>
     } else {
-      <p class="empty">"Fill in your hours to see which shifts they contain."</p>
+      <p class="empty">"Fill in your time zone and hours to see which shifts they contain."</p>
     }
     <p class="muted">
       "A shift counts only if all of it is inside your hours. Others see which days you could work, but not your hours or time off themselves."
