@@ -81,6 +81,19 @@ test "a planner who was disabled after a campaign finished gets none of the days
   })
 }
 
+test "a finished campaign's times stay fixed, even if one of its pair has been disabled" {
+  play(() => {
+    Team { id, ann, .. } = paired_team()
+    wait(9 * 24h)
+    signed_in("admin").send(Server.people.set_disabled(partner_id(id, ann), true))
+    expect change_campaign(id, campaign => {
+      campaign.timing.first_date = date("2027-04-01")
+    }) fails e and e.message.contains("the times are fixed")
+
+    expect roster_text(id, ann) == "MMMPPP.."
+  })
+}
+
 test "the longest campaign works with ten pairs, whose hours have as many parts as they may" {
   set_time_limit(2m)
   var longest = jezero()
