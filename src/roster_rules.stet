@@ -1,4 +1,5 @@
 // What the rules about rosters in state.stet mean.
+import ../share/campaign { Timing }
 import ./access
 import ./rosters
 import ./rules
@@ -29,6 +30,13 @@ pub spec fn worked_on(db: State, key: PairKey, day: Size, now: Moment) -> (Shift
 pub spec fn is_past_kept(before: State, after: State, key: PairKey, now: Moment) -> Bool {
   every day: Size {
     worked_on(before, key, day, now) == worked_on(after, key, day, now)
+  }
+}
+
+// `timing` has each shift that this pair has worked, on the same day and at the same time.
+pub spec fn keeps_worked_shifts(timing: Timing, db: State, key: PairKey, now: Moment) -> Bool {
+  every day: Size {
+    if worked_on(db, key, day, now) is some((shift, _)) { shifts.on_day(timing, day) == shift }
   }
 }
 
@@ -75,6 +83,25 @@ pub fn days_fit_hours(before: State, after: State, now: Moment) -> Bool {
 
 pub fn past_is_fixed(before: State, after: State, now: Moment) -> Bool {
   all_affected(before, after, key => has_same_past(before, after, key, now))
+}
+
+// This goes by the rosters from before the change, so deleting them is no way round it.
+pub fn worked_shifts_stay_put(before: State, after: State, now: Moment) -> Bool {
+  after.campaigns.all_changes(before.campaigns, (id, _, campaign) => {
+    timing = campaign?.details.timing else return true
+    before.rosters.all().under(id).keys().all(key => has_worked_shifts(timing, before, key, now))
+  })
+}
+
+fn has_worked_shifts(timing: Timing, db: State, key: PairKey, now: Moment) -> Bool {
+  claim result == keeps_worked_shifts(timing, db, key, now)
+
+  all = shifts.of(timing)
+  for day, past in worked(db, key, now) {
+    if past is some((shift, _)) and all.get(day) != shift { return false }
+  }
+
+  true
 }
 
 // Tests each roster that's saved after the change, if it, its hours or its campaign have changed.

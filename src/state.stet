@@ -140,6 +140,12 @@ pub State is saved_state.Stored {
     is_past_fixed = roster_rules.past_is_fixed(before, after, tx.now)
     tx.guard_rule("a shift that has begun never changes hands", is_past_fixed)
 
+    kept_times = tx.keeps_rule(
+      "a shift that a pair has worked is never moved",
+      roster_rules.worked_shifts_stay_put(before, after, tx.now),
+    )
+    proved require kept_times
+
     if not tx.skips_proof {
       // The invariants below refuse a change that breaks them. This says that no change tries to.
       proved require if rules.is_sound(before) { rules.is_sound(after) }

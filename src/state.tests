@@ -194,6 +194,18 @@ test "a shift that has begun never changes hands" {
   })
 }
 
+test "a shift that a pair has worked isn't moved, even as their partnership ends" {
+  (hours, day_count, rule) =
+    each<(Int, Int, Text?)>((6, 9, none), (5, 8, "a shift that a pair has worked is never moved"))
+  expect broken_rule(sample_state(), "lead", db => {
+    force_split(edit db)
+    _ = db.campaigns.update("c", saved => {
+      saved.details.timing.length.hours = hours
+      saved.details.timing.day_count = day_count
+    })
+  }) == rule
+}
+
 test "a new pair can't be given a shift that has begun" {
   expect broken_rule(sample_state(), "di", db => {
     force_pair(edit db, "cy", "di")
