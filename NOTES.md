@@ -17,7 +17,7 @@ The brief is silent on these. Each has the answer that the app gives today.
 4. Nobody has two partners in a campaign. If you're my partner then I'm yours, and nobody is their own.
 5. Partners have the same specialty.
 6. Possible partners are ranked by how many days the two could cover, with the most first.
-7. Once a shift has begun, it never changes hands. Each pair has a roster, and each roster a pair.
+7. Once a shift has begun, it never changes hands, and it isn't moved if a current pair worked it. Each pair has a roster, and each roster a pair.
 8. Only a team lead adds, changes or deletes a campaign.
 9. Only you set your specialty and hours, and only you ask, withdraw or decline in your name. Nobody else removes a request, unless one of its two planners pairs up, leaves or changes specialty.
 10. Only one of the pair or a team lead changes a roster or ends a partnership.

@@ -54,14 +54,19 @@ export mutation update(
   check_none_stranded(db, id, campaign.specialties)
   if campaign.timing != saved.details.timing {
     check_timing(campaign.timing, tx.now, saved_zone: saved.details.timing.zone)
+    if moves_shifts(saved.details.timing, campaign.timing) { check_none_worked(db, id, tx.now) }
     entries.remove_disabled(edit db, tx, id)
   }
 
   prove if rules.is_sound(old db) { rules.is_sound(db) and roster_rules.only_removes(old db, db) }
-  if moves_shifts(saved.details.timing, campaign.timing) { clear_rosters(edit db, id, tx.now) }
+  if moves_shifts(saved.details.timing, campaign.timing) { clear_rosters(edit db, id) }
   proof if campaign.timing != saved.details.timing
       and not moves_shifts(saved.details.timing, campaign.timing) {
     shifts.day_count_spares_the_past(saved.details.timing, campaign.timing, tx.now)
+  }
+
+  prove every key: PairKey {
+    key.0 != id or roster_rules.keeps_worked_shifts(campaign.timing, old db, key, tx.now)
   }
 
   db.campaigns.put(id, SavedCampaign { ..saved, details: campaign })
@@ -106,37 +111,33 @@ fn moves_shifts(was: Timing, now: Timing) -> Bool {
   Timing { ..was, day_count: now.day_count } != now
 }
 
-fn clear_rosters(edit db: State, id: Str, now: Moment) {
-  claim rosters.are_all_that_differ(old db, db)
-  claim if succeeds {
-    every key: PairKey {
-      db.rosters.row(key) == if key.0 == id { none } else { (old db).rosters.row(key) }
-    }
-  }
-
+fn check_none_worked(db: State, id: Str, now: Moment) {
   claim if succeeds {
     every key: PairKey {
       every day: Size {
-        key.0 != id or roster_rules.worked_on(old db, key, day, now) is none
+        key.0 != id or roster_rules.worked_on(db, key, day, now) is none
       }
     }
   }
 
+  if db.rosters.all().under(id).keys().any(key => roster_rules.has_worked(db, key, now)) {
+    fail calls.invalid(
+      "A pair has already worked a shift, so the times are fixed. You can still change the number of days."
+    )
+  }
+}
+
+fn clear_rosters(edit db: State, id: Str) {
+  claim rosters.are_all_that_differ(old db, db)
+  claim every key: PairKey {
+    db.rosters.row(key) == if key.0 == id { none } else { (old db).rosters.row(key) }
+  }
+
   keys = db.rosters.all().under(id).keys()
   for done, key in keys {
-    invariant every cleared in keys[..done] {
-      every day: Size { roster_rules.worked_on(old db, cleared, day, now) is none }
-    }
-
     invariant every other: PairKey {
       db.rosters.row(other)
         == if keys[..done].has(other) { none } else { (old db).rosters.row(other) }
-    }
-
-    if roster_rules.has_worked(db, key, now) {
-      fail calls.invalid(
-        "A pair has already worked a shift, so the times are fixed. You can still change the number of days."
-      )
     }
 
     db.rosters.remove(key)
