@@ -100,6 +100,31 @@ test "a request from before a partnership doesn't come back when that ends" {
   })
 }
 
+type Detour = change_specialty | leave | pair_up
+
+test "a request stays declined, whatever either planner does in between" {
+  (name, detour) = (each("ann", "bo"), each(Detour.all))
+  play(() => {
+    Team { id, ann, bo, cy } = mobility_team()
+    send_ask(id, ann, "bo")
+    bo.send(Server.partnerships.decline(id, offer(id, bo, "ann").value.planner_id))
+
+    (planner, hours) = (if name == "ann" { copy ann } else { copy bo }, daily("09:00", "21:00"))
+    match detour {
+      :change_specialty => save_entry(planner, id, hours, "Arm")
+      :leave => planner.send(Server.entries.leave(id))
+      :pair_up => {
+        send_ask(id, planner, "cy")
+        send_accept(id, cy, name)
+        cy.send(Server.entries.leave(id))
+      }
+    }
+
+    save_entry(planner, id, hours)
+    expect send_ask(id, ann, "bo") fails e and e.message.contains("bo has declined")
+  })
+}
+
 test "three planners who ask in a ring all accept at once, and one pair forms" {
   play(() => {
     Team { id, ann, bo, cy } = mobility_team()
