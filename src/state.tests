@@ -114,22 +114,27 @@ test "only the asker withdraws a request, and only the one who declined it takes
 
   var declined = sample_state()
   declined.requests.put(("c", "cy", "di"), :declined)
-  expect (broken_rule(declined, who, db => db.requests.remove(("c", "cy", "di"))) is none)
-    == (who == "di")
+  expect broken_rule(declined, who, db => db.requests.remove(("c", "cy", "di"))) is not none
+  expect (broken_rule(declined, who, db => {
+    db.requests.remove(("c", "cy", "di"))
+    db.requests.put(("c", "di", "cy"), :waiting)
+  }) is none) == (who == "di")
+
   expect broken_rule(declined, who, db => db.requests.put(("c", "cy", "di"), :waiting))
     == "only you ask, withdraw or decline in your name"
 }
 
-test "a planner who changes specialty drops their own requests, and nobody else's" {
+test "a planner who changes specialty drops their own waiting requests, and no others" {
   var before = sample_state()
   force_entry(edit before, "ed")
-  who = each("di", "ed")
+  (who, request) = (each("cy", "di", "ed"), each(Request.all))
+  before.requests.put(("c", "cy", "di"), request)
   broken = broken_rule(before, who, db => {
     db.specialties.put(("c", who), "Arm")
     db.requests.clear()
   })
 
-  expect (broken is none) == (who == "di")
+  expect (broken is none) == (who != "ed" and request is :waiting)
 }
 
 test "both planners agree to a partnership" {
