@@ -19,7 +19,7 @@ The brief is silent on these. Each has the answer that the app gives today.
 6. Possible partners are ranked by how many days the two could cover, with the most first.
 7. Once a shift has begun, it never changes hands, and it isn't moved if a current pair worked it. Each pair has a roster, and each roster a pair.
 8. Only a team lead adds, changes or deletes a campaign.
-9. Only you set your specialty and hours, and only you ask, withdraw or decline in your name. Nobody else removes a request, unless one of its two planners pairs up, leaves or changes specialty.
+9. Only you set your specialty and hours, and only you ask, withdraw or decline in your name. Nobody else removes a waiting request, unless one of its two planners pairs up, leaves or changes specialty. A decline lasts until whoever declined asks, or the campaign is deleted.
 10. Only one of the pair or a team lead changes a roster or ends a partnership.
 11. Nobody else sees your hours, your time zone or your time off. Others learn only which days you could work.
 12. Your hours are deleted when you leave a campaign, or it's deleted.
@@ -50,8 +50,8 @@ Hours
 
 Partners
 - A ranking leaves out planners who have a partner. Those who tie share a place, and are listed by the days that both could work, and then by name.
-- A planner may ask several others. Two who ask each other are partners. Pairing up, changing specialty or leaving drops a planner's requests, including declined ones.
-- After a request is declined, only the one who declined can ask.
+- A planner may ask several others. Two who ask each other are partners. Pairing up, changing specialty or leaving drops the waiting requests to and from a planner.
+- After a request is declined, only the one who declined can ask, even if either leaves and joins again. Other campaigns aren't affected.
 - Asking or accepting is refused once if the number of days has changed since it was shown.
 - A planner who has a partner can't change specialty. Leaving ends the partnership, and disabling an account takes it out of every campaign that hasn't finished. If a lead resumes a finished campaign, its disabled planners are taken out then.
 

@@ -60,7 +60,7 @@ fn set_specialty(edit db: State, id: Str, planner_id: Str, specialty: Specialty)
     fail calls.invalid("End your partnership before you change your specialty.", field: "specialty")
   }
 
-  partnerships.drop_requests(edit db, id, planner_id)
+  partnerships.drop_waiting_requests(edit db, id, planner_id)
   db.specialties.put((id, planner_id), specialty)
 }
 
@@ -92,7 +92,7 @@ pub fn remove_disabled(edit db: State, tx: Tx, id: Str) {
 
 pub fn remove(edit db: State, id: Str, planner_id: Str) {
   partnerships.split_up(edit db, id, planner_id)
-  partnerships.drop_requests(edit db, id, planner_id)
+  partnerships.drop_waiting_requests(edit db, id, planner_id)
   db.specialties.remove((id, planner_id))
   db.hours.remove((id, planner_id))
 }
@@ -102,6 +102,7 @@ pub spec fn drops_only_leavers_requests(before: State, after: State) -> Bool {
   every key: (Text, Text, Text) {
     after.requests.row(key) == before.requests.row(key)
       or (after.requests.row(key) is none
+        and before.requests.row(key) == :waiting
         and (after.specialties.row((key.0, key.1)) is none
           or after.specialties.row((key.0, key.2)) is none))
   }

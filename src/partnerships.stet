@@ -103,8 +103,8 @@ pub fn check_offer(db: State, tx: Tx, id: Str, seen: Seen<Offer>) -> Planner {
 fn pair_up(edit db: State, tx: Tx, me: Planner, other_id: Str) {
   db.partners.put((me.campaign_id, me.id), other_id)
   db.partners.put((me.campaign_id, other_id), me.id)
-  drop_requests(edit db, me.campaign_id, me.id)
-  drop_requests(edit db, me.campaign_id, other_id)
+  drop_waiting_requests(edit db, me.campaign_id, me.id)
+  drop_waiting_requests(edit db, me.campaign_id, other_id)
   rosters.replan(edit db, access.find_schedule(db, me.campaign_id, tx.now), me.id)
 }
 
@@ -116,23 +116,28 @@ pub fn split_up(edit db: State, id: Str, planner_id: Str) {
   db.rosters.remove(rosters.key_of(id, planner_id, partner_id))
 }
 
-// Removes the requests to and from a planner.
-pub fn drop_requests(edit db: State, id: Str, planner_id: Str) {
+// Removes the unanswered requests to and from a planner. A declined one stays, or else its asker
+// could ask again.
+pub fn drop_waiting_requests(edit db: State, id: Str, planner_id: Str) {
   claim identical(db, State { ..old db, requests: db.requests })
   claim db.requests.has_same_origin(old db.requests)
   claim every key: (Text, Text, Text) {
+    was = (old db).requests.row(key)
     is_theirs = key.0 == id and (key.1 == planner_id or key.2 == planner_id)
-    db.requests.row(key) == if is_theirs { none } else { (old db).requests.row(key) }
+    db.requests.row(key) == if is_theirs and was == :waiting { none } else { was }
   }
 
   keys = db.requests.all().under(id).keys()
   for done, key in keys {
     invariant every other: (Text, Text, Text) {
-      is_dropped = keys[..done].has(other) and (other.1 == planner_id or other.2 == planner_id)
-      db.requests.row(other) == if is_dropped { none } else { (old db).requests.row(other) }
+      was = (old db).requests.row(other)
+      is_seen = keys[..done].has(other) and (other.1 == planner_id or other.2 == planner_id)
+      db.requests.row(other) == if is_seen and was == :waiting { none } else { was }
     }
 
     (_, asker_id, asked_id) = key
-    if asker_id == planner_id or asked_id == planner_id { db.requests.remove(key) }
+    if (asker_id == planner_id or asked_id == planner_id) and db.requests.get(key) == :waiting {
+      db.requests.remove(key)
+    }
   }
 }

@@ -89,6 +89,10 @@ export mutation update(
 }
 
 export mutation delete(_lead: Staff, edit db: State, id: Text, seen: Seen<Campaign>) {
+  claim if succeeds {
+    every key: (Text, Text, Text) { key.0 != id or db.requests.row(key) is none }
+  }
+
   seen.check_unchanged(access.find_campaign(db, id).details)
   keys = db.specialties.all().under(id).keys()
   for done, (_, planner_id) in keys {
@@ -103,7 +107,26 @@ export mutation delete(_lead: Staff, edit db: State, id: Text, seen: Seen<Campai
     entries.remove(edit db, id, planner_id)
   }
 
+  clear_requests(edit db, id)
   db.campaigns.remove(id)
+}
+
+fn clear_requests(edit db: State, id: Str) {
+  claim identical(db, State { ..old db, requests: db.requests })
+  claim db.requests.has_same_origin(old db.requests)
+  claim every key: (Text, Text, Text) {
+    db.requests.row(key) == if key.0 == id { none } else { (old db).requests.row(key) }
+  }
+
+  keys = db.requests.all().under(id).keys()
+  for done, key in keys {
+    invariant every other: (Text, Text, Text) {
+      db.requests.row(other)
+        == if keys[..done].has(other) { none } else { (old db).requests.row(other) }
+    }
+
+    db.requests.remove(key)
+  }
 }
 
 // Adding days, or dropping some from the end, leaves the others where they are.

@@ -23,7 +23,8 @@ pub data SavedHours { details: Hours }
 // A campaign's id, and a planner's.
 pub type EntryKey = (Text, Text)
 
-// A request to be partners. One that's accepted or withdrawn is removed.
+// A request to be partners. One that's accepted or withdrawn is removed. One that's declined stays
+// until the other planner asks, even if either leaves the campaign.
 pub type Request = waiting | declined
 
 // A campaign's id, and then two partners' ids in order.
