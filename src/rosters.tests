@@ -87,6 +87,20 @@ test "a day can't go to someone who can't work it, or change once it has begun" 
   })
 }
 
+test "evening out undoes a swap, and leaves the other days alone" {
+  play(() => {
+    Team { id, ann, bo, .. } = mobility_team()
+    for planner in [copy ann, copy bo] { save_entry(planner, id, daily("00:00", "00:00")) }
+    send_ask(id, ann, "bo")
+    send_accept(id, bo, "ann")
+    (agreed, bo_id) = (roster_text(id, ann), partner_id(id, ann))
+    ann.send(Server.rosters.assign(id, bo_id, 7, agreed.ends_with("P")))
+    expect roster_text(id, ann) != agreed
+    ann.send(Server.rosters.even_out(id, bo_id))
+    expect roster_text(id, ann) == agreed
+  })
+}
+
 test "someone outside a pair can't change its roster or end it" {
   play(() => {
     Team { id, ann, cy, .. } = paired_team()
