@@ -6,12 +6,9 @@ import ./main { play }
 import ./matches { Offer, Team, mobility_team }
 import ./partnerships { offer, send_ask }
 import ./rosters
-import ./samples { daily }
+import ./samples { Slot, between }
 
 type Who = Int where 0 <= it < 3
-
-// Jezero's shifts start and end on multiples of three hours, so the model counts in those.
-type Slot = Int where 0 <= it < 8
 
 type Action =
   | ask
@@ -49,7 +46,7 @@ fn take_step(id: Str, edit people: List<Person>, step: Step) {
     :assign(day, to_me) => client.send(Server.rosters.assign(id, other_id, day, to_me))
     :let_a_day_pass => wait(27h)
     :set_hours(from, until) => {
-      save_entry(client, id, daily("{(from * 3).zero_pad(2)}:00", "{(until * 3).zero_pad(2)}:00"))
+      save_entry(client, id, between(from, until))
       people[step.who].from = from
       people[step.who].until = until
     }

@@ -5,7 +5,7 @@ import ./entries { save_entry }
 import ./main { play }
 import ./matches { Team, mobility_team, tones }
 import ./partnerships { offer, paired_team, send_accept, send_ask }
-import ./samples { daily }
+import ./samples { Slot, between, daily }
 
 with scenarios
 
@@ -98,6 +98,30 @@ test "evening out undoes a swap, and leaves the other days alone" {
     expect roster_text(id, ann) != agreed
     ann.send(Server.rosters.even_out(id, bo_id))
     expect roster_text(id, ann) == agreed
+  })
+}
+
+test "with no swaps to undo, evening out changes nothing, whoever asked and whoever presses it" (
+  anns: (Slot, Slot),
+  bos: (Slot, Slot),
+  does_ann_ask: Bool,
+  days_passed: Slot,
+) {
+  set_time_limit(2m)
+  play(() => {
+    Team { id, ann, bo, .. } = mobility_team()
+    save_entry(ann, id, between(anns.0, anns.1))
+    save_entry(bo, id, between(bos.0, bos.1))
+    if does_ann_ask { send_ask(id, ann, "bo") }
+    send_ask(id, bo, "ann")
+    if not does_ann_ask { send_ask(id, ann, "bo") }
+
+    agreed = roster_text(id, ann)
+    wait(27h * days_passed)
+    for planner in [copy ann, copy bo] {
+      planner.send(Server.rosters.even_out(id, partner_id(id, planner)))
+      expect roster_text(id, ann) == agreed
+    }
   })
 }
 

@@ -61,9 +61,9 @@ pub fn requests_are_own(before: State, after: State, author: Author) -> Bool {
       (none, some(:waiting)) => author.id == asker_id
       (some(:waiting), some(:declined)) => author.id == asked_id
       (some(:waiting), none) => author.id == asker_id or has_lapsed
-      (some(:declined), none) =>
-        (author.id == asked_id and after.requests.get((id, asked_id, asker_id)) == :waiting)
-          or not after.campaigns.has(id)
+      (some(:declined), none) => (author.id == asked_id
+          and after.requests.get((id, asked_id, asker_id)) == :waiting)
+        or not after.campaigns.has(id)
       else => false
     }
   })

@@ -34,6 +34,13 @@ pub fn daily(from: Str, until: Str) -> Hours {
   Hours { zone: "UTC", windows: [window(from, until)] }
 }
 
+// Jezero's shifts start and end on multiples of three hours, so drawn hours count in those.
+pub type Slot = Int where 0 <= it < 8
+
+pub fn between(from: Slot, until: Slot) -> Hours {
+  daily("{(from * 3).zero_pad(2)}:00", "{(until * 3).zero_pad(2)}:00")
+}
+
 // The days that are true, numbered as they are on the page.
 pub fn day_numbers(days: [Bool]) -> List<Int> {
   var numbers = List<Int>()
