@@ -56,7 +56,7 @@ Partners
 - A planner who has a partner can't change specialty. Leaving ends the partnership, and disabling an account takes it out of every campaign that hasn't finished. If a lead resumes a finished campaign, its disabled planners are taken out then.
 
 Rosters
-- Days that both can work go to even out the two totals, in runs. Days from before the pair formed stay open.
+- Days that both can work go to even out the two totals, in runs. Those totals include the days already worked, and it makes no difference which partner accepts or presses Even out. Days from before the pair formed stay open.
 - A day stays with its planner until they can't work it, one of the pair swaps it, or one presses Even out. A swap needs no approval, but only goes to someone who can work that day.
 - A planner is mailed five minutes after someone else asks them, changes their roster or ends their partnership, unless that's no longer news. Changes within that time make one mail.
 - A downloaded calendar file doesn't follow later changes.

@@ -78,9 +78,10 @@ export mutation assign(
 export mutation even_out(edit db: State, edit tx: Tx, id: Text, partner_id: Text) {
   me = access.partner_of(db, tx, id, partner_id)
   schedule = access.find_schedule(db, id, tx.now)
-  var days = days_of(db, schedule, me.id, partner_id)
+  (_, first_id, second_id) = key_of(id, me.id, partner_id)
+  var days = days_of(db, schedule, first_id, second_id)
   for day in schedule.begun..days.size { days[day].taker = :nobody }
-  store(edit db, schedule, me.id, partner_id, sharing.share(days, schedule.begun))
+  store(edit db, schedule, first_id, second_id, sharing.share(days, schedule.begun))
 }
 
 // Each day to come goes to a partner whose hours contain its entire shift, and is open only if
@@ -166,8 +167,9 @@ fn mend(saved: [Taker], first_can: [Bool], second_can: [Bool], begun: Size) -> L
 // Call this after any change to what a planner can work.
 pub fn replan(edit db: State, schedule: Schedule, planner_id: Str) {
   partner_id = db.partners.get((schedule.campaign_id, planner_id)) else return
-  takers = days_of(db, schedule, planner_id, partner_id).map(day => day.taker)
-  store(edit db, schedule, planner_id, partner_id, takers)
+  (_, first_id, second_id) = key_of(schedule.campaign_id, planner_id, partner_id)
+  takers = days_of(db, schedule, first_id, second_id).map(day => day.taker)
+  store(edit db, schedule, first_id, second_id, takers)
 }
 
 // The same for every pair in the campaign.
@@ -214,7 +216,8 @@ pub spec fn are_all_that_differ(before: State, after: State) -> Bool {
 }
 
 // ## Saving
-// A pair has one row, in which the planner with the lower id is `first`.
+// A pair has one row, in which the planner with the lower id is `first`. Share days out in that
+// order too, so that the result doesn't depend on which of the two makes the call.
 
 pub fn key_of(id: Str, one_id: Str, other_id: Str) -> PairKey {
   if one_id < other_id { (id, one_id, other_id) } else { (id, other_id, one_id) }
