@@ -3,6 +3,7 @@ import test_tabs { css }
 import server/scenarios { wait }
 import ../share/hours { Hours, TimeOff }
 import ./account { signed_in }
+import ./campaigns { add_jezero }
 import ./entries { entered }
 import ./main { play }
 import ./matches { Team, tones }
@@ -33,6 +34,21 @@ test "a team lead sees what the pairs cover between them, and who is still looki
     tab.click(css("[role=tab]", text: "Arm"))
     expect tab.is_visible("No pair has formed yet.") and tab.is_visible("Could work 2 days")
     expect tones(tab, ".unpaired rect") == "plain open open open open open plain plain"
+  })
+}
+
+test "planners who tie are in alphabetical order, in a ranking and on a lead's screen" {
+  names: List<Text> = ["Adam", "de Vries", "Émile", "Zoe"]
+  play(() => {
+    id = add_jezero()
+    for i, name in reverse names {
+      planner = entered(id, "p{i}", daily("09:00", "18:00"))
+      _ = planner.send(Server.account.rename(Edit.of("p{i}", name)))
+    }
+
+    listed = signed_in("admin").send(Server.coverage.by_specialty(id))[0].unpaired
+    ranked = entered(id, "ann", daily("09:00", "18:00")).send(Server.matches.list(id))
+    expect (listed.map(it => it.planner.name), ranked.map(it => it.name)) == (names, names)
   })
 }
 
