@@ -1,5 +1,6 @@
 // A team lead's view of who covers a campaign, and what they can do about it.
 import calls
+import extra/text_order
 import server/backend { Now, Staff, Tx }
 import ./access { Schedule }
 import ./account
@@ -76,7 +77,8 @@ fn sort_out(db: State, id: Str, planner_ids: [Text]) -> (List<(Named, Named)>, L
   claim every pair in result.0 { db.partners.row((id, pair.0.id)) == pair.1.id }
 
   var pairs = List<(Named, Named)>(), singles = List<Named>()
-  for planner in planner_ids.map(planner_id => named(db, planner_id)).sorted_by(it => it.name[..]) {
+  planners = planner_ids.map(planner_id => named(db, planner_id))
+  for planner in planners.sorted_by(it => text_order.sort_key(it.name)) {
     partner_id = db.partners.get((id, planner.id)) else {
       singles.push(planner)
       continue

@@ -1,4 +1,5 @@
 // Puts a planner's possible partners in order.
+import extra/text_order
 
 // `workable` says, for each day, whether their hours contain its shift.
 pub data Candidate { id: Text, name: Text, workable: List<Bool> }
@@ -31,12 +32,16 @@ pub fn rank(mine: [Bool], candidates: [Candidate], begun: Size) -> List<Ranked> 
     (above, below) = (result[i - 1], result[i])
     if above.together == below.together {
       above.shared > below.shared
-        or (above.shared == below.shared and above.candidate.name <= below.candidate.name)
+        or (above.shared == below.shared
+          and text_order.sort_key(above.candidate.name)
+            <= text_order.sort_key(below.candidate.name))
     }
   }
 
   var ranking = candidates.map(candidate => score(mine, candidate, begun))
-  ranking.sort_by(ranked => (-ranked.together, -ranked.shared, ranked.candidate.name[..]))
+  ranking.sort_by(
+    ranked => (-ranked.together, -ranked.shared, text_order.sort_key(ranked.candidate.name))
+  )
   ranking
 }
 
