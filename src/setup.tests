@@ -135,6 +135,16 @@ test "once a pair has worked, only the number of days can change, and their swap
   })
 }
 
+test "a lead is told what resuming a finished campaign can delete" with test_tabs {
+  (delay, is_finished) = each((25h, false), (9 * 24h, true))
+  play(() => {
+    id = paired_team().id
+    wait(delay)
+    tab = signed_in("admin").open_tab("/campaigns/{id}/settings")
+    expect tab.has_text(css("form"), "their pair's roster is deleted") == is_finished
+  })
+}
+
 test "a specialty can be removed only if it has no planners" {
   play(() => {
     id = paired_team().id

@@ -52,6 +52,7 @@ view NewCampaign() at "/new-campaign" in Shell {
 
 view CampaignSettings(id: Text) at "/campaigns/{id}/settings" in CampaignLayout {
   live campaign = await Server.setup.to_edit(id)
+  live shown = await Server.campaigns.one(id)
   live decision = calls.deciding_on(@campaign)
   var draft = Draft.of(@campaign)
 
@@ -80,6 +81,11 @@ view CampaignSettings(id: Text) at "/campaigns/{id}/settings" in CampaignLayout 
     >
       <CampaignFields draft={edit @draft}/>
       <p class="muted">"If you change the times, each pair's days are shared out afresh."</p>
+      if @shown.calendar.days_left() == 0 {
+        <p class="alert warning">
+          "If you resume this campaign, anyone who has since been disabled is taken out, and their pair's roster is deleted."
+        </p>
+      }
       <footer>
         <button type="button" class="ghost danger" on.click={await delete()}>
           "Delete campaign"
