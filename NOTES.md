@@ -7,7 +7,11 @@ The brief is silent on these. Each has the answer that the app gives today.
 - **Do days that have passed count toward a ranking?** No. Nobody could cover them any more, so every count is of the shifts that haven't begun.
 - **May a planner be in two campaigns whose shifts overlap?** Yes, since each campaign is planned by itself. Their home screen marks the shifts that clash.
 - **May several pairs share one specialty?** Yes. Each pair shares a seat of its own, and the team lead sees which days no pair covers.
-- **Should a roster outlast its partnership?** It doesn't. Ending one deletes the whole roster, including who worked the past days, so the app isn't a timesheet. That also happens when a lead resumes a finished campaign in which one of the pair has since been disabled.
+- **Should a roster outlast its partnership?** It doesn't. Ending one deletes the whole roster, including who worked the past days, so the app isn't a timesheet. The lead's screen then shows those days as open, and a shift that's under way drops off the partner's list. That also happens when a lead resumes a finished campaign in which one of the pair has since been disabled.
+- **Should a lead be able to work out a planner's hours?** They can, until a pair has worked a shift. With the shifts set to a minute long and four minutes apart, the lead's screen gives everyone's daily hours to within four minutes. The lead can then put the times back, and a planner with no partner isn't told. Fixing the times once anyone has joined would stop that, but a lead then couldn't correct them.
+- **Should two planners be able to have the same name?** They can, and a name is all that planners see of each other. So a stranger can take a colleague's name and be accepted in their place. Showing addresses, or closing the team, would help.
+- **Should a planner be able to delete their hours from a finished campaign?** They can't leave one, so their hours stay until a lead deletes it.
+- **Should a release with new time zone rules share days out again?** It doesn't. A day that no longer fits is shown with the right partner, but nobody is mailed. Unless that roster is saved again first, the day shows its old taker once it begins.
 - **Should there be a limit on days in a row?** There's none. A planner who wants rest days unticks weekdays or adds time off.
 
 ## Rules that must always hold
@@ -21,7 +25,7 @@ The brief is silent on these. Each has the answer that the app gives today.
 8. Only a team lead adds, changes or deletes a campaign.
 9. Only you set your specialty and hours, and only you ask, withdraw or decline in your name. Nobody else removes a waiting request, unless one of its two planners pairs up, leaves or changes specialty. A decline lasts until whoever declined asks, or the campaign is deleted.
 10. Only one of the pair or a team lead changes a roster or ends a partnership.
-11. Nobody else sees your hours, your time zone or your time off. Others learn only which days you could work.
+11. Nobody else is shown your hours, your time zone or your time off. Others are told only which days you could work.
 12. Your hours are deleted when you leave a campaign, or it's deleted.
 
 | Who | May see | May do |
@@ -41,7 +45,7 @@ Campaigns
 - A specialty that has planners can't be removed or renamed.
 
 Time zones
-- A zone has to be one that the list offers, which is UTC or a place. Names such as EST and Etc/GMT+5 are refused, since they ignore summer time. A campaign that's already saved in one can keep it.
+- A zone has to be one that the list offers, which is UTC or a place. Names such as EST and Etc/GMT+5 are refused, since they ignore summer time. A campaign that's already saved in one can keep it, and hours keep theirs until they're next saved.
 
 Hours
 - Hours belong to one campaign. A planner can have 14 sets of them, and 40 stretches of time off.
