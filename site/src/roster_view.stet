@@ -81,7 +81,10 @@ fn even_out(id: Text, roster: Roster) {
   detail = "The days that you can both work will be shared out again, which undoes your swaps."
   if await dialog.confirm("Even out your totals?", detail: detail, accept: "Share them out") {
     await Server.rosters.even_out(id, roster.partner_id)
-    toasts.show("Counting the days already worked, your totals are as even as your hours allow.", kind: :success)
+    toasts.show(
+      "Counting the days already worked, your totals are as even as your hours allow.",
+      kind: :success,
+    )
   }
 }
 
