@@ -46,6 +46,12 @@ pub fn rank(mine: [Bool], candidates: [Candidate], begun: Size) -> List<Ranked> 
 }
 
 pub fn score(mine: [Bool], candidate: Candidate, begun: Size) -> Ranked {
+  claim identical(result.candidate, candidate)
+  claim result.together
+    == range_list(begun, mine.size).count(day => mine[day] or candidate.workable[day])
+  claim result.shared
+    == range_list(begun, mine.size).count(day => mine[day] and candidate.workable[day])
+
   var together = 0, shared = 0
   for day in begun..mine.size {
     if mine[day] or candidate.workable[day] { together += 1 }
