@@ -4,15 +4,9 @@
 The brief is silent on these. Each has the answer that the app gives today.
 
 - **Should anyone be able to make an account?** They can, and can then join a campaign and learn which days the planners of a specialty could work. For a closed team, set `anyone_may_join` to false in share/joining.stet.
-- **Do days that have passed count toward a ranking?** No. Nobody could cover them any more, so every count is of the shifts that haven't begun.
-- **May a planner be in two campaigns whose shifts overlap?** Yes, since each campaign is planned by itself. Their home screen marks the shifts that clash.
-- **May several pairs share one specialty?** Yes. Each pair shares a seat of its own, and the team lead sees which days no pair covers.
 - **Should a roster outlast its partnership?** It doesn't. Ending one deletes the whole roster, including who worked the past days, so the app isn't a timesheet. The lead's screen then shows those days as open, and a shift that's under way drops off the partner's list. That also happens when a lead resumes a finished campaign in which one of the pair has since been disabled.
-- **Should a lead be able to work out a planner's hours?** They can, until a pair has worked a shift. With the shifts set to a minute long and four minutes apart, the lead's screen gives everyone's daily hours to within four minutes. The lead can then put the times back, and a planner with no partner isn't told. Fixing the times once anyone has joined would stop that, but a lead then couldn't correct them.
-- **Should two planners be able to have the same name?** They can, and a name is all that planners see of each other. So a stranger can take a colleague's name and be accepted in their place. Showing addresses, or closing the team, would help.
 - **Should a planner be able to delete their hours from a finished campaign?** They can't leave one, so their hours stay until a lead deletes it.
 - **Should a release with new time zone rules share days out again?** It doesn't. A day that no longer fits is shown with the right partner, but nobody is mailed. Unless that roster is saved again first, the day shows its old taker once it begins.
-- **Should there be a limit on days in a row?** There's none. A planner who wants rest days unticks weekdays or adds time off.
 
 ## Rules that must always hold
 1. A day goes only to someone whose hours contain the entire shift, even one that crosses midnight.
@@ -25,7 +19,7 @@ The brief is silent on these. Each has the answer that the app gives today.
 8. Only a team lead adds, changes or deletes a campaign.
 9. Only you set your specialty and hours, and only you ask, withdraw or decline in your name. Nobody else removes a waiting request, unless one of its two planners pairs up, leaves or changes specialty. A decline lasts until whoever declined asks, or the campaign is deleted.
 10. Only one of the pair or a team lead changes a roster or ends a partnership.
-11. Nobody else is shown your hours, your time zone or your time off. Others are told only which days you could work.
+11. Nobody else is shown your hours, your time zone or your time off. Others are told only which days you could work. A team lead could work your hours out from those by moving the shifts, and the hours form says so.
 12. Your hours are deleted when you leave a campaign, or it's deleted.
 
 | Who | May see | May do |
@@ -41,8 +35,11 @@ Campaigns
 - A campaign has up to 366 days and 20 specialties, a drift of up to 720 min 59 s, and shifts of under 24 hours.
 - It may start in the past, but needs a shift still to come. A first start that the clocks skip is refused, and one that they show twice means the earlier.
 - It has finished once its last shift begins. Planners can then change nothing, but a lead can add days.
-- Changing its times shares out every roster afresh. That's refused once a current pair has worked a shift, though the number of days can still change.
+- A lead may correct its times, which shares out every roster afresh. That's refused once a current pair has worked a shift, though the number of days can still change.
 - A specialty that has planners can't be removed or renamed.
+
+People
+- Planners see only each other's names, and two may have the same one. Only team leads and admins see email addresses.
 
 Time zones
 - A zone has to be one that the list offers, which is UTC or a place. Names such as EST and Etc/GMT+5 are refused, since they ignore summer time. A campaign that's already saved in one can keep it, and hours keep theirs until they're next saved.
@@ -53,7 +50,8 @@ Hours
 - Time off is whole dates on the planner's clocks, and rules out any shift that has a minute in one.
 
 Partners
-- A ranking leaves out planners who have a partner. Those who tie share a place, and are listed by the days that both could work, and then by name.
+- A ranking counts only the shifts that haven't begun, and leaves out planners who have a partner. Those who tie share a place, and are listed by the days that both could work, and then by name.
+- A specialty may have several pairs, each with a seat of its own. The lead sees which days no pair covers.
 - A planner may ask several others. Two who ask each other are partners. Pairing up, changing specialty or leaving drops the waiting requests to and from a planner.
 - After a request is declined, only the one who declined can ask, even if either leaves and joins again. Other campaigns aren't affected.
 - Asking or accepting is refused once if the number of days has changed since it was shown.
@@ -62,5 +60,7 @@ Partners
 Rosters
 - Days that both can work go to even out the two totals, in runs. Those totals include the days already worked, and it makes no difference which partner accepts or presses Even out. Days from before the pair formed stay open.
 - A day stays with its planner until they can't work it, one of the pair swaps it, or one presses Even out. A swap needs no approval, but only goes to someone who can work that day.
+- There's no limit on days in a row. A planner who wants rest days unticks weekdays or adds time off.
+- A planner's shifts in two campaigns may overlap, and their home screen marks those that do.
 - A planner is mailed five minutes after someone else asks them, changes their roster or ends their partnership, unless that's no longer news. Changes within that time make one mail.
 - A downloaded calendar file doesn't follow later changes.

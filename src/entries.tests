@@ -90,6 +90,13 @@ test "a planner sees what their hours cover as they type, and then joins" with t
   })
 }
 
+test "the hours form says that a team lead could work out your hours" with test_tabs {
+  play(() => {
+    tab = joined("ann").open_tab("/campaigns/{add_jezero()}/hours")
+    expect tab.has_text(css("aside"), "A team lead could work out your hours by moving the shifts.")
+  })
+}
+
 test "shifts are shown on the planner's own clocks, and past ones aren't counted" with test_tabs {
   play(() => {
     id = add_jezero()

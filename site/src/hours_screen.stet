@@ -89,7 +89,7 @@ view Preview(id: Text, hours: Hours?) {
       <p class="empty">"Fill in your time zone and hours to see which shifts they contain."</p>
     }
     <p class="muted">
-      "A shift counts only if all of it is inside your hours. Others see which days you could work, but not your hours or time off themselves."
+      "A shift counts only if all of it is inside your hours. Others see which days you could work, but not your hours or time off themselves. A team lead could work out your hours by moving the shifts."
     </p>
   </aside>
 }
