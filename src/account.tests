@@ -1,10 +1,13 @@
 // Scenes get their users from `joined`, `signed_in` and `join_by_form`, and from people.tests.
 import test_tabs { BrowserTab, open_tab }
 import server/scenarios {
-  Checkpoint, Reply, TestClient, anonymous, as_user, becomes_true, checkpoint, last_as_reply,
+  Checkpoint, Reply, TestClient, anonymous, as_user, becomes_true, checkpoint, last_as_reply, wait,
 }
+import ./campaigns { add_jezero }
+import ./coverage
 import ./main { play }
 import ./people { invited }
+import ./reset
 
 // `Server.FILE.NAME(…)` makes the call that the page would. A client's `send` sends it and returns
 // the result, or fails as it would on the page. `post_call` returns the whole reply.
@@ -78,6 +81,38 @@ test "nobody joins without the code that was mailed to their address" with scena
     refusal = if anyone_may_join { "That code is wrong" } else { "You need an invitation" }
     expect post_join("bo", code).contains(refusal)
     expect anonymous().send(Server.account.sign_in("bo@example.com", "a-password")) fails _
+  })
+}
+
+test "a stranger can't make an account in a colleague's name" with scenarios, test_tabs {
+  play(() => {
+    since = checkpoint()
+    expect post_join("Bo", none).status() == 403
+    wait(10m)
+    expect since.outgoing_calls("MAIL").is_empty()
+
+    tab = open_tab("/")
+    expect not tab.is_visible("Create an account")
+    expect tab.is_visible("Need an account? Ask your team lead to invite you.")
+  })
+}
+
+test "someone whom a lead invites sets a password, signs in and joins a campaign"
+    with scenarios, test_tabs {
+  play(() => {
+    (id, (lead, _)) = (add_jezero(), invited("lead", :lead))
+    since = checkpoint()
+    lead.send(Server.people.invite("Di", "di@example.com", :planner))
+    tab = open_tab("/reset#{mailed_code("di", since)}")
+    tab.type("Password", "a-password")
+    tab.click("Set password")
+    tab.click("Sign in with it")
+    sign_in_by_form(tab, "di", "a-password")
+    tab.click("Give your hours")
+    tab.type("Specialty", "Mobility")
+    tab.click("Join campaign")
+    listed = lead.send(Server.coverage.by_specialty(id))[0].unpaired
+    expect listed.map(it => it.planner.name) == ["Di"]
   })
 }
 
