@@ -9,6 +9,12 @@ pub fn names_are_own(before: State, after: State, author: Author) -> Bool {
   after.names.all_changes(before.names, (id, _, _) => id == author.id or author.is_lead)
 }
 
+// Every account has a name, which is saved by the change that adds it. The change that adds the
+// admin in the settings counts as that admin's.
+pub fn leads_add_accounts(before: State, after: State, author: Author) -> Bool {
+  after.names.all_changes(before.names, (_, was, _) => was is not none or author.is_lead)
+}
+
 pub fn leads_run_campaigns(before: State, after: State, author: Author) -> Bool {
   after.campaigns.all_changes(before.campaigns, (_, _, _) => author.is_lead)
 }

@@ -96,6 +96,12 @@ pub State is saved_state.Stored {
     )
     proved require kept_names
 
+    kept_accounts = tx.keeps_rule(
+      "only a team lead adds an account",
+      rules.leads_add_accounts(before, after, author),
+    )
+    proved require kept_accounts
+
     kept_campaigns = tx.keeps_rule(
       "only a team lead adds, changes or deletes a campaign",
       rules.leads_run_campaigns(before, after, author),

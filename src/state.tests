@@ -17,6 +17,7 @@ fn sample_state() -> State {
 }
 
 fn force_entry(edit db: State, id: Str) {
+  db.names.insert(id, "Someone")
   db.specialties.insert(("c", id), "Mobility")
   db.hours.insert(("c", id), Private(id, SavedHours { details: daily("09:00", "18:00") }))
 }
@@ -58,6 +59,11 @@ fn broken_rule(before: State, user_id: Str, make_edit: fn(edit State)) -> Text? 
 test "only a team lead can set someone else's name" {
   expect is_allowed(each("ann", "lead"), db => db.names.put("ann", "Ann"))
   expect not is_allowed("bo", db => db.names.put("ann", "Ann"))
+}
+
+test "only a team lead adds an account" {
+  who = each("lead", "ann", "stranger", "")
+  expect is_allowed(who, db => db.names.put("stranger", "Bo")) == (who == "lead")
 }
 
 test "only a team lead adds, changes or deletes a campaign" {
