@@ -3,7 +3,6 @@
 ## Open questions
 The brief is silent on these. Each has the answer that the app gives today.
 
-- **Should anyone be able to make an account?** They can, and can then join a campaign and learn which days the planners of a specialty could work. For a closed team, set `anyone_may_join` to false in share/joining.stet.
 - **Should a roster outlast its partnership?** It doesn't. Ending one deletes the whole roster, including who worked the past days, so the app isn't a timesheet. The lead's screen then shows those days as open, and a shift that's under way drops off the partner's list. That also happens when a lead resumes a finished campaign in which one of the pair has since been disabled.
 - **Should a planner be able to delete their hours from a finished campaign?** They can't leave one, so their hours stay until a lead deletes it.
 - **Should a release with new time zone rules share days out again?** It doesn't. A day that no longer fits is shown with the right partner, but nobody is mailed. Unless that roster is saved again first, the day shows its old taker once it begins.
@@ -21,10 +20,11 @@ The brief is silent on these. Each has the answer that the app gives today.
 10. Only one of the pair or a team lead changes a roster or ends a partnership.
 11. Nobody else is shown your hours, your time zone or your time off. Others are told only which days you could work. A team lead could work your hours out from those by moving the shifts, and the hours form says so.
 12. Your hours are deleted when you leave a campaign, or it's deleted.
+13. Nobody gets an account without an invitation, apart from the admin named in the settings.
 
 | Who | May see | May do |
 |-|-|-|
-| A visitor | Nothing | Make an account, and sign in |
+| A visitor | Nothing | Accept an invitation, sign in, and reset their password |
 | A planner | Every campaign's shifts, their own hours, requests and roster, and which days each unpaired planner of their specialty could work | Join or leave a campaign, give their hours, ask and answer, swap days with their partner, and end the partnership |
 | A team lead | Also every pair's roster, and which days each planner could work. Not anyone's hours or requests | Also add, change and delete campaigns, take a planner out of one, and invite or disable planners. They can't pair people up |
 | An admin | What a team lead does | Also give out roles |
@@ -39,6 +39,7 @@ Campaigns
 - A specialty that has planners can't be removed or renamed.
 
 People
+- Accounts that people made for themselves, before invitations were needed, go on working.
 - Planners see only each other's names, and two may have the same one. Only team leads and admins see email addresses.
 
 Time zones

@@ -11,6 +11,8 @@ limits src/main.stet
   nobody may use saved_state.Tx.skip_proof
   // This would look inside saved hours with no Reader.
   nobody may use private_rows.Private.read_for_index
+  // Accounts are by invitation only.
+  nobody may use backend.sign_up, backend.sign_up_with_code
 
 // The sites that the page may load from or send to. It checks each address against this as it runs (stet doc NEEDS, Pages).
 limits site

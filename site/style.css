@@ -11,7 +11,6 @@
 .sign-in-again[open] { display: grid; gap: 1rem }
 .sign-in-again > .row { order: -1 }
 .sign-in-again::backdrop { background: var(--background) }
-fieldset[name=code] { display: contents }
 
 /* Fields side by side, and a field whose label can't go around it. */
 .fields { display: grid; grid-template-columns: repeat(auto-fit, minmax(min(11rem, 100%), 1fr)); gap: 1rem; align-items: start }

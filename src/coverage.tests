@@ -125,13 +125,15 @@ test "the longest campaign works with ten pairs, whose hours have as many parts 
   }
 
   play(() => {
-    lead = signed_in("admin")
-    id = lead.send(Server.setup.add(jezero()))
+    id = add_jezero()
     for pair in 0..10 {
       asked = entered(id, "bo{pair}", hours)
       send_ask(id, entered(id, "ann{pair}", hours), "bo{pair}")
       send_accept(id, asked, "ann{pair}")
     }
+
+    // Each invitation signed the admin in again, which would have ended an earlier session.
+    lead = signed_in("admin")
 
     // The shift goes round the clock 46 times, and fits on three days of each, less one day off.
     _ = lead.send(Server.setup.update(id, Edit.of(jezero(), longest)))
