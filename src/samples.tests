@@ -26,6 +26,23 @@ pub fn jezero() -> Campaign {
   Campaign { name: "Jezero", specialties: ["Mobility", "Arm"], timing }
 }
 
+// Four shifts of eight hours, which all fit between 06:00 and 22:00.
+//
+//     1  Mar 10  09:00–17:00      3  Mar 12  10:20–18:20
+//     2  Mar 11  09:40–17:40      4  Mar 13  11:00–19:00
+pub fn meridiani() -> Campaign {
+  timing = Timing {
+    zone: "UTC",
+    first_date: date("2027-03-10"),
+    first_start: at("09:00"),
+    drift: Drift { minutes: 40, seconds: 0 },
+    length: ShiftLength { hours: 8, minutes: 0 },
+    day_count: 4,
+  }
+
+  Campaign { name: "Meridiani", specialties: ["Mobility", "Arm"], timing }
+}
+
 pub fn window(from: Str, until: Str) -> WorkWindow {
   WorkWindow { id: 1, weekdays: Weekday.all[..], from: at(from), until: at(until) }
 }
