@@ -157,7 +157,7 @@ pub fn has_worked(db: State, key: PairKey, now: Moment) -> Bool {
   worked(db, key, now).any(day => day is not none)
 }
 
-fn worked(db: State, key: PairKey, now: Moment) -> List<(Shift, Taker)?> {
+pub fn worked(db: State, key: PairKey, now: Moment) -> List<(Shift, Taker)?> {
   claim every day: Size { (result.get(day) else none) == worked_on(db, key, day, now) }
 
   roster = db.rosters.get(key) else return []

@@ -11,6 +11,7 @@ import ./roles { Role }
 import ./roster_rules
 import ./rules { Author }
 import ./sharing { Taker }
+import ./worked_rules
 
 // A form shows the message that follows each `where`.
 pub type UserName = Text
@@ -33,6 +34,12 @@ pub type PairKey = (Text, Text, Text)
 // Who takes each of the campaign's days.
 pub data SavedRoster { takers: List<Taker> }
 
+// A campaign's id, a planner's, and the specialty in which they worked.
+pub type WorkKey = (Text, Text, Text)
+
+// The days that a planner worked in partnerships that have ended.
+pub data WorkedDays { days: List<Size> }
+
 pub type State {
   // By user id. Show these to others, and not email addresses.
   pub names: store.Table<Text, UserName> = store.Table(),
@@ -48,6 +55,9 @@ pub type State {
   // The id of each planner's partner. The key leaves no room for a second one.
   pub partners: store.Table<EntryKey, Text> = store.Table(),
   pub rosters: store.Table<PairKey, SavedRoster> = store.Table(),
+
+  // These stay until the campaign is deleted, even if the planner leaves it.
+  pub worked: store.Table<WorkKey, WorkedDays> = store.Table(),
 }
 
 pub State is store.Tables
@@ -86,6 +96,7 @@ pub State is saved_state.Stored {
       requests: _,
       partners: _,
       rosters: _,
+      worked: _,
     } = after
 
     author = Author { id: tx.user_id, is_lead: tx.role >= Role.lead.rank() }
@@ -153,11 +164,21 @@ pub State is saved_state.Stored {
     )
     proved require kept_times
 
+    are_days_kept = worked_rules.days_stay_with_planners(before, after, tx.now)
+    tx.guard_rule("who worked each day is kept until the campaign is deleted", are_days_kept)
+
+    kept_places = tx.keeps_rule(
+      "a day that's kept has its shift and its specialty",
+      worked_rules.days_keep_their_place(before, after),
+    )
+    proved require kept_places
+
     if not tx.skips_proof {
       // The invariants below refuse a change that breaks them. This says that no change tries to.
       proved require if rules.is_sound(before) { rules.is_sound(after) }
       proved require if rules.is_sound(before) { do_days_fit }
       proved require if rules.is_sound(before) { is_past_fixed }
+      proved require if rules.is_sound(before) { are_days_kept }
     }
   }
 

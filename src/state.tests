@@ -38,9 +38,15 @@ fn force_pair(edit db: State, one: Str, other: Str) {
   db.rosters.put(rosters.key_of("c", one, other), SavedRoster { takers })
 }
 
+// This keeps the day that Ann has worked.
 fn force_split(edit db: State) {
   db.partners.clear()
   db.rosters.clear()
+  force_worked(edit db, "ann", [0])
+}
+
+fn force_worked(edit db: State, id: Str, days: [Size], specialty: Str = "Mobility") {
+  db.worked.put(("c", id, specialty), WorkedDays { days })
 }
 
 // Returns whether the rules let `user_id` make this edit to the sample.
@@ -73,6 +79,7 @@ test "only a team lead adds, changes or deletes a campaign" {
   expect is_allowed(who, db => {
     db.campaigns.remove("c")
     force_split(edit db)
+    db.worked.clear()
     db.specialties.clear()
     db.hours.clear()
   }) == (who == "lead")
@@ -104,6 +111,7 @@ test "an entry has a campaign, a specialty and the planner's own hours" {
   expect broken_rule(before, "lead", db => {
     db.campaigns.remove("c")
     force_split(edit db)
+    db.worked.clear()
   }) == rule
 }
 
@@ -161,6 +169,7 @@ test "only one of the pair or a team lead ends a partnership" {
 test "partners are two planners of one specialty, who have only each other" {
   rule = "partners are two planners of one specialty, who have only each other"
   var before = sample_state()
+  force_worked(edit before, "ann", [0])  // so that these edits break no other rule
   before.specialties.put(("c", "di"), "Arm")
   for asked in ["ann", "cy", "outsider"] { before.requests.put(("c", "cy", asked), :waiting) }
 
@@ -171,7 +180,9 @@ test "partners are two planners of one specialty, who have only each other" {
 }
 
 test "each pair has a roster, and each roster a pair" {
-  (before, rule) = (sample_state(), "each pair has a roster, and each roster a pair")
+  rule = "each pair has a roster, and each roster a pair"
+  var before = sample_state()
+  force_worked(edit before, "ann", [0])  // so that these edits break no other rule
   expect broken_rule(before, "ann", db => db.rosters.clear()) == rule
   expect broken_rule(before, "ann", db => db.partners.clear()) == rule
   expect broken_rule(before, "di", db => force_partners(edit db, "cy", "di")) == rule
@@ -214,6 +225,55 @@ test "a shift that a pair has worked isn't moved, even as their partnership ends
       saved.details.timing.length.hours = hours
       saved.details.timing.day_count = day_count
     })
+  }) == rule
+}
+
+test "a partnership can't end without keeping just the days that each planner worked" {
+  (id, days, specialty) = each<(Text, List<Size>, Text)>(
+    ("ann", [], "Mobility"),
+    ("ann", [0, 1], "Mobility"),
+    ("ann", [0], "Arm"),
+    ("bo", [0], "Mobility"),
+  )
+
+  rule = "who worked each day is kept until the campaign is deleted"
+  expect broken_rule(sample_state(), "ann", db => {
+    force_split(edit db)
+    db.worked.clear()
+  }) == rule
+
+  expect broken_rule(sample_state(), "ann", db => {
+    force_split(edit db)
+    force_worked(edit db, id, days, specialty)
+  }) == rule
+}
+
+test "nobody edits the days that are kept" {
+  var before = sample_state()
+  force_split(edit before)
+  (who, rule) = (each("ann", "lead"), "who worked each day is kept until the campaign is deleted")
+  expect broken_rule(before, who, db => db.worked.clear()) == rule
+  expect broken_rule(before, who, db => force_worked(edit db, "ann", [0, 1])) == rule
+  expect broken_rule(before, who, db => force_worked(edit db, "cy", [0])) == rule
+}
+
+test "a day that's kept has its shift and its specialty, and goes with its campaign" {
+  var before = sample_state()
+  force_split(edit before)
+  rule = "a day that's kept has its shift and its specialty"
+  (hours, specialty, broken) =
+    each<(Int, Specialty, Text?)>((6, "Mobility", none), (5, "Mobility", rule), (6, "Arm", rule))
+  expect broken_rule(before, "lead", db => {
+    _ = db.campaigns.update("c", saved => {
+      saved.details.timing.length.hours = hours
+      saved.details.specialties = [specialty]
+    })
+  }) == broken
+
+  expect broken_rule(before, "lead", db => {
+    db.campaigns.remove("c")
+    db.specialties.clear()
+    db.hours.clear()
   }) == rule
 }
 

@@ -1,0 +1,105 @@
+// What the rules about worked days in state.stet mean. While a partnership lasts, its roster says
+// who worked each day. After that, `State.worked` does.
+import ../share/campaign { Campaign }
+import ./roster_rules
+import ./rosters
+import ./shifts
+import ./state { State, WorkKey }
+
+// ## For the proofs
+
+pub spec fn is_kept(db: State, key: WorkKey, day: Size) -> Bool {
+  db.worked.row(key) is some(kept) and kept.days.has(day)
+}
+
+pub spec fn is_on_roster(db: State, key: WorkKey, day: Size, now: Moment) -> Bool {
+  (id, planner_id, specialty) = key
+  partner_id = db.partners.row((id, planner_id)) else return false
+  (_, taker) = roster_rules.worked_on(db, rosters.key_of(id, planner_id, partner_id), day, now)
+    else return false
+  db.specialties.row((id, planner_id)) == specialty
+    and (taker == :first) == (planner_id < partner_id)
+}
+
+// This planner has worked this day, in this specialty, with any partner.
+pub spec fn has_worked(db: State, key: WorkKey, day: Size, now: Moment) -> Bool {
+  is_kept(db, key, day) or is_on_roster(db, key, day, now)
+}
+
+// `campaign` has the specialty in which these days were worked, and their shifts as they were.
+pub spec fn has_place_for(was: Campaign, campaign: Campaign, db: State, key: WorkKey) -> Bool {
+  campaign.specialties.any(name => name == key.2) and every day: Size {
+    if is_kept(db, key, day) and shifts.on_day(was.timing, day) is some(shift) {
+      shifts.on_day(campaign.timing, day) == shift
+    }
+  }
+}
+
+// ## The checks on each change
+// state.stet proves that every change passes them.
+
+// Nobody loses a day that they worked, or gains one that they didn't. roster_rules.past_is_fixed
+// says the same of the pairs that are left.
+pub fn days_stay_with_planners(before: State, after: State, now: Moment) -> Bool {
+  after.worked.all_changes(before.worked, (key, _, _) => has_same_days(before, after, key, now))
+    and after.partners.all_changes(before.partners, ((id, planner_id), old_partner, _) => {
+      specialty = before.specialties.get((id, planner_id)) else return true
+      old_partner is none or has_same_days(before, after, (id, planner_id, specialty), now)
+    })
+}
+
+fn has_same_days(before: State, after: State, key: WorkKey, now: Moment) -> Bool {
+  claim result
+    == if after.campaigns.has(key.0) {
+      every day: Size {
+        has_worked(before, key, day, now) == has_worked(after, key, day, now)
+      }
+    } else {
+      after.worked.row(key) is none
+    }
+
+  if not after.campaigns.has(key.0) { return not after.worked.has(key) }
+  (was, is_now) = (days_worked(before, key, now), days_worked(after, key, now))
+  was.all(day => is_now.has(day)) and is_now.all(day => was.has(day))
+}
+
+fn days_worked(db: State, key: WorkKey, now: Moment) -> List<Size> {
+  claim every day: Size { result.has(day) == has_worked(db, key, day, now) }
+
+  (id, planner_id, specialty) = key
+  var days = db.worked.get(key)?.days else []
+  partner_id = db.partners.get((id, planner_id)) else return days
+  if db.specialties.get((id, planner_id)) != specialty { return days }
+  for day, past in roster_rules.worked(db, rosters.key_of(id, planner_id, partner_id), now) {
+    invariant every other: Size {
+      days.has(other)
+        == (is_kept(db, key, other) or (other < day and is_on_roster(db, key, other, now)))
+    }
+
+    if past is some((_, taker)) and (taker == :first) == (planner_id < partner_id) {
+      days.push(day)
+    }
+  }
+
+  days
+}
+
+// So a campaign's worked days have to be deleted with it.
+pub fn days_keep_their_place(before: State, after: State) -> Bool {
+  after.campaigns.all_changes(before.campaigns, (id, old_row, row) => {
+    was = old_row?.details else return true
+    after.worked.all()
+      .under(id)
+      .keys()
+      .all(key => row is some(saved) and is_unmoved(was, saved.details, after, key))
+  })
+}
+
+fn is_unmoved(was: Campaign, campaign: Campaign, db: State, key: WorkKey) -> Bool {
+  claim result == has_place_for(was, campaign, db, key)
+
+  (old_shifts, new_shifts) = (shifts.of(was.timing), shifts.of(campaign.timing))
+  days = db.worked.get(key)?.days else []
+  campaign.specialties.any(name => name == key.2)
+    and days.all(day => day >= old_shifts.size or new_shifts.get(day) == old_shifts[day])
+}
