@@ -3,7 +3,6 @@
 ## Open questions
 The brief is silent on these. Each has the answer that the app gives today.
 
-- **Should a roster outlast its partnership?** It doesn't. Ending one deletes the whole roster, including who worked the past days, so the app isn't a timesheet. The lead's screen then shows those days as open, and a shift that's under way drops off the partner's list. That also happens when a lead resumes a finished campaign in which one of the pair has since been disabled.
 - **Should a planner be able to delete their hours from a finished campaign?** They can't leave one, so their hours stay until a lead deletes it.
 - **Should a release with new time zone rules share days out again?** It doesn't. A day that no longer fits is shown with the right partner, but nobody is mailed. Unless that roster is saved again first, the day shows its old taker once it begins.
 
@@ -14,7 +13,7 @@ The brief is silent on these. Each has the answer that the app gives today.
 4. Nobody has two partners in a campaign. If you're my partner then I'm yours, and nobody is their own.
 5. Partners have the same specialty.
 6. Possible partners are ranked by how many days the two could cover, with the most first.
-7. Once a shift has begun, it never changes hands, and it isn't moved if a current pair worked it. Each pair has a roster, and each roster a pair.
+7. Once someone's shift has begun, its time and who took it never change, and are kept until the campaign is deleted. Each pair has a roster, and each roster a pair.
 8. Only a team lead adds, changes or deletes a campaign.
 9. Only you set your specialty and hours, and only you ask, withdraw or decline in your name. Nobody else removes a waiting request, unless one of its two planners pairs up, leaves or changes specialty. A decline lasts until whoever declined asks, or the campaign is deleted.
 10. Only one of the pair or a team lead changes a roster or ends a partnership.
@@ -25,8 +24,8 @@ The brief is silent on these. Each has the answer that the app gives today.
 | Who | May see | May do |
 |-|-|-|
 | A visitor | Nothing | Accept an invitation, sign in, and reset their password |
-| A planner | Every campaign's shifts, their own hours, requests and roster, and which days each unpaired planner of their specialty could work | Join or leave a campaign, give their hours, ask and answer, swap days with their partner, and end the partnership |
-| A team lead | Also every pair's roster, and which days each planner could work. Not anyone's hours or requests | Also add, change and delete campaigns, take a planner out of one, and invite or disable planners. They can't pair people up |
+| A planner | Every campaign's shifts, their own hours, requests, roster and shifts, and which days each unpaired planner of their specialty could work | Join or leave a campaign, give their hours, ask and answer, swap days with their partner, and end the partnership |
+| A team lead | Also every pair's roster, who worked each day, and which days each planner could work. Not anyone's hours or requests | Also add, change and delete campaigns, take a planner out of one, and invite or disable planners. They can't pair people up |
 | An admin | What a team lead does | Also give out roles |
 
 ## Other rules
@@ -35,8 +34,8 @@ Campaigns
 - A campaign has up to 366 days and 20 specialties, a drift of up to 720 min 59 s, and shifts of under 24 hours.
 - It may start in the past, but needs a shift still to come. A first start that the clocks skip is refused, and one that they show twice means the earlier.
 - It has finished once its last shift begins. Planners can then change nothing, but a lead can add days.
-- A lead may correct its times, which shares out every roster afresh. That's refused once a current pair has worked a shift, though the number of days can still change.
-- A specialty that has planners can't be removed or renamed.
+- A lead may correct its times, which shares out every roster afresh. That's refused once anyone has worked a shift, though the number of days can still change.
+- A specialty that has planners or worked days can't be removed or renamed.
 
 People
 - Accounts that people made for themselves, before invitations were needed, go on working.
@@ -59,9 +58,16 @@ Partners
 - A planner who has a partner can't change specialty. Leaving ends the partnership, and disabling an account takes it out of every campaign that hasn't finished. If a lead resumes a finished campaign, its disabled planners are taken out then.
 
 Rosters
-- Days that both can work go to even out the two totals, in runs. Those totals include the days already worked, and it makes no difference which partner accepts or presses Even out. Days from before the pair formed stay open.
+- Days that both can work go to even out the two totals, in runs. Those totals include the days already worked in this partnership, and it makes no difference which partner accepts or presses Even out. Days from before the pair formed stay open.
 - A day stays with its planner until they can't work it, one of the pair swaps it, or one presses Even out. A swap needs no approval, but only goes to someone who can work that day.
 - There's no limit on days in a row. A planner who wants rest days unticks weekdays or adds time off.
 - A planner's shifts in two campaigns may overlap, and their home screen marks those that do.
 - A planner is mailed five minutes after someone else asks them, changes their roster or ends their partnership, unless that's no longer news. Changes within that time make one mail.
 - A downloaded calendar file doesn't follow later changes.
+
+Worked days
+- However a partnership ends, each shift that has begun stays with whoever took it, and the days to come are released. Only who worked which day is kept, and nobody can edit it.
+- The lead's screen shows those days as covered, and names who worked each. They stay under the specialty in which they were worked, even if that planner changes specialty, leaves or is disabled.
+- A planner is shown nobody else's. Their shift that's under way stays on their list, and in their calendar file, until it ends. It's off both while they aren't in the campaign.
+- A new pair starts afresh, even if it's the same two.
+- Partnerships that ended before these days were kept have left no record.

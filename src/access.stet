@@ -7,7 +7,7 @@ import ../share/hours { Hours }
 import ./account
 import ./availability
 import ./shifts { Shift }
-import ./state { Request, SavedCampaign, State }
+import ./state { Request, SavedCampaign, State, WorkKey }
 
 // ## Campaigns
 // Everyone who is signed in may see every campaign.
@@ -176,6 +176,35 @@ pub fn check_asked_by(db: State, me: Planner, asker_id: Str) {
   if standing(db, me, asker_id) is not :they_asked {
     fail calls.invalid("That request isn't open. It may have been withdrawn.")
   }
+}
+
+// ## Days worked in partnerships that have ended
+// A planner sees only their own. Each list says, for each day, whether they worked it.
+
+pub fn own_worked_days(db: State, user: User, schedule: Schedule) -> List<Bool> {
+  keys = db.worked.all().under((schedule.campaign_id, user.id)).keys()
+  by_specialty = keys.map(key => worked_days(db, schedule, key))
+  List.filled_by(schedule.shifts.size, day => by_specialty.any(days => days[day]))
+}
+
+// Each planner who has worked in this specialty, by id.
+pub fn all_worked_days(
+  db: State,
+  _lead: Staff,
+  schedule: Schedule,
+  specialty: Str,
+) -> List<(Text, List<Bool>)> {
+  db.worked.all()
+    .under(schedule.campaign_id)
+    .keys()
+    .filter(key => key.2 == specialty)
+    .map(key => (key.1, worked_days(db, schedule, key)))
+}
+
+// If the server's clock has been set back, a day that was kept may not have begun.
+fn worked_days(db: State, schedule: Schedule, key: WorkKey) -> List<Bool> {
+  days = db.worked.get(key)?.days else []
+  List.filled_by(schedule.shifts.size, day => day < schedule.begun and days.has(day))
 }
 
 // ## Hours

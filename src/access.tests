@@ -1,6 +1,6 @@
 import calls { Edit, Seen }
 import server/access_test { Customer }
-import server/scenarios { TestClient, anonymous }
+import server/scenarios { TestClient, anonymous, move_clock }
 import server/two_worlds
 import ../share/campaign { Campaign }
 import ../share/hours { TimeOff }
@@ -90,6 +90,25 @@ test "only the two planners can tell that one has asked the other" with scenario
     for outsider in [cy, lead] {
       probe(outsider, id, ann_id, bo_id, [daily("09:00", "21:00")])
     }
+  })
+}
+
+// Day 3 is the one that both Ann and Bo can work.
+test "a planner can't tell who worked a day of a partnership that they weren't in" with scenarios {
+  set_time_limit(5m)
+  two_worlds.run(play, worlds => {
+    Team { id, ann, cy, .. } = paired_team()
+    (_, ann_id, bo_id) = lead_and_ids()
+    _ = worlds.secretly_either(
+      owner: ann,
+      outsiders: [cy],
+      () => ann.post_call(Server.rosters.assign(id, bo_id, 2, true)),
+      () => ann.post_call(Server.rosters.assign(id, bo_id, 2, false)),
+    )
+
+    move_clock(79h)
+    ann.send(Server.partnerships.end(id, bo_id))
+    probe(cy, id, ann_id, bo_id, [daily("09:00", "21:00")])
   })
 }
 

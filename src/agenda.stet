@@ -70,15 +70,18 @@ fn clash(one: Duty, other: Duty) -> Bool {
 pub fn duties_in(db: State, user: User, id: Str, now: Moment) -> List<Duty> {
   claim if succeeds { are_workable(db, user, now, result) }
 
-  partner_id = access.find_planner(db, user.id, id)?.partner_id else return []
+  me = access.find_planner(db, user.id, id) else return []
   zone = access.own_hours(db, user, id)?.zone else panic("a planner has hours")
   schedule = access.find_schedule(db, id, now)
-  days = rosters.days_of(db, schedule, user.id, partner_id)
-  duties_on(days, schedule, access.find_campaign(db, id).details.name, zone, now)
+  days = me.partner_id.map(partner_id => rosters.days_of(db, schedule, user.id, partner_id)) else []
+  worked = access.own_worked_days(db, user, schedule)
+  duties_on(days, worked, schedule, access.find_campaign(db, id).details.name, zone, now)
 }
 
+// `days` is the planner's roster, which is empty if they have no partner.
 fn duties_on(
   days: [Day],
+  worked: [Bool],
   schedule: Schedule,
   campaign_name: Str,
   zone: Str,
@@ -86,9 +89,8 @@ fn duties_on(
 ) -> List<Duty> {
   place = zones.saved(zone)
   var duties = List<Duty>()
-  for day, planned in days {
-    shift = schedule.shifts[day]
-    if planned.taker is :first and shift.ends > now {
+  for day, shift in schedule.shifts {
+    if (days.get(day)?.taker == :first or worked[day]) and shift.ends > now {
       duties.push(Duty {
         campaign_id: schedule.campaign_id,
         campaign_name,

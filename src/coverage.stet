@@ -14,12 +14,16 @@ pub data Named { id: Text, name: Text }
 pub data Pair { first: Named, second: Named, takers: List<Taker> }
 pub data Unpaired { planner: Named, workable: List<Bool> }
 
-// `covered` says, for each day, whether any pair has someone on it.
+// `days` says, for each day, whether this planner worked it in a partnership that has ended.
+pub data Worked { planner: Named, days: List<Bool> }
+
+// `covered` says, for each day, whether anyone worked it or any pair has someone on it.
 pub data Cover {
   key specialty: Text,
   covered: List<Bool>,
   pairs: List<Pair>,
   unpaired: List<Unpaired>,
+  worked: List<Worked>,
 }
 
 spec fn fits_hours(db: State, schedule: Schedule, cover: Cover) -> Bool {
@@ -48,15 +52,15 @@ export query by_specialty(lead: Staff, now: Now, db: State, id: Text) -> List<Co
   }
 
   schedule = access.find_schedule(db, id, now)
-  access.find_campaign(db, id).details.specialties.map(specialty => {
-    cover_of(db, schedule, specialty, access.all_planners(db, lead, id, specialty))
-  })
+  access.find_campaign(db, id).details.specialties
+    .map(specialty => { cover_of(db, lead, schedule, specialty) })
 }
 
-pub fn cover_of(db: State, schedule: Schedule, specialty: Str, planner_ids: [Text]) -> Cover {
+pub fn cover_of(db: State, lead: Staff, schedule: Schedule, specialty: Str) -> Cover {
   claim fits_hours(db, schedule, result)
   claim shows_the_gaps(db, schedule, result)
 
+  planner_ids = access.all_planners(db, lead, schedule.campaign_id, specialty)
   (partners, singles) = sort_out(db, schedule.campaign_id, planner_ids)
   pairs = partners.map(((first, second)) => Pair {
     first,
@@ -69,7 +73,16 @@ pub fn cover_of(db: State, schedule: Schedule, specialty: Str, planner_ids: [Tex
     workable: access.workable_days(db, schedule, planner.id),
   })
 
-  Cover { specialty, covered: covered_by(pairs, schedule.shifts.size), pairs, unpaired }
+  worked = worked_in(db, lead, schedule, specialty)
+  covered = covered_by(pairs, worked, schedule.shifts.size)
+  Cover { specialty, covered, pairs, unpaired, worked }
+}
+
+// These are in order of name.
+fn worked_in(db: State, lead: Staff, schedule: Schedule, specialty: Str) -> List<Worked> {
+  access.all_worked_days(db, lead, schedule, specialty)
+    .map(((planner_id, days)) => Worked { planner: named(db, planner_id), days })
+    .sorted_by(it => text_order.sort_key(it.planner.name))
 }
 
 // Returns the pairs, and those who have no partner. Both are in order of name.
@@ -92,8 +105,10 @@ fn sort_out(db: State, id: Str, planner_ids: [Text]) -> (List<(Named, Named)>, L
   (pairs, singles)
 }
 
-fn covered_by(pairs: [Pair], day_count: Size) -> List<Bool> {
-  List.filled_by(day_count, day => pairs.any(pair => pair.takers[day] != :nobody))
+fn covered_by(pairs: [Pair], worked: [Worked], day_count: Size) -> List<Bool> {
+  List.filled_by(day_count, day => {
+    pairs.any(pair => pair.takers[day] != :nobody) or worked.any(it => it.days[day])
+  })
 }
 
 fn named(db: State, id: Str) -> Named { Named { id, name: account.name_of(db, id) } }
@@ -111,7 +126,7 @@ export mutation split_pair(
     fail calls.invalid("Those two aren't partners now.")
   }
 
-  partnerships.split_up(edit db, id, first_id)
+  partnerships.split_up(edit db, id, first_id, tx.now)
 }
 
 // A lead whose screen is out of date mustn't end a partnership without knowing it.
@@ -127,5 +142,5 @@ export mutation remove_planner(
     fail calls.invalid("That planner has a partner now, so split the pair first.")
   }
 
-  entries.remove(edit db, id, planner_id)
+  entries.remove(edit db, id, planner_id, tx.now)
 }

@@ -66,7 +66,7 @@ fn set_specialty(edit db: State, id: Str, planner_id: Str, specialty: Specialty)
 
 export mutation leave(edit db: State, edit tx: Tx, id: Text) {
   _ = access.schedule_to_change(db, id, tx.now)
-  remove(edit db, id, tx.user_id)
+  remove(edit db, id, tx.user_id, tx.now)
 }
 
 pub fn remove_from_unfinished(edit db: State, planner_id: Str, now: Moment) {
@@ -75,7 +75,7 @@ pub fn remove_from_unfinished(edit db: State, planner_id: Str, now: Moment) {
     invariant if rules.is_sound(old db) { rules.is_sound(db) }
     invariant if rules.is_sound(old db) { roster_rules.only_removes(old db, db) }
 
-    if not access.find_schedule(db, id, now).is_finished() { remove(edit db, id, planner_id) }
+    if not access.find_schedule(db, id, now).is_finished() { remove(edit db, id, planner_id, now) }
   }
 }
 
@@ -86,12 +86,12 @@ pub fn remove_disabled(edit db: State, tx: Tx, id: Str) {
     invariant if rules.is_sound(old db) { rules.is_sound(db) }
     invariant if rules.is_sound(old db) { roster_rules.only_removes(old db, db) }
 
-    if tx.members.get(planner_id)?.disabled == true { remove(edit db, id, planner_id) }
+    if tx.members.get(planner_id)?.disabled == true { remove(edit db, id, planner_id, tx.now) }
   }
 }
 
-pub fn remove(edit db: State, id: Str, planner_id: Str) {
-  partnerships.split_up(edit db, id, planner_id)
+pub fn remove(edit db: State, id: Str, planner_id: Str, now: Moment) {
+  partnerships.split_up(edit db, id, planner_id, now)
   partnerships.drop_waiting_requests(edit db, id, planner_id)
   db.specialties.remove((id, planner_id))
   db.hours.remove((id, planner_id))

@@ -6,6 +6,7 @@ import ./account
 import ./matches { Offer }
 import ./rosters
 import ./state { State }
+import ./worked_days
 
 // The campaign hasn't finished, the two are free to pair up, and the offer's count is still right.
 spec fn is_good_offer(db: State, id: Str, my_id: Str, offer: Offer, now: Moment) -> Bool {
@@ -78,7 +79,7 @@ export mutation withdraw(edit db: State, edit tx: Tx, id: Text, asked_id: Text) 
 // This names the partner, so that a screen that's out of date can't end a newer partnership.
 export mutation end(edit db: State, edit tx: Tx, id: Text, partner_id: Text) {
   me = access.partner_of(db, tx, id, partner_id)
-  split_up(edit db, id, me.id)
+  split_up(edit db, id, me.id, tx.now)
 }
 
 // Returns the caller, if the two are still free to pair up on the terms that the caller saw.
@@ -108,9 +109,12 @@ fn pair_up(edit db: State, tx: Tx, me: Planner, other_id: Str) {
   rosters.replan(edit db, access.find_schedule(db, me.campaign_id, tx.now), me.id)
 }
 
-// Ends the planner's partnership, if they have one.
-pub fn split_up(edit db: State, id: Str, planner_id: Str) {
+// Ends the planner's partnership, if they have one. Each keeps the shifts of theirs that have
+// begun.
+pub fn split_up(edit db: State, id: Str, planner_id: Str, now: Moment) {
   partner_id = db.partners.get((id, planner_id)) else return
+  worked_days.keep(edit db, id, planner_id, partner_id, now)
+  worked_days.keep(edit db, id, partner_id, planner_id, now)
   db.partners.remove((id, planner_id))
   db.partners.remove((id, partner_id))
   db.rosters.remove(rosters.key_of(id, planner_id, partner_id))

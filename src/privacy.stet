@@ -152,11 +152,9 @@ pub fn coverage_hides(db: State, secret: Secret, lead: Staff, now: Now, id: Text
   other = other_world(db, secret, lead.id, now) else return proof_only(true)
   if outcome(db, it => access.find_schedule(it, id, now)) is :replied(schedule) {
     prove every specialty: Text {
-      every ids: List<Text> {
-        if coverage.cover_of(db, schedule, specialty, ids) returns one
-            and coverage.cover_of(other, schedule, specialty, ids) returns two {
-          identical(one, two)
-        }
+      if coverage.cover_of(db, lead, schedule, specialty) returns one
+          and coverage.cover_of(other, lead, schedule, specialty) returns two {
+        identical(one, two)
       }
     }
   }

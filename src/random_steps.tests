@@ -1,12 +1,16 @@
 // Three planners do things in any order, and what they're shown is compared with a simple model.
 import calls { Seen }
 import server/scenarios { TestClient, wait }
+import ./account { signed_in }
+import ./agenda
+import ./coverage
 import ./entries { save_entry }
 import ./main { play }
 import ./matches { Offer, Team, mobility_team }
 import ./partnerships { offer, send_ask }
 import ./rosters
 import ./samples { Slot, between }
+import ./worked_days { takers_in }
 
 type Who = Int where 0 <= it < 3
 
@@ -74,6 +78,25 @@ fn check_what_is_shown(id: Str, people: [Person], me: Person, begun: Int) {
   }
 }
 
+const names: List<Text> = ["ann", "bo", "cy"]
+
+// Three planners make at most one pair, so a day has at most one taker. This is "" if it has none.
+fn taker_of(id: Str, people: [Person], day: Int) -> Text {
+  at = people.find_where(it => it.client.send(Server.rosters.mine(id))?.days[day].taker == :first)
+  at.map(i => names[i]) else ""
+}
+
+// `worked_by` has whoever was down for each shift as it began. The last of those is under way.
+fn check_the_past(id: Str, people: [Person], lead: TestClient, worked_by: [Text]) {
+  cover = copy lead.send(Server.coverage.by_specialty(id))[0]
+  expect takers_in(cover)[..worked_by.size] == worked_by
+  expect cover.covered[..worked_by.size] == worked_by.map(name => name != "")
+  for i, person in people {
+    begun = person.client.send(Server.agenda.mine()).filter(duty => duty.day < worked_by.size)
+    expect begun.size == if worked_by.last() == names[i] { 1 } else { 0 }
+  }
+}
+
 test "whatever the planners do, their rankings and rosters fit their hours" (steps: List<Step>)
     with scenarios {
   set_time_limit(5m)
@@ -88,16 +111,18 @@ test "whatever the planners do, their rankings and rosters fit their hours" (ste
     // With requests already waiting, most runs get as far as a partnership.
     for (asker, name) in [(ann, "bo"), (bo, "cy"), (cy, "ann")] { send_ask(id, asker, name) }
 
-    var begun = 0
+    lead = signed_in("admin")
+    var worked_by = List<Text>()
     for step in steps {
       if step.action is :let_a_day_pass {
-        if begun == 8 { continue }
-        begun += 1
+        if worked_by.size == 8 { continue }
+        worked_by.push(taker_of(id, people, worked_by.size))
       }
 
       // A step may be refused, but it mustn't crash, or get as far as breaking a rule.
       take_step(id, edit people, step) catch e { expect e.kind is :invalid | :forbidden }
-      for person in people { check_what_is_shown(id, people, person, begun) }
+      for person in people { check_what_is_shown(id, people, person, worked_by.size) }
+      check_the_past(id, people, lead, worked_by)
     }
   })
 }

@@ -58,6 +58,7 @@ export mutation update(
     entries.remove_disabled(edit db, tx, id)
   }
 
+  check_worked_days_stay(db, id, saved.details, campaign)
   prove if rules.is_sound(old db) { rules.is_sound(db) and roster_rules.only_removes(old db, db) }
   if moves_shifts(saved.details.timing, campaign.timing) { clear_rosters(edit db, id) }
   proof if campaign.timing != saved.details.timing
@@ -88,7 +89,7 @@ export mutation update(
   campaign
 }
 
-export mutation delete(_lead: Staff, edit db: State, id: Text, seen: Seen<Campaign>) {
+export mutation delete(_lead: Staff, edit db: State, edit tx: Tx, id: Text, seen: Seen<Campaign>) {
   claim if succeeds {
     every key: (Text, Text, Text) { key.0 != id or db.requests.row(key) is none }
   }
@@ -104,10 +105,11 @@ export mutation delete(_lead: Staff, edit db: State, id: Text, seen: Seen<Campai
     invariant if rules.is_sound(old db) { rules.is_sound(db) }
     invariant if rules.is_sound(old db) { roster_rules.only_removes(old db, db) }
 
-    entries.remove(edit db, id, planner_id)
+    entries.remove(edit db, id, planner_id, tx.now)
   }
 
   clear_requests(edit db, id)
+  _ = db.worked.remove_range(:under(id))
   db.campaigns.remove(id)
 }
 
@@ -144,9 +146,28 @@ fn check_none_worked(db: State, id: Str, now: Moment) {
   }
 
   if db.rosters.all().under(id).keys().any(key => roster_rules.has_worked(db, key, now)) {
-    fail calls.invalid(
-      "A pair has already worked a shift, so the times are fixed. You can still change the number of days."
-    )
+    fail calls.invalid(times_are_fixed)
+  }
+}
+
+const times_are_fixed = "A pair has already worked a shift, so the times are fixed. You can still change the number of days."
+
+// The same for partnerships that have ended, whose days also keep their specialty.
+fn check_worked_days_stay(db: State, id: Str, was: Campaign, campaign: Campaign) {
+  for ((_, _, specialty), kept) in db.worked.all().under(id).to_list() {
+    if not campaign.specialties.any(name => name == specialty) {
+      fail calls.invalid(
+        "Shifts have been worked in {specialty}, so it can't be removed or renamed.",
+        field: "specialties",
+      )
+    }
+
+    if moves_shifts(was.timing, campaign.timing) { fail calls.invalid(times_are_fixed) }
+
+    // This can only happen if the server's clock has been set back.
+    if kept.days.any(day => day >= campaign.timing.day_count) {
+      fail calls.invalid("That would drop a day that has been worked.")
+    }
   }
 }
 

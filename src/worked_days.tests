@@ -1,14 +1,17 @@
-import server/scenarios { TestClient, checkpoint, kill, start, wait }
+import calls { Seen }
+import tasks
+import server/scenarios { TestClient, checkpoint, kill, move_clock, start, stored_rows, wait }
+import ../share/campaign { Specialties }
 import ./account { signed_in }
 import ./agenda
-import ./coverage
-import ./entries { entered }
+import ./coverage { Cover }
+import ./entries { entered, save_entry }
 import ./main { play }
 import ./matches { Team }
 import ./partnerships { send_accept, send_ask }
 import ./people { id_of }
-import ./rosters { partner_id }
-import ./samples { at, daily, date, day_numbers, meridiani }
+import ./rosters { partner_id, roster_text }
+import ./samples { at, daily, date, meridiani }
 import ./setup { change_campaign }
 
 with scenarios
@@ -54,8 +57,22 @@ fn team_split_on_day_two(ending: Ending = :bo_ends_it) -> Team {
   team
 }
 
-fn covered_days(id: Str) -> List<Int> {
-  day_numbers(signed_in("admin").send(Server.coverage.by_specialty(id))[0].covered)
+// Who the lead is told has each day, whether on a roster or from a partnership that has ended.
+pub fn takers_in(cover: Cover) -> List<Text> {
+  List.filled_by(cover.covered.size, day => {
+    names = cover.worked.filter(it => it.days[day]).map(it => it.planner.name)
+      + cover.pairs.filter(it => it.takers[day] == :first).map(it => it.first.name)
+      + cover.pairs.filter(it => it.takers[day] == :second).map(it => it.second.name)
+    names.join("+")
+  })
+}
+
+// The same in one text, with a dot for a day that's open.
+pub fn who_covers(id: Str, specialty: Int = 0) -> Text {
+  cover = copy signed_in("admin").send(Server.coverage.by_specialty(id))[specialty]
+  names = takers_in(cover)
+  expect cover.covered == names.map(name => name != "")
+  names.map(name => if name == "" { "." } else { copy name }).join(" ")
 }
 
 // The days on a planner's list, which have to be those in their calendar file too.
@@ -76,7 +93,7 @@ test "however a partnership ends, the days that were worked stay covered" {
       start([])
     }
 
-    expect covered_days(id) == [1, 2]
+    expect who_covers(id) == "bo ann . ."
   })
 }
 
@@ -104,6 +121,160 @@ test "however a partnership ends, the days that were worked fix the times, but n
     expect change_campaign(id, campaign => { campaign.timing.length.hours = 6 }) fails e
       and e.message.contains("the times are fixed")
     change_campaign(id, campaign => { campaign.timing.day_count = 6 })
-    expect covered_days(id) == [1, 2]
+    expect who_covers(id) == "bo ann . . . ."
+  })
+}
+
+test "a shift is kept from the minute that it begins" {
+  (time, covered) = each(("09:39", "bo . . ."), ("09:40", "bo ann . ."))
+  play(() => {
+    team = meridiani_team()
+    wait_until(11, time)
+    end_partnership(team)
+    expect who_covers(team.id) == covered
+  })
+}
+
+test "a partnership that ends before its first shift keeps nothing, and the times can change" {
+  play(() => {
+    team = meridiani_team()
+    wait_until(10, "08:59")
+    end_partnership(team)
+    wait_until(10, "12:00")
+    expect who_covers(team.id) == ". . . ." and stored_rows("worked").is_empty()
+    change_campaign(team.id, campaign => { campaign.timing.length.hours = 6 })
+  })
+}
+
+test "a new pair starts afresh, even if it's the same two, and their days are kept too" {
+  name = each("cy", "bo")
+  play(() => {
+    Team { id, ann, bo, cy } = team_split_on_day_two()
+    partner = if name == "cy" { cy } else { bo }
+    wait_until(11, "13:00")
+    send_ask(id, ann, name)
+    send_accept(id, partner, "ann")
+    roster = roster_text(id, ann)
+    expect roster == "..MP" or roster == "..PM"
+    (third, fourth) = if roster == "..MP" { ("ann", name) } else { (name, "ann") }
+    expect listed_days(id, ann) == [2, if third == "ann" { 3 } else { 4 }]
+    expect who_covers(id) == "bo ann {third} {fourth}"
+
+    wait_until(12, "12:00")
+    partner.send(Server.partnerships.end(id, partner_id(id, partner)))
+    expect who_covers(id) == "bo ann {third} ."
+  })
+}
+
+test "evening out ignores the days from earlier partnerships" {
+  play(() => {
+    team = meridiani_team()
+    Team { id, ann, cy, .. } = copy team
+    wait_until(12, "12:00")
+    change_campaign(id, campaign => { campaign.timing.day_count = 5 })
+    end_partnership(team)
+    send_ask(id, ann, "cy")
+    send_accept(id, cy, "ann")
+    ann.send(Server.rosters.even_out(id, partner_id(id, ann)))
+    expect roster_text(id, ann) == "...MP"
+  })
+}
+
+test "worked days stay under their specialty, whoever moves on, until the campaign is deleted" {
+  play(() => {
+    Team { id, ann, bo, cy } = team_split_on_day_two()
+    save_entry(ann, id, daily("06:00", "22:00"), "Arm")
+    for planner in [copy bo, cy] { planner.send(Server.entries.leave(id)) }
+    expect bo.send(Server.entries.mine(id)) is none and stored_rows("hours").size == 1
+    expect who_covers(id) == "bo ann . ." and who_covers(id, specialty: 1) == ". . . ."
+    expect listed_days(id, ann) == [2]
+    expect stored_rows("worked").map(row => row.value).sorted() == [`{"days":[0]}`, `{"days":[1]}`]
+
+    expect change_campaign(id, campaign => {
+      campaign.specialties = each<Specialties>(["Arm"], ["Driving", "Arm"])
+    }) fails e
+      and e.message == "Shifts have been worked in Mobility, so it can't be removed or renamed."
+
+    signed_in("admin").send(Server.setup.delete(id, Seen.of(meridiani())))
+    expect stored_rows("worked").is_empty()
+  })
+}
+
+test "deleting a campaign leaves no record of a current pair's days, and spares other campaigns'" {
+  play(() => {
+    (other, lead) = (meridiani_team(), signed_in("admin"))
+    id = lead.send(Server.setup.add(meridiani()))
+    for planner in [copy other.ann, copy other.cy] {
+      save_entry(planner, id, daily("06:00", "22:00"))
+    }
+
+    send_ask(id, other.ann, "cy")
+    send_accept(id, other.cy, "ann")
+    wait_until(11, "12:00")
+    end_partnership(other)
+    lead.send(Server.setup.delete(id, Seen.of(meridiani())))
+    expect stored_rows("worked").size == 2 and who_covers(other.id) == "bo ann . ."
+  })
+}
+
+test "a shift under way is off the list of a planner who has left, but is still theirs" {
+  play(() => {
+    Team { id, ann, .. } = meridiani_team()
+    wait_until(11, "12:00")
+    ann.send(Server.entries.leave(id))
+    expect listed_days(id, ann).is_empty() and who_covers(id) == "bo ann . ."
+    save_entry(ann, id, daily("00:00", "01:00"), "Arm")
+    expect listed_days(id, ann) == [2]
+  })
+}
+
+test "resuming a campaign keeps the days of a planner who was disabled after it finished" {
+  play(() => {
+    team = meridiani_team()
+    wait_until(13, "12:00")
+    end_partnership(team, :bo_is_disabled)
+    change_campaign(team.id, campaign => { campaign.timing.day_count = 6 })
+    expect who_covers(team.id) == "bo ann ann bo . ."
+  })
+}
+
+test "if the clock is set back, a day that was kept isn't covered early, and can't be dropped" {
+  play(() => {
+    Team { id, ann, .. } = team_split_on_day_two()
+    move_clock(-48h)
+    expect who_covers(id) == ". . . ." and listed_days(id, ann).is_empty()
+    expect change_campaign(id, campaign => { campaign.timing.day_count = 1 }) fails e
+      and e.message == "That would drop a day that has been worked."
+    move_clock(48h)
+    expect who_covers(id) == "bo ann . ."
+  })
+}
+
+test "the days are kept once if a partnership is ended in every way at the same time" {
+  play(() => {
+    team = meridiani_team()
+    wait_until(11, "12:00")
+    simulate(only: [], () => {
+      _ = tasks.map_index(Ending.all.size, i => {
+        end_partnership(team, Ending.all[i]) catch e {
+          expect e.kind is :invalid | :forbidden | :signed_out
+        }
+      })
+
+      expect stored_rows("worked").map(row => row.value).sorted()
+        == [`{"days":[0]}`, `{"days":[1]}`]
+    })
+  })
+}
+
+test "a partnership's end and its worked days are saved together, even if the server crashes" {
+  play(() => {
+    Team { id, bo, .. } = meridiani_team()
+    wait_until(11, "12:00")
+    ending = Server.partnerships.end(id, partner_id(id, bo))
+    same_call = bo.with_header("idempotency-key", "end")
+    _ = simulate(() => same_call.post_call(ending))
+    same_call.send(ending)
+    expect who_covers(id) == "bo ann . ."
   })
 }
