@@ -135,13 +135,15 @@ test "once a pair has worked, only the number of days can change, and their swap
   })
 }
 
-test "a lead is told what resuming a finished campaign can delete" with test_tabs {
+test "a lead is told what resuming a finished campaign does to a disabled planner's pair"
+    with test_tabs {
   (delay, is_finished) = each((25h, false), (9 * 24h, true))
   play(() => {
     id = paired_team().id
     wait(delay)
     tab = signed_in("admin").open_tab("/campaigns/{id}/settings")
-    expect tab.has_text(css("form"), "their pair's roster is deleted") == is_finished
+    expect tab.has_text(css("form"), "ends their partnership. The days that were worked are kept.")
+      == is_finished
   })
 }
 

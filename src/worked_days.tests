@@ -1,5 +1,6 @@
 import calls { Seen }
 import tasks
+import test_tabs { css }
 import server/scenarios { TestClient, checkpoint, kill, move_clock, start, stored_rows, wait }
 import ../share/campaign { Specialties }
 import ./account { signed_in }
@@ -7,7 +8,7 @@ import ./agenda
 import ./coverage { Cover }
 import ./entries { entered, save_entry }
 import ./main { play }
-import ./matches { Team }
+import ./matches { Team, tones }
 import ./partnerships { send_accept, send_ask }
 import ./people { id_of }
 import ./rosters { partner_id, roster_text }
@@ -276,5 +277,50 @@ test "a partnership's end and its worked days are saved together, even if the se
     _ = simulate(() => same_call.post_call(ending))
     same_call.send(ending)
     expect who_covers(id) == "bo ann . ."
+  })
+}
+
+// ## Through the page
+
+test "a lead who splits a pair is told what's kept, and then sees who worked each day"
+    with test_tabs {
+  play(() => {
+    id = meridiani_team().id
+    wait_until(12, "12:00")
+    tab = signed_in("admin").open_tab("/campaigns/{id}/coverage")
+    expect tab.count(css(".worked")) == 0
+    tab.click("Split ann and bo")
+    expect tab.has_text(css("dialog"), "Each shift that has begun stays with whoever took it.")
+    tab.click("Split them")
+
+    expect tones(tab, ".overview .line:first-of-type rect") == "covered covered covered open"
+    expect tab.texts(css(".open-days li")) == ["Day 4 · Mar 13"]
+    expect tab.is_visible("There's no pair now.")
+    expect tab.texts(css(".worked p")) == ["ann", "bo"]
+    expect tab.texts(css(".worked small")) == ["Days 2–3", "Day 1"]
+    expect tones(tab, ".worked .line:last-child rect") == "covered open open open"
+
+    tab.click(css("[role=tab]", text: "Arm"))
+    expect tab.count(css(".worked")) == 0
+  })
+}
+
+test "a planner whose partnership ends during their shift still sees it, and can download it"
+    with test_tabs {
+  play(() => {
+    Team { id, ann, bo, .. } = meridiani_team()
+    wait_until(11, "12:00")
+    bos = bo.open_tab("/campaigns/{id}/partner")
+    bos.click("End partnership")
+    expect bos.has_text(css("dialog"), "Each shift that has begun stays with whoever took it.")
+    bos.click("End it")
+    expect bos.is_visible("Ask ann to pair up") and not bos.is_visible("Download my shifts")
+
+    tab = ann.open_tab("/")
+    expect tab.texts(css(".duties a")) == ["Meridiani, day 2"]
+    tab.click("Meridiani, day 2")
+    expect tab.has_text(css(".prompt"), "day 2 is still yours: Thu, Mar 11, 09:40–17:40.")
+    tab.click("Download my shifts")
+    expect tab.downloads()[0].text().contains("DTSTART:20270311T094000Z\r\nDTEND:20270311T174000Z")
   })
 }

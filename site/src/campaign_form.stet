@@ -57,7 +57,7 @@ view CampaignSettings(id: Text) at "/campaigns/{id}/settings" in CampaignLayout 
   var draft = Draft.of(@campaign)
 
   fn delete() {
-    detail = "Everyone's hours, partnerships and rosters for it will go too."
+    detail = "Everyone's hours, partnerships and rosters for it will go too, and so will the record of who worked each day."
     if await dialog.confirm(
       "Delete {@campaign.name}?",
       detail: detail,
@@ -83,7 +83,7 @@ view CampaignSettings(id: Text) at "/campaigns/{id}/settings" in CampaignLayout 
       <p class="muted">"If you change the times, each pair's days are shared out afresh."</p>
       if @shown.calendar.days_left() == 0 {
         <p class="alert warning">
-          "If you resume this campaign, anyone who has since been disabled is taken out, and their pair's roster is deleted."
+          "If you resume this campaign, anyone who has since been disabled is taken out, which ends their partnership. The days that were worked are kept."
         </p>
       }
       <footer>

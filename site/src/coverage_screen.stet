@@ -3,11 +3,11 @@ import widgets/dialog
 import widgets/tabs
 import ../../share/calendar { Calendar }
 import ../../src/campaigns
-import ../../src/coverage { Cover, Pair, Unpaired }
+import ../../src/coverage { Cover, Pair, Unpaired, Worked }
 import ./campaign_layout { CampaignLayout }
 import ./day_strip { DayStrip }
 import ./drift_chart { Mark }
-import ./open_days { OpenDays }
+import ./open_days { OpenDays, stretches_of }
 import ./roster_view { taker_mark }
 import ./tones { Legend }
 import ./words
@@ -75,7 +75,11 @@ view Planners(id: Text, calendar: Calendar, cover: Cover) {
   <OpenDays calendar={calendar} is_open={cover.covered.map(is_covered => not is_covered)}/>
   <div class="card stack pairs">
     <h2>"Pairs"</h2>
-    if cover.pairs.is_empty() { <p class="muted">"No pair has formed yet."</p> }
+    if cover.pairs.is_empty() {
+      <p class="muted">
+        if cover.worked.is_empty() { "No pair has formed yet." } else { "There's no pair now." }
+      </p>
+    }
     for pair in cover.pairs key (pair.first.id, pair.second.id) {
       <PairLine id={id} calendar={calendar} pair={pair}/>
     }
@@ -87,6 +91,14 @@ view Planners(id: Text, calendar: Calendar, cover: Cover) {
       <UnpairedLine id={id} calendar={calendar} alone={alone}/>
     }
   </div>
+  if not cover.worked.is_empty() {
+    <div class="card stack worked">
+      <h2>"Worked in earlier partnerships"</h2>
+      for worked in cover.worked key worked.planner.id {
+        <WorkedLine calendar={calendar} worked={worked}/>
+      }
+    </div>
+  }
 }
 
 view PairLine(id: Text, calendar: Calendar, pair: Pair) {
@@ -96,7 +108,7 @@ view PairLine(id: Text, calendar: Calendar, pair: Pair) {
   fn split() {
     if await dialog.confirm(
       "Split {@names}?",
-      detail: "Their roster will be deleted.",
+      detail: "Their days to come will be released. Each shift that has begun stays with whoever took it.",
       accept: "Split them",
       is_destructive: true,
     ) {
@@ -159,4 +171,32 @@ view UnpairedLine(id: Text, calendar: Calendar, alone: Unpaired) {
       </button>
     }
   </div>
+}
+
+view WorkedLine(calendar: Calendar, worked: Worked) {
+  live name = worked.planner.name
+  live marks = worked.days.map(has_worked => if has_worked {
+    Mark { tone: :covered, note: worked.planner.name }
+  } else {
+    Mark { tone: :open }
+  })
+
+  <div class="line">
+    <div>
+      <p>{@name}</p>
+      <small>{day_list(worked.days)}</small>
+    </div>
+    <div class="days">
+      <DayStrip calendar={calendar} marks={@marks} label="The days that {@name} worked"/>
+    </div>
+  </div>
+}
+
+// "Day 2", or "Days 1–3, 7"
+fn day_list(days: [Bool]) -> Text {
+  numbers = stretches_of(days).map(((first, last)) => {
+    if first == last { "{first + 1}" } else { "{first + 1}–{last + 1}" }
+  })
+
+  "{if days.count(it => it) == 1 { "Day" } else { "Days" }} {numbers.join(", ")}"
 }

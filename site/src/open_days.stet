@@ -4,7 +4,8 @@ import ./words
 
 // Lists the stretches of open days that are still to come.
 pub view OpenDays(calendar: Calendar, is_open: [Bool]) {
-  live stretches = open_stretches(calendar, is_open)
+  live stretches =
+    stretches_of(is_open[..min(is_open.size, calendar.shifts.size)], from: calendar.begun)
 
   <div class="row open-days">
     <strong>
@@ -18,11 +19,11 @@ pub view OpenDays(calendar: Calendar, is_open: [Bool]) {
   </div>
 }
 
-// The first and last day of each stretch.
-fn open_stretches(calendar: Calendar, is_open: [Bool]) -> List<(Int, Int)> {
+// The first and last day of each stretch of days that are true.
+pub fn stretches_of(days: [Bool], from: Size = 0) -> List<(Int, Int)> {
   var stretches = List<(Int, Int)>()
-  for day in calendar.begun..min(is_open.size, calendar.shifts.size) {
-    if not is_open[day] { continue }
+  for day in from..days.size {
+    if not days[day] { continue }
     if stretches.last() is some((_, last)) and last == day - 1 {
       stretches[stretches.size - 1].1 = day
     } else {

@@ -1,11 +1,13 @@
 // Where a planner looks for a partner, and then sees their roster.
+import ../../src/agenda
 import ../../src/campaigns
 import ../../src/entries
 import ../../src/matches
 import ../../src/rosters
 import ./campaign_layout { CampaignLayout, JoinPrompt }
 import ./match_list { MatchList }
-import ./roster_view { RosterView }
+import ./roster_view { DownloadButton, RosterView }
+import ./words
 
 view PartnerScreen(id: Text) at "/campaigns/{id}/partner" in CampaignLayout {
   live shown = await Server.campaigns.one(id)
@@ -13,6 +15,7 @@ view PartnerScreen(id: Text) at "/campaigns/{id}/partner" in CampaignLayout {
   live ranked = await Server.matches.list(id)
   live roster = await Server.rosters.mine(id)
 
+  if @fit is not none and @roster is none { <ShiftUnderWay id={id}/> }
   if @fit is some(fit) and @roster is some(roster) {
     <RosterView id={id} fit={fit} roster={roster}/>
   } else if @shown.calendar.days_left() == 0 {
@@ -22,4 +25,18 @@ view PartnerScreen(id: Text) at "/campaigns/{id}/partner" in CampaignLayout {
   } else {
     <JoinPrompt id={id}/>
   }
+}
+
+// For a planner whose partnership ended during their shift.
+view ShiftUnderWay(id: Text) {
+  live duties = Server.agenda.mine()
+
+  duty = @duties?.first_where(it => it.campaign_id == id) else return
+
+  <div class="card row prompt">
+    <p>
+      "Your partnership has ended, but day {duty.day + 1} is still yours: {words.shift_date(duty.local)}, {words.shift_times(duty.local)}."
+    </p>
+    <div class="end"><DownloadButton id={id}/></div>
+  </div>
 }

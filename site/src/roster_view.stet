@@ -22,9 +22,7 @@ pub view RosterView(id: Text, fit: Fit, roster: Roster) {
     <h2>"You share a seat with {roster.partner_name}"</h2>
     <div class="row">
       if fit.calendar.days_left() > 0 {
-        <button class="ghost" on.click={await download_shifts(id)}>
-          <Icon name={icons.calendar_plus}/>"Download my shifts"
-        </button>
+        <DownloadButton id={id}/>
         <button class="ghost" on.click={await even_out(id, roster)}>
           <Icon name={icons.scale}/>"Even out"
         </button>
@@ -72,6 +70,12 @@ pub fn taker_mark(taker: Taker, first_name: Str, second_name: Str) -> Mark {
   }
 }
 
+pub view DownloadButton(id: Text) {
+  <button class="ghost" on.click={await download_shifts(id)}>
+    <Icon name={icons.calendar_plus}/>"Download my shifts"
+  </button>
+}
+
 fn download_shifts(id: Text) {
   text = await Server.agenda.calendar_file(id)
   Files.download(File([text], "shifts.ics"))
@@ -82,7 +86,7 @@ fn even_out(id: Text, roster: Roster) {
   if await dialog.confirm("Even out your totals?", detail: detail, accept: "Share them out") {
     await Server.rosters.even_out(id, roster.partner_id)
     toasts.show(
-      "Counting the days already worked, your totals are as even as your hours allow.",
+      "Counting the days already worked on this roster, your totals are as even as your hours allow.",
       kind: :success,
     )
   }
@@ -90,7 +94,7 @@ fn even_out(id: Text, roster: Roster) {
 
 fn end(id: Text, roster: Roster) {
   question = "End your partnership with {roster.partner_name}?"
-  detail = "Your roster will be deleted, and you can each look for another partner."
+  detail = "Your days to come will be released, and you can each look for another partner. Each shift that has begun stays with whoever took it."
   if await dialog.confirm(question, detail: detail, accept: "End it", is_destructive: true) {
     await Server.partnerships.end(id, roster.partner_id)
   }
