@@ -8,6 +8,7 @@ import ./account
 import ./availability
 import ./shifts { Shift }
 import ./state { Request, SavedCampaign, State, WorkKey }
+import ./worked_rules { is_kept }
 
 // ## Campaigns
 // Everyone who is signed in may see every campaign.
@@ -182,6 +183,13 @@ pub fn check_asked_by(db: State, me: Planner, asker_id: Str) {
 // A planner sees only their own. Each list says, for each day, whether they worked it.
 
 pub fn own_worked_days(db: State, user: User, schedule: Schedule) -> List<Bool> {
+  claim result.size == schedule.shifts.size
+  claim every day in 0..result.size {
+    result[day]
+      == (day < schedule.begun
+        and any specialty: Text { is_kept(db, (schedule.campaign_id, user.id, specialty), day) })
+  }
+
   keys = db.worked.all().under((schedule.campaign_id, user.id)).keys()
   by_specialty = keys.map(key => worked_days(db, schedule, key))
   List.filled_by(schedule.shifts.size, day => by_specialty.any(days => days[day]))
@@ -194,6 +202,16 @@ pub fn all_worked_days(
   schedule: Schedule,
   specialty: Str,
 ) -> List<(Text, List<Bool>)> {
+  claim every it in result {
+    are_worked_days(db, schedule, (schedule.campaign_id, it.0, specialty), it.1)
+  }
+
+  claim every planner_id: Text {
+    if db.worked.row((schedule.campaign_id, planner_id, specialty)) is not none {
+      any it in result { it.0 == planner_id }
+    }
+  }
+
   db.worked.all()
     .under(schedule.campaign_id)
     .keys()
@@ -202,7 +220,15 @@ pub fn all_worked_days(
 }
 
 // If the server's clock has been set back, a day that was kept may not have begun.
+pub spec fn are_worked_days(db: State, schedule: Schedule, key: WorkKey, days: [Bool]) -> Bool {
+  days.size == schedule.shifts.size and every day in 0..days.size {
+    days[day] == (day < schedule.begun and is_kept(db, key, day))
+  }
+}
+
 fn worked_days(db: State, schedule: Schedule, key: WorkKey) -> List<Bool> {
+  claim are_worked_days(db, schedule, key, result)
+
   days = db.worked.get(key)?.days else []
   List.filled_by(schedule.shifts.size, day => day < schedule.begun and days.has(day))
 }

@@ -43,24 +43,56 @@ spec fn shows_the_gaps(db: State, schedule: Schedule, cover: Cover) -> Bool {
   }
 }
 
+// A lead is told just who worked each day of the partnerships that have ended.
+spec fn names_who_worked(db: State, schedule: Schedule, specialty: Str, worked: [Worked]) -> Bool {
+  (every it in worked {
+    access.are_worked_days(db, schedule, (schedule.campaign_id, it.planner.id, specialty), it.days)
+  })
+    and every planner_id: Text {
+      if db.worked.row((schedule.campaign_id, planner_id, specialty)) is not none {
+        any it in worked { it.planner.id == planner_id }
+      }
+    }
+}
+
+// And that each of those days was covered.
+spec fn shows_the_past(db: State, schedule: Schedule, cover: Cover) -> Bool {
+  names_who_worked(db, schedule, cover.specialty, cover.worked) and every it in cover.worked {
+    every day in 0..schedule.begun {
+      if it.days[day] { cover.covered[day] }
+    }
+  }
+}
+
 export query by_specialty(lead: Staff, now: Now, db: State, id: Text) -> List<Cover> {
   claim if succeeds {
     schedule = access.find_schedule(db, id, now)
     every cover in result {
-      fits_hours(db, schedule, cover) and shows_the_gaps(db, schedule, cover)
+      fits_hours(db, schedule, cover)
+        and shows_the_gaps(db, schedule, cover)
+        and shows_the_past(db, schedule, cover)
     }
   }
 
   schedule = access.find_schedule(db, id, now)
-  access.find_campaign(db, id).details.specialties
-    .map(specialty => { cover_of(db, lead, schedule, specialty) })
+  access.find_campaign(db, id).details.specialties.map(specialty => {
+    planner_ids = access.all_planners(db, lead, id, specialty)
+    cover_of(db, schedule, specialty, planner_ids, worked_in(db, lead, schedule, specialty))
+  })
 }
 
-pub fn cover_of(db: State, lead: Staff, schedule: Schedule, specialty: Str) -> Cover {
+pub fn cover_of(
+  db: State,
+  schedule: Schedule,
+  specialty: Str,
+  planner_ids: [Text],
+  worked: [Worked],
+) -> Cover {
   claim fits_hours(db, schedule, result)
-  claim shows_the_gaps(db, schedule, result)
+  claim if names_who_worked(db, schedule, specialty, worked) {
+    shows_the_gaps(db, schedule, result) and shows_the_past(db, schedule, result)
+  }
 
-  planner_ids = access.all_planners(db, lead, schedule.campaign_id, specialty)
   (partners, singles) = sort_out(db, schedule.campaign_id, planner_ids)
   pairs = partners.map(((first, second)) => Pair {
     first,
@@ -73,16 +105,18 @@ pub fn cover_of(db: State, lead: Staff, schedule: Schedule, specialty: Str) -> C
     workable: access.workable_days(db, schedule, planner.id),
   })
 
-  worked = worked_in(db, lead, schedule, specialty)
   covered = covered_by(pairs, worked, schedule.shifts.size)
   Cover { specialty, covered, pairs, unpaired, worked }
 }
 
 // These are in order of name.
-fn worked_in(db: State, lead: Staff, schedule: Schedule, specialty: Str) -> List<Worked> {
-  access.all_worked_days(db, lead, schedule, specialty)
+pub fn worked_in(db: State, lead: Staff, schedule: Schedule, specialty: Str) -> List<Worked> {
+  claim names_who_worked(db, schedule, specialty, result)
+
+  worked = access.all_worked_days(db, lead, schedule, specialty)
     .map(((planner_id, days)) => Worked { planner: named(db, planner_id), days })
-    .sorted_by(it => text_order.sort_key(it.planner.name))
+  prove names_who_worked(db, schedule, specialty, worked)
+  worked.sorted_by(it => text_order.sort_key(it.planner.name))
 }
 
 // Returns the pairs, and those who have no partner. Both are in order of name.

@@ -13,6 +13,7 @@ import ./rosters
 import ./rules
 import ./shifts
 import ./state { SavedHours, State }
+import ./worked_rules
 import ./zones
 
 pub data Entry { specialty: Specialty, hours: Hours }
@@ -74,6 +75,7 @@ pub fn remove_from_unfinished(edit db: State, planner_id: Str, now: Moment) {
     invariant drops_only_leavers_requests(old db, db)
     invariant if rules.is_sound(old db) { rules.is_sound(db) }
     invariant if rules.is_sound(old db) { roster_rules.only_removes(old db, db) }
+    invariant if rules.is_sound(old db) { worked_rules.only_ends_pairs(old db, db, now) }
 
     if not access.find_schedule(db, id, now).is_finished() { remove(edit db, id, planner_id, now) }
   }
@@ -81,16 +83,25 @@ pub fn remove_from_unfinished(edit db: State, planner_id: Str, now: Moment) {
 
 // Someone who is disabled stays in the campaigns that have finished, so call this if one resumes.
 pub fn remove_disabled(edit db: State, tx: Tx, id: Str) {
+  claim identical(db.campaigns, old db.campaigns) and identical(db.names, old db.names)
+  claim drops_only_leavers_requests(old db, db)
+  claim if rules.is_sound(old db) { rules.is_sound(db) }
+  claim if rules.is_sound(old db) { roster_rules.only_removes(old db, db) }
+  claim if rules.is_sound(old db) { worked_rules.only_ends_pairs(old db, db, tx.now) }
+
   for (_, planner_id) in db.specialties.all().under(id).keys() {
     invariant drops_only_leavers_requests(old db, db)
     invariant if rules.is_sound(old db) { rules.is_sound(db) }
     invariant if rules.is_sound(old db) { roster_rules.only_removes(old db, db) }
+    invariant if rules.is_sound(old db) { worked_rules.only_ends_pairs(old db, db, tx.now) }
 
     if tx.members.get(planner_id)?.disabled == true { remove(edit db, id, planner_id, tx.now) }
   }
 }
 
 pub fn remove(edit db: State, id: Str, planner_id: Str, now: Moment) {
+  claim if rules.are_all_pairs_sound(old db) { worked_rules.only_ends_pairs(old db, db, now) }
+
   partnerships.split_up(edit db, id, planner_id, now)
   partnerships.drop_waiting_requests(edit db, id, planner_id)
   db.specialties.remove((id, planner_id))

@@ -5,8 +5,10 @@ import ./access { Planner }
 import ./account
 import ./matches { Offer }
 import ./rosters
+import ./rules
 import ./state { State }
 import ./worked_days
+import ./worked_rules
 
 // The campaign hasn't finished, the two are free to pair up, and the offer's count is still right.
 spec fn is_good_offer(db: State, id: Str, my_id: Str, offer: Offer, now: Moment) -> Bool {
@@ -112,9 +114,11 @@ fn pair_up(edit db: State, tx: Tx, me: Planner, other_id: Str) {
 // Ends the planner's partnership, if they have one. Each keeps the shifts of theirs that have
 // begun.
 pub fn split_up(edit db: State, id: Str, planner_id: Str, now: Moment) {
+  claim if rules.are_all_pairs_sound(old db) { worked_rules.only_ends_pairs(old db, db, now) }
+
   partner_id = db.partners.get((id, planner_id)) else return
-  worked_days.keep(edit db, id, planner_id, partner_id, now)
-  worked_days.keep(edit db, id, partner_id, planner_id, now)
+  worked_days.keep(edit db, id, planner_id, now)
+  worked_days.keep(edit db, id, partner_id, now)
   db.partners.remove((id, planner_id))
   db.partners.remove((id, partner_id))
   db.rosters.remove(rosters.key_of(id, planner_id, partner_id))

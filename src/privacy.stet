@@ -9,7 +9,7 @@ import ./access
 import ./account
 import ./agenda
 import ./campaigns
-import ./coverage
+import ./coverage { Worked }
 import ./entries
 import ./matches { Offer }
 import ./partnerships
@@ -152,9 +152,20 @@ pub fn coverage_hides(db: State, secret: Secret, lead: Staff, now: Now, id: Text
   other = other_world(db, secret, lead.id, now) else return proof_only(true)
   if outcome(db, it => access.find_schedule(it, id, now)) is :replied(schedule) {
     prove every specialty: Text {
-      if coverage.cover_of(db, lead, schedule, specialty) returns one
-          and coverage.cover_of(other, lead, schedule, specialty) returns two {
+      if coverage.worked_in(db, lead, schedule, specialty) returns one
+          and coverage.worked_in(other, lead, schedule, specialty) returns two {
         identical(one, two)
+      }
+    }
+
+    prove every specialty: Text {
+      every ids: List<Text> {
+        every worked: List<Worked> {
+          if coverage.cover_of(db, schedule, specialty, ids, worked) returns one
+              and coverage.cover_of(other, schedule, specialty, ids, worked) returns two {
+            identical(one, two)
+          }
+        }
       }
     }
   }

@@ -10,7 +10,8 @@ import ./roster_rules
 import ./rosters
 import ./rules
 import ./shifts
-import ./state { EntryKey, PairKey, SavedCampaign, State }
+import ./state { EntryKey, PairKey, SavedCampaign, State, WorkKey }
+import ./worked_rules
 import ./zones
 
 // The shifts that a form's timing would give.
@@ -58,8 +59,8 @@ export mutation update(
     entries.remove_disabled(edit db, tx, id)
   }
 
-  check_worked_days_stay(db, id, saved.details, campaign)
   prove if rules.is_sound(old db) { rules.is_sound(db) and roster_rules.only_removes(old db, db) }
+  check_worked_days_stay(db, id, saved.details, campaign)
   if moves_shifts(saved.details.timing, campaign.timing) { clear_rosters(edit db, id) }
   proof if campaign.timing != saved.details.timing
       and not moves_shifts(saved.details.timing, campaign.timing) {
@@ -70,6 +71,7 @@ export mutation update(
     key.0 != id or roster_rules.keeps_worked_shifts(campaign.timing, old db, key, tx.now)
   }
 
+  spec was = saved.details
   db.campaigns.put(id, SavedCampaign { ..saved, details: campaign })
   rosters.replan_all(edit db, access.find_schedule(db, id, tx.now))
   prove if rules.is_sound(old db) {
@@ -83,6 +85,20 @@ export mutation update(
       key.0 != id
         or db.rosters.row(key) is none
         or roster_rules.is_past_kept(old db, db, key, tx.now)
+    }
+  }
+
+  prove worked_rules.has_place_for_all(was, campaign, db, id)
+  prove if rules.is_sound(old db) {
+    every key: WorkKey {
+      if db.partners.row((key.0, key.1)) != (old db).partners.row((key.0, key.1)) {
+        db.campaigns.row(key.0) is not none and every day: Size {
+          worked_rules.has_worked(db, key, day, tx.now)
+            == worked_rules.has_worked(old db, key, day, tx.now)
+        }
+      } else {
+        identical(db.worked.row(key), (old db).worked.row(key))
+      }
     }
   }
 
@@ -104,6 +120,13 @@ export mutation delete(_lead: Staff, edit db: State, edit tx: Tx, id: Text, seen
     invariant entries.drops_only_leavers_requests(old db, db)
     invariant if rules.is_sound(old db) { rules.is_sound(db) }
     invariant if rules.is_sound(old db) { roster_rules.only_removes(old db, db) }
+    invariant every key: WorkKey {
+      key.0 == id or identical(db.worked.row(key), (old db).worked.row(key))
+    }
+
+    invariant every key: EntryKey {
+      key.0 == id or db.partners.row(key) == (old db).partners.row(key)
+    }
 
     entries.remove(edit db, id, planner_id, tx.now)
   }
@@ -154,10 +177,19 @@ const times_are_fixed = "A pair has already worked a shift, so the times are fix
 
 // The same for partnerships that have ended, whose days also keep their specialty.
 fn check_worked_days_stay(db: State, id: Str, was: Campaign, campaign: Campaign) {
-  for ((_, _, specialty), kept) in db.worked.all().under(id).to_list() {
-    if not campaign.specialties.any(name => name == specialty) {
+  claim if succeeds { worked_rules.has_place_for_all(was, campaign, db, id) }
+
+  proof shifts.day_count_moves_no_shift(was.timing, campaign.timing)
+  keys = db.worked.all().under(id).keys()
+  for done, key in keys {
+    invariant every other in keys[..done] {
+      db.worked.row(other) is some(kept)
+        and worked_rules.has_place_for(was, campaign, other.2, kept.days)
+    }
+
+    if not campaign.specialties.any(name => name == key.2) {
       fail calls.invalid(
-        "Shifts have been worked in {specialty}, so it can't be removed or renamed.",
+        "Shifts have been worked in {key.2}, so it can't be removed or renamed.",
         field: "specialties",
       )
     }
@@ -165,7 +197,7 @@ fn check_worked_days_stay(db: State, id: Str, was: Campaign, campaign: Campaign)
     if moves_shifts(was.timing, campaign.timing) { fail calls.invalid(times_are_fixed) }
 
     // This can only happen if the server's clock has been set back.
-    if kept.days.any(day => day >= campaign.timing.day_count) {
+    if db.worked.get(key) is some(kept) and kept.days.any(day => day >= campaign.timing.day_count) {
       fail calls.invalid("That would drop a day that has been worked.")
     }
   }

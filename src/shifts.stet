@@ -67,6 +67,14 @@ pub proof fn day_count_spares_the_past(was: Timing, timing: Timing, now: Moment)
   }
 }
 
+pub proof fn day_count_moves_no_shift(was: Timing, timing: Timing) {
+  claim if Timing { ..was, day_count: timing.day_count } == timing {
+    every day in 0..timing.day_count {
+      on_day(was, day) is none or on_day(was, day) == on_day(timing, day)
+    }
+  }
+}
+
 // Each start is rounded by itself, so that the error doesn't grow from day to day.
 fn minutes_after_first(day: Size, drift_seconds: Size) -> Int {
   claim -30 <= result * 60 - day * (24 * 60 * 60 + drift_seconds) <= 30

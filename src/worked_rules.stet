@@ -4,7 +4,7 @@ import ../share/campaign { Campaign }
 import ./roster_rules
 import ./rosters
 import ./shifts
-import ./state { State, WorkKey }
+import ./state { EntryKey, State, WorkKey }
 
 // ## For the proofs
 
@@ -23,14 +23,45 @@ pub spec fn is_on_roster(db: State, key: WorkKey, day: Size, now: Moment) -> Boo
 
 // This planner has worked this day, in this specialty, with any partner.
 pub spec fn has_worked(db: State, key: WorkKey, day: Size, now: Moment) -> Bool {
+  opaque
+
+  claim if db.partners.row((key.0, key.1)) is none { result == is_kept(db, key, day) }
+
   is_kept(db, key, day) or is_on_roster(db, key, day, now)
 }
 
+// What ending partnerships keeps true. Everyone has worked the same days, and only those who have
+// lost a partner have new rows.
+pub spec fn only_ends_pairs(before: State, after: State, now: Moment) -> Bool {
+  (every key: WorkKey {
+    every day: Size {
+      has_worked(after, key, day, now) == has_worked(before, key, day, now)
+    }
+  })
+    and (every key: EntryKey {
+      after.partners.row(key) is none or after.partners.row(key) == before.partners.row(key)
+    })
+    and every key: WorkKey {
+      identical(after.worked.row(key), before.worked.row(key))
+        or after.partners.row((key.0, key.1)) != before.partners.row((key.0, key.1))
+    }
+}
+
 // `campaign` has the specialty in which these days were worked, and their shifts as they were.
-pub spec fn has_place_for(was: Campaign, campaign: Campaign, db: State, key: WorkKey) -> Bool {
-  campaign.specialties.any(name => name == key.2) and every day: Size {
-    if is_kept(db, key, day) and shifts.on_day(was.timing, day) is some(shift) {
+pub spec fn has_place_for(was: Campaign, campaign: Campaign, specialty: Str, days: [Size]) -> Bool {
+  opaque
+
+  campaign.specialties.any(name => name == specialty) and every day in days {
+    if shifts.on_day(was.timing, day) is some(shift) {
       shifts.on_day(campaign.timing, day) == shift
+    }
+  }
+}
+
+pub spec fn has_place_for_all(was: Campaign, campaign: Campaign, db: State, id: Str) -> Bool {
+  every key: WorkKey {
+    if key.0 == id and db.worked.row(key) is some(kept) {
+      has_place_for(was, campaign, key.2, kept.days)
     }
   }
 }
@@ -88,18 +119,23 @@ fn days_worked(db: State, key: WorkKey, now: Moment) -> List<Size> {
 pub fn days_keep_their_place(before: State, after: State) -> Bool {
   after.campaigns.all_changes(before.campaigns, (id, old_row, row) => {
     was = old_row?.details else return true
-    after.worked.all()
-      .under(id)
-      .keys()
-      .all(key => row is some(saved) and is_unmoved(was, saved.details, after, key))
+    campaign = row?.details else return after.worked.count_under(id) == 0
+    are_all_unmoved(was, campaign, after, id)
   })
 }
 
-fn is_unmoved(was: Campaign, campaign: Campaign, db: State, key: WorkKey) -> Bool {
-  claim result == has_place_for(was, campaign, db, key)
+fn are_all_unmoved(was: Campaign, campaign: Campaign, db: State, id: Str) -> Bool {
+  claim result == has_place_for_all(was, campaign, db, id)
+
+  db.worked.all().under(id).keys().all(key => {
+    is_unmoved(was, campaign, key.2, (db.worked.get(key) else never).days)
+  })
+}
+
+fn is_unmoved(was: Campaign, campaign: Campaign, specialty: Str, days: [Size]) -> Bool {
+  claim result == has_place_for(was, campaign, specialty, days)
 
   (old_shifts, new_shifts) = (shifts.of(was.timing), shifts.of(campaign.timing))
-  days = db.worked.get(key)?.days else []
-  campaign.specialties.any(name => name == key.2)
+  campaign.specialties.any(name => name == specialty)
     and days.all(day => day >= old_shifts.size or new_shifts.get(day) == old_shifts[day])
 }
