@@ -1,9 +1,12 @@
 import test_tabs { css }
-import server/scenarios { TestClient, kill, start, wait }
+import server/scenarios { TestClient, kill, start, stored_rows, wait }
 import ./account { joined }
 import ./campaigns { add_jezero }
 import ./main { play }
+import ./matches { Team }
 import ./samples { daily, day_numbers }
+import ./setup { change_campaign }
+import ./worked_days { listed_days, meridiani_team, wait_until, who_covers }
 
 with scenarios
 
@@ -135,5 +138,31 @@ test "a planner picks another time zone, and adds a second set of hours" with te
     tab.click("Add hours")
     tab.click("Save hours")
     expect day_numbers(ann.send(Server.entries.my_fit(id))?.workable else []) == [1, 2, 6, 7, 8]
+  })
+}
+
+test "a planner leaves a finished campaign from its hours screen, and can change nothing else"
+    with test_tabs {
+  play(() => {
+    Team { id, ann, bo, .. } = meridiani_team()
+    wait_until(13, "12:00")
+    tab = ann.open_tab("/campaigns/{id}/hours")
+    expect not tab.is_visible("Save hours")
+    tab.click("Leave campaign")
+    tab.click("Leave")
+    expect ann.send(Server.entries.mine(id)) is none and stored_rows("hours").size == 2
+    tab.click("My hours")
+    expect not tab.is_visible("Leave campaign")
+
+    expect who_covers(id) == "bo ann ann bo" and listed_days(id, bo) == [4]
+    for planner in [copy ann, copy bo] {
+      expect save_entry(planner, id, daily("09:00", "18:00")) fails e
+        and e.message == "This campaign has finished."
+    }
+
+    wait_until(13, "19:00")
+    expect listed_days(id, bo).is_empty()
+    change_campaign(id, campaign => { campaign.timing.day_count = 6 })
+    expect who_covers(id) == "bo ann ann bo . ."
   })
 }
