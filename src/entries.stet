@@ -66,6 +66,14 @@ fn set_specialty(edit db: State, id: Str, planner_id: Str, specialty: Specialty)
 }
 
 export mutation leave(edit db: State, edit tx: Tx, id: Text) {
+  spec my_entry = (id, old tx.user_id)
+  claim succeeds == (old db).campaigns.has(id)
+  claim if succeeds {
+    db.hours.row(my_entry) is none
+      and db.specialties.row(my_entry) is none
+      and db.partners.row(my_entry) is none
+  }
+
   _ = access.schedule_to_change(db, id, tx.now)
   remove(edit db, id, tx.user_id, tx.now)
 }
