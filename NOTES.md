@@ -3,7 +3,6 @@
 ## Open questions
 The brief is silent on these. Each has the answer that the app gives today.
 
-- **Should a planner be able to delete their hours from a finished campaign?** They can't leave one, so their hours stay until a lead deletes it.
 - **Should a release with new time zone rules share days out again?** It doesn't. A day that no longer fits is shown with the right partner, but nobody is mailed. Unless that roster is saved again first, the day shows its old taker once it begins.
 
 ## Rules that must always hold
@@ -18,7 +17,7 @@ The brief is silent on these. Each has the answer that the app gives today.
 9. Only you set your specialty and hours, and only you ask, withdraw or decline in your name. Nobody else removes a waiting request, unless one of its two planners pairs up, leaves or changes specialty. A decline lasts until whoever declined asks, or the campaign is deleted.
 10. Only one of the pair or a team lead changes a roster or ends a partnership.
 11. Nobody else is shown your hours, your time zone or your time off. Others are told only which days you could work. A team lead could work your hours out from those by moving the shifts, and the hours form says so.
-12. Your hours are deleted when you leave a campaign, or it's deleted.
+12. You can always leave a campaign, and that deletes your hours for it. So does deleting the campaign.
 13. Nobody gets an account without an invitation, apart from the admin named in the settings.
 
 | Who | May see | May do |
@@ -33,7 +32,7 @@ Campaigns
 - A "day" is one shift. Each starts 24 hours plus the drift after the last, to the nearest minute, so now and then a date has no start. Summer time moves the clocks, and not the shifts.
 - A campaign has up to 366 days and 20 specialties, a drift of up to 720 min 59 s, and shifts of under 24 hours.
 - It may start in the past, but needs a shift still to come. A first start that the clocks skip is refused, and one that they show twice means the earlier.
-- It has finished once its last shift begins. Planners can then change nothing, but a lead can add days.
+- It has finished once its last shift begins. Planners can then only leave, from its hours screen, and can't join again unless a lead adds days.
 - A lead may correct its times, which shares out every roster afresh. That's refused once anyone has worked a shift, though the number of days can still change.
 - A specialty that has planners or worked days can't be removed or renamed.
 

@@ -45,7 +45,7 @@ pub fn find_schedule(db: State, id: Str, now: Moment) -> Schedule {
 
 pub fn Schedule.is_finished(self) -> Bool { @begun == @shifts.size }
 
-// A campaign that has finished is only a record.
+// A campaign that has finished is only a record, though its planners can still leave it.
 pub fn schedule_to_change(db: State, id: Str, now: Moment) -> Schedule {
   schedule = find_schedule(db, id, now)
   if schedule.is_finished() { fail calls.invalid("This campaign has finished.") }

@@ -65,6 +65,7 @@ fn set_specialty(edit db: State, id: Str, planner_id: Str, specialty: Specialty)
   db.specialties.put((id, planner_id), specialty)
 }
 
+// This is the one change that a planner can make to a campaign that has finished.
 export mutation leave(edit db: State, edit tx: Tx, id: Text) {
   spec my_entry = (id, old tx.user_id)
   claim succeeds == (old db).campaigns.has(id)
@@ -74,7 +75,8 @@ export mutation leave(edit db: State, edit tx: Tx, id: Text) {
       and db.partners.row(my_entry) is none
   }
 
-  _ = access.schedule_to_change(db, id, tx.now)
+  _ = access.find_campaign(db, id)
+  tx.allow_when_full()  // Keeping the worked days adds rows, so this isn't just a removal.
   remove(edit db, id, tx.user_id, tx.now)
 }
 

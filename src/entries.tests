@@ -55,12 +55,13 @@ test "hours from a form that's out of date don't overwrite newer ones" {
   })
 }
 
-test "nobody joins or leaves a campaign that has finished" {
+test "a planner can leave a campaign that has finished, but nobody joins one" {
   play(() => {
     id = add_jezero()
     ann = entered(id, "ann", daily("09:00", "18:00"))
     wait(9 * 24h)
-    expect ann.send(Server.entries.leave(id)) fails e and e.message.contains("has finished")
+    ann.send(Server.entries.leave(id))
+    expect ann.send(Server.entries.mine(id)) is none
     expect entered(id, "bo", daily("09:00", "18:00")) fails e and e.message.contains("has finished")
   })
 }

@@ -18,6 +18,12 @@ view HoursScreen(id: Text) at "/campaigns/{id}/hours" in CampaignLayout {
 
   if @shown.calendar.days_left() == 0 {
     <p class="empty">"This campaign has finished, so its hours can't be changed."</p>
+    if @entry is not none {
+      <div class="card row">
+        <p>"Your hours for it are still saved. Leave the campaign to delete them."</p>
+        <button class="danger end" on.click={await leave(id)}>"Leave campaign"</button>
+      </div>
+    }
   } else {
     <EntryForm id={id} entry={@entry} specialties={@shown.campaign.specialties}/>
   }
