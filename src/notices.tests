@@ -8,7 +8,7 @@ import ./setup { change_campaign }
 with scenarios
 
 // How many mails someone has had, and the first line of the latest.
-fn mail_to(name: Str, since: Checkpoint) -> (Int, Text) {
+pub fn mail_to(name: Str, since: Checkpoint) -> (Int, Text) {
   sent = since.outgoing_calls("MAIL {name}@example.com")
   if sent.is_empty() { (0, "") } else { (sent.size, last_as_reply(sent).body.lines()[0]) }
 }
