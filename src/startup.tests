@@ -1,21 +1,23 @@
-import server/scenarios { checkpoint, kill, move_clock, start, wait }
+import server/scenarios { checkpoint, kill, move_clock, start, stored_rows, wait }
 import ./entries { save_entry }
 import ./main { play }
 import ./matches { Team }
 import ./notices { mail_to }
-import ./samples { daily }
+import ./partnerships { paired_team }
+import ./rosters { roster_text }
+import ./samples { Slot, between, daily }
 import ./worked_days { listed_days, meridiani_team, wait_until, who_covers }
 
 with scenarios
 
 // A scene can't change the time zone rules. But new hours leave a day alone once it has begun, so
 // saving them with the clock put forward leaves a roster that doesn't fit when it's put back.
-fn restart_on_stale_rosters(clock_error: Duration, save_hours: fn()) {
+fn stop_with_stale_rosters(clock_error: Duration, save_hours: fn()) {
   move_clock(clock_error)
   save_hours()
+  wait(10m)
   kill()
   move_clock(-clock_error)
-  start([])
 }
 
 test "a day that no longer fits changes hands as the server starts, and both partners are told" {
@@ -23,7 +25,8 @@ test "a day that no longer fits changes hands as the server starts, and both par
     Team { id, ann, bo, .. } = meridiani_team()
     wait_until(11, "12:00")
     since = checkpoint()
-    restart_on_stale_rosters(24h, () => save_entry(ann, id, daily("06:00", "18:00")))
+    stop_with_stale_rosters(24h, () => save_entry(ann, id, daily("06:00", "18:00")))
+    start([])
     expect who_covers(id) == "bo ann bo bo"
     wait(10m)
     mails = [mail_to("ann", since), mail_to("bo", since)]
@@ -36,5 +39,49 @@ test "a day that no longer fits changes hands as the server starts, and both par
     expect mails[0] == (1, "Meridiani: you have a new roster with bo.")
     expect mails[1] == (1, "Meridiani: you have a new roster with ann.")
     expect since.outgoing_calls("MAIL").size == 2
+  })
+}
+
+// Jezero's first shift fills slots 3 and 4, and each is one slot later than the last.
+fn contain(hours: (Slot, Slot), day: Int) -> Bool {
+  length = (hours.1 - hours.0 - 1).floor_mod(8) + 1
+  [day + 3, day + 4].all(slot => (slot - hours.0).floor_mod(8) < length)
+}
+
+test "whatever no longer fits, the roster that's shown after a start is the one that's worked" (
+  anns: (Slot, Slot),
+  bos: (Slot, Slot),
+  begun: Slot,
+) {
+  set_time_limit(2m)
+  play(() => {
+    Team { id, ann, bo, .. } = paired_team()
+    wait(27h * begun)
+    var saved = ""
+    stop_with_stale_rosters(27h * (7 - begun), () => {
+      save_entry(ann, id, between(anns.0, anns.1))
+      save_entry(bo, id, between(bos.0, bos.1))
+      saved = roster_text(id, ann)
+    })
+
+    since = checkpoint()
+    start([])
+    shown = roster_text(id, ann)
+    for day in 0..8 {
+      (ann_can, bo_can) = (contain(anns, day), contain(bos, day))
+      fits = [saved, shown].map(roster => match roster[day] {
+        'M' => ann_can
+        'P' => bo_can
+        else => not ann_can and not bo_can
+      })
+
+      expect if day < begun or fits[0] { shown[day] == saved[day] } else { fits[1] }
+    }
+
+    wait(9 * 24h)
+    expect roster_text(id, ann) == shown
+    for name in ["ann", "bo"] {
+      expect mail_to(name, since).0 == if shown == saved { 0 } else { 1 }
+    }
   })
 }
