@@ -3,7 +3,6 @@
 ## Open questions
 The brief is silent on these. Each has the answer that the app gives today.
 
-- **Should a release with new time zone rules share days out again?** It doesn't. A day that no longer fits is shown with the right partner, but nobody is mailed. Unless that roster is saved again first, the day shows its old taker once it begins.
 
 ## Rules that must always hold
 1. A day goes only to someone whose hours contain the entire shift, even one that crosses midnight.
@@ -15,7 +14,7 @@ The brief is silent on these. Each has the answer that the app gives today.
 7. Once someone's shift has begun, its time and who took it never change, and are kept until the campaign is deleted. Each pair has a roster, and each roster a pair.
 8. Only a team lead adds, changes or deletes a campaign.
 9. Only you set your specialty and hours, and only you ask, withdraw or decline in your name. Nobody else removes a waiting request, unless one of its two planners pairs up, leaves or changes specialty. A decline lasts until whoever declined asks, or the campaign is deleted.
-10. Only one of the pair or a team lead changes a roster or ends a partnership.
+10. Only one of the pair or a team lead changes a roster or ends a partnership. The one exception is that the server, as it starts, shares out the days to come that no longer fit.
 11. Nobody else is shown your hours, your time zone or your time off. Others are told only which days you could work. A team lead could work your hours out from those by moving the shifts, and the hours form says so.
 12. You can always leave a campaign, and that deletes your hours for it. So does deleting the campaign.
 13. Nobody gets an account without an invitation, apart from the admin named in the settings.
@@ -61,6 +60,7 @@ Rosters
 - A day stays with its planner until they can't work it, one of the pair swaps it, or one presses Even out. A swap needs no approval, but only goes to someone who can work that day.
 - There's no limit on days in a row. A planner who wants rest days unticks weekdays or adds time off.
 - A planner's shifts in two campaigns may overlap, and their home screen marks those that do.
+- As it starts, the server brings each roster's days to come into line with the two planners' hours, since a release may have new time zone rules. Days that still fit, and days that have begun, stay as they are. Both planners are mailed if anything changed. If it can't save that, it doesn't start.
 - A planner is mailed five minutes after someone else asks them, changes their roster or ends their partnership, unless that's no longer news. Changes within that time make one mail.
 - A downloaded calendar file doesn't follow later changes.
 

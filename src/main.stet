@@ -22,6 +22,7 @@ import ./privacy
 import ./roster_rules
 import ./rosters
 import ./routes
+import ./startup
 import ./state { database }
 
 // Saved hours are read only for their owner, or to say which days they could work.
@@ -40,6 +41,8 @@ claim never uses access.workable_days except [
   rosters.even_out,
   rosters.replan,
   roster_rules.days_fit_hours,
+  roster_rules.keeps_days_that_fit,
+  startup.needs_mending,
 ]
 
 fn main() {
@@ -52,6 +55,7 @@ fn main() {
     // After a deploy, a returning visitor then downloads only what has changed in the scripts.
     earlier_pages.remember(edit page, database.upload_folder().path)
     people.add_first_admin()
+    startup.mend_rosters()
 
     // Up to four cores serve requests. They share what's provided above, and each has its own
     // copy of anything that's created inside this call (stet doc SERVICE.cores).

@@ -104,6 +104,26 @@ fn has_worked_shifts(timing: Timing, db: State, key: PairKey, now: Moment) -> Bo
   true
 }
 
+// Each of this pair's days stays with its planner, if they can still work it.
+pub fn keeps_days_that_fit(before: State, after: State, key: PairKey, now: Moment) -> Bool {
+  claim if access.find_schedule(before, key.0, now) returns planned {
+    result == rosters.spares_what_fits(before, after, planned, key)
+  }
+
+  schedule = access.find_schedule(before, key.0, now) catch _ { return false }
+  was = before.rosters.get(key)?.takers else []
+  is_now = after.rosters.get(key)?.takers else []
+  first_can = access.workable_days(before, schedule, key.1)
+  second_can = access.workable_days(before, schedule, key.2)
+  for day in 0..schedule.shifts.size {
+    taker = was.get(day) else :nobody
+    does_fit = (taker == :first and first_can[day]) or (taker == :second and second_can[day])
+    if does_fit and is_now.get(day) != taker { return false }
+  }
+
+  true
+}
+
 // Tests each roster that's saved after the change, if it, its hours or its campaign have changed.
 fn all_affected(before: State, after: State, holds: fn(PairKey) -> Bool) -> Bool {
   after.rosters.all_changes(before.rosters, (key, _, roster) => roster is none or holds(key))
@@ -117,7 +137,7 @@ fn all_affected(before: State, after: State, holds: fn(PairKey) -> Bool) -> Bool
         .all(key => before.campaigns.get(key.0) == after.campaigns.get(key.0) or holds(key)))
 }
 
-fn fits(db: State, key: PairKey, now: Moment) -> Bool {
+pub fn fits(db: State, key: PairKey, now: Moment) -> Bool {
   claim result == is_fitting(db, key, now)
 
   (id, first_id, second_id) = key

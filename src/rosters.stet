@@ -126,6 +126,22 @@ pub spec fn is_saved_to_fit(db: State, schedule: Schedule, key: PairKey) -> Bool
     and fit_hours(db, schedule, key.1, key.2, roster.takers)
 }
 
+// A day that was saved for someone who can work it is still theirs.
+pub spec fn spares_what_fits(
+  before: State,
+  after: State,
+  schedule: Schedule,
+  key: PairKey,
+) -> Bool {
+  every day in 0..schedule.shifts.size {
+    taker = taker_on(before, key, day)
+    if (taker == :first and access.can_work(before, key.0, key.1, schedule.shifts[day]))
+        or (taker == :second and access.can_work(before, key.0, key.2, schedule.shifts[day])) {
+      taker_on(after, key, day) == taker
+    }
+  }
+}
+
 // The saved roster, brought up to date with the two planners' hours.
 pub fn days_of(db: State, schedule: Schedule, first_id: Str, second_id: Str) -> List<Day> {
   claim fit_hours(db, schedule, first_id, second_id, result.map(day => day.taker))
@@ -179,6 +195,11 @@ pub fn replan_all(edit db: State, schedule: Schedule) {
     every day in 0..schedule.begun { taker_on(db, key, day) == taker_on(old db, key, day) }
   }
 
+  claim every key: PairKey { spares_what_fits(old db, db, schedule, key) }
+  claim every key: PairKey {
+    key.0 == schedule.campaign_id or identical(db.rosters.row(key), (old db).rosters.row(key))
+  }
+
   claim if rules.are_all_pairs_sound(old db) {
     every key: PairKey {
       if key.0 == schedule.campaign_id and rules.is_pair(db, key) {
@@ -194,6 +215,11 @@ pub fn replan_all(edit db: State, schedule: Schedule) {
     invariant are_all_that_differ(old db, db)
     invariant every key: PairKey {
       every day in 0..schedule.begun { taker_on(db, key, day) == taker_on(old db, key, day) }
+    }
+
+    invariant every key: PairKey { spares_what_fits(old db, db, schedule, key) }
+    invariant every key: PairKey {
+      key.0 == schedule.campaign_id or identical(db.rosters.row(key), (old db).rosters.row(key))
     }
 
     invariant if rules.are_all_pairs_sound(old db) {
@@ -260,6 +286,7 @@ fn store(
   claim every day in 0..schedule.begun { taker_on(db, key, day) == taker_on(old db, key, day) }
   claim are_all_that_differ(old db, db) and db.rosters.differs_only_at(old db.rosters, key)
   claim is_saved_to_fit(db, schedule, key)
+  claim if first_id < second_id { db.rosters.row(key)?.takers == takers }
 
   roster = SavedRoster { takers: if first_id < second_id { takers } else { takers.map(swapped) } }
   db.rosters.put(key_of(schedule.campaign_id, first_id, second_id), roster)

@@ -1,8 +1,9 @@
 // What each of the rules in state.stet means. Every function here compares the saved data before a
 // change with the data after it.
+import ./roster_rules
 import ./state { EntryKey, PairKey, State }
 
-// Whoever is making the change.
+// Whoever is making the change. The id is "" if that's the server itself.
 pub data Author { id: Text, is_lead: Bool }
 
 pub fn names_are_own(before: State, after: State, author: Author) -> Bool {
@@ -135,9 +136,13 @@ pub spec fn are_all_pairs_sound(db: State) -> Bool {
 
 // ## Whose rosters there are
 
-pub fn rosters_are_own(before: State, after: State, author: Author) -> Bool {
-  after.rosters.all_changes(before.rosters, ((_, first_id, second_id), _, _) => {
-    author.id == first_id or author.id == second_id or author.is_lead
+// The server itself may only share out the days that no longer fit.
+pub fn rosters_are_own(before: State, after: State, author: Author, now: Moment) -> Bool {
+  after.rosters.all_changes(before.rosters, (key, _, _) => {
+    author.id == key.1
+      or author.id == key.2
+      or author.is_lead
+      or (author.id == "" and roster_rules.keeps_days_that_fit(before, after, key, now))
   })
 }
 

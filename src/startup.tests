@@ -1,4 +1,4 @@
-import server/scenarios { checkpoint, kill, move_clock, start, stored_rows, wait }
+import server/scenarios { checkpoint, kill, move_clock, set_disk_fault, start, stored_rows, wait }
 import ./entries { save_entry }
 import ./main { play }
 import ./matches { Team }
@@ -83,5 +83,28 @@ test "whatever no longer fits, the roster that's shown after a start is the one 
     for name in ["ann", "bo"] {
       expect mail_to(name, since).0 == if shown == saved { 0 } else { 1 }
     }
+  })
+}
+
+test "a roster is mended and mailed about, even if the server crashes as it starts" {
+  play(() => {
+    Team { id, ann, .. } = meridiani_team()
+    wait_until(11, "12:00")
+    stop_with_stale_rosters(24h, () => save_entry(ann, id, daily("06:00", "18:00")))
+    since = checkpoint()
+    simulate(only: [:crash], () => start([]))
+    wait_until(12, "10:20")
+    expect who_covers(id) == "bo ann bo bo"
+    expect mail_to("ann", since).0 == 1 and mail_to("bo", since).0 == 1
+  })
+}
+
+test "the server still starts on a full disk, if its rosters fit" {
+  play(() => {
+    Team { id, ann, .. } = paired_team()
+    kill()
+    set_disk_fault(:full)
+    start([])
+    expect roster_text(id, ann) == "MMMPPP.."
   })
 }

@@ -144,8 +144,8 @@ pub State is saved_state.Stored {
     }
 
     kept_rosters = tx.keeps_rule(
-      "only one of the pair or a team lead changes a roster",
-      rules.rosters_are_own(before, after, author),
+      "only one of the pair or a team lead changes a roster, unless a day no longer fits",
+      rules.rosters_are_own(before, after, author, tx.now),
     )
     proved require kept_rosters
 

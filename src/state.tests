@@ -197,6 +197,15 @@ test "only one of the pair or a team lead changes a roster" {
   expect is_allowed(who, db => force_day(edit db, 1, :second)) == (who != "cy")
 }
 
+test "the server itself may hand over a day that no longer fits, but not one that does" {
+  var stale = sample_state()
+  stale.hours.put(("c", "ann"), Private("ann", SavedHours { details: daily("09:00", "17:59") }))
+  rule = "only one of the pair or a team lead changes a roster, unless a day no longer fits"
+  expect broken_rule(stale, "", db => force_day(edit db, 1, :second)) is none
+  expect broken_rule(stale, "cy", db => force_day(edit db, 1, :second)) == rule
+  expect broken_rule(sample_state(), "", db => force_day(edit db, 1, :second)) == rule
+}
+
 test "a day goes to someone whose hours contain its shift, or else is open" {
   expect is_allowed("ann", db => force_day(edit db, 1, :second))
   expect not is_allowed("ann", db => force_day(edit db, 1, :nobody))
