@@ -84,13 +84,6 @@ view Planners(id: Text, calendar: Calendar, cover: Cover) {
       <PairLine id={id} calendar={calendar} pair={pair}/>
     }
   </div>
-  <div class="card stack unpaired">
-    <h2>"Looking for a partner"</h2>
-    if cover.unpaired.is_empty() { <p class="muted">"Nobody is looking."</p> }
-    for alone in cover.unpaired key alone.planner.id {
-      <UnpairedLine id={id} calendar={calendar} alone={alone}/>
-    }
-  </div>
   if not cover.worked.is_empty() {
     <div class="card stack worked">
       <h2>"Worked in earlier partnerships"</h2>
@@ -99,6 +92,13 @@ view Planners(id: Text, calendar: Calendar, cover: Cover) {
       }
     </div>
   }
+  <div class="card stack unpaired">
+    <h2>"Looking for a partner"</h2>
+    if cover.unpaired.is_empty() { <p class="muted">"Nobody is looking."</p> }
+    for alone in cover.unpaired key alone.planner.id {
+      <UnpairedLine id={id} calendar={calendar} alone={alone}/>
+    }
+  </div>
 }
 
 view PairLine(id: Text, calendar: Calendar, pair: Pair) {
