@@ -1,6 +1,6 @@
 import calls { Edit }
 import test_tabs { css }
-import server/scenarios { wait }
+import server/scenarios { move_clock, wait }
 import ../share/hours { Hours, TimeOff }
 import ./account { signed_in }
 import ./campaigns { add_jezero }
@@ -139,5 +139,16 @@ test "the longest campaign works with ten pairs, whose hours have as many parts 
     _ = lead.send(Server.setup.update(id, Edit.of(jezero(), longest)))
     covers = lead.send(Server.coverage.by_specialty(id))
     expect covers[0].pairs.size == 10 and covers[0].covered.count(it => it) == 46 * 3 - 1
+
+    // Every pair is split just before the last shift, which none of them can work.
+    move_clock(365 * 27h)
+    later = signed_in("admin")
+    for pair in covers[0].pairs {
+      later.send(Server.coverage.split_pair(id, pair.first.id, pair.second.id))
+    }
+
+    kept = later.send(Server.coverage.by_specialty(id))
+    expect kept[0].covered == covers[0].covered and kept[0].worked.size == 20
+    expect kept[0].worked.sum(it => it.days.count(has_worked => has_worked)) == 10 * (46 * 3 - 1)
   })
 }
