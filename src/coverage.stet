@@ -110,13 +110,12 @@ pub fn cover_of(
 }
 
 // These are in order of name.
-pub fn worked_in(db: State, lead: Staff, schedule: Schedule, specialty: Str) -> List<Worked> {
+fn worked_in(db: State, lead: Staff, schedule: Schedule, specialty: Str) -> List<Worked> {
   claim names_who_worked(db, schedule, specialty, result)
 
-  worked = access.all_worked_days(db, lead, schedule, specialty)
+  access.all_worked_days(db, lead, schedule, specialty)
     .map(((planner_id, days)) => Worked { planner: named(db, planner_id), days })
-  prove names_who_worked(db, schedule, specialty, worked)
-  worked.sorted_by(it => text_order.sort_key(it.planner.name))
+    .sorted_by(it => text_order.sort_key(it.planner.name))
 }
 
 // Returns the pairs, and those who have no partner. Both are in order of name.

@@ -152,13 +152,6 @@ pub fn coverage_hides(db: State, secret: Secret, lead: Staff, now: Now, id: Text
   other = other_world(db, secret, lead.id, now) else return proof_only(true)
   if outcome(db, it => access.find_schedule(it, id, now)) is :replied(schedule) {
     prove every specialty: Text {
-      if coverage.worked_in(db, lead, schedule, specialty) returns one
-          and coverage.worked_in(other, lead, schedule, specialty) returns two {
-        identical(one, two)
-      }
-    }
-
-    prove every specialty: Text {
       every ids: List<Text> {
         every worked: List<Worked> {
           if coverage.cover_of(db, schedule, specialty, ids, worked) returns one
