@@ -1,8 +1,10 @@
 # Notes
 
 ## Open questions
-The brief is silent on these. Each has the answer that the app gives today.
+The brief and the tickets are silent on these. Each has the answer that the app gives today.
 
+- **Should new time zone rules be able to move a campaign's shifts?** They can, if they change what the clocks showed at its first start, since that's saved as a date and a time in a zone. All its shifts then move together, and nobody is mailed unless a day changes hands. If such a release comes only after the campaign has begun, that includes the worked shifts, against rule 7. Saving the first start as an instant would stop that, but day 1 would then not be at the time that the lead entered.
+- **Should a disabled planner's hours be deleted from a finished campaign?** They aren't. That planner can't sign in to leave, so the hours stay until they're enabled and leave, or the campaign is resumed or deleted.
 
 ## Rules that must always hold
 1. A day goes only to someone whose hours contain the entire shift, even one that crosses midnight.
