@@ -3,8 +3,8 @@
 ## Open questions
 The brief and the tickets are silent on these. Each has the answer that the app gives today.
 
-- **Should new time zone rules be able to move a campaign's shifts?** They can, if they change what the clocks showed at its first start, since that's saved as a date and a time in a zone. All its shifts then move together, and nobody is mailed unless a day changes hands. If such a release comes only after the campaign has begun, that includes the worked shifts, against rule 7. Saving the first start as an instant would stop that, but day 1 would then not be at the time that the lead entered.
-- **Should a disabled planner's hours be deleted from a finished campaign?** They aren't. That planner can't sign in to leave, so the hours stay until they're enabled and leave, or the campaign is resumed or deleted.
+- **If two planners stand in on the same day and then pair up, who gives that day up?** Their own seat needs one of them, so it's shared out like any day that both can work, and whoever gets it is released.
+- **Should a pair be told why a colleague isn't free?** They aren't told whether it's the colleague's hours or another seat, since that would say more about those hours than who qualifies. The colleague is told which.
 
 ## Rules that must always hold
 1. A day goes only to someone whose hours contain the entire shift, even one that crosses midnight.
@@ -13,19 +13,23 @@ The brief and the tickets are silent on these. Each has the answer that the app 
 4. Nobody has two partners in a campaign. If you're my partner then I'm yours, and nobody is their own.
 5. Partners have the same specialty.
 6. Possible partners are ranked by how many days the two could cover, with the most first.
-7. Once someone's shift has begun, its time and who took it never change, and are kept until the campaign is deleted. Each pair has a roster, and each roster a pair.
+7. Once someone's shift has begun, its time and who took it never change, and are kept until the campaign is deleted. That includes a stand-in's. The one limit is that a first start is a date and a time in a zone, so new zone rules can move shifts, even worked ones. Each pair has a roster, and each roster a pair.
 8. Only a team lead adds, changes or deletes a campaign.
 9. Only you set your specialty and hours, and only you ask, withdraw or decline in your name. Nobody else removes a waiting request, unless one of its two planners pairs up, leaves or changes specialty. A decline lasts until whoever declined asks, or the campaign is deleted.
-10. Only one of the pair or a team lead changes a roster or ends a partnership. The one exception is that the server, as it starts, shares out the days to come that no longer fit.
+10. Only one of the pair or a team lead changes a roster or ends a partnership. The one exception is that the server, as it starts, shares out the days to come that no longer fit. Rule 17 covers its stand-ins.
 11. Nobody else is shown your hours, your time zone or your time off. Others are told only which days you could work. A team lead could work your hours out from those by moving the shifts, and the hours form says so.
-12. You can always leave a campaign, and that deletes your hours for it. So does deleting the campaign.
+12. You can always leave a campaign, and that deletes your hours for it. So does deleting the campaign, or disabling your account.
 13. Nobody gets an account without an invitation, apart from the admin named in the settings.
+14. Nobody has two seats on one day of a campaign, and no seat has two people.
+15. You stand in only on a day that one of the pair asked of you and that you accepted. Only you and the pair see that request.
+16. Until it begins, a stand-in's day is one that their hours contain entirely, in their specialty, and that neither partner can work. A waiting day lapses for good once they no longer qualify for it.
+17. Only the stand-in or one of the pair releases a day or removes a waiting one, unless it no longer meets rules 14 and 16, the partnership ends, or a lead drops that day or corrects the times.
 
 | Who | May see | May do |
 |-|-|-|
 | A visitor | Nothing | Accept an invitation, sign in, and reset their password |
-| A planner | Every campaign's shifts, their own hours, requests, roster and shifts, and which days each unpaired planner of their specialty could work | Join or leave a campaign, give their hours, ask and answer, swap days with their partner, and end the partnership |
-| A team lead | Also every pair's roster, who worked each day, and which days each planner could work. Not anyone's hours or requests | Also add, change and delete campaigns, take a planner out of one, and invite or disable planners. They can't pair people up |
+| A planner | Every campaign's shifts, their own hours, requests, roster and shifts, which days each unpaired planner of their specialty could work, and who qualifies for their pair's open days | Join or leave a campaign, give their hours, ask and answer, swap days with their partner, ask for a stand-in or be one, and end the partnership |
+| A team lead | Also every pair's roster and stand-ins, who worked each day, and which days each planner could work. Not anyone's hours or requests | Also add, change and delete campaigns, take a planner out of one, and invite or disable planners. They can't pair people up, or ask, accept or release for anyone |
 | An admin | What a team lead does | Also give out roles |
 
 ## Other rules
@@ -55,7 +59,7 @@ Partners
 - A planner may ask several others. Two who ask each other are partners. Pairing up, changing specialty or leaving drops the waiting requests to and from a planner.
 - After a request is declined, only the one who declined can ask, even if either leaves and joins again. Other campaigns aren't affected.
 - Asking or accepting is refused once if the number of days has changed since it was shown.
-- A planner who has a partner can't change specialty. Leaving ends the partnership, and disabling an account takes it out of every campaign that hasn't finished. If a lead resumes a finished campaign, its disabled planners are taken out then.
+- A planner who has a partner can't change specialty. Leaving ends the partnership, and disabling an account takes it out of every campaign, as leaving does. An account that was disabled before that rule stays in its finished campaigns, and is taken out if a lead resumes one.
 
 Rosters
 - Days that both can work go to even out the two totals, in runs. Those totals include the days already worked in this partnership, and it makes no difference which partner accepts or presses Even out. Days from before the pair formed stay open.
@@ -65,6 +69,17 @@ Rosters
 - As it starts, the server brings each roster's days to come into line with the two planners' hours, since a release may have new time zone rules. Days that still fit, and days that have begun, stay as they are. Both planners are mailed if anything changed. If it can't save that, it doesn't start.
 - A planner is mailed five minutes after someone else asks them, changes their roster or ends their partnership, unless that's no longer news. Changes within that time make one mail.
 - A downloaded calendar file doesn't follow later changes.
+
+Stand-ins
+- A colleague qualifies for a pair's open day that hasn't begun if they have the pair's specialty in the campaign, their hours contain the entire shift, and they have no other seat that day in this campaign. They may have a partner.
+- Either partner asks for any number of days, and either withdraws them. Several colleagues may be asked for a day, and the first to accept gets it. Asking again for a day that's waiting changes nothing.
+- The colleague sees who asks and those shifts on their own clocks, and accepts or declines any of them. A declined day can be asked again.
+- Asking or accepting is refused whole, with the reason, if they don't qualify for one of the days. Accepting is also refused if a shift's time has changed since it was shown.
+- A stand-in's days aren't open, and are on their list and in their calendar file. They don't count in a ranking, or in the totals that are evened out.
+- A stand-in's own roster gives that day to their partner, and it can't be swapped to the stand-in. If only the stand-in can work it, their own seat comes first, and the other day is released.
+- A lead who corrects the times releases every stand-in, and drops every waiting day. As it starts, the server does that to those that no longer fit.
+- A stand-in's shift that has begun is a worked day. It stays on the pair's roster while the partnership lasts, whatever becomes of the stand-in.
+- A colleague is mailed when they're asked or lose a day, and both partners when a day is accepted, declined or released. The five-minute rule applies, and all that news about one campaign makes one mail. Nobody is mailed about a day that's withdrawn or lapses, and partners who split are told only that.
 
 Worked days
 - However a partnership ends, each shift that has begun stays with whoever took it, and the days to come are released. Only who worked which day is kept, and nobody can edit it.
