@@ -1,17 +1,18 @@
 import calls { Edit }
 import test_tabs { css }
-import server/scenarios { move_clock, wait }
+import server/scenarios { move_clock, stored_rows, wait }
 import ../share/hours { Hours, TimeOff }
 import ./account { signed_in }
 import ./campaigns { add_jezero }
 import ./entries { entered }
-import ./main { play }
+import ./main { disable_the_old_way, play, play_with_old_accounts }
 import ./matches { Team, tones }
 import ./partnerships { paired_team, send_accept, send_ask }
 import ./people
 import ./rosters { partner_id, roster_text }
 import ./samples { daily, date, jezero, window }
 import ./setup { change_campaign }
+import ./worked_days { who_covers }
 
 with scenarios
 
@@ -73,20 +74,22 @@ test "only a team lead sees the coverage, splits a pair or takes a planner out" 
   })
 }
 
-test "a planner who is disabled gives up their seat, unless the campaign has finished" {
-  (delay, roster) = each((25h, ""), (9 * 24h, "MMMPPP.."))
+test "a planner who is disabled gives up their seat and their hours, even in a finished campaign" {
+  (delay, covered) = each((25h, "ann . . . . . . ."), (9 * 24h, "ann ann ann bo bo bo . ."))
   play(() => {
     Team { id, ann, .. } = paired_team()
     wait(delay)
     signed_in("admin").send(Server.people.set_disabled(partner_id(id, ann), true))
-    expect roster_text(id, ann) == roster
+    expect roster_text(id, ann) == "" and who_covers(id) == covered
+    expect stored_rows("hours").size == 2
   })
 }
 
-test "a planner who was disabled after a campaign finished gets none of the days that are added" {
-  play(() => {
+test "an account that an earlier release disabled stays in a finished campaign, until it resumes" {
+  play_with_old_accounts(() => {
     Team { id, ann, .. } = paired_team()
     wait(9 * 24h)
+    disable_the_old_way(partner_id(id, ann))
     signed_in("admin").send(Server.people.set_disabled(partner_id(id, ann), true))
     change_campaign(id, campaign => { campaign.name = "Gale" })
     expect roster_text(id, ann) == "MMMPPP.."
@@ -98,10 +101,10 @@ test "a planner who was disabled after a campaign finished gets none of the days
 }
 
 test "a finished campaign's times stay fixed, even if one of its pair has been disabled" {
-  play(() => {
+  play_with_old_accounts(() => {
     Team { id, ann, .. } = paired_team()
     wait(9 * 24h)
-    signed_in("admin").send(Server.people.set_disabled(partner_id(id, ann), true))
+    disable_the_old_way(partner_id(id, ann))
     expect change_campaign(id, campaign => {
       campaign.timing.first_date = date("2027-04-01")
     }) fails e and e.message.contains("the times are fixed")

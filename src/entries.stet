@@ -80,18 +80,19 @@ export mutation leave(edit db: State, edit tx: Tx, id: Text) {
   remove(edit db, id, tx.user_id, tx.now)
 }
 
-pub fn remove_from_unfinished(edit db: State, planner_id: Str, now: Moment) {
+pub fn remove_from_all(edit db: State, planner_id: Str, now: Moment) {
   for id in db.campaigns.all().keys() {
     invariant drops_only_leavers_requests(old db, db)
     invariant if rules.is_sound(old db) { rules.is_sound(db) }
     invariant if rules.is_sound(old db) { roster_rules.only_removes(old db, db) }
     invariant if rules.is_sound(old db) { worked_rules.only_ends_pairs(old db, db, now) }
 
-    if not access.find_schedule(db, id, now).is_finished() { remove(edit db, id, planner_id, now) }
+    remove(edit db, id, planner_id, now)
   }
 }
 
-// Someone who is disabled stays in the campaigns that have finished, so call this if one resumes.
+// Earlier releases left a disabled planner in the campaigns that had finished, so call this if one
+// resumes.
 pub fn remove_disabled(edit db: State, tx: Tx, id: Str) {
   claim identical(db.campaigns, old db.campaigns) and identical(db.names, old db.names)
   claim drops_only_leavers_requests(old db, db)

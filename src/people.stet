@@ -79,7 +79,7 @@ export mutation set_role(staff: Staff, edit _db: State, edit tx: Tx, id: Text, r
 }
 
 // For someone who has left. They're signed out and can't sign in. They also leave their
-// campaigns, so that their days don't go on looking covered.
+// campaigns, so that their days don't go on looking covered, and their hours are deleted.
 export mutation set_disabled(
   staff: Staff,
   edit db: State,
@@ -88,8 +88,9 @@ export mutation set_disabled(
   is_disabled: Bool,
 ) {
   if is_disabled {
+    was_disabled = tx.members.get(id)?.disabled == true
     members.disable(edit tx, id, members.as_staff(staff), database)
-    entries.remove_from_unfinished(edit db, id, tx.now)
+    if not was_disabled { entries.remove_from_all(edit db, id, tx.now) }
   } else {
     members.enable(edit tx, id, members.as_staff(staff), database)
   }

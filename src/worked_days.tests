@@ -7,7 +7,7 @@ import ./account { signed_in }
 import ./agenda
 import ./coverage { Cover }
 import ./entries { entered, save_entry }
-import ./main { play }
+import ./main { disable_the_old_way, play, play_with_old_accounts }
 import ./matches { Team, tones }
 import ./partnerships { send_accept, send_ask }
 import ./people { id_of }
@@ -229,11 +229,11 @@ test "a shift under way is off the list of a planner who has left, but is still 
   })
 }
 
-test "resuming a campaign keeps the days of a planner who was disabled after it finished" {
-  play(() => {
+test "resuming a campaign keeps the days of a planner whom an earlier release disabled" {
+  play_with_old_accounts(() => {
     team = meridiani_team()
     wait_until(13, "12:00")
-    end_partnership(team, :bo_is_disabled)
+    disable_the_old_way(partner_id(team.id, team.ann))
     change_campaign(team.id, campaign => { campaign.timing.day_count = 6 })
     expect who_covers(team.id) == "bo ann ann bo . ."
   })

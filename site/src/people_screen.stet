@@ -74,7 +74,7 @@ view PersonRow(person: Person, is_admin: Bool) {
 }
 
 fn switch_access(person: Person) {
-  detail = "They'll be taken out of every campaign that hasn't finished. The record of the days that they worked is kept."
+  detail = "They'll be taken out of every campaign, and their hours will be deleted. The record of the days that they worked is kept."
   if person.is_disabled {
     await Server.people.set_disabled(person.id, false)
   } else if await dialog.confirm(
