@@ -6,8 +6,9 @@ import server/private_rows
 import ../share/hours { Hours }
 import ./account
 import ./availability
+import ./rosters
 import ./shifts { Shift }
-import ./state { Request, SavedCampaign, State, WorkKey }
+import ./state { PairKey, Request, SavedCampaign, State, WorkKey }
 import ./worked_rules { is_kept }
 
 // ## Campaigns
@@ -177,6 +178,25 @@ pub fn check_asked_by(db: State, me: Planner, asker_id: Str) {
   if standing(db, me, asker_id) is not :they_asked {
     fail calls.invalid("That request isn't open. It may have been withdrawn.")
   }
+}
+
+// ## Stand-ins
+// Only the pair and the colleague know about a day that's waiting.
+
+// The pair of the planner who is making a change.
+pub fn own_pair(db: State, tx: Tx, campaign_id: Str, partner_id: Str) -> PairKey {
+  rosters.key_of(campaign_id, partner_of(db, tx, campaign_id, partner_id).id, partner_id)
+}
+
+// Someone else of the pair's specialty. The pair may see which open days they qualify for.
+pub fn is_colleague(db: State, pair: PairKey, planner_id: Str) -> Bool {
+  specialty = db.specialties.get((pair.0, planner_id)) else return false
+  planner_id != pair.1 and planner_id != pair.2 and db.specialties.get((pair.0, pair.1)) == specialty
+}
+
+pub fn colleagues(db: State, pair: PairKey) -> List<Text> {
+  specialty = db.specialties.get((pair.0, pair.1)) else return []
+  planner_ids(db, pair.0, specialty).filter(id => is_colleague(db, pair, id))
 }
 
 // ## Days worked in partnerships that have ended

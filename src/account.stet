@@ -8,6 +8,10 @@ pub type UserName = state.UserName
 
 pub fn name_of(db: State, user_id: Str) -> Text { db.names.get(user_id) else "" }
 
+pub data Named { id: Text, name: Text }
+
+pub fn named(db: State, id: Str) -> Named { Named { id, name: name_of(db, id) } }
+
 export query my_name(user: User, db: State) -> Text { name_of(db, user.id) }
 
 export mutation rename(edit db: State, edit tx: Tx, change: Edit<UserName>) -> UserName {

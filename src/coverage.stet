@@ -3,14 +3,13 @@ import calls
 import extra/text_order
 import server/backend { Now, Staff, Tx }
 import ./access { Schedule }
-import ./account
+import ./account { Named, named }
 import ./entries
 import ./partnerships
 import ./rosters
 import ./sharing { Taker }
 import ./state { State }
 
-pub data Named { id: Text, name: Text }
 pub data Pair { first: Named, second: Named, takers: List<Taker> }
 pub data Unpaired { planner: Named, workable: List<Bool> }
 
@@ -143,8 +142,6 @@ fn covered_by(pairs: [Pair], worked: [Worked], day_count: Size) -> List<Bool> {
     pairs.any(pair => pair.takers[day] != :nobody) or worked.any(it => it.days[day])
   })
 }
-
-fn named(db: State, id: Str) -> Named { Named { id, name: account.name_of(db, id) } }
 
 export mutation split_pair(
   _lead: Staff,

@@ -15,6 +15,7 @@ import server/saved_state
 import ./access
 import ./agenda
 import ./coverage
+import ./lapses
 import ./matches
 import ./partnerships
 import ./people
@@ -22,6 +23,8 @@ import ./privacy
 import ./roster_rules
 import ./rosters
 import ./routes
+import ./stand_in_rules
+import ./stand_ins
 import ./startup
 import ./state { database }
 
@@ -35,13 +38,18 @@ claim never uses access.workable_days except [
   coverage.by_specialty,
   matches.list,
   rosters.mine,
+  stand_ins.offered,
   partnerships.ask,
   partnerships.accept,
   rosters.assign,
   rosters.even_out,
+  stand_ins.ask,
   rosters.replan,
+  lapses.drop,
   roster_rules.days_fit_hours,
   roster_rules.keeps_days_that_fit,
+  stand_in_rules.none_has_lapsed,
+  stand_in_rules.only_those_three_drop_a_day,
   startup.needs_mending,
 ]
 

@@ -43,6 +43,24 @@ pub fn meridiani() -> Campaign {
   Campaign { name: "Meridiani", specialties: ["Mobility", "Arm"], timing }
 }
 
+// Six shifts of eight hours, which move from the day into the night.
+//
+//     1  Mar 10  08:00–16:00      4  Mar 13  14:00–22:00
+//     2  Mar 11  10:00–18:00      5  Mar 14  16:00–00:00
+//     3  Mar 12  12:00–20:00      6  Mar 15  18:00–02:00
+pub fn gusev() -> Campaign {
+  timing = Timing {
+    zone: "UTC",
+    first_date: date("2027-03-10"),
+    first_start: at("08:00"),
+    drift: Drift { minutes: 120, seconds: 0 },
+    length: ShiftLength { hours: 8, minutes: 0 },
+    day_count: 6,
+  }
+
+  Campaign { name: "Gusev", specialties: ["Mobility", "Arm"], timing }
+}
+
 pub fn window(from: Str, until: Str) -> WorkWindow {
   WorkWindow { id: 1, weekdays: Weekday.all[..], from: at(from), until: at(until) }
 }

@@ -6,6 +6,7 @@ import ../share/calendar { Calendar }
 import ../share/campaign { Campaign, Specialties, Timing }
 import ./access
 import ./entries
+import ./lapses
 import ./roster_rules
 import ./rosters
 import ./rules
@@ -61,7 +62,11 @@ export mutation update(
 
   prove if rules.is_sound(old db) { rules.is_sound(db) and roster_rules.only_removes(old db, db) }
   check_worked_days_stay(db, id, saved.details, campaign)
-  if moves_shifts(saved.details.timing, campaign.timing) { clear_rosters(edit db, id) }
+  if moves_shifts(saved.details.timing, campaign.timing) {
+    lapses.drop_all(edit db, id)
+    clear_rosters(edit db, id)
+  }
+
   proof if campaign.timing != saved.details.timing
       and not moves_shifts(saved.details.timing, campaign.timing) {
     shifts.day_count_spares_the_past(saved.details.timing, campaign.timing, tx.now)
@@ -111,6 +116,7 @@ export mutation delete(_lead: Staff, edit db: State, edit tx: Tx, id: Text, seen
   }
 
   seen.check_unchanged(access.find_campaign(db, id).details)
+  lapses.drop_all(edit db, id)
   keys = db.specialties.all().under(id).keys()
   for done, (_, planner_id) in keys {
     invariant every key: EntryKey {
@@ -155,7 +161,7 @@ fn clear_requests(edit db: State, id: Str) {
 }
 
 // Adding days, or dropping some from the end, leaves the others where they are.
-fn moves_shifts(was: Timing, now: Timing) -> Bool {
+pub fn moves_shifts(was: Timing, now: Timing) -> Bool {
   Timing { ..was, day_count: now.day_count } != now
 }
 

@@ -6,11 +6,13 @@ import server/saved_state
 import server/store
 import ../share/campaign { Campaign, Specialty }
 import ../share/hours { Hours }
+import ./lapses
 import ./notices
 import ./roles { Role }
 import ./roster_rules
 import ./rules { Author }
 import ./sharing { Taker }
+import ./stand_in_rules
 import ./worked_rules
 
 // A form shows the message that follows each `where`.
@@ -40,6 +42,10 @@ pub type WorkKey = (Text, Text, Text)
 // The days that a planner worked in partnerships that have ended.
 pub data WorkedDays { days: List<Size> }
 
+// A colleague on a pair's day: a campaign's id, the colleague's, the day, and the two partners' ids
+// in order.
+pub type Post = (Text, Text, Size, Text, Text)
+
 pub type State {
   // By user id. Show these to others, and not email addresses.
   pub names: store.Table<Text, UserName> = store.Table(),
@@ -58,6 +64,9 @@ pub type State {
 
   // These stay until the campaign is deleted, even if the planner leaves it.
   pub worked: store.Table<WorkKey, WorkedDays> = store.Table(),
+
+  // The days on which a colleague has been asked to stand in, each with the id of who asked.
+  pub waiting_days: store.Table<Post, Text> = store.Table(),
 }
 
 pub State is store.Tables
@@ -81,6 +90,7 @@ pub State is saved_state.Stored {
   staff_role = Role.lead.rank()  // The lowest rank for an export that takes `Staff`.
 
   fn add_to_change(before: State, edit after: State, edit tx: saved_state.Tx) {
+    lapses.drop_for_change(before, edit after, tx.now)
     notices.queue_for_change(before, after, edit tx)
   }
 
@@ -97,6 +107,7 @@ pub State is saved_state.Stored {
       partners: _,
       rosters: _,
       worked: _,
+      waiting_days: _,
     } = after
 
     author = Author { id: tx.user_id, is_lead: tx.role >= Role.lead.rank() }
@@ -172,6 +183,15 @@ pub State is saved_state.Stored {
       worked_rules.days_keep_their_place(before, after),
     )
     proved require kept_places
+
+    is_asked_by_pair = stand_in_rules.pairs_ask(before, after, author)
+    tx.guard_rule("only one of a pair asks for a stand-in, in their own name", is_asked_by_pair)
+
+    do_all_qualify = stand_in_rules.none_has_lapsed(before, after, tx.now)
+    tx.guard_rule("a colleague has or waits on only days that they qualify for", do_all_qualify)
+
+    is_dropped_fairly = stand_in_rules.only_those_three_drop_a_day(before, after, author, tx.now)
+    tx.guard_rule("only the pair or the colleague drops a day that still fits", is_dropped_fairly)
 
     if not tx.skips_proof {
       // The invariants below refuse a change that breaks them. This says that no change tries to.

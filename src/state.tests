@@ -299,3 +299,52 @@ test "a release starts on sound rows, but not on a roster with more days than it
   _ = db.rosters.update(("c", "ann", "bo"), roster => { roster.takers.push(:first) })
   expect not rules.has_sound_rows(db)
 }
+
+// ## Stand-ins
+
+// Cy and Di can also work day 3, which is open on Ann and Bo's roster. Ann has asked Cy for it.
+fn state_with_a_request() -> State {
+  var db = sample_state()
+  for id in ["cy", "di"] { force_hours(edit db, id, "21:00") }
+  db.waiting_days.put(post("cy"), "ann")
+  db
+}
+
+fn force_hours(edit db: State, id: Str, until: Str) {
+  db.hours.put(("c", id), Private(id, SavedHours { details: daily("09:00", until) }))
+}
+
+fn post(colleague_id: Str, day: Size = 2) -> Post { ("c", colleague_id, day, "ann", "bo") }
+
+test "only one of a pair asks for a stand-in, in their own name" {
+  (who, asker_id) = (each("ann", "bo", "di", "lead"), each("ann", "di"))
+  before = state_with_a_request()
+  expect (broken_rule(before, who, db => db.waiting_days.put(post("di"), asker_id)) is none)
+    == (who == "ann" and asker_id == "ann")
+  expect broken_rule(before, "bo", db => db.waiting_days.put(post("cy"), "bo")) is not none
+}
+
+// `broken_rule` drops what has lapsed before it runs the rules, as every change does. This doesn't.
+fn is_left_lapsed(before: State, make_edit: fn(edit State)) -> Bool {
+  var after = copy before
+  make_edit(edit after)
+  not stand_in_rules.none_has_lapsed(before, after, during_day_one)
+}
+
+test "a colleague waits on only days that they qualify for" {
+  before = state_with_a_request()
+  expect not is_left_lapsed(before, db => db.waiting_days.put(post("di"), "ann"))
+  for unfit in [post("di", 0), post("di", 1), post("di", 3), post("di", 8), post("ed")] {
+    expect is_left_lapsed(before, db => db.waiting_days.put(unfit, "ann"))
+  }
+
+  expect is_left_lapsed(before, db => force_hours(edit db, "cy", "20:59"))
+  expect is_left_lapsed(before, db => db.specialties.put(("c", "cy"), "Arm"))
+  expect is_left_lapsed(before, db => force_split(edit db))
+}
+
+test "only the pair or the colleague drops a waiting day that still fits" {
+  who = each("ann", "bo", "cy", "di", "lead", "")
+  broken = broken_rule(state_with_a_request(), who, db => db.waiting_days.remove(post("cy")))
+  expect (broken is none) == (who is "ann" | "bo" | "cy")
+}
