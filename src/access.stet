@@ -6,9 +6,10 @@ import server/private_rows
 import ../share/hours { Hours }
 import ./account
 import ./availability
+import ./qualifying
 import ./rosters
 import ./shifts { Shift }
-import ./state { PairKey, Request, SavedCampaign, State, WorkKey }
+import ./state { PairKey, Post, Request, SavedCampaign, State, WorkKey }
 import ./worked_rules { is_kept }
 
 // ## Campaigns
@@ -197,6 +198,31 @@ pub fn is_colleague(db: State, pair: PairKey, planner_id: Str) -> Bool {
 pub fn colleagues(db: State, pair: PairKey) -> List<Text> {
   specialty = db.specialties.get((pair.0, pair.1)) else return []
   planner_ids(db, pair.0, specialty).filter(id => is_colleague(db, pair, id))
+}
+
+// The days to come on which this user has been asked to stand in, each with the id of who asked.
+pub fn own_waiting_days(db: State, user: User, schedule: Schedule) -> List<(Size, Text)> {
+  db.waiting_days.all()
+    .under((schedule.campaign_id, user.id))
+    .to_list()
+    .filter(((post, _)) => post.2 >= schedule.begun)
+    .map(((post, asker_id)) => (post.2, asker_id))
+}
+
+// The day that this planner has asked of `me`, if it's waiting.
+pub fn waiting_for(db: State, me: Planner, asker_id: Str, day: Size) -> Post? {
+  partner_id = try db.partners.get((me.campaign_id, asker_id))
+  post = qualifying.post_for(rosters.key_of(me.campaign_id, asker_id, partner_id), me.id, day)
+  if db.waiting_days.get(post) == asker_id { post } else { none }
+}
+
+// Anyone else gets the same answer whether or not there's such a stand-in.
+pub fn check_can_release(db: State, me: Planner, stand_in_id: Str, day: Size) {
+  is_mine = db.stand_ins.get((me.campaign_id, stand_in_id, day)) is some(row)
+    and (me.id == stand_in_id or me.id == row.first_id or me.id == row.second_id)
+  if not is_mine {
+    fail calls.invalid("That day isn't yours to release. It may have been released already.")
+  }
 }
 
 // ## Days worked in partnerships that have ended

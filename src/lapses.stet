@@ -1,4 +1,4 @@
-// Drops the waiting days that a change has made impossible.
+// Releases the stand-ins, and drops the waiting days, that a change has made impossible.
 import ./access { Schedule }
 import ./qualifying
 import ./state { State }
@@ -22,9 +22,23 @@ fn is_untouched(before: State, after: State, id: Str) -> Bool {
     and after.partners.all_changes(before.partners, (key, _, _) => key.0 != id)
     and after.rosters.all_changes(before.rosters, (key, _, _) => key.0 != id)
     and after.waiting_days.all_changes(before.waiting_days, (key, _, _) => key.0 != id)
+    and after.stand_ins.all_changes(before.stand_ins, (key, _, _) => key.0 != id)
 }
 
 pub fn drop(edit db: State, schedule: Schedule) {
+  release_stand_ins(edit db, schedule)
+  drop_waiting_days(edit db, schedule)
+}
+
+fn release_stand_ins(edit db: State, schedule: Schedule) {
+  posts = qualifying.filled_posts(db, schedule)
+  qualify = qualifying.which_qualify(db, schedule, posts)
+  for i, post in posts {
+    if not qualify[i] { db.stand_ins.remove((post.0, post.1, post.2)) }
+  }
+}
+
+fn drop_waiting_days(edit db: State, schedule: Schedule) {
   posts = db.waiting_days.all().under(schedule.campaign_id).keys()
   qualify = qualifying.which_qualify(db, schedule, posts)
   for i, post in posts {
@@ -35,4 +49,5 @@ pub fn drop(edit db: State, schedule: Schedule) {
 // For a campaign whose times are corrected, or that's deleted.
 pub fn drop_all(edit db: State, id: Str) {
   _ = db.waiting_days.remove_range(:under(id))
+  _ = db.stand_ins.remove_range(:under(id))
 }

@@ -44,6 +44,7 @@ claim never uses access.workable_days except [
   rosters.assign,
   rosters.even_out,
   stand_ins.ask,
+  stand_ins.accept,
   rosters.replan,
   lapses.drop,
   roster_rules.days_fit_hours,

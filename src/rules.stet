@@ -1,7 +1,8 @@
 // What each of the rules in state.stet means. Every function here compares the saved data before a
 // change with the data after it.
+import ./qualifying
 import ./roster_rules
-import ./state { EntryKey, PairKey, State }
+import ./state { EntryKey, PairKey, StandInKey, State }
 
 // Whoever is making the change. The id is "" if that's the server itself.
 pub data Author { id: Text, is_lead: Bool }
@@ -186,6 +187,24 @@ pub spec fn are_all_rosters_full(db: State) -> Bool {
   }
 }
 
+// ## Whose stand-ins there are
+
+// It's on a day of a pair's roster, and nobody else stands in there.
+fn is_stand_in_sound(db: State, key: StandInKey) -> Bool {
+  row = db.stand_ins.get(key) else return true
+  pair = (key.0, row.first_id, row.second_id)
+  db.rosters.get(pair) is some(roster)
+    and key.2 < roster.takers.size
+    and qualifying.stand_in_on(db, pair, key.2) == key.1
+}
+
+pub fn changed_stand_ins_are_sound(before: State, after: State) -> Bool {
+  after.stand_ins.all_changes(before.stand_ins, (key, _, row) => {
+    seat = row.map(it => (key.0, it.first_id, it.second_id, key.2)) else return true
+    is_stand_in_sound(after, key) and after.stand_ins.count_by(it => it.seat, seat) == 1
+  })
+}
+
 // ## What's true of the saved data before any change
 
 pub spec fn is_sound(db: State) -> Bool {
@@ -204,6 +223,7 @@ pub fn has_sound_rows(db: State) -> Bool {
     and db.hours.all().keys().all(key => is_entry_whole(db, key))
     and db.rosters.all().keys().all(key => is_roster_matched(db, key.0, key.1, key.2))
     and db.rosters.all().keys().all(key => is_roster_full(db, key))
+    and db.stand_ins.all().keys().all(key => is_stand_in_sound(db, key))
     and db.partners.all().keys().all(key => {
       is_pair_sound(db, key.0, key.1)
         and is_roster_matched(db, key.0, key.1, db.partners.get(key) else key.1)

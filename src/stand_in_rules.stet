@@ -4,7 +4,8 @@ import ./lapses
 import ./qualifying
 import ./rules { Author }
 import ./setup
-import ./state { Post, State }
+import ./shifts
+import ./state { Post, StandInKey, State }
 
 // ## The checks on each change
 
@@ -15,10 +16,28 @@ pub fn pairs_ask(before: State, after: State, author: Author) -> Bool {
   })
 }
 
+// A stand-in's row is never edited. Its colleague adds it, for a day to come that was waiting.
+pub fn stand_ins_accept(before: State, after: State, author: Author, now: Moment) -> Bool {
+  after.stand_ins.all_changes(before.stand_ins, (key, was, new_row) => {
+    row = new_row else return true
+    was is none
+      and author.id == key.1
+      and before.waiting_days.has(qualifying.post_of(key, row))
+      and after.specialties.get((key.0, key.1)) == row.specialty
+      and not has_begun(after, key, now)
+  })
+}
+
+pub fn has_begun(db: State, key: StandInKey, now: Moment) -> Bool {
+  campaign = db.campaigns.get(key.0) else return false
+  shifts.of(campaign.details.timing).get(key.2) is some(shift) and shift.starts <= now
+}
+
 pub fn none_has_lapsed(before: State, after: State, now: Moment) -> Bool {
   all_touched(before, after, now, schedule => {
     waiting = after.waiting_days.all().under(schedule.campaign_id).keys()
-    qualifying.which_qualify(after, schedule, waiting).all(it => it)
+    posts = waiting + qualifying.filled_posts(after, schedule)
+    qualifying.which_qualify(after, schedule, posts).all(it => it)
   })
 }
 
@@ -26,12 +45,12 @@ pub fn none_has_lapsed(before: State, after: State, now: Moment) -> Bool {
 pub fn only_those_three_drop_a_day(before: State, after: State, author: Author, now: Moment) -> Bool {
   all_touched(before, after, now, schedule => {
     id = schedule.campaign_id
-    dropped = before.waiting_days.all()
-      .under(id)
-      .keys()
-      .filter(post => not after.waiting_days.has(post) and not is_party(author, post))
+    waiting = before.waiting_days.all().under(id).keys()
+    gone = waiting.filter(post => not after.waiting_days.has(post))
+      + qualifying.filled_posts(before, schedule).filter(post => not qualifying.is_filled(after, post))
+    unasked = gone.filter(post => not is_party(author, post))
     are_times_corrected(before, after, id)
-      or qualifying.which_qualify(after, schedule, dropped).all(it => not it)
+      or qualifying.which_qualify(after, schedule, unasked).all(it => not it)
   })
 }
 

@@ -1,12 +1,16 @@
-// Asking a colleague to stand in on a pair's open days.
+// Asking a colleague to stand in on a pair's open days, answering, and releasing a day.
 import calls
 import extra/text_order
 import server/backend { Now, Tx, User }
-import ./access { Schedule }
+import ../share/clock { LocalShift }
+import ./access { Planner, Schedule }
 import ./account { Named }
 import ./qualifying { post_for }
 import ./rosters
-import ./state { PairKey, State }
+import ./sharing { Taker }
+import ./shifts { Shift }
+import ./state { PairKey, Post, StandIn, State }
+import ./zones
 
 // ## What a pair does
 
@@ -23,9 +27,7 @@ export query offered(user: User, now: Now, db: State, id: Text) -> List<Colleagu
 }
 
 fn colleagues_for(db: State, schedule: Schedule, pair: PairKey) -> List<Colleague> {
-  open_days = List
-    .filled_by(schedule.shifts.size, day => day)
-    .filter(day => day >= schedule.begun and qualifying.is_open(db, pair, day))
+  open_days = List.filled_by(schedule.shifts.size, day => day).filter(day => is_open(db, pair, day))
   access.colleagues(db, pair).map(planner_id => {
     posts = open_days.map(day => post_for(pair, planner_id, day))
     qualify = qualifying.which_qualify(db, schedule, posts)
@@ -37,6 +39,11 @@ fn colleagues_for(db: State, schedule: Schedule, pair: PairKey) -> List<Colleagu
     asked = days.filter(day => db.waiting_days.has(post_for(pair, planner_id, day)))
     Colleague { planner: account.named(db, planner_id), days, asked }
   })
+}
+
+fn is_open(db: State, pair: PairKey, day: Size) -> Bool {
+  db.rosters.get(pair)?.takers.get(day) == Taker.nobody
+    and qualifying.stand_in_on(db, pair, day) is none
 }
 
 // A day that's already waiting stays in the name of whoever asked first.
@@ -66,12 +73,13 @@ fn check_can_ask(db: State, schedule: Schedule, pair: PairKey, colleague_id: Str
   posts = days.map(day => post_for(pair, colleague_id, day))
   qualify = qualifying.which_qualify(db, schedule, posts)
   for i, day in days {
-    if qualify[i] { continue }
     check_to_come(schedule, day)
-    if not qualifying.is_open(db, pair, day) { fail calls.invalid("Day {day + 1} isn't open.") }
-    fail calls.invalid(
-      "{account.name_of(db, colleague_id)} isn't free on day {day + 1}. It's outside their hours, or they have another seat."
-    )
+    if not is_open(db, pair, day) { fail calls.invalid("Day {day + 1} isn't open.") }
+    if not qualify[i] {
+      fail calls.invalid(
+        "{account.name_of(db, colleague_id)} isn't free on day {day + 1}. It's outside their hours, or they have another seat."
+      )
+    }
   }
 }
 
@@ -89,5 +97,93 @@ export mutation withdraw(
   days: List<Size>,
 ) {
   pair = access.own_pair(db, tx, id, partner_id)
-  for day in days { db.waiting_days.remove(post_for(pair, colleague_id, day)) }
+  for day in days {
+    post = post_for(pair, colleague_id, day)
+    if qualifying.is_filled(db, post) {
+      fail calls.invalid("{account.name_of(db, colleague_id)} has already accepted day {day + 1}.")
+    }
+
+    db.waiting_days.remove(post)
+  }
+}
+
+// ## What a colleague does
+
+// What a colleague goes by when they answer.
+pub data AskedDay { asker_id: Text, day: Size, shift: Shift }
+
+// `local` is the shift on the colleague's own clocks.
+pub data Waiting { asked: AskedDay, asker_name: Text, local: LocalShift }
+
+export query waiting(user: User, now: Now, db: State, id: Text) -> List<Waiting> {
+  schedule = access.find_schedule(db, id, now)
+  place = zones.saved(access.own_hours(db, user, id)?.zone else return [])
+  access.own_waiting_days(db, user, schedule).map(((day, asker_id)) => Waiting {
+    asked: AskedDay { asker_id, day, shift: schedule.shifts[day] },
+    asker_name: account.name_of(db, asker_id),
+    local: schedule.shifts[day].on_clocks(place),
+  })
+}
+
+// Any other colleague's request for one of these days lapses with this change.
+export mutation accept(edit db: State, edit tx: Tx, id: Text, days: List<AskedDay>) {
+  me = access.acting_planner(db, tx, id)
+  schedule = access.find_schedule(db, id, tx.now)
+  workable = access.workable_days(db, schedule, me.id)
+  for asked in days {
+    post = check_can_accept(db, schedule, me, workable, asked)
+    db.waiting_days.remove(post)
+    row = StandIn { first_id: post.3, second_id: post.4, specialty: me.specialty }
+    db.stand_ins.insert((id, me.id, asked.day), row)
+  }
+}
+
+// A day that isn't waiting gets one answer, so that it tells nothing of the pair's roster.
+fn check_can_accept(
+  db: State,
+  schedule: Schedule,
+  me: Planner,
+  workable: [Bool],
+  asked: AskedDay,
+) -> Post {
+  day = asked.day
+  check_to_come(schedule, day)
+  if asked.shift != schedule.shifts[day] {
+    fail calls.invalid("The time of day {day + 1} has changed. Take another look.")
+  }
+
+  if not workable[day] {
+    fail calls.invalid("Your hours don't contain all of day {day + 1}.")
+  }
+
+  if db.stand_ins.has((me.campaign_id, me.id, day))
+      or qualifying.has_own_seat(db, me.campaign_id, me.id, day) {
+    fail calls.invalid("You already have a seat on day {day + 1}.")
+  }
+
+  if access.waiting_for(db, me, asked.asker_id, day) is some(post)
+      and qualifying.is_open_to(db, post)
+      and access.is_colleague(db, qualifying.pair_of(post), me.id) {
+    return post
+  }
+
+  fail calls.invalid(
+    "Day {day + 1} isn't waiting for you. It may have been withdrawn, or someone else may have it."
+  )
+}
+
+// A day that's no longer waiting needs no answer.
+export mutation decline(edit db: State, edit tx: Tx, id: Text, days: List<AskedDay>) {
+  me = access.acting_planner(db, tx, id)
+  for asked in days {
+    db.waiting_days.remove(access.waiting_for(db, me, asked.asker_id, asked.day) else continue)
+  }
+}
+
+// ## What any of the three does
+
+export mutation release(edit db: State, edit tx: Tx, id: Text, stand_in_id: Text, day: Size) {
+  access.check_can_release(db, access.acting_planner(db, tx, id), stand_in_id, day)
+  check_to_come(access.find_schedule(db, id, tx.now), day)
+  db.stand_ins.remove((id, stand_in_id, day))
 }

@@ -1,4 +1,5 @@
-import server/scenarios { TestClient, stored_rows }
+import tasks
+import server/scenarios { TestClient, stored_rows, wait }
 import ./account { signed_in }
 import ./entries { entered, save_entry }
 import ./main { play }
@@ -54,6 +55,43 @@ pub fn Member.asks(self, id: Str, colleague: Member, days: [Size]) {
 
 pub fn Member.withdraws(self, id: Str, colleague: Member, days: [Size]) {
   @client.send(Server.stand_ins.withdraw(id, partner_id(id, @client), colleague.id, indexes(days)))
+}
+
+// The days on this colleague's screen that are waiting, from everyone or from the one who is named.
+pub fn Member.sees(self, id: Str, days: [Size], from: Str? = none) -> List<AskedDay> {
+  found = @client.send(Server.stand_ins.waiting(id))
+    .filter(it => days.has(it.asked.day + 1) and (from is none or from == it.asker_name))
+  expect found.size >= days.size
+  found.map(it => it.asked)
+}
+
+pub fn Member.accepts(self, id: Str, days: [Size], from: Str? = none) {
+  @client.send(Server.stand_ins.accept(id, @sees(id, days, from)))
+}
+
+pub fn Member.declines(self, id: Str, days: [Size]) {
+  @client.send(Server.stand_ins.decline(id, @sees(id, days)))
+}
+
+pub fn Member.releases(self, id: Str, stand_in: Member, day: Size) {
+  @client.send(Server.stand_ins.release(id, stand_in.id, day - 1))
+}
+
+pub fn Member.waiting_days(self, id: Str) -> List<Text> {
+  @client.send(Server.stand_ins.waiting(id)).map(it => "{it.asker_name} {it.asked.day + 1}")
+}
+
+// The ticket's second case. Cy stands in on days 4 and 6, and Di on day 5.
+pub fn covered_crew() -> Crew {
+  crew = gusev_crew()
+  Crew { id, ann, bo, cy, di, .. } = copy crew
+  ann.asks(id, cy, [4, 5, 6])
+  bo.asks(id, di, [4, 5])
+  cy.accepts(id, [4, 6])
+  cy.declines(id, [5])
+  di.accepts(id, [5])
+  wait(10m)
+  crew
 }
 
 // Who qualifies for which days. A day that's waiting has a question mark.
@@ -163,5 +201,120 @@ test "a waiting day outlasts changes that leave its colleague qualified" {
     ann.client.send(Server.rosters.even_out(id, bo.id))
     change_campaign(id, campaign => { campaign.timing.day_count = 7 })
     expect ann.offered(id)[0] == "cy 4? 5?"
+  })
+}
+
+// ## Answering
+
+test "the first colleague to accept a day gets it, and an old screen is refused whole" {
+  play(() => {
+    Crew { id, ann, bo, cy, di, .. } = gusev_crew()
+    ann.asks(id, cy, [4, 5, 6])
+    bo.asks(id, di, [4, 5])
+    ann.asks(id, di, [4])
+    expect di.waiting_days(id) == ["bo 4", "bo 5"]
+    old_screen = di.sees(id, [4, 5]).reversed()
+    cy.accepts(id, [4, 6])
+    cy.declines(id, [5])
+    expect di.client.send(Server.stand_ins.accept(id, old_screen)) fails e
+      and e.message.starts_with("Day 4 isn't waiting for you.")
+    expect ann.offered(id) == ["cy 5", "di 5?", "eve 5"] and di.waiting_days(id) == ["bo 5"]
+    expect ann.asks(id, cy, [4]) fails e and e.message == "Day 4 isn't open."
+    expect ann.withdraws(id, cy, [4]) fails e and e.message == "cy has already accepted day 4."
+
+    bo.asks(id, cy, [5])
+    expect cy.waiting_days(id) == ["bo 5"]
+    di.accepts(id, [5])
+    expect ann.offered(id).is_empty() and stored_rows("waiting_days").is_empty()
+  })
+}
+
+test "nobody accepts a day that wasn't asked of them, or that has been withdrawn" {
+  play(() => {
+    Crew { id, ann, bo, cy, di, .. } = gusev_crew()
+    ann.asks(id, cy, [4])
+    accepting = Server.stand_ins.accept(id, cy.sees(id, [4]))
+    expect di.client.send(accepting) fails e and e.message.contains("isn't waiting for you")
+    expect signed_in("admin").send(accepting) fails e and e.kind is :forbidden
+    di.client.send(Server.stand_ins.decline(id, cy.sees(id, [4])))
+    expect cy.waiting_days(id) == ["ann 4"]
+    bo.withdraws(id, cy, [4])
+    expect cy.client.send(accepting) fails e and e.message.contains("isn't waiting for you")
+    expect stored_rows("stand_ins").is_empty()
+  })
+}
+
+test "accepting is refused with the reason, if the day no longer suits the colleague" {
+  reason = each("Your hours", "You already have a seat", "Day 4 has already", "The time of day 4")
+  play(() => {
+    Crew { id, ann, cy, eve, .. } = gusev_crew()
+    ann.asks(id, cy, [4])
+    old_screen = cy.sees(id, [4])
+    match reason {
+      "Your hours" => save_entry(cy.client, id, daily("14:01", "02:00"))
+      "You already have a seat" => pair_up(id, cy, eve)
+      "Day 4 has already" => wait_until(13, "14:00")
+      else => {
+        change_campaign(id, campaign => { campaign.timing.length.hours = 7 })
+        ann.asks(id, cy, [4])
+      }
+    }
+
+    expect cy.client.send(Server.stand_ins.accept(id, old_screen)) fails e
+      and e.message.starts_with(reason)
+    expect cy.waiting_days(id).is_empty() == (reason != "The time of day 4")
+  })
+}
+
+test "a colleague whom two pairs ask for one day can stand in for only one" {
+  play(() => {
+    Crew { id, ann, cy, .. } = gusev_crew()
+    gus = member(id, "gus", "08:00", "18:00")
+    pair_up(id, gus, member(id, "hal", "12:00", "20:00"))
+    for asker in [copy ann, copy gus] { asker.asks(id, cy, [4]) }
+    expect cy.accepts(id, [4]) fails e and e.message == "You already have a seat on day 4."
+    from_gus = cy.sees(id, [4], from: "gus")
+    cy.accepts(id, [4], from: "ann")
+    expect cy.client.send(Server.stand_ins.accept(id, from_gus)) fails e
+      and e.message == "You already have a seat on day 4."
+    expect gus.offered(id) == ["cy 5 6", "di 4 5", "eve 5 6"]
+    expect gus.asks(id, cy, [4]) fails e and e.message.starts_with("cy isn't free on day 4.")
+  })
+}
+
+test "if two colleagues accept a day at the same moment, exactly one gets it" {
+  play(() => {
+    Crew { id, ann, di, eve, .. } = gusev_crew()
+    colleagues = [di, eve]
+    for colleague in colleagues { ann.asks(id, colleague, [5]) }
+    accepting = Server.stand_ins.accept(id, colleagues[0].sees(id, [5]))
+    simulate(only: [], () => {
+      statuses = tasks.map_index(2, i => colleagues[i].client.post_call(accepting).status())
+      expect statuses.sorted() == [200, 400] and stored_rows("stand_ins").size == 1
+    })
+  })
+}
+
+// ## Releasing
+
+test "the stand-in or either partner releases a day, and old requests don't come back" {
+  who = each(0..3)
+  play(() => {
+    Crew { id, ann, bo, cy, di, .. } = covered_crew()
+    expect di.releases(id, cy, 4) fails e and e.message.contains("isn't yours to release")
+    expect signed_in("admin").send(Server.stand_ins.release(id, cy.id, 3)) fails e
+      and e.kind is :forbidden
+    [copy ann, bo, copy cy][who].releases(id, cy, 4)
+    expect ann.offered(id) == ["cy 4", "di 4"] and di.waiting_days(id).is_empty()
+  })
+}
+
+test "a day can't be released once its shift has begun" {
+  play(() => {
+    Crew { id, ann, cy, .. } = covered_crew()
+    wait_until(13, "14:00")
+    for planner in [ann, copy cy] {
+      expect planner.releases(id, cy, 4) fails e and e.message == "Day 4 has already begun."
+    }
   })
 }

@@ -46,6 +46,21 @@ pub data WorkedDays { days: List<Size> }
 // in order.
 pub type Post = (Text, Text, Size, Text, Text)
 
+// A campaign's id, a stand-in's, and the day. The key leaves no room for a second pair that day.
+pub type StandInKey = (Text, Text, Size)
+
+// The pair for whom someone stands in, and its specialty.
+pub data StandIn { first_id: Text, second_id: Text, specialty: Text }
+
+// A seat is a campaign's id, two partners' ids in order, and a day.
+pub data StandInIndexes { seat: store.Index<(Text, Text, Text, Size)> }
+
+pub StandInIndexes is store.Indexes<StandInKey, StandIn> {
+  fn add_keys(edit self, key: StandInKey, row: StandIn) {
+    @seat.add((key.0, row.first_id, row.second_id, key.2))
+  }
+}
+
 pub type State {
   // By user id. Show these to others, and not email addresses.
   pub names: store.Table<Text, UserName> = store.Table(),
@@ -67,6 +82,7 @@ pub type State {
 
   // The days on which a colleague has been asked to stand in, each with the id of who asked.
   pub waiting_days: store.Table<Post, Text> = store.Table(),
+  pub stand_ins: store.Table<StandInKey, StandIn, store.InMemory, StandInIndexes> = store.Table(),
 }
 
 pub State is store.Tables
@@ -108,6 +124,7 @@ pub State is saved_state.Stored {
       rosters: _,
       worked: _,
       waiting_days: _,
+      stand_ins: _,
     } = after
 
     author = Author { id: tx.user_id, is_lead: tx.role >= Role.lead.rank() }
@@ -187,6 +204,9 @@ pub State is saved_state.Stored {
     is_asked_by_pair = stand_in_rules.pairs_ask(before, after, author)
     tx.guard_rule("only one of a pair asks for a stand-in, in their own name", is_asked_by_pair)
 
+    is_accepted = stand_in_rules.stand_ins_accept(before, after, author, tx.now)
+    tx.guard_rule("you stand in only on a day that you were asked for and accepted", is_accepted)
+
     do_all_qualify = stand_in_rules.none_has_lapsed(before, after, tx.now)
     tx.guard_rule("a colleague has or waits on only days that they qualify for", do_all_qualify)
 
@@ -215,6 +235,10 @@ pub State is saved_state.Stored {
     checks.guard_rule(
       "an entry has a campaign, a specialty and the planner's own hours",
       rules.changed_entries_are_whole(before, after),
+    )
+    checks.guard_rule(
+      "a stand-in has one of a pair's days to themselves",
+      rules.changed_stand_ins_are_sound(before, after),
     )
 
     // At a start, `before` is empty. This then tests every row for all that the proofs in `rules`

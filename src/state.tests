@@ -324,6 +324,36 @@ test "only one of a pair asks for a stand-in, in their own name" {
   expect broken_rule(before, "bo", db => db.waiting_days.put(post("cy"), "bo")) is not none
 }
 
+fn force_stand_in(edit db: State, id: Str, day: Size = 2, specialty: Str = "Mobility") {
+  db.stand_ins.put(("c", id, day), StandIn { first_id: "ann", second_id: "bo", specialty })
+}
+
+fn state_with_a_stand_in() -> State {
+  var db = state_with_a_request()
+  db.waiting_days.clear()
+  force_stand_in(edit db, "cy")
+  db
+}
+
+test "you stand in only on a day that you were asked for and accepted" {
+  (who, stand_in_id) = (each("ann", "cy", "di", "lead"), each("cy", "di"))
+  specialty = each("Mobility", "Arm")
+  broken = broken_rule(
+    state_with_a_request(),
+    who,
+    db => force_stand_in(edit db, stand_in_id, specialty: specialty),
+  )
+
+  expect (broken is none) == (who == "cy" and stand_in_id == "cy" and specialty == "Mobility")
+}
+
+test "a release doesn't start on a seat with two people, or on a stand-in with no such seat" {
+  var db = state_with_a_stand_in()
+  expect rules.has_sound_rows(db)
+  force_stand_in(edit db, "di", each(2, 8))
+  expect not rules.has_sound_rows(db)
+}
+
 // `broken_rule` drops what has lapsed before it runs the rules, as every change does. This doesn't.
 fn is_left_lapsed(before: State, make_edit: fn(edit State)) -> Bool {
   var after = copy before
@@ -331,9 +361,10 @@ fn is_left_lapsed(before: State, make_edit: fn(edit State)) -> Bool {
   not stand_in_rules.none_has_lapsed(before, after, during_day_one)
 }
 
-test "a colleague waits on only days that they qualify for" {
-  before = state_with_a_request()
-  expect not is_left_lapsed(before, db => db.waiting_days.put(post("di"), "ann"))
+test "a colleague has or waits on only days that they qualify for" {
+  has_it = each(false, true)
+  before = if has_it { state_with_a_stand_in() } else { state_with_a_request() }
+  expect is_left_lapsed(before, db => db.waiting_days.put(post("di"), "ann")) == has_it
   for unfit in [post("di", 0), post("di", 1), post("di", 3), post("di", 8), post("ed")] {
     expect is_left_lapsed(before, db => db.waiting_days.put(unfit, "ann"))
   }
@@ -343,8 +374,10 @@ test "a colleague waits on only days that they qualify for" {
   expect is_left_lapsed(before, db => force_split(edit db))
 }
 
-test "only the pair or the colleague drops a waiting day that still fits" {
+test "only the pair or the colleague drops a day that still fits" {
   who = each("ann", "bo", "cy", "di", "lead", "")
   broken = broken_rule(state_with_a_request(), who, db => db.waiting_days.remove(post("cy")))
   expect (broken is none) == (who is "ann" | "bo" | "cy")
+  expect broken_rule(state_with_a_stand_in(), who, db => db.stand_ins.remove(("c", "cy", 2)))
+    == broken
 }
