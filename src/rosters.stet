@@ -29,7 +29,8 @@ export query mine(user: User, now: Now, db: State, id: Text) -> Roster? {
   Roster { partner_name: account.name_of(db, partner_id), partner_id, days }
 }
 
-// Either partner may take a day or hand it over, as long as whoever gets it can work it.
+// Either partner may take a day or hand it over, as long as whoever gets it can work it, and isn't
+// standing in that day.
 export mutation assign(
   edit db: State,
   edit tx: Tx,
@@ -44,6 +45,7 @@ export mutation assign(
       == ((old db).specialties.has((id, my_id))
         and (old db).partners.row((id, my_id)) == partner_id
         and planned.begun <= day < planned.shifts.size
+        and (old db).stand_ins.row((id, if to_me { my_id } else { partner_id }, day)) is none
         and access.can_work(
           old db,
           id,
@@ -69,6 +71,11 @@ export mutation assign(
     fail calls.invalid("Your partner's hours don't contain all of that shift.")
   }
 
+  if db.stand_ins.has((id, if to_me { me.id } else { partner_id }, day)) {
+    who = if to_me { "You're" } else { "Your partner is" }
+    fail calls.invalid("{who} standing in for another pair that day.")
+  }
+
   days[day].taker = if to_me { :first } else { :second }
   store(edit db, schedule, me.id, partner_id, days.map(it => it.taker))
   prove roster_rules.is_fitting(db, key_of(id, me.id, partner_id), tx.now)
@@ -80,7 +87,8 @@ export mutation even_out(edit db: State, edit tx: Tx, id: Text, partner_id: Text
   schedule = access.find_schedule(db, id, tx.now)
   (_, first_id, second_id) = key_of(id, me.id, partner_id)
   var days = days_of(db, schedule, first_id, second_id)
-  for day in schedule.begun..days.size { days[day].taker = :nobody }
+  preferred = preferred_takers(db, schedule, first_id, second_id)
+  for day in schedule.begun..days.size { days[day].taker = preferred[day] }
   store(edit db, schedule, first_id, second_id, sharing.share(days, schedule.begun))
 }
 
@@ -165,14 +173,44 @@ pub fn days_of(db: State, schedule: Schedule, first_id: Str, second_id: Str) -> 
 
   first_can = access.workable_days(db, schedule, first_id)
   second_can = access.workable_days(db, schedule, second_id)
-  mend(load(db, schedule.campaign_id, first_id, second_id), first_can, second_can, schedule.begun)
+  saved = load(db, schedule.campaign_id, first_id, second_id)
+  preferred = preferred_takers(db, schedule, first_id, second_id)
+  mend(saved, preferred, first_can, second_can, schedule.begun)
 }
 
-fn mend(saved: [Taker], first_can: [Bool], second_can: [Bool], begun: Size) -> List<Day> {
+// Who gets each day to come that's being shared out, if they can work it. That's the partner of
+// someone who stands in that day, and otherwise it makes no difference.
+fn preferred_takers(db: State, schedule: Schedule, first_id: Str, second_id: Str) -> List<Taker> {
+  first_is_away = days_standing_in(db, schedule, first_id)
+  second_is_away = days_standing_in(db, schedule, second_id)
+  List.filled_by(schedule.shifts.size, day => {
+    if day < schedule.begun or first_is_away[day] == second_is_away[day] {
+      Taker.nobody
+    } else if first_is_away[day] {
+      Taker.second
+    } else {
+      Taker.first
+    }
+  })
+}
+
+// For each day, whether this planner stands in for a pair.
+pub fn days_standing_in(db: State, schedule: Schedule, planner_id: Str) -> List<Bool> {
+  keys = db.stand_ins.all().under((schedule.campaign_id, planner_id)).keys()
+  List.filled_by(schedule.shifts.size, day => keys.any(key => key.2 == day))
+}
+
+fn mend(
+  saved: [Taker],
+  preferred: [Taker],
+  first_can: [Bool],
+  second_can: [Bool],
+  begun: Size,
+) -> List<Day> {
   var days = List.filled_by(first_can.size, i => Day {
     first_can: first_can[i],
     second_can: second_can[i],
-    taker: saved.get(i) else :nobody,
+    taker: if saved.get(i) is some(taker) and taker != :nobody { taker } else { preferred[i] },
   })
 
   takers = sharing.share(days, begun)

@@ -1,14 +1,16 @@
 import tasks
 import server/scenarios { TestClient, stored_rows, wait }
+import ../share/hours { Hours, TimeOff }
 import ./account { signed_in }
 import ./entries { entered, save_entry }
 import ./main { play }
 import ./partnerships { send_accept, send_ask }
 import ./people
-import ./rosters { partner_id }
-import ./samples { daily, gusev }
+import ./rosters { partner_id, roster_text }
+import ./samples { daily, date, gusev }
 import ./setup { change_campaign }
 import ./worked_days { wait_until }
+import ./matches
 
 with scenarios
 
@@ -316,5 +318,84 @@ test "a day can't be released once its shift has begun" {
     for planner in [ann, copy cy] {
       expect planner.releases(id, cy, 4) fails e and e.message == "Day 4 has already begun."
     }
+  })
+}
+
+// ## The stand-in's own roster
+
+pub fn take_14_march_off(id: Str, eve: Member) {
+  day_off = TimeOff { id: 1, first: date("2027-03-14"), last: date("2027-03-14") }
+  save_entry(eve.client, id, Hours { ..daily("16:00", "02:00"), time_off: [day_off] })
+}
+
+// Whichever of the two stands in, the totals alone would give day 5 to one of them.
+test "a stand-in's own roster gives that day to their partner, and it can't be swapped" {
+  does_di_stand_in = each(true, false)
+  play(() => {
+    Crew { id, ann, di, eve, .. } = gusev_crew()
+    (stand_in, partner) = if does_di_stand_in { (copy di, copy eve) } else { (copy eve, copy di) }
+    ann.asks(id, stand_in, [5])
+    stand_in.accepts(id, [5])
+    pair_up(id, di, eve)
+    roster = if does_di_stand_in { "...MPP" } else { "...MMP" }
+    expect roster_text(id, di.client) == roster
+    di.client.send(Server.rosters.even_out(id, eve.id))
+    expect roster_text(id, di.client) == roster
+
+    expect stand_in.client.send(Server.rosters.assign(id, partner.id, 4, true)) fails e
+      and e.message == "You're standing in for another pair that day."
+    expect partner.client.send(Server.rosters.assign(id, stand_in.id, 4, false)) fails e
+      and e.message == "Your partner is standing in for another pair that day."
+    expect stored_rows("stand_ins").size == 1
+  })
+}
+
+test "if only the stand-in can work their own pair's day, that seat comes first" {
+  play(() => {
+    Crew { id, ann, di, eve, .. } = covered_crew()
+    pair_up(id, di, eve)
+    take_14_march_off(id, eve)
+    expect roster_text(id, di.client) == "...MMP" and ann.offered(id) == ["cy 5"]
+  })
+}
+
+test "a colleague who has a partner qualifies on the days that they don't have, until they take one" {
+  play(() => {
+    Crew { id, ann, di, eve, .. } = gusev_crew()
+    pair_up(id, di, eve)
+    di.client.send(Server.rosters.assign(id, eve.id, 4, false))
+    ann.asks(id, di, [5])
+    expect ann.offered(id) == ["cy 4 5 6", "di 5?"]
+    for to_me in [true, false] { di.client.send(Server.rosters.assign(id, eve.id, 4, to_me)) }
+    expect ann.offered(id) == ["cy 4 5 6", "di 5"]
+  })
+}
+
+test "if two who stand in on the same day pair up, just one of them is released" {
+  play(() => {
+    Crew { id, ann, di, eve, .. } = covered_crew()
+    gus = member(id, "gus", "08:00", "18:00")
+    pair_up(id, gus, member(id, "hal", "12:00", "20:00"))
+    gus.asks(id, eve, [5])
+    eve.accepts(id, [5])
+    pair_up(id, di, eve)
+    is_dis = roster_text(id, di.client) == "...MMP"
+    expect is_dis or roster_text(id, di.client) == "...MPP"
+    expect ann.offered(id).has("cy 5") == is_dis and gus.offered(id).has("cy 5") != is_dis
+  })
+}
+
+test "days as a stand-in count in no ranking, and in no totals that are evened out" {
+  play(() => {
+    Crew { id, cy, .. } = covered_crew()
+    expect cy.client.send(Server.matches.list(id)).map(it => it.offer.days_together) == [3, 3]
+
+    // Cy's partner has to take days 4 and 6, so Cy gets one more of the four that both can work.
+    gus = member(id, "gus", "00:00", "00:00")
+    save_entry(cy.client, id, daily("00:00", "00:00"))
+    pair_up(id, cy, gus)
+    cy.client.send(Server.rosters.even_out(id, gus.id))
+    roster = roster_text(id, cy.client)
+    expect roster[3] == 'P' and roster[5] == 'P' and roster.bytes.count(it => it == 'M') == 3
   })
 }
