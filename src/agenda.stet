@@ -17,6 +17,7 @@ pub data Duty {
   shift: Shift,
   zone: Text,
   local: LocalShift,
+  is_stand_in: Bool,
   has_clash: Bool = false,
 }
 
@@ -75,13 +76,23 @@ pub fn duties_in(db: State, user: User, id: Str, now: Moment) -> List<Duty> {
   schedule = access.find_schedule(db, id, now)
   days = me.partner_id.map(partner_id => rosters.days_of(db, schedule, user.id, partner_id)) else []
   worked = access.own_worked_days(db, user, schedule)
-  duties_on(days, worked, schedule, access.find_campaign(db, id).details.name, zone, now)
+  campaign_name = access.find_campaign(db, id).details.name
+  duties_on(days, worked, stand_in_days(db, schedule, user.id), schedule, campaign_name, zone, now)
+}
+
+// As with a roster, what's saved is brought up to date with the planner's hours.
+fn stand_in_days(db: State, schedule: Schedule, planner_id: Str) -> List<Bool> {
+  saved = rosters.days_standing_in(db, schedule, planner_id)
+  if not saved.has(true) { return saved }
+  workable = access.workable_days(db, schedule, planner_id)
+  List.filled_by(saved.size, day => saved[day] and (day < schedule.begun or workable[day]))
 }
 
 // `days` is the planner's roster, which is empty if they have no partner.
 fn duties_on(
   days: [Day],
   worked: [Bool],
+  stands_in: [Bool],
   schedule: Schedule,
   campaign_name: Str,
   zone: Str,
@@ -90,7 +101,7 @@ fn duties_on(
   place = zones.saved(zone)
   var duties = List<Duty>()
   for day, shift in schedule.shifts {
-    if (days.get(day)?.taker == :first or worked[day]) and shift.ends > now {
+    if (days.get(day)?.taker == :first or worked[day] or stands_in[day]) and shift.ends > now {
       duties.push(Duty {
         campaign_id: schedule.campaign_id,
         campaign_name,
@@ -98,6 +109,7 @@ fn duties_on(
         shift,
         zone,
         local: shift.on_clocks(place),
+        is_stand_in: stands_in[day],
       })
     }
   }

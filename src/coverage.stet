@@ -10,13 +10,14 @@ import ./rosters
 import ./sharing { Taker }
 import ./state { State }
 
-pub data Pair { first: Named, second: Named, takers: List<Taker> }
+pub data Pair { first: Named, second: Named, takers: List<Taker>, stand_ins: List<Named?> }
 pub data Unpaired { planner: Named, workable: List<Bool> }
 
 // `days` says, for each day, whether this planner worked it in a partnership that has ended.
 pub data Worked { planner: Named, days: List<Bool> }
 
-// `covered` says, for each day, whether anyone worked it or any pair has someone on it.
+// `covered` says, for each day, whether anyone worked it or any pair has someone on it, who may
+// be a stand-in.
 pub data Cover {
   key specialty: Text,
   covered: List<Bool>,
@@ -38,6 +39,7 @@ spec fn shows_the_gaps(db: State, schedule: Schedule, cover: Cover) -> Bool {
     cover.covered[day] == any pair in cover.pairs {
       access.can_work(db, schedule.campaign_id, pair.first.id, schedule.shifts[day])
         or access.can_work(db, schedule.campaign_id, pair.second.id, schedule.shifts[day])
+        or pair.stand_ins[day] is not none
     }
   }
 }
@@ -92,11 +94,13 @@ pub fn cover_of(
     shows_the_gaps(db, schedule, result) and shows_the_past(db, schedule, result)
   }
 
-  (partners, singles) = sort_out(db, schedule.campaign_id, planner_ids)
+  id = schedule.campaign_id
+  (partners, singles) = sort_out(db, id, planner_ids)
   pairs = partners.map(((first, second)) => Pair {
     first,
     second,
     takers: rosters.days_of(db, schedule, first.id, second.id).map(day => day.taker),
+    stand_ins: rosters.stand_ins_of(db, schedule, rosters.key_of(id, first.id, second.id)),
   })
 
   unpaired = singles.map(planner => Unpaired {
@@ -139,7 +143,8 @@ fn sort_out(db: State, id: Str, planner_ids: [Text]) -> (List<(Named, Named)>, L
 
 fn covered_by(pairs: [Pair], worked: [Worked], day_count: Size) -> List<Bool> {
   List.filled_by(day_count, day => {
-    pairs.any(pair => pair.takers[day] != :nobody) or worked.any(it => it.days[day])
+    pairs.any(pair => pair.takers[day] != :nobody or pair.stand_ins[day] is not none)
+      or worked.any(it => it.days[day])
   })
 }
 

@@ -3,16 +3,18 @@ import calls
 import server/backend { Now, Tx, User }
 import ../share/hours { Hours }
 import ./access { Schedule }
-import ./account
+import ./account { Named }
 import ./availability
+import ./qualifying
 import ./roster_rules
 import ./rules
 import ./sharing { Day, Taker }
 import ./shifts { Shift }
 import ./state { PairKey, SavedRoster, State }
 
-// In `days`, the planner who asked for this is `first`, and their partner is `second`.
-pub data Roster { partner_id: Text, partner_name: Text, days: List<Day> }
+// In `days`, the planner who asked for this is `first`, and their partner is `second`. `stand_ins`
+// has whoever stands in on each day, which neither of them then takes.
+pub data Roster { partner_id: Text, partner_name: Text, days: List<Day>, stand_ins: List<Named?> }
 
 export query mine(user: User, now: Now, db: State, id: Text) -> Roster? {
   claim if db.campaigns.has(id) and db.specialties.has((id, user.id)) {
@@ -25,8 +27,19 @@ export query mine(user: User, now: Now, db: State, id: Text) -> Roster? {
   }
 
   partner_id = try access.find_planner(db, user.id, id)?.partner_id
-  days = days_of(db, access.find_schedule(db, id, now), user.id, partner_id)
-  Roster { partner_name: account.name_of(db, partner_id), partner_id, days }
+  schedule = access.find_schedule(db, id, now)
+  Roster {
+    partner_name: account.name_of(db, partner_id),
+    days: days_of(db, schedule, user.id, partner_id),
+    stand_ins: stand_ins_of(db, schedule, key_of(id, user.id, partner_id)),
+    partner_id,
+  }
+}
+
+pub fn stand_ins_of(db: State, schedule: Schedule, key: PairKey) -> List<Named?> {
+  List.filled_by(schedule.shifts.size, day => {
+    qualifying.stand_in_on(db, key, day).map(id => account.named(db, id))
+  })
 }
 
 // Either partner may take a day or hand it over, as long as whoever gets it can work it, and isn't

@@ -1,5 +1,5 @@
 import tasks
-import server/scenarios { TestClient, stored_rows, wait }
+import server/scenarios { TestClient, kill, start, stored_rows, wait }
 import ../share/hours { Hours, TimeOff }
 import ./account { signed_in }
 import ./entries { entered, save_entry }
@@ -7,10 +7,12 @@ import ./main { play }
 import ./partnerships { send_accept, send_ask }
 import ./people
 import ./rosters { partner_id, roster_text }
-import ./samples { daily, date, gusev }
+import ./samples { at, daily, date, gusev }
 import ./setup { change_campaign }
-import ./worked_days { wait_until }
+import ./worked_days { listed_days, wait_until, who_covers }
 import ./matches
+import ./coverage
+import ./agenda
 
 with scenarios
 
@@ -81,6 +83,18 @@ pub fn Member.releases(self, id: Str, stand_in: Member, day: Size) {
 
 pub fn Member.waiting_days(self, id: Str) -> List<Text> {
   @client.send(Server.stand_ins.waiting(id)).map(it => "{it.asker_name} {it.asked.day + 1}")
+}
+
+// Who has each day of this planner's roster, with a dot for one that's open.
+pub fn Member.roster(self, id: Str) -> Text {
+  roster = @client.send(Server.rosters.mine(id)) else return ""
+  names = List.filled_by(roster.days.size, day => match roster.days[day].taker {
+    :first => @name()
+    :second => copy roster.partner_name
+    :nobody => roster.stand_ins[day]?.name else "."
+  })
+
+  names.join(" ")
 }
 
 // The ticket's second case. Cy stands in on days 4 and 6, and Di on day 5.
@@ -356,6 +370,7 @@ test "if only the stand-in can work their own pair's day, that seat comes first"
     pair_up(id, di, eve)
     take_14_march_off(id, eve)
     expect roster_text(id, di.client) == "...MMP" and ann.offered(id) == ["cy 5"]
+    expect ann.roster(id) == "ann ann bo cy . cy" and listed_days(id, di.client) == [4, 5]
   })
 }
 
@@ -397,5 +412,98 @@ test "days as a stand-in count in no ranking, and in no totals that are evened o
     cy.client.send(Server.rosters.even_out(id, gus.id))
     roster = roster_text(id, cy.client)
     expect roster[3] == 'P' and roster[5] == 'P' and roster.bytes.count(it => it == 'M') == 3
+  })
+}
+
+// ## What's shown
+
+test "the pair and the lead see who stands in, and the days are on the stand-in's list" {
+  then = each("nothing", "restart", "even out")
+  play(() => {
+    Crew { id, ann, bo, cy, di, eve } = covered_crew()
+    if then == "even out" { bo.client.send(Server.rosters.even_out(id, ann.id)) }
+    if then == "restart" {
+      kill()
+      start([])
+    }
+
+    for shown in [ann.roster(id), bo.roster(id), who_covers(id)] {
+      expect shown == "ann ann bo cy di cy"
+    }
+
+    expect [cy, di, eve, ann].map(it => listed_days(id, it.client)) == [[4, 6], [5], [], [1, 2]]
+  })
+}
+
+test "a day that's only waiting is still open" {
+  play(() => {
+    Crew { id, ann, cy, .. } = gusev_crew()
+    ann.asks(id, cy, [4, 5, 6])
+    expect ann.roster(id) == "ann ann bo . . ." and who_covers(id) == "ann ann bo . . ."
+    expect listed_days(id, cy.client).is_empty() and cy.roster(id) == ""
+  })
+}
+
+pub type Change =
+  | cy_releases_day_4
+  | cy_ends_earlier
+  | bo_ends_later
+  | cy_joins_arm
+  | cy_leaves
+  | cy_is_disabled
+  | cy_is_removed
+  | day_6_is_dropped
+  | shifts_are_shorter
+
+pub fn make_change(crew: Crew, change: Change) {
+  (Crew { id, bo, cy, .. }, lead) = (copy crew, signed_in("admin"))
+  match change {
+    :cy_releases_day_4 => cy.releases(id, cy, 4)
+    :cy_ends_earlier => save_entry(cy.client, id, daily("14:00", "01:59"))
+    :bo_ends_later => save_entry(bo.client, id, daily("12:00", "22:00"))
+    :cy_joins_arm => save_entry(cy.client, id, daily("14:00", "02:00"), "Arm")
+    :cy_leaves => cy.client.send(Server.entries.leave(id))
+    :cy_is_disabled => lead.send(Server.people.set_disabled(cy.id, true))
+    :cy_is_removed => lead.send(Server.coverage.remove_planner(id, cy.id))
+    :day_6_is_dropped => {
+      change_campaign(id, campaign => { campaign.timing.day_count = 5 })
+      change_campaign(id, campaign => { campaign.timing.day_count = 6 })
+    }
+    :shifts_are_shorter => change_campaign(id, campaign => { campaign.timing.length.hours = 7 })
+  }
+}
+
+table roster_after(change: Change) -> Str {
+  :cy_releases_day_4                    => "ann ann bo . di cy"
+  :cy_ends_earlier or :day_6_is_dropped => "ann ann bo cy di ."
+  :bo_ends_later                        => "ann ann bo bo di cy"
+  :cy_joins_arm or :cy_leaves or :cy_is_disabled or :cy_is_removed => "ann ann bo . di ."
+  :shifts_are_shorter                   => "ann ann bo . . ."
+}
+
+test "a change releases just the days that it spoils" {
+  change = each(Change.all)
+  play(() => {
+    crew = covered_crew()
+    make_change(crew, change)
+    expect crew.ann.roster(crew.id) == roster_after(change)
+    expect who_covers(crew.id) == roster_after(change)
+  })
+}
+
+test "a day as a stand-in clashes with a shift in another campaign that it overlaps" {
+  var gale = gusev()
+  gale.timing.first_date = date("2027-03-13")
+  gale.timing.first_start = at("17:00")
+  gale.timing.day_count = 1
+  play(() => {
+    Crew { ann, cy, .. } = covered_crew()
+    id = signed_in("admin").send(Server.setup.add(gale))
+    save_entry(ann.client, id, daily("08:00", "18:00"))
+    save_entry(cy.client, id, daily("14:00", "02:00"))
+    pair_up(id, ann, cy)
+    duties = cy.client.send(Server.agenda.mine())
+    expect duties.map(it => (it.day + 1, it.is_stand_in, it.has_clash))
+      == [(4, true, true), (1, false, true), (6, true, false)]
   })
 }

@@ -5,6 +5,7 @@ import server/scenarios { TestClient, checkpoint, kill, move_clock, start, store
 import ../share/campaign { Specialties }
 import ./account { signed_in }
 import ./agenda
+import ./campaigns
 import ./coverage { Cover }
 import ./entries { entered, save_entry }
 import ./main { disable_the_old_way, play, play_with_old_accounts }
@@ -58,12 +59,14 @@ fn team_split_on_day_two(ending: Ending = :bo_ends_it) -> Team {
   team
 }
 
-// Who the lead is told has each day, whether on a roster or from a partnership that has ended.
+// Who the lead is told has each day, whether on a roster, as a stand-in or from a partnership that
+// has ended.
 pub fn takers_in(cover: Cover) -> List<Text> {
   List.filled_by(cover.covered.size, day => {
     names = cover.worked.filter(it => it.days[day]).map(it => it.planner.name)
       + cover.pairs.filter(it => it.takers[day] == :first).map(it => it.first.name)
       + cover.pairs.filter(it => it.takers[day] == :second).map(it => it.second.name)
+      + cover.pairs.filter_map(it => it.stand_ins[day]?.name)
     names.join("+")
   })
 }
@@ -80,8 +83,8 @@ pub fn who_covers(id: Str, specialty: Int = 0) -> Text {
 pub fn listed_days(id: Str, planner: TestClient) -> List<Int> {
   days = planner.send(Server.agenda.mine()).map(duty => duty.day + 1)
   file = planner.send(Server.agenda.calendar_file(id))
-  expect file.lines().filter_map(line => line.strip_prefix("SUMMARY:Meridiani: day ")?.to_int())
-    == days
+  summary: Text = "SUMMARY:{planner.send(Server.campaigns.one(id)).campaign.name}: day "
+  expect file.lines().filter_map(line => line.strip_prefix(summary)?.to_int()) == days
   days
 }
 
