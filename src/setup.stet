@@ -177,9 +177,14 @@ fn check_none_worked(db: State, id: Str, now: Moment) {
   if db.rosters.all().under(id).keys().any(key => roster_rules.has_worked(db, key, now)) {
     fail calls.invalid(times_are_fixed)
   }
+
+  begun = access.find_schedule(db, id, now).begun
+  if db.stand_ins.all().under(id).keys().any(key => key.2 < begun) {
+    fail calls.invalid(times_are_fixed)
+  }
 }
 
-const times_are_fixed = "A pair has already worked a shift, so the times are fixed. You can still change the number of days."
+const times_are_fixed = "Someone has already worked a shift, so the times are fixed. You can still change the number of days."
 
 // The same for partnerships that have ended, whose days also keep their specialty.
 fn check_worked_days_stay(db: State, id: Str, was: Campaign, campaign: Campaign) {

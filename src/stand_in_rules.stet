@@ -33,6 +33,17 @@ pub fn has_begun(db: State, key: StandInKey, now: Moment) -> Bool {
   shifts.of(campaign.details.timing).get(key.2) is some(shift) and shift.starts <= now
 }
 
+pub fn shifts_stay_put(before: State, after: State, now: Moment) -> Bool {
+  after.campaigns.all_changes(before.campaigns, (id, old_row, row) => {
+    was = shifts.of(old_row?.details.timing else return true)
+    is_now = shifts.of(row?.details.timing else return true)
+    before.stand_ins.all().under(id).keys().all(key => {
+      shift = was.get(key.2) else return true
+      is_now.get(key.2) == shift or (now < shift.starts and not after.stand_ins.has(key))
+    })
+  })
+}
+
 pub fn none_has_lapsed(before: State, after: State, now: Moment) -> Bool {
   all_touched(before, after, now, schedule => {
     waiting = after.waiting_days.all().under(schedule.campaign_id).keys()

@@ -1,3 +1,4 @@
+import calls { Seen }
 import tasks
 import server/scenarios { TestClient, kill, start, stored_rows, wait }
 import ../share/hours { Hours, TimeOff }
@@ -505,5 +506,95 @@ test "a day as a stand-in clashes with a shift in another campaign that it overl
     duties = cy.client.send(Server.agenda.mine())
     expect duties.map(it => (it.day + 1, it.is_stand_in, it.has_clash))
       == [(4, true, true), (1, false, true), (6, true, false)]
+  })
+}
+
+// ## Worked days
+
+test "a partnership's end keeps a stand-in's shift that has begun, and releases the rest" {
+  (time, day_4, listed) = each<(Str, Str, List<Int>)>(("13:59", ".", []), ("14:00", "cy", [4]))
+  play(() => {
+    Crew { id, ann, bo, cy, di, .. } = covered_crew()
+    wait_until(13, time)
+    bo.client.send(Server.partnerships.end(id, ann.id))
+    expect who_covers(id) == "ann ann bo {day_4} . ." and listed_days(id, di.client).is_empty()
+    wait_until(13, "21:59")
+    expect listed_days(id, cy.client) == listed
+    wait_until(13, "22:00")
+    expect listed_days(id, cy.client).is_empty()
+
+    cy.client.send(Server.entries.leave(id))
+    pair_up(id, ann, bo)
+    expect who_covers(id) == "ann ann bo {day_4} . ." and ann.roster(id) == ". . . . . ."
+  })
+}
+
+test "a stand-in's shift that has begun stays under its specialty, whatever becomes of them" {
+  change = each<Change>(:cy_joins_arm, :cy_leaves, :cy_is_disabled, :cy_is_removed)
+  play(() => {
+    crew = covered_crew()
+    Crew { id, ann, bo, .. } = copy crew
+    wait_until(13, "14:00")
+    make_change(crew, change)
+    expect ann.roster(id) == "ann ann bo cy di ." and who_covers(id) == ann.roster(id)
+    bo.client.send(Server.partnerships.end(id, ann.id))
+    expect who_covers(id) == "ann ann bo cy . ." and who_covers(id, specialty: 1) == ". . . . . ."
+  })
+}
+
+test "new hours don't take away a stand-in's shift that has begun" {
+  play(() => {
+    Crew { id, ann, bo, cy, .. } = covered_crew()
+    wait_until(13, "14:00")
+    save_entry(bo.client, id, daily("12:00", "22:00"))
+    save_entry(cy.client, id, daily("18:00", "02:00"))
+    expect ann.roster(id) == "ann ann bo cy di cy" and listed_days(id, cy.client) == [4, 6]
+  })
+}
+
+test "a stand-in's shift fixes the campaign's times, even if the pair has worked none" {
+  does_pair_split = each(false, true)
+  play(() => {
+    Crew { id, ann, bo, cy, .. } = gusev_crew()
+    for planner in [copy ann, copy bo] { save_entry(planner.client, id, daily("02:00", "03:00")) }
+    ann.asks(id, cy, [4])
+    cy.accepts(id, [4])
+    wait_until(13, "14:00")
+    if does_pair_split { bo.client.send(Server.partnerships.end(id, ann.id)) }
+    expect change_campaign(id, campaign => { campaign.timing.length.hours = 7 }) fails e
+      and e.message.contains("the times are fixed")
+    change_campaign(id, campaign => { campaign.timing.day_count = 5 })
+    expect who_covers(id) == ". . . cy ."
+  })
+}
+
+test "a stand-in doesn't get a worked day by a correction that moves their shift into the past" {
+  play(() => {
+    id = covered_crew().id
+    change_campaign(id, campaign => { campaign.timing.first_date = date("2027-02-24") })
+    expect who_covers(id) == ". . . . . ." and stored_rows("worked").is_empty()
+  })
+}
+
+test "a stand-in who is disabled after the campaign has no hours, but is still named" {
+  play(() => {
+    crew = covered_crew()
+    wait_until(17, "12:00")
+    make_change(crew, :cy_is_disabled)
+    expect stored_rows("hours").all(row => not row.key.contains(crew.cy.id))
+    expect stored_rows("hours").size == 4
+    expect crew.ann.roster(crew.id) == "ann ann bo cy di cy"
+    expect who_covers(crew.id) == "ann ann bo cy di cy"
+  })
+}
+
+test "deleting a campaign deletes its stand-ins and its waiting days" {
+  play(() => {
+    Crew { id, ann, cy, eve, .. } = covered_crew()
+    cy.releases(id, cy, 6)
+    ann.asks(id, eve, [6])
+    wait_until(13, "14:00")
+    signed_in("admin").send(Server.setup.delete(id, Seen.of(gusev())))
+    for table in ["stand_ins", "waiting_days", "worked"] { expect stored_rows(table).is_empty() }
   })
 }

@@ -39,7 +39,7 @@ pub data SavedRoster { takers: List<Taker> }
 // A campaign's id, a planner's, and the specialty in which they worked.
 pub type WorkKey = (Text, Text, Text)
 
-// The days that a planner worked in partnerships that have ended.
+// The days that a planner worked in partnerships that have ended, as a partner or a stand-in.
 pub data WorkedDays { days: List<Size> }
 
 // A colleague on a pair's day: a campaign's id, the colleague's, the day, and the two partners' ids
@@ -191,6 +191,9 @@ pub State is saved_state.Stored {
       roster_rules.worked_shifts_stay_put(before, after, tx.now),
     )
     proved require kept_times
+
+    do_shifts_stay = stand_in_rules.shifts_stay_put(before, after, tx.now)
+    tx.guard_rule("a shift that a stand-in keeps or has worked is never moved", do_shifts_stay)
 
     are_days_kept = worked_rules.days_stay_with_planners(before, after, tx.now)
     tx.guard_rule("who worked each day is kept until the campaign is deleted", are_days_kept)

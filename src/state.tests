@@ -347,6 +347,35 @@ test "you stand in only on a day that you were asked for and accepted" {
   expect (broken is none) == (who == "cy" and stand_in_id == "cy" and specialty == "Mobility")
 }
 
+// Cy stood in on day 1, which is under way.
+fn state_with_a_day_stood_in() -> State {
+  var db = sample_state()
+  force_day(edit db, 0, :nobody)
+  force_stand_in(edit db, "cy", 0)
+  db
+}
+
+test "a stand-in's shift that has begun is kept, under its specialty" {
+  (before, who) = (state_with_a_day_stood_in(), each("ann", "lead"))
+  rule = "who worked each day is kept until the campaign is deleted"
+  expect broken_rule(before, who, db => db.stand_ins.remove(("c", "cy", 0))) == rule
+
+  specialty = each("Mobility", "Arm")
+  expect broken_rule(before, who, db => {
+    db.partners.clear()
+    db.rosters.clear()
+    db.stand_ins.remove(("c", "cy", 0))
+    force_worked(edit db, "cy", [0], specialty)
+  }) == if specialty == "Arm" { some(Text(rule)) } else { none }
+}
+
+test "a shift that a stand-in has worked isn't moved" {
+  expect broken_rule(state_with_a_day_stood_in(), "lead", db => {
+    _ = db.campaigns.update("c", saved => { saved.details.timing.length.minutes = 1 })
+    force_day(edit db, 1, :nobody)
+  }) == "a shift that a stand-in keeps or has worked is never moved"
+}
+
 test "a release doesn't start on a seat with two people, or on a stand-in with no such seat" {
   var db = state_with_a_stand_in()
   expect rules.has_sound_rows(db)

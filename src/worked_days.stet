@@ -1,8 +1,8 @@
-// The days that planners worked in partnerships that have ended.
+// The days that planners and stand-ins worked in partnerships that have ended.
 import ./rosters
 import ./sharing { Taker }
 import ./shifts
-import ./state { State, WorkKey, WorkedDays }
+import ./state { PairKey, State, WorkKey, WorkedDays }
 import ./worked_rules { has_worked, is_kept, is_on_roster }
 
 // Keeps the shifts that have begun on this planner's roster, which is about to be deleted.
@@ -35,4 +35,23 @@ pub fn keep(edit db: State, id: Str, planner_id: Str, now: Moment) {
   }
 
   if not days.is_empty() { db.worked.put(key, WorkedDays { days }) }
+}
+
+// Keeps the shifts that have begun for this pair's stand-ins, and releases the rest.
+pub fn keep_for_stand_ins(edit db: State, pair: PairKey, now: Moment) {
+  (id, first_id, second_id) = pair
+  campaign = db.campaigns.get(id) else panic("a pair has a campaign")
+  begun = shifts.count_begun(shifts.of(campaign.details.timing), now)
+  for key in db.stand_ins.all().under(id).keys() {
+    row = db.stand_ins.get(key) else continue
+    if row.first_id != first_id or row.second_id != second_id { continue }
+    if key.2 < begun { keep_day(edit db, (id, key.1, row.specialty), key.2) }
+    db.stand_ins.remove(key)
+  }
+}
+
+fn keep_day(edit db: State, key: WorkKey, day: Size) {
+  var days = db.worked.get(key)?.days else []
+  days.push(day)
+  db.worked.put(key, WorkedDays { days })
 }

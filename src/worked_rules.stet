@@ -1,9 +1,10 @@
-// What the rules about worked days in state.stet mean. While a partnership lasts, its roster says
-// who worked each day. After that, `State.worked` does.
+// What the rules about worked days in state.stet mean. While a partnership lasts, its roster and
+// its stand-ins say who worked each day. After that, `State.worked` does.
 import ../share/campaign { Campaign }
 import ./roster_rules
 import ./rosters
 import ./shifts
+import ./stand_in_rules
 import ./state { EntryKey, State, WorkKey }
 
 // ## For the proofs
@@ -21,13 +22,20 @@ pub spec fn is_on_roster(db: State, key: WorkKey, day: Size, now: Moment) -> Boo
     and (taker == :first) == (planner_id < partner_id)
 }
 
-// This planner has worked this day, in this specialty, with any partner.
+pub spec fn has_stood_in(db: State, key: WorkKey, day: Size, now: Moment) -> Bool {
+  db.stand_ins.row((key.0, key.1, day))?.specialty == key.2
+    and db.campaigns.row(key.0) is some(campaign)
+    and shifts.on_day(campaign.details.timing, day) is some(shift)
+    and shift.starts <= now
+}
+
+// This planner has worked this day, in this specialty, with any partner or for any pair.
 pub spec fn has_worked(db: State, key: WorkKey, day: Size, now: Moment) -> Bool {
   opaque
 
-  claim if db.partners.row((key.0, key.1)) is none { result == is_kept(db, key, day) }
+  claim if db.partners.row((key.0, key.1)) is none { result == (is_kept(db, key, day) or has_stood_in(db, key, day, now)) }
 
-  is_kept(db, key, day) or is_on_roster(db, key, day, now)
+  is_kept(db, key, day) or is_on_roster(db, key, day, now) or has_stood_in(db, key, day, now)
 }
 
 // What ending partnerships keeps true. Everyone has worked the same days, and only those who have
@@ -77,6 +85,11 @@ pub fn days_stay_with_planners(before: State, after: State, now: Moment) -> Bool
       specialty = before.specialties.get((id, planner_id)) else return true
       old_partner is none or has_same_days(before, after, (id, planner_id, specialty), now)
     })
+    and after.stand_ins.all_changes(before.stand_ins, (key, old_row, _) => {
+      specialty = old_row?.specialty else return true
+      not stand_in_rules.has_begun(before, key, now)
+        or has_same_days(before, after, (key.0, key.1, specialty), now)
+    })
 }
 
 fn has_same_days(before: State, after: State, key: WorkKey, now: Moment) -> Bool {
@@ -98,18 +111,35 @@ fn days_worked(db: State, key: WorkKey, now: Moment) -> List<Size> {
   claim every day: Size { result.has(day) == has_worked(db, key, day, now) }
 
   (id, planner_id, specialty) = key
-  var days = db.worked.get(key)?.days else []
+  var days = (db.worked.get(key)?.days else []) + days_stood_in(db, key, now)
   partner_id = db.partners.get((id, planner_id)) else return days
   if db.specialties.get((id, planner_id)) != specialty { return days }
   for day, past in roster_rules.worked(db, rosters.key_of(id, planner_id, partner_id), now) {
     invariant every other: Size {
       days.has(other)
-        == (is_kept(db, key, other) or (other < day and is_on_roster(db, key, other, now)))
+        == (is_kept(db, key, other) or has_stood_in(db, key, other, now) or (other < day and is_on_roster(db, key, other, now)))
     }
 
     if past is some((_, taker)) and (taker == :first) == (planner_id < partner_id) {
       days.push(day)
     }
+  }
+
+  days
+}
+
+fn days_stood_in(db: State, key: WorkKey, now: Moment) -> List<Size> {
+  claim every day: Size { result.has(day) == has_stood_in(db, key, day, now) }
+
+  (id, planner_id, specialty) = key
+  campaign = db.campaigns.get(id) else return []
+  var days = List<Size>()
+  for day in 0..shifts.count_begun(shifts.of(campaign.details.timing), now) {
+    invariant every other: Size {
+      days.has(other) == (other < day and has_stood_in(db, key, other, now))
+    }
+
+    if db.stand_ins.get((id, planner_id, day))?.specialty == specialty { days.push(day) }
   }
 
   days
