@@ -25,6 +25,13 @@ fn is_untouched(before: State, after: State, id: Str) -> Bool {
     and after.stand_ins.all_changes(before.stand_ins, (key, _, _) => key.0 != id)
 }
 
+// Whether a stand-in, or a waiting day that's still to come, no longer fits.
+pub fn is_due(db: State, schedule: Schedule) -> Bool {
+  waiting = db.waiting_days.all().under(schedule.campaign_id).keys()
+  posts = waiting.filter(post => post.2 >= schedule.begun) + qualifying.filled_posts(db, schedule)
+  qualifying.which_qualify(db, schedule, posts).has(false)
+}
+
 pub fn drop(edit db: State, schedule: Schedule) {
   release_stand_ins(edit db, schedule)
   drop_waiting_days(edit db, schedule)

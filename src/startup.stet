@@ -1,13 +1,14 @@
 // What the server does to the saved data as it starts.
 import server/rules as callers
 import ./access
+import ./lapses
 import ./roster_rules
 import ./rosters
 import ./rules
 import ./state { database, PairKey, State }
 
 // A release may bring new time zone rules, which change the days that a planner's hours contain.
-// Call this before serving, so that a day isn't shown with one partner and saved with the other.
+// Call this before serving, so that a day isn't shown with one planner and saved with another.
 pub fn mend_rosters() {
   for id in database.state().campaigns.all().keys() {
     // Looking first lets the server start on a full disk, when there's nothing to save.
@@ -25,7 +26,8 @@ spec fn do_all_fit(db: State, id: Str, now: Moment) -> Bool {
 pub fn needs_mending(db: State, id: Str, now: Moment) -> Bool {
   claim if succeeds and rules.is_sound(db) { result == not do_all_fit(db, id, now) }
 
-  if access.find_schedule(db, id, now).is_finished() { return false }
+  schedule = access.find_schedule(db, id, now)
+  if schedule.is_finished() { return false }
   keys = db.rosters.all().under(id).keys()
   for done, key in keys {
     invariant every other in keys[..done] { roster_rules.is_fitting(db, other, now) }
@@ -33,11 +35,13 @@ pub fn needs_mending(db: State, id: Str, now: Moment) -> Bool {
     if not roster_rules.fits(db, key, now) { return true }
   }
 
-  false
+  lapses.is_due(db, schedule)
 }
 
 fn mend(edit db: State, id: Str, now: Moment) {
   claim if succeeds and rules.is_sound(old db) { do_all_fit(db, id, now) }
 
-  rosters.replan_all(edit db, access.find_schedule(db, id, now))
+  schedule = access.find_schedule(db, id, now)
+  rosters.replan_all(edit db, schedule)
+  lapses.drop(edit db, schedule)
 }

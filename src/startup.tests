@@ -6,6 +6,7 @@ import ./notices { mail_to }
 import ./partnerships { paired_team }
 import ./rosters { roster_text }
 import ./samples { Slot, between, daily }
+import ./stand_ins { Crew, covered_crew, gusev_crew, pair_up, take_14_march_off }
 import ./worked_days { listed_days, meridiani_team, wait_until, who_covers }
 
 with scenarios
@@ -106,5 +107,39 @@ test "the server still starts on a full disk, if its rosters fit" {
     set_disk_fault(:full)
     start([])
     expect roster_text(id, ann) == "MMMPPP.."
+  })
+}
+
+// Day 4 spoils Cy's place in two ways. On day 5, Di's own pair comes to need her.
+test "a stand-in who no longer fits is released as the server starts, and the others stay" {
+  (whose_hours, covered) =
+    each(("cy", "ann ann bo . di cy"), ("bo", "ann ann bo bo di cy"), ("eve", "ann ann bo cy . cy"))
+  play(() => {
+    Crew { id, ann, bo, cy, di, eve } = covered_crew()
+    if whose_hours == "eve" { pair_up(id, di, eve) }
+    wait_until(13, "00:00")
+    stop_with_stale_rosters(48h, () => match whose_hours {
+      "cy" => save_entry(cy.client, id, daily("15:00", "02:00"))
+      "bo" => save_entry(bo.client, id, daily("12:00", "22:00"))
+      else => take_14_march_off(id, eve)
+    })
+
+    start([])
+    expect ann.roster(id) == covered and stored_rows("stand_ins").size == 2
+    wait_until(17, "00:00")
+    expect ann.roster(id) == covered
+  })
+}
+
+test "the server still starts on a full disk, if a day began while it was waiting" {
+  play(() => {
+    Crew { id, ann, cy, .. } = gusev_crew()
+    ann.asks(id, cy, [4, 5, 6])
+    cy.accepts(id, [6])
+    wait_until(13, "14:00")
+    kill()
+    set_disk_fault(:full)
+    start([])
+    expect cy.waiting_days(id) == ["ann 5"] and ann.roster(id) == "ann ann bo . . cy"
   })
 }
