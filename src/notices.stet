@@ -76,7 +76,7 @@ fn to_both(pair: state.PairKey, topic: Topic) -> List<Notice> {
 // This is none for news that's no longer true.
 fn subject_of(db: State, notice: Notice) -> Text? {
   Notice { topic, campaign_id, to_id, other_id } = notice
-  campaign = db.campaigns.get(campaign_id)?.details.name else "A deleted campaign"
+  campaign = campaign_name(db, campaign_id)
   name = account.name_of(db, other_id)
   are_partners = db.partners.get((campaign_id, to_id)) == other_id
   match topic {
@@ -88,6 +88,10 @@ fn subject_of(db: State, notice: Notice) -> Text? {
   }
 }
 
+pub fn campaign_name(db: State, id: Str) -> Text {
+  db.campaigns.get(id)?.details.name else "A deleted campaign"
+}
+
 // Sends the notices until the server stops. account_mail.stet logs what's wrong with the settings.
 pub fn send_all() {
   (mailer, site_url) = (mail_settings.mailer(), mail_settings.site_url()) catch _ { return }
@@ -95,24 +99,30 @@ pub fn send_all() {
 }
 
 fn send(mailer: Mailer, site_url: Href, job: jobs.Job<Notice>) {
-  waited = Clock.now() - job.added_at
-  if waited < delay { fail jobs.again_in(delay - waited) }
-
+  check_due(job.added_at)
   subject = subject_of(database.state(), job.value) else return
-  member = database.members().get(job.value.to_id) else return
+  link: Href = "{site_url}/campaigns/{job.value.campaign_id}/partner"
+  mail_to_member(mailer, job.idempotency_key, job.value.to_id, subject, "{subject}.\n\n{link}\n")
+}
+
+// Puts a job off until its news has waited long enough.
+pub fn check_due(since: Moment) {
+  waited = Clock.now() - since
+  if waited < delay { fail jobs.again_in(delay - waited) }
+}
+
+pub fn mail_to_member(mailer: Mailer, idempotency_key: Str, to_id: Str, subject: Str, text: Str) {
+  member = database.members().get(to_id) else return
   if member.disabled { return }
   address =
     smtp.Address.parse_international(member.name) else fail jobs.give_up(error.other("bad address"))
-  link: Href = "{site_url}/campaigns/{job.value.campaign_id}/partner"
   message = smtp.Mail {
     sender: smtp.Mailbox { name: "", address: mailer.sender },
     to: [smtp.Mailbox { name: "", address }],
     // A name may have a line break, but a subject can't.
     subject: subject.words().list().join(" "),
-    text: "{subject}.\n\n{link}\n",
+    text,
   }
 
-  with mail.Transport = mailer.relay {
-    jobs.require_sent(mail.try_send(job.idempotency_key, message))
-  }
+  with mail.Transport = mailer.relay { jobs.require_sent(mail.try_send(idempotency_key, message)) }
 }

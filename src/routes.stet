@@ -14,6 +14,7 @@ import ./people
 import ./reset
 import ./rosters
 import ./setup
+import ./stand_in_mail
 import ./stand_ins
 import ./state { database }
 import ./zones
@@ -43,6 +44,7 @@ pub fn add(edit router: backend.Router) {
   backend.add_sign_out(edit router, database)
   router.background(() => account_mail.send_links(database))
   router.background(() => notices.send_all())
+  router.background(() => stand_in_mail.send_all())
 }
 
 // Says who sent each request.

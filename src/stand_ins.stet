@@ -9,6 +9,7 @@ import ./qualifying { post_for }
 import ./rosters
 import ./sharing { Taker }
 import ./shifts { Shift }
+import ./stand_in_mail
 import ./state { PairKey, Post, StandIn, State }
 import ./zones
 
@@ -175,9 +176,9 @@ fn check_can_accept(
 // A day that's no longer waiting needs no answer.
 export mutation decline(edit db: State, edit tx: Tx, id: Text, days: List<AskedDay>) {
   me = access.acting_planner(db, tx, id)
-  for asked in days {
-    db.waiting_days.remove(access.waiting_for(db, me, asked.asker_id, asked.day) else continue)
-  }
+  posts = days.filter_map(asked => access.waiting_for(db, me, asked.asker_id, asked.day))
+  for post in posts { db.waiting_days.remove(post) }
+  stand_in_mail.queue_declined(edit tx, posts)
 }
 
 // ## What any of the three does

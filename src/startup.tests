@@ -124,10 +124,15 @@ test "a stand-in who no longer fits is released as the server starts, and the ot
       else => take_14_march_off(id, eve)
     })
 
+    since = checkpoint()
     start([])
     expect ann.roster(id) == covered and stored_rows("stand_ins").size == 2
     wait_until(17, "00:00")
     expect ann.roster(id) == covered
+    for name in ["ann", "bo", if whose_hours == "eve" { "di" } else { "cy" }] {
+      expect since.outgoing_calls("MAIL {name}@").count(it => it.contains("no longer standing"))
+        == 1
+    }
   })
 }
 

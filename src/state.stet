@@ -12,6 +12,7 @@ import ./roles { Role }
 import ./roster_rules
 import ./rules { Author }
 import ./sharing { Taker }
+import ./stand_in_mail
 import ./stand_in_rules
 import ./worked_rules
 
@@ -108,6 +109,7 @@ pub State is saved_state.Stored {
   fn add_to_change(before: State, edit after: State, edit tx: saved_state.Tx) {
     lapses.drop_for_change(before, edit after, tx.now)
     notices.queue_for_change(before, after, edit tx)
+    stand_in_mail.queue_for_change(before, after, edit tx)
   }
 
   // This runs after every change, whichever mutation, job or sign-up made it. If a rule is broken,

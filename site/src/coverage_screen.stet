@@ -2,12 +2,13 @@
 import widgets/dialog
 import widgets/tabs
 import ../../share/calendar { Calendar }
+import ../../share/day_lists { day_list }
 import ../../src/campaigns
 import ../../src/coverage { Cover, Pair, Unpaired, Worked }
 import ./campaign_layout { CampaignLayout }
 import ./day_strip { DayStrip }
 import ./drift_chart { Mark }
-import ./open_days { OpenDays, stretches_of }
+import ./open_days { OpenDays }
 import ./roster_view { taker_mark }
 import ./tones { Legend }
 import ./words
@@ -190,13 +191,4 @@ view WorkedLine(calendar: Calendar, worked: Worked) {
       <DayStrip calendar={calendar} marks={@marks} label="The days that {@name} worked"/>
     </div>
   </div>
-}
-
-// "Day 2", or "Days 1–3, 7"
-fn day_list(days: [Bool]) -> Text {
-  numbers = stretches_of(days).map(((first, last)) => {
-    if first == last { "{first + 1}" } else { "{first + 1}–{last + 1}" }
-  })
-
-  "{if days.count(it => it) == 1 { "Day" } else { "Days" }} {numbers.join(", ")}"
 }

@@ -1,5 +1,6 @@
 import ../../share/calendar { Calendar }
 import ../../share/clock { day_of }
+import ../../share/day_lists { stretches_of }
 import ./words
 
 // Lists the stretches of open days that are still to come.
@@ -17,21 +18,6 @@ pub view OpenDays(calendar: Calendar, is_open: [Bool]) {
       }
     </ul>
   </div>
-}
-
-// The first and last day of each stretch of days that are true.
-pub fn stretches_of(days: [Bool], from: Size = 0) -> List<(Int, Int)> {
-  var stretches = List<(Int, Int)>()
-  for day in from..days.size {
-    if not days[day] { continue }
-    if stretches.last() is some((_, last)) and last == day - 1 {
-      stretches[stretches.size - 1].1 = day
-    } else {
-      stretches.push((day, day))
-    }
-  }
-
-  stretches
 }
 
 fn describe(calendar: Calendar, first: Int, last: Int) -> Text {

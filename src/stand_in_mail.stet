@@ -1,0 +1,145 @@
+// Mail about stand-ins. All of a planner's news about one campaign waits in one job, as long as a
+// notice does, and then makes one mail.
+import json { Json }
+import server/backend { Tx }
+import server/jobs
+import ../share/day_lists
+import ./account
+import ./mail_settings { Mailer }
+import ./notices
+import ./qualifying
+import ./stand_in_rules
+import ./state { database, Post, State }
+
+// The first two are for the colleague, and the others for the pair.
+type Happening = asked | lost | accepted | declined | released
+
+data Item { happening: Happening, post: Post }
+
+// `since` is when the first of the items happened.
+data News { campaign_id: Text, to_id: Text, since: Moment, items: List<Item> }
+
+News is Json { is_saved = true }
+
+data NewsQueue {}
+
+NewsQueue is jobs.Queue {
+  name = "stand_in_news"
+  Value = News
+}
+
+// This sees every change, so no mutation has to remember to tell anyone.
+pub fn queue_for_change(before: State, after: State, edit tx: Tx) {
+  queue(edit tx, items_for(before, after, tx.now))
+}
+
+// A day that's declined is only removed, like one that lapses, so no change shows it.
+pub fn queue_declined(edit tx: Tx, posts: [Post]) {
+  queue(edit tx, posts.map(post => Item { happening: :declined, post }))
+}
+
+fn items_for(before: State, after: State, now: Moment) -> List<Item> {
+  var items = List<Item>()
+  _ = after.waiting_days.all_changes(before.waiting_days, (post, _, asker_id) => {
+    if asker_id is not none { items.push(Item { happening: :asked, post }) }
+    true
+  })
+
+  _ = after.stand_ins.all_changes(before.stand_ins, (key, old_row, new_row) => {
+    if new_row is some(row) {
+      items.push(Item { happening: :accepted, post: qualifying.post_of(key, row) })
+    } else if old_row is some(row) and not stand_in_rules.has_begun(before, key, now) {
+      post = qualifying.post_of(key, row)
+      items.append([Item { happening: :lost, post }, Item { happening: :released, post }])
+    }
+
+    true
+  })
+
+  items
+}
+
+fn Item.is_for_colleague(self) -> Bool { @happening is :asked | :lost }
+
+// By campaign and planner. Nobody is told about their own change.
+fn by_reader(items: [Item], author_id: Str) -> Map<(Text, Text), List<Item>> {
+  var found = Map<(Text, Text), List<Item>>()
+  for item in items {
+    (id, colleague_id, _, first_id, second_id) = item.post
+    readers: List<Text> = if item.is_for_colleague() {
+      [colleague_id]
+    } else {
+      [first_id, second_id]
+    }
+
+    for to_id in readers {
+      if to_id != author_id { found.get_or_insert((id, to_id), []).push(item) }
+    }
+  }
+
+  found
+}
+
+fn queue(edit tx: Tx, items: [Item]) {
+  for (campaign_id, to_id), latest in by_reader(items, tx.user_id) {
+    invariant tx.now == old tx.now
+
+    owner: Text = "{campaign_id}/{to_id}"
+    var news = News { campaign_id, to_id, since: tx.now, items: latest }
+
+    // A job that this release can't read is left for the one that wrote it.
+    if (NewsQueue {}.first_for(tx, owner) catch _ { none }) is some(earlier) {
+      is_repeated = Set.of(latest)
+      news.since = earlier.value.since
+      news.items = earlier.value.items.filter(item => not is_repeated.has(item)) + latest
+      NewsQueue {}.remove_for(edit tx, owner)
+    }
+
+    NewsQueue {}.add(edit tx, owner, news)
+  }
+}
+
+// What to say before the day's number. This is none for news that's no longer true.
+fn opening_of(db: State, item: Item) -> Text? {
+  Item { happening, post } = item
+  (asker_id, is_filled) = (db.waiting_days.get(post), qualifying.is_filled(db, post))
+  if not item.is_for_colleague() and not db.rosters.has(qualifying.pair_of(post)) { return none }
+  name = account.name_of(db, post.1)
+  match happening {
+    :asked => "{account.name_of(db, try asker_id)} would like you to stand in on"
+    :lost if not is_filled => "you're no longer standing in on"
+    :accepted if is_filled => "{name} will stand in on"
+    :declined if asker_id is none and not is_filled => "{name} has declined to stand in on"
+    :released if not is_filled => "{name} is no longer standing in on"
+    else => none
+  }
+}
+
+fn sentences_of(db: State, items: [Item]) -> List<Text> {
+  var days = Map<Text, List<Size>>()
+  for item in items {
+    days.get_or_insert(opening_of(db, item) else continue, []).push(item.post.2)
+  }
+
+  days.map((opening, its_days) => "{opening} {day_lists.in_a_sentence(its_days)}")
+}
+
+// Sends the news until the server stops. account_mail.stet logs what's wrong with the settings.
+pub fn send_all() {
+  (mailer, site_url) = (mail_settings.mailer(), mail_settings.site_url()) catch _ { return }
+  NewsQueue {}.run_calls(database, :one_peer, job => send(mailer, site_url, job))
+}
+
+fn send(mailer: Mailer, site_url: Href, job: jobs.Job<News>) {
+  News { campaign_id, to_id, since, items } = job.value
+  notices.check_due(since)
+  campaign = notices.campaign_name(database.state(), campaign_id)
+  lines = sentences_of(database.state(), items).map(sentence => "{campaign}: {sentence}")
+  if lines.is_empty() { return }
+
+  screen = if items.any(item => item.is_for_colleague()) { "standing-in" } else { "partner" }
+  link: Href = "{site_url}/campaigns/{campaign_id}/{screen}"
+  subject: Text = if lines.size == 1 { copy lines[0] } else { "{campaign}: news about stand-ins" }
+  text: Text = "{lines.join(".\n")}.\n\n{link}\n"
+  notices.mail_to_member(mailer, job.idempotency_key, to_id, subject, text)
+}

@@ -1,0 +1,153 @@
+import server/scenarios { Checkpoint, checkpoint, kill, last_as_reply, start, wait }
+import ./main { play }
+import ./notices { mail_to }
+import ./partnerships
+import ./stand_ins {
+  Change, Crew, covered_crew, gusev_crew, make_change, pair_up, take_14_march_off,
+}
+import ./worked_days { wait_until }
+
+with scenarios
+
+// The sentences of the one mail that someone has had, or none if they've had no mail.
+fn news_for(name: Str, since: Checkpoint) -> List<Text> {
+  sent = since.outgoing_calls("MAIL {name}@example.com")
+  if sent.is_empty() { return [] }
+  expect sent.size == 1
+  last_as_reply(sent).body
+    .lines()
+    .filter_map(line => line.strip_prefix("Gusev: ").map(it => Text(it)))
+}
+
+// Who has had mail, once the five minutes are over.
+fn mailed(since: Checkpoint) -> Text {
+  wait(10m)
+  ["ann", "bo", "cy", "di", "eve"].filter(name => mail_to(name, since).0 > 0).join(" ")
+}
+
+fn quiet_crew() -> (Crew, Checkpoint) {
+  crew = gusev_crew()
+  wait(10m)
+  (crew, checkpoint())
+}
+
+test "each colleague gets one mail five minutes after they're asked, even across a restart" {
+  play(() => {
+    (Crew { id, ann, bo, cy, di, .. }, since) = quiet_crew()
+    ann.asks(id, cy, [4])
+    bo.asks(id, di, [4, 5])
+    kill()
+    start([])
+    wait(4m)
+    ann.asks(id, cy, [5, 6])
+    expect since.outgoing_calls("MAIL").is_empty()
+    wait(90s)
+    expect news_for("cy", since) == ["ann would like you to stand in on days 4–6."]
+    expect news_for("di", since) == ["bo would like you to stand in on days 4–5."]
+    expect mailed(since) == "cy di" and mail_to("cy", since).0 == 1
+  })
+}
+
+test "a day that's withdrawn within five minutes isn't mailed, even if an older one is waiting" {
+  has_older = each(false, true)
+  play(() => {
+    Crew { id, ann, bo, cy, .. } = gusev_crew()
+    if has_older { ann.asks(id, cy, [5]) }
+    wait(10m)
+    since = checkpoint()
+    ann.asks(id, cy, [4])
+    wait(1m)
+    bo.withdraws(id, cy, [4])
+    expect mailed(since) == ""
+  })
+}
+
+test "both partners get one mail about the days that were accepted and declined" {
+  play(() => {
+    Crew { id, ann, bo, cy, di, .. } = gusev_crew()
+    ann.asks(id, cy, [4, 5, 6])
+    bo.asks(id, di, [4, 5])
+    wait(10m)
+    since = checkpoint()
+    cy.accepts(id, [4, 6])
+    cy.declines(id, [5])
+    di.accepts(id, [5])
+    expect mailed(since) == "ann bo" and news_for("bo", since) == news_for("ann", since)
+    expect news_for("ann", since) == [
+      "cy will stand in on days 4, 6.",
+      "cy has declined to stand in on day 5.",
+      "di will stand in on day 5.",
+    ]
+  })
+}
+
+test "a day that's released and accepted again within five minutes isn't said to be lost" {
+  play(() => {
+    (Crew { id, ann, cy, .. }, since) = (covered_crew(), checkpoint())
+    for day in [4, 6] { ann.releases(id, cy, day) }
+    ann.asks(id, cy, [4])
+    cy.accepts(id, [4])
+    expect mailed(since) == "ann bo cy"
+    expect news_for("cy", since) == ["you're no longer standing in on day 6."]
+    expect news_for("ann", since) == ["cy will stand in on day 4."]
+    expect news_for("bo", since)
+      == ["cy is no longer standing in on day 6.", "cy will stand in on day 4."]
+  })
+}
+
+table told_of(change: Change) -> Str {
+  :cy_releases_day_4 or :cy_ends_earlier or :cy_joins_arm => "ann bo"
+  :cy_leaves or :cy_is_disabled       => "ann bo"
+  :bo_ends_later                      => "ann cy"
+  :cy_is_removed or :day_6_is_dropped => "ann bo cy"
+  :shifts_are_shorter                 => "ann bo cy di"
+}
+
+test "those whom a release affects are mailed, apart from whoever made the change" {
+  change = each(Change.all)
+  play(() => {
+    (crew, since) = (covered_crew(), checkpoint())
+    make_change(crew, change)
+    expect mailed(since) == told_of(change)
+  })
+}
+
+test "the pair and the stand-in are told when her own seat comes first" {
+  play(() => {
+    Crew { id, di, eve, .. } = covered_crew()
+    pair_up(id, di, eve)
+    wait(10m)
+    since = checkpoint()
+    take_14_march_off(id, eve)
+    expect mailed(since) == "ann bo di"
+    expect news_for("ann", since) == ["di is no longer standing in on day 5."]
+    expect since.outgoing_calls("MAIL di@").any(it => it.contains("no longer standing in on day 5"))
+  })
+}
+
+test "when a partnership ends, its stand-ins are told of just the days that they lose" {
+  play(() => {
+    Crew { id, ann, bo, .. } = covered_crew()
+    wait_until(13, "14:00")
+    since = checkpoint()
+    bo.client.send(Server.partnerships.end(id, ann.id))
+    expect mailed(since) == "ann cy di"
+    expect news_for("cy", since) == ["you're no longer standing in on day 6."]
+    expect news_for("di", since) == ["you're no longer standing in on day 5."]
+    expect news_for("ann", since) == ["your partnership with bo has ended."]
+  })
+}
+
+test "an accepted day and its mail are saved together, even if the server crashes" {
+  play(() => {
+    Crew { id, ann, cy, .. } = gusev_crew()
+    ann.asks(id, cy, [4, 6])
+    wait(10m)
+    (since, accepting) = (checkpoint(), Server.stand_ins.accept(id, cy.sees(id, [4, 6])))
+    same_call = cy.client.with_header("idempotency-key", "accept")
+    _ = simulate(only: [:crash], () => same_call.post_call(accepting))
+    same_call.send(accepting)
+    expect ann.roster(id) == "ann ann bo cy . cy" and mailed(since) == "ann bo"
+    expect news_for("bo", since) == ["cy will stand in on days 4, 6."]
+  })
+}
