@@ -44,6 +44,7 @@
 .tone-mine { --tone: var(--mine) }
 .tone-theirs { --tone: var(--theirs) }
 .tone-both { --tone: light-dark(#a583cf, #c5a8ea) }
+.tone-stand_in { --tone: light-dark(#12968f, #4fd1c5) }
 .tone-covered { --tone: light-dark(#2f7d5b, #58b58a) }
 .tone-open { --tone: light-dark(#cbc7c1, #6b655f) }
 .tone-free { --tone: light-dark(#fdeccf, #3a2c1a) }

@@ -164,11 +164,12 @@ test "a pair sees who takes each day, and which days are open" with test_tabs {
     expect tab.texts(css(".stats dt")) == ["Days to come", "You take", "ann takes", "Still open"]
     expect tab.texts(css(".stats dd")) == ["6", "3", "1", "2"]
     expect tones(tab, "g.shift") == "theirs theirs theirs mine mine mine open open"
-    expect tab.texts(css("tbody tr:first-child td"))[..4]
+    expect tab.texts(css(".roster tbody tr:first-child td"))[..4]
       == ["Day 3", "Thu, Mar 4", "15:00–21:00", "ann"]
     expect tab.texts(css(".open-days li")) == ["Days 7–8 · Mar 9 to Mar 10"]
     tab.click("Show past days")
-    expect tab.texts(css("tbody td:nth-child(4)")).join(" ") == "ann ann ann You You You Open Open"
+    expect tab.texts(css(".roster td:nth-child(4)")).join(" ")
+      == "ann ann ann You You You Open Open"
   })
 }
 

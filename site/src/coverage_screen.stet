@@ -104,7 +104,9 @@ view Planners(id: Text, calendar: Calendar, cover: Cover) {
 
 view PairLine(id: Text, calendar: Calendar, pair: Pair) {
   live names = "{pair.first.name} and {pair.second.name}"
-  live marks = pair.takers.map(taker => taker_mark(taker, pair.first.name, pair.second.name))
+  live marks = List.filled_by(pair.takers.size, day => {
+    taker_mark(pair.takers[day], pair.stand_ins[day], pair.first.name, pair.second.name)
+  })
 
   fn split() {
     if await dialog.confirm(

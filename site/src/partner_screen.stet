@@ -4,6 +4,7 @@ import ../../src/campaigns
 import ../../src/entries
 import ../../src/matches
 import ../../src/rosters
+import ../../src/stand_ins
 import ./campaign_layout { CampaignLayout, JoinPrompt }
 import ./match_list { MatchList }
 import ./roster_view { DownloadButton, RosterView }
@@ -14,10 +15,11 @@ view PartnerScreen(id: Text) at "/campaigns/{id}/partner" in CampaignLayout {
   live fit = await Server.entries.my_fit(id)
   live ranked = await Server.matches.list(id)
   live roster = await Server.rosters.mine(id)
+  live colleagues = await Server.stand_ins.offered(id)
 
   if @fit is not none and @roster is none { <ShiftUnderWay id={id}/> }
   if @fit is some(fit) and @roster is some(roster) {
-    <RosterView id={id} fit={fit} roster={roster}/>
+    <RosterView id={id} fit={fit} roster={roster} colleagues={@colleagues}/>
   } else if @shown.calendar.days_left() == 0 {
     <p class="empty">"This campaign has finished."</p>
   } else if @fit is some(fit) {

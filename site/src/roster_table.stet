@@ -3,7 +3,8 @@ import fields
 import extra/data_table
 import ../../share/calendar { Calendar }
 import ../../src/rosters { Roster }
-import ./roster_view { taker_mark }
+import ./release_button { ReleaseButton }
+import ./roster_view { mark_on }
 import ./tones { Tone }
 import ./words
 
@@ -15,7 +16,7 @@ fn roster_rows(calendar: Calendar, roster: Roster, first_day: Int) -> List<Roste
   var rows = List<RosterRow>()
   for i in first_day..min(calendar.shifts.size, roster.days.size) {
     (shift, day) = (calendar.shifts[i], roster.days[i])
-    mark = taker_mark(day.taker, "You", roster.partner_name)
+    mark = mark_on(roster, i)
     rows.push(RosterRow {
       day: i + 1,
       date: words.shift_date(shift),
@@ -36,12 +37,12 @@ pub view RosterTable(id: Text, calendar: Calendar, roster: Roster) {
     data_table.column("date", "Date", sortable: false),
     data_table.column("times", "Shift", sortable: false),
     data_table.column("who", "Taken by", filter: true),
-    data_table.actions_column("Swap", width: 128),
+    data_table.actions_column("Swap or release", width: 128),
   ]
   live rows = roster_rows(calendar, roster, if @shows_past { 0 } else { calendar.begun })
   live table = data_table.table(@rows, row => "{row.day}", @columns)
 
-  <data_table.DataTable table={@table} label="Roster">
+  <data_table.DataTable table={@table} label="Roster" class="roster">
     view filters() {
       if calendar.begun > 0 {
         <label><input type="checkbox" checked={edit @shows_past}/>"Show past days"</label>
@@ -53,6 +54,8 @@ pub view RosterTable(id: Text, calendar: Calendar, roster: Roster) {
         "who" => <span><i class="swatch tone-{row.tone.name}"></i>{row.who}</span>
         "actions" => if row.can_swap {
           <SwapButton id={id} partner_id={roster.partner_id} row={row}/>
+        } else if row.day > calendar.begun and roster.stand_ins.get(row.day - 1) is some(some(it)) {
+          <ReleaseButton id={id} stand_in_id={it.id} day={row.day - 1}/>
         }
         else => "{@table.cell_text(row, field)}"
       }

@@ -4,19 +4,22 @@ import icons { Icon }
 import widgets/dialog
 import widgets/toasts
 import ../../share/calendar { Calendar }
+import ../../src/account { Named }
 import ../../src/agenda
 import ../../src/entries { Fit }
 import ../../src/partnerships
 import ../../src/rosters { Roster }
 import ../../src/sharing { Taker }
+import ../../src/stand_ins { Colleague }
 import ./drift_chart { DriftChart, Mark }
 import ./open_days { OpenDays }
 import ./roster_table { RosterTable }
+import ./stand_in_finder { StandInFinder }
 import ./tones { Legend }
 import ./words
 
-pub view RosterView(id: Text, fit: Fit, roster: Roster) {
-  live marks = roster.days.map(day => taker_mark(day.taker, "You", roster.partner_name))
+pub view RosterView(id: Text, fit: Fit, roster: Roster, colleagues: [Colleague]) {
+  live marks = List.filled_by(roster.days.size, day => mark_on(roster, day))
 
   <header>
     <h2>"You share a seat with {roster.partner_name}"</h2>
@@ -37,6 +40,7 @@ pub view RosterView(id: Text, fit: Fit, roster: Roster) {
         keys={[
           (:mine, "You"),
           (:theirs, roster.partner_name),
+          (:stand_in, "Stand-in"),
           (:open, "Open"),
           (:free, "Your hours"),
         ]}
@@ -44,13 +48,15 @@ pub view RosterView(id: Text, fit: Fit, roster: Roster) {
       <span class="muted">{words.zone_time(fit.calendar.zone)}</span>
     </header>
     <DriftChart calendar={fit.calendar} marks={@marks} hours={copy fit.hours}/>
-    <OpenDays calendar={fit.calendar} is_open={roster.days.map(day => day.taker is :nobody)}/>
+    <OpenDays calendar={fit.calendar} is_open={open_days_of(roster)}/>
   </div>
+  <StandInFinder id={id} calendar={fit.calendar} roster={roster} colleagues={colleagues}/>
   <RosterTable id={id} calendar={fit.calendar} roster={roster}/>
 }
 
 view Totals(calendar: Calendar, roster: Roster) {
   live takers = roster.days.map(day => day.taker)
+  live stood_in = calendar.count_to_come(roster.stand_ins.map(it => it is not none), true)
 
   <dl class="stats">
     <div><dt>"Days to come"</dt><dd>{calendar.days_left()}</dd></div>
@@ -58,14 +64,24 @@ view Totals(calendar: Calendar, roster: Roster) {
     <div>
       <dt>"{roster.partner_name} takes"</dt><dd>{calendar.count_to_come(@takers, :second)}</dd>
     </div>
-    <div><dt>"Still open"</dt><dd>{calendar.count_to_come(@takers, :nobody)}</dd></div>
+    if @stood_in > 0 { <div><dt>"Stand-ins take"</dt><dd>{@stood_in}</dd></div> }
+    <div><dt>"Still open"</dt><dd>{calendar.count_to_come(open_days_of(roster), true)}</dd></div>
   </dl>
 }
 
-pub fn taker_mark(taker: Taker, first_name: Str, second_name: Str) -> Mark {
+pub fn open_days_of(roster: Roster) -> List<Bool> {
+  List.filled_by(roster.days.size, day => mark_on(roster, day).tone is :open)
+}
+
+pub fn mark_on(roster: Roster, day: Size) -> Mark {
+  taker_mark(roster.days[day].taker, roster.stand_ins[day], "You", roster.partner_name)
+}
+
+pub fn taker_mark(taker: Taker, stand_in: Named?, first_name: Str, second_name: Str) -> Mark {
   match taker {
     :first => Mark { tone: :mine, note: first_name }
     :second => Mark { tone: :theirs, note: second_name }
+    :nobody if stand_in is some(it) => Mark { tone: :stand_in, note: "{it.name} (stand-in)" }
     :nobody => Mark { tone: :open, note: "Open" }
   }
 }
@@ -94,7 +110,7 @@ fn even_out(id: Text, roster: Roster) {
 
 fn end(id: Text, roster: Roster) {
   question = "End your partnership with {roster.partner_name}?"
-  detail = "Your days to come will be released, and you can each look for another partner. Each shift that has begun stays with whoever took it."
+  detail = "Your days to come will be released, as will any stand-in's, and you can each look for another partner. Each shift that has begun stays with whoever took it."
   if await dialog.confirm(question, detail: detail, accept: "End it", is_destructive: true) {
     await Server.partnerships.end(id, roster.partner_id)
   }

@@ -1,5 +1,5 @@
 // The colors that the drawings share. style.css gives each its `--tone`.
-pub type Tone = plain | mine | theirs | both | covered | open | free
+pub type Tone = plain | mine | theirs | both | stand_in | covered | open | free
 
 pub view Legend(keys: [(Tone, Text)]) {
   <ul class="legend">

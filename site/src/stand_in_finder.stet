@@ -1,0 +1,92 @@
+// Who qualifies for each of a pair's open days, and asking them to stand in.
+import fields
+import extra/data_table
+import ../../share/calendar { Calendar }
+import ../../src/rosters { Roster }
+import ../../src/stand_ins { Colleague }
+import ./roster_view { open_days_of }
+import ./words
+
+data OpenRow { day: Size, date: Text, times: Text, who: Text }
+
+OpenRow is fields.Fields
+
+fn open_rows(calendar: Calendar, roster: Roster, colleagues: [Colleague]) -> List<OpenRow> {
+  is_open = open_days_of(roster)
+  var rows = List<OpenRow>()
+  for day in calendar.begun..min(calendar.shifts.size, is_open.size) {
+    if not is_open[day] { continue }
+    names = colleagues
+      .filter(it => it.days.has(day))
+      .map(it => "{it.planner.name}{if it.asked.has(day) { " (asked)" } else { "" }}")
+    rows.push(OpenRow {
+      day,
+      date: words.shift_date(calendar.shifts[day]),
+      times: words.shift_times(calendar.shifts[day]),
+      who: if names.is_empty() { "Nobody" } else { names.join(", ") },
+    })
+  }
+
+  rows
+}
+
+pub view StandInFinder(id: Text, calendar: Calendar, roster: Roster, colleagues: [Colleague]) {
+  live columns = [
+    data_table.column("day", "Day", width: 96, searchable: false),
+    data_table.column("date", "Date", sortable: false),
+    data_table.column("times", "Shift", sortable: false),
+    data_table.column("who", "Could stand in", sortable: false, cell_class: "wrap"),
+  ]
+  live rows = open_rows(calendar, roster, colleagues)
+  live table = data_table.table(@rows, row => "{row.day}", @columns, selectable: true)
+  live ticked = @table.selected_rows().map(row => row.day)
+
+  if @rows.is_empty() { return }
+
+  <section class="stack finder">
+    <hgroup>
+      <h2>"Find a stand-in"</h2>
+      <p>
+        if colleagues.is_empty() {
+          "No colleague of your specialty is free on your open days."
+        } else {
+          "Tick open days, and choose whom to ask. The first to accept a day gets it."
+        }
+      </p>
+    </hgroup>
+    if not colleagues.is_empty() {
+      <data_table.Table table={@table} label="Open days" style.max-height="22rem">
+        view cell(row, field) {
+          if field == "day" { "Day {row.day + 1}" } else { "{@table.cell_text(row, field)}" }
+        }
+      </data_table.Table>
+      <data_table.Footer table={@table} label="Pages of open days"/>
+      <div class="row">
+        for colleague in colleagues key colleague.planner.id {
+          <AskButtons id={id} partner_id={roster.partner_id} colleague={colleague} ticked={@ticked}/>
+        }
+      </div>
+    }
+  </section>
+}
+
+// Each button is for those of the ticked days that it applies to.
+view AskButtons(id: Text, partner_id: Text, colleague: Colleague, ticked: [Size]) {
+  live planner = colleague.planner
+  live waiting = colleague.asked.filter(day => ticked.has(day))
+  live unasked = colleague.days.filter(day => ticked.has(day) and not colleague.asked.has(day))
+
+  if not @unasked.is_empty() {
+    <button on.click={await Server.stand_ins.ask(id, partner_id, @planner.id, @unasked)}>
+      "Ask {@planner.name} for {words.days(@unasked.size)}"
+    </button>
+  }
+  if not @waiting.is_empty() {
+    <button
+      class="ghost"
+      on.click={await Server.stand_ins.withdraw(id, partner_id, @planner.id, @waiting)}
+    >
+      "Withdraw {words.days(@waiting.size)} from {@planner.name}"
+    </button>
+  }
+}
