@@ -5,8 +5,9 @@ import ../share/hours { Hours, TimeOff }
 import ./account { signed_in }
 import ./campaigns { add_jezero }
 import ./entries { entered }
-import ./main { disable_the_old_way, play, play_with_old_accounts }
+import ./main { play }
 import ./matches { Team, tones }
+import ./old_accounts { disable_the_old_way, play_with_old_accounts }
 import ./partnerships { paired_team, send_accept, send_ask }
 import ./people
 import ./rosters { partner_id, roster_text }

@@ -1,13 +1,10 @@
 // Scenes run the real main on a simulated network, disk and clock.
-import io
-import server/members
-import server/rules as callers
 import server/scenarios
 import ./account { joined, signed_in }  // so that stet eval has them
 import ./demo { demo }                  // and this
 
 // Put any settings that the server needs here, as in "LIMIT=5".
-fn scene_settings() -> List<Text> {
+pub fn scene_settings() -> List<Text> {
   [
     "ADMIN_EMAIL=admin@example.com",
     "ADMIN_PASSWORD=a-password",
@@ -22,29 +19,5 @@ pub fn play(scene: fn()) {
   scenarios.run(main, settings: scene_settings().map(it => it[..]), scene)
 }
 
-// The same, for a scene that calls `disable_the_old_way`.
-pub fn play_with_old_accounts(scene: fn()) {
-  scenarios.run(main_or_disable, settings: scene_settings().map(it => it[..]), scene)
-}
-
-// Disables an account as earlier releases did, which left it in the campaigns that had finished.
-pub fn disable_the_old_way(user_id: Str) {
-  scenarios.kill()
-  scenarios.write_file("to-disable", user_id)
-  scenarios.start([])
-}
-
-fn main_or_disable() -> u8 {
-  disable_if_asked() catch e { panic("couldn't disable the account: {e}") }
-  main()
-}
-
-fn disable_if_asked() {
-  if not io.exists("to-disable") { return }
-  user_id = io.read_text("to-disable")
-  with saved_state.Store = database.open(state.store_options) {
-    database.change(callers.no_caller(), (_, tx) => {
-      members.disable(edit tx, user_id, members.allowed_by_app(), database)
-    })
-  }
-}
+// For a scene that does something before each start.
+pub fn run_main() -> u8 { main() }

@@ -8,8 +8,9 @@ import ./agenda
 import ./campaigns
 import ./coverage { Cover }
 import ./entries { entered, save_entry }
-import ./main { disable_the_old_way, play, play_with_old_accounts }
+import ./main { play }
 import ./matches { Team, tones }
+import ./old_accounts { disable_the_old_way, play_with_old_accounts }
 import ./partnerships { send_accept, send_ask }
 import ./people { id_of }
 import ./rosters { partner_id, roster_text }
