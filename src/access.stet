@@ -192,7 +192,9 @@ pub fn own_pair(db: State, tx: Tx, campaign_id: Str, partner_id: Str) -> PairKey
 // Someone else of the pair's specialty. The pair may see which open days they qualify for.
 pub fn is_colleague(db: State, pair: PairKey, planner_id: Str) -> Bool {
   specialty = db.specialties.get((pair.0, planner_id)) else return false
-  planner_id != pair.1 and planner_id != pair.2 and db.specialties.get((pair.0, pair.1)) == specialty
+  planner_id != pair.1
+    and planner_id != pair.2
+    and db.specialties.get((pair.0, pair.1)) == specialty
 }
 
 pub fn colleagues(db: State, pair: PairKey) -> List<Text> {
@@ -201,11 +203,11 @@ pub fn colleagues(db: State, pair: PairKey) -> List<Text> {
 }
 
 // The days to come on which this user has been asked to stand in, each with the id of who asked.
-pub fn own_waiting_days(db: State, user: User, schedule: Schedule) -> List<(Size, Text)> {
+pub fn own_waiting_days(db: State, user: User, id: Str, begun: Size) -> List<(Size, Text)> {
   db.waiting_days.all()
-    .under((schedule.campaign_id, user.id))
+    .under((id, user.id))
     .to_list()
-    .filter(((post, _)) => post.2 >= schedule.begun)
+    .filter(((post, _)) => post.2 >= begun)
     .map(((post, asker_id)) => (post.2, asker_id))
 }
 

@@ -11,38 +11,40 @@ pub data Listed { key id: Text, campaign: Campaign, begun: Int, my_place: Place?
 
 // The newest is first, but those that have finished come last.
 export query list(user: User, now: Now, db: State) -> List<Listed> {
-  listed = db.campaigns.all().reversed().map(row => Listed {
-    id: row.key(),
-    campaign: row.value().details,
-    begun: shifts.count_begun(shifts.of(row.value().details.timing), now),
-    my_place: place_of(db, user, row.key()),
+  listed = db.campaigns.all().reversed().map(row => {
+    (id, campaign) = (row.key(), row.value().details)
+    begun = shifts.count_begun(shifts.of(campaign.timing), now)
+    Listed { my_place: place_of(db, user, id, begun), id, campaign, begun }
   })
 
   listed.sorted_by(it => it.begun == it.campaign.timing.day_count)
 }
 
-// Where a planner stands in a campaign that they've joined.
-pub data Place { specialty: Text, partner_name: Text?, requests_waiting: Int }
+// Where a planner stands in a campaign that they've joined. `days_asked` counts the days on which
+// they've been asked to stand in.
+pub data Place { specialty: Text, partner_name: Text?, requests_waiting: Int, days_asked: Int }
 
 pub data ShownCampaign { campaign: Campaign, added_by: Text, calendar: Calendar, my_place: Place? }
 
 export query one(user: User, now: Now, db: State, id: Text) -> ShownCampaign {
   saved = access.find_campaign(db, id)
   timing = saved.details.timing
+  calendar = shifts.calendar_in(timing.zone, shifts.of(timing), now)
   ShownCampaign {
     campaign: saved.details,
     added_by: account.name_of(db, saved.added_by),
-    calendar: shifts.calendar_in(timing.zone, shifts.of(timing), now),
-    my_place: place_of(db, user, id),
+    my_place: place_of(db, user, id, calendar.begun),
+    calendar,
   }
 }
 
-fn place_of(db: State, user: User, id: Str) -> Place? {
+fn place_of(db: State, user: User, id: Str, begun: Size) -> Place? {
   me = try access.find_planner(db, user.id, id)
   Place {
     specialty: me.specialty,
     partner_name: me.partner_id.map(partner_id => account.name_of(db, partner_id)),
     requests_waiting: access.possible_partners(db, me)
       .count(other_id => access.standing(db, me, other_id) is :they_asked),
+    days_asked: Set.of(access.own_waiting_days(db, user, id, begun).map(it => it.0)).size,
   }
 }

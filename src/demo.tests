@@ -9,14 +9,17 @@ import ./entries { save_entry }
 import ./partnerships { send_accept, send_ask }
 import ./people
 import ./reset
+import ./rosters { partner_id }
 import ./samples { at, daily, date }
 import ./setup
+import ./stand_ins
 
 pub data Demo { id: Text, maya: TestClient, priya: TestClient }
 
 const pasadena = "America/Los_Angeles"
 
-// Maya is still looking for a partner, and Priya has one.
+// Maya is still looking for a partner, and Priya has one. Maya stands in on some of Priya's open
+// days, and has been asked for more.
 pub fn demo() -> Demo {
   id = signed_in("admin").send(Server.setup.add(delta_traverse()))
   holiday = TimeOff { id: 1, first: date("2027-04-05"), last: date("2027-04-07") }
@@ -31,6 +34,12 @@ pub fn demo() -> Demo {
   send_ask(id, priya, "Lena Marchetti-Dubois")
   send_accept(id, lena, "Priya Raman")
   send_ask(id, tomas, "Maya Okafor")
+  free = priya.send(Server.stand_ins.offered(id))
+      .first_where(it => it.planner.name == "Maya Okafor")
+    else panic("Maya can't stand in")
+  priya.send(Server.stand_ins.ask(id, partner_id(id, priya), free.planner.id, free.days))
+  asked = maya.send(Server.stand_ins.waiting(id)).map(it => it.asked)
+  maya.send(Server.stand_ins.accept(id, asked[..asked.size / 2]))
   Demo { id, maya, priya }
 }
 

@@ -53,12 +53,18 @@ pub fn none_has_lapsed(before: State, after: State, now: Moment) -> Bool {
 }
 
 // Anyone else's change only removes what it has made impossible, unless it corrects the times.
-pub fn only_those_three_drop_a_day(before: State, after: State, author: Author, now: Moment) -> Bool {
+pub fn only_those_three_drop_a_day(
+  before: State,
+  after: State,
+  author: Author,
+  now: Moment,
+) -> Bool {
   all_touched(before, after, now, schedule => {
     id = schedule.campaign_id
     waiting = before.waiting_days.all().under(id).keys()
     gone = waiting.filter(post => not after.waiting_days.has(post))
-      + qualifying.filled_posts(before, schedule).filter(post => not qualifying.is_filled(after, post))
+      + qualifying.filled_posts(before, schedule)
+        .filter(post => not qualifying.is_filled(after, post))
     unasked = gone.filter(post => not is_party(author, post))
     are_times_corrected(before, after, id)
       or qualifying.which_qualify(after, schedule, unasked).all(it => not it)

@@ -1,7 +1,11 @@
 import test_tabs { BrowserTab, css }
 import server/scenarios { wait }
+import ../share/hours { Hours }
+import ./account { signed_in }
+import ./entries { save_entry }
 import ./main { play }
 import ./matches { tones }
+import ./samples { daily }
 import ./stand_ins { Crew, covered_crew, gusev_crew }
 import ./worked_days { wait_until }
 
@@ -50,5 +54,65 @@ test "a pair's roster names its stand-ins, and either partner releases a day to 
     tab.reload()
     tab.click("Show past days")
     expect tab.is_visible("Release day 6") and not tab.is_visible("Release day 4")
+  })
+}
+
+test "a colleague sees who asks and the shifts on their own clocks, and answers many at once" {
+  play(() => {
+    Crew { id, ann, bo, cy, .. } = gusev_crew()
+    save_entry(cy.client, id, Hours { ..daily("23:00", "11:00"), zone: "Asia/Tokyo" })
+    tab = cy.client.open_tab("/campaigns/{id}/standing-in")
+    expect tab.has_text(css(".empty"), "When a pair asks you")
+    ann.asks(id, cy, [4, 5])
+    bo.asks(id, cy, [6])
+
+    tab.visit("/")
+    expect tab.is_visible("You've been asked to stand in on 3 days")
+    tab.click("See the days")
+    expect tab.texts(css(".requests tr:first-child td"))[1..]
+      == ["Day 4", "Sat, Mar 13", "23:00–07:00 next day", "ann"]
+    expect tab.texts(css(".requests tr:last-child td"))[1..]
+      == ["Day 6", "Tue, Mar 16", "03:00–11:00", "bo"]
+    expect tab.is_disabled("Accept") and tab.is_disabled("Decline")
+    tick(tab, ".requests", [1, 3])
+    tab.click("Accept 2 days")
+    tick(tab, ".requests", [1])
+    tab.click("Decline 1 day")
+    expect ann.roster(id) == "ann ann bo cy . cy" and tab.count(css(".requests")) == 0
+    expect tab.texts(css(".accepted td:first-child")) == ["Day 4", "Day 6"]
+
+    tab.visit("/")
+    expect tab.count(css(".asked")) == 0
+    expect tab.texts(css(".duties .badge")) == ["Standing in", "Standing in"]
+  })
+}
+
+test "a stand-in downloads their days, and releases one that's to come" {
+  play(() => {
+    Crew { id, ann, cy, .. } = covered_crew()
+    wait_until(13, "14:00")
+    tab = cy.client.open_tab("/")
+    tab.click("Gusev, day 6")
+    tab.click("Download my shifts")
+    expect tab.downloads()[0].text().contains("DTSTART:20270315T180000Z\r\nDTEND:20270316T020000Z")
+    expect not tab.is_visible("Release day 4")
+    for button in ["Release day 6", "Release it"] { tab.click(button) }
+    expect ann.roster(id) == "ann ann bo cy di ."
+
+    tab.click("Find a partner")
+    expect not tab.has_text(css("main"), "partnership has ended")
+  })
+}
+
+test "a lead sees who stands in for each pair, and no gap on those days" {
+  play(() => {
+    id = covered_crew().id
+    tab = signed_in("admin").open_tab("/campaigns/{id}/coverage")
+    expect tab.texts(css(".overview .line small")) == ["6 of 6 days", "0 of 6 days"]
+    expect tab.is_visible("No day to come is open.")
+    expect tones(tab, ".pairs rect") == "mine mine theirs stand_in stand_in stand_in"
+    expect tab.texts(css(".pairs small")) == ["Days 4, 6", "Day 5"]
+    expect tab.has_text(css(".pairs p:nth-child(3)"), "cy stands in")
+    expect tab.has_text(css(".pairs p:nth-child(4)"), "di stands in")
   })
 }

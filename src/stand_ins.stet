@@ -119,7 +119,7 @@ pub data Waiting { asked: AskedDay, asker_name: Text, local: LocalShift }
 export query waiting(user: User, now: Now, db: State, id: Text) -> List<Waiting> {
   schedule = access.find_schedule(db, id, now)
   place = zones.saved(access.own_hours(db, user, id)?.zone else return [])
-  access.own_waiting_days(db, user, schedule).map(((day, asker_id)) => Waiting {
+  access.own_waiting_days(db, user, id, schedule.begun).map(((day, asker_id)) => Waiting {
     asked: AskedDay { asker_id, day, shift: schedule.shifts[day] },
     asker_name: account.name_of(db, asker_id),
     local: schedule.shifts[day].on_clocks(place),
@@ -183,8 +183,11 @@ export mutation decline(edit db: State, edit tx: Tx, id: Text, days: List<AskedD
 
 // ## What any of the three does
 
-export mutation release(edit db: State, edit tx: Tx, id: Text, stand_in_id: Text, day: Size) {
-  access.check_can_release(db, access.acting_planner(db, tx, id), stand_in_id, day)
+// With no `stand_in_id`, the day is the caller's own.
+export mutation release(edit db: State, edit tx: Tx, id: Text, stand_in_id: Text?, day: Size) {
+  me = access.acting_planner(db, tx, id)
+  planner_id = stand_in_id else me.id
+  access.check_can_release(db, me, planner_id, day)
   check_to_come(access.find_schedule(db, id, tx.now), day)
-  db.stand_ins.remove((id, stand_in_id, day))
+  db.stand_ins.remove((id, planner_id, day))
 }

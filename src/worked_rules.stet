@@ -33,7 +33,9 @@ pub spec fn has_stood_in(db: State, key: WorkKey, day: Size, now: Moment) -> Boo
 pub spec fn has_worked(db: State, key: WorkKey, day: Size, now: Moment) -> Bool {
   opaque
 
-  claim if db.partners.row((key.0, key.1)) is none { result == (is_kept(db, key, day) or has_stood_in(db, key, day, now)) }
+  claim if db.partners.row((key.0, key.1)) is none {
+    result == (is_kept(db, key, day) or has_stood_in(db, key, day, now))
+  }
 
   is_kept(db, key, day) or is_on_roster(db, key, day, now) or has_stood_in(db, key, day, now)
 }
@@ -117,7 +119,9 @@ fn days_worked(db: State, key: WorkKey, now: Moment) -> List<Size> {
   for day, past in roster_rules.worked(db, rosters.key_of(id, planner_id, partner_id), now) {
     invariant every other: Size {
       days.has(other)
-        == (is_kept(db, key, other) or has_stood_in(db, key, other, now) or (other < day and is_on_roster(db, key, other, now)))
+        == (is_kept(db, key, other)
+          or has_stood_in(db, key, other, now)
+          or (other < day and is_on_roster(db, key, other, now)))
     }
 
     if past is some((_, taker)) and (taker == :first) == (planner_id < partner_id) {

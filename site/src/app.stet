@@ -12,6 +12,7 @@ import ./partner_screen
 import ./people_screen
 import ./reset_screens
 import ./shifts_screen
+import ./standing_in_screen
 import ./welcome { Welcome }
 
 // The page's settings, which an ordinary app leaves as they are.

@@ -80,7 +80,9 @@ view CampaignSettings(id: Text) at "/campaigns/{id}/settings" in CampaignLayout 
       }
     >
       <CampaignFields draft={edit @draft}/>
-      <p class="muted">"If you change the times, each pair's days are shared out afresh."</p>
+      <p class="muted">
+        "If you change the times, each pair's days are shared out afresh, and every stand-in has to be asked again."
+      </p>
       if @shown.calendar.days_left() == 0 {
         <p class="alert warning">
           "If you resume this campaign, anyone who has since been disabled is taken out, which ends their partnership. The days that were worked are kept."

@@ -32,6 +32,14 @@ pub view CampaignLayout(id: Text, children: view()) at "/campaigns/{id}" in Shel
         <span class="badge primary">"{place.requests_waiting} asked"</span>
       }
     </a>
+    if @shown.my_place is some(place) {
+      <a href="/campaigns/{id}/standing-in" aria-current={if @screen == "standing-in" { "page" }}>
+        "Standing in"
+        if place.days_asked > 0 {
+          <span class="badge primary">{words.days(place.days_asked)}</span>
+        }
+      </a>
+    }
     if @is_lead {
       <a href="/campaigns/{id}/coverage" aria-current={if @screen == "coverage" { "page" }}>
         "Coverage"

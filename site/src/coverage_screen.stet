@@ -3,6 +3,7 @@ import widgets/dialog
 import widgets/tabs
 import ../../share/calendar { Calendar }
 import ../../share/day_lists { day_list }
+import ../../src/account { Named }
 import ../../src/campaigns
 import ../../src/coverage { Cover, Pair, Unpaired, Worked }
 import ./campaign_layout { CampaignLayout }
@@ -23,7 +24,7 @@ view CoverageScreen(
 
   <div class="card stack overview">
     <header class="row">
-      <h2>"Days that a pair covers"</h2>
+      <h2>"Days that are covered"</h2>
       <Legend keys={[(:covered, "Covered"), (:open, "Open")]}/>
     </header>
     for cover in @covers { <CoverLine calendar={@calendar} cover={cover}/> }
@@ -111,7 +112,7 @@ view PairLine(id: Text, calendar: Calendar, pair: Pair) {
   fn split() {
     if await dialog.confirm(
       "Split {@names}?",
-      detail: "Their days to come will be released. Each shift that has begun stays with whoever took it.",
+      detail: "Their days to come will be released, as will any stand-in's. Each shift that has begun stays with whoever took it.",
       accept: "Split them",
       is_destructive: true,
     ) {
@@ -129,6 +130,13 @@ view PairLine(id: Text, calendar: Calendar, pair: Pair) {
         <i class="swatch tone-theirs"></i>
         "{pair.second.name} · {words.days(calendar.count_to_come(pair.takers, :second))}"
       </p>
+      for stand_in in stand_ins_of(pair) key stand_in.id {
+        <p>
+          <i class="swatch tone-stand_in"></i>
+          "{stand_in.name} stands in"
+          <small>{day_list(pair.stand_ins.map(it => it?.id == stand_in.id))}</small>
+        </p>
+      }
     </div>
     <div class="days">
       <DayStrip calendar={calendar} marks={@marks} label="The roster of {@names}"/>
@@ -139,6 +147,16 @@ view PairLine(id: Text, calendar: Calendar, pair: Pair) {
       </button>
     }
   </div>
+}
+
+// In the order of their first days.
+fn stand_ins_of(pair: Pair) -> List<Named> {
+  var found = List<Named>()
+  for day in pair.stand_ins {
+    if day is some(stand_in) and not found.has(stand_in) { found.push(stand_in) }
+  }
+
+  found
 }
 
 view UnpairedLine(id: Text, calendar: Calendar, alone: Unpaired) {
@@ -152,7 +170,7 @@ view UnpairedLine(id: Text, calendar: Calendar, alone: Unpaired) {
   fn remove() {
     if await dialog.confirm(
       "Take {@name} out of this campaign?",
-      detail: "Their hours for it will be deleted.",
+      detail: "Their hours for it will be deleted, and any days to come as a stand-in released.",
       accept: "Take them out",
       is_destructive: true,
     ) {

@@ -6,5 +6,6 @@ li p { margin: 0 }
 .row { justify-content: space-between }
 h2 a { color: inherit; font-size: 1.125rem; text-decoration-color: var(--border) }
 .next-step { margin-top: auto; padding-top: 1rem }
+.asked { padding-top: .5rem }
 .times { font-size: 1.25rem; font-weight: 600; font-variant-numeric: tabular-nums }
 section { border: 0; padding: 0 }

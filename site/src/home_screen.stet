@@ -44,6 +44,14 @@ view CampaignCard(row: Listed, is_lead: Bool) {
         <NextStep id={row.id} place={row.my_place} is_lead={is_lead}/>
       </div>
     }
+    if row.my_place is some(place) and place.days_asked > 0 {
+      <div class="row asked">
+        <span class="status primary">
+          "You've been asked to stand in on {words.days(place.days_asked)}"
+        </span>
+        <a class="button primary" href="/campaigns/{row.id}/standing-in">"See the days"</a>
+      </div>
+    }
   </li>
 }
 
@@ -84,11 +92,13 @@ view NextShifts(duties: [Duty]) {
         <li class="card">
           <div class="row">
             <h3>{words.shift_date(duty.local)}</h3>
+            if duty.is_stand_in { <span class="badge">"Standing in"</span> }
             if duty.has_clash { <span class="badge warning">"Clash"</span> }
           </div>
           <p class="times">{words.shift_times(duty.local)}</p>
           <small class="muted">{words.zone_time(duty.zone)}</small>
-          <a href="/campaigns/{duty.campaign_id}/partner">
+          screen = if duty.is_stand_in { "standing-in" } else { "partner" }
+          <a href="/campaigns/{duty.campaign_id}/{screen}">
             "{duty.campaign_name}, day {duty.day + 1}"
           </a>
         </li>

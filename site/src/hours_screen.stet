@@ -72,7 +72,7 @@ view EntryForm(id: Text, entry: Entry?, specialties: [Text]) {
 }
 
 fn leave(id: Text) {
-  detail = "Your hours for it will be deleted, and any partnership will end. The record of the days that you worked is kept."
+  detail = "Your hours for it will be deleted, any partnership will end, and any days to come as a stand-in will be released. The record of the days that you worked is kept."
   if await dialog.confirm(
     "Leave this campaign?",
     detail: detail,

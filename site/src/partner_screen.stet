@@ -29,15 +29,15 @@ view PartnerScreen(id: Text) at "/campaigns/{id}/partner" in CampaignLayout {
   }
 }
 
-// For a planner whose partnership ended during their shift.
+// For a planner whose partnership ended during their shift, or that of the pair they stood in for.
 view ShiftUnderWay(id: Text) {
   live duties = Server.agenda.mine()
 
-  duty = @duties?.first_where(it => it.campaign_id == id) else return
+  duty = @duties?.first_where(it => it.campaign_id == id and not it.is_stand_in) else return
 
   <div class="card row prompt">
     <p>
-      "Your partnership has ended, but day {duty.day + 1} is still yours: {words.shift_date(duty.local)}, {words.shift_times(duty.local)}."
+      "The partnership has ended, but day {duty.day + 1} is still yours: {words.shift_date(duty.local)}, {words.shift_times(duty.local)}."
     </p>
     <div class="end"><DownloadButton id={id}/></div>
   </div>

@@ -43,7 +43,7 @@ pub view StandInFinder(id: Text, calendar: Calendar, roster: Roster, colleagues:
 
   if @rows.is_empty() { return }
 
-  <section class="stack finder">
+  <div class="card stack finder">
     <hgroup>
       <h2>"Find a stand-in"</h2>
       <p>
@@ -63,11 +63,16 @@ pub view StandInFinder(id: Text, calendar: Calendar, roster: Roster, colleagues:
       <data_table.Footer table={@table} label="Pages of open days"/>
       <div class="row">
         for colleague in colleagues key colleague.planner.id {
-          <AskButtons id={id} partner_id={roster.partner_id} colleague={colleague} ticked={@ticked}/>
+          <AskButtons
+            id={id}
+            partner_id={roster.partner_id}
+            colleague={colleague}
+            ticked={@ticked}
+          />
         }
       </div>
     }
-  </section>
+  </div>
 }
 
 // Each button is for those of the ticked days that it applies to.
