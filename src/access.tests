@@ -11,8 +11,10 @@ import ./matches { Team, mobility_team }
 import ./partnerships { offer, paired_team, send_accept, send_ask }
 import ./people { id_of, invited }
 import ./rosters { partner_id }
-import ./samples { daily, date, jezero }
+import ./samples { daily, date, gusev, jezero }
 import ./setup
+import ./shifts
+import ./stand_ins { AskedDay, Crew, gusev_crew, pair_up }
 import ./coverage
 import ./reset
 
@@ -93,6 +95,54 @@ test "only the two planners can tell that one has asked the other" with scenario
   })
 }
 
+test "only the pair and the colleague can tell that they've been asked to stand in" with scenarios {
+  set_time_limit(5m)
+  two_worlds.run(play, worlds => {
+    Crew { id, ann, bo, cy, di, eve } = gusev_crew()
+    pair_up(id, di, eve)
+    lead = signed_in("admin")
+    asking = Server.stand_ins.ask(id, bo.id, cy.id, [3])
+    _ = worlds.secretly(
+      owner: ann.client,
+      outsiders: [di.client, lead],
+      () => ann.client.post_call(asking),
+    )
+
+    for outsider in [di.client, lead] { probe_stand_ins(outsider, id, ann.id, bo.id, cy.id) }
+  })
+}
+
+// Bo's two sets of hours differ in whether day 4 is open. Cy is only asked for day 6.
+test "a colleague who is asked learns nothing of the rest of the roster" with scenarios {
+  set_time_limit(5m)
+  two_worlds.run(play, worlds => {
+    Crew { id, ann, bo, cy, .. } = gusev_crew()
+    ann.asks(id, cy, [6])
+    was = bo.client.send(Server.entries.mine(id))
+    savings = [daily("12:00", "21:00"), daily("12:00", "22:00")].map(
+      hours => Server.entries.save(id, Edit.of(was, some(Entry { specialty: "Mobility", hours })))
+    )
+    _ = worlds.secretly_either(
+      owner: bo.client,
+      outsiders: [cy.client],
+      () => bo.client.post_call(savings[0]),
+      () => bo.client.post_call(savings[1]),
+    )
+
+    probe_stand_ins(cy.client, id, ann.id, bo.id, cy.id)
+  })
+}
+
+// Each call about Cy and day 4.
+fn probe_stand_ins(outsider: TestClient, id: Str, ann_id: Str, bo_id: Str, cy_id: Str) {
+  asked = AskedDay { asker_id: ann_id, day: 3, shift: shifts.of(gusev().timing)[3] }
+  _ = outsider.post_call(Server.stand_ins.accept(id, [asked]))
+  _ = outsider.post_call(Server.stand_ins.decline(id, [asked]))
+  _ = outsider.post_call(Server.stand_ins.release(id, cy_id, 3))
+  _ = outsider.post_call(Server.stand_ins.ask(id, bo_id, cy_id, [3]))
+  _ = outsider.post_call(Server.stand_ins.withdraw(id, bo_id, cy_id, [3]))
+}
+
 // Day 3 is the one that both Ann and Bo can work.
 test "a planner can't tell who worked a day of a partnership that they weren't in" with scenarios {
   set_time_limit(5m)
@@ -138,10 +188,10 @@ fn set_up_users(name: Str) -> Customer {
   expect signed_out.post("/_calls/sign_out", "").status() == 204
   ((clerk, _), (leaver, leaver_id)) =
     (invited("clerk-{name}", :lead), invited("left-{name}", :lead))
-  friend = joined("friend-{name}")
-  use_every_feature(name, user, friend, admin)
+  (friend, colleague) = (joined("friend-{name}"), joined("colleague-{name}"))
+  use_every_feature(name, user, friend, colleague, admin)
   Customer {
-    people: [user, friend],
+    people: [user, friend, colleague],
     staff: [copy admin, copy clerk],  // They may see every user's data.
     staff_only: ["/_calls/people/*", "/_calls/setup/*", "/_calls/coverage/*"],
     refused: [(signed_out, "/_calls/account/my_name"), (clerk, only_for_admins)],
@@ -150,7 +200,13 @@ fn set_up_users(name: Str) -> Customer {
 }
 
 // This leaves `user` with a partner in one campaign, and a request to answer in another.
-fn use_every_feature(name: Str, user: TestClient, friend: TestClient, admin: TestClient) {
+fn use_every_feature(
+  name: Str,
+  user: TestClient,
+  friend: TestClient,
+  colleague: TestClient,
+  admin: TestClient,
+) {
   (friend_name, hours) = (Text("friend-{name}"), daily("09:00", "21:00"))
   _ = admin.send(Server.setup.preview(jezero().timing))
   for is_accepted in [true, false] {
@@ -163,6 +219,21 @@ fn use_every_feature(name: Str, user: TestClient, friend: TestClient, admin: Tes
       send_accept(id, user, friend_name)
       user.send(Server.rosters.assign(id, partner_id(id, user), 2, true))
       user.send(Server.rosters.even_out(id, partner_id(id, user)))
+      save_entry(colleague, id, daily("00:00", "00:00"), name)
+      use_stand_ins(id, user, colleague)
     }
   }
+}
+
+// This leaves the colleague standing in on day 7, and asked for day 8.
+fn use_stand_ins(id: Str, user: TestClient, colleague: TestClient) {
+  colleague_id = user.send(Server.stand_ins.offered(id))[0].planner.id
+  asking = Server.stand_ins.ask(id, partner_id(id, user), colleague_id, [6, 7])
+  user.send(asking)
+  asked = colleague.send(Server.stand_ins.waiting(id)).map(it => it.asked)
+  colleague.send(Server.stand_ins.decline(id, asked[1..]))
+  colleague.send(Server.stand_ins.accept(id, asked[..1]))
+  user.send(Server.stand_ins.release(id, colleague_id, 6))
+  user.send(asking)
+  colleague.send(Server.stand_ins.accept(id, asked[..1]))
 }
