@@ -198,6 +198,8 @@ pub fn is_colleague(db: State, pair: PairKey, planner_id: Str) -> Bool {
 }
 
 pub fn colleagues(db: State, pair: PairKey) -> List<Text> {
+  claim every id: Text { result.has(id) == is_colleague(db, pair, id) }
+
   specialty = db.specialties.get((pair.0, pair.1)) else return []
   planner_ids(db, pair.0, specialty).filter(id => is_colleague(db, pair, id))
 }
@@ -300,6 +302,17 @@ pub spec fn saved_hours(db: State, campaign_id: Str, planner_id: Str) -> Hours? 
 pub spec fn can_work(db: State, campaign_id: Str, planner_id: Str, shift: Shift) -> Bool {
   saved_hours(db, campaign_id, planner_id) is some(hours)
     and availability.contain_all_of(hours, shift)
+}
+
+pub spec fn are_workable_days(
+  db: State,
+  schedule: Schedule,
+  planner_id: Str,
+  days: [Bool],
+) -> Bool {
+  days.size == schedule.shifts.size and every day in 0..days.size {
+    days[day] == can_work(db, schedule.campaign_id, planner_id, schedule.shifts[day])
+  }
 }
 
 // This is all that anyone else learns of a planner's hours. Only this module can make a Schedule,

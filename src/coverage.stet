@@ -30,6 +30,12 @@ spec fn fits_hours(db: State, schedule: Schedule, cover: Cover) -> Bool {
   every pair in cover.pairs {
     db.partners.row((schedule.campaign_id, pair.first.id)) == pair.second.id
       and rosters.fit_hours(db, schedule, pair.first.id, pair.second.id, pair.takers)
+      and pair.stand_ins.size == schedule.shifts.size
+      and rosters.names_stand_ins(
+        db,
+        rosters.key_of(schedule.campaign_id, pair.first.id, pair.second.id),
+        pair.stand_ins,
+      )
   }
 }
 
@@ -94,15 +100,8 @@ pub fn cover_of(
     shows_the_gaps(db, schedule, result) and shows_the_past(db, schedule, result)
   }
 
-  id = schedule.campaign_id
-  (partners, singles) = sort_out(db, id, planner_ids)
-  pairs = partners.map(((first, second)) => Pair {
-    first,
-    second,
-    takers: rosters.days_of(db, schedule, first.id, second.id).map(day => day.taker),
-    stand_ins: rosters.stand_ins_of(db, schedule, rosters.key_of(id, first.id, second.id)),
-  })
-
+  (partners, singles) = sort_out(db, schedule.campaign_id, planner_ids)
+  pairs = partners.map(((first, second)) => pair_of(db, schedule, first, second))
   unpaired = singles.map(planner => Unpaired {
     planner,
     workable: access.workable_days(db, schedule, planner.id),
@@ -110,6 +109,16 @@ pub fn cover_of(
 
   covered = covered_by(pairs, worked, schedule.shifts.size)
   Cover { specialty, covered, pairs, unpaired, worked }
+}
+
+pub fn pair_of(db: State, schedule: Schedule, first: Named, second: Named) -> Pair {
+  key = rosters.key_of(schedule.campaign_id, first.id, second.id)
+  Pair {
+    first,
+    second,
+    takers: rosters.days_of(db, schedule, first.id, second.id).map(day => day.taker),
+    stand_ins: rosters.stand_ins_of(db, schedule, key),
+  }
 }
 
 // These are in order of name.

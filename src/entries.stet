@@ -7,12 +7,13 @@ import ../share/campaign { Specialty }
 import ../share/hours { Hours }
 import ./access
 import ./availability
+import ./lapses
 import ./partnerships
 import ./roster_rules
 import ./rosters
 import ./rules
 import ./shifts
-import ./state { SavedHours, State }
+import ./state { EntryKey, Post, SavedHours, StandInKey, State }
 import ./worked_rules
 import ./zones
 
@@ -81,8 +82,21 @@ export mutation leave(edit db: State, edit tx: Tx, id: Text) {
 }
 
 pub fn remove_from_all(edit db: State, planner_id: Str, now: Moment) {
-  for id in db.campaigns.all().keys() {
-    invariant drops_only_leavers_requests(old db, db)
+  claim every id: Text {
+    db.campaigns.row(id) is none or db.hours.row((id, planner_id)) is none
+  }
+
+  claim identical(db.campaigns, old db.campaigns) and identical(db.names, old db.names)
+  claim identical(db.waiting_days, old db.waiting_days)
+  claim drops_only_leavers_requests(old db, db) and lapses.is_edit_of(old db, db)
+  claim if rules.is_sound(old db) { rules.is_sound(db) }
+  claim if rules.is_sound(old db) { roster_rules.only_removes(old db, db) }
+  claim if rules.is_sound(old db) { worked_rules.only_ends_pairs(old db, db, now) }
+
+  ids = db.campaigns.all().keys()
+  for done, id in ids {
+    invariant every other_id in ids[..done] { db.hours.row((other_id, planner_id)) is none }
+    invariant drops_only_leavers_requests(old db, db) and lapses.is_edit_of(old db, db)
     invariant if rules.is_sound(old db) { rules.is_sound(db) }
     invariant if rules.is_sound(old db) { roster_rules.only_removes(old db, db) }
     invariant if rules.is_sound(old db) { worked_rules.only_ends_pairs(old db, db, now) }
@@ -94,14 +108,16 @@ pub fn remove_from_all(edit db: State, planner_id: Str, now: Moment) {
 // Earlier releases left a disabled planner in the campaigns that had finished, so call this if one
 // resumes.
 pub fn remove_disabled(edit db: State, tx: Tx, id: Str) {
-  claim identical(db.campaigns, old db.campaigns) and identical(db.names, old db.names)
-  claim drops_only_leavers_requests(old db, db)
+  claim identical(db.campaigns, old db.campaigns) and adds_nobody(old db, db)
+  claim identical(db.waiting_days, old db.waiting_days)
+  claim drops_only_leavers_requests(old db, db) and lapses.is_edit_of(old db, db)
   claim if rules.is_sound(old db) { rules.is_sound(db) }
   claim if rules.is_sound(old db) { roster_rules.only_removes(old db, db) }
   claim if rules.is_sound(old db) { worked_rules.only_ends_pairs(old db, db, tx.now) }
 
   for (_, planner_id) in db.specialties.all().under(id).keys() {
-    invariant drops_only_leavers_requests(old db, db)
+    invariant adds_nobody(old db, db)
+    invariant drops_only_leavers_requests(old db, db) and lapses.is_edit_of(old db, db)
     invariant if rules.is_sound(old db) { rules.is_sound(db) }
     invariant if rules.is_sound(old db) { roster_rules.only_removes(old db, db) }
     invariant if rules.is_sound(old db) { worked_rules.only_ends_pairs(old db, db, tx.now) }
@@ -111,7 +127,8 @@ pub fn remove_disabled(edit db: State, tx: Tx, id: Str) {
 }
 
 pub fn remove(edit db: State, id: Str, planner_id: Str, now: Moment) {
-  claim if rules.are_all_pairs_sound(old db) { worked_rules.only_ends_pairs(old db, db, now) }
+  claim lapses.is_edit_of(old db, db)
+  claim if rules.is_sound(old db) { worked_rules.only_ends_pairs(old db, db, now) }
 
   partnerships.split_up(edit db, id, planner_id, now)
   partnerships.drop_waiting_requests(edit db, id, planner_id)
@@ -119,7 +136,24 @@ pub fn remove(edit db: State, id: Str, planner_id: Str, now: Moment) {
   db.hours.remove((id, planner_id))
 }
 
-// What a loop over `remove` keeps true, for the proof of the rule about requests.
+// What a loop over `remove` keeps true, for the proofs of the rules.
+pub spec fn adds_nobody(before: State, after: State) -> Bool {
+  identical(after.names, before.names)
+    and (every key: EntryKey {
+      (after.specialties.row(key) is none
+          or after.specialties.row(key) == before.specialties.row(key))
+        and (after.hours.row(key) is none or after.hours.row(key) == before.hours.row(key))
+        and (after.partners.row(key) is none or after.partners.row(key) == before.partners.row(key))
+    })
+    and (every key: StandInKey {
+      after.stand_ins.row(key) is none or after.stand_ins.row(key) == before.stand_ins.row(key)
+    })
+    and every post: Post {
+      after.waiting_days.row(post) is none
+        or after.waiting_days.row(post) == before.waiting_days.row(post)
+    }
+}
+
 pub spec fn drops_only_leavers_requests(before: State, after: State) -> Bool {
   every key: (Text, Text, Text) {
     after.requests.row(key) == before.requests.row(key)

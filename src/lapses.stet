@@ -1,21 +1,149 @@
 // Releases the stand-ins, and drops the waiting days, that a change has made impossible.
-import ./access { Schedule }
-import ./qualifying
-import ./state { State }
+import ./qualifying { is_begun, post_of, qualifies, stands_in, suits }
+import ./rules { Author }
+import ./stand_in_rules
+import ./state { EntryKey, PairKey, Post, StandInKey, State }
+import ./worked_rules
 
-// This sees every change, so no mutation has to remember what it may have spoiled.
-pub fn drop_for_change(before: State, edit after: State, now: Moment) {
-  for id in touched_campaigns(before, after) {
-    drop(edit after, access.find_schedule(after, id, now) catch _ { continue })
+// Each stand-in suits their day to come, and each colleague qualifies for their waiting day.
+pub spec fn is_settled(db: State, id: Str, now: Moment) -> Bool {
+  (every post: Post {
+    if post.0 == id and db.waiting_days.row(post) is not none { qualifies(db, post, now) }
+  }) and do_stand_ins_fit(db, id, now)
+}
+
+pub spec fn do_stand_ins_fit(db: State, id: Str, now: Moment) -> Bool {
+  every key: StandInKey {
+    if key.0 == id and db.stand_ins.row(key) is some(row) {
+      is_begun(db, id, key.2, now) or suits(db, post_of(key, row), now)
+    }
   }
 }
 
-// The campaigns that are left, in which anything has changed that qualifying depends on.
-pub fn touched_campaigns(before: State, after: State) -> List<Text> {
-  after.campaigns.all().keys().filter(id => not is_untouched(before, after, id))
+// Nothing else differs, and nothing that still fits has gone.
+pub spec fn drops_only_lapses(before: State, after: State, now: Moment) -> Bool {
+  are_all_that_differ(before, after)
+    and (every key: StandInKey {
+      identical(after.stand_ins.row(key), before.stand_ins.row(key))
+        or (after.stand_ins.row(key) is none
+          and before.stand_ins.row(key) is some(row)
+          and not is_begun(after, key.0, key.2, now)
+          and not suits(after, post_of(key, row), now))
+    })
+    and every post: Post {
+      after.waiting_days.row(post) == before.waiting_days.row(post)
+        or (after.waiting_days.row(post) is none and not qualifies(after, post, now))
+    }
 }
 
-fn is_untouched(before: State, after: State, id: Str) -> Bool {
+pub spec fn are_all_that_differ(before: State, after: State) -> Bool {
+  identical(after, State { ..before, stand_ins: after.stand_ins, waiting_days: after.waiting_days })
+    and after.stand_ins.has_same_origin(before.stand_ins)
+    and after.waiting_days.has_same_origin(before.waiting_days)
+}
+
+// This campaign has the same stand-ins and waiting days in both.
+pub spec fn has_same_posts(before: State, after: State, id: Str) -> Bool {
+  (every key: StandInKey {
+    key.0 != id or after.stand_ins.row(key) == before.stand_ins.row(key)
+  })
+    and every post: Post {
+      post.0 != id or after.waiting_days.row(post) == before.waiting_days.row(post)
+    }
+}
+
+// And all that qualifying depends on is the same too.
+pub spec fn is_untouched(before: State, after: State, id: Str) -> Bool {
+  has_same_posts(before, after, id)
+    and after.campaigns.row(id) == before.campaigns.row(id)
+    and (every key: PairKey {
+      key.0 != id or after.rosters.row(key) == before.rosters.row(key)
+    })
+    and every key: EntryKey {
+      key.0 != id
+        or (after.specialties.row(key) == before.specialties.row(key)
+          and after.hours.row(key) == before.hours.row(key)
+          and after.partners.row(key) == before.partners.row(key))
+    }
+}
+
+// `after` comes from edits to `before`, so its tables can list their changes.
+pub spec fn is_edit_of(before: State, after: State) -> Bool {
+  after.campaigns.has_same_origin(before.campaigns)
+    and after.specialties.has_same_origin(before.specialties)
+    and after.hours.has_same_origin(before.hours)
+    and after.partners.has_same_origin(before.partners)
+    and after.rosters.has_same_origin(before.rosters)
+    and after.waiting_days.has_same_origin(before.waiting_days)
+    and after.stand_ins.has_same_origin(before.stand_ins)
+}
+
+pub spec fn is_each_change_settled(before: State, after: State, now: Moment) -> Bool {
+  opaque
+
+  every id: Text {
+    after.campaigns.row(id) is none or is_untouched(before, after, id) or is_settled(after, id, now)
+  }
+}
+
+// None of the campaign's stand-ins or waiting days has gone if it still suits its colleague.
+pub spec fn keeps_what_suits(before: State, after: State, id: Str, now: Moment) -> Bool {
+  opaque
+
+  every post: Post {
+    if post.0 == id and suits(after, post, now) {
+      (if stands_in(before, post) { stands_in(after, post) })
+        and if before.waiting_days.row(post) is not none and qualifying.is_vacant(before, post) {
+          after.waiting_days.row(post) is not none
+        }
+    }
+  }
+}
+
+// This sees every change, so no mutation has to remember what it may have spoiled.
+pub fn drop_for_change(before: State, edit after: State, now: Moment) {
+  claim drops_only_lapses(old after, after, now)
+  claim worked_rules.has_same_work(old after, after, now)
+  claim if rules.is_sound(old after) { rules.is_sound(after) }
+  claim if is_edit_of(before, old after) { is_each_change_settled(before, after, now) }
+  claim every id: Text {
+    every author: Author {
+      if keeps_what_suits(before, old after, id, now) {
+        stand_in_rules.spares_what_fits(before, after, author, id, now)
+      }
+    }
+  }
+
+  ids = touched_campaigns(before, after)
+  for done, id in ids {
+    invariant drops_only_lapses(old after, after, now)
+    invariant every other_id: Text {
+      if ids[..done].has(other_id) {
+        is_settled(after, other_id, now)
+      } else {
+        has_same_posts(old after, after, other_id)
+      }
+    }
+
+    drop(edit after, id, now)
+  }
+}
+
+pub fn touched_campaigns(before: State, after: State) -> List<Text> {
+  claim every id in result { after.campaigns.row(id) is not none }
+  claim if is_edit_of(before, after) {
+    every id: Text {
+      result.has(id)
+        == (after.campaigns.row(id) is not none and not is_untouched(before, after, id))
+    }
+  }
+
+  after.campaigns.all().keys().filter(id => not has_no_changes(before, after, id))
+}
+
+fn has_no_changes(before: State, after: State, id: Str) -> Bool {
+  claim if is_edit_of(before, after) { result == is_untouched(before, after, id) }
+
   after.campaigns.all_changes(before.campaigns, (key, _, _) => key != id)
     and after.specialties.all_changes(before.specialties, (key, _, _) => key.0 != id)
     and after.hours.all_changes(before.hours, (key, _, _) => key.0 != id)
@@ -25,36 +153,123 @@ fn is_untouched(before: State, after: State, id: Str) -> Bool {
     and after.stand_ins.all_changes(before.stand_ins, (key, _, _) => key.0 != id)
 }
 
-// Whether a stand-in, or a waiting day that's still to come, no longer fits.
-pub fn is_due(db: State, schedule: Schedule) -> Bool {
-  waiting = db.waiting_days.all().under(schedule.campaign_id).keys()
-  posts = waiting.filter(post => post.2 >= schedule.begun) + qualifying.filled_posts(db, schedule)
-  qualifying.which_qualify(db, schedule, posts).has(false)
-}
-
-pub fn drop(edit db: State, schedule: Schedule) {
-  release_stand_ins(edit db, schedule)
-  drop_waiting_days(edit db, schedule)
-}
-
-fn release_stand_ins(edit db: State, schedule: Schedule) {
-  posts = qualifying.filled_posts(db, schedule)
-  qualify = qualifying.which_qualify(db, schedule, posts)
-  for i, post in posts {
-    if not qualify[i] { db.stand_ins.remove((post.0, post.1, post.2)) }
+// Each stand-in and waiting day that's still to come fits.
+pub spec fn do_all_fit(db: State, id: Str, now: Moment) -> Bool {
+  do_stand_ins_fit(db, id, now) and every post: Post {
+    if post.0 == id and db.waiting_days.row(post) is not none {
+      is_begun(db, id, post.2, now) or qualifies(db, post, now)
+    }
   }
 }
 
-fn drop_waiting_days(edit db: State, schedule: Schedule) {
-  posts = db.waiting_days.all().under(schedule.campaign_id).keys()
-  qualify = qualifying.which_qualify(db, schedule, posts)
-  for i, post in posts {
-    if not qualify[i] { db.waiting_days.remove(post) }
+pub fn has_lapses(db: State, id: Str, now: Moment) -> Bool {
+  claim result == not do_all_fit(db, id, now)
+
+  begun = qualifying.count_begun(db, id, now)
+  waiting = db.waiting_days.all().under(id).keys().filter(post => post.2 >= begun)
+  qualifying.which_qualify(db, id, waiting, now).has(false)
+    or qualifying.which_suit(db, id, qualifying.filled_posts(db, id, now), now).has(false)
+}
+
+pub fn drop(edit db: State, id: Str, now: Moment) {
+  claim drops_only_lapses(old db, db, now) and is_settled(db, id, now)
+  claim every other_id: Text { other_id == id or has_same_posts(old db, db, other_id) }
+
+  release_stand_ins(edit db, id, now)
+  drop_waiting_days(edit db, id, now)
+}
+
+fn release_stand_ins(edit db: State, id: Str, now: Moment) {
+  claim are_all_that_differ(old db, db) and identical(db.waiting_days, old db.waiting_days)
+  claim every key: StandInKey {
+    was = (old db).stand_ins.row(key)
+    is_lapsed = key.0 == id
+      and was is some(row)
+      and not is_begun(db, id, key.2, now)
+      and not suits(db, post_of(key, row), now)
+    identical(db.stand_ins.row(key), if is_lapsed { none } else { was })
+  }
+
+  posts = qualifying.filled_posts(db, id, now)
+  do_suit = qualifying.which_suit(db, id, posts, now)
+  for done, post in posts {
+    invariant every key: StandInKey {
+      was = (old db).stand_ins.row(key)
+      is_lapsed = was is some(row)
+        and posts[..done].has(post_of(key, row))
+        and not suits(old db, post_of(key, row), now)
+      identical(db.stand_ins.row(key), if is_lapsed { none } else { was })
+    }
+
+    if not do_suit[done] { db.stand_ins.remove((post.0, post.1, post.2)) }
   }
 }
 
-// For a campaign whose times are corrected, or that's deleted.
-pub fn drop_all(edit db: State, id: Str) {
-  _ = db.waiting_days.remove_range(:under(id))
-  _ = db.stand_ins.remove_range(:under(id))
+fn drop_waiting_days(edit db: State, id: Str, now: Moment) {
+  claim are_all_that_differ(old db, db) and identical(db.stand_ins, old db.stand_ins)
+  claim every post: Post {
+    db.waiting_days.row(post)
+      == if post.0 == id and not qualifies(db, post, now) {
+        none
+      } else {
+        (old db).waiting_days.row(post)
+      }
+  }
+
+  posts = db.waiting_days.all().under(id).keys()
+  do_qualify = qualifying.which_qualify(db, id, posts, now)
+  for done, post in posts {
+    invariant every other: Post {
+      is_lapsed = posts[..done].has(other) and not qualifies(old db, other, now)
+      db.waiting_days.row(other) == if is_lapsed { none } else { (old db).waiting_days.row(other) }
+    }
+
+    if not do_qualify[done] { db.waiting_days.remove(post) }
+  }
+}
+
+// Drops whatever the campaign has from this day on, whether or not it fits.
+pub fn drop_from(edit db: State, id: Str, first_day: Size) {
+  claim are_all_that_differ(old db, db)
+  claim every key: StandInKey {
+    is_dropped = key.0 == id and key.2 >= first_day
+    identical(db.stand_ins.row(key), if is_dropped { none } else { (old db).stand_ins.row(key) })
+  }
+
+  claim every post: Post {
+    is_dropped = post.0 == id and post.2 >= first_day
+    db.waiting_days.row(post) == if is_dropped { none } else { (old db).waiting_days.row(post) }
+  }
+
+  forget(edit db, db.waiting_days.all().under(id).keys().filter(post => post.2 >= first_day))
+  keys = db.stand_ins.all().under(id).keys()
+  for done, key in keys {
+    invariant every other: StandInKey {
+      is_dropped = keys[..done].has(other) and other.2 >= first_day
+      identical(
+        db.stand_ins.row(other),
+        if is_dropped { none } else { (old db).stand_ins.row(other) },
+      )
+    }
+
+    if key.2 >= first_day { db.stand_ins.remove(key) }
+  }
+}
+
+// Removes these waiting days.
+pub fn forget(edit db: State, take posts: List<Post>) {
+  claim are_all_that_differ(old db, db) and identical(db.stand_ins, old db.stand_ins)
+  claim every post: Post {
+    db.waiting_days.row(post)
+      == if posts.has(post) { none } else { (old db).waiting_days.row(post) }
+  }
+
+  for done, post in posts {
+    invariant every other: Post {
+      db.waiting_days.row(other)
+        == if posts[..done].has(other) { none } else { (old db).waiting_days.row(other) }
+    }
+
+    db.waiting_days.remove(post)
+  }
 }

@@ -114,7 +114,7 @@ fn pair_up(edit db: State, tx: Tx, me: Planner, other_id: Str) {
 // Ends the planner's partnership, if they have one. Each keeps the shifts of theirs that have
 // begun, and so does each of their stand-ins.
 pub fn split_up(edit db: State, id: Str, planner_id: Str, now: Moment) {
-  claim if rules.are_all_pairs_sound(old db) { worked_rules.only_ends_pairs(old db, db, now) }
+  claim if rules.is_sound(old db) { worked_rules.only_ends_pairs(old db, db, now) }
 
   partner_id = db.partners.get((id, planner_id)) else return
   worked_days.keep(edit db, id, planner_id, now)

@@ -6,16 +6,18 @@ import server/backend { Now, Staff, Tx, User }
 import server/private_rows { Private }
 import ../share/hours { Hours }
 import ./access
-import ./account
+import ./account { Named }
 import ./agenda
 import ./campaigns
 import ./coverage { Worked }
 import ./entries
 import ./matches { Offer }
 import ./partnerships
+import ./qualifying
 import ./rosters
 import ./setup
-import ./state { SavedHours, State }
+import ./stand_ins { AskedDay }
+import ./state { PairKey, Post, SavedHours, State }
 
 // Hours that a planner might have given instead.
 pub data Secret { campaign_id: Text, owner_id: Text, hours: Private<SavedHours> }
@@ -44,6 +46,17 @@ fn other_world(db: State, secret: Secret, viewer_id: Str, now: Moment) -> State?
   other
 }
 
+// The same, with the fact that the same colleagues qualify in both.
+fn other_staffing(db: State, secret: Secret, viewer_id: Str, now: Moment) -> State? {
+  claim if result is some(other) {
+    identical(other, State { ..db, hours: other.hours }) and every post: Post {
+      qualifying.qualifies(db, post, now) == qualifying.qualifies(other, post, now)
+    }
+  }
+
+  other_world(db, secret, viewer_id, now)
+}
+
 type Outcome<T, E> = replied(T) | refused(E)
 
 inline fn outcome<T, E>(db: State, call: fn(State) -> T fails E) -> Outcome<T, E> {
@@ -67,6 +80,7 @@ pub type Query =
   | campaign
   | campaigns
   | name
+  | waiting_days
   | to_edit(Staff)
   | usual_specialties(Staff)
 
@@ -89,6 +103,7 @@ pub fn other_queries_hide(
     :campaign => agree(db, other, it => campaigns.one(user, now, it, id))
     :campaigns => agree(db, other, it => campaigns.list(user, now, it))
     :name => agree(db, other, it => account.my_name(user, it))
+    :waiting_days => agree(db, other, it => stand_ins.waiting(user, now, it, id))
     :to_edit(lead) => agree(db, other, it => setup.to_edit(lead, it, id))
     :usual_specialties(lead) => agree(db, other, it => setup.usual_specialties(lead, it))
   }
@@ -118,6 +133,31 @@ pub fn ranking_hides(db: State, secret: Secret, user: User, now: Now, id: Text) 
   }
 
   agree(db, other, it => matches.list(user, now, it, id))
+}
+
+pub fn offered_hides(db: State, secret: Secret, user: User, now: Now, id: Text) -> Fact
+    fails nothing {
+  claim result
+
+  other = other_staffing(db, secret, user.id, now) else return proof_only(true)
+  prove every pair: PairKey {
+    every planner_id: Text {
+      every days: List<Size> {
+        if stand_ins.colleague_of(db, pair, planner_id, days, now) returns one
+            and stand_ins.colleague_of(other, pair, planner_id, days, now) returns two {
+          identical(one, two)
+        }
+      }
+    }
+  }
+
+  if db.partners.get((id, user.id)) is some(partner_id) and db.campaigns.get(id) is some(saved) {
+    (pair, day_count) = (rosters.key_of(id, user.id, partner_id), saved.details.timing.day_count)
+    are_same_colleagues = agree(db, other, it => stand_ins.colleagues_of(it, pair, day_count, now))
+    prove are_same_colleagues
+  }
+
+  agree(db, other, it => stand_ins.offered(user, now, it, id))
 }
 
 pub fn agenda_hides(db: State, secret: Secret, user: User, now: Now) -> Fact fails nothing {
@@ -151,6 +191,15 @@ pub fn coverage_hides(db: State, secret: Secret, lead: Staff, now: Now, id: Text
 
   other = other_world(db, secret, lead.id, now) else return proof_only(true)
   if outcome(db, it => access.find_schedule(it, id, now)) is :replied(schedule) {
+    prove every first: Named {
+      every second: Named {
+        if coverage.pair_of(db, schedule, first, second) returns one
+            and coverage.pair_of(other, schedule, first, second) returns two {
+          identical(one, two)
+        }
+      }
+    }
+
     prove every specialty: Text {
       every ids: List<Text> {
         every worked: List<Worked> {
@@ -212,6 +261,26 @@ pub fn removals_hide(
   })
 }
 
+pub type DayRemoval = withdraw(Text, List<Size>) | decline(List<AskedDay>) | release(Size)
+
+pub fn day_removals_hide(
+  db: State,
+  secret: Secret,
+  tx: Tx,
+  id: Text,
+  who: Text,
+  removal: DayRemoval,
+) -> Fact fails nothing {
+  claim result
+
+  writes_agree(db, with_secret(copy db, secret), tx, (it, its_tx) => match removal {
+    :withdraw(colleague_id, days) =>
+      stand_ins.withdraw(edit it, edit its_tx, id, who, colleague_id, days)
+    :decline(days) => stand_ins.decline(edit it, edit its_tx, id, days)
+    :release(day) => stand_ins.release(edit it, edit its_tx, id, who, day)
+  })
+}
+
 pub fn ask_hides(db: State, secret: Secret, tx: Tx, id: Text, seen: Seen<Offer>) -> Fact
     fails nothing {
   claim result
@@ -258,4 +327,49 @@ pub fn even_out_hides(db: State, secret: Secret, tx: Tx, id: Text, who: Text) ->
 
   other = other_world(db, secret, tx.user_id, tx.now) else return proof_only(true)
   writes_agree(db, other, tx, (it, its_tx) => rosters.even_out(edit it, edit its_tx, id, who))
+}
+
+pub fn asking_days_hides(
+  db: State,
+  secret: Secret,
+  tx: Tx,
+  id: Text,
+  who: Text,
+  colleague_id: Text,
+  days: List<Size>,
+) -> Fact fails nothing {
+  claim result
+
+  other = other_staffing(db, secret, tx.user_id, tx.now) else return proof_only(true)
+  pair = rosters.key_of(id, tx.user_id, who)
+  posts = days.map(day => qualifying.post_for(pair, colleague_id, day))
+  do_same_qualify = agree(db, other, it => qualifying.which_qualify(it, id, posts, tx.now))
+  prove do_same_qualify
+  is_same_check =
+    agree(db, other, it => stand_ins.check_can_ask(it, pair, colleague_id, days, tx.now))
+  prove is_same_check
+  writes_agree(
+    db,
+    other,
+    tx,
+    (it, its_tx) => stand_ins.ask(edit it, edit its_tx, id, who, colleague_id, days),
+  )
+}
+
+pub fn accepting_days_hides(
+  db: State,
+  secret: Secret,
+  tx: Tx,
+  id: Text,
+  days: List<AskedDay>,
+) -> Fact fails nothing {
+  claim result
+
+  other = other_world(db, secret, tx.user_id, tx.now) else return proof_only(true)
+  if access.find_planner(db, tx.user_id, id) is some(me) {
+    is_same_check = agree(db, other, it => stand_ins.check_answers(it, me, days, tx.now))
+    prove is_same_check
+  }
+
+  writes_agree(db, other, tx, (it, its_tx) => stand_ins.accept(edit it, edit its_tx, id, days))
 }

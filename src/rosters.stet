@@ -26,6 +26,10 @@ export query mine(user: User, now: Now, db: State, id: Text) -> Roster? {
     fit_hours(db, schedule, user.id, roster.partner_id, roster.days.map(day => day.taker))
   }
 
+  claim if succeeds and result is some(roster) {
+    names_stand_ins(db, key_of(id, user.id, roster.partner_id), roster.stand_ins)
+  }
+
   partner_id = try access.find_planner(db, user.id, id)?.partner_id
   schedule = access.find_schedule(db, id, now)
   Roster {
@@ -36,7 +40,22 @@ export query mine(user: User, now: Now, db: State, id: Text) -> Roster? {
   }
 }
 
+// Each day has its stand-in, if there is one.
+pub spec fn names_stand_ins(db: State, key: PairKey, stand_ins: [Named?]) -> Bool {
+  every day in 0..stand_ins.size {
+    if stand_ins[day] is some(it) {
+      qualifying.stands_in(db, qualifying.post_for(key, it.id, day))
+    } else {
+      every id: Text {
+        not qualifying.stands_in(db, qualifying.post_for(key, id, day))
+      }
+    }
+  }
+}
+
 pub fn stand_ins_of(db: State, schedule: Schedule, key: PairKey) -> List<Named?> {
+  claim result.size == schedule.shifts.size and names_stand_ins(db, key, result)
+
   List.filled_by(schedule.shifts.size, day => {
     qualifying.stand_in_on(db, key, day).map(id => account.named(db, id))
   })

@@ -195,14 +195,34 @@ fn is_stand_in_sound(db: State, key: StandInKey) -> Bool {
   pair = (key.0, row.first_id, row.second_id)
   db.rosters.get(pair) is some(roster)
     and key.2 < roster.takers.size
-    and qualifying.stand_in_on(db, pair, key.2) == key.1
+    and qualifying.keys_on(db, pair, key.2).all(other => other == key)
+}
+
+pub spec fn are_all_stand_ins_sound(db: State) -> Bool {
+  (every key: StandInKey {
+    if db.stand_ins.row(key) is some(row) {
+      db.rosters.row((key.0, row.first_id, row.second_id)) is some(roster)
+        and key.2 < roster.takers.size
+    }
+  }) and are_seats_unshared(db)
+}
+
+pub spec fn are_seats_unshared(db: State) -> Bool {
+  every key: StandInKey {
+    every other_id: Text {
+      if db.stand_ins.row(key) is some(row)
+          and db.stand_ins.row((key.0, other_id, key.2)) is some(other) {
+        other_id == key.1 or other.first_id != row.first_id or other.second_id != row.second_id
+      }
+    }
+  }
 }
 
 pub fn changed_stand_ins_are_sound(before: State, after: State) -> Bool {
-  after.stand_ins.all_changes(before.stand_ins, (key, _, row) => {
-    seat = row.map(it => (key.0, it.first_id, it.second_id, key.2)) else return true
-    is_stand_in_sound(after, key) and after.stand_ins.count_by(it => it.seat, seat) == 1
-  })
+  after.stand_ins.all_changes(before.stand_ins, (key, _, _) => is_stand_in_sound(after, key))
+    and after.rosters.all_changes(before.rosters, (key, _, roster) => {
+      roster is not none or after.stand_ins.all_by(it => it.seat).under(key).count() == 0
+    })
 }
 
 // ## What's true of the saved data before any change
@@ -212,6 +232,7 @@ pub spec fn is_sound(db: State) -> Bool {
     and are_all_pairs_sound(db)
     and are_all_rosters_matched(db)
     and are_all_rosters_full(db)
+    and are_all_stand_ins_sound(db)
 }
 
 pub proof fn new_server_is_sound() { claim is_sound(State {}) }

@@ -7,11 +7,13 @@ import ../share/campaign { Campaign, Specialties, Timing }
 import ./access
 import ./entries
 import ./lapses
+import ./qualifying
 import ./roster_rules
 import ./rosters
 import ./rules
 import ./shifts
-import ./state { EntryKey, PairKey, SavedCampaign, State, WorkKey }
+import ./stand_in_rules
+import ./state { EntryKey, PairKey, SavedCampaign, StandInKey, State, WorkKey }
 import ./worked_rules
 import ./zones
 
@@ -50,8 +52,31 @@ export mutation update(
   id: Text,
   change: Edit<Campaign>,
 ) -> Campaign {
+  campaign = change.over(access.find_campaign(db, id).details)
+  save_changes(edit db, tx, id, campaign)
+  campaign
+}
+
+// These claims are what the rules in state.stet need to know.
+fn save_changes(edit db: State, tx: Tx, id: Str, campaign: Campaign) {
+  spec has_changed = succeeds and rules.is_sound(old db)
+  claim lapses.is_edit_of(old db, db) and db.campaigns.differs_only_at(old db.campaigns, id)
+  claim entries.drops_only_leavers_requests(old db, db) and entries.adds_nobody(old db, db)
+  claim if succeeds {
+    (old db).campaigns.row(id) is some(was)
+      and db.campaigns.row(id)?.details == campaign
+      and worked_rules.has_place_for_all(was.details, campaign, db, id)
+      and every key: PairKey {
+        key.0 != id or roster_rules.keeps_worked_shifts(campaign.timing, old db, key, tx.now)
+      }
+  }
+
+  claim if has_changed { rules.is_sound(db) }
+  claim if has_changed { keeps_rosters_right(old db, db, id, tx.now) }
+  claim if has_changed { keeps_worked_days(old db, db, tx.now) }
+  claim if has_changed { keeps_stand_ins(old db, db, id, tx.now) }
+
   saved = access.find_campaign(db, id)
-  campaign = change.over(saved.details)
   check_specialties(campaign.specialties)
   check_none_stranded(db, id, campaign.specialties)
   if campaign.timing != saved.details.timing {
@@ -61,10 +86,14 @@ export mutation update(
   }
 
   prove if rules.is_sound(old db) { rules.is_sound(db) and roster_rules.only_removes(old db, db) }
+  prove if rules.is_sound(old db) { worked_rules.only_ends_pairs(old db, db, tx.now) }
+  spec without_disabled = db
   check_worked_days_stay(db, id, saved.details, campaign)
   if moves_shifts(saved.details.timing, campaign.timing) {
-    lapses.drop_all(edit db, id)
+    lapses.drop_from(edit db, id, 0)
     clear_rosters(edit db, id)
+  } else {
+    lapses.drop_from(edit db, id, campaign.timing.day_count)
   }
 
   proof if campaign.timing != saved.details.timing
@@ -93,21 +122,62 @@ export mutation update(
     }
   }
 
+  prove lapses.is_edit_of(old db, db)
+  prove if rules.is_sound(old db) { rules.is_sound(db) }
   prove worked_rules.has_place_for_all(was, campaign, db, id)
   prove if rules.is_sound(old db) {
     every key: WorkKey {
-      if db.partners.row((key.0, key.1)) != (old db).partners.row((key.0, key.1)) {
-        db.campaigns.row(key.0) is not none and every day: Size {
-          worked_rules.has_worked(db, key, day, tx.now)
-            == worked_rules.has_worked(old db, key, day, tx.now)
-        }
-      } else {
-        identical(db.worked.row(key), (old db).worked.row(key))
+      every day: Size {
+        worked_rules.has_stood_in(db, key, day, tx.now)
+          == worked_rules.has_stood_in(without_disabled, key, day, tx.now)
       }
     }
   }
 
-  campaign
+  prove if rules.is_sound(old db) {
+    every key: PairKey { roster_rules.is_past_kept(without_disabled, db, key, tx.now) }
+  }
+
+  proof if rules.is_sound(old db) {
+    worked_rules.same_past_is_same_work(without_disabled, db, tx.now)
+  }
+}
+
+spec fn keeps_rosters_right(before: State, after: State, id: Str, now: Moment) -> Bool {
+  every key: PairKey {
+    if after.rosters.row(key) is none {
+      true
+    } else if key.0 == id {
+      roster_rules.is_fitting(after, key, now)
+        and roster_rules.is_past_kept(before, after, key, now)
+    } else {
+      after.rosters.row(key) == before.rosters.row(key)
+        and after.hours.row((key.0, key.1)) == before.hours.row((key.0, key.1))
+        and after.hours.row((key.0, key.2)) == before.hours.row((key.0, key.2))
+    }
+  }
+}
+
+spec fn keeps_worked_days(before: State, after: State, now: Moment) -> Bool {
+  worked_rules.has_same_work(before, after, now) and every key: WorkKey {
+    identical(after.worked.row(key), before.worked.row(key))
+      or after.campaigns.row(key.0) is not none
+  }
+}
+
+// Only a correction to the times releases a stand-in whose day still suits them.
+spec fn keeps_stand_ins(before: State, after: State, id: Str, now: Moment) -> Bool {
+  was = before.campaigns.row(id)?.details.timing else return false
+  timing = after.campaigns.row(id)?.details.timing else return false
+  (every key: StandInKey {
+    key.0 != id
+      or before.stand_ins.row(key) is none
+      or stand_in_rules.is_unmoved(after, key, was, timing, now)
+  })
+    and every other_id: Text {
+      (other_id == id and moves_shifts(was, timing))
+        or lapses.keeps_what_suits(before, after, other_id, now)
+    }
 }
 
 export mutation delete(_lead: Staff, edit db: State, edit tx: Tx, id: Text, seen: Seen<Campaign>) {
@@ -116,18 +186,23 @@ export mutation delete(_lead: Staff, edit db: State, edit tx: Tx, id: Text, seen
   }
 
   seen.check_unchanged(access.find_campaign(db, id).details)
-  lapses.drop_all(edit db, id)
+  lapses.drop_from(edit db, id, 0)
   keys = db.specialties.all().under(id).keys()
   for done, (_, planner_id) in keys {
     invariant every key: EntryKey {
       if key.0 == id and db.specialties.row(key) is not none { keys[done..].has(key) }
     }
 
+    invariant lapses.is_edit_of(old db, db)
     invariant entries.drops_only_leavers_requests(old db, db)
     invariant if rules.is_sound(old db) { rules.is_sound(db) }
     invariant if rules.is_sound(old db) { roster_rules.only_removes(old db, db) }
     invariant every key: WorkKey {
       key.0 == id or identical(db.worked.row(key), (old db).worked.row(key))
+    }
+
+    invariant every key: StandInKey {
+      identical(db.stand_ins.row(key), if key.0 == id { none } else { (old db).stand_ins.row(key) })
     }
 
     invariant every key: EntryKey {
@@ -174,11 +249,17 @@ fn check_none_worked(db: State, id: Str, now: Moment) {
     }
   }
 
+  claim if succeeds {
+    every key: StandInKey {
+      key.0 != id or db.stand_ins.row(key) is none or not qualifying.is_begun(db, id, key.2, now)
+    }
+  }
+
   if db.rosters.all().under(id).keys().any(key => roster_rules.has_worked(db, key, now)) {
     fail calls.invalid(times_are_fixed)
   }
 
-  begun = access.find_schedule(db, id, now).begun
+  begun = qualifying.count_begun(db, id, now)
   if db.stand_ins.all().under(id).keys().any(key => key.2 < begun) {
     fail calls.invalid(times_are_fixed)
   }

@@ -1,13 +1,53 @@
 // What the rules about stand-ins in state.stet mean.
-import ./access { Schedule }
+import ../share/campaign { Timing }
+import ./access
 import ./lapses
-import ./qualifying
+import ./qualifying { is_begun, post_of, qualifies, stands_in, suits }
+import ./roster_rules
+import ./rosters
 import ./rules { Author }
 import ./setup
-import ./shifts
+import ./shifts { Shift }
 import ./state { Post, StandInKey, State }
 
+// ## The harm that they rule out
+
+// No colleague is kept for a shift that they can't work or that a partner could, or is down for two
+// seats. The table's key has room for only one pair a day.
+pub proof fn stand_in_is_needed_and_free(db: State, post: Post, shift: Shift, now: Moment) {
+  require rules.is_sound(db) and lapses.do_stand_ins_fit(db, post.0, now)
+  require stands_in(db, post) and roster_rules.is_fitting(db, qualifying.pair_of(post), now)
+  require db.campaigns.row(post.0) is some(it) and shifts.on_day(it.details.timing, post.2) == shift
+  require now < shift.starts
+  claim access.can_work(db, post.0, post.1, shift)
+  claim not access.can_work(db, post.0, post.3, shift)
+    and not access.can_work(db, post.0, post.4, shift)
+  claim db.specialties.row((post.0, post.1)) is some(specialty)
+    and db.specialties.row((post.0, post.3)) == specialty
+    and db.specialties.row((post.0, post.4)) == specialty
+  claim not qualifying.is_on_own_roster(db, post.0, post.1, post.2)
+  claim rosters.taker_on(db, qualifying.pair_of(post), post.2) == :nobody
+  claim every other_id: Text {
+    other_id == post.1 or not stands_in(db, (post.0, other_id, post.2, post.3, post.4))
+  }
+}
+
+// So the checks below can pass over a campaign that a change doesn't touch.
+pub proof fn only_a_change_spoils_a_day(
+  before: State,
+  after: State,
+  id: Str,
+  now: Moment,
+  later: Moment,
+) {
+  require lapses.do_all_fit(before, id, now)
+    and lapses.is_untouched(before, after, id)
+    and now <= later
+  claim lapses.do_all_fit(after, id, later)
+}
+
 // ## The checks on each change
+// state.stet proves that every change passes them.
 
 pub fn pairs_ask(before: State, after: State, author: Author) -> Bool {
   after.waiting_days.all_changes(before.waiting_days, (post, was, asker_id) => {
@@ -22,34 +62,78 @@ pub fn stand_ins_accept(before: State, after: State, author: Author, now: Moment
     row = new_row else return true
     was is none
       and author.id == key.1
-      and before.waiting_days.has(qualifying.post_of(key, row))
+      and before.waiting_days.has(post_of(key, row))
       and after.specialties.get((key.0, key.1)) == row.specialty
       and not has_begun(after, key, now)
   })
 }
 
 pub fn has_begun(db: State, key: StandInKey, now: Moment) -> Bool {
-  campaign = db.campaigns.get(key.0) else return false
-  shifts.of(campaign.details.timing).get(key.2) is some(shift) and shift.starts <= now
+  claim result == is_begun(db, key.0, key.2, now)
+
+  key.2 < qualifying.count_begun(db, key.0, now)
 }
 
 pub fn shifts_stay_put(before: State, after: State, now: Moment) -> Bool {
   after.campaigns.all_changes(before.campaigns, (id, old_row, row) => {
-    was = shifts.of(old_row?.details.timing else return true)
-    is_now = shifts.of(row?.details.timing else return true)
-    before.stand_ins.all().under(id).keys().all(key => {
-      shift = was.get(key.2) else return true
-      is_now.get(key.2) == shift or (now < shift.starts and not after.stand_ins.has(key))
-    })
+    was = old_row?.details.timing else return true
+    timing = row?.details.timing else return true
+    has_same_shifts(before, after, id, was, timing, now)
   })
 }
 
+fn has_same_shifts(
+  before: State,
+  after: State,
+  id: Str,
+  was: Timing,
+  timing: Timing,
+  now: Moment,
+) -> Bool {
+  claim result == every key: StandInKey {
+    key.0 != id or before.stand_ins.row(key) is none or is_unmoved(after, key, was, timing, now)
+  }
+
+  (old_shifts, new_shifts) = (shifts.of(was), shifts.of(timing))
+  keys = before.stand_ins.all().under(id).keys()
+  for done, key in keys {
+    invariant every other in keys[..done] { is_unmoved(after, other, was, timing, now) }
+
+    shift = old_shifts.get(key.2) else continue
+    if new_shifts.get(key.2) != shift and (shift.starts <= now or after.stand_ins.has(key)) {
+      return false
+    }
+  }
+
+  true
+}
+
+// A shift that's to come may move if its stand-in is released.
+pub spec fn is_unmoved(
+  after: State,
+  key: StandInKey,
+  was: Timing,
+  timing: Timing,
+  now: Moment,
+) -> Bool {
+  shift = shifts.on_day(was, key.2) else return true
+  shifts.on_day(timing, key.2) == shift or (now < shift.starts and after.stand_ins.row(key) is none)
+}
+
 pub fn none_has_lapsed(before: State, after: State, now: Moment) -> Bool {
-  all_touched(before, after, now, schedule => {
-    waiting = after.waiting_days.all().under(schedule.campaign_id).keys()
-    posts = waiting + qualifying.filled_posts(after, schedule)
-    qualifying.which_qualify(after, schedule, posts).all(it => it)
-  })
+  claim if lapses.is_edit_of(before, after) {
+    result == lapses.is_each_change_settled(before, after, now)
+  }
+
+  lapses.touched_campaigns(before, after).all(id => has_no_lapses(after, id, now))
+}
+
+fn has_no_lapses(db: State, id: Str, now: Moment) -> Bool {
+  claim result == lapses.is_settled(db, id, now)
+
+  waiting = db.waiting_days.all().under(id).keys()
+  not qualifying.which_qualify(db, id, waiting, now).has(false)
+    and not qualifying.which_suit(db, id, qualifying.filled_posts(db, id, now), now).has(false)
 }
 
 // Anyone else's change only removes what it has made impossible, unless it corrects the times.
@@ -59,16 +143,64 @@ pub fn only_those_three_drop_a_day(
   author: Author,
   now: Moment,
 ) -> Bool {
-  all_touched(before, after, now, schedule => {
-    id = schedule.campaign_id
-    waiting = before.waiting_days.all().under(id).keys()
-    gone = waiting.filter(post => not after.waiting_days.has(post))
-      + qualifying.filled_posts(before, schedule)
-        .filter(post => not qualifying.is_filled(after, post))
-    unasked = gone.filter(post => not is_party(author, post))
-    are_times_corrected(before, after, id)
-      or qualifying.which_qualify(after, schedule, unasked).all(it => not it)
+  claim if lapses.is_edit_of(before, after) {
+    result == every id: Text {
+      after.campaigns.row(id) is none
+        or are_times_corrected(before, after, id)
+        or spares_what_fits(before, after, author, id, now)
+    }
+  }
+
+  lapses.touched_campaigns(before, after).all(id => {
+    are_times_corrected(before, after, id) or has_spared(before, after, author, id, now)
   })
+}
+
+pub spec fn spares_what_fits(
+  before: State,
+  after: State,
+  author: Author,
+  id: Str,
+  now: Moment,
+) -> Bool {
+  every post: Post {
+    if post.0 == id and author.id != post.1 and author.id != post.3 and author.id != post.4 {
+      (if before.waiting_days.row(post) is not none
+          and qualifying.is_vacant(before, post)
+          and qualifies(after, post, now) {
+        after.waiting_days.row(post) is not none
+      })
+        and if stands_in(before, post)
+            and not is_begun(before, id, post.2, now)
+            and suits(after, post, now) {
+              stands_in(after, post)
+            }
+    }
+  }
+}
+
+fn has_spared(before: State, after: State, author: Author, id: Str, now: Moment) -> Bool {
+  claim result == spares_what_fits(before, after, author, id, now)
+
+  waiting = before.waiting_days.all().under(id).keys()
+  var dropped = List<Post>()
+  for done, post in waiting {
+    invariant every other: Post {
+      dropped.has(other)
+        == (waiting[..done].has(other)
+          and after.waiting_days.row(other) is none
+          and not is_party(author, other)
+          and qualifying.is_vacant(before, other))
+    }
+
+    if after.waiting_days.has(post) or is_party(author, post) { continue }
+    if qualifying.is_unfilled(before, post) { dropped.push(post) }
+  }
+
+  released = qualifying.filled_posts(before, id, now)
+    .filter(post => not qualifying.is_filled(after, post) and not is_party(author, post))
+  not qualifying.which_qualify(after, id, dropped, now).has(true)
+    and not qualifying.which_suit(after, id, released, now).has(true)
 }
 
 fn is_party(author: Author, post: Post) -> Bool {
@@ -79,10 +211,4 @@ fn are_times_corrected(before: State, after: State, id: Str) -> Bool {
   before.campaigns.get(id) is some(was)
     and after.campaigns.get(id) is some(campaign)
     and setup.moves_shifts(was.details.timing, campaign.details.timing)
-}
-
-fn all_touched(before: State, after: State, now: Moment, holds: fn(Schedule) -> Bool) -> Bool {
-  lapses.touched_campaigns(before, after).all(id => {
-    holds(access.find_schedule(after, id, now) catch _ { return false })
-  })
 }

@@ -5,12 +5,13 @@ import server/backend { Now, Tx, User }
 import ../share/clock { LocalShift }
 import ./access { Planner, Schedule }
 import ./account { Named }
-import ./qualifying { post_for }
+import ./lapses
+import ./qualifying { post_for, qualifies }
 import ./rosters
-import ./sharing { Taker }
+import ./rules
 import ./shifts { Shift }
 import ./stand_in_mail
-import ./state { PairKey, Post, StandIn, State }
+import ./state { PairKey, Post, StandIn, StandInKey, State }
 import ./zones
 
 // ## What a pair does
@@ -19,32 +20,115 @@ import ./zones
 // that are waiting for an answer.
 pub data Colleague { planner: Named, days: List<Size>, asked: List<Size> }
 
+spec fn are_all_who_qualify(
+  db: State,
+  pair: PairKey,
+  colleagues: [Colleague],
+  now: Moment,
+) -> Bool {
+  every planner_id: Text {
+    every day: Size {
+      qualifies(db, post_for(pair, planner_id, day), now)
+        == any it in colleagues { it.planner.id == planner_id and it.days.has(day) }
+    }
+  }
+}
+
 // Those who qualify for any of the pair's open days, in order of name.
 export query offered(user: User, now: Now, db: State, id: Text) -> List<Colleague> {
+  claim if succeeds
+      and db.specialties.has((id, user.id))
+      and db.partners.row((id, user.id)) is some(partner_id) {
+    are_all_who_qualify(db, rosters.key_of(id, user.id, partner_id), result, now)
+  }
+
   partner_id = access.find_planner(db, user.id, id)?.partner_id else return []
-  colleagues_for(db, access.find_schedule(db, id, now), rosters.key_of(id, user.id, partner_id))
+  day_count = access.find_campaign(db, id).details.timing.day_count
+  in_order(colleagues_of(db, rosters.key_of(id, user.id, partner_id), day_count, now))
+}
+
+fn in_order(colleagues: [Colleague]) -> List<Colleague> {
+  claim every it in result { colleagues.has(it) }
+  claim every it in colleagues { it.days.is_empty() or result.has(it) }
+
+  colleagues
     .filter(it => not it.days.is_empty())
     .sorted_by(it => text_order.sort_key(it.planner.name))
 }
 
-fn colleagues_for(db: State, schedule: Schedule, pair: PairKey) -> List<Colleague> {
-  open_days = List.filled_by(schedule.shifts.size, day => day).filter(day => is_open(db, pair, day))
-  access.colleagues(db, pair).map(planner_id => {
-    posts = open_days.map(day => post_for(pair, planner_id, day))
-    qualify = qualifying.which_qualify(db, schedule, posts)
-    var days = List<Size>()
-    for i, day in open_days {
-      if qualify[i] { days.push(day) }
+pub fn colleagues_of(db: State, pair: PairKey, day_count: Size, now: Moment) -> List<Colleague> {
+  claim if db.campaigns.row(pair.0)?.details.timing.day_count == day_count {
+    are_all_who_qualify(db, pair, result, now)
+  }
+
+  open_days = open_days_of(db, pair, day_count)
+  access.colleagues(db, pair).map(planner_id => colleague_of(db, pair, planner_id, open_days, now))
+}
+
+pub fn colleague_of(
+  db: State,
+  pair: PairKey,
+  planner_id: Str,
+  open_days: [Size],
+  now: Moment,
+) -> Colleague {
+  claim result.planner.id == planner_id
+  claim every day: Size {
+    result.days.has(day)
+      == (open_days.has(day) and qualifies(db, post_for(pair, planner_id, day), now))
+  }
+
+  posts = open_days.map(day => post_for(pair, planner_id, day))
+  days = picked(open_days, qualifying.which_qualify(db, pair.0, posts, now))
+  asked = days.filter(day => db.waiting_days.has(post_for(pair, planner_id, day)))
+  Colleague { planner: account.named(db, planner_id), days, asked }
+}
+
+fn picked(days: [Size], is_picked: [Bool]) -> List<Size> {
+  require is_picked.size == days.size
+  claim every day: Size {
+    result.has(day) == any i in 0..days.size { days[i] == day and is_picked[i] }
+  }
+
+  var found = List<Size>()
+  for done, day in days {
+    invariant every other: Size {
+      found.has(other) == any i in 0..done { days[i] == other and is_picked[i] }
     }
 
-    asked = days.filter(day => db.waiting_days.has(post_for(pair, planner_id, day)))
-    Colleague { planner: account.named(db, planner_id), days, asked }
-  })
+    if is_picked[done] { found.push(day) }
+  }
+
+  found
+}
+
+fn open_days_of(db: State, pair: PairKey, day_count: Size) -> List<Size> {
+  claim every day: Size {
+    result.has(day) == (day < day_count and has_nobody(db, pair, day))
+  }
+
+  var days = List<Size>()
+  for day in 0..day_count {
+    invariant every other: Size {
+      days.has(other) == (other < day and has_nobody(db, pair, other))
+    }
+
+    if is_open(db, pair, day) { days.push(day) }
+  }
+
+  days
+}
+
+spec fn has_nobody(db: State, pair: PairKey, day: Size) -> Bool {
+  qualifying.is_left_open(db, pair, day) and every planner_id: Text {
+    not qualifying.stands_in(db, post_for(pair, planner_id, day))
+  }
 }
 
 fn is_open(db: State, pair: PairKey, day: Size) -> Bool {
-  db.rosters.get(pair)?.takers.get(day) == Taker.nobody
-    and qualifying.stand_in_on(db, pair, day) is none
+  claim result == has_nobody(db, pair, day)
+
+  qualifying.is_left_open(db, pair, day) and qualifying.stand_in_on(db, pair, day) is none
 }
 
 // A day that's already waiting stays in the name of whoever asked first.
@@ -56,27 +140,79 @@ export mutation ask(
   colleague_id: Text,
   days: List<Size>,
 ) {
+  spec my_pair = rosters.key_of(id, old tx.user_id, partner_id)
+  claim if not days.is_empty() {
+    succeeds
+      == ((old db).specialties.has((id, old tx.user_id))
+        and (old db).partners.row((id, old tx.user_id)) == partner_id
+        and every day in days {
+          qualifies(old db, post_for(my_pair, colleague_id, day), old tx.now)
+        })
+  }
+
+  claim if succeeds {
+    every day in days {
+      db.waiting_days.row(post_for(my_pair, colleague_id, day)) is not none
+    }
+  }
+
   pair = access.own_pair(db, tx, id, partner_id)
-  check_can_ask(db, access.find_schedule(db, id, tx.now), pair, colleague_id, days)
-  for day in days {
-    post = post_for(pair, colleague_id, day)
-    if not db.waiting_days.has(post) { db.waiting_days.put(post, tx.user_id) }
+  check_can_ask(db, pair, colleague_id, days, tx.now)
+  add_waiting(edit db, days.map(day => post_for(pair, colleague_id, day)), tx.user_id)
+}
+
+spec fn has_added(before: State, after: State, posts: [Post], asker_id: Str) -> Bool {
+  lapses.are_all_that_differ(before, after)
+    and identical(after.stand_ins, before.stand_ins)
+    and every post: Post {
+      was = before.waiting_days.row(post)
+      if was is none and posts.has(post) {
+        after.waiting_days.row(post) == asker_id
+      } else {
+        after.waiting_days.row(post) == was
+      }
+    }
+}
+
+fn add_waiting(edit db: State, posts: [Post], asker_id: Str) {
+  claim has_added(old db, db, posts, asker_id)
+
+  for done, post in posts {
+    invariant has_added(old db, db, posts[..done], asker_id)
+
+    if not db.waiting_days.has(post) { db.waiting_days.put(post, asker_id) }
   }
 }
 
 // A refusal tells the pair no more than `offered` does. So it doesn't say whether it's the
 // colleague's hours or another seat that's in the way.
-fn check_can_ask(db: State, schedule: Schedule, pair: PairKey, colleague_id: Str, days: [Size]) {
+pub fn check_can_ask(db: State, pair: PairKey, colleague_id: Str, days: [Size], now: Moment) {
+  claim succeeds
+    == (db.campaigns.has(pair.0)
+      and access.is_colleague(db, pair, colleague_id)
+      and every day in days { qualifies(db, post_for(pair, colleague_id, day), now) })
+
   if not access.is_colleague(db, pair, colleague_id) {
     fail calls.invalid("Only another planner of your specialty in this campaign can stand in.")
   }
 
   posts = days.map(day => post_for(pair, colleague_id, day))
-  qualify = qualifying.which_qualify(db, schedule, posts)
+  do_qualify = qualifying.which_qualify(db, pair.0, posts, now)
+  check_each_day(db, access.find_schedule(db, pair.0, now), pair, colleague_id, days, do_qualify)
+}
+
+fn check_each_day(
+  db: State,
+  schedule: Schedule,
+  pair: PairKey,
+  colleague_id: Str,
+  days: [Size],
+  do_qualify: [Bool],
+) {
   for i, day in days {
     check_to_come(schedule, day)
     if not is_open(db, pair, day) { fail calls.invalid("Day {day + 1} isn't open.") }
-    if not qualify[i] {
+    if not do_qualify[i] {
       fail calls.invalid(
         "{account.name_of(db, colleague_id)} isn't free on day {day + 1}. It's outside their hours, or they have another seat."
       )
@@ -98,14 +234,12 @@ export mutation withdraw(
   days: List<Size>,
 ) {
   pair = access.own_pair(db, tx, id, partner_id)
-  for day in days {
-    post = post_for(pair, colleague_id, day)
-    if qualifying.is_filled(db, post) {
-      fail calls.invalid("{account.name_of(db, colleague_id)} has already accepted day {day + 1}.")
-    }
-
-    db.waiting_days.remove(post)
+  posts = days.map(day => post_for(pair, colleague_id, day))
+  if posts.first_where(post => qualifying.is_filled(db, post)) is some((_, _, day, _, _)) {
+    fail calls.invalid("{account.name_of(db, colleague_id)} has already accepted day {day + 1}.")
   }
+
+  lapses.forget(edit db, posts)
 }
 
 // ## What a colleague does
@@ -126,16 +260,116 @@ export query waiting(user: User, now: Now, db: State, id: Text) -> List<Waiting>
   })
 }
 
+// The day is waiting for this colleague, who qualifies for it and has seen its shift as it is.
+spec fn is_good_answer(db: State, id: Str, my_id: Str, asked: AskedDay, now: Moment) -> Bool {
+  post = post_asked(db, id, my_id, asked) else return false
+  db.waiting_days.row(post) == asked.asker_id
+    and qualifies(db, post, now)
+    and db.campaigns.row(id) is some(campaign)
+    and shifts.on_day(campaign.details.timing, asked.day) == asked.shift
+}
+
+spec fn post_asked(db: State, id: Str, my_id: Str, asked: AskedDay) -> Post? {
+  partner_id = try db.partners.row((id, asked.asker_id))
+  post_for(rosters.key_of(id, asked.asker_id, partner_id), my_id, asked.day)
+}
+
 // Any other colleague's request for one of these days lapses with this change.
 export mutation accept(edit db: State, edit tx: Tx, id: Text, days: List<AskedDay>) {
+  spec my_id = old tx.user_id
+  claim if not days.is_empty() {
+    succeeds
+      == (days.all_distinct(asked => asked.day)
+        and every asked in days { is_good_answer(old db, id, my_id, asked, old tx.now) })
+  }
+
+  claim if succeeds {
+    every asked in days {
+      post_asked(old db, id, my_id, asked) is some(post) and qualifying.stands_in(db, post)
+    }
+  }
+
   me = access.acting_planner(db, tx, id)
-  schedule = access.find_schedule(db, id, tx.now)
+  posts = check_answers(db, me, days, tx.now)
+  fill(edit db, posts, me.specialty)
+  prove every key: StandInKey {
+    identical(db.stand_ins.row(key), (old db).stand_ins.row(key))
+      or ((old db).stand_ins.row(key) is none
+        and db.stand_ins.row(key) is some(row)
+        and key.0 == id
+        and key.1 == me.id
+        and row.specialty == me.specialty
+        and (old db).waiting_days.row(qualifying.post_of(key, row)) is not none
+        and qualifies(old db, qualifying.post_of(key, row), tx.now))
+  }
+
+  prove if rules.is_sound(old db) { rules.is_sound(db) }
+}
+
+pub fn check_answers(db: State, me: Planner, days: [AskedDay], now: Moment) -> List<Post> {
+  spec id = me.campaign_id
+  claim succeeds
+    == (db.campaigns.has(id)
+      and days.all_distinct(asked => asked.day)
+      and every asked in days { is_good_answer(db, id, me.id, asked, now) })
+  claim if succeeds {
+    result.size == days.size
+      and every i in 0..days.size { post_asked(db, id, me.id, days[i]) == result[i] }
+  }
+
+  claim if succeeds {
+    every post in result {
+      post.0 == id
+        and post.1 == me.id
+        and db.waiting_days.row(post) is not none
+        and qualifies(db, post, now)
+    }
+  }
+
+  schedule = access.find_schedule(db, me.campaign_id, now)
   workable = access.workable_days(db, schedule, me.id)
-  for asked in days {
-    post = check_can_accept(db, schedule, me, workable, asked)
+  var posts = List<Post>()
+  for done, asked in days {
+    invariant posts.size == done and days[..done].all_distinct(it => it.day)
+    invariant every i in 0..done {
+      post_asked(db, id, me.id, days[i]) == posts[i] and is_good_answer(db, id, me.id, days[i], now)
+    }
+
+    if days[..done].any(earlier => earlier.day == asked.day) {
+      fail calls.invalid("You can only take one seat on day {asked.day + 1}.")
+    }
+
+    posts.push(check_can_accept(db, schedule, me, workable, asked))
+  }
+
+  posts
+}
+
+spec fn has_filled(before: State, after: State, posts: [Post], specialty: Str) -> Bool {
+  lapses.are_all_that_differ(before, after)
+    and (every post: Post {
+      after.waiting_days.row(post)
+        == if posts.has(post) { none } else { before.waiting_days.row(post) }
+    })
+    and (every post in posts { qualifying.stands_in(after, post) })
+    and every key: StandInKey {
+      identical(after.stand_ins.row(key), before.stand_ins.row(key))
+        or (after.stand_ins.row(key) is some(row)
+          and row.specialty == specialty
+          and posts.has(qualifying.post_of(key, row)))
+    }
+}
+
+fn fill(edit db: State, posts: [Post], specialty: Str) {
+  proved require posts.all_distinct(post => post.2)
+  claim has_filled(old db, db, posts, specialty)
+
+  for done, post in posts {
+    invariant has_filled(old db, db, posts[..done], specialty)
+
+    (id, planner_id, day, first_id, second_id) = post
     db.waiting_days.remove(post)
-    row = StandIn { first_id: post.3, second_id: post.4, specialty: me.specialty }
-    db.stand_ins.insert((id, me.id, asked.day), row)
+    db.stand_ins.put((id, planner_id, day), StandIn { first_id, second_id, specialty })
   }
 }
 
@@ -163,7 +397,7 @@ fn check_can_accept(
   }
 
   if access.waiting_for(db, me, asked.asker_id, day) is some(post)
-      and qualifying.is_open_to(db, post)
+      and is_open(db, qualifying.pair_of(post), day)
       and access.is_colleague(db, qualifying.pair_of(post), me.id) {
     return post
   }
@@ -177,14 +411,26 @@ fn check_can_accept(
 export mutation decline(edit db: State, edit tx: Tx, id: Text, days: List<AskedDay>) {
   me = access.acting_planner(db, tx, id)
   posts = days.filter_map(asked => access.waiting_for(db, me, asked.asker_id, asked.day))
-  for post in posts { db.waiting_days.remove(post) }
   stand_in_mail.queue_declined(edit tx, posts)
+  lapses.forget(edit db, posts)
 }
 
 // ## What any of the three does
 
 // With no `stand_in_id`, the day is the caller's own.
 export mutation release(edit db: State, edit tx: Tx, id: Text, stand_in_id: Text?, day: Size) {
+  spec my_id = old tx.user_id
+  spec key = (id, stand_in_id else my_id, day)
+  claim if access.find_schedule(old db, id, old tx.now) returns planned {
+    succeeds
+      == ((old db).specialties.has((id, my_id))
+        and planned.begun <= day < planned.shifts.size
+        and (old db).stand_ins.row(key) is some(row)
+        and (my_id == key.1 or my_id == row.first_id or my_id == row.second_id))
+  }
+
+  claim if succeeds { db.stand_ins.row(key) is none }
+
   me = access.acting_planner(db, tx, id)
   planner_id = stand_in_id else me.id
   access.check_can_release(db, me, planner_id, day)

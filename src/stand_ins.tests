@@ -289,7 +289,7 @@ test "a colleague whom two pairs ask for one day can stand in for only one" {
     gus = member(id, "gus", "08:00", "18:00")
     pair_up(id, gus, member(id, "hal", "12:00", "20:00"))
     for asker in [copy ann, copy gus] { asker.asks(id, cy, [4]) }
-    expect cy.accepts(id, [4]) fails e and e.message == "You already have a seat on day 4."
+    expect cy.accepts(id, [4]) fails e and e.message == "You can only take one seat on day 4."
     from_gus = cy.sees(id, [4], from: "gus")
     cy.accepts(id, [4], from: "ann")
     expect cy.client.send(Server.stand_ins.accept(id, from_gus)) fails e

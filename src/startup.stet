@@ -18,7 +18,7 @@ pub fn mend_rosters() {
 }
 
 spec fn do_all_fit(db: State, id: Str, now: Moment) -> Bool {
-  every key: PairKey {
+  lapses.do_all_fit(db, id, now) and every key: PairKey {
     key.0 != id or db.rosters.row(key) is none or roster_rules.is_fitting(db, key, now)
   }
 }
@@ -26,8 +26,8 @@ spec fn do_all_fit(db: State, id: Str, now: Moment) -> Bool {
 pub fn needs_mending(db: State, id: Str, now: Moment) -> Bool {
   claim if succeeds and rules.is_sound(db) { result == not do_all_fit(db, id, now) }
 
-  schedule = access.find_schedule(db, id, now)
-  if schedule.is_finished() { return false }
+  if lapses.has_lapses(db, id, now) { return true }
+  if access.find_schedule(db, id, now).is_finished() { return false }
   keys = db.rosters.all().under(id).keys()
   for done, key in keys {
     invariant every other in keys[..done] { roster_rules.is_fitting(db, other, now) }
@@ -35,13 +35,14 @@ pub fn needs_mending(db: State, id: Str, now: Moment) -> Bool {
     if not roster_rules.fits(db, key, now) { return true }
   }
 
-  lapses.is_due(db, schedule)
+  false
 }
 
 fn mend(edit db: State, id: Str, now: Moment) {
   claim if succeeds and rules.is_sound(old db) { do_all_fit(db, id, now) }
+  claim lapses.is_edit_of(old db, db)
+  claim every other_id: Text { lapses.keeps_what_suits(old db, db, other_id, now) }
 
-  schedule = access.find_schedule(db, id, now)
-  rosters.replan_all(edit db, schedule)
-  lapses.drop(edit db, schedule)
+  rosters.replan_all(edit db, access.find_schedule(db, id, now))
+  lapses.drop(edit db, id, now)
 }

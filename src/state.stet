@@ -206,14 +206,20 @@ pub State is saved_state.Stored {
     )
     proved require kept_places
 
-    is_asked_by_pair = stand_in_rules.pairs_ask(before, after, author)
-    tx.guard_rule("only one of a pair asks for a stand-in, in their own name", is_asked_by_pair)
+    kept_asking = tx.keeps_rule(
+      "only one of a pair asks for a stand-in, in their own name",
+      stand_in_rules.pairs_ask(before, after, author),
+    )
+    proved require kept_asking
 
     is_accepted = stand_in_rules.stand_ins_accept(before, after, author, tx.now)
     tx.guard_rule("you stand in only on a day that you were asked for and accepted", is_accepted)
 
-    do_all_qualify = stand_in_rules.none_has_lapsed(before, after, tx.now)
-    tx.guard_rule("a colleague has or waits on only days that they qualify for", do_all_qualify)
+    kept_qualifying = tx.keeps_rule(
+      "a colleague has or waits on only days that they qualify for",
+      stand_in_rules.none_has_lapsed(before, after, tx.now),
+    )
+    proved require kept_qualifying
 
     is_dropped_fairly = stand_in_rules.only_those_three_drop_a_day(before, after, author, tx.now)
     tx.guard_rule("only the pair or the colleague drops a day that still fits", is_dropped_fairly)
@@ -224,6 +230,9 @@ pub State is saved_state.Stored {
       proved require if rules.is_sound(before) { do_days_fit }
       proved require if rules.is_sound(before) { is_past_fixed }
       proved require if rules.is_sound(before) { are_days_kept }
+      proved require if rules.is_sound(before) { do_shifts_stay }
+      proved require if rules.is_sound(before) { is_accepted }
+      proved require if rules.is_sound(before) { is_dropped_fairly }
     }
   }
 

@@ -1,9 +1,10 @@
 // The days that planners and stand-ins worked in partnerships that have ended.
+import ./qualifying
 import ./rosters
 import ./sharing { Taker }
 import ./shifts
-import ./state { PairKey, State, WorkKey, WorkedDays }
-import ./worked_rules { has_worked, is_kept, is_on_roster }
+import ./state { PairKey, StandInKey, State, WorkKey, WorkedDays }
+import ./worked_rules { has_stood_in, is_kept, is_on_roster }
 
 // Keeps the shifts that have begun on this planner's roster, which is about to be deleted.
 pub fn keep(edit db: State, id: Str, planner_id: Str, now: Moment) {
@@ -11,7 +12,9 @@ pub fn keep(edit db: State, id: Str, planner_id: Str, now: Moment) {
   claim db.worked.has_same_origin(old db.worked)
   claim every key: WorkKey {
     if key.0 == id and key.1 == planner_id {
-      every day: Size { is_kept(db, key, day) == has_worked(old db, key, day, now) }
+      every day: Size {
+        is_kept(db, key, day) == (is_kept(old db, key, day) or is_on_roster(old db, key, day, now))
+      }
     } else {
       identical(db.worked.row(key), (old db).worked.row(key))
     }
@@ -39,14 +42,43 @@ pub fn keep(edit db: State, id: Str, planner_id: Str, now: Moment) {
 
 // Keeps the shifts that have begun for this pair's stand-ins, and releases the rest.
 pub fn keep_for_stand_ins(edit db: State, pair: PairKey, now: Moment) {
+  claim identical(db, State { ..old db, worked: db.worked, stand_ins: db.stand_ins })
+  claim db.worked.has_same_origin(old db.worked) and db.stand_ins.has_same_origin(old db.stand_ins)
+  claim every key: StandInKey {
+    is_theirs =
+      key.0 == pair.0 and qualifying.stands_in(old db, qualifying.post_for(pair, key.1, key.2))
+    identical(db.stand_ins.row(key), if is_theirs { none } else { (old db).stand_ins.row(key) })
+  }
+
+  claim moves_stand_ins_days(old db, db, pair.0, now)
+
   (id, first_id, second_id) = pair
-  campaign = db.campaigns.get(id) else panic("a pair has a campaign")
-  begun = shifts.count_begun(shifts.of(campaign.details.timing), now)
-  for key in db.stand_ins.all().under(id).keys() {
+  begun = qualifying.count_begun(db, id, now)
+  keys = db.stand_ins.all().under(id).keys()
+  for done, key in keys {
+    invariant moves_stand_ins_days(old db, db, id, now)
+    invariant every other: StandInKey {
+      is_theirs = keys[..done].has(other)
+        and qualifying.stands_in(old db, qualifying.post_for(pair, other.1, other.2))
+      identical(
+        db.stand_ins.row(other),
+        if is_theirs { none } else { (old db).stand_ins.row(other) },
+      )
+    }
+
     row = db.stand_ins.get(key) else continue
     if row.first_id != first_id or row.second_id != second_id { continue }
     if key.2 < begun { keep_day(edit db, (id, key.1, row.specialty), key.2) }
     db.stand_ins.remove(key)
+  }
+}
+
+spec fn moves_stand_ins_days(before: State, after: State, id: Str, now: Moment) -> Bool {
+  every key: WorkKey {
+    (key.0 == id or identical(after.worked.row(key), before.worked.row(key))) and every day: Size {
+      (is_kept(after, key, day) or has_stood_in(after, key, day, now))
+        == (is_kept(before, key, day) or has_stood_in(before, key, day, now))
+    }
   }
 }
 

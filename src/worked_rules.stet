@@ -1,11 +1,12 @@
 // What the rules about worked days in state.stet mean. While a partnership lasts, its roster and
 // its stand-ins say who worked each day. After that, `State.worked` does.
 import ../share/campaign { Campaign }
+import ./qualifying
 import ./roster_rules
 import ./rosters
 import ./shifts
 import ./stand_in_rules
-import ./state { EntryKey, State, WorkKey }
+import ./state { EntryKey, PairKey, StandInKey, State, WorkKey }
 
 // ## For the proofs
 
@@ -24,9 +25,7 @@ pub spec fn is_on_roster(db: State, key: WorkKey, day: Size, now: Moment) -> Boo
 
 pub spec fn has_stood_in(db: State, key: WorkKey, day: Size, now: Moment) -> Bool {
   db.stand_ins.row((key.0, key.1, day))?.specialty == key.2
-    and db.campaigns.row(key.0) is some(campaign)
-    and shifts.on_day(campaign.details.timing, day) is some(shift)
-    and shift.starts <= now
+    and qualifying.is_begun(db, key.0, day, now)
 }
 
 // This planner has worked this day, in this specialty, with any partner or for any pair.
@@ -40,20 +39,44 @@ pub spec fn has_worked(db: State, key: WorkKey, day: Size, now: Moment) -> Bool 
   is_kept(db, key, day) or is_on_roster(db, key, day, now) or has_stood_in(db, key, day, now)
 }
 
-// What ending partnerships keeps true. Everyone has worked the same days, and only those who have
-// lost a partner have new rows.
-pub spec fn only_ends_pairs(before: State, after: State, now: Moment) -> Bool {
-  (every key: WorkKey {
+pub spec fn has_same_work(before: State, after: State, now: Moment) -> Bool {
+  every key: WorkKey {
     every day: Size {
       has_worked(after, key, day, now) == has_worked(before, key, day, now)
     }
-  })
+  }
+}
+
+pub proof fn same_past_is_same_work(before: State, after: State, now: Moment) {
+  require identical(after.worked, before.worked)
+  require identical(after.partners, before.partners)
+  require identical(after.specialties, before.specialties)
+  require every key: PairKey { roster_rules.is_past_kept(before, after, key, now) }
+  require every key: WorkKey {
+    every day: Size {
+      has_stood_in(after, key, day, now) == has_stood_in(before, key, day, now)
+    }
+  }
+
+  claim has_same_work(before, after, now)
+}
+
+// What ending partnerships keeps true. Everyone has worked the same days, and a stand-in only goes
+// with their pair.
+pub spec fn only_ends_pairs(before: State, after: State, now: Moment) -> Bool {
+  has_same_work(before, after, now)
     and (every key: EntryKey {
       after.partners.row(key) is none or after.partners.row(key) == before.partners.row(key)
     })
-    and every key: WorkKey {
+    and (every key: WorkKey {
       identical(after.worked.row(key), before.worked.row(key))
-        or after.partners.row((key.0, key.1)) != before.partners.row((key.0, key.1))
+        or before.campaigns.row(key.0) is not none
+    })
+    and every key: StandInKey {
+      identical(after.stand_ins.row(key), before.stand_ins.row(key))
+        or (after.stand_ins.row(key) is none
+          and before.stand_ins.row(key) is some(row)
+          and after.rosters.row((key.0, row.first_id, row.second_id)) is none)
     }
 }
 
@@ -136,9 +159,8 @@ fn days_stood_in(db: State, key: WorkKey, now: Moment) -> List<Size> {
   claim every day: Size { result.has(day) == has_stood_in(db, key, day, now) }
 
   (id, planner_id, specialty) = key
-  campaign = db.campaigns.get(id) else return []
   var days = List<Size>()
-  for day in 0..shifts.count_begun(shifts.of(campaign.details.timing), now) {
+  for day in 0..qualifying.count_begun(db, id, now) {
     invariant every other: Size {
       days.has(other) == (other < day and has_stood_in(db, key, other, now))
     }
