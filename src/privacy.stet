@@ -116,6 +116,15 @@ pub fn roster_hides(db: State, secret: Secret, user: User, now: Now, id: Text) -
   claim result
 
   other = other_world(db, secret, user.id, now) else return proof_only(true)
+  if db.partners.get((id, user.id)) is some(partner_id)
+      and outcome(db, it => access.find_schedule(it, id, now)) is :replied(schedule) {
+    are_same_days = agree(db, other, it => rosters.days_of(it, schedule, user.id, partner_id))
+    prove are_same_days
+    pair = rosters.key_of(id, user.id, partner_id)
+    are_same_stand_ins = agree(db, other, it => rosters.stand_ins_of(it, schedule, pair))
+    prove are_same_stand_ins
+  }
+
   agree(db, other, it => rosters.mine(user, now, it, id))
 }
 
