@@ -1,10 +1,9 @@
 # Notes
 
 ## Open questions
-The brief and the tickets are silent on these. Each has the answer that the app gives today.
+Each has the answer that the app gives today.
 
-- **If two planners stand in on the same day and then pair up, who gives that day up?** Their own seat needs one of them, so it's shared out like any day that both can work, and whoever gets it is released.
-- **Should a pair be told why a colleague isn't free?** They aren't told whether it's the colleague's hours or another seat, since that would say more about those hours than who qualifies. The colleague is told which.
+- **Should a day that's taken off be open even if the partner can work it?** The ticket says that it becomes open, but rule 2 says that a day is open only if neither partner can work it. Rule 2 is kept, so that day goes to the partner, as it would with time off. If they were standing in for another pair that day, they're released. Canceling the shift off doesn't take the day back, though it can then be swapped.
 
 ## Rules that must always hold
 1. A day goes only to someone whose hours contain the entire shift, even one that crosses midnight.
@@ -17,19 +16,22 @@ The brief and the tickets are silent on these. Each has the answer that the app 
 8. Only a team lead adds, changes or deletes a campaign.
 9. Only you set your specialty and hours, and only you ask, withdraw or decline in your name. Nobody else removes a waiting request, unless one of its two planners pairs up, leaves or changes specialty. A decline lasts until whoever declined asks, or the campaign is deleted.
 10. Only one of the pair or a team lead changes a roster or ends a partnership. The one exception is that the server, as it starts, shares out the days to come that no longer fit. Rule 17 covers its stand-ins.
-11. Nobody else is shown your hours, your time zone or your time off. Others are told only which days you could work. A team lead could work your hours out from those by moving the shifts, and the hours form says so.
-12. You can always leave a campaign, and that deletes your hours for it. So does deleting the campaign, or disabling your account.
+11. Nobody else is shown your hours, your time zone, your time off or your shifts off. Others are told only which days you could work. A team lead could work your hours out from those by moving the shifts, and the hours form says so.
+12. You can always leave a campaign, and that deletes your hours and shifts off for it. So does deleting the campaign, or disabling your account.
 13. Nobody gets an account without an invitation, apart from the admin named in the settings.
 14. Nobody has two seats on one day of a campaign, and no seat has two people.
 15. You stand in only on a day that one of the pair asked of you and that you accepted. Only you and the pair see that request.
 16. Until it begins, a stand-in's day is one that their hours contain entirely, in their specialty, and that neither partner can work. A waiting day lapses for good once they no longer qualify for it.
 17. Only the stand-in or one of the pair releases a day or removes a waiting one, unless it no longer meets rules 14 and 16, the partnership ends, or a lead drops that day or corrects the times.
+18. You're never given a shift that you've taken off, unless you cancel that or leave the campaign.
+19. Only you take your shifts off, or cancel them.
+20. Taking a shift off changes no other day of your roster.
 
 | Who | May see | May do |
 |-|-|-|
 | A visitor | Nothing | Accept an invitation, sign in, and reset their password |
-| A planner | Every campaign's shifts, their own hours, requests, roster and shifts, which days each unpaired planner of their specialty could work, and who qualifies for their pair's open days | Join or leave a campaign, give their hours, ask and answer, swap days with their partner, ask for a stand-in or be one, and end the partnership |
-| A team lead | Also every pair's roster and stand-ins, who worked each day, and which days each planner could work. Not anyone's hours or requests | Also add, change and delete campaigns, take a planner out of one, and invite or disable planners. They can't pair people up, or ask, accept or release for anyone |
+| A planner | Every campaign's shifts, their own hours, shifts off, requests, roster and shifts, which days each unpaired planner of their specialty could work, and who qualifies for their pair's open days | Join or leave a campaign, give their hours, ask and answer, swap days with their partner, take a shift off or cancel that, ask for a stand-in or be one, and end the partnership |
+| A team lead | Also every pair's roster and stand-ins, who worked each day, and which days each planner could work. Not anyone's hours, shifts off or requests | Also add, change and delete campaigns, take a planner out of one, and invite or disable planners. They can't pair people up, or ask, accept, release or take a shift off for anyone |
 | An admin | What a team lead does | Also give out roles |
 
 ## Other rules
@@ -53,6 +55,13 @@ Hours
 - Hours that don't end later than they start run into the next day, and belong to the weekday on which they start. Sets that touch or overlap count as one. A shift may start or end exactly on their edge.
 - Time off is whole dates on the planner's clocks, and rules out any shift that has a minute in one.
 
+Shifts off
+- A planner can take off any day to come that's theirs on their own roster. That's refused, with the reason, if it isn't theirs, has begun, or its time has changed since it was shown. A stand-in releases a day instead.
+- A shift off is time off from that shift's start to its end, in that campaign alone, and counts wherever time off does. The day is open at once, unless the partner can work it.
+- It stays at those instants if the shifts move, by a lead's correction or by new zone rules, and then rules out any shift that has a minute in it.
+- The hours screen lists those that haven't begun, on the planner's own clocks. Canceling one has the effect of any change of hours. It's refused once the shift off has begun, and a finished campaign lists none.
+- Saving hours leaves them alone, even from an older form or with a new zone. They outlast a partnership, go when the planner's hours are deleted, and don't count among the 40 stretches of time off.
+
 Partners
 - A ranking counts only the shifts that haven't begun, and leaves out planners who have a partner. Those who tie share a place, and are listed by the days that both could work, and then by name.
 - A specialty may have several pairs, each with a seat of its own. The lead sees which days no pair covers.
@@ -64,7 +73,7 @@ Partners
 Rosters
 - Days that both can work go to even out the two totals, in runs. Those totals include the days already worked in this partnership, and it makes no difference which partner accepts or presses Even out. Days from before the pair formed stay open.
 - A day stays with its planner until they can't work it, one of the pair swaps it, or one presses Even out. A swap needs no approval, but only goes to someone who can work that day.
-- There's no limit on days in a row. A planner who wants rest days unticks weekdays or adds time off.
+- There's no limit on days in a row. A planner who wants rest days takes shifts off, unticks weekdays or adds time off.
 - A planner's shifts in two campaigns may overlap, and their home screen marks those that do.
 - As it starts, the server brings each roster's days to come into line with the two planners' hours, since a release may have new time zone rules. Days that still fit, and days that have begun, stay as they are. Both planners are mailed if anything changed. If it can't save that, it doesn't start.
 - A planner is mailed five minutes after someone else asks them, changes their roster or ends their partnership, unless that's no longer news. Changes within that time make one mail.
@@ -75,8 +84,10 @@ Stand-ins
 - Either partner asks for any number of days, and either withdraws them. Several colleagues may be asked for a day, and the first to accept gets it. Asking again for a day that's waiting changes nothing.
 - The colleague sees who asks and those shifts on their own clocks, and accepts or declines any of them. A declined day can be asked again.
 - Asking or accepting is refused whole, with the reason, if they don't qualify for one of the days. Accepting is also refused if a shift's time has changed since it was shown.
+- A pair isn't told whether it's a colleague's hours or another seat that's in the way. The colleague is told which.
 - A stand-in's days aren't open, and are on their list and in their calendar file. They don't count in a ranking, or in the totals that are evened out.
 - A stand-in's own roster gives that day to their partner, and it can't be swapped to the stand-in. If only the stand-in can work it, their own seat comes first, and the other day is released.
+- If two who stand in on the same day pair up, their own seat is shared out as usual, and whoever gets it is released.
 - A lead who corrects the times releases every stand-in, and drops every waiting day. As it starts, the server does that to those that no longer fit.
 - A stand-in's shift that has begun is a worked day. It stays on the pair's roster while the partnership lasts, whatever becomes of the stand-in.
 - A colleague is mailed when they're asked or lose a day, and both partners when a day is accepted, declined or released. The five-minute rule applies, and all that news about one campaign makes one mail. Nobody is mailed about a day that's withdrawn or lapses, and partners who split are told only that.
