@@ -3,13 +3,12 @@
 import calls
 import server/backend { Staff, Tx, User }
 import server/private_rows
-import ../share/hours { Hours }
 import ./account
 import ./availability
 import ./qualifying
 import ./rosters
 import ./shifts { Shift }
-import ./state { PairKey, Post, Request, SavedCampaign, State, WorkKey }
+import ./state { PairKey, Post, Request, SavedCampaign, SavedHours, State, WorkKey }
 import ./worked_rules { is_kept }
 
 // ## Campaigns
@@ -284,19 +283,20 @@ fn worked_days(db: State, schedule: Schedule, key: WorkKey) -> List<Bool> {
 }
 
 // ## Hours
-// These are the only two functions that can look inside saved hours, as main.stet claims.
+// These are the only two functions that can look inside saved hours, as main.stet claims. A
+// planner's shifts off are saved with their hours.
 
-pub fn own_hours(db: State, user: User, campaign_id: Str) -> Hours? {
+pub fn own_hours(db: State, user: User, campaign_id: Str) -> SavedHours? {
   claim if result is not none { db.hours.row((campaign_id, user.id))?.owner == user.id }
 
   stored = try db.hours.get((campaign_id, user.id))
-  stored.read(private_rows.read_as(user.id))?.details
+  stored.read(private_rows.read_as(user.id))
 }
 
 // This is only for claims, and never runs.
-pub spec fn saved_hours(db: State, campaign_id: Str, planner_id: Str) -> Hours? {
+pub spec fn saved_hours(db: State, campaign_id: Str, planner_id: Str) -> SavedHours? {
   stored = try db.hours.row((campaign_id, planner_id))
-  stored.read(private_rows.read_as(planner_id))?.details
+  stored.read(private_rows.read_as(planner_id))
 }
 
 pub spec fn can_work(db: State, campaign_id: Str, planner_id: Str, shift: Shift) -> Bool {
@@ -326,14 +326,14 @@ pub fn workable_days(db: State, schedule: Schedule, planner_id: Str) -> List<Boo
 
   if db.hours.get((schedule.campaign_id, planner_id)) is some(stored)
       and stored.read(private_rows.read_as(planner_id)) is some(saved) {
-    return availability.workable_days(saved.details, schedule.shifts)
+    return availability.workable_days(saved, schedule.shifts)
   }
 
   List.filled(schedule.shifts.size, false)
 }
 
 // For each shift, whether these hours contain it. Someone who has given none can work no day.
-pub spec fn days_for(saved: Hours?, all: [Shift]) -> [Bool] {
+pub spec fn days_for(saved: SavedHours?, all: [Shift]) -> [Bool] {
   opaque
 
   all.map(shift => saved is some(hours) and availability.contain_all_of(hours, shift))

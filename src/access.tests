@@ -3,7 +3,7 @@ import server/access_test { Customer }
 import server/scenarios { TestClient, anonymous, move_clock }
 import server/two_worlds
 import ../share/campaign { Campaign }
-import ../share/hours { TimeOff }
+import ../share/hours { Hours, TimeOff }
 import ./account { joined, signed_in }
 import ./entries { Entry, entered, save_entry }
 import ./main { play }

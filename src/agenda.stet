@@ -63,16 +63,14 @@ export query calendar_file(user: User, now: Now, db: State, id: Text) -> Text {
 }
 
 fn clash(one: Duty, other: Duty) -> Bool {
-  one.shift.starts < other.shift.ends
-    and other.shift.starts < one.shift.ends
-    and one.campaign_id != other.campaign_id
+  one.shift.overlaps(other.shift) and one.campaign_id != other.campaign_id
 }
 
 pub fn duties_in(db: State, user: User, id: Str, now: Moment) -> List<Duty> {
   claim if succeeds { are_workable(db, user, now, result) }
 
   me = access.find_planner(db, user.id, id) else return []
-  zone = access.own_hours(db, user, id)?.zone else panic("a planner has hours")
+  zone = access.own_hours(db, user, id)?.details.zone else panic("a planner has hours")
   schedule = access.find_schedule(db, id, now)
   days = me.partner_id.map(partner_id => rosters.days_of(db, schedule, user.id, partner_id)) else []
   worked = access.own_worked_days(db, user, schedule)

@@ -3,8 +3,8 @@ import ../share/hours { TimeOff, WorkWindow }
 import ./samples { daily, date, day_numbers, jezero, window }
 
 // The days of Jezero that fit. samples.tests lists its shifts.
-fn fitting(hours: Hours) -> List<Int> {
-  day_numbers(workable_days(hours, shifts.of(jezero().timing)))
+fn fitting(hours: Hours, shifts_off: [Shift] = []) -> List<Int> {
+  day_numbers(workable_days(SavedHours { details: hours, shifts_off }, shifts.of(jezero().timing)))
 }
 
 test "a shift may fill the hours exactly, but not overrun them by a minute" {
@@ -57,6 +57,28 @@ test "time off rules out a shift that runs into it, but not one that stops at mi
   expect fitting(Hours { ..daily("00:00", "00:00"), time_off: [off] }) == days
 }
 
+test "a shift off rules out any shift that has a minute in it, whatever the zone" {
+  (minutes_later, days) = each<(Int, List<Int>)>(
+    (0, [1, 2, 3, 4, 6, 7, 8]),
+    (359, [1, 2, 3, 4, 6, 7, 8]),
+    (-359, [1, 2, 3, 4, 6, 7, 8]),
+    (360, [1, 2, 3, 4, 5, 6, 7, 8]),
+    (-360, [1, 2, 3, 4, 5, 6, 7, 8]),
+  )
+
+  (fifth, moved) = (shifts.of(jezero().timing)[4], 1m * minutes_later)
+  off = Shift { starts: fifth.starts + moved, ends: fifth.ends + moved }
+  expect fitting(Hours { ..daily("00:00", "00:00"), zone: each("UTC", "Asia/Tokyo") }, [off])
+    == days
+}
+
+test "a shift off may be inside one shift, or reach into two" {
+  (all, always) = (shifts.of(jezero().timing), daily("00:00", "00:00"))
+  inside = Shift { starts: all[0].starts + 1h, ends: all[0].starts + 61m }
+  across = Shift { starts: all[2].ends - 1m, ends: all[3].starts + 1m }
+  expect fitting(always, [across, inside]) == [2, 5, 6, 7, 8]
+}
+
 test "hours are on the planner's own clocks" {
   expect fitting(Hours { ..daily("09:00", "18:00"), zone: "Asia/Tokyo" }) == [6, 7]
 }
@@ -86,6 +108,8 @@ test "on a night when the clocks change, it agrees with reading them every minut
         and if from < until { from <= slot < until } else { slot >= from or slot < until }
     }
 
-    expect workable_days(hours, [Shift { starts, ends: starts + 1m * minutes }]) == [is_free]
+    expect workable_days(SavedHours { details: hours }, [
+      Shift { starts, ends: starts + 1m * minutes },
+    ]) == [is_free]
   }
 }

@@ -24,8 +24,13 @@ export query mine(user: User, db: State, id: Text) -> Entry? { own_entry(db, use
 fn own_entry(db: State, user: User, id: Str) -> Entry? {
   Entry {
     specialty: try db.specialties.get((id, user.id)),
-    hours: try access.own_hours(db, user, id),
+    hours: try access.own_hours(db, user, id)?.details,
   }
+}
+
+// A form's hours, with the shifts off that are saved.
+fn with_shifts_off(db: State, user: User, id: Str, hours: Hours) -> SavedHours {
+  SavedHours { details: hours, shifts_off: access.own_hours(db, user, id)?.shifts_off else [] }
 }
 
 // Joins the campaign if the form began from none, and otherwise changes the entry.
@@ -39,7 +44,12 @@ export mutation save(
   claim if succeeds {
     change.over(own_entry(old db, user, id)) is some(typed)
       and db.specialties.row((id, tx.user_id)) == typed.specialty
-      and access.saved_hours(db, id, tx.user_id) == typed.hours
+      and access.saved_hours(db, id, tx.user_id)?.details == typed.hours
+  }
+
+  claim if succeeds {
+    access.saved_hours(db, id, tx.user_id)?.shifts_off
+      == (access.saved_hours(old db, id, user.id)?.shifts_off else [])
   }
 
   schedule = access.schedule_to_change(db, id, tx.now)
@@ -47,7 +57,7 @@ export mutation save(
     else fail calls.invalid("Give your specialty and your hours.")
   zones.check_listed(entry.hours.zone)
   set_specialty(edit db, id, tx.user_id, entry.specialty)
-  db.hours.put((id, tx.user_id), Private(tx.user_id, SavedHours { details: entry.hours }))
+  db.hours.put((id, tx.user_id), Private(tx.user_id, with_shifts_off(db, user, id, entry.hours)))
   rosters.replan(edit db, schedule, tx.user_id)
   entry
 }
@@ -172,24 +182,24 @@ export query my_fit(user: User, now: Now, db: State, id: Text) -> Fit? {
 }
 
 // The same for hours that are still being typed.
-export query preview(_user: User, now: Now, db: State, id: Text, hours: Hours?) -> Fit? {
+export query preview(user: User, now: Now, db: State, id: Text, hours: Hours?) -> Fit? {
   // After a refusal, the form would go on showing the last answer.
   claim if db.campaigns.has(id) { succeeds }
 
   typed = try hours
   if not zones.is_listed(typed.zone) { return none }
-  fit_of(db, id, typed, now)
+  fit_of(db, id, with_shifts_off(db, user, id, typed), now)
 }
 
-fn fit_of(db: State, id: Str, hours: Hours, now: Moment) -> Fit {
+fn fit_of(db: State, id: Str, saved: SavedHours, now: Moment) -> Fit {
   claim if succeeds {
-    result.workable == access.days_for(hours, access.find_schedule(db, id, now).shifts)
+    result.workable == access.days_for(saved, access.find_schedule(db, id, now).shifts)
   }
 
   schedule = access.find_schedule(db, id, now)
   Fit {
-    hours,
-    calendar: shifts.calendar_in(hours.zone, schedule.shifts, now),
-    workable: availability.workable_days(hours, schedule.shifts),
+    hours: saved.details,
+    calendar: shifts.calendar_in(saved.details.zone, schedule.shifts, now),
+    workable: availability.workable_days(saved, schedule.shifts),
   }
 }

@@ -1,7 +1,6 @@
 // Each pair's roster, which says who takes each day.
 import calls
 import server/backend { Now, Tx, User }
-import ../share/hours { Hours }
 import ./access { Schedule }
 import ./account { Named }
 import ./availability
@@ -10,7 +9,7 @@ import ./roster_rules
 import ./rules
 import ./sharing { Day, Taker }
 import ./shifts { Shift }
-import ./state { PairKey, SavedRoster, State }
+import ./state { PairKey, SavedHours, SavedRoster, State }
 
 // In `days`, the planner who asked for this is `first`, and their partner is `second`. `stand_ins`
 // has whoever stands in on each day, which neither of them then takes.
@@ -130,8 +129,8 @@ pub spec fn takers_fit(
   takers: [Taker],
   all: [Shift],
   begun: Size,
-  first: Hours?,
-  second: Hours?,
+  first: SavedHours?,
+  second: SavedHours?,
 ) -> Bool {
   opaque
 

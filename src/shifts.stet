@@ -9,6 +9,14 @@ import ./zones
 
 pub data Shift { starts: Moment, ends: Moment } where starts < ends
 
+pub fn Shift.overlaps(self, other: Shift) -> Bool {
+  claim result == any moment: Moment {
+    @starts <= moment < @ends and other.starts <= moment < other.ends
+  }
+
+  @starts < other.ends and other.starts < @ends
+}
+
 // Mars doesn't keep summer time, so the shifts are evenly spaced whatever the clocks do.
 pub fn of(timing: Timing) -> List<Shift> {
   claim result.size == timing.day_count

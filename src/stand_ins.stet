@@ -251,7 +251,7 @@ pub data AskedDay { asker_id: Text, day: Size, shift: Shift }
 pub data Waiting { asked: AskedDay, asker_name: Text, local: LocalShift }
 
 export query waiting(user: User, now: Now, db: State, id: Text) -> List<Waiting> {
-  place = zones.saved(access.own_hours(db, user, id)?.zone else return [])
+  place = zones.saved(access.own_hours(db, user, id)?.details.zone else return [])
   schedule = access.find_schedule(db, id, now)
   access.own_waiting_days(db, user, id, schedule.begun).map(((day, asker_id)) => Waiting {
     asked: AskedDay { asker_id, day, shift: schedule.shifts[day] },

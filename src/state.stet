@@ -12,6 +12,7 @@ import ./roles { Role }
 import ./roster_rules
 import ./rules { Author }
 import ./sharing { Taker }
+import ./shifts { Shift }
 import ./stand_in_mail
 import ./stand_in_rules
 import ./worked_rules
@@ -22,7 +23,7 @@ pub type UserName = Text
 
 // A form reads and writes only the `details` of these rows.
 pub data SavedCampaign { details: Campaign, added_by: Text }
-pub data SavedHours { details: Hours }
+pub data SavedHours { details: Hours, shifts_off: List<Shift> = [] }
 
 // A campaign's id, and a planner's.
 pub type EntryKey = (Text, Text)
