@@ -46,6 +46,17 @@ pub fn find_schedule(db: State, id: Str, now: Moment) -> Schedule {
 
 pub fn Schedule.is_finished(self) -> Bool { @begun == @shifts.size }
 
+pub fn Schedule.check_to_come(self, day: Size) {
+  if day >= @shifts.size { fail calls.not_found("This campaign has no such day.") }
+  if day < @begun { fail calls.invalid("Day {day + 1} has already begun.") }
+}
+
+pub fn Schedule.check_unmoved(self, day: Size, shown: Shift) {
+  if shown != @shifts[day] {
+    fail calls.invalid("The time of day {day + 1} has changed. Take another look.")
+  }
+}
+
 // A campaign that has finished is only a record, though its planners can still leave it.
 pub fn schedule_to_change(db: State, id: Str, now: Moment) -> Schedule {
   schedule = find_schedule(db, id, now)

@@ -17,6 +17,7 @@ import ./shifts
 import ./stand_ins { AskedDay, Crew, gusev_crew, pair_up }
 import ./coverage
 import ./reset
+import ./shifts_off
 
 // This fails if a user can see or change what's another's, or use what's only for staff. It finds
 // each export by itself. What the app is meant to share is listed here.
@@ -221,6 +222,7 @@ fn use_every_feature(
       user.send(Server.rosters.even_out(id, partner_id(id, user)))
       save_entry(colleague, id, daily("00:00", "00:00"), name)
       use_stand_ins(id, user, colleague)
+      user.send(Server.shifts_off.take_off(id, 0, shifts.of(jezero().timing)[0]))
     }
   }
 }

@@ -14,6 +14,7 @@ import ./people
 import ./reset
 import ./rosters
 import ./setup
+import ./shifts_off
 import ./stand_in_mail
 import ./stand_ins
 import ./state { database }
@@ -39,6 +40,7 @@ pub fn add(edit router: backend.Router) {
   reset.add_routes(edit router)
   rosters.add_routes(edit router)
   setup.add_routes(edit router)
+  shifts_off.add_routes(edit router)
   stand_ins.add_routes(edit router)
   zones.add_routes(edit router)
   backend.add_sign_out(edit router, database)

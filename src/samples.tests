@@ -61,6 +61,16 @@ pub fn gusev() -> Campaign {
   Campaign { name: "Gusev", specialties: ["Mobility", "Arm"], timing }
 }
 
+// Six shifts of eight hours, which all cross midnight.
+//
+//     1  Mar 10  20:00–04:00      4  Mar 13  22:00–06:00
+//     2  Mar 11  20:40–04:40      5  Mar 14  22:40–06:40
+//     3  Mar 12  21:20–05:20      6  Mar 15  23:20–07:20
+pub fn elysium() -> Campaign {
+  timing = Timing { ..meridiani().timing, first_start: at("20:00"), day_count: 6 }
+  Campaign { name: "Elysium", specialties: ["Mobility"], timing }
+}
+
 pub fn window(from: Str, until: Str) -> WorkWindow {
   WorkWindow { id: 1, weekdays: Weekday.all[..], from: at(from), until: at(until) }
 }

@@ -210,7 +210,7 @@ fn check_each_day(
   do_qualify: [Bool],
 ) {
   for i, day in days {
-    check_to_come(schedule, day)
+    schedule.check_to_come(day)
     if not is_open(db, pair, day) { fail calls.invalid("Day {day + 1} isn't open.") }
     if not do_qualify[i] {
       fail calls.invalid(
@@ -218,11 +218,6 @@ fn check_each_day(
       )
     }
   }
-}
-
-fn check_to_come(schedule: Schedule, day: Size) {
-  if day >= schedule.shifts.size { fail calls.not_found("This campaign has no such day.") }
-  if day < schedule.begun { fail calls.invalid("Day {day + 1} has already begun.") }
 }
 
 export mutation withdraw(
@@ -382,11 +377,8 @@ fn check_can_accept(
   asked: AskedDay,
 ) -> Post {
   day = asked.day
-  check_to_come(schedule, day)
-  if asked.shift != schedule.shifts[day] {
-    fail calls.invalid("The time of day {day + 1} has changed. Take another look.")
-  }
-
+  schedule.check_to_come(day)
+  schedule.check_unmoved(day, asked.shift)
   if not workable[day] {
     fail calls.invalid("Your hours don't contain all of day {day + 1}.")
   }
@@ -434,6 +426,6 @@ export mutation release(edit db: State, edit tx: Tx, id: Text, stand_in_id: Text
   me = access.acting_planner(db, tx, id)
   planner_id = stand_in_id else me.id
   access.check_can_release(db, me, planner_id, day)
-  check_to_come(access.find_schedule(db, id, tx.now), day)
+  access.find_schedule(db, id, tx.now).check_to_come(day)
   db.stand_ins.remove((id, planner_id, day))
 }

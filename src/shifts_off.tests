@@ -1,0 +1,224 @@
+import calls { Edit }
+import tasks
+import server/scenarios { checkpoint, kill, start, stored_rows, wait }
+import ../share/campaign { Campaign }
+import ../share/hours { Hours, TimeOff }
+import ./account { signed_in }
+import ./entries { Entry, save_entry }
+import ./main { play }
+import ./matches
+import ./notices { mail_to }
+import ./partnerships
+import ./rosters
+import ./samples { daily, date, day_numbers, elysium }
+import ./setup { change_campaign }
+import ./stand_ins { Member, member, pair_up }
+import ./worked_days { listed_days, wait_until, who_covers }
+
+with scenarios
+
+pub data Trio { id: Text, ann: Member, bo: Member, cy: Member }
+
+// The ticket's campaign. Ann has days 1 to 4, and her partner Bo has 5 and 6. Cy can work them all.
+pub fn elysium_trio() -> Trio {
+  id = signed_in("admin").send(Server.setup.add(elysium()))
+  trio = Trio {
+    ann: member(id, "ann", "20:00", "06:00"),
+    bo: member(id, "bo", "22:40", "08:00"),
+    cy: member(id, "cy", "20:00", "08:00"),
+    id,
+  }
+
+  pair_up(trio.id, trio.ann, trio.bo)
+  wait(10m)
+  trio
+}
+
+// Days are numbered from 1, as on the page. Their times are those that the campaign started with.
+pub fn shift_on(day: Size) -> Shift { shifts.of(elysium().timing)[day - 1] }
+
+pub fn take_day_off(id: Str, planner: Member, day: Size) {
+  planner.client.send(Server.shifts_off.take_off(id, day - 1, shift_on(day)))
+}
+
+// The ticket's first case.
+pub fn trio_with_day_3_off() -> Trio {
+  trio = elysium_trio()
+  take_day_off(trio.id, trio.ann, 3)
+  trio
+}
+
+test "a day that's taken off is open for everyone who sees it, and only the partner is mailed" {
+  play(() => {
+    (Trio { id, ann, bo, .. }, since) = (elysium_trio(), checkpoint())
+    take_day_off(id, ann, 3)
+    expect [ann.roster(id), bo.roster(id), who_covers(id)].all(it => it == "ann ann . ann bo bo")
+    expect listed_days(id, ann.client) == [1, 2, 4]
+    wait(10m)
+    expect mail_to("bo", since) == (1, "Elysium: you have a new roster with ann.")
+    expect mail_to("ann", since).0 == 0
+  })
+}
+
+test "a shift off isn't given back by a swap, by evening out or by a restart" {
+  play(() => {
+    Trio { id, ann, bo, .. } = trio_with_day_3_off()
+    expect ann.client.send(Server.rosters.assign(id, bo.id, 2, true)) fails e and e.kind is :invalid
+    expect bo.client.send(Server.rosters.assign(id, ann.id, 2, false)) fails e
+      and e.kind is :invalid
+    bo.client.send(Server.rosters.even_out(id, ann.id))
+    expect ann.roster(id) == "ann ann . ann bo bo"
+    kill()
+    start([])
+    expect ann.roster(id) == "ann ann . ann bo bo"
+  })
+}
+
+// Bo's longer hours contain every shift, so sharing the days out afresh would move another.
+test "a day that's taken off goes to a partner who can work it, and no other day moves" {
+  play(() => {
+    Trio { id, ann, bo, .. } = elysium_trio()
+    save_entry(bo.client, id, daily("20:00", "08:00"))
+    ann.client.send(Server.rosters.assign(id, bo.id, 0, false))
+    take_day_off(id, ann, 3)
+    expect ann.roster(id) == "bo ann bo ann bo bo"
+    take_day_off(id, bo, 3)
+    expect ann.roster(id) == "bo ann . ann bo bo"
+  })
+}
+
+test "only a day of your own can be taken off" {
+  play(() => {
+    Trio { id, ann, cy, .. } = elysium_trio()
+    expect take_day_off(id, ann, 5) fails e and e.message == "Day 5 isn't yours."
+    expect take_day_off(id, cy, 3) fails e and e.message == "Day 3 isn't yours."
+    expect signed_in("admin").send(Server.shifts_off.take_off(id, 2, shift_on(3))) fails e
+      and e.kind is :forbidden
+    expect ann.client.send(Server.shifts_off.take_off(id, 6, shift_on(6))) fails e
+      and e.message == "This campaign has no such day."
+    expect ann.roster(id) == "ann ann ann ann bo bo"
+
+    take_day_off(id, ann, 3)
+    expect take_day_off(id, ann, 3) fails e and e.message == "Day 3 isn't yours."
+    ann.asks(id, cy, [3])
+    cy.accepts(id, [3])
+    expect take_day_off(id, cy, 3) fails e
+      and e.message == "You're standing in on day 3, so release it instead."
+  })
+}
+
+test "a day can be taken off until it begins" {
+  play(() => {
+    Trio { id, ann, .. } = elysium_trio()
+    if each(false, true) {
+      wait_until(11, "20:39")
+      take_day_off(id, ann, 2)
+      expect ann.roster(id) == "ann . ann ann bo bo"
+    } else {
+      wait_until(11, "20:40")
+      expect take_day_off(id, ann, 2) fails e and e.message == "Day 2 has already begun."
+    }
+  })
+}
+
+test "saving hours leaves a shift off alone, even from an older form and with a new zone" {
+  play(() => {
+    Trio { id, ann, .. } = elysium_trio()
+    opened = ann.client.send(Server.entries.mine(id))
+    take_day_off(id, ann, 3)
+    hours = Hours { ..daily("21:00", "07:00"), zone: "Europe/Paris" }
+    expect day_numbers(ann.client.send(Server.entries.preview(id, hours))?.workable else [])
+      == [1, 2, 4]
+    typed = Entry { specialty: "Mobility", hours }
+    _ = ann.client.send(Server.entries.save(id, Edit.of(opened, some(typed))))
+    expect ann.roster(id) == "ann ann . ann bo bo"
+  })
+}
+
+fn ranking_for(id: Str, planner: Member) -> List<Text> {
+  planner.client.send(Server.matches.list(id)).map(it => "{it.name} {it.offer.days_together}")
+}
+
+test "a shift off outlasts a partnership and counts in a ranking, until its planner leaves" {
+  play(() => {
+    Trio { id, ann, bo, .. } = trio_with_day_3_off()
+    bo.client.send(Server.partnerships.end(id, ann.id))
+    expect ranking_for(id, bo) == ["cy 6", "ann 5"]
+    ann.client.send(Server.entries.leave(id))
+    expect stored_rows("hours").size == 2
+    save_entry(ann.client, id, daily("20:00", "06:00"))
+    expect ranking_for(id, bo).sorted() == ["ann 6", "cy 6"]
+  })
+}
+
+test "a shift off keeps its time when the lead corrects the times, and a stale screen is refused" {
+  play(() => {
+    Trio { id, ann, .. } = trio_with_day_3_off()
+    change_campaign(id, campaign => { campaign.timing.first_date = date("2027-03-09") })
+    expect ann.roster(id) == "ann ann ann . bo bo"
+    expect take_day_off(id, ann, 2) fails e
+      and e.message == "The time of day 2 has changed. Take another look."
+  })
+}
+
+test "a shift off is in one campaign alone, and isn't one of the 40 stretches of time off" {
+  time_off = List.filled_by(40, i => {
+    day = date("2027-04-{(i % 30 + 1).zero_pad(2)}")
+    TimeOff { id: i, first: day, last: day }
+  })
+
+  play(() => {
+    Trio { id, ann, bo, .. } = elysium_trio()
+    other_id = signed_in("admin").send(Server.setup.add(Campaign { ..elysium(), name: "Gale" }))
+    for it in [copy id, copy other_id] {
+      save_entry(ann.client, it, Hours { ..daily("20:00", "06:00"), time_off })
+    }
+
+    save_entry(bo.client, other_id, daily("22:40", "08:00"))
+    pair_up(other_id, ann, bo)
+    take_day_off(id, ann, 3)
+    expect ann.roster(id) == "ann ann . ann bo bo"
+    expect ann.roster(other_id) == "ann ann ann ann bo bo"
+  })
+}
+
+// Di's hours contain no shift, so Cy has every day of their roster.
+test "someone who has taken a shift off isn't offered as a stand-in for it" {
+  play(() => {
+    Trio { id, ann, cy, .. } = trio_with_day_3_off()
+    pair_up(id, cy, member(id, "di", "09:00", "10:00"))
+    take_day_off(id, cy, 3)
+    expect ann.offered(id).is_empty() and cy.offered(id).is_empty()
+    expect ann.asks(id, cy, [3]) fails e and e.message.starts_with("cy isn't free on day 3.")
+  })
+}
+
+test "a partner who gets the day is released from standing in on it" {
+  play(() => {
+    Trio { id, ann, cy, .. } = trio_with_day_3_off()
+    ann.asks(id, cy, [3])
+    cy.accepts(id, [3])
+    di = member(id, "di", "20:00", "08:00")
+    pair_up(id, cy, di)
+    expect ann.roster(id) == "ann ann cy ann bo bo"
+    take_day_off(id, di, 3)
+    expect ann.roster(id) == "ann ann . ann bo bo" and listed_days(id, cy.client).has(3)
+  })
+}
+
+test "shifts off that race with each other, a swap and new hours are all kept" {
+  play(() => {
+    Trio { id, ann, bo, .. } = elysium_trio()
+    save_entry(bo.client, id, daily("22:00", "08:00"))
+    simulate(only: [], () => {
+      _ = tasks.map_index(4, i => match i {
+        0 => take_day_off(id, ann, 2)
+        1 => take_day_off(id, ann, 4)
+        2 => save_entry(ann.client, id, daily("19:00", "06:00"))
+        else => _ = bo.client.post_call(Server.rosters.assign(id, ann.id, 3, false))
+      })
+
+      expect ann.roster(id) == "ann . ann bo bo bo"
+    })
+  })
+}
