@@ -222,7 +222,7 @@ fn use_every_feature(
       user.send(Server.rosters.even_out(id, partner_id(id, user)))
       save_entry(colleague, id, daily("00:00", "00:00"), name)
       use_stand_ins(id, user, colleague)
-      user.send(Server.shifts_off.take_off(id, 0, shifts.of(jezero().timing)[0]))
+      use_shifts_off(id, user)
     }
   }
 }
@@ -238,4 +238,11 @@ fn use_stand_ins(id: Str, user: TestClient, colleague: TestClient) {
   user.send(Server.stand_ins.release(id, colleague_id, 6))
   user.send(asking)
   colleague.send(Server.stand_ins.accept(id, asked[..1]))
+}
+
+// This leaves day 1 taken off.
+fn use_shifts_off(id: Str, user: TestClient) {
+  all = shifts.of(jezero().timing)
+  for day in 0..2 { user.send(Server.shifts_off.take_off(id, day, all[day])) }
+  user.send(Server.shifts_off.cancel(id, all[1]))
 }

@@ -41,6 +41,14 @@ pub fn take_day_off(id: Str, planner: Member, day: Size) {
   planner.client.send(Server.shifts_off.take_off(id, day - 1, shift_on(day)))
 }
 
+pub fn cancel_day_off(id: Str, planner: Member, day: Size) {
+  planner.client.send(Server.shifts_off.cancel(id, shift_on(day)))
+}
+
+pub fn listed_off(id: Str, planner: Member) -> List<Shift> {
+  planner.client.send(Server.shifts_off.mine(id)).map(it => it.shift)
+}
+
 // The ticket's first case.
 pub fn trio_with_day_3_off() -> Trio {
   trio = elysium_trio()
@@ -147,6 +155,7 @@ test "a shift off outlasts a partnership and counts in a ranking, until its plan
     ann.client.send(Server.entries.leave(id))
     expect stored_rows("hours").size == 2
     save_entry(ann.client, id, daily("20:00", "06:00"))
+    expect listed_off(id, ann).is_empty()
     expect ranking_for(id, bo).sorted() == ["ann 6", "cy 6"]
   })
 }
@@ -220,5 +229,73 @@ test "shifts off that race with each other, a swap and new hours are all kept" {
 
       expect ann.roster(id) == "ann . ann bo bo bo"
     })
+  })
+}
+
+// ## Canceling
+
+test "a planner's list has their own shifts off that haven't begun, with the soonest first" {
+  play(() => {
+    Trio { id, ann, bo, cy } = trio_with_day_3_off()
+    take_day_off(id, ann, 2)
+    take_day_off(id, bo, 6)
+    wait_until(11, "20:39")
+    expect listed_off(id, ann) == [shift_on(2), shift_on(3)]
+    expect listed_off(id, bo) == [shift_on(6)] and listed_off(id, cy).is_empty()
+    wait_until(11, "20:40")
+    expect listed_off(id, ann) == [shift_on(3)]
+    expect cancel_day_off(id, ann, 2) fails e and e.message == "That shift off has already begun."
+  })
+}
+
+test "canceling a shift off takes the day back, and its stand-in is released and mailed" {
+  play(() => {
+    Trio { id, ann, cy, .. } = trio_with_day_3_off()
+    expect ann.offered(id) == ["cy 3"]
+    ann.asks(id, cy, [3])
+    cy.accepts(id, [3])
+    expect ann.roster(id) == "ann ann cy ann bo bo"
+    wait(10m)
+    since = checkpoint()
+    cancel_day_off(id, ann, 3)
+    expect ann.roster(id) == "ann ann ann ann bo bo" and listed_days(id, cy.client).is_empty()
+    wait(10m)
+    expect mail_to("cy", since) == (1, "Elysium: you're no longer standing in on day 3.")
+  })
+}
+
+test "canceling one shift off leaves the others, and takes no day back from the partner" {
+  play(() => {
+    Trio { id, ann, bo, .. } = trio_with_day_3_off()
+    save_entry(bo.client, id, daily("22:00", "08:00"))
+    take_day_off(id, ann, 4)
+    cancel_day_off(id, ann, 4)
+    expect ann.roster(id) == "ann ann . bo bo bo" and listed_off(id, ann) == [shift_on(3)]
+    ann.client.send(Server.rosters.assign(id, bo.id, 3, true))
+    expect ann.roster(id) == "ann ann . ann bo bo"
+  })
+}
+
+test "nobody else cancels a shift off, not even the partner or a lead" {
+  play(() => {
+    Trio { id, ann, bo, cy } = trio_with_day_3_off()
+    for other in [bo, cy] {
+      expect cancel_day_off(id, other, 3) fails e and e.message.starts_with("You don't have that")
+    }
+
+    expect signed_in("admin").send(Server.shifts_off.cancel(id, shift_on(3))) fails e
+      and e.kind is :forbidden
+    expect listed_off(id, ann) == [shift_on(3)]
+  })
+}
+
+test "a shift off can be canceled after the shifts have moved, with or without a partner" {
+  play(() => {
+    Trio { id, ann, bo, .. } = trio_with_day_3_off()
+    change_campaign(id, campaign => { campaign.timing.first_date = date("2027-03-09") })
+    if each(false, true) { bo.client.send(Server.partnerships.end(id, ann.id)) }
+    expect listed_off(id, ann) == [shift_on(3)]
+    cancel_day_off(id, ann, 3)
+    expect day_numbers(ann.client.send(Server.entries.my_fit(id))?.workable else []) == [1, 2, 3, 4]
   })
 }
