@@ -5,6 +5,7 @@ import server/scenarios { TestClient, anonymous, checkpoint }
 import ../share/campaign { Campaign, Drift, ShiftLength, Specialty, Timing }
 import ../share/hours { Hours, TimeOff }
 import ./account { UserName, mailed_code, signed_in }
+import ./agenda
 import ./entries { save_entry }
 import ./partnerships { send_accept, send_ask }
 import ./people
@@ -12,6 +13,7 @@ import ./reset
 import ./rosters { partner_id }
 import ./samples { at, daily, date }
 import ./setup
+import ./shifts_off
 import ./stand_ins
 
 pub data Demo { id: Text, maya: TestClient, priya: TestClient }
@@ -19,7 +21,7 @@ pub data Demo { id: Text, maya: TestClient, priya: TestClient }
 const pasadena = "America/Los_Angeles"
 
 // Maya is still looking for a partner, and Priya has one. Maya stands in on some of Priya's open
-// days, and has been asked for more.
+// days, and has been asked for more. Priya has taken two shifts off.
 pub fn demo() -> Demo {
   id = signed_in("admin").send(Server.setup.add(delta_traverse()))
   holiday = TimeOff { id: 1, first: date("2027-04-05"), last: date("2027-04-07") }
@@ -40,6 +42,11 @@ pub fn demo() -> Demo {
   priya.send(Server.stand_ins.ask(id, partner_id(id, priya), free.planner.id, free.days))
   asked = maya.send(Server.stand_ins.waiting(id)).map(it => it.asked)
   maya.send(Server.stand_ins.accept(id, asked[..asked.size / 2]))
+  duties = priya.send(Server.agenda.mine())
+  for duty in [copy duties[3], copy duties[8]] {
+    priya.send(Server.shifts_off.take_off(id, duty.day, duty.shift))
+  }
+
   Demo { id, maya, priya }
 }
 

@@ -13,7 +13,13 @@ import ./state { PairKey, SavedHours, SavedRoster, State }
 
 // In `days`, the planner who asked for this is `first`, and their partner is `second`. `stand_ins`
 // has whoever stands in on each day, which neither of them then takes.
-pub data Roster { partner_id: Text, partner_name: Text, days: List<Day>, stand_ins: List<Named?> }
+pub data Roster {
+  partner_id: Text,
+  partner_name: Text,
+  days: List<Day>,
+  stand_ins: List<Named?>,
+  shifts: List<Shift>,
+}
 
 export query mine(user: User, now: Now, db: State, id: Text) -> Roster? {
   claim if db.campaigns.has(id) and db.specialties.has((id, user.id)) {
@@ -35,6 +41,7 @@ export query mine(user: User, now: Now, db: State, id: Text) -> Roster? {
     partner_name: account.name_of(db, partner_id),
     days: days_of(db, schedule, user.id, partner_id),
     stand_ins: stand_ins_of(db, schedule, key_of(id, user.id, partner_id)),
+    shifts: schedule.shifts,
     partner_id,
   }
 }

@@ -177,7 +177,7 @@ test "partners swap the one day that both can work, and even out again" with tes
   play(() => {
     Team { id, ann, bo, .. } = paired_team()
     tab = ann.open_tab("/campaigns/{id}/partner")
-    expect tab.count(css("tbody button")) == 1
+    expect tab.texts(css("tbody button")) == ["Take off", "Take off", "Take off", "Hand over"]
     tab.click("Hand over day 3")
     save_entry(bo, id, daily("15:00", "07:00"))
     expect roster_text(id, bo) == "PPMMMM.."

@@ -8,13 +8,16 @@ import widgets/toasts
 import ../../share/hours { Hours }
 import ../../src/campaigns
 import ../../src/entries { Entry }
+import ../../src/shifts_off
 import ./campaign_layout { CampaignLayout }
 import ./fit_chart { FitChart }
 import ./hours_fields { HoursFields, daytime }
+import ./shifts_off_list { ShiftsOffList }
 
 view HoursScreen(id: Text) at "/campaigns/{id}/hours" in CampaignLayout {
   live shown = await Server.campaigns.one(id)
   live entry = await Server.entries.mine(id)
+  live off = await Server.shifts_off.mine(id)
 
   if @shown.calendar.days_left() == 0 {
     <p class="empty">"This campaign has finished, so its hours can't be changed."</p>
@@ -26,6 +29,7 @@ view HoursScreen(id: Text) at "/campaigns/{id}/hours" in CampaignLayout {
     }
   } else {
     <EntryForm id={id} entry={@entry} specialties={@shown.campaign.specialties}/>
+    if @entry is some(entry) { <ShiftsOffList id={id} listed={@off} zone={entry.hours.zone}/> }
   }
 }
 
@@ -72,7 +76,7 @@ view EntryForm(id: Text, entry: Entry?, specialties: [Text]) {
 }
 
 fn leave(id: Text) {
-  detail = "Your hours for it will be deleted, any partnership will end, and any days to come as a stand-in will be released. The record of the days that you worked is kept."
+  detail = "Your hours and shifts off for it will be deleted, any partnership will end, and any days to come as a stand-in will be released. The record of the days that you worked is kept."
   if await dialog.confirm(
     "Leave this campaign?",
     detail: detail,

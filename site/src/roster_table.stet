@@ -1,8 +1,10 @@
 // A pair's roster, with a row for each day.
 import fields
 import extra/data_table
+import widgets/toasts
 import ../../share/calendar { Calendar }
 import ../../src/rosters { Roster }
+import ../../src/shifts_off
 import ./release_button { ReleaseButton }
 import ./roster_view { mark_on }
 import ./tones { Tone }
@@ -37,7 +39,7 @@ pub view RosterTable(id: Text, calendar: Calendar, roster: Roster) {
     data_table.column("date", "Date", sortable: false),
     data_table.column("times", "Shift", sortable: false),
     data_table.column("who", "Taken by", filter: true),
-    data_table.actions_column("Swap or release", width: 128),
+    data_table.actions_column("Swap, take off or release", width: 208),
   ]
   live rows = roster_rows(calendar, roster, if @shows_past { 0 } else { calendar.begun })
   live table = data_table.table(@rows, row => "{row.day}", @columns)
@@ -52,10 +54,15 @@ pub view RosterTable(id: Text, calendar: Calendar, roster: Roster) {
       match field {
         "day" => "Day {row.day}"
         "who" => <span><i class="swatch tone-{row.tone.name}"></i>{row.who}</span>
-        "actions" => if row.can_swap {
-          <SwapButton id={id} partner_id={roster.partner_id} row={row}/>
-        } else if row.day > calendar.begun and roster.stand_ins.get(row.day - 1) is some(some(it)) {
-          <ReleaseButton id={id} stand_in_id={it.id} day={row.day - 1}/>
+        "actions" => if row.day > calendar.begun {
+          if row.tone is :mine {
+            <TakeOffButton id={id} roster={roster} day={row.day - 1}/>
+          } else if roster.stand_ins.get(row.day - 1) is some(some(it)) {
+            <ReleaseButton id={id} stand_in_id={it.id} day={row.day - 1}/>
+          }
+
+          // This is last, so that taking a day doesn't put Take off under the pointer.
+          if row.can_swap { <SwapButton id={id} partner_id={roster.partner_id} row={row}/> }
         }
         else => "{@table.cell_text(row, field)}"
       }
@@ -74,4 +81,25 @@ view SwapButton(id: Text, partner_id: Text, row: RosterRow) {
   >
     {@verb}
   </button>
+}
+
+view TakeOffButton(id: Text, roster: Roster, day: Size) {
+  <button
+    class="small"
+    aria-label="Take off day {day + 1}"
+    on.click={await take_off(id, roster, day)}
+  >
+    "Take off"
+  </button>
+}
+
+fn take_off(id: Text, roster: Roster, day: Size) {
+  detail: Text = if roster.days[day].second_can {
+    "{roster.partner_name} can work it, so it's theirs now."
+  } else {
+    "You can cancel that under My hours."
+  }
+
+  await Server.shifts_off.take_off(id, day, roster.shifts[day])
+  toasts.show("You have day {day + 1} off. {detail}", kind: :success)
 }
