@@ -4,6 +4,7 @@ import server/backend { Now, Tx, User }
 import server/private_rows { Private }
 import ../share/calendar { Calendar }
 import ../share/campaign { Specialty }
+import ../share/clock { LocalShift }
 import ../share/hours { Hours }
 import ./access
 import ./availability
@@ -175,7 +176,12 @@ pub spec fn drops_only_leavers_requests(before: State, after: State) -> Bool {
 }
 
 // How some hours fit a campaign. `workable` says, for each day, whether they contain its shift.
-pub data Fit { hours: Hours, calendar: Calendar, workable: List<Bool> }
+pub data Fit {
+  hours: Hours,
+  shifts_off: List<LocalShift>,
+  calendar: Calendar,
+  workable: List<Bool>,
+}
 
 export query my_fit(user: User, now: Now, db: State, id: Text) -> Fit? {
   fit_of(db, id, try access.own_hours(db, user, id), now)
@@ -199,6 +205,7 @@ fn fit_of(db: State, id: Str, saved: SavedHours, now: Moment) -> Fit {
   schedule = access.find_schedule(db, id, now)
   Fit {
     hours: saved.details,
+    shifts_off: shifts.calendar_in(saved.details.zone, saved.shifts_off, now).shifts,
     calendar: shifts.calendar_in(saved.details.zone, schedule.shifts, now),
     workable: availability.workable_days(saved, schedule.shifts),
   }

@@ -87,3 +87,20 @@ test "a form that was open as a shift was taken off saves a new zone, in which i
     expect tab.texts(css(".shifts-off td"))[..2] == ["Fri, Mar 12", "22:20–06:20 next day"]
   })
 }
+
+// Each of the seven dates has six hours in the morning and four in the evening. Of those, day 1
+// leaves the last two of its night, and day 3 leaves 80 minutes before it and 40 after.
+test "a shift off isn't shaded as part of the planner's hours" {
+  screen = each("", "/hours", "/partner")
+  play(() => {
+    Trio { id, ann, .. } = trio_with_day_3_off()
+    take_day_off(id, ann, 1)
+    tab = ann.client.open_tab("/campaigns/{id}{screen}")
+    heights = List.filled_by(
+      tab.count(css("rect.tone-free")),
+      i => tab.attribute(css("rect.tone-free:nth-child({i + 1})"), "height") else "",
+    )
+
+    expect heights.join(" ") == "360 120 240 360 80 40 240 360 240 360 240 360 240"
+  })
+}

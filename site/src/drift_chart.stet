@@ -1,7 +1,7 @@
 // A campaign at a glance. Each date is a column that runs from midnight to midnight, so the shifts
 // step down the chart, and one that crosses midnight goes on at the top of the next column.
 import ../../share/calendar { Calendar }
-import ../../share/clock { Span, day_of, minutes_per_day }
+import ../../share/clock { LocalShift, Span, day_of, minutes_per_day }
 import ../../share/hours { Hours }
 import ./tones { Tone }
 import ./words
@@ -15,8 +15,8 @@ data Piece { day: Int, top: Int, height: Int }
 const column_width = 10
 const most_date_labels = 6
 
-// `hours` are shaded behind the shifts.
-pub view DriftChart(calendar: Calendar, marks: [Mark] = [], hours: Hours? = none) {
+// `hours` are shaded behind the shifts, apart from `shifts_off`.
+pub view DriftChart(calendar: Calendar, marks: [Mark] = [], hours: Hours? = none, shifts_off: [LocalShift] = []) {
   live first_day = day_of(calendar.shifts.first()?.start() else 0)
   live columns = day_of((calendar.shifts.last()?.end() else 1) - 1) - @first_day + 1
 
@@ -31,7 +31,7 @@ pub view DriftChart(calendar: Calendar, marks: [Mark] = [], hours: Hours? = none
       aria-label="Each day's shift, in {words.zone_time(calendar.zone)}"
     >
       if hours is some(own) {
-        for i, piece in free_pieces(own, @first_day, @columns) key i {
+        for i, piece in free_pieces(own, shifts_off, @first_day, @columns) key i {
           <rect
             class="tone-free"
             x={(piece.day - @first_day) * column_width}
@@ -97,16 +97,30 @@ fn pieces(spans: [Span]) -> List<Piece> {
   found
 }
 
-fn free_pieces(hours: Hours, first_day: Int, columns: Int) -> List<Piece> {
+fn free_pieces(hours: Hours, shifts_off: [LocalShift], first_day: Int, columns: Int) -> List<Piece> {
   // The night before the first date may run into it.
   var openings = List<Span>()
   for day in first_day - 1..first_day + columns {
     openings.append(hours.windows.filter_map(window => window.opening_on(day)))
   }
 
-  pieces(openings).filter(piece => {
+  gaps = shifts_off.flat_map(off => copy off.spans).sorted_by(gap => gap.start)
+  pieces(openings.flat_map(opening => without(opening, gaps))).filter(piece => {
     date = Span { start: piece.day * minutes_per_day, end: (piece.day + 1) * minutes_per_day }
     first_day <= piece.day < first_day + columns
       and not hours.time_off.any(off => off.touches(date))
   })
+}
+
+// What's left of a span. The gaps have to be in order of their starts.
+fn without(span: Span, gaps: [Span]) -> List<Span> {
+  var left = List<Span>(), at = span.start
+  for gap in gaps {
+    if gap.start >= span.end { break }
+    if at < gap.start { left.push(Span { start: at, end: gap.start }) }
+    at = max(at, gap.end)
+  }
+
+  if at < span.end { left.push(Span { start: at, end: span.end }) }
+  left
 }
