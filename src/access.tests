@@ -82,6 +82,30 @@ test "nobody learns more of a planner's hours than which days they could work" w
   })
 }
 
+// Either way, Ann can work just days 1 and 3.
+test "nobody can tell a shift off from other time off" with scenarios {
+  set_time_limit(5m)
+  day_2 = TimeOff { id: 1, first: date("2027-03-03"), last: date("2027-03-03") }
+  two_worlds.run(play, worlds => {
+    Team { id, ann, bo, cy } = paired_team()
+    (lead, ann_id, _) = lead_and_ids()
+    was = ann.send(Server.entries.mine(id))
+    hours = Hours { ..daily("09:00", "21:00"), time_off: [day_2] }
+    saving = Server.entries.save(id, Edit.of(was, some(Entry { specialty: "Mobility", hours })))
+    _ = worlds.secretly_either(
+      owner: ann,
+      outsiders: [bo, cy, lead],
+      () => ann.post_call(Server.shifts_off.take_off(id, 1, shifts.of(jezero().timing)[1])),
+      () => ann.post_call(saving),
+    )
+
+    for outsider in [bo, cy, lead] {
+      _ = outsider.post_call(Server.rosters.assign(id, ann_id, 1, false))
+      probe(outsider, id, ann_id, ann_id, [daily("09:00", "21:00")])
+    }
+  })
+}
+
 test "only the two planners can tell that one has asked the other" with scenarios {
   set_time_limit(5m)
   two_worlds.run(play, worlds => {
@@ -142,6 +166,8 @@ fn probe_stand_ins(outsider: TestClient, id: Str, ann_id: Str, bo_id: Str, cy_id
   _ = outsider.post_call(Server.stand_ins.release(id, cy_id, 3))
   _ = outsider.post_call(Server.stand_ins.ask(id, bo_id, cy_id, [3]))
   _ = outsider.post_call(Server.stand_ins.withdraw(id, bo_id, cy_id, [3]))
+  _ = outsider.post_call(Server.shifts_off.take_off(id, 3, asked.shift))
+  _ = outsider.post_call(Server.shifts_off.cancel(id, asked.shift))
 }
 
 // Day 3 is the one that both Ann and Bo can work.
@@ -173,6 +199,8 @@ fn probe(outsider: TestClient, id: Str, ann_id: Str, bo_id: Str, guesses: [Hours
   for guess in guesses { _ = outsider.post_call(Server.entries.preview(id, guess)) }
   _ = outsider.post_call(Server.coverage.split_pair(id, ann_id, bo_id))
   _ = outsider.post_call(Server.partnerships.decline(id, ann_id))
+  _ = outsider.post_call(Server.shifts_off.take_off(id, 1, shifts.of(jezero().timing)[1]))
+  _ = outsider.post_call(Server.shifts_off.cancel(id, shifts.of(jezero().timing)[1]))
   _ = outsider.post_call(Server.reset.set_password("a-wrong-code", "a-password"))
 }
 

@@ -9,7 +9,9 @@ import ./main { play }
 import ./matches { Offer, Team, mobility_team }
 import ./partnerships { offer, send_ask }
 import ./rosters
-import ./samples { Slot, between }
+import ./samples { Slot, between, jezero }
+import ./shifts
+import ./shifts_off
 import ./worked_days { takers_in }
 
 type Who = Int where 0 <= it < 3
@@ -24,15 +26,17 @@ type Action =
   | let_a_day_pass
   | set_hours(Slot, Slot)
   | assign(Slot, Bool)
+  | take_off(Slot)
+  | cancel_off(Slot)
 
 data Step { who: Who, other: Who, action: Action }
 
-data Person { client: TestClient, id: Text, from: Slot, until: Slot }
+data Person { client: TestClient, id: Text, from: Slot, until: Slot, days_off: List<Int> = [] }
 
 // The first shift fills slots 3 and 4, and each is one slot later than the last.
 fn Person.can_work(self, day: Int) -> Bool {
   length = (@until - @from - 1).floor_mod(8) + 1
-  [day + 3, day + 4].all(slot => (slot - @from).floor_mod(8) < length)
+  [day + 3, day + 4].all(slot => (slot - @from).floor_mod(8) < length) and not @days_off.has(day)
 }
 
 fn take_step(id: Str, edit people: List<Person>, step: Step) {
@@ -48,6 +52,14 @@ fn take_step(id: Str, edit people: List<Person>, step: Step) {
     :end => client.send(Server.partnerships.end(id, other_id))
     :even_out => client.send(Server.rosters.even_out(id, other_id))
     :assign(day, to_me) => client.send(Server.rosters.assign(id, other_id, day, to_me))
+    :take_off(day) => {
+      client.send(Server.shifts_off.take_off(id, day, shifts.of(jezero().timing)[day]))
+      people[step.who].days_off.push(day)
+    }
+    :cancel_off(day) => {
+      client.send(Server.shifts_off.cancel(id, shifts.of(jezero().timing)[day]))
+      people[step.who].days_off.retain(it => it != day)
+    }
     :let_a_day_pass => wait(27h)
     :set_hours(from, until) => {
       save_entry(client, id, between(from, until))

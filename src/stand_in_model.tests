@@ -13,6 +13,7 @@ import ./partnerships
 import ./rosters
 import ./samples { Slot, between, jezero }
 import ./shifts
+import ./shifts_off
 import ./stand_ins { AskedDay, Member, member, pair_up }
 import ./worked_days { takers_in }
 
@@ -31,6 +32,8 @@ type Action =
   | even_out
   | assign(Slot, Bool)
   | set_hours(Slot, Slot)
+  | take_off(Slot)
+  | cancel_off(Slot)
   | let_a_day_pass
 
 data Step { who: Who, other: Who, action: Action }
@@ -41,6 +44,7 @@ data Favor { colleague: Who, day: Slot, asker: Who }
 data Model {
   hours: List<(Slot, Slot)>,
   partners: List<Who?>,
+  days_off: List<(Who, Slot)> = [],
   own_days: List<List<Bool>> = [],
   waiting: List<Favor> = [],
   accepted: List<Favor> = [],
@@ -58,6 +62,7 @@ const all_days: List<Slot> = [0, 1, 2, 3, 4, 5, 6, 7]
 fn Model.can_work(self, who: Who, day: Slot) -> Bool {
   (from, until) = @hours[who]
   [day + 3, day + 4].all(slot => (slot - from).floor_mod(8) < (until - from - 1).floor_mod(8) + 1)
+    and not @days_off.has((who, day))
 }
 
 fn Model.is_for(self, favor: Favor, who: Who) -> Bool {
@@ -122,6 +127,20 @@ fn Model.accept(edit self, id: Str, crew: [Member], who: Who, favors: [Favor]) {
   if is_done { @accepted.extend(favors) }
 }
 
+fn Model.take_off(edit self, id: Str, me: Member, who: Who, day: Slot) {
+  was = me.roster(id)
+  call = Server.shifts_off.take_off(id, day, shifts.of(jezero().timing)[day])
+  is_done = succeeds(me.client, call)
+  expect is_done == (@own_days[who][day] and day >= @begun)
+  if not is_done { return }
+
+  @days_off.push((who, day))
+  partner = @partners[who] else never
+  var takers = was.split(' ').list().map(name => Text(name))
+  takers[day] = if @can_work(partner, day) { copy names[partner] } else { "." }
+  expect me.roster(id) == takers.join(" ")
+}
+
 fn Model.take_step(edit self, id: Str, crew: [Member], step: Step) {
   Step { who, other, action } = step
   (client, partner) = (crew[who].client, @partners[who])
@@ -168,6 +187,12 @@ fn Model.take_step(edit self, id: Str, crew: [Member], step: Step) {
       save_entry(client, id, between(from, until))
       @hours[who] = (from, until)
     }
+    :take_off(day) => @take_off(id, crew[who], who, day)
+    :cancel_off(day) => {
+      is_done = succeeds(client, Server.shifts_off.cancel(id, shifts.of(jezero().timing)[day]))
+      expect is_done == (@days_off.has((who, day)) and day >= @begun)
+      if is_done { @days_off.retain(it => it != (who, day)) }
+    }
 
     // The campaign would finish with its last shift.
     :let_a_day_pass => if @begun < 7 {
@@ -212,6 +237,10 @@ fn Model.check_what_is_shown(self, id: Str, crew: [Member], who: Who) {
   expect me.offered(id) == offered
   asked = @waiting.filter(it => it.colleague == who).map(it => "{names[it.asker]} {it.day + 1}")
   expect me.waiting_days(id).sorted() == asked.sorted()
+
+  days_off = all_days.filter(day => day >= @begun and @days_off.has((who, day)))
+  expect shifts_off.listed_off(id, me) == days_off.map(day => shifts.of(jezero().timing)[day])
+  expect not days_off.any(day => @seated(day).has(who))
 
   listed = all_days.filter(day => {
     if day >= @begun { @seated(day).has(who) } else { day == @begun - 1 and @worked[day].has(who) }

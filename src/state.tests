@@ -100,6 +100,29 @@ test "only you set your specialty and hours" {
   expect broken_rule(sample_state(), "di", db => db.specialties.remove(("c", "cy"))) == rule
 }
 
+fn force_day_off(edit db: State, id: Str, day: Size, until: Str = "18:00") {
+  shifts_off: List<Shift> = [copy shifts.of(jezero().timing)[day]]
+  db.hours.put(("c", id), Private(id, SavedHours { details: daily("09:00", until), shifts_off }))
+}
+
+test "only you take your shifts off, or cancel them" {
+  (who, rule) = (each("ann", "bo", "lead", ""), "only you set your specialty and hours")
+  var before = sample_state()
+  broken = broken_rule(before, who, db => force_day_off(edit db, "bo", 1))
+  expect broken == if who == "bo" { none } else { some(Text(rule)) }
+  force_day_off(edit before, "bo", 1)
+  expect broken_rule(before, who, db => force_hours(edit db, "bo", "18:00")) == broken
+}
+
+test "nobody keeps or is given a shift that they've taken off" {
+  rule = "a day goes to someone whose hours contain its shift, or else is open"
+  var before = sample_state()
+  expect broken_rule(before, "ann", db => force_day_off(edit db, "ann", 1)) == rule
+  force_day_off(edit before, "bo", 1)
+  expect broken_rule(before, "ann", db => force_day(edit db, 1, :second)) == rule
+  expect is_left_lapsed(state_with_a_stand_in(), db => force_day_off(edit db, "cy", 2, "21:00"))
+}
+
 test "an entry has a campaign, a specialty and the planner's own hours" {
   (before, rule) =
     (sample_state(), "an entry has a campaign, a specialty and the planner's own hours")
