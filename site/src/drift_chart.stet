@@ -16,7 +16,12 @@ const column_width = 10
 const most_date_labels = 6
 
 // `hours` are shaded behind the shifts, apart from `shifts_off`.
-pub view DriftChart(calendar: Calendar, marks: [Mark] = [], hours: Hours? = none, shifts_off: [LocalShift] = []) {
+pub view DriftChart(
+  calendar: Calendar,
+  marks: [Mark] = [],
+  hours: Hours? = none,
+  shifts_off: [LocalShift] = [],
+) {
   live first_day = day_of(calendar.shifts.first()?.start() else 0)
   live columns = day_of((calendar.shifts.last()?.end() else 1) - 1) - @first_day + 1
 
@@ -97,7 +102,12 @@ fn pieces(spans: [Span]) -> List<Piece> {
   found
 }
 
-fn free_pieces(hours: Hours, shifts_off: [LocalShift], first_day: Int, columns: Int) -> List<Piece> {
+fn free_pieces(
+  hours: Hours,
+  shifts_off: [LocalShift],
+  first_day: Int,
+  columns: Int,
+) -> List<Piece> {
   // The night before the first date may run into it.
   var openings = List<Span>()
   for day in first_day - 1..first_day + columns {

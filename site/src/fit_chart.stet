@@ -9,7 +9,12 @@ pub view FitChart(fit: Fit) {
     <h2>"You can work {days_alone(fit)} of the {words.days(fit.calendar.days_left())} to come"</h2>
     <span class="muted">{words.zone_time(fit.calendar.zone)}</span>
   </header>
-  <DriftChart calendar={fit.calendar} marks={fit.workable.map(fit_mark)} hours={copy fit.hours} shifts_off={fit.shifts_off}/>
+  <DriftChart
+    calendar={fit.calendar}
+    marks={fit.workable.map(fit_mark)}
+    hours={copy fit.hours}
+    shifts_off={fit.shifts_off}
+  />
   <Legend
     keys={[(:mine, "You can work it"), (:open, "Outside your hours"), (:free, "Your hours")]}
   />

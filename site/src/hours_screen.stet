@@ -29,7 +29,9 @@ view HoursScreen(id: Text) at "/campaigns/{id}/hours" in CampaignLayout {
     }
   } else {
     <EntryForm id={id} entry={@entry} specialties={@shown.campaign.specialties}/>
-    if @entry is some(entry) { <ShiftsOffList id={id} listed={@off} zone={entry.hours.zone}/> }
+    if @entry is some(entry) {
+      <ShiftsOffList id={id} listed={@off} zone={entry.hours.zone}/>
+    }
   }
 }
 

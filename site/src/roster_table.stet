@@ -62,7 +62,9 @@ pub view RosterTable(id: Text, calendar: Calendar, roster: Roster) {
           }
 
           // This is last, so that taking a day doesn't put Take off under the pointer.
-          if row.can_swap { <SwapButton id={id} partner_id={roster.partner_id} row={row}/> }
+          if row.can_swap {
+            <SwapButton id={id} partner_id={roster.partner_id} row={row}/>
+          }
         }
         else => "{@table.cell_text(row, field)}"
       }

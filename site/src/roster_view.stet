@@ -47,7 +47,12 @@ pub view RosterView(id: Text, fit: Fit, roster: Roster, colleagues: [Colleague])
       />
       <span class="muted">{words.zone_time(fit.calendar.zone)}</span>
     </header>
-    <DriftChart calendar={fit.calendar} marks={@marks} hours={copy fit.hours} shifts_off={fit.shifts_off}/>
+    <DriftChart
+      calendar={fit.calendar}
+      marks={@marks}
+      hours={copy fit.hours}
+      shifts_off={fit.shifts_off}
+    />
     <OpenDays calendar={fit.calendar} is_open={open_days_of(roster)}/>
   </div>
   <StandInFinder id={id} calendar={fit.calendar} roster={roster} colleagues={colleagues}/>
