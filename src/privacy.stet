@@ -16,10 +16,12 @@ import ./partnerships
 import ./qualifying
 import ./rosters
 import ./setup
+import ./shifts { Shift }
+import ./shifts_off
 import ./stand_ins { AskedDay }
 import ./state { PairKey, Post, SavedHours, State }
 
-// Hours that a planner might have given instead.
+// Hours and shifts off that a planner might have had instead.
 pub data Secret { campaign_id: Text, owner_id: Text, hours: Private<SavedHours> }
 
 fn with_secret(take db: State, secret: Secret) -> State {
@@ -81,6 +83,7 @@ pub type Query =
   | campaigns
   | name
   | waiting_days
+  | shifts_off
   | to_edit(Staff)
   | usual_specialties(Staff)
 
@@ -104,6 +107,7 @@ pub fn other_queries_hide(
     :campaigns => agree(db, other, it => campaigns.list(user, now, it))
     :name => agree(db, other, it => account.my_name(user, it))
     :waiting_days => agree(db, other, it => stand_ins.waiting(user, now, it, id))
+    :shifts_off => agree(db, other, it => shifts_off.mine(user, now, it, id))
     :to_edit(lead) => agree(db, other, it => setup.to_edit(lead, it, id))
     :usual_specialties(lead) => agree(db, other, it => setup.usual_specialties(lead, it))
   }
@@ -287,6 +291,26 @@ pub fn day_removals_hide(
       stand_ins.withdraw(edit it, edit its_tx, id, who, colleague_id, days)
     :decline(days) => stand_ins.decline(edit it, edit its_tx, id, days)
     :release(day) => stand_ins.release(edit it, edit its_tx, id, who, day)
+  })
+}
+
+pub type ShiftOffChange = take_off(Size) | cancel
+
+pub fn shifts_off_hide(
+  db: State,
+  secret: Secret,
+  user: User,
+  tx: Tx,
+  id: Text,
+  shift: Shift,
+  change: ShiftOffChange,
+) -> Fact fails nothing {
+  claim result
+
+  if user.id == secret.owner_id { return proof_only(true) }
+  writes_agree(db, with_secret(copy db, secret), tx, (it, its_tx) => match change {
+    :take_off(day) => shifts_off.take_off(user, edit it, edit its_tx, id, day, shift)
+    :cancel => shifts_off.cancel(user, edit it, edit its_tx, id, shift)
   })
 }
 
