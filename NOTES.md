@@ -59,7 +59,7 @@ Shifts off
 - A planner can take off any day to come that's theirs on their own roster. That's refused, with the reason, if it isn't theirs, has begun, or its time has changed since it was shown. A stand-in releases a day instead.
 - A shift off is time off from that shift's start to its end, in that campaign alone, and counts wherever time off does. The day is open at once, unless the partner can work it.
 - It stays at those instants if the shifts move, by a lead's correction or by new zone rules, and then rules out any shift that has a minute in it.
-- The hours screen lists those that haven't begun, on the planner's own clocks. Canceling one has the effect of any change of hours. It's refused once the shift off has begun, and a finished campaign lists none.
+- The hours screen lists those that haven't begun, on the planner's own clocks. Canceling one has the effect of any change of hours. It's refused once the shift off has begun, even if a corrected shift that it overlaps hasn't. A finished campaign lists none.
 - Saving hours leaves them alone, even from an older form or with a new zone. They outlast a partnership, go when the planner's hours are deleted, and don't count among the 40 stretches of time off.
 
 Partners
