@@ -27,6 +27,7 @@
 }
 
 .card > header { justify-content: space-between }
+.roster td button + button { margin-inline-start: .5rem }
 
 .subnav + *, .stats + .card { margin-top: 1.5rem }
 .subnav { display: flex; gap: min(1.25rem, 3vw); overflow-x: auto; border-bottom: 1px solid var(--border) }
