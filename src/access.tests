@@ -1,6 +1,6 @@
 import calls { Edit, Seen }
 import server/access_test { Customer }
-import server/scenarios { TestClient, anonymous, move_clock }
+import server/scenarios { TestClient, anonymous, move_clock, wait }
 import server/two_worlds
 import ../share/campaign { Campaign }
 import ../share/hours { Hours, TimeOff }
@@ -134,6 +134,11 @@ test "only the pair and the colleague can tell that they've been asked to stand 
     )
 
     for outsider in [di.client, lead] { probe_stand_ins(outsider, id, ann.id, bo.id, cy.id) }
+
+    // With Cy's mail waiting, its queue disturbs the simulated random numbers about six seconds
+    // after the request. An id that's made at that instant differs between the two worlds, so this
+    // moves the calls off it.
+    wait(1ms)
   })
 }
 
