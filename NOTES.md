@@ -1,9 +1,7 @@
 # Notes
 
 ## Open questions
-Each has the answer that the app gives today.
-
-- **Should a day that's taken off be open even if the partner can work it?** The ticket says that it becomes open, but rule 2 says that a day is open only if neither partner can work it. Rule 2 is kept, so that day goes to the partner, as it would with time off. If they were standing in for another pair that day, they're released. Canceling the shift off doesn't take the day back, though it can then be swapped.
+None.
 
 ## Rules that must always hold
 1. A day goes only to someone whose hours contain the entire shift, even one that crosses midnight.
@@ -58,6 +56,7 @@ Hours
 Shifts off
 - A planner can take off any day to come that's theirs on their own roster. That's refused, with the reason, if it isn't theirs, has begun, or its time has changed since it was shown. A stand-in releases a day instead.
 - A shift off is time off from that shift's start to its end, in that campaign alone, and counts wherever time off does. The day is open at once, unless the partner can work it.
+- A partner who can work that day gets it, and is released if they were standing in for another pair. Canceling the shift off doesn't take the day back, though it can then be swapped.
 - It stays at those instants if the shifts move, by a lead's correction or by new zone rules, and then rules out any shift that has a minute in it.
 - The hours screen lists those that haven't begun, on the planner's own clocks. Canceling one has the effect of any change of hours. It's refused once the shift off has begun, even if a corrected shift that it overlaps hasn't. A finished campaign lists none.
 - Saving hours leaves them alone, even from an older form or with a new zone. They outlast a partnership, go when the planner's hours are deleted, and don't count among the 40 stretches of time off.
