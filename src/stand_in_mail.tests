@@ -2,10 +2,11 @@ import server/scenarios { Checkpoint, checkpoint, kill, last_as_reply, start, wa
 import ./main { play }
 import ./notices { mail_to }
 import ./partnerships
+import ./shifts_off { Trio, trio_with_day_3_off }
 import ./stand_ins {
-  Change, Crew, covered_crew, gusev_crew, make_change, pair_up, take_14_march_off,
+  Change, Crew, covered_crew, gusev_crew, make_change, member, pair_up, take_14_march_off,
 }
-import ./worked_days { wait_until }
+import ./worked_days { listed_days, wait_until }
 
 with scenarios
 
@@ -14,9 +15,7 @@ fn news_for(name: Str, since: Checkpoint) -> List<Text> {
   sent = since.outgoing_calls("MAIL {name}@example.com")
   if sent.is_empty() { return [] }
   expect sent.size == 1
-  last_as_reply(sent).body
-    .lines()
-    .filter_map(line => line.strip_prefix("Gusev: ").map(it => Text(it)))
+  last_as_reply(sent).body.lines().filter_map(line => line.cut_text(": ").1.map(it => Text(it)))
 }
 
 // Who has had mail, once the five minutes are over.
@@ -92,6 +91,68 @@ test "a day that's released and accepted again within five minutes isn't said to
     expect news_for("ann", since) == ["cy will stand in on day 4."]
     expect news_for("bo", since)
       == ["cy is no longer standing in on day 6.", "cy will stand in on day 4."]
+  })
+}
+
+// In Elysium, Cy stands in for Ann on day 3. Di and Eve can work no day, and have no partners.
+fn crew_with_cy_on_day_3() -> Crew {
+  Trio { id, ann, bo, cy } = trio_with_day_3_off()
+  (di, eve) = (member(id, "di", "09:00", "17:00"), member(id, "eve", "09:00", "17:00"))
+  ann.asks(id, cy, [3])
+  cy.accepts(id, [3])
+  wait(10m)
+  Crew { id, ann, bo, cy, di, eve }
+}
+
+test "a stand-in who's released isn't told so if he has taken that day for another pair" {
+  is_asked_again = each(true, false)
+  play(() => {
+    Crew { id, ann, cy, di, eve, .. } = crew_with_cy_on_day_3()
+    pair_up(id, di, eve)
+    wait(10m)
+    since = checkpoint()
+    ann.releases(id, cy, 3)
+    if is_asked_again {
+      wait(1m)
+      di.asks(id, cy, [3])
+      wait(1m)
+      cy.accepts(id, [3])
+      expect mailed(since) == "bo di eve"
+      for name in ["di", "eve"] {
+        expect news_for(name, since) == ["cy will stand in on day 3."]
+      }
+    } else {
+      expect mailed(since) == "bo cy"
+      expect news_for("cy", since) == ["you're no longer standing in on day 3."]
+    }
+
+    expect news_for("bo", since) == ["cy is no longer standing in on day 3."]
+  })
+}
+
+test "a stand-in whose pair splits isn't told so if he has taken that day for a new pair" {
+  play(() => {
+    (Crew { id, ann, bo, cy, di, .. }, since) = (crew_with_cy_on_day_3(), checkpoint())
+    bo.client.send(Server.partnerships.end(id, ann.id))
+    pair_up(id, ann, di)
+    ann.asks(id, cy, [3])
+    cy.accepts(id, [3])
+    expect mailed(since) == "ann di"
+  })
+}
+
+test "a stand-in isn't told that he's off a shift that he's working, though its pair has split" {
+  play(() => {
+    Crew { id, ann, cy, di, eve, .. } = crew_with_cy_on_day_3()
+    pair_up(id, di, eve)
+    wait_until(12, "21:18")
+    since = checkpoint()
+    ann.releases(id, cy, 3)
+    di.asks(id, cy, [3])
+    cy.accepts(id, [3])
+    wait_until(12, "21:21")
+    di.client.send(Server.partnerships.end(id, eve.id))
+    expect listed_days(id, cy.client) == [3] and mailed(since) == "bo eve"
   })
 }
 
