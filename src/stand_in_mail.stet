@@ -10,6 +10,7 @@ import ./notices
 import ./qualifying
 import ./stand_in_rules
 import ./state { database, Post, State }
+import ./worked_rules
 
 // The first two are for the colleague, and the others for the pair.
 type Happening = asked | lost | accepted | declined | released
@@ -99,8 +100,20 @@ fn queue(edit tx: Tx, items: [Item]) {
   }
 }
 
+// They stand in on this day for some pair, or worked it before a partnership ended.
+spec fn is_relied_on(db: State, id: Str, planner_id: Str, day: Size) -> Bool {
+  (any pair: (Text, Text) {
+    qualifying.stands_in(db, (id, planner_id, day, pair.0, pair.1))
+  }) or any specialty: Text { worked_rules.is_kept(db, (id, planner_id, specialty), day) }
+}
+
 // What to say before the day's number. This is none for news that's no longer true.
 fn opening_of(db: State, item: Item) -> Text? {
+  // A colleague is told of each day that they've lost, unless anyone relies on them for it.
+  claim if item.happening is :lost {
+    (result is none) == is_relied_on(db, item.post.0, item.post.1, item.post.2)
+  }
+
   Item { happening, post } = item
   (asker_id, is_filled) = (db.waiting_days.get(post), qualifying.is_filled(db, post))
   if not item.is_for_colleague() and not db.rosters.has(qualifying.pair_of(post)) { return none }
