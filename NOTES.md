@@ -24,6 +24,7 @@ None.
 18. You're never given a shift that you've taken off, unless you cancel that or leave the campaign.
 19. Only you take your shifts off, or cancel them.
 20. Taking a shift off changes no other day of your roster.
+21. No mail says that you're not standing in on a day when you are, for any pair.
 
 | Who | May see | May do |
 |-|-|-|
@@ -90,6 +91,7 @@ Stand-ins
 - A lead who corrects the times releases every stand-in, and drops every waiting day. As it starts, the server does that to those that no longer fit.
 - A stand-in's shift that has begun is a worked day. It stays on the pair's roster while the partnership lasts, whatever becomes of the stand-in.
 - A colleague is mailed when they're asked or lose a day, and both partners when a day is accepted, declined or released. The five-minute rule applies, and all that news about one campaign makes one mail. Nobody is mailed about a day that's withdrawn or lapses, and partners who split are told only that.
+- A colleague isn't told of a lost day if, when the mail is sent, they stand in on it for any pair, or have worked it in a partnership that has ended. Each pair is still told of its own day.
 
 Worked days
 - However a partnership ends, each shift that has begun stays with whoever took it, and the days to come are released. Only who worked which day is kept, and nobody can edit it.

@@ -102,9 +102,8 @@ fn queue(edit tx: Tx, items: [Item]) {
 
 // They stand in on this day for some pair, or worked it before a partnership ended.
 spec fn is_relied_on(db: State, id: Str, planner_id: Str, day: Size) -> Bool {
-  (any pair: (Text, Text) {
-    qualifying.stands_in(db, (id, planner_id, day, pair.0, pair.1))
-  }) or any specialty: Text { worked_rules.is_kept(db, (id, planner_id, specialty), day) }
+  db.stand_ins.row((id, planner_id, day)) is not none
+    or any specialty: Text { worked_rules.is_kept(db, (id, planner_id, specialty), day) }
 }
 
 // What to say before the day's number. This is none for news that's no longer true.
@@ -120,12 +119,22 @@ fn opening_of(db: State, item: Item) -> Text? {
   name = account.name_of(db, post.1)
   match happening {
     :asked => "{account.name_of(db, try asker_id)} would like you to stand in on"
-    :lost if not is_filled => "you're no longer standing in on"
+    :lost if not has_the_day(db, post) => "you're no longer standing in on"
     :accepted if is_filled => "{name} will stand in on"
     :declined if asker_id is none and not is_filled => "{name} has declined to stand in on"
     :released if not is_filled => "{name} is no longer standing in on"
     else => none
   }
+}
+
+// The mail names no pair, so it makes no difference which one the colleague has this day for.
+fn has_the_day(db: State, post: Post) -> Bool {
+  (id, planner_id, day, _, _) = post
+  db.stand_ins.has((id, planner_id, day))
+    or db.worked.all()
+      .under((id, planner_id))
+      .keys()
+      .any(key => db.worked.get(key) is some(kept) and kept.days.has(day))
 }
 
 fn sentences_of(db: State, items: [Item]) -> List<Text> {
