@@ -1,5 +1,6 @@
-import test_tabs { css }
-import server/scenarios
+import test_server
+import test_tabs { BrowserTab, css }
+import server/scenarios { stored_rows, wait }
 import ../share/hours { Hours }
 import ./account { joined, signed_in }
 import ./campaigns { add_jezero }
@@ -7,6 +8,7 @@ import ./entries { save_entry }
 import ./main { play }
 import ./samples { daily, jezero }
 import ./setup { change_campaign }
+import ./shifts_off { Trio, elysium_trio }
 
 with scenarios
 
@@ -59,5 +61,59 @@ test "a form shows no figures, and no error, while its zone is half typed" with 
     expect tab.has_text(css("aside"), figure)
     tab.type(label, "Tok")
     expect not tab.has_text(css("aside"), figure) and not tab.has_text(css("body"), refusal)
+  })
+}
+
+// ## On a slow network
+
+type Form = hours | settings | new_campaign
+
+// Opens a form whose zone is UTC. Returns its tab, and the label of that field.
+fn open_form(trio: Trio, form: Form) -> (BrowserTab, Text) {
+  match form {
+    :hours => (trio.ann.client.open_tab("/campaigns/{trio.id}/hours"), "Your time zone")
+    :settings => (signed_in("admin").open_tab("/campaigns/{trio.id}/settings"), "Time zone")
+    :new_campaign => (signed_in("admin").open_tab("/new-campaign"), "Time zone")
+  }
+}
+
+// No search is answered until the network is :ok again, when the page repeats the last one.
+fn hold_searches(tab: BrowserTab) {
+  tab.set_network(:lost_reply(test_server.every_time), only: "zones/search", optional: true)
+}
+
+test "Enter keeps what was typed, and saves nothing, until a zone is offered" with test_tabs {
+  form = each(Form.all)
+  (typed, is_emptied) = each(("paris", false), ("paris", true), ("Europe/Paris", false))
+  play(() => {
+    trio = elysium_trio()
+    (tab, label) = open_form(trio, form)
+    saved = (stored_rows("hours"), stored_rows("campaigns"))
+    if is_emptied { tab.type(label, "") }
+    hold_searches(tab)
+    tab.type(label, typed)
+    tab.press("enter")
+    expect tab.value(label) == typed
+
+    tab.set_network(:ok)
+    wait(10s)
+    expect tab.value(label) == typed
+    tab.press("enter")
+    expect tab.value(label) == "Europe/Paris"
+    expect (stored_rows("hours"), stored_rows("campaigns")) == saved
+  })
+}
+
+test "the same hours in a zone that's picked from the list keep the same days" with test_tabs {
+  play(() => {
+    trio = elysium_trio()
+    (tab, label) = open_form(trio, :hours)
+    tab.type(label, "paris")
+    tab.press("enter")
+    tab.type("From", "21:00")
+    tab.type("Until", "07:00")
+    tab.click("Save hours")
+    expect trio.ann.client.send(Server.entries.mine(trio.id))?.hours.zone == "Europe/Paris"
+    expect trio.ann.roster(trio.id) == "ann ann ann ann bo bo"
   })
 }
