@@ -1,5 +1,5 @@
 import test_server
-import test_tabs { BrowserTab, css }
+import test_tabs { BrowserTab, css, role }
 import server/scenarios { stored_rows, wait }
 import ../share/hours { Hours }
 import ./account { joined, signed_in }
@@ -115,5 +115,50 @@ test "the same hours in a zone that's picked from the list keep the same days" w
     tab.click("Save hours")
     expect trio.ann.client.send(Server.entries.mine(trio.id))?.hours.zone == "Europe/Paris"
     expect trio.ann.roster(trio.id) == "ann ann ann ann bo bo"
+  })
+}
+
+table Typing | text: Str {
+  nothing    | ""
+  letter     | "p"
+  city       | "paris"
+  two_word   | "Los Ang"
+  whole      | "Europe/Paris"
+  utc        | "UTC"
+  nowhere    | "Jezero"
+}
+
+// Each round is some typing, whose searches may be held up, and then a way to pick a zone.
+type Pick = enter | down_and_enter | click
+data Round { typing: Typing, is_held: Bool, pick: Pick }
+type Rounds = List<Round> where it.size <= 6
+
+fn is_match(zone: Str, typed: Str) -> Bool {
+  zone.lower_ascii().contains(typed.lower_ascii().replace(" ", "_"))
+}
+
+test "a zone field offers and takes only zones that match its text" (rounds: Rounds)
+    with test_tabs {
+  set_time_limit(2m)
+  play(() => {
+    tab = signed_in("admin").open_tab("/new-campaign")
+    for Round { typing, is_held, pick } in rounds {
+      if is_held { hold_searches(tab) } else { tab.set_network(:ok) }
+      tab.type("Time zone", typing.text)
+      offered = tab.texts(role(:option))
+      expect offered.all(zone => is_match(zone, typing.text))
+      if pick is :down_and_enter { tab.press("down") }
+      if pick is not :click {
+        tab.press("enter")
+      } else if offered.last() is some(zone) {
+        tab.click(role(:option, zone))
+      }
+
+      taken = tab.value("Time zone")
+      expect taken == typing.text or offered.has(taken)
+
+      // With nothing typed, a zone has to be chosen by hand.
+      if typing is :nothing and pick is :enter { expect taken == "" }
+    }
   })
 }
