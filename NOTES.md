@@ -25,6 +25,7 @@ None.
 19. Only you take your shifts off, or cancel them.
 20. Taking a shift off changes no other day of your roster.
 21. No mail says that you're not standing in on a day when you are, for any pair.
+22. A time zone field never takes a zone that doesn't match what you typed.
 
 | Who | May see | May do |
 |-|-|-|
@@ -48,6 +49,7 @@ People
 
 Time zones
 - A zone has to be one that the list offers, which is UTC or a place. Names such as EST and Etc/GMT+5 are refused, since they ignore summer time. A campaign that's already saved in one can keep it, and hours keep theirs until they're next saved.
+- The list has only zones that match the text as it now stands. While they're being searched for, Enter does nothing, and doesn't send the form. In an empty field it picks no zone unless an arrow has been pressed.
 
 Hours
 - Hours belong to one campaign. A planner can have 14 sets of them, and 40 stretches of time off.

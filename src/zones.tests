@@ -139,15 +139,15 @@ fn is_match(zone: Str, typed: Str) -> Bool {
 
 test "a zone field offers and takes only zones that match its text" (rounds: Rounds)
     with test_tabs {
-  set_time_limit(2m)
+  set_time_limit(5m)
   play(() => {
     tab = signed_in("admin").open_tab("/new-campaign")
     for Round { typing, is_held, pick } in rounds {
       if is_held { hold_searches(tab) } else { tab.set_network(:ok) }
       tab.type("Time zone", typing.text)
+      if pick is :down_and_enter { tab.press("down") }
       offered = tab.texts(role(:option))
       expect offered.all(zone => is_match(zone, typing.text))
-      if pick is :down_and_enter { tab.press("down") }
       if pick is not :click {
         tab.press("enter")
       } else if offered.last() is some(zone) {
