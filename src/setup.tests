@@ -1,12 +1,17 @@
 import test_tabs { BrowserTab, css }
-import server/scenarios { anonymous, wait }
+import server/scenarios { anonymous, checkpoint, kill, start, wait }
+import ../share/campaign { DayCount }
 import ./account { joined, signed_in }
 import ./campaigns
 import ./main { play }
 import ./matches { Team }
 import ./partnerships { paired_team }
 import ./rosters { partner_id, roster_text }
-import ./samples { at, date, jezero }
+import ./entries { save_entry }
+import ./samples { at, daily, date, jezero }
+import ./shifts_off { Trio, elysium_trio, take_day_off }
+import ./worked_days { wait_until }
+import ./stand_ins
 
 with scenarios
 
@@ -183,5 +188,71 @@ test "a campaign isn't changed or deleted from a screen that's out of date" {
 
     expect lead.send(Server.setup.delete(id, Seen.of(jezero()))) fails e
       and e.code == "changed_elsewhere"
+  })
+}
+
+// ## Writing the first start another way
+// Elysium starts at 20:00 in UTC, which is 21:00 in Paris.
+
+fn save_start(id: Str, time: Str, zone: Str, day_count: DayCount = 6) {
+  change_campaign(id, campaign => {
+    campaign.timing = Timing { ..campaign.timing, first_start: at(time), zone, day_count }
+  })
+}
+
+// Ann has taken days 2 and 3 off. Cy stands in on day 3, and day 2 is waiting for him.
+fn trio_with_a_stand_in() -> Trio {
+  trio = elysium_trio()
+  for day in [2, 3] { take_day_off(trio.id, trio.ann, day) }
+  trio.ann.asks(trio.id, trio.cy, [2, 3])
+  trio.cy.accepts(trio.id, [3])
+  wait(10m)
+  trio
+}
+
+test "the same start in another zone keeps the stand-ins and waiting days, and mails nobody" {
+  is_restarted = each(false, true)
+  play(() => {
+    (Trio { id, ann, cy, .. }, since) = (trio_with_a_stand_in(), checkpoint())
+    seen = cy.sees(id, [2])
+    save_start(id, "21:00", "Europe/Paris")
+    if is_restarted {
+      kill()
+      start([])
+    }
+
+    wait(10m)
+    expect ann.roster(id) == "ann . cy ann bo bo" and since.outgoing_calls("MAIL").is_empty()
+    expect ann.client.send(Server.campaigns.one(id)).calendar.zone == "Europe/Paris"
+    cy.client.send(Server.stand_ins.accept(id, seen))
+    expect ann.roster(id) == "ann cy cy ann bo bo"
+  })
+}
+
+test "the same clock time in another zone is a correction" {
+  play(() => {
+    Trio { id, ann, cy, .. } = trio_with_a_stand_in()
+    save_start(id, "20:00", "Europe/Paris")
+    expect ann.roster(id) == ". . . ann ann ." and cy.waiting_days(id).is_empty()
+  })
+}
+
+test "the same start with fewer days keeps the swaps, but is refused once a shift is worked" {
+  has_split = each(false, true)
+  play(() => {
+    Trio { id, ann, bo, .. } = elysium_trio()
+    save_entry(bo.client, id, daily("20:00", "08:00"))
+    ann.client.send(Server.rosters.assign(id, bo.id, 0, false))
+    expect ann.roster(id) == "bo ann ann ann bo bo"
+    wait(10m)
+    since = checkpoint()
+    save_start(id, "21:00", "Europe/Paris", day_count: 5)
+    expect ann.roster(id) == "bo ann ann ann bo"
+    wait(10m)
+    expect since.outgoing_calls("MAIL").size == 2
+
+    wait_until(10, "21:00")
+    if has_split { ann.client.send(Server.partnerships.end(id, bo.id)) }
+    expect save_start(id, "20:00", "UTC", day_count: 5) fails e and e.message == times_are_fixed
   })
 }
