@@ -57,7 +57,7 @@ export mutation update(
   campaign
 }
 
-// These claims are what the rules in state.stet need to know.
+// All but the last of these claims are what the rules in state.stet need to know.
 fn save_changes(edit db: State, tx: Tx, id: Str, campaign: Campaign) {
   spec has_changed = succeeds and rules.is_sound(old db)
   claim lapses.is_edit_of(old db, db) and db.campaigns.differs_only_at(old db.campaigns, id)
@@ -75,6 +75,7 @@ fn save_changes(edit db: State, tx: Tx, id: Str, campaign: Campaign) {
   claim if has_changed { keeps_rosters_right(old db, db, id, tx.now) }
   claim if has_changed { keeps_worked_days(old db, db, tx.now) }
   claim if has_changed { keeps_stand_ins(old db, db, id, tx.now) }
+  claim if has_changed and has_same_times(old db, db, id) { takes_no_day(old db, db, id, tx.now) }
 
   saved = access.find_campaign(db, id)
   check_specialties(campaign.specialties)
@@ -178,6 +179,30 @@ spec fn keeps_stand_ins(before: State, after: State, id: Str, now: Moment) -> Bo
       (other_id == id and moves_shifts(was, timing))
         or lapses.keeps_what_suits(before, after, other_id, now)
     }
+}
+
+// The first shift starts and ends at the same instants, and the rest follow it with the same drift.
+spec fn has_same_times(before: State, after: State, id: Str) -> Bool {
+  was = before.campaigns.row(id)?.details.timing else return false
+  timing = after.campaigns.row(id)?.details.timing else return false
+  shifts.on_day(was, 0) is some(first)
+    and shifts.on_day(timing, 0) == first
+    and was.drift == timing.drift
+}
+
+// Partners, stand-ins and those who've been asked keep each day that still suits them. A pair can
+// only have ended if the number of days has changed, which takes out anyone who is disabled.
+spec fn takes_no_day(before: State, after: State, id: Str, now: Moment) -> Bool {
+  schedule = access.find_schedule(after, id, now) catch _ { return false }
+  lapses.keeps_what_suits(before, after, id, now) and every key: PairKey {
+    if key.0 == id and before.rosters.row(key) is not none {
+      if after.rosters.row(key) is none {
+        before.campaigns.row(id)?.details.timing.day_count != schedule.shifts.size
+      } else {
+        rosters.spares_what_fits(before, after, schedule, key)
+      }
+    }
+  }
 }
 
 export mutation delete(_lead: Staff, edit db: State, edit tx: Tx, id: Text, seen: Seen<Campaign>) {

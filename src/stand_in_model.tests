@@ -1,7 +1,7 @@
 // Five planners do things in any order, and what they're shown about stand-ins is compared with a
 // simple model. It takes the pairs' own days from the server, since random_steps.tests checks
 // those.
-import calls { ExportCall }
+import calls { Edit, ExportCall }
 import server/scenarios { TestClient, wait }
 import ./account { signed_in }
 import ./agenda
@@ -12,12 +12,21 @@ import ./main { play }
 import ./partnerships
 import ./rosters
 import ./samples { Slot, between, jezero }
+import ./setup
 import ./shifts
 import ./shifts_off
 import ./stand_ins { AskedDay, Member, member, pair_up }
 import ./worked_days { takers_in }
 
 type Who = Int where 0 <= it < 5
+
+// Ways to write Jezero's first start, which are all the same instant.
+table Spelling | zone: Str          | date: Str    | time: Str {
+  utc          | "UTC"              | "2027-03-02" | "09:00"
+  london       | "Europe/London"    | "2027-03-02" | "09:00"
+  kathmandu    | "Asia/Kathmandu"   | "2027-03-02" | "14:45"
+  honolulu     | "Pacific/Honolulu" | "2027-03-01" | "23:00"
+}
 
 // `ask_for_all` and `accept_all` are there so that most runs get as far as having stand-ins.
 type Action =
@@ -34,6 +43,7 @@ type Action =
   | set_hours(Slot, Slot)
   | take_off(Slot)
   | cancel_off(Slot)
+  | respell_start(Spelling)
   | let_a_day_pass
 
 data Step { who: Who, other: Who, action: Action }
@@ -49,6 +59,7 @@ data Model {
   waiting: List<Favor> = [],
   accepted: List<Favor> = [],
   begun: Size = 0,
+  spelling: Spelling = :utc,
 
   // Everyone who had a seat as each shift began.
   worked: List<List<Who>> = [],
@@ -94,8 +105,8 @@ fn Model.seated(self, day: Slot) -> List<Who> {
     + @accepted.filter(it => it.day == day).map(it => it.colleague)
 }
 
-fn succeeds(client: TestClient, call: ExportCall<()>) -> Bool {
-  client.send(call) catch e {
+fn succeeds<T: Owned>(client: TestClient, call: ExportCall<T>) -> Bool {
+  _ = client.send(call) catch e {
     expect e.kind is :invalid | :forbidden
     return false
   }
@@ -139,6 +150,20 @@ fn Model.take_off(edit self, id: Str, me: Member, who: Who, day: Slot) {
   var takers = was.split(' ').list().map(name => Text(name))
   takers[day] = if @can_work(partner, day) { copy names[partner] } else { "." }
   expect me.roster(id) == takers.join(" ")
+}
+
+// The lead does this, and nobody's days change.
+fn Model.respell_start(edit self, id: Str, crew: [Member], spelling: Spelling) {
+  (was, lead) = (crew.map(it => it.roster(id)), signed_in("admin"))
+  saved = lead.send(Server.setup.to_edit(id))
+  var typed = copy saved
+  typed.timing.zone = spelling.zone
+  typed.timing.first_date = samples.date(spelling.date)
+  typed.timing.first_start = samples.at(spelling.time)
+  is_done = succeeds(lead, Server.setup.update(id, Edit.of(saved, typed)))
+  expect is_done == (spelling == @spelling or @worked.all(seated => seated.is_empty()))
+  expect crew.map(it => it.roster(id)) == was
+  if is_done { @spelling = spelling }
 }
 
 fn Model.take_step(edit self, id: Str, crew: [Member], step: Step) {
@@ -193,6 +218,7 @@ fn Model.take_step(edit self, id: Str, crew: [Member], step: Step) {
       expect is_done == (@days_off.has((who, day)) and day >= @begun)
       if is_done { @days_off.retain(it => it != (who, day)) }
     }
+    :respell_start(spelling) => @respell_start(id, crew, spelling)
 
     // The campaign would finish with its last shift.
     :let_a_day_pass => if @begun < 7 {
