@@ -26,6 +26,7 @@ None.
 20. Taking a shift off changes no other day of your roster.
 21. No mail says that you're not standing in on a day when you are, for any pair.
 22. A time zone field never takes a zone that doesn't match what you typed.
+23. Writing the first start another way, as the same instant, takes no day from anyone.
 
 | Who | May see | May do |
 |-|-|-|
@@ -41,6 +42,7 @@ Campaigns
 - It may start in the past, but needs a shift still to come. A first start that the clocks skip is refused, and one that they show twice means the earlier.
 - It has finished once its last shift begins. Planners can then only leave, from its hours screen, and can't join again unless a lead adds days.
 - A lead may correct its times, which shares out every roster afresh. That's refused once anyone has worked a shift, though the number of days can still change.
+- A save that keeps the first start's instant, the drift and the length isn't a correction. Rosters, stand-ins and waiting days stay, and nobody is mailed, apart from what a new number of days does. Writing the start another way is still refused once anyone has worked a shift.
 - A specialty that has planners or worked days can't be removed or renamed.
 
 People

@@ -7,6 +7,7 @@ import server/jobs
 import server/mail
 import ./account
 import ./mail_settings { Mailer }
+import ./shifts
 import ./state { database, State }
 
 type Topic = asked | roster | ended
@@ -55,7 +56,9 @@ fn notices_for(before: State, after: State) -> List<Notice> {
 
   // Shifts can move while each stays with the same partner.
   _ = after.campaigns.all_changes(before.campaigns, (id, was, now) => {
-    if was?.details.timing != now?.details.timing {
+    if was is some(old_row)
+        and now is some(row)
+        and shifts.are_changed(old_row.details.timing, row.details.timing) {
       for key in after.rosters.all().under(id).keys() { notices.append(to_both(key, :roster)) }
     }
 

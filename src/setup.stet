@@ -82,7 +82,10 @@ fn save_changes(edit db: State, tx: Tx, id: Str, campaign: Campaign) {
   check_none_stranded(db, id, campaign.specialties)
   if campaign.timing != saved.details.timing {
     check_timing(campaign.timing, tx.now, saved_zone: saved.details.timing.zone)
-    if moves_shifts(saved.details.timing, campaign.timing) { check_none_worked(db, id, tx.now) }
+    if edits_times(saved.details.timing, campaign.timing) { check_none_worked(db, id, tx.now) }
+  }
+
+  if shifts.are_changed(saved.details.timing, campaign.timing) {
     entries.remove_disabled(edit db, tx, id)
   }
 
@@ -90,7 +93,7 @@ fn save_changes(edit db: State, tx: Tx, id: Str, campaign: Campaign) {
   prove if rules.is_sound(old db) { worked_rules.only_ends_pairs(old db, db, tx.now) }
   spec without_disabled = db
   check_worked_days_stay(db, id, saved.details, campaign)
-  if moves_shifts(saved.details.timing, campaign.timing) {
+  if shifts.are_moved(saved.details.timing, campaign.timing) {
     lapses.drop_from(edit db, id, 0)
     clear_rosters(edit db, id)
   } else {
@@ -98,7 +101,7 @@ fn save_changes(edit db: State, tx: Tx, id: Str, campaign: Campaign) {
   }
 
   proof if campaign.timing != saved.details.timing
-      and not moves_shifts(saved.details.timing, campaign.timing) {
+      and not shifts.are_moved(saved.details.timing, campaign.timing) {
     shifts.day_count_spares_the_past(saved.details.timing, campaign.timing, tx.now)
   }
 
@@ -108,7 +111,19 @@ fn save_changes(edit db: State, tx: Tx, id: Str, campaign: Campaign) {
 
   spec was = saved.details
   db.campaigns.put(id, SavedCampaign { ..saved, details: campaign })
+  spec unplanned = db
   rosters.replan_all(edit db, access.find_schedule(db, id, tx.now))
+  prove if has_same_times(old db, db, id) { not shifts.are_moved(was.timing, campaign.timing) }
+  prove if rules.is_sound(old db) and not shifts.are_moved(was.timing, campaign.timing) {
+    roster_rules.only_removes(old db, unplanned) and every key: PairKey {
+      (db.rosters.row(key) is none) == (unplanned.rosters.row(key) is none)
+    }
+  }
+
+  prove if rules.is_sound(old db) and not shifts.are_moved(was.timing, campaign.timing) {
+    lapses.keeps_what_suits(old db, db, id, tx.now)
+  }
+
   prove if rules.is_sound(old db) {
     every key: PairKey {
       key.0 != id or db.rosters.row(key) is none or roster_rules.is_fitting(db, key, tx.now)
@@ -176,7 +191,7 @@ spec fn keeps_stand_ins(before: State, after: State, id: Str, now: Moment) -> Bo
       or stand_in_rules.is_unmoved(after, key, was, timing, now)
   })
     and every other_id: Text {
-      (other_id == id and moves_shifts(was, timing))
+      (other_id == id and shifts.are_moved(was, timing))
         or lapses.keeps_what_suits(before, after, other_id, now)
     }
 }
@@ -260,8 +275,8 @@ fn clear_requests(edit db: State, id: Str) {
   }
 }
 
-// Adding days, or dropping some from the end, leaves the others where they are.
-pub fn moves_shifts(was: Timing, now: Timing) -> Bool {
+// Whether the lead has written anything new but the number of days, even if it moves no shift.
+fn edits_times(was: Timing, now: Timing) -> Bool {
   Timing { ..was, day_count: now.day_count } != now
 }
 
@@ -311,7 +326,7 @@ fn check_worked_days_stay(db: State, id: Str, was: Campaign, campaign: Campaign)
       )
     }
 
-    if moves_shifts(was.timing, campaign.timing) { fail calls.invalid(times_are_fixed) }
+    if edits_times(was.timing, campaign.timing) { fail calls.invalid(times_are_fixed) }
 
     // This can only happen if the server's clock has been set back.
     if db.worked.get(key) is some(kept) and kept.days.any(day => day >= campaign.timing.day_count) {

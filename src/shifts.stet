@@ -61,10 +61,28 @@ pub spec fn on_day(timing: Timing, day: Size) -> Shift? {
   if starts < ends { Shift { starts, ends } } else { none }
 }
 
+// Whether this change is a correction. Adding days, or dropping some from the end, leaves the
+// others where they are, and so does writing the same instant in another zone.
+pub fn are_moved(was: Timing, timing: Timing) -> Bool {
+  claim if on_day(was, 0) is some(first) {
+    result == (on_day(timing, 0) != first or was.drift != timing.drift)
+  }
+
+  first_showing(was.zone, was.first_date, was.first_start)
+      != first_showing(timing.zone, timing.first_date, timing.first_start)
+    or was.drift != timing.drift
+    or was.length != timing.length
+}
+
+// The same, or the number of days has changed.
+pub fn are_changed(was: Timing, timing: Timing) -> Bool {
+  was.day_count != timing.day_count or are_moved(was, timing)
+}
+
 // Changing the number of days moves no shift. If one is still to come, it drops none that has
 // begun.
 pub proof fn day_count_spares_the_past(was: Timing, timing: Timing, now: Moment) {
-  require Timing { ..was, day_count: timing.day_count } == timing
+  require not are_moved(was, timing)
   require on_day(timing, timing.day_count - 1) is some(last) and now < last.starts
   claim every day in 0..was.day_count {
     if day < timing.day_count {
@@ -76,7 +94,7 @@ pub proof fn day_count_spares_the_past(was: Timing, timing: Timing, now: Moment)
 }
 
 pub proof fn day_count_moves_no_shift(was: Timing, timing: Timing) {
-  claim if Timing { ..was, day_count: timing.day_count } == timing {
+  claim if not are_moved(was, timing) {
     every day in 0..timing.day_count {
       on_day(was, day) is none or on_day(was, day) == on_day(timing, day)
     }

@@ -6,7 +6,6 @@ import ./qualifying { is_begun, post_of, qualifies, stands_in, suits }
 import ./roster_rules
 import ./rosters
 import ./rules { Author }
-import ./setup
 import ./shifts { Shift }
 import ./state { Post, StandInKey, State }
 
@@ -210,5 +209,5 @@ fn is_party(author: Author, post: Post) -> Bool {
 fn are_times_corrected(before: State, after: State, id: Str) -> Bool {
   before.campaigns.get(id) is some(was)
     and after.campaigns.get(id) is some(campaign)
-    and setup.moves_shifts(was.details.timing, campaign.details.timing)
+    and shifts.are_moved(was.details.timing, campaign.details.timing)
 }

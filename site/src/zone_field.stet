@@ -41,7 +41,9 @@ pub view ZoneField(label: Str, edit zone: Draft<Text>) {
     />
     <combobox.Listbox
       list={@list}
-      no_options={if @found is none { "Searching…" } else { "Try the name of a large city nearby." }}
+      no_options={
+        if @found is none { "Searching…" } else { "Try the name of a large city nearby." }
+      }
     >
       view row(name) { {name} }
     </combobox.Listbox>
