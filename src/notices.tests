@@ -1,9 +1,10 @@
-import server/scenarios { Checkpoint, checkpoint, kill, last_as_reply, start, wait }
+import server/scenarios { Checkpoint, checkpoint, kill, last_as_reply, set_peer, start, wait }
 import ./main { play }
 import ./matches { Team, mobility_team }
 import ./partnerships { offer, paired_team, send_ask }
 import ./rosters { partner_id }
 import ./setup { change_campaign }
+import ./shifts_off { Trio, elysium_trio, take_day_off }
 
 with scenarios
 
@@ -50,5 +51,20 @@ test "both partners hear that the shifts have changed, even if no day changes ha
     change_campaign(id, campaign => { campaign.timing.length.hours = 5 })
     wait(10m)
     expect mail_to("ann", since).0 == 1 and mail_to("bo", since).0 == 1
+  })
+}
+
+test "a change gets a mail of its own if the relay has yet to confirm the last one" {
+  (gap, count) = each((310s, 2), (4m, 1))
+  play(() => {
+    (Trio { id, ann, .. }, since) = (elysium_trio(), checkpoint())
+    set_peer("smtp", :slow(40s))
+    take_day_off(id, ann, 2)
+    wait(gap)
+    since_second = checkpoint()
+    take_day_off(id, ann, 3)
+    wait(10m)
+    expect mail_to("bo", since) == (count, "Elysium: you have a new roster with ann.")
+    expect mail_to("bo", since_second).0 == 1
   })
 }
