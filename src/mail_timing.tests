@@ -1,0 +1,115 @@
+// Each kind of news about a campaign happens several times, and the mails that reach the relay are
+// compared with a simple model of the five-minute rule.
+import server/scenarios { checkpoint, set_peer, wait }
+import ../share/day_lists
+import ./main { play }
+import ./partnerships { send_ask }
+import ./shifts_off { Trio, elysium_trio, take_day_off }
+import ./stand_ins { Member, member, pair_up }
+
+with scenarios
+
+// Who is mailed, and how the sentence ends. Those that end with "on" go on to list their days.
+table Kind      | reader: Str | ending: Str {
+  partner_asked | "cy"        | "would like to share a seat with you"
+  roster        | "bo"        | "you have a new roster with ann"
+  ended         | "bo"        | "your partnership with ann has ended"
+  asked         | "cy"        | "ann would like you to stand in on"
+  accepted      | "bo"        | "cy will stand in on"
+  declined      | "bo"        | "cy has declined to stand in on"
+  lost          | "cy"        | "you're no longer standing in on"
+  released      | "bo"        | "cy is no longer standing in on"
+}
+
+// Sets up Elysium so that this can happen on each of Ann's four days. Also returns Di.
+fn ready_for(kind: Kind) -> (Trio, Member) {
+  trio = elysium_trio()
+  (Trio { id, ann, cy, .. }, days) = (copy trio, [Size(1), 2, 3, 4])
+  di = member(id, "di", "09:00", "17:00")
+  if kind.ending.ends_with(" on") {
+    for day in days { take_day_off(id, ann, day) }
+    if kind is not :asked { ann.asks(id, cy, days) }
+    if kind is :lost | :released { cy.accepts(id, days) }
+  }
+
+  wait(10m)
+  (trio, di)
+}
+
+fn make_happen(trio: Trio, di: Member, kind: Kind, day: Size) {
+  Trio { id, ann, bo, cy } = trio
+  match kind {
+    :partner_asked => {
+      di.client.send(Server.partnerships.withdraw(id, cy.id))
+      send_ask(id, di.client, "cy")
+    }
+    :roster => take_day_off(id, ann, day)
+    :ended => {
+      if day > 1 { pair_up(id, bo, ann) }
+      ann.client.send(Server.partnerships.end(id, bo.id))
+    }
+    :asked => ann.asks(id, cy, [day])
+    :accepted => cy.accepts(id, [day])
+    :declined => cy.declines(id, [day])
+    :lost | :released => ann.releases(id, cy, day)
+  }
+}
+
+// `days` are counted from 1.
+fn last_words(kind: Kind, days: [Size]) -> Text {
+  if not kind.ending.ends_with(" on") { return "{kind.ending}." }
+  "{kind.ending} {day_lists.in_a_sentence(days.map(day => day - 1))}."
+}
+
+// Times are in steps of 40 seconds, so that no change is made just as a mail is due.
+type Steps = Int where 0 <= it <= 10
+data Expected { due_ms: Int, days: List<Size> }
+
+test "news is mailed once, five minutes after the first change that no mail has had" (
+  kind: Kind,
+  gaps: (Steps, Steps, Steps),
+  to_confirm: Steps,
+) {
+  set_time_limit(5m)
+  play(() => {
+    ((trio, di), since) = (ready_for(kind), checkpoint())
+    set_peer("smtp", :slow(40s * to_confirm))
+    var expected = List<Expected>()
+    for i, gap in [0, gaps.0, gaps.1, gaps.2] {
+      wait(40s * gap)
+      now_ms = scenarios.now()
+      if (expected.last()?.due_ms else 0) < now_ms {
+        expected.push(Expected { due_ms: now_ms + 300_000, days: [] })
+      }
+
+      make_happen(trio, di, kind, i + 1)
+      expected[expected.size - 1].days.push(i + 1)
+    }
+
+    wait(10m)
+    sent = since.outgoing_calls("MAIL {kind.reader}@")
+    expect sent.size == expected.size
+    for i, mail in sent {
+      expect (mail.at - expected[i].due_ms).abs() < 2000
+      expect mail.body.lines()[0].ends_with(last_words(kind, expected[i].days))
+    }
+  })
+}
+
+test "news that builds up while the relay is down makes one mail" {
+  kind = each(Kind.all)
+  play(() => {
+    (trio, di) = ready_for(kind)
+    set_peer("smtp", :down)
+    for day in 1..=3 {
+      make_happen(trio, di, kind, day)
+      wait(7m)
+    }
+
+    since = checkpoint()
+    set_peer("smtp", :ok)
+    wait(30m)
+    sent = since.outgoing_calls("MAIL {kind.reader}@")
+    expect sent.size == 1 and sent[0].body.lines()[0].ends_with(last_words(kind, [1, 2, 3]))
+  })
+}
