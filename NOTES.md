@@ -24,7 +24,7 @@ None.
 18. You're never given a shift that you've taken off, unless you cancel that or leave the campaign.
 19. Only you take your shifts off, or cancel them.
 20. Taking a shift off changes no other day of your roster.
-21. No mail says that you're not standing in on a day when you are, for any pair.
+21. No mail says that you're not standing in on a day when you are, for any pair. No change that's still news goes unmailed.
 22. A time zone field never takes a zone that doesn't match what you typed.
 23. Writing the first start another way, as the same instant, takes no day from anyone.
 
@@ -81,6 +81,7 @@ Rosters
 - A planner's shifts in two campaigns may overlap, and their home screen marks those that do.
 - As it starts, the server brings each roster's days to come into line with the two planners' hours, since a release may have new time zone rules. Days that still fit, and days that have begun, stay as they are. Both planners are mailed if anything changed. If it can't save that, it doesn't start.
 - A planner is mailed five minutes after someone else asks them, changes their roster or ends their partnership, unless that's no longer news. Changes within that time make one mail.
+- A change after that gets a mail of its own, five minutes later, even if the relay has yet to confirm the last one. If the relay is down or defers a mail, the next one of its kind takes it in. This goes for mail about stand-ins too.
 - A downloaded calendar file doesn't follow later changes.
 
 Stand-ins

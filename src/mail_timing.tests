@@ -113,3 +113,18 @@ test "news that builds up while the relay is down makes one mail" {
     expect sent.size == 1 and sent[0].body.lines()[0].ends_with(last_words(kind, [1, 2, 3]))
   })
 }
+
+// A mail can arrive twice, if the server stops before the relay has confirmed it.
+test "news is still mailed if the server crashes as it falls due" {
+  kind = each(Kind.roster, :asked)
+  play(() => {
+    ((trio, di), since) = (ready_for(kind), checkpoint())
+    make_happen(trio, di, kind, 1)
+    wait(299s)
+    simulate(only: [:crash], () => wait(5s))
+    wait(10m)
+    sent = since.outgoing_calls("MAIL {kind.reader}@")
+    expect Set.of(sent.map(mail => mail.header("message-id"))).size == 1
+    expect sent.all(mail => mail.body.lines()[0].ends_with(last_words(kind, [1])))
+  })
+}

@@ -2,6 +2,7 @@
 import error
 import json { Json }
 import smtp
+import tasks
 import server/backend { Tx }
 import server/jobs
 import server/mail
@@ -17,12 +18,23 @@ data Notice { topic: Topic, campaign_id: Text, to_id: Text, other_id: Text }
 
 Notice is Json { is_saved = true }
 
+// A notice waits here, and later changes may count on it. It moves to the outbox before its mail is
+// written, so nothing counts on a mail that has already gone.
 data Notices {}
 
 Notices is jobs.Queue {
   name = "notices"
   Value = Notice
 }
+
+data Outbox {}
+
+Outbox is jobs.Queue {
+  name = "notices_outbox"
+  Value = Notice
+}
+
+fn Notice.owner(self) -> Text { "{@topic.name}/{@campaign_id}/{@to_id}/{@other_id}" }
 
 // A notice waits this long, so that a run of swaps makes one mail, and a withdrawn request none.
 const delay = 5m
@@ -32,7 +44,7 @@ pub fn queue_for_change(before: State, after: State, edit tx: Tx) {
   for notice in notices_for(before, after) {
     invariant tx.now == old tx.now
 
-    owner: Text = "{notice.topic.name}/{notice.campaign_id}/{notice.to_id}/{notice.other_id}"
+    owner = notice.owner()
     if notice.to_id != tx.user_id and Notices {}.count_for(tx, owner) == 0 {
       Notices {}.add(edit tx, owner, notice)
     }
@@ -98,11 +110,23 @@ pub fn campaign_name(db: State, id: Str) -> Text {
 // Sends the notices until the server stops. account_mail.stet logs what's wrong with the settings.
 pub fn send_all() {
   (mailer, site_url) = (mail_settings.mailer(), mail_settings.site_url()) catch _ { return }
-  Notices {}.run_calls(database, :one_peer, job => send(mailer, site_url, job))
+  _ = tasks.all(
+    () => Notices {}.run(database, :exact, job => check_due(job.added_at), move_to_outbox),
+    () => Outbox {}.run_calls(database, :one_peer, job => send(mailer, site_url, job)),
+  )
+}
+
+// This takes the place of a mail that the relay wouldn't take, so that an outage ends in one mail.
+fn move_to_outbox(edit _db: State, edit tx: Tx, notice: Notice, _due: ()) {
+  owner = notice.owner()
+  if Outbox {}.first_for(tx, owner) is some(earlier) and earlier.earlier_tries > 0 {
+    Outbox {}.cancel(edit tx, earlier)
+  }
+
+  Outbox {}.add(edit tx, owner, notice)
 }
 
 fn send(mailer: Mailer, site_url: Href, job: jobs.Job<Notice>) {
-  check_due(job.added_at)
   subject = subject_of(database.state(), job.value) else return
   link: Href = "{site_url}/campaigns/{job.value.campaign_id}/partner"
   mail_to_member(mailer, job.idempotency_key, job.value.to_id, subject, "{subject}.\n\n{link}\n")

@@ -1,6 +1,7 @@
 // Mail about stand-ins. All of a planner's news about one campaign waits in one job, as long as a
 // notice does, and then makes one mail.
 import json { Json }
+import tasks
 import server/backend { Tx }
 import server/jobs
 import ../share/day_lists
@@ -22,10 +23,26 @@ data News { campaign_id: Text, to_id: Text, since: Moment, items: List<Item> }
 
 News is Json { is_saved = true }
 
+fn News.owner(self) -> Text { "{@campaign_id}/{@to_id}" }
+
+fn News.add_earlier(edit self, earlier: News) {
+  is_repeated = Set.of(@items)
+  @since = earlier.since
+  @items = earlier.items.filter(item => not is_repeated.has(item)) + @items
+}
+
+// News is added to while it waits here. Like a notice, it then moves to an outbox.
 data NewsQueue {}
 
 NewsQueue is jobs.Queue {
   name = "stand_in_news"
+  Value = News
+}
+
+data Outbox {}
+
+Outbox is jobs.Queue {
+  name = "stand_in_news_outbox"
   Value = News
 }
 
@@ -85,14 +102,12 @@ fn queue(edit tx: Tx, items: [Item]) {
   for (campaign_id, to_id), latest in by_reader(items, tx.user_id) {
     invariant tx.now == old tx.now
 
-    owner: Text = "{campaign_id}/{to_id}"
     var news = News { campaign_id, to_id, since: tx.now, items: latest }
+    owner = news.owner()
 
     // A job that this release can't read is left for the one that wrote it.
     if (NewsQueue {}.first_for(tx, owner) catch _ { none }) is some(earlier) {
-      is_repeated = Set.of(latest)
-      news.since = earlier.value.since
-      news.items = earlier.value.items.filter(item => not is_repeated.has(item)) + latest
+      news.add_earlier(earlier.value)
       NewsQueue {}.remove_for(edit tx, owner)
     }
 
@@ -149,12 +164,31 @@ fn sentences_of(db: State, items: [Item]) -> List<Text> {
 // Sends the news until the server stops. account_mail.stet logs what's wrong with the settings.
 pub fn send_all() {
   (mailer, site_url) = (mail_settings.mailer(), mail_settings.site_url()) catch _ { return }
-  NewsQueue {}.run_calls(database, :one_peer, job => send(mailer, site_url, job))
+  _ = tasks.all(
+    () => NewsQueue {}.run(
+      database,
+      :exact,
+      job => notices.check_due(job.value.since),
+      move_to_outbox,
+    ),
+    () => Outbox {}.run_calls(database, :one_peer, job => send(mailer, site_url, job)),
+  )
+}
+
+// This takes in a mail that the relay wouldn't take, so that an outage ends in one mail.
+fn move_to_outbox(edit _db: State, edit tx: Tx, latest: News, _due: ()) {
+  var news = copy latest
+  owner = news.owner()
+  if Outbox {}.first_for(tx, owner) is some(earlier) and earlier.earlier_tries > 0 {
+    news.add_earlier(earlier.value)
+    Outbox {}.cancel(edit tx, earlier)
+  }
+
+  Outbox {}.add(edit tx, owner, news)
 }
 
 fn send(mailer: Mailer, site_url: Href, job: jobs.Job<News>) {
-  News { campaign_id, to_id, since, items } = job.value
-  notices.check_due(since)
+  News { campaign_id, to_id, items, .. } = job.value
   campaign = notices.campaign_name(database.state(), campaign_id)
   lines = sentences_of(database.state(), items).map(sentence => "{campaign}: {sentence}")
   if lines.is_empty() { return }
