@@ -1,10 +1,13 @@
+import test_tabs { css }
 import server/scenarios { Checkpoint, checkpoint, kill, last_as_reply, set_peer, start, wait }
+import ./campaigns
 import ./main { play }
 import ./matches { Team, mobility_team }
 import ./partnerships { offer, paired_team, send_ask }
 import ./rosters { partner_id }
 import ./setup { change_campaign }
 import ./shifts_off { Trio, elysium_trio, take_day_off }
+import ./worked_days { wait_until }
 
 with scenarios
 
@@ -66,5 +69,22 @@ test "a change gets a mail of its own if the relay has yet to confirm the last o
     wait(10m)
     expect mail_to("bo", since) == (count, "Elysium: you have a new roster with ann.")
     expect mail_to("bo", since_second).0 == 1
+  })
+}
+
+test "a request to be partners isn't mailed or counted once the campaign has finished"
+    with test_tabs {
+  play(() => {
+    Trio { id, ann, bo, cy } = elysium_trio()
+    bo.client.send(Server.partnerships.end(id, ann.id))
+    wait_until(15, "23:17")
+    since = checkpoint()
+    send_ask(id, ann.client, "cy")
+    tab = cy.client.open_tab("/campaigns/{id}")
+    expect tab.texts(css(".subnav .badge")) == ["1 asked"]
+    wait_until(15, "23:20")
+    expect cy.client.send(Server.campaigns.one(id)).my_place?.requests_waiting == 0
+    wait(10m)
+    expect tab.texts(css(".subnav .badge")).is_empty() and mail_to("cy", since).0 == 0
   })
 }

@@ -2,7 +2,7 @@ import server/scenarios { Checkpoint, checkpoint, kill, last_as_reply, start, wa
 import ./main { play }
 import ./notices { mail_to }
 import ./partnerships
-import ./shifts_off { Trio, trio_with_day_3_off }
+import ./shifts_off { Trio, take_day_off, trio_with_day_3_off }
 import ./stand_ins {
   Change, Crew, covered_crew, gusev_crew, make_change, member, pair_up, take_14_march_off,
 }
@@ -210,5 +210,25 @@ test "an accepted day and its mail are saved together, even if the server crashe
     same_call.send(accepting)
     expect ann.roster(id) == "ann ann bo cy . cy" and mailed(since) == "ann bo"
     expect news_for("bo", since) == ["cy will stand in on days 4, 6."]
+  })
+}
+
+test "a request's mail leaves out a day that has begun, and isn't sent if that was all" {
+  (time, days, sentences) = each<(Text, List<Size>, List<Text>)>(
+    ("21:17", [3, 4], ["ann would like you to stand in on day 4."]),
+    ("21:17", [3], []),
+    ("21:10", [3], ["ann would like you to stand in on day 3."]),
+  )
+
+  play(() => {
+    Trio { id, ann, cy, .. } = trio_with_day_3_off()
+    take_day_off(id, ann, 4)
+    wait_until(12, time)
+    since = checkpoint()
+    ann.asks(id, cy, days)
+    wait(301s)
+    expect news_for("cy", since) == sentences
+    wait(10m)
+    expect news_for("cy", since) == sentences
   })
 }
