@@ -1,11 +1,12 @@
-// Each kind of news about a campaign happens several times, and the mails that reach the relay are
-// compared with a simple model of the five-minute rule.
+// When each kind of mail about a campaign reaches the relay, and whether it's still news by then.
+import calls
 import server/scenarios { checkpoint, set_peer, wait }
 import ../share/day_lists
+import ./campaigns
 import ./main { play }
-import ./partnerships { send_ask }
-import ./shifts_off { Trio, elysium_trio, take_day_off }
-import ./stand_ins { Member, member, pair_up }
+import ./partnerships { send_accept, send_ask }
+import ./shifts_off { Trio, elysium_trio, shift_on, take_day_off }
+import ./stand_ins { AskedDay, Member, member, pair_up }
 
 with scenarios
 
@@ -61,7 +62,8 @@ fn last_words(kind: Kind, days: [Size]) -> Text {
   "{kind.ending} {day_lists.in_a_sentence(days.map(day => day - 1))}."
 }
 
-// Times are in steps of 40 seconds, so that no change is made just as a mail is due.
+// A simple model of the five-minute rule. Times are in steps of 40 seconds, so that no change is
+// made just as a mail is due.
 type Steps = Int where 0 <= it <= 10
 data Expected { due_ms: Int, days: List<Size> }
 
@@ -126,5 +128,76 @@ test "news is still mailed if the server crashes as it falls due" {
     sent = since.outgoing_calls("MAIL {kind.reader}@")
     expect Set.of(sent.map(mail => mail.header("message-id"))).size == 1
     expect sent.all(mail => mail.body.lines()[0].ends_with(last_words(kind, [1])))
+  })
+}
+
+// ## Requests made just before a shift
+
+fn is_taken(answer: fn() fails calls.CallError) -> Bool {
+  answer() catch e {
+    expect e.kind is :invalid
+    return false
+  }
+
+  true
+}
+
+// Waits until shortly before this day's shift, asks, and returns the first line of each mail that
+// Cy is sent. If the relay is down, it comes back after the shift has begun.
+fn mail_for_request(day: Size, minutes_before: Int, is_relay_down: Bool, ask: fn()) -> List<Text> {
+  wait(Duration.from_ms(shift_on(day).starts.ms() - checkpoint().at) - 1m * minutes_before - 30s)
+  since = checkpoint()
+  if is_relay_down { set_peer("smtp", :down, optional: true) }
+  ask()
+  if is_relay_down {
+    wait(15m)
+    set_peer("smtp", :ok)
+    wait(15m)
+  }
+
+  wait(301s)
+  since.outgoing_calls("MAIL cy@").map(mail => Text(mail.body.lines()[0]))
+}
+
+type Day = Int where 1 <= it <= 6
+type Minutes = Int where 0 <= it <= 9
+
+test "a colleague is mailed and shown just the days that they can still accept" (
+  days: (Day, Day),
+  minutes_before: Minutes,
+  is_relay_down: Bool,
+) {
+  play(() => {
+    Trio { id, ann, bo, cy } = elysium_trio()
+    asked = [Size(1), 2, 3, 4, 5, 6].filter(day => day == days.0 or day == days.1)
+    for day in asked {
+      take_day_off(id, if day <= 4 { ann } else { bo }, day)
+    }
+
+    lines = mail_for_request(asked[0], minutes_before, is_relay_down, () => ann.asks(id, cy, asked))
+    counted = cy.client.send(Server.campaigns.one(id)).my_place?.days_asked
+    accepted = asked.filter(day => is_taken(() => {
+      answer = AskedDay { asker_id: ann.id, day: day - 1, shift: shift_on(day) }
+      cy.client.send(Server.stand_ins.accept(id, [answer]))
+    }))
+
+    expect counted == accepted.size and lines.size == min(accepted.size, 1)
+    expect lines.all(line => line.ends_with(last_words(:asked, accepted)))
+  })
+}
+
+test "a planner is mailed and shown a request to be partners only if they can still accept it" (
+  day: Day,
+  minutes_before: Minutes,
+  is_relay_down: Bool,
+) {
+  play(() => {
+    Trio { id, ann, bo, cy } = elysium_trio()
+    bo.client.send(Server.partnerships.end(id, ann.id))
+    lines =
+      mail_for_request(day, minutes_before, is_relay_down, () => send_ask(id, ann.client, "cy"))
+    counted = cy.client.send(Server.campaigns.one(id)).my_place?.requests_waiting
+    count = if is_taken(() => send_accept(id, cy.client, "ann")) { 1 } else { 0 }
+    expect lines.size == count and counted == count
   })
 }
