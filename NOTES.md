@@ -24,7 +24,7 @@ None.
 18. You're never given a shift that you've taken off, unless you cancel that or leave the campaign.
 19. Only you take your shifts off, or cancel them.
 20. Taking a shift off changes no other day of your roster.
-21. No mail says that you're not standing in on a day when you are, for any pair. No change that's still news goes unmailed.
+21. No mail says that you're not standing in on a day when you are, for any pair, or asks what you can no longer answer. No change that's still news goes unmailed.
 22. A time zone field never takes a zone that doesn't match what you typed.
 23. Writing the first start another way, as the same instant, takes no day from anyone.
 
@@ -72,6 +72,7 @@ Partners
 - A planner may ask several others. Two who ask each other are partners. Pairing up, changing specialty or leaving drops the waiting requests to and from a planner.
 - After a request is declined, only the one who declined can ask, even if either leaves and joins again. Other campaigns aren't affected.
 - Asking or accepting is refused once if the number of days has changed since it was shown.
+- A request to be partners isn't mailed or counted once the campaign has finished. If a lead then adds days, it's counted and can be answered again, but isn't mailed.
 - A planner who has a partner can't change specialty. Leaving ends the partnership, and disabling an account takes it out of every campaign, as leaving does. An account that was disabled before that rule stays in its finished campaigns, and is taken out if a lead resumes one.
 
 Rosters
@@ -96,6 +97,7 @@ Stand-ins
 - A lead who corrects the times releases every stand-in, and drops every waiting day. As it starts, the server does that to those that no longer fit.
 - A stand-in's shift that has begun is a worked day. It stays on the pair's roster while the partnership lasts, whatever becomes of the stand-in.
 - A colleague is mailed when they're asked or lose a day, and both partners when a day is accepted, declined or released. The five-minute rule applies, and all that news about one campaign makes one mail. Nobody is mailed about a day that's withdrawn or lapses, and partners who split are told only that.
+- A request's mail leaves out the days that have begun when it's sent, and isn't sent if none is left.
 - A colleague isn't told of a lost day if, when the mail is sent, they stand in on it for any pair, or have worked it in a partnership that has ended. Each pair is still told of its own day.
 
 Worked days

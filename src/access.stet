@@ -57,6 +57,11 @@ pub fn Schedule.check_unmoved(self, day: Size, shown: Shift) {
   }
 }
 
+// One that has been deleted has too.
+pub fn has_finished(db: State, id: Str, now: Moment) -> Bool {
+  find_schedule(db, id, now).is_finished() catch _ { true }
+}
+
 // A campaign that has finished is only a record, though its planners can still leave it.
 pub fn schedule_to_change(db: State, id: Str, now: Moment) -> Schedule {
   schedule = find_schedule(db, id, now)

@@ -14,7 +14,12 @@ export query list(user: User, now: Now, db: State) -> List<Listed> {
   listed = db.campaigns.all().reversed().map(row => {
     (id, campaign) = (row.key(), row.value().details)
     begun = shifts.count_begun(shifts.of(campaign.timing), now)
-    Listed { my_place: place_of(db, user, id, begun), id, campaign, begun }
+    Listed {
+      my_place: place_of(db, user, id, begun, campaign.timing.day_count),
+      id,
+      campaign,
+      begun,
+    }
   })
 
   listed.sorted_by(it => it.begun == it.campaign.timing.day_count)
@@ -33,18 +38,20 @@ export query one(user: User, now: Now, db: State, id: Text) -> ShownCampaign {
   ShownCampaign {
     campaign: saved.details,
     added_by: account.name_of(db, saved.added_by),
-    my_place: place_of(db, user, id, calendar.begun),
+    my_place: place_of(db, user, id, calendar.begun, timing.day_count),
     calendar,
   }
 }
 
-fn place_of(db: State, user: User, id: Str, begun: Size) -> Place? {
+fn place_of(db: State, user: User, id: Str, begun: Size, day_count: Size) -> Place? {
   me = try access.find_planner(db, user.id, id)
+
+  // Nobody can pair up once the campaign has finished.
+  others: List<Text> = if begun < day_count { access.possible_partners(db, me) } else { [] }
   Place {
     specialty: me.specialty,
     partner_name: me.partner_id.map(partner_id => account.name_of(db, partner_id)),
-    requests_waiting: access.possible_partners(db, me)
-      .count(other_id => access.standing(db, me, other_id) is :they_asked),
+    requests_waiting: others.count(other_id => access.standing(db, me, other_id) is :they_asked),
     days_asked: Set.of(access.own_waiting_days(db, user, id, begun).map(it => it.0)).size,
   }
 }

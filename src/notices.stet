@@ -6,6 +6,7 @@ import tasks
 import server/backend { Tx }
 import server/jobs
 import server/mail
+import ./access
 import ./account
 import ./mail_settings { Mailer }
 import ./shifts
@@ -89,13 +90,14 @@ fn to_both(pair: state.PairKey, topic: Topic) -> List<Notice> {
 }
 
 // This is none for news that's no longer true.
-fn subject_of(db: State, notice: Notice) -> Text? {
+fn subject_of(db: State, notice: Notice, now: Moment) -> Text? {
   Notice { topic, campaign_id, to_id, other_id } = notice
   campaign = campaign_name(db, campaign_id)
   name = account.name_of(db, other_id)
   are_partners = db.partners.get((campaign_id, to_id)) == other_id
+  is_waiting = db.requests.get((campaign_id, other_id, to_id)) == :waiting
   match topic {
-    :asked if db.requests.get((campaign_id, other_id, to_id)) == :waiting =>
+    :asked if is_waiting and not access.has_finished(db, campaign_id, now) =>
       "{campaign}: {name} would like to share a seat with you"
     :roster if are_partners => "{campaign}: you have a new roster with {name}"
     :ended if not are_partners => "{campaign}: your partnership with {name} has ended"
@@ -127,7 +129,7 @@ fn move_to_outbox(edit _db: State, edit tx: Tx, notice: Notice, _due: ()) {
 }
 
 fn send(mailer: Mailer, site_url: Href, job: jobs.Job<Notice>) {
-  subject = subject_of(database.state(), job.value) else return
+  subject = subject_of(database.state(), job.value, Clock.now()) else return
   link: Href = "{site_url}/campaigns/{job.value.campaign_id}/partner"
   mail_to_member(mailer, job.idempotency_key, job.value.to_id, subject, "{subject}.\n\n{link}\n")
 }

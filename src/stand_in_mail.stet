@@ -121,8 +121,9 @@ spec fn is_relied_on(db: State, id: Str, planner_id: Str, day: Size) -> Bool {
     or any specialty: Text { worked_rules.is_kept(db, (id, planner_id, specialty), day) }
 }
 
-// What to say before the day's number. This is none for news that's no longer true.
-fn opening_of(db: State, item: Item) -> Text? {
+// What to say before the day's number, once `begun` shifts have started. This is none for news
+// that's no longer true.
+fn opening_of(db: State, item: Item, begun: Size) -> Text? {
   // A colleague is told of each day that they've lost, unless anyone relies on them for it.
   claim if item.happening is :lost {
     (result is none) == is_relied_on(db, item.post.0, item.post.1, item.post.2)
@@ -133,7 +134,7 @@ fn opening_of(db: State, item: Item) -> Text? {
   if not item.is_for_colleague() and not db.rosters.has(qualifying.pair_of(post)) { return none }
   name = account.name_of(db, post.1)
   match happening {
-    :asked => "{account.name_of(db, try asker_id)} would like you to stand in on"
+    :asked if post.2 >= begun => "{account.name_of(db, try asker_id)} would like you to stand in on"
     :lost if not has_the_day(db, post) => "you're no longer standing in on"
     :accepted if is_filled => "{name} will stand in on"
     :declined if asker_id is none and not is_filled => "{name} has declined to stand in on"
@@ -152,10 +153,10 @@ fn has_the_day(db: State, post: Post) -> Bool {
       .any(key => db.worked.get(key) is some(kept) and kept.days.has(day))
 }
 
-fn sentences_of(db: State, items: [Item]) -> List<Text> {
+fn sentences_of(db: State, items: [Item], begun: Size) -> List<Text> {
   var days = Map<Text, List<Size>>()
   for item in items {
-    days.get_or_insert(opening_of(db, item) else continue, []).push(item.post.2)
+    days.get_or_insert(opening_of(db, item, begun) else continue, []).push(item.post.2)
   }
 
   days.map((opening, its_days) => "{opening} {day_lists.in_a_sentence(its_days)}")
@@ -190,7 +191,8 @@ fn move_to_outbox(edit _db: State, edit tx: Tx, latest: News, _due: ()) {
 fn send(mailer: Mailer, site_url: Href, job: jobs.Job<News>) {
   News { campaign_id, to_id, items, .. } = job.value
   campaign = notices.campaign_name(database.state(), campaign_id)
-  lines = sentences_of(database.state(), items).map(sentence => "{campaign}: {sentence}")
+  begun = qualifying.count_begun(database.state(), campaign_id, Clock.now())
+  lines = sentences_of(database.state(), items, begun).map(sentence => "{campaign}: {sentence}")
   if lines.is_empty() { return }
 
   screen = if items.any(item => item.is_for_colleague()) { "standing-in" } else { "partner" }
