@@ -73,6 +73,12 @@ fn save_changes(edit db: State, tx: Tx, id: Str, campaign: Campaign) {
 
   claim if has_changed { rules.is_sound(db) }
   claim if has_changed { keeps_rosters_right(old db, db, id, tx.now) }
+  claim if has_changed {
+    every key: PairKey {
+      db.rosters.row(key) is none or roster_rules.is_past_kept(old db, db, key, tx.now)
+    }
+  }
+
   claim if has_changed { keeps_worked_days(old db, db, tx.now) }
   claim if has_changed { keeps_stand_ins(old db, db, id, tx.now) }
   claim if has_changed and has_same_times(old db, db, id) { takes_no_day(old db, db, id, tx.now) }
@@ -118,10 +124,6 @@ fn save_changes(edit db: State, tx: Tx, id: Str, campaign: Campaign) {
     roster_rules.only_removes(old db, unplanned) and every key: PairKey {
       (db.rosters.row(key) is none) == (unplanned.rosters.row(key) is none)
     }
-  }
-
-  prove if rules.is_sound(old db) and not shifts.are_moved(was.timing, campaign.timing) {
-    lapses.keeps_what_suits(old db, db, id, tx.now)
   }
 
   prove if rules.is_sound(old db) {
@@ -208,6 +210,8 @@ spec fn has_same_times(before: State, after: State, id: Str) -> Bool {
 // Partners, stand-ins and those who've been asked keep each day that still suits them. A pair can
 // only have ended if the number of days has changed, which takes out anyone who is disabled.
 spec fn takes_no_day(before: State, after: State, id: Str, now: Moment) -> Bool {
+  opaque
+
   schedule = access.find_schedule(after, id, now) catch _ { return false }
   lapses.keeps_what_suits(before, after, id, now) and every key: PairKey {
     if key.0 == id and before.rosters.row(key) is not none {
