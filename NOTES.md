@@ -1,7 +1,7 @@
 # Notes
 
 ## Open questions
-None.
+- **Should a request to be partners be mailed when a finished campaign is resumed?** Today it isn't. If the campaign finished before its mail was due, the request can be answered again once a lead adds days, but only the page shows it.
 
 ## Rules that must always hold
 1. A day goes only to someone whose hours contain the entire shift, even one that crosses midnight.
@@ -72,7 +72,7 @@ Partners
 - A planner may ask several others. Two who ask each other are partners. Pairing up, changing specialty or leaving drops the waiting requests to and from a planner.
 - After a request is declined, only the one who declined can ask, even if either leaves and joins again. Other campaigns aren't affected.
 - Asking or accepting is refused once if the number of days has changed since it was shown.
-- A request to be partners isn't mailed or counted once the campaign has finished. If a lead then adds days, it's counted and can be answered again, but isn't mailed.
+- A request to be partners isn't mailed or counted once the campaign has finished.
 - A planner who has a partner can't change specialty. Leaving ends the partnership, and disabling an account takes it out of every campaign, as leaving does. An account that was disabled before that rule stays in its finished campaigns, and is taken out if a lead resumes one.
 
 Rosters

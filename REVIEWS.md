@@ -1,4 +1,5 @@
 # Reviews
+The three bugs below have since been mended, and so have 5 and 15. The owner kept the app's answers to the other questions.
 
 ## 2027-01-08, after shifts off (5ce3645)
 One bug was found. The examples use TICKET.md's campaign, in which Ann and Bo are partners and Cy can work every day.
