@@ -1,7 +1,7 @@
 # Notes
 
 ## Open questions
-- **Should a request to be partners be mailed when a finished campaign is resumed?** Today it isn't. If the campaign finished before its mail was due, the request can be answered again once a lead adds days, but only the page shows it.
+There are none.
 
 ## Rules that must always hold
 1. A day goes only to someone whose hours contain the entire shift, even one that crosses midnight.
@@ -24,7 +24,7 @@
 18. You're never given a shift that you've taken off, unless you cancel that or leave the campaign.
 19. Only you take your shifts off, or cancel them.
 20. Taking a shift off changes no other day of your roster.
-21. No mail says that you're not standing in on a day when you are, for any pair, or asks what you can no longer answer. No change that's still news goes unmailed.
+21. No mail says that you're not standing in on a day when you are, for any pair, or asks what you can no longer answer. No change that's still news goes unmailed, with one exception. A request to be partners isn't mailed if the campaign has finished by the time its mail is due, and resuming the campaign doesn't send that mail, though the request can then be answered.
 22. A time zone field never takes a zone that doesn't match what you typed.
 23. Writing the first start another way, as the same instant, takes no day from anyone.
 
