@@ -1,23 +1,23 @@
-import calls { Edit, Seen }
+import calls { Edit }
 import server/access_test { Customer }
 import server/scenarios { TestClient, anonymous, move_clock, wait }
 import server/two_worlds
 import ../share/campaign { Campaign }
 import ../share/hours { Hours, TimeOff }
-import ./account { joined, signed_in }
-import ./entries { Entry, entered, save_entry }
+import ./coverage
+import ./entries { Entry, save_entry }
+import ./helpers/accounts { id_of, invited, joined, signed_in }
+import ./helpers/samples { daily, date, gusev, jezero }
 import ./main { play }
 import ./matches { Team, mobility_team }
 import ./partnerships { offer, paired_team, send_accept, send_ask }
-import ./people { id_of, invited }
+import ./people
+import ./reset
 import ./rosters { partner_id }
-import ./samples { daily, date, gusev, jezero }
 import ./setup
 import ./shifts
-import ./stand_ins { AskedDay, Crew, gusev_crew, pair_up }
-import ./coverage
-import ./reset
 import ./shifts_off
+import ./stand_ins { AskedDay, Crew, gusev_crew, pair_up }
 
 // This fails if a user can see or change what's another's, or use what's only for staff. It finds
 // each export by itself. What the app is meant to share is listed here.

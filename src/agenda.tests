@@ -2,13 +2,12 @@ import test_tabs { css }
 import server/scenarios { wait }
 import ../share/campaign { Campaign }
 import ../share/hours { Hours }
-import ./account { joined, signed_in }
 import ./entries { save_entry }
+import ./helpers/lead { add_campaign }
+import ./helpers/samples { at, daily, jezero }
 import ./main { play }
 import ./matches { Team }
 import ./partnerships { paired_team, send_accept, send_ask }
-import ./samples { at, daily, jezero }
-import ./setup
 
 with scenarios
 
@@ -38,7 +37,7 @@ test "shifts in two campaigns clash if they overlap, but not if they only touch"
   gale.timing.day_count = 1
   play(() => {
     Team { ann, cy, .. } = paired_team()
-    id = signed_in("admin").send(Server.setup.add(gale))
+    id = add_campaign(gale)
     save_entry(ann, id, daily("09:00", "21:00"))
     save_entry(cy, id, daily("06:00", "18:00"))
     send_ask(id, ann, "cy")

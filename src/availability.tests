@@ -1,6 +1,6 @@
 import ../share/clock { Weekday }
 import ../share/hours { TimeOff, WorkWindow }
-import ./samples { daily, date, day_numbers, jezero, window }
+import ./helpers/samples { daily, date, day_numbers, jezero, window }
 
 // The days of Jezero that fit. samples.tests lists its shifts.
 fn fitting(hours: Hours, shifts_off: [Shift] = []) -> List<Int> {

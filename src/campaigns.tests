@@ -1,17 +1,15 @@
 import test_tabs { BrowserTab, css }
-import server/scenarios { anonymous, wait }
+import server/scenarios { wait }
 import ../share/campaign { Campaign, Timing }
-import ./account { joined, signed_in }
+import ./helpers/accounts { joined, signed_in }
+import ./helpers/lead { add_jezero }
+import ./helpers/samples { jezero }
 import ./main { play }
 import ./matches { Team, mobility_team }
 import ./partnerships { send_accept, send_ask }
-import ./samples { at, date, jezero }
 import ./setup
 
 with scenarios
-
-// Returns its id.
-pub fn add_jezero() -> Text { signed_in("admin").send(Server.setup.add(jezero())) }
 
 // Each of a day's bars on the chart, as its left edge, its top and its height.
 fn bars(tab: BrowserTab, day: Int) -> List<Text> {
@@ -24,7 +22,7 @@ fn bars(tab: BrowserTab, day: Int) -> List<Text> {
 
 test "the table and the chart show each shift, even across midnight" with test_tabs {
   play(() => {
-    _ = signed_in("admin").send(Server.setup.add(jezero()))
+    _ = add_jezero()
     wait(52h)
     tab = joined("ann").open_tab("/")
     tab.click("Jezero")

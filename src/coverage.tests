@@ -2,18 +2,19 @@ import calls { Edit }
 import test_tabs { css }
 import server/scenarios { move_clock, stored_rows, wait }
 import ../share/hours { Hours, TimeOff }
-import ./account { signed_in }
-import ./campaigns { add_jezero }
+import ./account
 import ./entries { entered }
+import ./helpers/accounts { signed_in }
+import ./helpers/lead { add_jezero, change_campaign, who_covers }
+import ./helpers/old_accounts { disable_the_old_way, play_with_old_accounts }
+import ./helpers/samples { daily, date, jezero, window }
+import ./helpers/scenes { tones }
 import ./main { play }
-import ./matches { Team, tones }
-import ./old_accounts { disable_the_old_way, play_with_old_accounts }
+import ./matches { Team }
 import ./partnerships { paired_team, send_accept, send_ask }
 import ./people
 import ./rosters { partner_id, roster_text }
-import ./samples { daily, date, jezero, window }
-import ./setup { change_campaign }
-import ./worked_days { who_covers }
+import ./setup
 
 with scenarios
 

@@ -4,15 +4,16 @@
 import server/scenarios { TestClient, anonymous, checkpoint }
 import ../share/campaign { Campaign, Drift, ShiftLength, Specialty, Timing }
 import ../share/hours { Hours, TimeOff }
-import ./account { UserName, mailed_code, signed_in }
+import ./account { UserName }
 import ./agenda
 import ./entries { save_entry }
+import ./helpers/accounts { mailed_code, signed_in }
+import ./helpers/lead { add_campaign }
+import ./helpers/samples { at, daily, date }
 import ./partnerships { send_accept, send_ask }
 import ./people
 import ./reset
 import ./rosters { partner_id }
-import ./samples { at, daily, date }
-import ./setup
 import ./shifts_off
 import ./stand_ins
 
@@ -23,7 +24,7 @@ const pasadena = "America/Los_Angeles"
 // Maya is still looking for a partner, and Priya has one. Maya stands in on some of Priya's open
 // days, and has been asked for more. Priya has taken two shifts off.
 pub fn demo() -> Demo {
-  id = signed_in("admin").send(Server.setup.add(delta_traverse()))
+  id = add_campaign(delta_traverse())
   holiday = TimeOff { id: 1, first: date("2027-04-05"), last: date("2027-04-07") }
   maya =
     enrolled(id, "Maya Okafor", Hours { ..local(pasadena, "05:00", "23:00"), time_off: [holiday] })

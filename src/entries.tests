@@ -1,12 +1,12 @@
 import test_tabs { css }
 import server/scenarios { TestClient, kill, start, stored_rows, wait }
-import ./account { joined }
-import ./campaigns { add_jezero }
+import ./helpers/accounts { joined }
+import ./helpers/lead { add_jezero, change_campaign, who_covers }
+import ./helpers/samples { daily, day_numbers }
+import ./helpers/scenes { wait_until }
 import ./main { play }
 import ./matches { Team }
-import ./samples { daily, day_numbers }
-import ./setup { change_campaign }
-import ./worked_days { listed_days, meridiani_team, wait_until, who_covers }
+import ./worked_days { listed_days, meridiani_team }
 
 with scenarios
 

@@ -1,8 +1,8 @@
 // When each kind of mail about a campaign reaches the relay, and whether it's still news by then.
-import calls
 import server/scenarios { checkpoint, set_peer, wait }
 import ../share/day_lists
 import ./campaigns
+import ./helpers/scenes { succeeds }
 import ./main { play }
 import ./partnerships { send_accept, send_ask }
 import ./shifts_off { Trio, elysium_trio, shift_on, take_day_off }
@@ -133,15 +133,6 @@ test "news is still mailed if the server crashes as it falls due" {
 
 // ## Requests made just before a shift
 
-fn is_taken(answer: fn() fails calls.CallError) -> Bool {
-  answer() catch e {
-    expect e.kind is :invalid
-    return false
-  }
-
-  true
-}
-
 // Waits until shortly before this day's shift, asks, and returns the first line of each mail that
 // Cy is sent. If the relay is down, it comes back after the shift has begun.
 fn mail_for_request(day: Size, minutes_before: Int, is_relay_down: Bool, ask: fn()) -> List<Text> {
@@ -176,10 +167,10 @@ test "a colleague is mailed and shown just the days that they can still accept" 
 
     lines = mail_for_request(asked[0], minutes_before, is_relay_down, () => ann.asks(id, cy, asked))
     counted = cy.client.send(Server.campaigns.one(id)).my_place?.days_asked
-    accepted = asked.filter(day => is_taken(() => {
+    accepted = asked.filter(day => {
       answer = AskedDay { asker_id: ann.id, day: day - 1, shift: shift_on(day) }
-      cy.client.send(Server.stand_ins.accept(id, [answer]))
-    }))
+      succeeds(() => cy.client.send(Server.stand_ins.accept(id, [answer])), allowed: :invalid)
+    })
 
     expect counted == accepted.size and lines.size == min(accepted.size, 1)
     expect lines.all(line => line.ends_with(last_words(:asked, accepted)))
@@ -197,7 +188,7 @@ test "a planner is mailed and shown a request to be partners only if they can st
     lines =
       mail_for_request(day, minutes_before, is_relay_down, () => send_ask(id, ann.client, "cy"))
     counted = cy.client.send(Server.campaigns.one(id)).my_place?.requests_waiting
-    count = if is_taken(() => send_accept(id, cy.client, "ann")) { 1 } else { 0 }
+    count = if succeeds(() => send_accept(id, cy.client, "ann"), allowed: :invalid) { 1 } else { 0 }
     expect lines.size == count and counted == count
   })
 }

@@ -1,7 +1,7 @@
 // Scenes run the real main on a simulated network, disk and clock.
 import server/scenarios
-import ./account { joined, signed_in }  // so that stet eval has them
-import ./demo { demo }                  // and this
+import ./demo { demo }                           // so that stet eval has it
+import ./helpers/accounts { joined, signed_in }  // and these
 
 // Put any settings that the server needs here, as in "LIMIT=5".
 pub fn scene_settings() -> List<Text> {

@@ -1,10 +1,11 @@
-import test_tabs { BrowserTab, css }
+import test_tabs { css }
 import server/scenarios { TestClient, wait }
-import ./account { joined }
-import ./campaigns { add_jezero }
 import ./entries { entered }
+import ./helpers/accounts { joined }
+import ./helpers/lead { add_jezero }
+import ./helpers/samples { daily }
+import ./helpers/scenes { tones }
 import ./main { play }
-import ./samples { daily }
 
 with scenarios
 
@@ -20,16 +21,6 @@ pub fn mobility_team() -> Team {
     ann: entered(id, "ann", daily("09:00", "21:00")),
     id,
   }
-}
-
-// The tone of each of the marks that `selector` finds in a drawing.
-pub fn tones(tab: BrowserTab, selector: Str) -> Text {
-  found = List.filled_by(tab.count(css(selector)), i => {
-    classes = tab.attribute(css("{selector}:nth-of-type({i + 1})"), "class") else ""
-    classes.split(' ').list().filter_map(name => name.strip_prefix("tone-")).join("")
-  })
-
-  found.join(" ")
 }
 
 test "partners of the same specialty are ranked by the days that the two could cover"

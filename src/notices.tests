@@ -1,21 +1,15 @@
 import test_tabs { css }
-import server/scenarios { Checkpoint, checkpoint, kill, last_as_reply, set_peer, start, wait }
+import server/scenarios { checkpoint, kill, set_peer, start, wait }
 import ./campaigns
+import ./helpers/lead { change_campaign }
+import ./helpers/scenes { mail_to, wait_until }
 import ./main { play }
 import ./matches { Team, mobility_team }
 import ./partnerships { offer, paired_team, send_ask }
 import ./rosters { partner_id }
-import ./setup { change_campaign }
 import ./shifts_off { Trio, elysium_trio, take_day_off }
-import ./worked_days { wait_until }
 
 with scenarios
-
-// How many mails someone has had, and the first line of the latest.
-pub fn mail_to(name: Str, since: Checkpoint) -> (Int, Text) {
-  sent = since.outgoing_calls("MAIL {name}@example.com")
-  if sent.is_empty() { (0, "") } else { (sent.size, last_as_reply(sent).body.lines()[0]) }
-}
 
 test "a request is mailed, even across a restart, unless it's withdrawn first" {
   play(() => {

@@ -1,11 +1,11 @@
 import tasks
 import test_tabs { css }
 import server/scenarios { TestClient, wait }
-import ./account { joined, signed_in }
 import ./entries { save_entry }
+import ./helpers/accounts { joined, signed_in }
+import ./helpers/samples { daily }
 import ./main { play }
 import ./matches { Team, mobility_team }
-import ./samples { daily }
 
 with scenarios
 

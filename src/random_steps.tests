@@ -1,18 +1,18 @@
 // Three planners do things in any order, and what they're shown is compared with a simple model.
 import calls { Seen }
 import server/scenarios { TestClient, wait }
-import ./account { signed_in }
 import ./agenda
 import ./coverage
 import ./entries { save_entry }
+import ./helpers/accounts { signed_in }
+import ./helpers/lead { takers_in }
+import ./helpers/samples { Slot, between, jezero }
 import ./main { play }
 import ./matches { Offer, Team, mobility_team }
 import ./partnerships { offer, send_ask }
 import ./rosters
-import ./samples { Slot, between, jezero }
 import ./shifts
 import ./shifts_off
-import ./worked_days { takers_in }
 
 type Who = Int where 0 <= it < 3
 

@@ -1,4 +1,4 @@
-import ./samples { days }
+import ./helpers/samples { days }
 
 fn ranked(mine: Str, others: [(Str, Str)], begun: Size = 0) -> List<Text> {
   candidates =

@@ -2,10 +2,11 @@ import tasks
 import test_tabs { css }
 import server/scenarios { TestClient, kill, start, wait }
 import ./entries { save_entry }
+import ./helpers/samples { Slot, between, daily }
+import ./helpers/scenes { tones }
 import ./main { play }
-import ./matches { Team, mobility_team, tones }
+import ./matches { Team, mobility_team }
 import ./partnerships { offer, paired_team, send_accept, send_ask }
-import ./samples { Slot, between, daily }
 
 with scenarios
 

@@ -1,16 +1,17 @@
 import test_tabs { BrowserTab, css }
 import server/scenarios { anonymous, checkpoint, kill, start, wait }
 import ../share/campaign { DayCount }
-import ./account { joined, signed_in }
 import ./campaigns
+import ./entries { save_entry }
+import ./helpers/accounts { joined, signed_in }
+import ./helpers/lead { change_campaign }
+import ./helpers/samples { at, daily, date, jezero }
+import ./helpers/scenes { wait_until }
 import ./main { play }
 import ./matches { Team }
 import ./partnerships { paired_team }
 import ./rosters { partner_id, roster_text }
-import ./entries { save_entry }
-import ./samples { at, daily, date, jezero }
 import ./shifts_off { Trio, elysium_trio, take_day_off }
-import ./worked_days { wait_until }
 import ./stand_ins
 
 with scenarios
@@ -96,14 +97,6 @@ test "a campaign that's saved in a zone that isn't listed can still be given mor
   (longer, now) = (Timing { ..jezero().timing, zone: "EST", day_count: 9 }, date("2027-03-03"))
   check_timing(longer, now.at(at("00:00")), saved_zone: "EST")
   expect check_timing(longer, now.at(at("00:00")), saved_zone: "UTC") fails _
-}
-
-pub fn change_campaign(id: Str, make_edit: fn(edit Campaign)) {
-  lead = signed_in("admin")
-  was = lead.send(Server.setup.to_edit(id))
-  var now = copy was
-  make_edit(edit now)
-  _ = lead.send(Server.setup.update(id, Edit.of(was, now)))
 }
 
 test "moving the shifts shares each pair's days out afresh" with test_tabs {

@@ -1,4 +1,4 @@
-import ./samples
+import ./helpers/samples
 
 // A roster is written with 1 or 2 for whoever takes a day, and a dot for an open one.
 const letters = "12."

@@ -1,5 +1,5 @@
 import ../share/campaign { Drift, ShiftLength }
-import ./samples { at, date, jezero }
+import ./helpers/samples { at, date, jezero }
 
 fn starts(timing: Timing) -> List<Text> {
   place = zones.saved(timing.zone)

@@ -3,17 +3,17 @@ import tasks
 import server/scenarios { checkpoint, kill, start, stored_rows, wait }
 import ../share/campaign { Campaign }
 import ../share/hours { Hours, TimeOff }
-import ./account { signed_in }
 import ./entries { Entry, save_entry }
+import ./helpers/accounts { signed_in }
+import ./helpers/lead { add_campaign, change_campaign, who_covers }
+import ./helpers/samples { daily, date, day_numbers, elysium }
+import ./helpers/scenes { mail_to, wait_until }
 import ./main { play }
 import ./matches
-import ./notices { mail_to }
 import ./partnerships
 import ./rosters
-import ./samples { daily, date, day_numbers, elysium }
-import ./setup { change_campaign }
 import ./stand_ins { Member, member, pair_up }
-import ./worked_days { listed_days, wait_until, who_covers }
+import ./worked_days { listed_days }
 
 with scenarios
 
@@ -21,7 +21,7 @@ pub data Trio { id: Text, ann: Member, bo: Member, cy: Member }
 
 // The ticket's campaign. Ann has days 1 to 4, and her partner Bo has 5 and 6. Cy can work them all.
 pub fn elysium_trio() -> Trio {
-  id = signed_in("admin").send(Server.setup.add(elysium()))
+  id = add_campaign(elysium())
   trio = Trio {
     ann: member(id, "ann", "20:00", "06:00"),
     bo: member(id, "bo", "22:40", "08:00"),
@@ -178,7 +178,7 @@ test "a shift off is in one campaign alone, and isn't one of the 40 stretches of
 
   play(() => {
     Trio { id, ann, bo, .. } = elysium_trio()
-    other_id = signed_in("admin").send(Server.setup.add(Campaign { ..elysium(), name: "Gale" }))
+    other_id = add_campaign(Campaign { ..elysium(), name: "Gale" })
     for it in [copy id, copy other_id] {
       save_entry(ann.client, it, Hours { ..daily("20:00", "06:00"), time_off })
     }

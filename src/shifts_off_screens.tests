@@ -1,12 +1,11 @@
 import test_tabs { BrowserTab, css }
 import server/scenarios { wait }
 import ./entries { save_entry }
+import ./helpers/lead { change_campaign }
+import ./helpers/samples { daily, date }
+import ./helpers/scenes { tones, wait_until }
 import ./main { play }
-import ./matches { tones }
-import ./samples { daily, date }
-import ./setup { change_campaign }
 import ./shifts_off { Trio, elysium_trio, listed_off, take_day_off, trio_with_day_3_off }
-import ./worked_days { wait_until }
 
 with scenarios, test_tabs
 

@@ -1,22 +1,14 @@
-import server/scenarios { Checkpoint, checkpoint, kill, last_as_reply, start, wait }
+import server/scenarios { Checkpoint, checkpoint, kill, start, wait }
+import ./helpers/scenes { mail_to, news_for, wait_until }
 import ./main { play }
-import ./notices { mail_to }
 import ./partnerships
 import ./shifts_off { Trio, take_day_off, trio_with_day_3_off }
 import ./stand_ins {
   Change, Crew, covered_crew, gusev_crew, make_change, member, pair_up, take_14_march_off,
 }
-import ./worked_days { listed_days, wait_until }
+import ./worked_days { listed_days }
 
 with scenarios
-
-// The sentences of the one mail that someone has had, or none if they've had no mail.
-fn news_for(name: Str, since: Checkpoint) -> List<Text> {
-  sent = since.outgoing_calls("MAIL {name}@example.com")
-  if sent.is_empty() { return [] }
-  expect sent.size == 1
-  last_as_reply(sent).body.lines().filter_map(line => line.cut_text(": ").1.map(it => Text(it)))
-}
 
 // Who has had mail, once the five minutes are over.
 fn mailed(since: Checkpoint) -> Text {

@@ -1,22 +1,22 @@
 // Five planners do things in any order, and what they're shown about stand-ins is compared with a
 // simple model. It takes the pairs' own days from the server, since random_steps.tests checks
 // those.
-import calls { Edit, ExportCall }
+import calls { Edit }
 import server/scenarios { TestClient, wait }
-import ./account { signed_in }
 import ./agenda
-import ./campaigns { add_jezero }
 import ./coverage
 import ./entries { save_entry }
+import ./helpers/accounts { signed_in }
+import ./helpers/lead { add_jezero, takers_in }
+import ./helpers/samples { Slot, between, jezero }
+import ./helpers/scenes { succeeds }
 import ./main { play }
 import ./partnerships
 import ./rosters
-import ./samples { Slot, between, jezero }
 import ./setup
 import ./shifts
 import ./shifts_off
 import ./stand_ins { AskedDay, Member, member, pair_up }
-import ./worked_days { takers_in }
 
 type Who = Int where 0 <= it < 5
 
@@ -105,20 +105,11 @@ fn Model.seated(self, day: Slot) -> List<Who> {
     + @accepted.filter(it => it.day == day).map(it => it.colleague)
 }
 
-fn succeeds<T: Owned>(client: TestClient, call: ExportCall<T>) -> Bool {
-  _ = client.send(call) catch e {
-    expect e.kind is :invalid | :forbidden
-    return false
-  }
-
-  true
-}
-
 fn Model.ask(edit self, id: Str, crew: [Member], who: Who, colleague: Who, days: List<Size>) {
   partner = @partners[who] else return
   favors = days.map(day => Favor { colleague, day, asker: who })
   call = Server.stand_ins.ask(id, crew[partner].id, crew[colleague].id, days)
-  is_done = succeeds(crew[who].client, call)
+  is_done = succeeds(() => crew[who].client.send(call))
   expect is_done == favors.all(it => @qualifies(it))
   for favor in favors {
     if is_done and not @waiting.any(it => @is_same(it, favor)) { @waiting.push(favor) }
@@ -132,7 +123,7 @@ fn asked_day(crew: [Member], favor: Favor) -> AskedDay {
 
 fn Model.accept(edit self, id: Str, crew: [Member], who: Who, favors: [Favor]) {
   call = Server.stand_ins.accept(id, favors.map(it => asked_day(crew, it)))
-  is_done = succeeds(crew[who].client, call)
+  is_done = succeeds(() => crew[who].client.send(call))
   expect is_done
     == (favors.all(it => @waiting.has(it)) and Set.of(favors.map(it => it.day)).size == favors.size)
   if is_done { @accepted.extend(favors) }
@@ -141,7 +132,7 @@ fn Model.accept(edit self, id: Str, crew: [Member], who: Who, favors: [Favor]) {
 fn Model.take_off(edit self, id: Str, me: Member, who: Who, day: Slot) {
   was = me.roster(id)
   call = Server.shifts_off.take_off(id, day, shifts.of(jezero().timing)[day])
-  is_done = succeeds(me.client, call)
+  is_done = succeeds(() => me.client.send(call))
   expect is_done == (@own_days[who][day] and day >= @begun)
   if not is_done { return }
 
@@ -160,7 +151,7 @@ fn Model.respell_start(edit self, id: Str, crew: [Member], spelling: Spelling) {
   typed.timing.zone = spelling.zone
   typed.timing.first_date = samples.date(spelling.date)
   typed.timing.first_start = samples.at(spelling.time)
-  is_done = succeeds(lead, Server.setup.update(id, Edit.of(saved, typed)))
+  is_done = succeeds(() => _ = lead.send(Server.setup.update(id, Edit.of(saved, typed))))
   expect is_done == (spelling == @spelling or @worked.all(seated => seated.is_empty()))
   expect crew.map(it => it.roster(id)) == was
   if is_done { @spelling = spelling }
@@ -177,7 +168,9 @@ fn Model.take_step(edit self, id: Str, crew: [Member], step: Step) {
       if not days.is_empty() { @ask(id, crew, who, colleague, days.map(day => Size(day))) }
     }
     :withdraw(day) => {
-      _ = succeeds(client, Server.stand_ins.withdraw(id, partner_id, crew[other].id, [day]))
+      _ = succeeds(() => client.send(Server.stand_ins.withdraw(id, partner_id, crew[other].id, [
+        day,
+      ])))
       @waiting =
         @waiting.filter(it => not @is_same(it, Favor { colleague: other, day, asker: who }))
     }
@@ -194,7 +187,7 @@ fn Model.take_step(edit self, id: Str, crew: [Member], step: Step) {
         it.colleague == other and it.day == day and (who == other or @is_for(it, who))
       })
 
-      is_done = succeeds(client, Server.stand_ins.release(id, crew[other].id, day))
+      is_done = succeeds(() => client.send(Server.stand_ins.release(id, crew[other].id, day)))
       expect is_done == (at is not none and day >= @begun)
       if is_done { _ = @accepted.remove(at else never) }
     }
@@ -206,15 +199,17 @@ fn Model.take_step(edit self, id: Str, crew: [Member], step: Step) {
       pair_up(id, crew[who], crew[other])
       (@partners[who], @partners[other]) = (other, who)
     }
-    :even_out => _ = succeeds(client, Server.rosters.even_out(id, partner_id))
-    :assign(day, to_me) => _ = succeeds(client, Server.rosters.assign(id, partner_id, day, to_me))
+    :even_out => _ = succeeds(() => client.send(Server.rosters.even_out(id, partner_id)))
+    :assign(day, to_me) =>
+      _ = succeeds(() => client.send(Server.rosters.assign(id, partner_id, day, to_me)))
     :set_hours(from, until) => {
       save_entry(client, id, between(from, until))
       @hours[who] = (from, until)
     }
     :take_off(day) => @take_off(id, crew[who], who, day)
     :cancel_off(day) => {
-      is_done = succeeds(client, Server.shifts_off.cancel(id, shifts.of(jezero().timing)[day]))
+      is_done =
+        succeeds(() => client.send(Server.shifts_off.cancel(id, shifts.of(jezero().timing)[day])))
       expect is_done == (@days_off.has((who, day)) and day >= @begun)
       if is_done { @days_off.retain(it => it != (who, day)) }
     }

@@ -1,13 +1,12 @@
 import test_tabs { BrowserTab, css }
-import server/scenarios { wait }
+import server/scenarios
 import ../share/hours { Hours }
-import ./account { signed_in }
 import ./entries { save_entry }
+import ./helpers/accounts { signed_in }
+import ./helpers/samples { daily }
+import ./helpers/scenes { tones, wait_until }
 import ./main { play }
-import ./matches { tones }
-import ./samples { daily }
 import ./stand_ins { Crew, covered_crew, gusev_crew }
-import ./worked_days { wait_until }
 
 with scenarios, test_tabs
 

@@ -2,18 +2,21 @@ import calls { Seen }
 import tasks
 import server/scenarios { TestClient, kill, start, stored_rows, wait }
 import ../share/hours { Hours, TimeOff }
-import ./account { signed_in }
+import ./account
+import ./agenda
+import ./coverage
 import ./entries { entered, save_entry }
+import ./helpers/accounts { invited, signed_in }
+import ./helpers/lead { add_campaign, change_campaign, who_covers }
+import ./helpers/samples { at, daily, date, gusev }
+import ./helpers/scenes { wait_until }
 import ./main { play }
+import ./matches
 import ./partnerships { send_accept, send_ask }
 import ./people
 import ./rosters { partner_id, roster_text }
-import ./samples { at, daily, date, gusev }
-import ./setup { change_campaign }
-import ./worked_days { listed_days, wait_until, who_covers }
-import ./matches
-import ./coverage
-import ./agenda
+import ./setup
+import ./worked_days { listed_days }
 
 with scenarios
 
@@ -24,7 +27,7 @@ pub data Crew { id: Text, ann: Member, bo: Member, cy: Member, di: Member, eve: 
 // Mobility planners in Gusev. Ann has days 1 and 2, and her partner Bo has day 3. Cy can work days
 // 4, 5 and 6, Di 4 and 5, and Eve 5 and 6.
 pub fn gusev_crew() -> Crew {
-  id = signed_in("admin").send(Server.setup.add(gusev()))
+  id = add_campaign(gusev())
   crew = Crew {
     ann: member(id, "ann", "08:00", "18:00"),
     bo: member(id, "bo", "12:00", "20:00"),
@@ -39,7 +42,7 @@ pub fn gusev_crew() -> Crew {
 }
 
 pub fn member(id: Str, name: Str, from: Str, until: Str) -> Member {
-  (client, user_id) = people.invited(name)
+  (client, user_id) = invited(name)
   save_entry(client, id, daily(from, until))
   Member { id: user_id, client }
 }
@@ -499,7 +502,7 @@ test "a day as a stand-in clashes with a shift in another campaign that it overl
   gale.timing.day_count = 1
   play(() => {
     Crew { ann, cy, .. } = covered_crew()
-    id = signed_in("admin").send(Server.setup.add(gale))
+    id = add_campaign(gale)
     save_entry(ann.client, id, daily("08:00", "18:00"))
     save_entry(cy.client, id, daily("14:00", "02:00"))
     pair_up(id, ann, cy)

@@ -1,13 +1,14 @@
 import server/scenarios { checkpoint, kill, move_clock, set_disk_fault, start, stored_rows, wait }
 import ./entries { save_entry }
+import ./helpers/lead { who_covers }
+import ./helpers/samples { Slot, between, daily }
+import ./helpers/scenes { mail_to, wait_until }
 import ./main { play }
 import ./matches { Team }
-import ./notices { mail_to }
 import ./partnerships { paired_team }
 import ./rosters { roster_text }
-import ./samples { Slot, between, daily }
 import ./stand_ins { Crew, covered_crew, gusev_crew, pair_up, take_14_march_off }
-import ./worked_days { listed_days, meridiani_team, wait_until, who_covers }
+import ./worked_days { listed_days, meridiani_team }
 
 with scenarios
 

@@ -1,7 +1,7 @@
 // These tests break each rule on purpose. The mutations never do, so nothing else would notice if
 // a rule were weakened or removed.
+import ./helpers/samples { at, daily, date, jezero }
 import ./rosters
-import ./samples { at, daily, date, jezero }
 
 const during_day_one = date("2027-03-02").at(at("10:00"))
 

@@ -1,28 +1,30 @@
 import calls { Seen }
 import tasks
 import test_tabs { css }
-import server/scenarios { TestClient, checkpoint, kill, move_clock, start, stored_rows, wait }
+import server/scenarios { TestClient, kill, move_clock, start, stored_rows }
 import ../share/campaign { Specialties }
-import ./account { signed_in }
 import ./agenda
 import ./campaigns
-import ./coverage { Cover }
+import ./coverage
 import ./entries { entered, save_entry }
+import ./helpers/accounts { id_of, signed_in }
+import ./helpers/lead { add_campaign, change_campaign, who_covers }
+import ./helpers/old_accounts { disable_the_old_way, play_with_old_accounts }
+import ./helpers/samples { daily, meridiani }
+import ./helpers/scenes { tones, wait_until }
 import ./main { play }
-import ./matches { Team, tones }
-import ./old_accounts { disable_the_old_way, play_with_old_accounts }
+import ./matches { Team }
 import ./partnerships { send_accept, send_ask }
-import ./people { id_of }
+import ./people
 import ./rosters { partner_id, roster_text }
-import ./samples { at, daily, date, meridiani }
-import ./setup { change_campaign }
+import ./setup
 
 with scenarios
 
 // Three Mobility planners who can work all of Meridiani. Bo has days 1 and 4, and his partner Ann
 // has days 2 and 3.
 pub fn meridiani_team() -> Team {
-  (id, hours) = (signed_in("admin").send(Server.setup.add(meridiani())), daily("06:00", "22:00"))
+  (id, hours) = (add_campaign(meridiani()), daily("06:00", "22:00"))
   (ann, bo, cy) = (entered(id, "ann", hours), entered(id, "bo", hours), entered(id, "cy", hours))
   send_ask(id, ann, "bo")
   send_accept(id, bo, "ann")
@@ -31,12 +33,6 @@ pub fn meridiani_team() -> Team {
   }
 
   Team { id, ann, bo, cy }
-}
-
-// Waits until this time on this day of March 2027, in UTC.
-pub fn wait_until(day: Int, time: Str) {
-  moment = date("2027-03-{day.zero_pad(2)}").at(at(time))
-  wait(Duration.from_ms(moment.ms() - checkpoint().at))
 }
 
 type Ending = bo_ends_it | bo_leaves | bo_is_disabled | lead_splits_them
@@ -58,26 +54,6 @@ fn team_split_on_day_two(ending: Ending = :bo_ends_it) -> Team {
   wait_until(11, "12:00")
   end_partnership(team, ending)
   team
-}
-
-// Who the lead is told has each day, whether on a roster, as a stand-in or from a partnership that
-// has ended.
-pub fn takers_in(cover: Cover) -> List<Text> {
-  List.filled_by(cover.covered.size, day => {
-    names = cover.worked.filter(it => it.days[day]).map(it => it.planner.name)
-      + cover.pairs.filter(it => it.takers[day] == :first).map(it => it.first.name)
-      + cover.pairs.filter(it => it.takers[day] == :second).map(it => it.second.name)
-      + cover.pairs.filter_map(it => it.stand_ins[day]?.name)
-    names.join("+")
-  })
-}
-
-// The same in one text, with a dot for a day that's open.
-pub fn who_covers(id: Str, specialty: Int = 0) -> Text {
-  cover = copy signed_in("admin").send(Server.coverage.by_specialty(id))[specialty]
-  names = takers_in(cover)
-  expect cover.covered == names.map(name => name != "")
-  names.map(name => if name == "" { "." } else { copy name }).join(" ")
 }
 
 // The days on a planner's list, which have to be those in their calendar file too.

@@ -2,12 +2,13 @@ import test_server
 import test_tabs { BrowserTab, css, role }
 import server/scenarios { stored_rows, wait }
 import ../share/hours { Hours }
-import ./account { joined, signed_in }
-import ./campaigns { add_jezero }
 import ./entries { save_entry }
+import ./helpers/accounts { joined, signed_in }
+import ./helpers/lead { add_jezero, change_campaign }
+import ./helpers/samples { daily, jezero }
+import ./helpers/scenes { Refusal, succeeds }
 import ./main { play }
-import ./samples { daily, jezero }
-import ./setup { change_campaign }
+import ./setup
 import ./shifts_off { Trio, elysium_trio }
 
 with scenarios
@@ -22,15 +23,6 @@ test "a planner can't give their hours in EST" {
   })
 }
 
-fn is_accepted(save: fn() fails calls.CallError) -> Bool {
-  save() catch e {
-    expect e.message == refusal
-    return false
-  }
-
-  true
-}
-
 test "every form takes just the time zones that the list offers" {
   set_time_limit(2m)
   play(() => {
@@ -39,10 +31,11 @@ test "every form takes just the time zones that the list offers" {
       is_on_list = lead.send(Server.zones.search(name)).has(name)
       var campaign = jezero()
       campaign.timing.zone = name
+      (hours, no) = (Hours { ..daily("09:00", "17:00"), zone: name }, Refusal.saying(refusal))
       answers = [
-        is_accepted(() => save_entry(lead, id, Hours { ..daily("09:00", "17:00"), zone: name })),
-        is_accepted(() => _ = lead.send(Server.setup.add(campaign))),
-        is_accepted(() => change_campaign(id, saved => { saved.timing.zone = name })),
+        succeeds(() => save_entry(lead, id, hours), allowed: no),
+        succeeds(() => _ = lead.send(Server.setup.add(campaign)), allowed: no),
+        succeeds(() => change_campaign(id, saved => { saved.timing.zone = name }), allowed: no),
       ]
 
       expect (name, answers) == (name, [is_on_list; 3])

@@ -4,8 +4,8 @@ import server/members
 import server/rules as callers
 import server/saved_state
 import server/scenarios
-import ./main { run_main, scene_settings }
-import ./state { database }
+import ../main { run_main, scene_settings }
+import ../state { database }
 
 // Use this in place of `play`, for a scene that calls `disable_the_old_way`.
 pub fn play_with_old_accounts(scene: fn()) {

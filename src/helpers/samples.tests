@@ -1,8 +1,8 @@
 // Values that the tests share.
 import time
-import ../share/campaign { CalendarDate, Campaign, ClockTime, Drift, ShiftLength, Timing }
-import ../share/clock { Weekday }
-import ../share/hours { Hours, WorkWindow }
+import ../../share/campaign { CalendarDate, Campaign, ClockTime, Drift, ShiftLength, Timing }
+import ../../share/clock { Weekday }
+import ../../share/hours { Hours, WorkWindow }
 
 pub fn date(text: Str) -> CalendarDate { time.Date.parse(text) else panic("not a date") }
 pub fn at(text: Str) -> ClockTime { time.TimeOfDay.parse(text) else panic("not a time") }
