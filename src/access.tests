@@ -5,19 +5,20 @@ import server/two_worlds
 import ../share/campaign { Campaign }
 import ../share/hours { Hours, TimeOff }
 import ./coverage
-import ./entries { Entry, save_entry }
-import ./helpers/accounts { id_of, invited, joined, signed_in }
+import ./entries { Entry }
+import ./helpers/accounts { signed_in }
+import ./helpers/member { Member, invited }
 import ./helpers/samples { daily, date, gusev, jezero }
 import ./main { play }
 import ./matches { Team, mobility_team }
-import ./partnerships { offer, paired_team, send_accept, send_ask }
+import ./partnerships { paired_team }
 import ./people
 import ./reset
-import ./rosters { partner_id }
+import ./rosters
 import ./setup
 import ./shifts
 import ./shifts_off
-import ./stand_ins { AskedDay, Crew, gusev_crew, pair_up }
+import ./stand_ins { AskedDay, Crew, gusev_crew }
 
 // This fails if a user can see or change what's another's, or use what's only for staff. It finds
 // each export by itself. What the app is meant to share is listed here.
@@ -44,10 +45,10 @@ test "each route keeps users apart" with scenarios {
 test "only staff can tell what a member's email address is" with scenarios {
   set_time_limit(5m)
   two_worlds.run(play, worlds => {
-    (admin, (bo, _)) = (signed_in("admin"), invited("bo"))
+    (admin, bo) = (signed_in("admin"), invited("bo"))
     _ = worlds.secretly_either(
       owner: admin,
-      outsiders: [bo, anonymous()],
+      outsiders: [bo.client, anonymous()],
       () => admin.post_call(Server.people.invite("Ann", "ann@example.com", :planner)),
       () => admin.post_call(Server.people.invite("Ann", "amy@example.com", :planner)),
     )
@@ -62,22 +63,22 @@ test "nobody learns more of a planner's hours than which days they could work" w
   in_madrid = Hours { ..daily("09:30", "23:00"), zone: "Europe/Madrid", time_off: [holiday] }
   two_worlds.run(play, worlds => {
     Team { id, ann, bo, cy } = if has_partner { paired_team() } else { mobility_team() }
-    (lead, ann_id, bo_id) = lead_and_ids()
+    lead = signed_in("admin")
     was = ann.send(Server.entries.mine(id))
     savings = [daily("08:00", "21:00"), copy in_madrid].map(
       hours => Server.entries.save(id, Edit.of(was, some(Entry { specialty: "Mobility", hours })))
     )
     _ = worlds.secretly_either(
-      owner: ann,
-      outsiders: [bo, cy, lead, anonymous()],
+      owner: ann.client,
+      outsiders: [bo.client, cy.client, lead, anonymous()],
       () => ann.post_call(savings[0]),
       () => ann.post_call(savings[1]),
     )
 
     // With her own id as the partner's, the split is refused, and any pair is left for the reads.
-    second_id = if is_split { bo_id } else { ann_id }
-    for outsider in [bo, cy, lead] {
-      probe(outsider, id, ann_id, second_id, [daily("08:00", "21:00"), copy in_madrid])
+    second_id = if is_split { bo.id } else { ann.id }
+    for outsider in [bo.client, cy.client, lead] {
+      probe(outsider, id, ann.id, second_id, [daily("08:00", "21:00"), copy in_madrid])
     }
   })
 }
@@ -88,20 +89,20 @@ test "nobody can tell a shift off from other time off" with scenarios {
   day_2 = TimeOff { id: 1, first: date("2027-03-03"), last: date("2027-03-03") }
   two_worlds.run(play, worlds => {
     Team { id, ann, bo, cy } = paired_team()
-    (lead, ann_id, _) = lead_and_ids()
+    lead = signed_in("admin")
     was = ann.send(Server.entries.mine(id))
     hours = Hours { ..daily("09:00", "21:00"), time_off: [day_2] }
     saving = Server.entries.save(id, Edit.of(was, some(Entry { specialty: "Mobility", hours })))
     _ = worlds.secretly_either(
-      owner: ann,
-      outsiders: [bo, cy, lead],
+      owner: ann.client,
+      outsiders: [bo.client, cy.client, lead],
       () => ann.post_call(Server.shifts_off.take_off(id, 1, shifts.of(jezero().timing)[1])),
       () => ann.post_call(saving),
     )
 
-    for outsider in [bo, cy, lead] {
-      _ = outsider.post_call(Server.rosters.assign(id, ann_id, 1, false))
-      probe(outsider, id, ann_id, ann_id, [daily("09:00", "21:00")])
+    for outsider in [bo.client, cy.client, lead] {
+      _ = outsider.post_call(Server.rosters.assign(id, ann.id, 1, false))
+      probe(outsider, id, ann.id, ann.id, [daily("09:00", "21:00")])
     }
   })
 }
@@ -109,13 +110,17 @@ test "nobody can tell a shift off from other time off" with scenarios {
 test "only the two planners can tell that one has asked the other" with scenarios {
   set_time_limit(5m)
   two_worlds.run(play, worlds => {
-    Team { id, ann, cy, .. } = mobility_team()
-    (lead, ann_id, bo_id) = lead_and_ids()
-    asking = Server.partnerships.ask(id, offer(id, ann, "bo"))
-    _ = worlds.secretly(owner: ann, outsiders: [cy, lead], () => ann.post_call(asking))
+    Team { id, ann, bo, cy } = mobility_team()
+    lead = signed_in("admin")
+    asking = Server.partnerships.ask(id, ann.offer(id, bo))
+    _ = worlds.secretly(
+      owner: ann.client,
+      outsiders: [cy.client, lead],
+      () => ann.post_call(asking),
+    )
 
-    for outsider in [cy, lead] {
-      probe(outsider, id, ann_id, bo_id, [daily("09:00", "21:00")])
+    for outsider in [cy.client, lead] {
+      probe(outsider, id, ann.id, bo.id, [daily("09:00", "21:00")])
     }
   })
 }
@@ -124,13 +129,13 @@ test "only the pair and the colleague can tell that they've been asked to stand 
   set_time_limit(5m)
   two_worlds.run(play, worlds => {
     Crew { id, ann, bo, cy, di, eve } = gusev_crew()
-    pair_up(id, di, eve)
+    di.pairs_with(id, eve)
     lead = signed_in("admin")
     asking = Server.stand_ins.ask(id, bo.id, cy.id, [3])
     _ = worlds.secretly(
       owner: ann.client,
       outsiders: [di.client, lead],
-      () => ann.client.post_call(asking),
+      () => ann.post_call(asking),
     )
 
     for outsider in [di.client, lead] { probe_stand_ins(outsider, id, ann.id, bo.id, cy.id) }
@@ -148,15 +153,15 @@ test "a colleague who is asked learns nothing of the rest of the roster" with sc
   two_worlds.run(play, worlds => {
     Crew { id, ann, bo, cy, .. } = gusev_crew()
     ann.asks(id, cy, [6])
-    was = bo.client.send(Server.entries.mine(id))
+    was = bo.send(Server.entries.mine(id))
     savings = [daily("12:00", "21:00"), daily("12:00", "22:00")].map(
       hours => Server.entries.save(id, Edit.of(was, some(Entry { specialty: "Mobility", hours })))
     )
     _ = worlds.secretly_either(
       owner: bo.client,
       outsiders: [cy.client],
-      () => bo.client.post_call(savings[0]),
-      () => bo.client.post_call(savings[1]),
+      () => bo.post_call(savings[0]),
+      () => bo.post_call(savings[1]),
     )
 
     probe_stand_ins(cy.client, id, ann.id, bo.id, cy.id)
@@ -179,24 +184,18 @@ fn probe_stand_ins(outsider: TestClient, id: Str, ann_id: Str, bo_id: Str, cy_id
 test "a planner can't tell who worked a day of a partnership that they weren't in" with scenarios {
   set_time_limit(5m)
   two_worlds.run(play, worlds => {
-    Team { id, ann, cy, .. } = paired_team()
-    (_, ann_id, bo_id) = lead_and_ids()
+    Team { id, ann, bo, cy } = paired_team()
     _ = worlds.secretly_either(
-      owner: ann,
-      outsiders: [cy],
-      () => ann.post_call(Server.rosters.assign(id, bo_id, 2, true)),
-      () => ann.post_call(Server.rosters.assign(id, bo_id, 2, false)),
+      owner: ann.client,
+      outsiders: [cy.client],
+      () => ann.post_call(Server.rosters.assign(id, bo.id, 2, true)),
+      () => ann.post_call(Server.rosters.assign(id, bo.id, 2, false)),
     )
 
     move_clock(79h)
-    ann.send(Server.partnerships.end(id, bo_id))
-    probe(cy, id, ann_id, bo_id, [daily("09:00", "21:00")])
+    ann.send(Server.partnerships.end(id, bo.id))
+    probe(cy.client, id, ann.id, bo.id, [daily("09:00", "21:00")])
   })
-}
-
-fn lead_and_ids() -> (TestClient, Text, Text) {
-  lead = signed_in("admin")
-  (lead, id_of(lead, "ann"), id_of(lead, "bo"))
 }
 
 // The calls that two_worlds can't make up by itself. It compares their replies too.
@@ -218,42 +217,41 @@ const only_for_admins = """
 // This is called for each of two users, on one server. If the test can't make an export work, it
 // prints a line to add here, and a release waits for that.
 fn set_up_users(name: Str) -> Customer {
-  (user, signed_out, admin) = (joined(name), joined("old-{name}"), signed_in("admin"))
-  expect signed_out.post("/_calls/sign_out", "").status() == 204
-  ((clerk, _), (leaver, leaver_id)) =
-    (invited("clerk-{name}", :lead), invited("left-{name}", :lead))
-  (friend, colleague) = (joined("friend-{name}"), joined("colleague-{name}"))
+  (user, signed_out, admin) = (invited(name), invited("old-{name}"), signed_in("admin"))
+  expect signed_out.client.post("/_calls/sign_out", "").status() == 204
+  (clerk, leaver) = (invited("clerk-{name}", :lead), invited("left-{name}", :lead))
+  (friend, colleague) = (invited("friend-{name}"), invited("colleague-{name}"))
   use_every_feature(name, user, friend, colleague, admin)
   Customer {
-    people: [user, friend, colleague],
-    staff: [copy admin, copy clerk],  // They may see every user's data.
+    people: [user.client, friend.client, colleague.client],
+    staff: [copy admin, copy clerk.client],  // They may see every user's data.
     staff_only: ["/_calls/people/*", "/_calls/setup/*", "/_calls/coverage/*"],
-    refused: [(signed_out, "/_calls/account/my_name"), (clerk, only_for_admins)],
-    leavers: [(leaver, admin.new_call(Server.people.set_disabled(leaver_id, true)))],
+    refused: [(signed_out.client, "/_calls/account/my_name"), (clerk.client, only_for_admins)],
+    leavers: [(leaver.client, admin.new_call(Server.people.set_disabled(leaver.id, true)))],
   }
 }
 
 // This leaves `user` with a partner in one campaign, and a request to answer in another.
 fn use_every_feature(
   name: Str,
-  user: TestClient,
-  friend: TestClient,
-  colleague: TestClient,
+  user: Member,
+  friend: Member,
+  colleague: Member,
   admin: TestClient,
 ) {
-  (friend_name, hours) = (Text("friend-{name}"), daily("09:00", "21:00"))
+  hours = daily("09:00", "21:00")
   _ = admin.send(Server.setup.preview(jezero().timing))
   for is_accepted in [true, false] {
     id = admin.send(Server.setup.add(Campaign { ..jezero(), specialties: [name] }))
     _ = user.send(Server.entries.preview(id, hours))
-    save_entry(user, id, hours, name)
-    save_entry(friend, id, daily("12:00", "06:00"), name)
-    send_ask(id, friend, name)
+    user.saves_hours(id, hours, name)
+    friend.saves_hours(id, daily("12:00", "06:00"), name)
+    friend.asks_to_pair(id, user)
     if is_accepted {
-      send_accept(id, user, friend_name)
-      user.send(Server.rosters.assign(id, partner_id(id, user), 2, true))
-      user.send(Server.rosters.even_out(id, partner_id(id, user)))
-      save_entry(colleague, id, daily("00:00", "00:00"), name)
+      user.agrees_to_pair(id, friend)
+      user.send(Server.rosters.assign(id, user.partner_id(id), 2, true))
+      user.send(Server.rosters.even_out(id, user.partner_id(id)))
+      colleague.saves_hours(id, daily("00:00", "00:00"), name)
       use_stand_ins(id, user, colleague)
       use_shifts_off(id, user)
     }
@@ -261,9 +259,9 @@ fn use_every_feature(
 }
 
 // This leaves the colleague standing in on day 7, and asked for day 8.
-fn use_stand_ins(id: Str, user: TestClient, colleague: TestClient) {
+fn use_stand_ins(id: Str, user: Member, colleague: Member) {
   colleague_id = user.send(Server.stand_ins.offered(id))[0].planner.id
-  asking = Server.stand_ins.ask(id, partner_id(id, user), colleague_id, [6, 7])
+  asking = Server.stand_ins.ask(id, user.partner_id(id), colleague_id, [6, 7])
   user.send(asking)
   asked = colleague.send(Server.stand_ins.waiting(id)).map(it => it.asked)
   colleague.send(Server.stand_ins.decline(id, asked[1..]))
@@ -274,7 +272,7 @@ fn use_stand_ins(id: Str, user: TestClient, colleague: TestClient) {
 }
 
 // This leaves day 1 taken off.
-fn use_shifts_off(id: Str, user: TestClient) {
+fn use_shifts_off(id: Str, user: Member) {
   all = shifts.of(jezero().timing)
   for day in 0..2 { user.send(Server.shifts_off.take_off(id, day, all[day])) }
   user.send(Server.shifts_off.cancel(id, all[1]))

@@ -1,8 +1,9 @@
 import test_tabs { open_tab }
 import server/scenarios { Reply, anonymous, checkpoint, wait }
 import ./coverage
-import ./helpers/accounts { invited, joined, mailed_code, sign_in_by_form, signed_in }
+import ./helpers/accounts { mailed_code, sign_in_by_form, signed_in }
 import ./helpers/lead { add_jezero }
+import ./helpers/member { invited }
 import ./main { play }
 import ./people
 
@@ -12,7 +13,7 @@ fn post_join(name: Str, code: Text?) -> Reply {
 
 test "signing in takes the right password, which its owner can change" with scenarios, test_tabs {
   play(() => {
-    (_, tab) = (joined("ann"), open_tab("/"))
+    (_, tab) = (invited("ann"), open_tab("/"))
     sign_in_by_form(tab, "ann", "a-wrong-one")
     expect tab.is_visible("Those details don't match an account.")
     sign_in_by_form(tab, "ann", "a-password")
@@ -53,7 +54,7 @@ test "a stranger can't make an account in a colleague's name" with scenarios, te
 test "someone whom a lead invites sets a password, signs in and joins a campaign"
     with scenarios, test_tabs {
   play(() => {
-    (id, (lead, _)) = (add_jezero(), invited("lead", :lead))
+    (id, lead) = (add_jezero(), invited("lead", :lead))
     since = checkpoint()
     lead.send(Server.people.invite("Di", "di@example.com", :planner))
     tab = open_tab("/reset#{mailed_code("di", since)}")

@@ -2,12 +2,11 @@ import test_tabs { css }
 import server/scenarios { wait }
 import ../share/campaign { Campaign }
 import ../share/hours { Hours }
-import ./entries { save_entry }
 import ./helpers/lead { add_campaign }
 import ./helpers/samples { at, daily, jezero }
 import ./main { play }
 import ./matches { Team }
-import ./partnerships { paired_team, send_accept, send_ask }
+import ./partnerships { paired_team }
 
 with scenarios
 
@@ -25,7 +24,7 @@ test "a planner's next shifts are their own, and include one that's under way" w
 test "a planner's next shifts are on their own clocks" with test_tabs {
   play(() => {
     Team { id, ann, .. } = paired_team()
-    save_entry(ann, id, Hours { ..daily("14:30", "20:30"), zone: "Asia/Kolkata" })
+    ann.saves_hours(id, Hours { ..daily("14:30", "20:30"), zone: "Asia/Kolkata" })
     expect ann.open_tab("/").texts(css(".duties .times")) == ["14:30–20:30"]
   })
 }
@@ -38,10 +37,9 @@ test "shifts in two campaigns clash if they overlap, but not if they only touch"
   play(() => {
     Team { ann, cy, .. } = paired_team()
     id = add_campaign(gale)
-    save_entry(ann, id, daily("09:00", "21:00"))
-    save_entry(cy, id, daily("06:00", "18:00"))
-    send_ask(id, ann, "cy")
-    send_accept(id, cy, "ann")
+    ann.saves_hours(id, daily("09:00", "21:00"))
+    cy.saves_hours(id, daily("06:00", "18:00"))
+    ann.pairs_with(id, cy)
 
     tab = ann.open_tab("/")
     expect tab.texts(css(".duties a"))[..3] == ["Jezero, day 1", "Gale, day 1", "Jezero, day 2"]

@@ -1,12 +1,12 @@
 import test_tabs { BrowserTab, css }
 import server/scenarios { wait }
 import ../share/campaign { Campaign, Timing }
-import ./helpers/accounts { joined, signed_in }
+import ./helpers/accounts { signed_in }
 import ./helpers/lead { add_jezero }
+import ./helpers/member { invited }
 import ./helpers/samples { jezero }
 import ./main { play }
 import ./matches { Team, mobility_team }
-import ./partnerships { send_accept, send_ask }
 import ./setup
 
 with scenarios
@@ -24,7 +24,7 @@ test "the table and the chart show each shift, even across midnight" with test_t
   play(() => {
     _ = add_jezero()
     wait(52h)
-    tab = joined("ann").open_tab("/")
+    tab = invited("ann").open_tab("/")
     tab.click("Jezero")
     expect tab.texts(css("tbody td:nth-child(2)"))[3..6]
       == ["Fri, Mar 5", "Sat, Mar 6", "Mon, Mar 8"]
@@ -42,13 +42,13 @@ test "the table and the chart show each shift, even across midnight" with test_t
 test "the list of campaigns tells each planner where they stand" with test_tabs {
   play(() => {
     Team { id, ann, bo, cy } = mobility_team()
-    expect joined("di").open_tab("/").is_visible("You haven't joined")
+    expect invited("di").open_tab("/").is_visible("You haven't joined")
     tab = ann.open_tab("/")
     expect tab.is_visible("Mobility, no partner yet") and tab.is_visible("Not started")
-    for asker in [bo, cy] { send_ask(id, asker, "ann") }
+    for asker in [bo, cy] { asker.asks_to_pair(id, ann) }
     wait(5s)
     expect tab.is_visible("2 planners have asked you")
-    send_accept(id, ann, "cy")
+    ann.agrees_to_pair(id, cy)
     wait(5s)
     expect tab.is_visible("Mobility, with cy")
   })

@@ -3,17 +3,17 @@ import test_tabs { css }
 import server/scenarios { move_clock, stored_rows, wait }
 import ../share/hours { Hours, TimeOff }
 import ./account
-import ./entries { entered }
 import ./helpers/accounts { signed_in }
 import ./helpers/lead { add_jezero, change_campaign, who_covers }
+import ./helpers/member { entered }
 import ./helpers/old_accounts { disable_the_old_way, play_with_old_accounts }
 import ./helpers/samples { daily, date, jezero, window }
 import ./helpers/scenes { tones }
 import ./main { play }
 import ./matches { Team }
-import ./partnerships { paired_team, send_accept, send_ask }
+import ./partnerships { paired_team }
 import ./people
-import ./rosters { partner_id, roster_text }
+import ./rosters { roster_text }
 import ./setup
 
 with scenarios
@@ -21,8 +21,7 @@ with scenarios
 test "a team lead sees what the pairs cover between them, and who is still looking" with test_tabs {
   play(() => {
     Team { id, cy, .. } = paired_team()
-    send_ask(id, entered(id, "di", daily("18:00", "00:00")), "cy")
-    send_accept(id, cy, "di")
+    entered(id, "di", daily("18:00", "00:00")).pairs_with(id, cy)
     _ = entered(id, "ed", daily("03:00", "15:00"), "Arm")
     wait(25h)
 
@@ -58,7 +57,7 @@ test "planners who tie are in alphabetical order, in a ranking and on a lead's s
 test "only a team lead sees the coverage, splits a pair or takes a planner out" with test_tabs {
   play(() => {
     Team { id, ann, bo, cy } = paired_team()
-    (lead, ann_id, bo_id) = (signed_in("admin"), partner_id(id, bo), partner_id(id, ann))
+    (lead, ann_id, bo_id) = (signed_in("admin"), bo.partner_id(id), ann.partner_id(id))
     expect cy.send(Server.coverage.by_specialty(id)) fails e and e.kind is :forbidden
     expect cy.send(Server.coverage.split_pair(id, ann_id, bo_id)) fails e and e.kind is :forbidden
     expect cy.send(Server.coverage.remove_planner(id, bo_id)) fails e and e.kind is :forbidden
@@ -81,7 +80,7 @@ test "a planner who is disabled gives up their seat and their hours, even in a f
   play(() => {
     Team { id, ann, .. } = paired_team()
     wait(delay)
-    signed_in("admin").send(Server.people.set_disabled(partner_id(id, ann), true))
+    signed_in("admin").send(Server.people.set_disabled(ann.partner_id(id), true))
     expect roster_text(id, ann) == "" and who_covers(id) == covered
     expect stored_rows("hours").size == 2
   })
@@ -91,8 +90,8 @@ test "an account that an earlier release disabled stays in a finished campaign, 
   play_with_old_accounts(() => {
     Team { id, ann, .. } = paired_team()
     wait(9 * 24h)
-    disable_the_old_way(partner_id(id, ann))
-    signed_in("admin").send(Server.people.set_disabled(partner_id(id, ann), true))
+    disable_the_old_way(ann.partner_id(id))
+    signed_in("admin").send(Server.people.set_disabled(ann.partner_id(id), true))
     change_campaign(id, campaign => { campaign.name = "Gale" })
     expect roster_text(id, ann) == "MMMPPP.."
 
@@ -106,7 +105,7 @@ test "a finished campaign's times stay fixed, even if one of its pair has been d
   play_with_old_accounts(() => {
     Team { id, ann, .. } = paired_team()
     wait(9 * 24h)
-    disable_the_old_way(partner_id(id, ann))
+    disable_the_old_way(ann.partner_id(id))
     expect change_campaign(id, campaign => {
       campaign.timing.first_date = date("2027-04-01")
     }) fails e and e.message.contains("the times are fixed")
@@ -133,8 +132,7 @@ test "the longest campaign works with ten pairs, whose hours have as many parts 
     id = add_jezero()
     for pair in 0..10 {
       asked = entered(id, "bo{pair}", hours)
-      send_ask(id, entered(id, "ann{pair}", hours), "bo{pair}")
-      send_accept(id, asked, "ann{pair}")
+      entered(id, "ann{pair}", hours).pairs_with(id, asked)
     }
 
     // Each invitation signed the admin in again, which would have ended an earlier session.

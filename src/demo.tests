@@ -1,23 +1,16 @@
 // A campaign of a realistic size, to look at in screenshots:
 //
 //     echo 'demo().maya.open_tab("/").screenshot("home")' | stet eval src/main.stet
-import server/scenarios { TestClient, anonymous, checkpoint }
-import ../share/campaign { Campaign, Drift, ShiftLength, Specialty, Timing }
+import ../share/campaign { Campaign, Drift, ShiftLength, Timing }
 import ../share/hours { Hours, TimeOff }
-import ./account { UserName }
 import ./agenda
-import ./entries { save_entry }
-import ./helpers/accounts { mailed_code, signed_in }
 import ./helpers/lead { add_campaign }
+import ./helpers/member { Member, entered }
 import ./helpers/samples { at, daily, date }
-import ./partnerships { send_accept, send_ask }
-import ./people
-import ./reset
-import ./rosters { partner_id }
 import ./shifts_off
 import ./stand_ins
 
-pub data Demo { id: Text, maya: TestClient, priya: TestClient }
+pub data Demo { id: Text, maya: Member, priya: Member }
 
 const pasadena = "America/Los_Angeles"
 
@@ -27,20 +20,19 @@ pub fn demo() -> Demo {
   id = add_campaign(delta_traverse())
   holiday = TimeOff { id: 1, first: date("2027-04-05"), last: date("2027-04-07") }
   maya =
-    enrolled(id, "Maya Okafor", Hours { ..local(pasadena, "05:00", "23:00"), time_off: [holiday] })
-  priya = enrolled(id, "Priya Raman", local(pasadena, "11:00", "04:00"))
-  tomas = enrolled(id, "Tomas Iglesias", local("Europe/Madrid", "07:00", "23:30"))
-  lena = enrolled(id, "Lena Marchetti-Dubois", local("Europe/Paris", "06:00", "00:00"))
-  _ = enrolled(id, "Jun Watanabe", local("Australia/Sydney", "06:00", "23:00"))
-  _ = enrolled(id, "Sam Whitfield", local(pasadena, "07:00", "20:00"))
-  _ = enrolled(id, "Noor Haddad", local(pasadena, "07:00", "22:00"), "Robotic arm")
-  send_ask(id, priya, "Lena Marchetti-Dubois")
-  send_accept(id, lena, "Priya Raman")
-  send_ask(id, tomas, "Maya Okafor")
+    entered(id, "Maya Okafor", Hours { ..local(pasadena, "05:00", "23:00"), time_off: [holiday] })
+  priya = entered(id, "Priya Raman", local(pasadena, "11:00", "04:00"))
+  tomas = entered(id, "Tomas Iglesias", local("Europe/Madrid", "07:00", "23:30"))
+  lena = entered(id, "Lena Marchetti-Dubois", local("Europe/Paris", "06:00", "00:00"))
+  _ = entered(id, "Jun Watanabe", local("Australia/Sydney", "06:00", "23:00"))
+  _ = entered(id, "Sam Whitfield", local(pasadena, "07:00", "20:00"))
+  _ = entered(id, "Noor Haddad", local(pasadena, "07:00", "22:00"), "Robotic arm")
+  priya.pairs_with(id, lena)
+  tomas.asks_to_pair(id, maya)
   free = priya.send(Server.stand_ins.offered(id))
       .first_where(it => it.planner.name == "Maya Okafor")
     else panic("Maya can't stand in")
-  priya.send(Server.stand_ins.ask(id, partner_id(id, priya), free.planner.id, free.days))
+  priya.send(Server.stand_ins.ask(id, priya.partner_id(id), free.planner.id, free.days))
   asked = maya.send(Server.stand_ins.waiting(id)).map(it => it.asked)
   maya.send(Server.stand_ins.accept(id, asked[..asked.size / 2]))
   duties = priya.send(Server.agenda.mine())
@@ -69,17 +61,3 @@ fn delta_traverse() -> Campaign {
 }
 
 fn local(zone: Str, from: Str, until: Str) -> Hours { Hours { ..daily(from, until), zone } }
-
-fn enrolled(
-  id: Str,
-  name: UserName,
-  hours: Hours,
-  specialty: Specialty = "Mobility",
-) -> TestClient {
-  (login, since) = (name.cut(' ').0.lower_ascii(), checkpoint())
-  signed_in("admin").send(Server.people.invite(name, "{login}@example.com", :planner))
-  anonymous().send(Server.reset.set_password(mailed_code(login, since), "a-password"))
-  planner = signed_in(login)
-  save_entry(planner, id, hours, specialty)
-  planner
-}

@@ -1,26 +1,14 @@
 import test_tabs { css }
-import server/scenarios { TestClient, kill, start, stored_rows, wait }
-import ./helpers/accounts { joined }
+import server/scenarios { kill, start, stored_rows, wait }
 import ./helpers/lead { add_jezero, change_campaign, who_covers }
+import ./helpers/member { entered, invited }
 import ./helpers/samples { daily, day_numbers }
 import ./helpers/scenes { wait_until }
 import ./main { play }
 import ./matches { Team }
-import ./worked_days { listed_days, meridiani_team }
+import ./worked_days { meridiani_team }
 
 with scenarios
-
-// Makes someone an account, and enters them in the campaign.
-pub fn entered(id: Str, name: Str, hours: Hours, specialty: Specialty = "Mobility") -> TestClient {
-  planner = joined(name)
-  save_entry(planner, id, hours, specialty)
-  planner
-}
-
-pub fn save_entry(planner: TestClient, id: Str, hours: Hours, specialty: Specialty = "Mobility") {
-  change = Edit.of(planner.send(Server.entries.mine(id)), some(Entry { specialty, hours }))
-  _ = planner.send(Server.entries.save(id, change))
-}
 
 test "an entry belongs to one planner in one campaign, and outlasts a restart" {
   play(() => {
@@ -30,16 +18,16 @@ test "an entry belongs to one planner in one campaign, and outlasts a restart" {
     start([])
     expect day_numbers(ann.send(Server.entries.my_fit(id))?.workable else []) == [4, 5, 6]
     expect ann.send(Server.entries.mine(other_id)) is none
-    expect joined("bo").send(Server.entries.mine(id)) is none
+    expect invited("bo").send(Server.entries.mine(id)) is none
   })
 }
 
 test "an entry needs a real campaign, specialty and time zone" {
   play(() => {
-    (id, ann, hours) = (add_jezero(), joined("ann"), daily("09:00", "18:00"))
-    expect save_entry(ann, "nothing", hours) fails e and e.kind is :not_found
-    expect save_entry(ann, id, hours, "Catering") fails e and e.message.contains("specialties")
-    expect save_entry(ann, id, Hours { ..hours, zone: "Mars" }) fails e
+    (id, ann, hours) = (add_jezero(), invited("ann"), daily("09:00", "18:00"))
+    expect ann.saves_hours("nothing", hours) fails e and e.kind is :not_found
+    expect ann.saves_hours(id, hours, "Catering") fails e and e.message.contains("specialties")
+    expect ann.saves_hours(id, Hours { ..hours, zone: "Mars" }) fails e
       and e.message.contains("time zone")
   })
 }
@@ -49,7 +37,7 @@ test "hours from a form that's out of date don't overwrite newer ones" {
     id = add_jezero()
     ann = entered(id, "ann", daily("09:00", "18:00"))
     as_it_was = ann.send(Server.entries.mine(id))
-    save_entry(ann, id, daily("06:00", "18:00"))
+    ann.saves_hours(id, daily("06:00", "18:00"))
     late = Edit.of(as_it_was, some(Entry { specialty: "Arm", hours: daily("09:00", "18:00") }))
     expect ann.send(Server.entries.save(id, late)) fails e and e.code == "changed_elsewhere"
   })
@@ -70,7 +58,7 @@ test "a planner can leave a campaign that has finished, but nobody joins one" {
 
 test "a planner sees what their hours cover as they type, and then joins" with test_tabs {
   play(() => {
-    (id, ann) = (add_jezero(), joined("ann"))
+    (id, ann) = (add_jezero(), invited("ann"))
     tab = ann.open_tab("/campaigns/{id}")
     tab.click("Give your hours")
     expect tab.is_visible("You can work 3 of the 8 days to come")
@@ -96,7 +84,7 @@ test "a planner sees what their hours cover as they type, and then joins" with t
 
 test "the hours form says that a team lead could work out your hours" with test_tabs {
   play(() => {
-    tab = joined("ann").open_tab("/campaigns/{add_jezero()}/hours")
+    tab = invited("ann").open_tab("/campaigns/{add_jezero()}/hours")
     expect tab.has_text(css("aside"), "A team lead could work out your hours by moving the shifts.")
   })
 }
@@ -155,14 +143,14 @@ test "a planner leaves a finished campaign from its hours screen, and can change
     tab.click("My hours")
     expect not tab.is_visible("Leave campaign")
 
-    expect who_covers(id) == "bo ann ann bo" and listed_days(id, bo) == [4]
+    expect who_covers(id) == "bo ann ann bo" and bo.listed_days(id) == [4]
     for planner in [copy ann, copy bo] {
-      expect save_entry(planner, id, daily("09:00", "18:00")) fails e
+      expect planner.saves_hours(id, daily("09:00", "18:00")) fails e
         and e.message == "This campaign has finished."
     }
 
     wait_until(13, "19:00")
-    expect listed_days(id, bo).is_empty()
+    expect bo.listed_days(id).is_empty()
     change_campaign(id, campaign => { campaign.timing.day_count = 6 })
     expect who_covers(id) == "bo ann ann bo . ."
   })

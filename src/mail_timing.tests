@@ -2,11 +2,13 @@
 import server/scenarios { checkpoint, set_peer, wait }
 import ../share/day_lists
 import ./campaigns
+import ./helpers/member { Member, entered }
+import ./helpers/samples { daily, shift_on }
 import ./helpers/scenes { succeeds }
 import ./main { play }
-import ./partnerships { send_accept, send_ask }
-import ./shifts_off { Trio, elysium_trio, shift_on, take_day_off }
-import ./stand_ins { AskedDay, Member, member, pair_up }
+import ./partnerships
+import ./shifts_off { Trio, elysium_trio }
+import ./stand_ins { AskedDay }
 
 with scenarios
 
@@ -26,9 +28,9 @@ table Kind      | reader: Str | ending: Str {
 fn ready_for(kind: Kind) -> (Trio, Member) {
   trio = elysium_trio()
   (Trio { id, ann, cy, .. }, days) = (copy trio, [Size(1), 2, 3, 4])
-  di = member(id, "di", "09:00", "17:00")
+  di = entered(id, "di", daily("09:00", "17:00"))
   if kind.ending.ends_with(" on") {
-    for day in days { take_day_off(id, ann, day) }
+    for day in days { ann.takes_off(id, day) }
     if kind is not :asked { ann.asks(id, cy, days) }
     if kind is :lost | :released { cy.accepts(id, days) }
   }
@@ -41,13 +43,13 @@ fn make_happen(trio: Trio, di: Member, kind: Kind, day: Size) {
   Trio { id, ann, bo, cy } = trio
   match kind {
     :partner_asked => {
-      di.client.send(Server.partnerships.withdraw(id, cy.id))
-      send_ask(id, di.client, "cy")
+      di.send(Server.partnerships.withdraw(id, cy.id))
+      di.asks_to_pair(id, cy)
     }
-    :roster => take_day_off(id, ann, day)
+    :roster => ann.takes_off(id, day)
     :ended => {
-      if day > 1 { pair_up(id, bo, ann) }
-      ann.client.send(Server.partnerships.end(id, bo.id))
+      if day > 1 { bo.pairs_with(id, ann) }
+      ann.send(Server.partnerships.end(id, bo.id))
     }
     :asked => ann.asks(id, cy, [day])
     :accepted => cy.accepts(id, [day])
@@ -162,14 +164,15 @@ test "a colleague is mailed and shown just the days that they can still accept" 
     Trio { id, ann, bo, cy } = elysium_trio()
     asked = [Size(1), 2, 3, 4, 5, 6].filter(day => day == days.0 or day == days.1)
     for day in asked {
-      take_day_off(id, if day <= 4 { ann } else { bo }, day)
+      planner = if day <= 4 { ann } else { bo }
+      planner.takes_off(id, day)
     }
 
     lines = mail_for_request(asked[0], minutes_before, is_relay_down, () => ann.asks(id, cy, asked))
-    counted = cy.client.send(Server.campaigns.one(id)).my_place?.days_asked
+    counted = cy.send(Server.campaigns.one(id)).my_place?.days_asked
     accepted = asked.filter(day => {
       answer = AskedDay { asker_id: ann.id, day: day - 1, shift: shift_on(day) }
-      succeeds(() => cy.client.send(Server.stand_ins.accept(id, [answer])), allowed: :invalid)
+      succeeds(() => cy.send(Server.stand_ins.accept(id, [answer])), allowed: :invalid)
     })
 
     expect counted == accepted.size and lines.size == min(accepted.size, 1)
@@ -184,11 +187,10 @@ test "a planner is mailed and shown a request to be partners only if they can st
 ) {
   play(() => {
     Trio { id, ann, bo, cy } = elysium_trio()
-    bo.client.send(Server.partnerships.end(id, ann.id))
-    lines =
-      mail_for_request(day, minutes_before, is_relay_down, () => send_ask(id, ann.client, "cy"))
-    counted = cy.client.send(Server.campaigns.one(id)).my_place?.requests_waiting
-    count = if succeeds(() => send_accept(id, cy.client, "ann"), allowed: :invalid) { 1 } else { 0 }
+    bo.send(Server.partnerships.end(id, ann.id))
+    lines = mail_for_request(day, minutes_before, is_relay_down, () => ann.asks_to_pair(id, cy))
+    counted = cy.send(Server.campaigns.one(id)).my_place?.requests_waiting
+    count = if succeeds(() => cy.agrees_to_pair(id, ann), allowed: :invalid) { 1 } else { 0 }
     expect lines.size == count and counted == count
   })
 }

@@ -1,7 +1,8 @@
 // Scenes run the real main on a simulated network, disk and clock.
 import server/scenarios
-import ./demo { demo }                           // so that stet eval has it
-import ./helpers/accounts { joined, signed_in }  // and these
+import ./demo { demo }                   // so that stet eval has it
+import ./helpers/accounts { signed_in }  // and this
+import ./helpers/member { invited }      // and this
 
 // Put any settings that the server needs here, as in "LIMIT=5".
 pub fn scene_settings() -> List<Text> {

@@ -1,15 +1,14 @@
 import test_tabs { css }
-import server/scenarios { TestClient, wait }
-import ./entries { entered }
-import ./helpers/accounts { joined }
+import server/scenarios { wait }
 import ./helpers/lead { add_jezero }
+import ./helpers/member { Member, entered, invited }
 import ./helpers/samples { daily }
 import ./helpers/scenes { tones }
 import ./main { play }
 
 with scenarios
 
-pub data Team { id: Text, ann: TestClient, bo: TestClient, cy: TestClient }
+pub data Team { id: Text, ann: Member, bo: Member, cy: Member }
 
 // Three Mobility planners in Jezero. Ann can work days 1, 2 and 3, Bo 3, 4, 5 and 6, and Cy 1, 2
 // and 8. None of them can work day 7.
@@ -56,7 +55,7 @@ test "someone who hasn't joined sees no planners, and nor does the only one of a
     with test_tabs {
   play(() => {
     id = mobility_team().id
-    stranger = joined("mal")
+    stranger = invited("mal")
     expect stranger.send(Server.matches.list(id)).is_empty()
     expect stranger.open_tab("/campaigns/{id}/partner").is_visible("Give your hours")
     tab = entered(id, "di", daily("09:00", "18:00"), "Arm").open_tab("/campaigns/{id}/partner")

@@ -5,17 +5,17 @@ import ./helpers/lead { change_campaign }
 import ./helpers/scenes { mail_to, wait_until }
 import ./main { play }
 import ./matches { Team, mobility_team }
-import ./partnerships { offer, paired_team, send_ask }
-import ./rosters { partner_id }
-import ./shifts_off { Trio, elysium_trio, take_day_off }
+import ./partnerships { paired_team }
+import ./rosters
+import ./shifts_off { Trio, elysium_trio }
 
 with scenarios
 
 test "a request is mailed, even across a restart, unless it's withdrawn first" {
   play(() => {
-    (Team { id, ann, .. }, since) = (mobility_team(), checkpoint())
-    for name in ["bo", "cy"] { send_ask(id, ann, name) }
-    ann.send(Server.partnerships.withdraw(id, offer(id, ann, "cy").value.planner_id))
+    (Team { id, ann, bo, cy }, since) = (mobility_team(), checkpoint())
+    for asked in [copy bo, copy cy] { ann.asks_to_pair(id, asked) }
+    ann.send(Server.partnerships.withdraw(id, cy.id))
     kill()
     start([])
     wait(10m)
@@ -28,7 +28,7 @@ test "a partner gets one mail for a run of swaps, and another when the partnersh
   play(() => {
     Team { id, ann, .. } = paired_team()
     wait(10m)
-    (since, bo_id) = (checkpoint(), partner_id(id, ann))
+    (since, bo_id) = (checkpoint(), ann.partner_id(id))
     for to_me in [false, true, false] { ann.send(Server.rosters.assign(id, bo_id, 2, to_me)) }
     wait(10m)
     expect mail_to("bo", since) == (1, "Jezero: you have a new roster with ann.")
@@ -56,10 +56,10 @@ test "a change gets a mail of its own if the relay has yet to confirm the last o
   play(() => {
     (Trio { id, ann, .. }, since) = (elysium_trio(), checkpoint())
     set_peer("smtp", :slow(40s))
-    take_day_off(id, ann, 2)
+    ann.takes_off(id, 2)
     wait(gap)
     since_second = checkpoint()
-    take_day_off(id, ann, 3)
+    ann.takes_off(id, 3)
     wait(10m)
     expect mail_to("bo", since) == (count, "Elysium: you have a new roster with ann.")
     expect mail_to("bo", since_second).0 == 1
@@ -70,14 +70,14 @@ test "a request to be partners isn't mailed or counted once the campaign has fin
     with test_tabs {
   play(() => {
     Trio { id, ann, bo, cy } = elysium_trio()
-    bo.client.send(Server.partnerships.end(id, ann.id))
+    bo.send(Server.partnerships.end(id, ann.id))
     wait_until(15, "23:17")
     since = checkpoint()
-    send_ask(id, ann.client, "cy")
-    tab = cy.client.open_tab("/campaigns/{id}")
+    ann.asks_to_pair(id, cy)
+    tab = cy.open_tab("/campaigns/{id}")
     expect tab.texts(css(".subnav .badge")) == ["1 asked"]
     wait_until(15, "23:20")
-    expect cy.client.send(Server.campaigns.one(id)).my_place?.requests_waiting == 0
+    expect cy.send(Server.campaigns.one(id)).my_place?.requests_waiting == 0
     wait(10m)
     expect tab.texts(css(".subnav .badge")).is_empty() and mail_to("cy", since).0 == 0
   })

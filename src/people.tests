@@ -1,6 +1,7 @@
 import test_tabs
 import server/scenarios { anonymous, checkpoint }
-import ./helpers/accounts { id_of, invited, mailed_code, signed_in }
+import ./helpers/accounts { id_of, mailed_code, signed_in }
+import ./helpers/member { invited }
 import ./main { play }
 import ./people
 import ./reset
@@ -27,7 +28,7 @@ test "an admin invites a team lead, demotes them, and disables them" with scenar
 
 test "a team lead can't give a role, or change their equals or an admin" with scenarios {
   play(() => {
-    ((ann, _), _) = (invited("ann", :lead), invited("bo", :lead))
+    (ann, _) = (invited("ann", :lead), invited("bo", :lead))
     inviting = Server.people.invite("cy", "cy@example.com", :lead)
     expect ann.send(inviting) fails e and e.kind is :forbidden
     for person in ann.send(Server.people.list()) {
@@ -38,9 +39,9 @@ test "a team lead can't give a role, or change their equals or an admin" with sc
 
 test "an admin can disable another, even the first, but not themselves" with scenarios {
   play(() => {
-    ((ann, ann_id), first) = (invited("ann", :admin), signed_in("admin"))
-    ann.send(Server.people.set_disabled(id_of(ann, "admin"), true))
+    (ann, first) = (invited("ann", :admin), signed_in("admin"))
+    ann.send(Server.people.set_disabled(id_of(ann.client, "admin"), true))
     expect first.send(Server.people.list()) fails e and e.kind is :signed_out
-    expect ann.send(Server.people.set_disabled(ann_id, true)) fails e and e.kind is :forbidden
+    expect ann.send(Server.people.set_disabled(ann.id, true)) fails e and e.kind is :forbidden
   })
 }

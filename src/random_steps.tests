@@ -3,13 +3,13 @@ import calls { Seen }
 import server/scenarios { TestClient, wait }
 import ./agenda
 import ./coverage
-import ./entries { save_entry }
 import ./helpers/accounts { signed_in }
 import ./helpers/lead { takers_in }
+import ./helpers/member { Member }
 import ./helpers/samples { Slot, between, jezero }
 import ./main { play }
 import ./matches { Offer, Team, mobility_team }
-import ./partnerships { offer, send_ask }
+import ./partnerships
 import ./rosters
 import ./shifts
 import ./shifts_off
@@ -31,7 +31,7 @@ type Action =
 
 data Step { who: Who, other: Who, action: Action }
 
-data Person { client: TestClient, id: Text, from: Slot, until: Slot, days_off: List<Int> = [] }
+data Person { member: Member, from: Slot, until: Slot, days_off: List<Int> = [] }
 
 // The first shift fills slots 3 and 4, and each is one slot later than the last.
 fn Person.can_work(self, day: Int) -> Bool {
@@ -40,29 +40,29 @@ fn Person.can_work(self, day: Int) -> Bool {
 }
 
 fn take_step(id: Str, edit people: List<Person>, step: Step) {
-  (client, other_id) = (copy people[step.who].client, copy people[step.other].id)
-  listed = client.send(Server.matches.list(id)).map(it => it.offer)
+  (me, other_id) = (copy people[step.who].member, copy people[step.other].member.id)
+  listed = me.send(Server.matches.list(id)).map(it => it.offer)
   seen = Seen.of(listed.first_where(it => it.planner_id == other_id)
     else Offer { planner_id: other_id, days_together: 0 })
   match step.action {
-    :ask => client.send(Server.partnerships.ask(id, seen))
-    :accept => client.send(Server.partnerships.accept(id, seen))
-    :decline => client.send(Server.partnerships.decline(id, other_id))
-    :withdraw => client.send(Server.partnerships.withdraw(id, other_id))
-    :end => client.send(Server.partnerships.end(id, other_id))
-    :even_out => client.send(Server.rosters.even_out(id, other_id))
-    :assign(day, to_me) => client.send(Server.rosters.assign(id, other_id, day, to_me))
+    :ask => me.send(Server.partnerships.ask(id, seen))
+    :accept => me.send(Server.partnerships.accept(id, seen))
+    :decline => me.send(Server.partnerships.decline(id, other_id))
+    :withdraw => me.send(Server.partnerships.withdraw(id, other_id))
+    :end => me.send(Server.partnerships.end(id, other_id))
+    :even_out => me.send(Server.rosters.even_out(id, other_id))
+    :assign(day, to_me) => me.send(Server.rosters.assign(id, other_id, day, to_me))
     :take_off(day) => {
-      client.send(Server.shifts_off.take_off(id, day, shifts.of(jezero().timing)[day]))
+      me.send(Server.shifts_off.take_off(id, day, shifts.of(jezero().timing)[day]))
       people[step.who].days_off.push(day)
     }
     :cancel_off(day) => {
-      client.send(Server.shifts_off.cancel(id, shifts.of(jezero().timing)[day]))
+      me.send(Server.shifts_off.cancel(id, shifts.of(jezero().timing)[day]))
       people[step.who].days_off.retain(it => it != day)
     }
     :let_a_day_pass => wait(27h)
     :set_hours(from, until) => {
-      save_entry(client, id, between(from, until))
+      me.saves_hours(id, between(from, until))
       people[step.who].from = from
       people[step.who].until = until
     }
@@ -70,16 +70,16 @@ fn take_step(id: Str, edit people: List<Person>, step: Step) {
 }
 
 fn check_what_is_shown(id: Str, people: [Person], me: Person, begun: Int) {
-  for found in me.client.send(Server.matches.list(id)) {
-    other = people.first_where(it => it.id == found.offer.planner_id) else never
+  for found in me.member.send(Server.matches.list(id)) {
+    other = people.first_where(it => it.member.id == found.offer.planner_id) else never
     covered = List.filled_by(8, day => day >= begun and (me.can_work(day) or other.can_work(day)))
     expect found.offer.days_together == covered.count(it => it)
   }
 
-  roster = me.client.send(Server.rosters.mine(id)) else return
-  partner = people.first_where(it => it.id == roster.partner_id) else never
-  theirs = partner.client.send(Server.rosters.mine(id)) else panic("the partner has no roster")
-  expect theirs.partner_id == me.id and partner.id != me.id
+  roster = me.member.send(Server.rosters.mine(id)) else return
+  partner = people.first_where(it => it.member.id == roster.partner_id) else never
+  theirs = partner.member.send(Server.rosters.mine(id)) else panic("the partner has no roster")
+  expect theirs.partner_id == me.member.id and partner.member.id != me.member.id
   for day in begun..8 {
     expect match (roster.days[day].taker, theirs.days[day].taker) {
       (:first, :second) => me.can_work(day)
@@ -94,7 +94,7 @@ const names: List<Text> = ["ann", "bo", "cy"]
 
 // Three planners make at most one pair, so a day has at most one taker. This is "" if it has none.
 fn taker_of(id: Str, people: [Person], day: Int) -> Text {
-  at = people.find_where(it => it.client.send(Server.rosters.mine(id))?.days[day].taker == :first)
+  at = people.find_where(it => it.member.send(Server.rosters.mine(id))?.days[day].taker == :first)
   at.map(i => names[i]) else ""
 }
 
@@ -104,7 +104,7 @@ fn check_the_past(id: Str, people: [Person], lead: TestClient, worked_by: [Text]
   expect takers_in(cover)[..worked_by.size] == worked_by
   expect cover.covered[..worked_by.size] == worked_by.map(name => name != "")
   for i, person in people {
-    begun = person.client.send(Server.agenda.mine()).filter(duty => duty.day < worked_by.size)
+    begun = person.member.send(Server.agenda.mine()).filter(duty => duty.day < worked_by.size)
     expect begun.size == if worked_by.last() == names[i] { 1 } else { 0 }
   }
 }
@@ -115,13 +115,13 @@ test "whatever the planners do, their rankings and rosters fit their hours" (ste
   play(() => {
     Team { id, ann, bo, cy } = mobility_team()
     var people: List<Person> = [
-      Person { client: ann, id: offer(id, bo, "ann").value.planner_id, from: 3, until: 7 },
-      Person { client: bo, id: offer(id, ann, "bo").value.planner_id, from: 5, until: 2 },
-      Person { client: cy, id: offer(id, ann, "cy").value.planner_id, from: 2, until: 6 },
+      Person { member: ann, from: 3, until: 7 },
+      Person { member: bo, from: 5, until: 2 },
+      Person { member: cy, from: 2, until: 6 },
     ]
 
     // With requests already waiting, most runs get as far as a partnership.
-    for (asker, name) in [(ann, "bo"), (bo, "cy"), (cy, "ann")] { send_ask(id, asker, name) }
+    for (asker, asked) in [(ann, bo), (bo, cy), (cy, ann)] { asker.asks_to_pair(id, asked) }
 
     lead = signed_in("admin")
     var worked_by = List<Text>()

@@ -1,18 +1,18 @@
 import tasks
 import test_tabs { css }
-import server/scenarios { TestClient, kill, start, wait }
-import ./entries { save_entry }
+import server/scenarios { kill, start, wait }
+import ./helpers/member { Member }
 import ./helpers/samples { Slot, between, daily }
 import ./helpers/scenes { tones }
 import ./main { play }
 import ./matches { Team, mobility_team }
-import ./partnerships { offer, paired_team, send_accept, send_ask }
+import ./partnerships { paired_team }
 
 with scenarios
 
 // A planner's roster, with M for a day of their own, P for their partner's and a dot for an open
 // one.
-pub fn roster_text(id: Str, planner: TestClient) -> Text {
+pub fn roster_text(id: Str, planner: Member) -> Text {
   days = planner.send(Server.rosters.mine(id))?.days else []
   days.map(day => letter_for(day.taker)).join("")
 }
@@ -37,7 +37,7 @@ test "new hours pass a day to the partner, open one and fill one, but leave the 
   play(() => {
     Team { id, ann, .. } = paired_team()
     wait(25h)
-    save_entry(ann, id, daily("06:00", "12:00"))
+    ann.saves_hours(id, daily("06:00", "12:00"))
     expect roster_text(id, ann) == "M.PPPP.M"
     wait(10 * 24h)
     expect roster_text(id, ann) == "M.PPPP.M"
@@ -48,8 +48,7 @@ test "a pair that forms late isn't given the days that have passed" {
   play(() => {
     Team { id, ann, bo, .. } = mobility_team()
     wait(52h)
-    send_ask(id, ann, "bo")
-    send_accept(id, bo, "ann")
+    ann.pairs_with(id, bo)
     expect roster_text(id, ann) == "..MPPP.."
   })
 }
@@ -57,18 +56,14 @@ test "a pair that forms late isn't given the days that have passed" {
 test "a partnership and its roster are saved together, even if the server crashes" {
   play(() => {
     Team { id, ann, bo, .. } = mobility_team()
-    send_ask(id, ann, "bo")
-    accepting = Server.partnerships.accept(id, offer(id, bo, "ann"))
-    same_call = bo.with_header("idempotency-key", "accept")
+    ann.asks_to_pair(id, bo)
+    accepting = Server.partnerships.accept(id, bo.offer(id, ann))
+    same_call = bo.client.with_header("idempotency-key", "accept")
     _ = simulate(() => same_call.post_call(accepting))
     same_call.send(accepting)
     wait(52h)
     expect roster_text(id, ann) == "MMMPPP.."
   })
-}
-
-pub fn partner_id(id: Str, planner: TestClient) -> Text {
-  planner.send(Server.rosters.mine(id))?.partner_id else panic("they have no partner")
 }
 
 test "a day can't go to someone who can't work it, or change once it has begun" {
@@ -83,7 +78,7 @@ test "a day can't go to someone who can't work it, or change once it has begun" 
   play(() => {
     Team { id, ann, .. } = paired_team()
     wait(79h)
-    expect ann.send(Server.rosters.assign(id, partner_id(id, ann), day, to_me)) fails e
+    expect ann.send(Server.rosters.assign(id, ann.partner_id(id), day, to_me)) fails e
       and e.message == message
   })
 }
@@ -91,10 +86,9 @@ test "a day can't go to someone who can't work it, or change once it has begun" 
 test "evening out undoes a swap, and leaves the other days alone" {
   play(() => {
     Team { id, ann, bo, .. } = mobility_team()
-    for planner in [copy ann, copy bo] { save_entry(planner, id, daily("00:00", "00:00")) }
-    send_ask(id, ann, "bo")
-    send_accept(id, bo, "ann")
-    (agreed, bo_id) = (roster_text(id, ann), partner_id(id, ann))
+    for planner in [copy ann, copy bo] { planner.saves_hours(id, daily("00:00", "00:00")) }
+    ann.pairs_with(id, bo)
+    (agreed, bo_id) = (roster_text(id, ann), ann.partner_id(id))
     ann.send(Server.rosters.assign(id, bo_id, 7, agreed.ends_with("P")))
     expect roster_text(id, ann) != agreed
     ann.send(Server.rosters.even_out(id, bo_id))
@@ -111,16 +105,16 @@ test "with no swaps to undo, evening out changes nothing, whoever asked and whoe
   set_time_limit(2m)
   play(() => {
     Team { id, ann, bo, .. } = mobility_team()
-    save_entry(ann, id, between(anns.0, anns.1))
-    save_entry(bo, id, between(bos.0, bos.1))
-    if does_ann_ask { send_ask(id, ann, "bo") }
-    send_ask(id, bo, "ann")
-    if not does_ann_ask { send_ask(id, ann, "bo") }
+    ann.saves_hours(id, between(anns.0, anns.1))
+    bo.saves_hours(id, between(bos.0, bos.1))
+    if does_ann_ask { ann.asks_to_pair(id, bo) }
+    bo.asks_to_pair(id, ann)
+    if not does_ann_ask { ann.asks_to_pair(id, bo) }
 
     agreed = roster_text(id, ann)
     wait(27h * days_passed)
     for planner in [copy ann, copy bo] {
-      planner.send(Server.rosters.even_out(id, partner_id(id, planner)))
+      planner.send(Server.rosters.even_out(id, planner.partner_id(id)))
       expect roster_text(id, ann) == agreed
     }
   })
@@ -129,7 +123,7 @@ test "with no swaps to undo, evening out changes nothing, whoever asked and whoe
 test "someone outside a pair can't change its roster or end it" {
   play(() => {
     Team { id, ann, cy, .. } = paired_team()
-    bo_id = partner_id(id, ann)
+    bo_id = ann.partner_id(id)
     expect cy.send(Server.rosters.assign(id, bo_id, 2, false)) fails e and e.kind is :forbidden
     expect cy.send(Server.rosters.even_out(id, bo_id)) fails e and e.kind is :forbidden
     expect cy.send(Server.partnerships.end(id, bo_id)) fails e and e.kind is :forbidden
@@ -139,13 +133,13 @@ test "someone outside a pair can't change its roster or end it" {
 test "a day that's handed over just as the partner gives up those hours isn't left with them" {
   play(() => {
     Team { id, ann, bo, .. } = paired_team()
-    handing_over = Server.rosters.assign(id, partner_id(id, ann), 2, false)
+    handing_over = Server.rosters.assign(id, ann.partner_id(id), 2, false)
     simulate(only: [], () => {
       _ = tasks.map_index(2, i => {
         if i == 0 {
           _ = ann.post_call(handing_over)
         } else {
-          save_entry(bo, id, daily("18:00", "06:00"))
+          bo.saves_hours(id, daily("18:00", "06:00"))
         }
       })
 
@@ -180,7 +174,7 @@ test "partners swap the one day that both can work, and even out again" with tes
     tab = ann.open_tab("/campaigns/{id}/partner")
     expect tab.texts(css("tbody button")) == ["Take off", "Take off", "Take off", "Hand over"]
     tab.click("Hand over day 3")
-    save_entry(bo, id, daily("15:00", "07:00"))
+    bo.saves_hours(id, daily("15:00", "07:00"))
     expect roster_text(id, bo) == "PPMMMM.."
 
     wait(1s)
@@ -200,7 +194,7 @@ test "a finished campaign's roster can be read, but not changed" with test_tabs 
     expect tab.texts(css("tbody td:nth-child(4)")).join(" ") == "You You You bo bo bo Open Open"
     expect tab.is_visible("No day to come is open.")
     expect tab.count(css("tbody button")) == 0 and not tab.is_visible("End partnership")
-    bo_id = partner_id(id, ann)
+    bo_id = ann.partner_id(id)
     expect ann.send(Server.partnerships.end(id, bo_id)) fails e
       and e.message == "This campaign has finished."
     expect ann.send(Server.rosters.even_out(id, bo_id)) fails e

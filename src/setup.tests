@@ -2,16 +2,17 @@ import test_tabs { BrowserTab, css }
 import server/scenarios { anonymous, checkpoint, kill, start, wait }
 import ../share/campaign { DayCount }
 import ./campaigns
-import ./entries { save_entry }
-import ./helpers/accounts { joined, signed_in }
+import ./entries
+import ./helpers/accounts { signed_in }
 import ./helpers/lead { change_campaign }
+import ./helpers/member { invited }
 import ./helpers/samples { at, daily, date, jezero }
 import ./helpers/scenes { wait_until }
 import ./main { play }
 import ./matches { Team }
 import ./partnerships { paired_team }
-import ./rosters { partner_id, roster_text }
-import ./shifts_off { Trio, elysium_trio, take_day_off }
+import ./rosters { roster_text }
+import ./shifts_off { Trio, elysium_trio }
 import ./stand_ins
 
 with scenarios
@@ -66,7 +67,7 @@ test "a mistake in a campaign is explained, and nothing is saved" with test_tabs
 
 test "a planner can't add a campaign, and a visitor can't see any" with test_tabs {
   play(() => {
-    ann = joined("ann")
+    ann = invited("ann")
     expect not ann.open_tab("/").is_visible("New campaign")
     expect not ann.open_tab("/new-campaign").is_visible("Create campaign")
     expect ann.send(Server.setup.add(jezero())) fails e and e.kind is :forbidden
@@ -76,7 +77,7 @@ test "a planner can't add a campaign, and a visitor can't see any" with test_tab
 
 test "a time zone is found by its city" {
   play(() => {
-    expect joined("ann").send(Server.zones.search("los ang")) == ["America/Los_Angeles"]
+    expect invited("ann").send(Server.zones.search("los ang")) == ["America/Los_Angeles"]
   })
 }
 
@@ -120,7 +121,7 @@ test "moving the shifts into the past doesn't say that anyone worked them" {
 test "once a pair has worked, only the number of days can change, and their swaps stay" {
   play(() => {
     Team { id, ann, .. } = paired_team()
-    ann.send(Server.rosters.assign(id, partner_id(id, ann), 2, false))
+    ann.send(Server.rosters.assign(id, ann.partner_id(id), 2, false))
     wait(52h)
     expect change_campaign(id, campaign => { campaign.timing.drift.seconds = 1 }) fails e
       and e.message.contains("the times are fixed")
@@ -196,7 +197,7 @@ fn save_start(id: Str, time: Str, zone: Str, day_count: DayCount = 6) {
 // Ann has taken days 2 and 3 off. Cy stands in on day 3, and day 2 is waiting for him.
 fn trio_with_a_stand_in() -> Trio {
   trio = elysium_trio()
-  for day in [2, 3] { take_day_off(trio.id, trio.ann, day) }
+  for day in [2, 3] { trio.ann.takes_off(trio.id, day) }
   trio.ann.asks(trio.id, trio.cy, [2, 3])
   trio.cy.accepts(trio.id, [3])
   wait(10m)
@@ -216,8 +217,8 @@ test "the same start in another zone keeps the stand-ins and waiting days, and m
 
     wait(10m)
     expect ann.roster(id) == "ann . cy ann bo bo" and since.outgoing_calls("MAIL").is_empty()
-    expect ann.client.send(Server.campaigns.one(id)).calendar.zone == "Europe/Paris"
-    cy.client.send(Server.stand_ins.accept(id, seen))
+    expect ann.send(Server.campaigns.one(id)).calendar.zone == "Europe/Paris"
+    cy.send(Server.stand_ins.accept(id, seen))
     expect ann.roster(id) == "ann cy cy ann bo bo"
   })
 }
@@ -234,8 +235,8 @@ test "the same start with fewer days keeps the swaps, but is refused once a shif
   has_split = each(false, true)
   play(() => {
     Trio { id, ann, bo, .. } = elysium_trio()
-    save_entry(bo.client, id, daily("20:00", "08:00"))
-    ann.client.send(Server.rosters.assign(id, bo.id, 0, false))
+    bo.saves_hours(id, daily("20:00", "08:00"))
+    ann.send(Server.rosters.assign(id, bo.id, 0, false))
     expect ann.roster(id) == "bo ann ann ann bo bo"
     wait(10m)
     since = checkpoint()
@@ -245,7 +246,7 @@ test "the same start with fewer days keeps the swaps, but is refused once a shif
     expect since.outgoing_calls("MAIL").size == 2
 
     wait_until(10, "21:00")
-    if has_split { ann.client.send(Server.partnerships.end(id, bo.id)) }
+    if has_split { ann.send(Server.partnerships.end(id, bo.id)) }
     expect save_start(id, "20:00", "UTC", day_count: 5) fails e and e.message == times_are_fixed
   })
 }

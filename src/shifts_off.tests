@@ -3,17 +3,16 @@ import tasks
 import server/scenarios { checkpoint, kill, start, stored_rows, wait }
 import ../share/campaign { Campaign }
 import ../share/hours { Hours, TimeOff }
-import ./entries { Entry, save_entry }
+import ./entries { Entry }
 import ./helpers/accounts { signed_in }
 import ./helpers/lead { add_campaign, change_campaign, who_covers }
-import ./helpers/samples { daily, date, day_numbers, elysium }
+import ./helpers/member { Member, entered }
+import ./helpers/samples { daily, date, day_numbers, elysium, shift_on }
 import ./helpers/scenes { mail_to, wait_until }
 import ./main { play }
 import ./matches
 import ./partnerships
 import ./rosters
-import ./stand_ins { Member, member, pair_up }
-import ./worked_days { listed_days }
 
 with scenarios
 
@@ -23,45 +22,30 @@ pub data Trio { id: Text, ann: Member, bo: Member, cy: Member }
 pub fn elysium_trio() -> Trio {
   id = add_campaign(elysium())
   trio = Trio {
-    ann: member(id, "ann", "20:00", "06:00"),
-    bo: member(id, "bo", "22:40", "08:00"),
-    cy: member(id, "cy", "20:00", "08:00"),
+    ann: entered(id, "ann", daily("20:00", "06:00")),
+    bo: entered(id, "bo", daily("22:40", "08:00")),
+    cy: entered(id, "cy", daily("20:00", "08:00")),
     id,
   }
 
-  pair_up(trio.id, trio.ann, trio.bo)
+  trio.ann.pairs_with(trio.id, trio.bo)
   wait(10m)
   trio
-}
-
-// Days are numbered from 1, as on the page. Their times are those that the campaign started with.
-pub fn shift_on(day: Size) -> Shift { shifts.of(elysium().timing)[day - 1] }
-
-pub fn take_day_off(id: Str, planner: Member, day: Size) {
-  planner.client.send(Server.shifts_off.take_off(id, day - 1, shift_on(day)))
-}
-
-pub fn cancel_day_off(id: Str, planner: Member, day: Size) {
-  planner.client.send(Server.shifts_off.cancel(id, shift_on(day)))
-}
-
-pub fn listed_off(id: Str, planner: Member) -> List<Shift> {
-  planner.client.send(Server.shifts_off.mine(id)).map(it => it.shift)
 }
 
 // The ticket's first case.
 pub fn trio_with_day_3_off() -> Trio {
   trio = elysium_trio()
-  take_day_off(trio.id, trio.ann, 3)
+  trio.ann.takes_off(trio.id, 3)
   trio
 }
 
 test "a day that's taken off is open for everyone who sees it, and only the partner is mailed" {
   play(() => {
     (Trio { id, ann, bo, .. }, since) = (elysium_trio(), checkpoint())
-    take_day_off(id, ann, 3)
+    ann.takes_off(id, 3)
     expect [ann.roster(id), bo.roster(id), who_covers(id)].all(it => it == "ann ann . ann bo bo")
-    expect listed_days(id, ann.client) == [1, 2, 4]
+    expect ann.listed_days(id) == [1, 2, 4]
     wait(10m)
     expect mail_to("bo", since) == (1, "Elysium: you have a new roster with ann.")
     expect mail_to("ann", since).0 == 0
@@ -71,10 +55,9 @@ test "a day that's taken off is open for everyone who sees it, and only the part
 test "a shift off isn't given back by a swap, by evening out or by a restart" {
   play(() => {
     Trio { id, ann, bo, .. } = trio_with_day_3_off()
-    expect ann.client.send(Server.rosters.assign(id, bo.id, 2, true)) fails e and e.kind is :invalid
-    expect bo.client.send(Server.rosters.assign(id, ann.id, 2, false)) fails e
-      and e.kind is :invalid
-    bo.client.send(Server.rosters.even_out(id, ann.id))
+    expect ann.send(Server.rosters.assign(id, bo.id, 2, true)) fails e and e.kind is :invalid
+    expect bo.send(Server.rosters.assign(id, ann.id, 2, false)) fails e and e.kind is :invalid
+    bo.send(Server.rosters.even_out(id, ann.id))
     expect ann.roster(id) == "ann ann . ann bo bo"
     kill()
     start([])
@@ -86,11 +69,11 @@ test "a shift off isn't given back by a swap, by evening out or by a restart" {
 test "a day that's taken off goes to a partner who can work it, and no other day moves" {
   play(() => {
     Trio { id, ann, bo, .. } = elysium_trio()
-    save_entry(bo.client, id, daily("20:00", "08:00"))
-    ann.client.send(Server.rosters.assign(id, bo.id, 0, false))
-    take_day_off(id, ann, 3)
+    bo.saves_hours(id, daily("20:00", "08:00"))
+    ann.send(Server.rosters.assign(id, bo.id, 0, false))
+    ann.takes_off(id, 3)
     expect ann.roster(id) == "bo ann bo ann bo bo"
-    take_day_off(id, bo, 3)
+    bo.takes_off(id, 3)
     expect ann.roster(id) == "bo ann . ann bo bo"
   })
 }
@@ -98,19 +81,19 @@ test "a day that's taken off goes to a partner who can work it, and no other day
 test "only a day of your own can be taken off" {
   play(() => {
     Trio { id, ann, cy, .. } = elysium_trio()
-    expect take_day_off(id, ann, 5) fails e and e.message == "Day 5 isn't yours."
-    expect take_day_off(id, cy, 3) fails e and e.message == "Day 3 isn't yours."
+    expect ann.takes_off(id, 5) fails e and e.message == "Day 5 isn't yours."
+    expect cy.takes_off(id, 3) fails e and e.message == "Day 3 isn't yours."
     expect signed_in("admin").send(Server.shifts_off.take_off(id, 2, shift_on(3))) fails e
       and e.kind is :forbidden
-    expect ann.client.send(Server.shifts_off.take_off(id, 6, shift_on(6))) fails e
+    expect ann.send(Server.shifts_off.take_off(id, 6, shift_on(6))) fails e
       and e.message == "This campaign has no such day."
     expect ann.roster(id) == "ann ann ann ann bo bo"
 
-    take_day_off(id, ann, 3)
-    expect take_day_off(id, ann, 3) fails e and e.message == "Day 3 isn't yours."
+    ann.takes_off(id, 3)
+    expect ann.takes_off(id, 3) fails e and e.message == "Day 3 isn't yours."
     ann.asks(id, cy, [3])
     cy.accepts(id, [3])
-    expect take_day_off(id, cy, 3) fails e
+    expect cy.takes_off(id, 3) fails e
       and e.message == "You're standing in on day 3, so release it instead."
   })
 }
@@ -120,11 +103,11 @@ test "a day can be taken off until it begins" {
     Trio { id, ann, .. } = elysium_trio()
     if each(false, true) {
       wait_until(11, "20:39")
-      take_day_off(id, ann, 2)
+      ann.takes_off(id, 2)
       expect ann.roster(id) == "ann . ann ann bo bo"
     } else {
       wait_until(11, "20:40")
-      expect take_day_off(id, ann, 2) fails e and e.message == "Day 2 has already begun."
+      expect ann.takes_off(id, 2) fails e and e.message == "Day 2 has already begun."
     }
   })
 }
@@ -132,30 +115,29 @@ test "a day can be taken off until it begins" {
 test "saving hours leaves a shift off alone, even from an older form and with a new zone" {
   play(() => {
     Trio { id, ann, .. } = elysium_trio()
-    opened = ann.client.send(Server.entries.mine(id))
-    take_day_off(id, ann, 3)
+    opened = ann.send(Server.entries.mine(id))
+    ann.takes_off(id, 3)
     hours = Hours { ..daily("21:00", "07:00"), zone: "Europe/Paris" }
-    expect day_numbers(ann.client.send(Server.entries.preview(id, hours))?.workable else [])
-      == [1, 2, 4]
+    expect day_numbers(ann.send(Server.entries.preview(id, hours))?.workable else []) == [1, 2, 4]
     typed = Entry { specialty: "Mobility", hours }
-    _ = ann.client.send(Server.entries.save(id, Edit.of(opened, some(typed))))
+    _ = ann.send(Server.entries.save(id, Edit.of(opened, some(typed))))
     expect ann.roster(id) == "ann ann . ann bo bo"
   })
 }
 
 fn ranking_for(id: Str, planner: Member) -> List<Text> {
-  planner.client.send(Server.matches.list(id)).map(it => "{it.name} {it.offer.days_together}")
+  planner.send(Server.matches.list(id)).map(it => "{it.name} {it.offer.days_together}")
 }
 
 test "a shift off outlasts a partnership and counts in a ranking, until its planner leaves" {
   play(() => {
     Trio { id, ann, bo, .. } = trio_with_day_3_off()
-    bo.client.send(Server.partnerships.end(id, ann.id))
+    bo.send(Server.partnerships.end(id, ann.id))
     expect ranking_for(id, bo) == ["cy 6", "ann 5"]
-    ann.client.send(Server.entries.leave(id))
+    ann.send(Server.entries.leave(id))
     expect stored_rows("hours").size == 2
-    save_entry(ann.client, id, daily("20:00", "06:00"))
-    expect listed_off(id, ann).is_empty()
+    ann.saves_hours(id, daily("20:00", "06:00"))
+    expect ann.listed_off(id).is_empty()
     expect ranking_for(id, bo).sorted() == ["ann 6", "cy 6"]
   })
 }
@@ -165,7 +147,7 @@ test "a shift off keeps its time when the lead corrects the times, and a stale s
     Trio { id, ann, .. } = trio_with_day_3_off()
     change_campaign(id, campaign => { campaign.timing.first_date = date("2027-03-09") })
     expect ann.roster(id) == "ann ann ann . bo bo"
-    expect take_day_off(id, ann, 2) fails e
+    expect ann.takes_off(id, 2) fails e
       and e.message == "The time of day 2 has changed. Take another look."
   })
 }
@@ -180,12 +162,12 @@ test "a shift off is in one campaign alone, and isn't one of the 40 stretches of
     Trio { id, ann, bo, .. } = elysium_trio()
     other_id = add_campaign(Campaign { ..elysium(), name: "Gale" })
     for it in [copy id, copy other_id] {
-      save_entry(ann.client, it, Hours { ..daily("20:00", "06:00"), time_off })
+      ann.saves_hours(it, Hours { ..daily("20:00", "06:00"), time_off })
     }
 
-    save_entry(bo.client, other_id, daily("22:40", "08:00"))
-    pair_up(other_id, ann, bo)
-    take_day_off(id, ann, 3)
+    bo.saves_hours(other_id, daily("22:40", "08:00"))
+    ann.pairs_with(other_id, bo)
+    ann.takes_off(id, 3)
     expect ann.roster(id) == "ann ann . ann bo bo"
     expect ann.roster(other_id) == "ann ann ann ann bo bo"
   })
@@ -195,8 +177,8 @@ test "a shift off is in one campaign alone, and isn't one of the 40 stretches of
 test "someone who has taken a shift off isn't offered as a stand-in for it" {
   play(() => {
     Trio { id, ann, cy, .. } = trio_with_day_3_off()
-    pair_up(id, cy, member(id, "di", "09:00", "10:00"))
-    take_day_off(id, cy, 3)
+    cy.pairs_with(id, entered(id, "di", daily("09:00", "10:00")))
+    cy.takes_off(id, 3)
     expect ann.offered(id).is_empty() and cy.offered(id).is_empty()
     expect ann.asks(id, cy, [3]) fails e and e.message.starts_with("cy isn't free on day 3.")
   })
@@ -207,24 +189,24 @@ test "a partner who gets the day is released from standing in on it" {
     Trio { id, ann, cy, .. } = trio_with_day_3_off()
     ann.asks(id, cy, [3])
     cy.accepts(id, [3])
-    di = member(id, "di", "20:00", "08:00")
-    pair_up(id, cy, di)
+    di = entered(id, "di", daily("20:00", "08:00"))
+    cy.pairs_with(id, di)
     expect ann.roster(id) == "ann ann cy ann bo bo"
-    take_day_off(id, di, 3)
-    expect ann.roster(id) == "ann ann . ann bo bo" and listed_days(id, cy.client).has(3)
+    di.takes_off(id, 3)
+    expect ann.roster(id) == "ann ann . ann bo bo" and cy.listed_days(id).has(3)
   })
 }
 
 test "shifts off that race with each other, a swap and new hours are all kept" {
   play(() => {
     Trio { id, ann, bo, .. } = elysium_trio()
-    save_entry(bo.client, id, daily("22:00", "08:00"))
+    bo.saves_hours(id, daily("22:00", "08:00"))
     simulate(only: [], () => {
       _ = tasks.map_index(4, i => match i {
-        0 => take_day_off(id, ann, 2)
-        1 => take_day_off(id, ann, 4)
-        2 => save_entry(ann.client, id, daily("19:00", "06:00"))
-        else => _ = bo.client.post_call(Server.rosters.assign(id, ann.id, 3, false))
+        0 => ann.takes_off(id, 2)
+        1 => ann.takes_off(id, 4)
+        2 => ann.saves_hours(id, daily("19:00", "06:00"))
+        else => _ = bo.post_call(Server.rosters.assign(id, ann.id, 3, false))
       })
 
       expect ann.roster(id) == "ann . ann bo bo bo"
@@ -237,14 +219,14 @@ test "shifts off that race with each other, a swap and new hours are all kept" {
 test "a planner's list has their own shifts off that haven't begun, with the soonest first" {
   play(() => {
     Trio { id, ann, bo, cy } = trio_with_day_3_off()
-    take_day_off(id, ann, 2)
-    take_day_off(id, bo, 6)
+    ann.takes_off(id, 2)
+    bo.takes_off(id, 6)
     wait_until(11, "20:39")
-    expect listed_off(id, ann) == [shift_on(2), shift_on(3)]
-    expect listed_off(id, bo) == [shift_on(6)] and listed_off(id, cy).is_empty()
+    expect ann.listed_off(id) == [shift_on(2), shift_on(3)]
+    expect bo.listed_off(id) == [shift_on(6)] and cy.listed_off(id).is_empty()
     wait_until(11, "20:40")
-    expect listed_off(id, ann) == [shift_on(3)]
-    expect cancel_day_off(id, ann, 2) fails e and e.message == "That shift off has already begun."
+    expect ann.listed_off(id) == [shift_on(3)]
+    expect ann.cancels_off(id, 2) fails e and e.message == "That shift off has already begun."
   })
 }
 
@@ -257,8 +239,8 @@ test "canceling a shift off takes the day back, and its stand-in is released and
     expect ann.roster(id) == "ann ann cy ann bo bo"
     wait(10m)
     since = checkpoint()
-    cancel_day_off(id, ann, 3)
-    expect ann.roster(id) == "ann ann ann ann bo bo" and listed_days(id, cy.client).is_empty()
+    ann.cancels_off(id, 3)
+    expect ann.roster(id) == "ann ann ann ann bo bo" and cy.listed_days(id).is_empty()
     wait(10m)
     expect mail_to("cy", since) == (1, "Elysium: you're no longer standing in on day 3.")
   })
@@ -267,11 +249,11 @@ test "canceling a shift off takes the day back, and its stand-in is released and
 test "canceling one shift off leaves the others, and takes no day back from the partner" {
   play(() => {
     Trio { id, ann, bo, .. } = trio_with_day_3_off()
-    save_entry(bo.client, id, daily("22:00", "08:00"))
-    take_day_off(id, ann, 4)
-    cancel_day_off(id, ann, 4)
-    expect ann.roster(id) == "ann ann . bo bo bo" and listed_off(id, ann) == [shift_on(3)]
-    ann.client.send(Server.rosters.assign(id, bo.id, 3, true))
+    bo.saves_hours(id, daily("22:00", "08:00"))
+    ann.takes_off(id, 4)
+    ann.cancels_off(id, 4)
+    expect ann.roster(id) == "ann ann . bo bo bo" and ann.listed_off(id) == [shift_on(3)]
+    ann.send(Server.rosters.assign(id, bo.id, 3, true))
     expect ann.roster(id) == "ann ann . ann bo bo"
   })
 }
@@ -280,12 +262,12 @@ test "nobody else cancels a shift off, not even the partner or a lead" {
   play(() => {
     Trio { id, ann, bo, cy } = trio_with_day_3_off()
     for other in [bo, cy] {
-      expect cancel_day_off(id, other, 3) fails e and e.message.starts_with("You don't have that")
+      expect other.cancels_off(id, 3) fails e and e.message.starts_with("You don't have that")
     }
 
     expect signed_in("admin").send(Server.shifts_off.cancel(id, shift_on(3))) fails e
       and e.kind is :forbidden
-    expect listed_off(id, ann) == [shift_on(3)]
+    expect ann.listed_off(id) == [shift_on(3)]
   })
 }
 
@@ -293,9 +275,9 @@ test "a shift off can be canceled after the shifts have moved, with or without a
   play(() => {
     Trio { id, ann, bo, .. } = trio_with_day_3_off()
     change_campaign(id, campaign => { campaign.timing.first_date = date("2027-03-09") })
-    if each(false, true) { bo.client.send(Server.partnerships.end(id, ann.id)) }
-    expect listed_off(id, ann) == [shift_on(3)]
-    cancel_day_off(id, ann, 3)
-    expect day_numbers(ann.client.send(Server.entries.my_fit(id))?.workable else []) == [1, 2, 3, 4]
+    if each(false, true) { bo.send(Server.partnerships.end(id, ann.id)) }
+    expect ann.listed_off(id) == [shift_on(3)]
+    ann.cancels_off(id, 3)
+    expect day_numbers(ann.send(Server.entries.my_fit(id))?.workable else []) == [1, 2, 3, 4]
   })
 }

@@ -1,11 +1,10 @@
 import test_tabs { BrowserTab, css }
 import server/scenarios { wait }
-import ./entries { save_entry }
 import ./helpers/lead { change_campaign }
 import ./helpers/samples { daily, date }
 import ./helpers/scenes { tones, wait_until }
 import ./main { play }
-import ./shifts_off { Trio, elysium_trio, listed_off, take_day_off, trio_with_day_3_off }
+import ./shifts_off { Trio, elysium_trio, trio_with_day_3_off }
 
 with scenarios, test_tabs
 
@@ -17,7 +16,7 @@ test "a planner takes one of their own days to come off, and can then ask for a 
   play(() => {
     Trio { id, ann, .. } = elysium_trio()
     wait_until(10, "20:00")
-    tab = ann.client.open_tab("/campaigns/{id}/partner")
+    tab = ann.open_tab("/campaigns/{id}/partner")
     tab.click("Show past days")
     expect days_to_take_off(tab) == [2, 3, 4]
     tab.click("Take off day 3")
@@ -30,8 +29,8 @@ test "a planner takes one of their own days to come off, and can then ask for a 
 test "a planner is told when the day that they take off goes to their partner" {
   play(() => {
     Trio { id, ann, bo, .. } = elysium_trio()
-    save_entry(bo.client, id, daily("22:00", "08:00"))
-    tab = ann.client.open_tab("/campaigns/{id}/partner")
+    bo.saves_hours(id, daily("22:00", "08:00"))
+    tab = ann.open_tab("/campaigns/{id}/partner")
     expect tab.is_visible("Hand over day 4")
     tab.click("Take off day 4")
     expect tab.is_visible("You have day 4 off. bo can work it, so it's theirs now.")
@@ -43,22 +42,21 @@ test "a planner is told when the day that they take off goes to their partner" {
 test "a press that arrives after the lead has moved the shift is refused, with the reason" {
   play(() => {
     Trio { id, ann, .. } = elysium_trio()
-    tab = ann.client.open_tab("/campaigns/{id}/partner")
+    tab = ann.open_tab("/campaigns/{id}/partner")
     tab.set_network(:late_request(5s))
     tab.click("Take off day 2")
     change_campaign(id, campaign => { campaign.timing.first_date = date("2027-03-09") })
     tab.set_network(:ok)
     wait(6s)
-    expect tab.screen().contains("The time of day 2 has changed.")
-      and listed_off(id, ann).is_empty()
+    expect tab.screen().contains("The time of day 2 has changed.") and ann.listed_off(id).is_empty()
   })
 }
 
 test "the hours screen lists shifts off, and canceling one updates the preview" {
   play(() => {
     Trio { id, ann, .. } = trio_with_day_3_off()
-    take_day_off(id, ann, 1)
-    tab = ann.client.open_tab("/campaigns/{id}/hours")
+    ann.takes_off(id, 1)
+    tab = ann.open_tab("/campaigns/{id}/hours")
     expect tab.texts(css(".shifts-off td:nth-child(1)")) == ["Wed, Mar 10", "Fri, Mar 12"]
     expect tab.is_visible("You can work 2 of the 6 days to come")
     tab.click("Cancel Fri, Mar 12, 21:20–05:20 next day")
@@ -74,12 +72,12 @@ test "the hours screen lists shifts off, and canceling one updates the preview" 
 test "a form that was open as a shift was taken off saves a new zone, in which it's then listed" {
   play(() => {
     Trio { id, ann, .. } = elysium_trio()
-    tab = ann.client.open_tab("/campaigns/{id}/hours")
+    tab = ann.open_tab("/campaigns/{id}/hours")
     tab.type("Your time zone", "paris")
     tab.click("Europe/Paris")
     tab.type("From", "21:00")
     tab.type("Until", "07:00")
-    ann.client.open_tab("/campaigns/{id}/partner").click("Take off day 3")
+    ann.open_tab("/campaigns/{id}/partner").click("Take off day 3")
     tab.click("Save hours")
     expect tab.texts(css(".roster td:nth-child(4)")).join(" ") == "You You Open You bo bo"
     tab.click("My hours")
@@ -93,8 +91,8 @@ test "a shift off isn't shaded as part of the planner's hours" {
   screen = each("", "/hours", "/partner")
   play(() => {
     Trio { id, ann, .. } = trio_with_day_3_off()
-    take_day_off(id, ann, 1)
-    tab = ann.client.open_tab("/campaigns/{id}{screen}")
+    ann.takes_off(id, 1)
+    tab = ann.open_tab("/campaigns/{id}{screen}")
     heights = List.filled_by(
       tab.count(css("rect.tone-free")),
       i => tab.attribute(css("rect.tone-free:nth-child({i + 1})"), "height") else "",

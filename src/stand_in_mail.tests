@@ -1,12 +1,11 @@
 import server/scenarios { Checkpoint, checkpoint, kill, start, wait }
+import ./helpers/member { entered }
+import ./helpers/samples { daily }
 import ./helpers/scenes { mail_to, news_for, wait_until }
 import ./main { play }
 import ./partnerships
-import ./shifts_off { Trio, take_day_off, trio_with_day_3_off }
-import ./stand_ins {
-  Change, Crew, covered_crew, gusev_crew, make_change, member, pair_up, take_14_march_off,
-}
-import ./worked_days { listed_days }
+import ./shifts_off { Trio, trio_with_day_3_off }
+import ./stand_ins { Change, Crew, covered_crew, gusev_crew, make_change, take_14_march_off }
 
 with scenarios
 
@@ -89,7 +88,8 @@ test "a day that's released and accepted again within five minutes isn't said to
 // In Elysium, Cy stands in for Ann on day 3. Di and Eve can work no day, and have no partners.
 fn crew_with_cy_on_day_3() -> Crew {
   Trio { id, ann, bo, cy } = trio_with_day_3_off()
-  (di, eve) = (member(id, "di", "09:00", "17:00"), member(id, "eve", "09:00", "17:00"))
+  (di, eve) =
+    (entered(id, "di", daily("09:00", "17:00")), entered(id, "eve", daily("09:00", "17:00")))
   ann.asks(id, cy, [3])
   cy.accepts(id, [3])
   wait(10m)
@@ -100,7 +100,7 @@ test "a stand-in who's released isn't told so if he has taken that day for anoth
   is_asked_again = each(true, false)
   play(() => {
     Crew { id, ann, cy, di, eve, .. } = crew_with_cy_on_day_3()
-    pair_up(id, di, eve)
+    di.pairs_with(id, eve)
     wait(10m)
     since = checkpoint()
     ann.releases(id, cy, 3)
@@ -125,8 +125,8 @@ test "a stand-in who's released isn't told so if he has taken that day for anoth
 test "a stand-in whose pair splits isn't told so if he has taken that day for a new pair" {
   play(() => {
     (Crew { id, ann, bo, cy, di, .. }, since) = (crew_with_cy_on_day_3(), checkpoint())
-    bo.client.send(Server.partnerships.end(id, ann.id))
-    pair_up(id, ann, di)
+    bo.send(Server.partnerships.end(id, ann.id))
+    ann.pairs_with(id, di)
     ann.asks(id, cy, [3])
     cy.accepts(id, [3])
     expect mailed(since) == "ann di"
@@ -136,15 +136,15 @@ test "a stand-in whose pair splits isn't told so if he has taken that day for a 
 test "a stand-in isn't told that he's off a shift that he's working, though its pair has split" {
   play(() => {
     Crew { id, ann, cy, di, eve, .. } = crew_with_cy_on_day_3()
-    pair_up(id, di, eve)
+    di.pairs_with(id, eve)
     wait_until(12, "21:18")
     since = checkpoint()
     ann.releases(id, cy, 3)
     di.asks(id, cy, [3])
     cy.accepts(id, [3])
     wait_until(12, "21:21")
-    di.client.send(Server.partnerships.end(id, eve.id))
-    expect listed_days(id, cy.client) == [3] and mailed(since) == "bo eve"
+    di.send(Server.partnerships.end(id, eve.id))
+    expect cy.listed_days(id) == [3] and mailed(since) == "bo eve"
   })
 }
 
@@ -168,7 +168,7 @@ test "those whom a release affects are mailed, apart from whoever made the chang
 test "the pair and the stand-in are told when her own seat comes first" {
   play(() => {
     Crew { id, di, eve, .. } = covered_crew()
-    pair_up(id, di, eve)
+    di.pairs_with(id, eve)
     wait(10m)
     since = checkpoint()
     take_14_march_off(id, eve)
@@ -183,7 +183,7 @@ test "when a partnership ends, its stand-ins are told of just the days that they
     Crew { id, ann, bo, .. } = covered_crew()
     wait_until(13, "14:00")
     since = checkpoint()
-    bo.client.send(Server.partnerships.end(id, ann.id))
+    bo.send(Server.partnerships.end(id, ann.id))
     expect mailed(since) == "ann cy di"
     expect news_for("cy", since) == ["you're no longer standing in on day 6."]
     expect news_for("di", since) == ["you're no longer standing in on day 5."]
@@ -214,7 +214,7 @@ test "a request's mail leaves out a day that has begun, and isn't sent if that w
 
   play(() => {
     Trio { id, ann, cy, .. } = trio_with_day_3_off()
-    take_day_off(id, ann, 4)
+    ann.takes_off(id, 4)
     wait_until(12, time)
     since = checkpoint()
     ann.asks(id, cy, days)

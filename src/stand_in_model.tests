@@ -5,9 +5,9 @@ import calls { Edit }
 import server/scenarios { TestClient, wait }
 import ./agenda
 import ./coverage
-import ./entries { save_entry }
 import ./helpers/accounts { signed_in }
 import ./helpers/lead { add_jezero, takers_in }
+import ./helpers/member { Member, entered }
 import ./helpers/samples { Slot, between, jezero }
 import ./helpers/scenes { succeeds }
 import ./main { play }
@@ -16,7 +16,7 @@ import ./rosters
 import ./setup
 import ./shifts
 import ./shifts_off
-import ./stand_ins { AskedDay, Member, member, pair_up }
+import ./stand_ins { AskedDay }
 
 type Who = Int where 0 <= it < 5
 
@@ -109,7 +109,7 @@ fn Model.ask(edit self, id: Str, crew: [Member], who: Who, colleague: Who, days:
   partner = @partners[who] else return
   favors = days.map(day => Favor { colleague, day, asker: who })
   call = Server.stand_ins.ask(id, crew[partner].id, crew[colleague].id, days)
-  is_done = succeeds(() => crew[who].client.send(call))
+  is_done = succeeds(() => crew[who].send(call))
   expect is_done == favors.all(it => @qualifies(it))
   for favor in favors {
     if is_done and not @waiting.any(it => @is_same(it, favor)) { @waiting.push(favor) }
@@ -123,7 +123,7 @@ fn asked_day(crew: [Member], favor: Favor) -> AskedDay {
 
 fn Model.accept(edit self, id: Str, crew: [Member], who: Who, favors: [Favor]) {
   call = Server.stand_ins.accept(id, favors.map(it => asked_day(crew, it)))
-  is_done = succeeds(() => crew[who].client.send(call))
+  is_done = succeeds(() => crew[who].send(call))
   expect is_done
     == (favors.all(it => @waiting.has(it)) and Set.of(favors.map(it => it.day)).size == favors.size)
   if is_done { @accepted.extend(favors) }
@@ -132,7 +132,7 @@ fn Model.accept(edit self, id: Str, crew: [Member], who: Who, favors: [Favor]) {
 fn Model.take_off(edit self, id: Str, me: Member, who: Who, day: Slot) {
   was = me.roster(id)
   call = Server.shifts_off.take_off(id, day, shifts.of(jezero().timing)[day])
-  is_done = succeeds(() => me.client.send(call))
+  is_done = succeeds(() => me.send(call))
   expect is_done == (@own_days[who][day] and day >= @begun)
   if not is_done { return }
 
@@ -159,7 +159,7 @@ fn Model.respell_start(edit self, id: Str, crew: [Member], spelling: Spelling) {
 
 fn Model.take_step(edit self, id: Str, crew: [Member], step: Step) {
   Step { who, other, action } = step
-  (client, partner) = (crew[who].client, @partners[who])
+  (me, partner) = (crew[who], @partners[who])
   partner_id = crew[partner else who].id
   match action {
     :ask(one, two) => @ask(id, crew, who, other, [one, two])
@@ -168,9 +168,8 @@ fn Model.take_step(edit self, id: Str, crew: [Member], step: Step) {
       if not days.is_empty() { @ask(id, crew, who, colleague, days.map(day => Size(day))) }
     }
     :withdraw(day) => {
-      _ = succeeds(() => client.send(Server.stand_ins.withdraw(id, partner_id, crew[other].id, [
-        day,
-      ])))
+      withdrawing = Server.stand_ins.withdraw(id, partner_id, crew[other].id, [day])
+      _ = succeeds(() => me.send(withdrawing))
       @waiting =
         @waiting.filter(it => not @is_same(it, Favor { colleague: other, day, asker: who }))
     }
@@ -179,7 +178,7 @@ fn Model.take_step(edit self, id: Str, crew: [Member], step: Step) {
     :accept_all => @accept(id, crew, who, @waiting.filter(it => it.colleague == who))
     :decline(day) => {
       favor = Favor { colleague: who, day, asker: other }
-      client.send(Server.stand_ins.decline(id, [asked_day(crew, favor)]))
+      me.send(Server.stand_ins.decline(id, [asked_day(crew, favor)]))
       @waiting.retain(it => it != favor)
     }
     :release(day) => {
@@ -187,29 +186,29 @@ fn Model.take_step(edit self, id: Str, crew: [Member], step: Step) {
         it.colleague == other and it.day == day and (who == other or @is_for(it, who))
       })
 
-      is_done = succeeds(() => client.send(Server.stand_ins.release(id, crew[other].id, day)))
+      is_done = succeeds(() => me.send(Server.stand_ins.release(id, crew[other].id, day)))
       expect is_done == (at is not none and day >= @begun)
       if is_done { _ = @accepted.remove(at else never) }
     }
     :pair_or_split => if partner is some(it) {
-      client.send(Server.partnerships.end(id, partner_id))
+      me.send(Server.partnerships.end(id, partner_id))
       @accepted = @accepted.filter(favor => not @is_for(favor, who))
       (@partners[who], @partners[it]) = (none, none)
     } else if other != who and @partners[other] is none {
-      pair_up(id, crew[who], crew[other])
+      crew[who].pairs_with(id, crew[other])
       (@partners[who], @partners[other]) = (other, who)
     }
-    :even_out => _ = succeeds(() => client.send(Server.rosters.even_out(id, partner_id)))
+    :even_out => _ = succeeds(() => me.send(Server.rosters.even_out(id, partner_id)))
     :assign(day, to_me) =>
-      _ = succeeds(() => client.send(Server.rosters.assign(id, partner_id, day, to_me)))
+      _ = succeeds(() => me.send(Server.rosters.assign(id, partner_id, day, to_me)))
     :set_hours(from, until) => {
-      save_entry(client, id, between(from, until))
+      me.saves_hours(id, between(from, until))
       @hours[who] = (from, until)
     }
-    :take_off(day) => @take_off(id, crew[who], who, day)
+    :take_off(day) => @take_off(id, me, who, day)
     :cancel_off(day) => {
       is_done =
-        succeeds(() => client.send(Server.shifts_off.cancel(id, shifts.of(jezero().timing)[day])))
+        succeeds(() => me.send(Server.shifts_off.cancel(id, shifts.of(jezero().timing)[day])))
       expect is_done == (@days_off.has((who, day)) and day >= @begun)
       if is_done { @days_off.retain(it => it != (who, day)) }
     }
@@ -228,7 +227,7 @@ fn Model.take_step(edit self, id: Str, crew: [Member], step: Step) {
 
 fn Model.catch_up(edit self, id: Str, crew: [Member]) {
   @own_days = crew.map(it => {
-    roster = it.client.send(Server.rosters.mine(id))
+    roster = it.send(Server.rosters.mine(id))
     all_days.map(day => roster?.days[day].taker == :first)
   })
 
@@ -260,15 +259,15 @@ fn Model.check_what_is_shown(self, id: Str, crew: [Member], who: Who) {
   expect me.waiting_days(id).sorted() == asked.sorted()
 
   days_off = all_days.filter(day => day >= @begun and @days_off.has((who, day)))
-  expect shifts_off.listed_off(id, me) == days_off.map(day => shifts.of(jezero().timing)[day])
+  expect me.listed_off(id) == days_off.map(day => shifts.of(jezero().timing)[day])
   expect not days_off.any(day => @seated(day).has(who))
 
   listed = all_days.filter(day => {
     if day >= @begun { @seated(day).has(who) } else { day == @begun - 1 and @worked[day].has(who) }
   })
 
-  expect me.client.send(Server.agenda.mine()).map(duty => duty.day) == listed.map(day => Int(day))
-  roster = me.client.send(Server.rosters.mine(id)) else return
+  expect me.send(Server.agenda.mine()).map(duty => duty.day) == listed.map(day => Int(day))
+  roster = me.send(Server.rosters.mine(id)) else return
   for day in all_days {
     favor = @accepted.first_where(it => it.day == day and @is_for(it, who))
     expect roster.stand_ins[day]?.name == favor.map(it => copy names[it.colleague])
@@ -297,7 +296,7 @@ test "whatever the planners do, the stand-ins are those of a simple model" (step
 
     crew = everyone.map(who => {
       (from, until) = model.hours[who]
-      member(id, names[who], "{(from * 3).zero_pad(2)}:00", "{(until * 3).zero_pad(2)}:00")
+      entered(id, names[who], between(from, until))
     })
 
     lead = signed_in("admin")

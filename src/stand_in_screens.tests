@@ -1,7 +1,6 @@
 import test_tabs { BrowserTab, css }
 import server/scenarios
 import ../share/hours { Hours }
-import ./entries { save_entry }
 import ./helpers/accounts { signed_in }
 import ./helpers/samples { daily }
 import ./helpers/scenes { tones, wait_until }
@@ -17,7 +16,7 @@ fn tick(tab: BrowserTab, table: Str, rows: [Int]) {
 test "a pair sees who qualifies for each open day, asks for several, and withdraws one" {
   play(() => {
     Crew { id, ann, bo, di, .. } = gusev_crew()
-    tab = ann.client.open_tab("/campaigns/{id}/partner")
+    tab = ann.open_tab("/campaigns/{id}/partner")
     expect tab.texts(css(".finder td:nth-child(2)")) == ["Day 4", "Day 5", "Day 6"]
     expect tab.texts(css(".finder td:nth-child(5)")) == ["cy, di", "cy, di, eve", "cy, eve"]
     tick(tab, ".finder", [2, 3])
@@ -26,7 +25,7 @@ test "a pair sees who qualifies for each open day, asks for several, and withdra
     for button in ["Ask cy for 2 days", "Ask di for 1 day"] { tab.click(button) }
     expect di.waiting_days(id) == ["ann 5"] and tab.texts(css(".stats dd")).last() == "3"
 
-    bos = bo.client.open_tab("/campaigns/{id}/partner")
+    bos = bo.open_tab("/campaigns/{id}/partner")
     tick(bos, ".finder", [3])
     bos.click("Withdraw 1 day from cy")
     expect bos.texts(css(".finder td:nth-child(5)"))
@@ -37,7 +36,7 @@ test "a pair sees who qualifies for each open day, asks for several, and withdra
 test "a pair's roster names its stand-ins, and either partner releases a day to come" {
   play(() => {
     Crew { id, bo, .. } = covered_crew()
-    tab = bo.client.open_tab("/campaigns/{id}/partner")
+    tab = bo.open_tab("/campaigns/{id}/partner")
     expect tones(tab, "g.shift") == "theirs theirs mine stand_in stand_in stand_in"
     expect tab.texts(css(".roster td:nth-child(4)"))
       == ["ann", "ann", "You", "cy (stand-in)", "di (stand-in)", "cy (stand-in)"]
@@ -59,8 +58,8 @@ test "a pair's roster names its stand-ins, and either partner releases a day to 
 test "a colleague sees who asks and the shifts on their own clocks, and answers many at once" {
   play(() => {
     Crew { id, ann, bo, cy, .. } = gusev_crew()
-    save_entry(cy.client, id, Hours { ..daily("23:00", "11:00"), zone: "Asia/Tokyo" })
-    tab = cy.client.open_tab("/campaigns/{id}/standing-in")
+    cy.saves_hours(id, Hours { ..daily("23:00", "11:00"), zone: "Asia/Tokyo" })
+    tab = cy.open_tab("/campaigns/{id}/standing-in")
     expect tab.has_text(css(".empty"), "When a pair asks you")
     ann.asks(id, cy, [4, 5])
     bo.asks(id, cy, [6])
@@ -90,7 +89,7 @@ test "a stand-in downloads their days, and releases one that's to come" {
   play(() => {
     Crew { id, ann, cy, .. } = covered_crew()
     wait_until(13, "14:00")
-    tab = cy.client.open_tab("/")
+    tab = cy.open_tab("/")
     tab.click("Gusev, day 6")
     tab.click("Download my shifts")
     expect tab.downloads()[0].text().contains("DTSTART:20270315T180000Z\r\nDTEND:20270316T020000Z")

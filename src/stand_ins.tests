@@ -1,26 +1,23 @@
 import calls { Seen }
 import tasks
-import server/scenarios { TestClient, kill, start, stored_rows, wait }
+import server/scenarios { kill, start, stored_rows, wait }
 import ../share/hours { Hours, TimeOff }
-import ./account
 import ./agenda
 import ./coverage
-import ./entries { entered, save_entry }
-import ./helpers/accounts { invited, signed_in }
+import ./entries
+import ./helpers/accounts { signed_in }
 import ./helpers/lead { add_campaign, change_campaign, who_covers }
+import ./helpers/member { Member, entered }
 import ./helpers/samples { at, daily, date, gusev }
 import ./helpers/scenes { wait_until }
 import ./main { play }
 import ./matches
-import ./partnerships { send_accept, send_ask }
+import ./partnerships
 import ./people
-import ./rosters { partner_id, roster_text }
+import ./rosters { roster_text }
 import ./setup
-import ./worked_days { listed_days }
 
 with scenarios
-
-pub data Member { id: Text, client: TestClient }
 
 pub data Crew { id: Text, ann: Member, bo: Member, cy: Member, di: Member, eve: Member }
 
@@ -29,76 +26,16 @@ pub data Crew { id: Text, ann: Member, bo: Member, cy: Member, di: Member, eve: 
 pub fn gusev_crew() -> Crew {
   id = add_campaign(gusev())
   crew = Crew {
-    ann: member(id, "ann", "08:00", "18:00"),
-    bo: member(id, "bo", "12:00", "20:00"),
-    cy: member(id, "cy", "14:00", "02:00"),
-    di: member(id, "di", "14:00", "01:59"),
-    eve: member(id, "eve", "16:00", "02:00"),
+    ann: entered(id, "ann", daily("08:00", "18:00")),
+    bo: entered(id, "bo", daily("12:00", "20:00")),
+    cy: entered(id, "cy", daily("14:00", "02:00")),
+    di: entered(id, "di", daily("14:00", "01:59")),
+    eve: entered(id, "eve", daily("16:00", "02:00")),
     id,
   }
 
-  pair_up(crew.id, crew.ann, crew.bo)
+  crew.ann.pairs_with(crew.id, crew.bo)
   crew
-}
-
-pub fn member(id: Str, name: Str, from: Str, until: Str) -> Member {
-  (client, user_id) = invited(name)
-  save_entry(client, id, daily(from, until))
-  Member { id: user_id, client }
-}
-
-fn Member.name(self) -> Text { @client.send(Server.account.my_name()) }
-
-pub fn pair_up(id: Str, asker: Member, asked: Member) {
-  send_ask(id, asker.client, asked.name())
-  send_accept(id, asked.client, asker.name())
-}
-
-// The tests number days from 1, as the page does.
-fn indexes(days: [Size]) -> List<Size> { days.map(day => day - 1) }
-
-pub fn Member.asks(self, id: Str, colleague: Member, days: [Size]) {
-  @client.send(Server.stand_ins.ask(id, partner_id(id, @client), colleague.id, indexes(days)))
-}
-
-pub fn Member.withdraws(self, id: Str, colleague: Member, days: [Size]) {
-  @client.send(Server.stand_ins.withdraw(id, partner_id(id, @client), colleague.id, indexes(days)))
-}
-
-// The days on this colleague's screen that are waiting, from everyone or from the one who is named.
-pub fn Member.sees(self, id: Str, days: [Size], from: Str? = none) -> List<AskedDay> {
-  found = @client.send(Server.stand_ins.waiting(id))
-    .filter(it => days.has(it.asked.day + 1) and (from is none or from == it.asker_name))
-  expect found.size >= days.size
-  found.map(it => it.asked)
-}
-
-pub fn Member.accepts(self, id: Str, days: [Size], from: Str? = none) {
-  @client.send(Server.stand_ins.accept(id, @sees(id, days, from)))
-}
-
-pub fn Member.declines(self, id: Str, days: [Size]) {
-  @client.send(Server.stand_ins.decline(id, @sees(id, days)))
-}
-
-pub fn Member.releases(self, id: Str, stand_in: Member, day: Size) {
-  @client.send(Server.stand_ins.release(id, stand_in.id, day - 1))
-}
-
-pub fn Member.waiting_days(self, id: Str) -> List<Text> {
-  @client.send(Server.stand_ins.waiting(id)).map(it => "{it.asker_name} {it.asked.day + 1}")
-}
-
-// Who has each day of this planner's roster, with a dot for one that's open.
-pub fn Member.roster(self, id: Str) -> Text {
-  roster = @client.send(Server.rosters.mine(id)) else return ""
-  names = List.filled_by(roster.days.size, day => match roster.days[day].taker {
-    :first => @name()
-    :second => copy roster.partner_name
-    :nobody => roster.stand_ins[day]?.name else "."
-  })
-
-  names.join(" ")
 }
 
 // The ticket's second case. Cy stands in on days 4 and 6, and Di on day 5.
@@ -114,19 +51,11 @@ pub fn covered_crew() -> Crew {
   crew
 }
 
-// Who qualifies for which days. A day that's waiting has a question mark.
-pub fn Member.offered(self, id: Str) -> List<Text> {
-  @client.send(Server.stand_ins.offered(id)).map(it => {
-    days = it.days.map(day => "{day + 1}{if it.asked.has(day) { "?" } else { "" }}")
-    "{it.planner.name} {days.join(" ")}"
-  })
-}
-
 test "a pair is offered those of their specialty whose hours contain an open day's shift" {
   play(() => {
     Crew { id, ann, bo, cy, .. } = gusev_crew()
     _ = entered(id, "fay", daily("00:00", "00:00"), "Arm")
-    _ = member(id, "gus", "08:00", "20:00")
+    _ = entered(id, "gus", daily("08:00", "20:00"))
     expect ann.offered(id) == ["cy 4 5 6", "di 4 5", "eve 5 6"]
     expect bo.offered(id) == ann.offered(id) and cy.offered(id).is_empty()
     wait_until(13, "14:00")
@@ -137,11 +66,11 @@ test "a pair is offered those of their specialty whose hours contain an open day
 test "asking is refused whole, with the reason, if the colleague doesn't qualify for a day" {
   play(() => {
     Crew { id, ann, bo, cy, di, .. } = gusev_crew()
-    fay = member(id, "fay", "00:00", "00:00")
+    fay = entered(id, "fay", daily("00:00", "00:00"))
     expect ann.asks(id, di, [5, 6]) fails e and e.message.starts_with("di isn't free on day 6.")
     expect ann.asks(id, fay, [4, 3]) fails e and e.message == "Day 3 isn't open."
     expect ann.asks(id, fay, [4, 7]) fails e and e.message == "This campaign has no such day."
-    save_entry(fay.client, id, daily("00:00", "00:00"), "Arm")
+    fay.saves_hours(id, daily("00:00", "00:00"), "Arm")
     for unfit in [fay, copy ann, bo, Member { ..cy, id: "nobody" }] {
       expect ann.asks(id, unfit, [4]) fails e and e.message.contains("of your specialty")
     }
@@ -184,23 +113,19 @@ test "a waiting day lapses for good once its colleague doesn't qualify" {
     Crew { id, ann, bo, cy, di, .. } = gusev_crew()
     ann.asks(id, cy, [6])
     match lapse {
-      :new_hours => for until in ["01:59", "02:00"] {
-        save_entry(cy.client, id, daily("14:00", until))
-      }
+      :new_hours => for until in ["01:59", "02:00"] { cy.saves_hours(id, daily("14:00", until)) }
       :new_specialty => {
-        save_entry(cy.client, id, daily("14:00", "02:00"), "Arm")
-        save_entry(cy.client, id, daily("14:00", "02:00"))
+        cy.saves_hours(id, daily("14:00", "02:00"), "Arm")
+        cy.saves_hours(id, daily("14:00", "02:00"))
       }
       :own_seat => {
-        pair_up(id, cy, di)
-        di.client.send(Server.partnerships.end(id, cy.id))
+        cy.pairs_with(id, di)
+        di.send(Server.partnerships.end(id, cy.id))
       }
-      :pair_can => for until in ["02:00", "20:00"] {
-        save_entry(bo.client, id, daily("12:00", until))
-      }
+      :pair_can => for until in ["02:00", "20:00"] { bo.saves_hours(id, daily("12:00", until)) }
       :pair_splits => {
-        bo.client.send(Server.partnerships.end(id, ann.id))
-        pair_up(id, ann, bo)
+        bo.send(Server.partnerships.end(id, ann.id))
+        ann.pairs_with(id, bo)
       }
       :day_dropped => {
         change_campaign(id, campaign => { campaign.timing.day_count = 5 })
@@ -217,8 +142,8 @@ test "a waiting day outlasts changes that leave its colleague qualified" {
   play(() => {
     Crew { id, ann, bo, cy, .. } = gusev_crew()
     ann.asks(id, cy, [4, 5, 6])
-    save_entry(cy.client, id, daily("14:00", "01:59"))
-    ann.client.send(Server.rosters.even_out(id, bo.id))
+    cy.saves_hours(id, daily("14:00", "01:59"))
+    ann.send(Server.rosters.even_out(id, bo.id))
     change_campaign(id, campaign => { campaign.timing.day_count = 7 })
     expect ann.offered(id)[0] == "cy 4? 5?"
   })
@@ -236,7 +161,7 @@ test "the first colleague to accept a day gets it, and an old screen is refused 
     old_screen = di.sees(id, [4, 5]).reversed()
     cy.accepts(id, [4, 6])
     cy.declines(id, [5])
-    expect di.client.send(Server.stand_ins.accept(id, old_screen)) fails e
+    expect di.send(Server.stand_ins.accept(id, old_screen)) fails e
       and e.message.starts_with("Day 4 isn't waiting for you.")
     expect ann.offered(id) == ["cy 5", "di 5?", "eve 5"] and di.waiting_days(id) == ["bo 5"]
     expect ann.asks(id, cy, [4]) fails e and e.message == "Day 4 isn't open."
@@ -254,12 +179,12 @@ test "nobody accepts a day that wasn't asked of them, or that has been withdrawn
     Crew { id, ann, bo, cy, di, .. } = gusev_crew()
     ann.asks(id, cy, [4])
     accepting = Server.stand_ins.accept(id, cy.sees(id, [4]))
-    expect di.client.send(accepting) fails e and e.message.contains("isn't waiting for you")
+    expect di.send(accepting) fails e and e.message.contains("isn't waiting for you")
     expect signed_in("admin").send(accepting) fails e and e.kind is :forbidden
-    di.client.send(Server.stand_ins.decline(id, cy.sees(id, [4])))
+    di.send(Server.stand_ins.decline(id, cy.sees(id, [4])))
     expect cy.waiting_days(id) == ["ann 4"]
     bo.withdraws(id, cy, [4])
-    expect cy.client.send(accepting) fails e and e.message.contains("isn't waiting for you")
+    expect cy.send(accepting) fails e and e.message.contains("isn't waiting for you")
     expect stored_rows("stand_ins").is_empty()
   })
 }
@@ -271,8 +196,8 @@ test "accepting is refused with the reason, if the day no longer suits the colle
     ann.asks(id, cy, [4])
     old_screen = cy.sees(id, [4])
     match reason {
-      "Your hours" => save_entry(cy.client, id, daily("14:01", "02:00"))
-      "You already have a seat" => pair_up(id, cy, eve)
+      "Your hours" => cy.saves_hours(id, daily("14:01", "02:00"))
+      "You already have a seat" => cy.pairs_with(id, eve)
       "Day 4 has already" => wait_until(13, "14:00")
       else => {
         change_campaign(id, campaign => { campaign.timing.length.hours = 7 })
@@ -280,7 +205,7 @@ test "accepting is refused with the reason, if the day no longer suits the colle
       }
     }
 
-    expect cy.client.send(Server.stand_ins.accept(id, old_screen)) fails e
+    expect cy.send(Server.stand_ins.accept(id, old_screen)) fails e
       and e.message.starts_with(reason)
     expect cy.waiting_days(id).is_empty() == (reason != "The time of day 4")
   })
@@ -289,13 +214,13 @@ test "accepting is refused with the reason, if the day no longer suits the colle
 test "a colleague whom two pairs ask for one day can stand in for only one" {
   play(() => {
     Crew { id, ann, cy, .. } = gusev_crew()
-    gus = member(id, "gus", "08:00", "18:00")
-    pair_up(id, gus, member(id, "hal", "12:00", "20:00"))
+    gus = entered(id, "gus", daily("08:00", "18:00"))
+    gus.pairs_with(id, entered(id, "hal", daily("12:00", "20:00")))
     for asker in [copy ann, copy gus] { asker.asks(id, cy, [4]) }
     expect cy.accepts(id, [4]) fails e and e.message == "You can only take one seat on day 4."
     from_gus = cy.sees(id, [4], from: "gus")
     cy.accepts(id, [4], from: "ann")
-    expect cy.client.send(Server.stand_ins.accept(id, from_gus)) fails e
+    expect cy.send(Server.stand_ins.accept(id, from_gus)) fails e
       and e.message == "You already have a seat on day 4."
     expect gus.offered(id) == ["cy 5 6", "di 4 5", "eve 5 6"]
     expect gus.asks(id, cy, [4]) fails e and e.message.starts_with("cy isn't free on day 4.")
@@ -309,7 +234,7 @@ test "if two colleagues accept a day at the same moment, exactly one gets it" {
     for colleague in colleagues { ann.asks(id, colleague, [5]) }
     accepting = Server.stand_ins.accept(id, colleagues[0].sees(id, [5]))
     simulate(only: [], () => {
-      statuses = tasks.map_index(2, i => colleagues[i].client.post_call(accepting).status())
+      statuses = tasks.map_index(2, i => colleagues[i].post_call(accepting).status())
       expect statuses.sorted() == [200, 400] and stored_rows("stand_ins").size == 1
     })
   })
@@ -343,7 +268,7 @@ test "a day can't be released once its shift has begun" {
 
 pub fn take_14_march_off(id: Str, eve: Member) {
   day_off = TimeOff { id: 1, first: date("2027-03-14"), last: date("2027-03-14") }
-  save_entry(eve.client, id, Hours { ..daily("16:00", "02:00"), time_off: [day_off] })
+  eve.saves_hours(id, Hours { ..daily("16:00", "02:00"), time_off: [day_off] })
 }
 
 // Whichever of the two stands in, the totals alone would give day 5 to one of them.
@@ -354,15 +279,15 @@ test "a stand-in's own roster gives that day to their partner, and it can't be s
     (stand_in, partner) = if does_di_stand_in { (copy di, copy eve) } else { (copy eve, copy di) }
     ann.asks(id, stand_in, [5])
     stand_in.accepts(id, [5])
-    pair_up(id, di, eve)
+    di.pairs_with(id, eve)
     roster = if does_di_stand_in { "...MPP" } else { "...MMP" }
-    expect roster_text(id, di.client) == roster
-    di.client.send(Server.rosters.even_out(id, eve.id))
-    expect roster_text(id, di.client) == roster
+    expect roster_text(id, di) == roster
+    di.send(Server.rosters.even_out(id, eve.id))
+    expect roster_text(id, di) == roster
 
-    expect stand_in.client.send(Server.rosters.assign(id, partner.id, 4, true)) fails e
+    expect stand_in.send(Server.rosters.assign(id, partner.id, 4, true)) fails e
       and e.message == "You're standing in for another pair that day."
-    expect partner.client.send(Server.rosters.assign(id, stand_in.id, 4, false)) fails e
+    expect partner.send(Server.rosters.assign(id, stand_in.id, 4, false)) fails e
       and e.message == "Your partner is standing in for another pair that day."
     expect stored_rows("stand_ins").size == 1
   })
@@ -371,21 +296,21 @@ test "a stand-in's own roster gives that day to their partner, and it can't be s
 test "if only the stand-in can work their own pair's day, that seat comes first" {
   play(() => {
     Crew { id, ann, di, eve, .. } = covered_crew()
-    pair_up(id, di, eve)
+    di.pairs_with(id, eve)
     take_14_march_off(id, eve)
-    expect roster_text(id, di.client) == "...MMP" and ann.offered(id) == ["cy 5"]
-    expect ann.roster(id) == "ann ann bo cy . cy" and listed_days(id, di.client) == [4, 5]
+    expect roster_text(id, di) == "...MMP" and ann.offered(id) == ["cy 5"]
+    expect ann.roster(id) == "ann ann bo cy . cy" and di.listed_days(id) == [4, 5]
   })
 }
 
 test "a colleague who has a partner qualifies on the days that they don't have, until they take one" {
   play(() => {
     Crew { id, ann, di, eve, .. } = gusev_crew()
-    pair_up(id, di, eve)
-    di.client.send(Server.rosters.assign(id, eve.id, 4, false))
+    di.pairs_with(id, eve)
+    di.send(Server.rosters.assign(id, eve.id, 4, false))
     ann.asks(id, di, [5])
     expect ann.offered(id) == ["cy 4 5 6", "di 5?"]
-    for to_me in [true, false] { di.client.send(Server.rosters.assign(id, eve.id, 4, to_me)) }
+    for to_me in [true, false] { di.send(Server.rosters.assign(id, eve.id, 4, to_me)) }
     expect ann.offered(id) == ["cy 4 5 6", "di 5"]
   })
 }
@@ -393,13 +318,13 @@ test "a colleague who has a partner qualifies on the days that they don't have, 
 test "if two who stand in on the same day pair up, just one of them is released" {
   play(() => {
     Crew { id, ann, di, eve, .. } = covered_crew()
-    gus = member(id, "gus", "08:00", "18:00")
-    pair_up(id, gus, member(id, "hal", "12:00", "20:00"))
+    gus = entered(id, "gus", daily("08:00", "18:00"))
+    gus.pairs_with(id, entered(id, "hal", daily("12:00", "20:00")))
     gus.asks(id, eve, [5])
     eve.accepts(id, [5])
-    pair_up(id, di, eve)
-    is_dis = roster_text(id, di.client) == "...MMP"
-    expect is_dis or roster_text(id, di.client) == "...MPP"
+    di.pairs_with(id, eve)
+    is_dis = roster_text(id, di) == "...MMP"
+    expect is_dis or roster_text(id, di) == "...MPP"
     expect ann.offered(id).has("cy 5") == is_dis and gus.offered(id).has("cy 5") != is_dis
   })
 }
@@ -407,14 +332,14 @@ test "if two who stand in on the same day pair up, just one of them is released"
 test "days as a stand-in count in no ranking, and in no totals that are evened out" {
   play(() => {
     Crew { id, cy, .. } = covered_crew()
-    expect cy.client.send(Server.matches.list(id)).map(it => it.offer.days_together) == [3, 3]
+    expect cy.send(Server.matches.list(id)).map(it => it.offer.days_together) == [3, 3]
 
     // Cy's partner has to take days 4 and 6, so Cy gets one more of the four that both can work.
-    gus = member(id, "gus", "00:00", "00:00")
-    save_entry(cy.client, id, daily("00:00", "00:00"))
-    pair_up(id, cy, gus)
-    cy.client.send(Server.rosters.even_out(id, gus.id))
-    roster = roster_text(id, cy.client)
+    gus = entered(id, "gus", daily("00:00", "00:00"))
+    cy.saves_hours(id, daily("00:00", "00:00"))
+    cy.pairs_with(id, gus)
+    cy.send(Server.rosters.even_out(id, gus.id))
+    roster = roster_text(id, cy)
     expect roster[3] == 'P' and roster[5] == 'P' and roster.bytes.count(it => it == 'M') == 3
   })
 }
@@ -425,7 +350,7 @@ test "the pair and the lead see who stands in, and the days are on the stand-in'
   then = each("nothing", "restart", "even out")
   play(() => {
     Crew { id, ann, bo, cy, di, eve } = covered_crew()
-    if then == "even out" { bo.client.send(Server.rosters.even_out(id, ann.id)) }
+    if then == "even out" { bo.send(Server.rosters.even_out(id, ann.id)) }
     if then == "restart" {
       kill()
       start([])
@@ -435,7 +360,7 @@ test "the pair and the lead see who stands in, and the days are on the stand-in'
       expect shown == "ann ann bo cy di cy"
     }
 
-    expect [cy, di, eve, ann].map(it => listed_days(id, it.client)) == [[4, 6], [5], [], [1, 2]]
+    expect [cy, di, eve, ann].map(it => it.listed_days(id)) == [[4, 6], [5], [], [1, 2]]
   })
 }
 
@@ -444,7 +369,7 @@ test "a day that's only waiting is still open" {
     Crew { id, ann, cy, .. } = gusev_crew()
     ann.asks(id, cy, [4, 5, 6])
     expect ann.roster(id) == "ann ann bo . . ." and who_covers(id) == "ann ann bo . . ."
-    expect listed_days(id, cy.client).is_empty() and cy.roster(id) == ""
+    expect cy.listed_days(id).is_empty() and cy.roster(id) == ""
   })
 }
 
@@ -463,10 +388,10 @@ pub fn make_change(crew: Crew, change: Change) {
   (Crew { id, bo, cy, .. }, lead) = (copy crew, signed_in("admin"))
   match change {
     :cy_releases_day_4 => cy.releases(id, cy, 4)
-    :cy_ends_earlier => save_entry(cy.client, id, daily("14:00", "01:59"))
-    :bo_ends_later => save_entry(bo.client, id, daily("12:00", "22:00"))
-    :cy_joins_arm => save_entry(cy.client, id, daily("14:00", "02:00"), "Arm")
-    :cy_leaves => cy.client.send(Server.entries.leave(id))
+    :cy_ends_earlier => cy.saves_hours(id, daily("14:00", "01:59"))
+    :bo_ends_later => bo.saves_hours(id, daily("12:00", "22:00"))
+    :cy_joins_arm => cy.saves_hours(id, daily("14:00", "02:00"), "Arm")
+    :cy_leaves => cy.send(Server.entries.leave(id))
     :cy_is_disabled => lead.send(Server.people.set_disabled(cy.id, true))
     :cy_is_removed => lead.send(Server.coverage.remove_planner(id, cy.id))
     :day_6_is_dropped => {
@@ -503,10 +428,10 @@ test "a day as a stand-in clashes with a shift in another campaign that it overl
   play(() => {
     Crew { ann, cy, .. } = covered_crew()
     id = add_campaign(gale)
-    save_entry(ann.client, id, daily("08:00", "18:00"))
-    save_entry(cy.client, id, daily("14:00", "02:00"))
-    pair_up(id, ann, cy)
-    duties = cy.client.send(Server.agenda.mine())
+    ann.saves_hours(id, daily("08:00", "18:00"))
+    cy.saves_hours(id, daily("14:00", "02:00"))
+    ann.pairs_with(id, cy)
+    duties = cy.send(Server.agenda.mine())
     expect duties.map(it => (it.day + 1, it.is_stand_in, it.has_clash))
       == [(4, true, true), (1, false, true), (6, true, false)]
   })
@@ -519,15 +444,15 @@ test "a partnership's end keeps a stand-in's shift that has begun, and releases 
   play(() => {
     Crew { id, ann, bo, cy, di, .. } = covered_crew()
     wait_until(13, time)
-    bo.client.send(Server.partnerships.end(id, ann.id))
-    expect who_covers(id) == "ann ann bo {day_4} . ." and listed_days(id, di.client).is_empty()
+    bo.send(Server.partnerships.end(id, ann.id))
+    expect who_covers(id) == "ann ann bo {day_4} . ." and di.listed_days(id).is_empty()
     wait_until(13, "21:59")
-    expect listed_days(id, cy.client) == listed
+    expect cy.listed_days(id) == listed
     wait_until(13, "22:00")
-    expect listed_days(id, cy.client).is_empty()
+    expect cy.listed_days(id).is_empty()
 
-    cy.client.send(Server.entries.leave(id))
-    pair_up(id, ann, bo)
+    cy.send(Server.entries.leave(id))
+    ann.pairs_with(id, bo)
     expect who_covers(id) == "ann ann bo {day_4} . ." and ann.roster(id) == ". . . . . ."
   })
 }
@@ -540,7 +465,7 @@ test "a stand-in's shift that has begun stays under its specialty, whatever beco
     wait_until(13, "14:00")
     make_change(crew, change)
     expect ann.roster(id) == "ann ann bo cy di ." and who_covers(id) == ann.roster(id)
-    bo.client.send(Server.partnerships.end(id, ann.id))
+    bo.send(Server.partnerships.end(id, ann.id))
     expect who_covers(id) == "ann ann bo cy . ." and who_covers(id, specialty: 1) == ". . . . . ."
   })
 }
@@ -549,9 +474,9 @@ test "new hours don't take away a stand-in's shift that has begun" {
   play(() => {
     Crew { id, ann, bo, cy, .. } = covered_crew()
     wait_until(13, "14:00")
-    save_entry(bo.client, id, daily("12:00", "22:00"))
-    save_entry(cy.client, id, daily("18:00", "02:00"))
-    expect ann.roster(id) == "ann ann bo cy di cy" and listed_days(id, cy.client) == [4, 6]
+    bo.saves_hours(id, daily("12:00", "22:00"))
+    cy.saves_hours(id, daily("18:00", "02:00"))
+    expect ann.roster(id) == "ann ann bo cy di cy" and cy.listed_days(id) == [4, 6]
   })
 }
 
@@ -559,11 +484,11 @@ test "a stand-in's shift fixes the campaign's times, even if the pair has worked
   does_pair_split = each(false, true)
   play(() => {
     Crew { id, ann, bo, cy, .. } = gusev_crew()
-    for planner in [copy ann, copy bo] { save_entry(planner.client, id, daily("02:00", "03:00")) }
+    for planner in [copy ann, copy bo] { planner.saves_hours(id, daily("02:00", "03:00")) }
     ann.asks(id, cy, [4])
     cy.accepts(id, [4])
     wait_until(13, "14:00")
-    if does_pair_split { bo.client.send(Server.partnerships.end(id, ann.id)) }
+    if does_pair_split { bo.send(Server.partnerships.end(id, ann.id)) }
     expect change_campaign(id, campaign => { campaign.timing.length.hours = 7 }) fails e
       and e.message.contains("the times are fixed")
     change_campaign(id, campaign => { campaign.timing.day_count = 5 })

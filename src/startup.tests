@@ -1,5 +1,4 @@
 import server/scenarios { checkpoint, kill, move_clock, set_disk_fault, start, stored_rows, wait }
-import ./entries { save_entry }
 import ./helpers/lead { who_covers }
 import ./helpers/samples { Slot, between, daily }
 import ./helpers/scenes { mail_to, wait_until }
@@ -7,8 +6,8 @@ import ./main { play }
 import ./matches { Team }
 import ./partnerships { paired_team }
 import ./rosters { roster_text }
-import ./stand_ins { Crew, covered_crew, gusev_crew, pair_up, take_14_march_off }
-import ./worked_days { listed_days, meridiani_team }
+import ./stand_ins { Crew, covered_crew, gusev_crew, take_14_march_off }
+import ./worked_days { meridiani_team }
 
 with scenarios
 
@@ -27,7 +26,7 @@ test "a day that no longer fits changes hands as the server starts, and both par
     Team { id, ann, bo, .. } = meridiani_team()
     wait_until(11, "12:00")
     since = checkpoint()
-    stop_with_stale_rosters(24h, () => save_entry(ann, id, daily("06:00", "18:00")))
+    stop_with_stale_rosters(24h, () => ann.saves_hours(id, daily("06:00", "18:00")))
     start([])
     expect who_covers(id) == "bo ann bo bo"
     wait(10m)
@@ -37,7 +36,7 @@ test "a day that no longer fits changes hands as the server starts, and both par
     start([])
     wait_until(12, "10:20")
     expect who_covers(id) == "bo ann bo bo"
-    expect listed_days(id, ann).is_empty() and listed_days(id, bo) == [3, 4]
+    expect ann.listed_days(id).is_empty() and bo.listed_days(id) == [3, 4]
     expect mails[0] == (1, "Meridiani: you have a new roster with bo.")
     expect mails[1] == (1, "Meridiani: you have a new roster with ann.")
     expect since.outgoing_calls("MAIL").size == 2
@@ -61,8 +60,8 @@ test "whatever no longer fits, the roster that's shown after a start is the one 
     wait(27h * begun)
     var saved = ""
     stop_with_stale_rosters(27h * (7 - begun), () => {
-      save_entry(ann, id, between(anns.0, anns.1))
-      save_entry(bo, id, between(bos.0, bos.1))
+      ann.saves_hours(id, between(anns.0, anns.1))
+      bo.saves_hours(id, between(bos.0, bos.1))
       saved = roster_text(id, ann)
     })
 
@@ -92,7 +91,7 @@ test "a roster is mended and mailed about, even if the server crashes as it star
   play(() => {
     Team { id, ann, .. } = meridiani_team()
     wait_until(11, "12:00")
-    stop_with_stale_rosters(24h, () => save_entry(ann, id, daily("06:00", "18:00")))
+    stop_with_stale_rosters(24h, () => ann.saves_hours(id, daily("06:00", "18:00")))
     since = checkpoint()
     simulate(only: [:crash], () => start([]))
     wait_until(12, "10:20")
@@ -117,11 +116,11 @@ test "a stand-in who no longer fits is released as the server starts, and the ot
     each(("cy", "ann ann bo . di cy"), ("bo", "ann ann bo bo di cy"), ("eve", "ann ann bo cy . cy"))
   play(() => {
     Crew { id, ann, bo, cy, di, eve } = covered_crew()
-    if whose_hours == "eve" { pair_up(id, di, eve) }
+    if whose_hours == "eve" { di.pairs_with(id, eve) }
     wait_until(13, "00:00")
     stop_with_stale_rosters(48h, () => match whose_hours {
-      "cy" => save_entry(cy.client, id, daily("15:00", "02:00"))
-      "bo" => save_entry(bo.client, id, daily("12:00", "22:00"))
+      "cy" => cy.saves_hours(id, daily("15:00", "02:00"))
+      "bo" => bo.saves_hours(id, daily("12:00", "22:00"))
       else => take_14_march_off(id, eve)
     })
 

@@ -1,22 +1,21 @@
 import calls { Seen }
 import tasks
 import test_tabs { css }
-import server/scenarios { TestClient, kill, move_clock, start, stored_rows }
+import server/scenarios { kill, move_clock, start, stored_rows }
 import ../share/campaign { Specialties }
-import ./agenda
-import ./campaigns
 import ./coverage
-import ./entries { entered, save_entry }
-import ./helpers/accounts { id_of, signed_in }
+import ./entries
+import ./helpers/accounts { signed_in }
 import ./helpers/lead { add_campaign, change_campaign, who_covers }
+import ./helpers/member { entered }
 import ./helpers/old_accounts { disable_the_old_way, play_with_old_accounts }
 import ./helpers/samples { daily, meridiani }
 import ./helpers/scenes { tones, wait_until }
 import ./main { play }
 import ./matches { Team }
-import ./partnerships { send_accept, send_ask }
+import ./partnerships
 import ./people
-import ./rosters { partner_id, roster_text }
+import ./rosters { roster_text }
 import ./setup
 
 with scenarios
@@ -26,10 +25,9 @@ with scenarios
 pub fn meridiani_team() -> Team {
   (id, hours) = (add_campaign(meridiani()), daily("06:00", "22:00"))
   (ann, bo, cy) = (entered(id, "ann", hours), entered(id, "bo", hours), entered(id, "cy", hours))
-  send_ask(id, ann, "bo")
-  send_accept(id, bo, "ann")
+  ann.pairs_with(id, bo)
   for day, is_anns in [false, true, true, false] {
-    ann.send(Server.rosters.assign(id, partner_id(id, ann), day, is_anns))
+    ann.send(Server.rosters.assign(id, ann.partner_id(id), day, is_anns))
   }
 
   Team { id, ann, bo, cy }
@@ -39,7 +37,7 @@ type Ending = bo_ends_it | bo_leaves | bo_is_disabled | lead_splits_them
 
 fn end_partnership(team: Team, ending: Ending = :bo_ends_it) {
   lead = signed_in("admin")
-  (id, ann_id, bo_id) = (team.id, id_of(lead, "ann"), id_of(lead, "bo"))
+  (id, ann_id, bo_id) = (team.id, team.ann.id, team.bo.id)
   match ending {
     :bo_ends_it => team.bo.send(Server.partnerships.end(id, ann_id))
     :bo_leaves => team.bo.send(Server.entries.leave(id))
@@ -54,15 +52,6 @@ fn team_split_on_day_two(ending: Ending = :bo_ends_it) -> Team {
   wait_until(11, "12:00")
   end_partnership(team, ending)
   team
-}
-
-// The days on a planner's list, which have to be those in their calendar file too.
-pub fn listed_days(id: Str, planner: TestClient) -> List<Int> {
-  days = planner.send(Server.agenda.mine()).map(duty => duty.day + 1)
-  file = planner.send(Server.agenda.calendar_file(id))
-  summary: Text = "SUMMARY:{planner.send(Server.campaigns.one(id)).campaign.name}: day "
-  expect file.lines().filter_map(line => line.strip_prefix(summary)?.to_int()) == days
-  days
 }
 
 test "however a partnership ends, the days that were worked stay covered" {
@@ -87,11 +76,11 @@ test "however a partnership ends, a shift under way stays on its planner's list 
       start([])
     }
 
-    expect listed_days(id, ann) == [2] and listed_days(id, cy).is_empty()
+    expect ann.listed_days(id) == [2] and cy.listed_days(id).is_empty()
     wait_until(11, "17:39")
-    expect listed_days(id, ann) == [2]
+    expect ann.listed_days(id) == [2]
     wait_until(11, "17:40")
-    expect listed_days(id, ann).is_empty()
+    expect ann.listed_days(id).is_empty()
   })
 }
 
@@ -133,16 +122,15 @@ test "a new pair starts afresh, even if it's the same two, and their days are ke
     Team { id, ann, bo, cy } = team_split_on_day_two()
     partner = if name == "cy" { cy } else { bo }
     wait_until(11, "13:00")
-    send_ask(id, ann, name)
-    send_accept(id, partner, "ann")
+    ann.pairs_with(id, partner)
     roster = roster_text(id, ann)
     expect roster == "..MP" or roster == "..PM"
     (third, fourth) = if roster == "..MP" { ("ann", name) } else { (name, "ann") }
-    expect listed_days(id, ann) == [2, if third == "ann" { 3 } else { 4 }]
+    expect ann.listed_days(id) == [2, if third == "ann" { 3 } else { 4 }]
     expect who_covers(id) == "bo ann {third} {fourth}"
 
     wait_until(12, "12:00")
-    partner.send(Server.partnerships.end(id, partner_id(id, partner)))
+    partner.send(Server.partnerships.end(id, partner.partner_id(id)))
     expect who_covers(id) == "bo ann {third} ."
   })
 }
@@ -154,9 +142,8 @@ test "evening out ignores the days from earlier partnerships" {
     wait_until(12, "12:00")
     change_campaign(id, campaign => { campaign.timing.day_count = 5 })
     end_partnership(team)
-    send_ask(id, ann, "cy")
-    send_accept(id, cy, "ann")
-    ann.send(Server.rosters.even_out(id, partner_id(id, ann)))
+    ann.pairs_with(id, cy)
+    ann.send(Server.rosters.even_out(id, ann.partner_id(id)))
     expect roster_text(id, ann) == "...MP"
   })
 }
@@ -164,11 +151,11 @@ test "evening out ignores the days from earlier partnerships" {
 test "worked days stay under their specialty, whoever moves on, until the campaign is deleted" {
   play(() => {
     Team { id, ann, bo, cy } = team_split_on_day_two()
-    save_entry(ann, id, daily("06:00", "22:00"), "Arm")
+    ann.saves_hours(id, daily("06:00", "22:00"), "Arm")
     for planner in [copy bo, cy] { planner.send(Server.entries.leave(id)) }
     expect bo.send(Server.entries.mine(id)) is none and stored_rows("hours").size == 1
     expect who_covers(id) == "bo ann . ." and who_covers(id, specialty: 1) == ". . . ."
-    expect listed_days(id, ann) == [2]
+    expect ann.listed_days(id) == [2]
     expect stored_rows("worked").map(row => row.value).sorted() == [`{"days":[0]}`, `{"days":[1]}`]
 
     expect change_campaign(id, campaign => {
@@ -186,11 +173,10 @@ test "deleting a campaign leaves no record of a current pair's days, and spares 
     (other, lead) = (meridiani_team(), signed_in("admin"))
     id = lead.send(Server.setup.add(meridiani()))
     for planner in [copy other.ann, copy other.cy] {
-      save_entry(planner, id, daily("06:00", "22:00"))
+      planner.saves_hours(id, daily("06:00", "22:00"))
     }
 
-    send_ask(id, other.ann, "cy")
-    send_accept(id, other.cy, "ann")
+    other.ann.pairs_with(id, other.cy)
     wait_until(11, "12:00")
     end_partnership(other)
     lead.send(Server.setup.delete(id, Seen.of(meridiani())))
@@ -203,9 +189,9 @@ test "a shift under way is off the list of a planner who has left, but is still 
     Team { id, ann, .. } = meridiani_team()
     wait_until(11, "12:00")
     ann.send(Server.entries.leave(id))
-    expect listed_days(id, ann).is_empty() and who_covers(id) == "bo ann . ."
-    save_entry(ann, id, daily("00:00", "01:00"), "Arm")
-    expect listed_days(id, ann) == [2]
+    expect ann.listed_days(id).is_empty() and who_covers(id) == "bo ann . ."
+    ann.saves_hours(id, daily("00:00", "01:00"), "Arm")
+    expect ann.listed_days(id) == [2]
   })
 }
 
@@ -213,7 +199,7 @@ test "resuming a campaign keeps the days of a planner whom an earlier release di
   play_with_old_accounts(() => {
     team = meridiani_team()
     wait_until(13, "12:00")
-    disable_the_old_way(partner_id(team.id, team.ann))
+    disable_the_old_way(team.ann.partner_id(team.id))
     change_campaign(team.id, campaign => { campaign.timing.day_count = 6 })
     expect who_covers(team.id) == "bo ann ann bo . ."
   })
@@ -223,7 +209,7 @@ test "if the clock is set back, a day that was kept isn't covered early, and can
   play(() => {
     Team { id, ann, .. } = team_split_on_day_two()
     move_clock(-48h)
-    expect who_covers(id) == ". . . ." and listed_days(id, ann).is_empty()
+    expect who_covers(id) == ". . . ." and ann.listed_days(id).is_empty()
     expect change_campaign(id, campaign => { campaign.timing.day_count = 1 }) fails e
       and e.message == "That would drop a day that has been worked."
     move_clock(48h)
@@ -252,8 +238,8 @@ test "a partnership's end and its worked days are saved together, even if the se
   play(() => {
     Team { id, bo, .. } = meridiani_team()
     wait_until(11, "12:00")
-    ending = Server.partnerships.end(id, partner_id(id, bo))
-    same_call = bo.with_header("idempotency-key", "end")
+    ending = Server.partnerships.end(id, bo.partner_id(id))
+    same_call = bo.client.with_header("idempotency-key", "end")
     _ = simulate(() => same_call.post_call(ending))
     same_call.send(ending)
     expect who_covers(id) == "bo ann . ."

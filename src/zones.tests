@@ -2,9 +2,10 @@ import test_server
 import test_tabs { BrowserTab, css, role }
 import server/scenarios { stored_rows, wait }
 import ../share/hours { Hours }
-import ./entries { save_entry }
-import ./helpers/accounts { joined, signed_in }
+import ./entries
+import ./helpers/accounts { signed_in }
 import ./helpers/lead { add_jezero, change_campaign }
+import ./helpers/member { invited }
 import ./helpers/samples { daily, jezero }
 import ./helpers/scenes { Refusal, succeeds }
 import ./main { play }
@@ -19,21 +20,21 @@ const refusal = "Choose a time zone from the list."
 test "a planner can't give their hours in EST" {
   play(() => {
     (id, hours) = (add_jezero(), Hours { ..daily("09:00", "17:00"), zone: "EST" })
-    expect save_entry(joined("ann"), id, hours) fails e and e.message == refusal
+    expect invited("ann").saves_hours(id, hours) fails e and e.message == refusal
   })
 }
 
 test "every form takes just the time zones that the list offers" {
   set_time_limit(2m)
   play(() => {
-    (id, lead) = (add_jezero(), signed_in("admin"))
+    (id, lead) = (add_jezero(), invited("lead", :lead))
     for name in tzdata.names() {
       is_on_list = lead.send(Server.zones.search(name)).has(name)
       var campaign = jezero()
       campaign.timing.zone = name
       (hours, no) = (Hours { ..daily("09:00", "17:00"), zone: name }, Refusal.saying(refusal))
       answers = [
-        succeeds(() => save_entry(lead, id, hours), allowed: no),
+        succeeds(() => lead.saves_hours(id, hours), allowed: no),
         succeeds(() => _ = lead.send(Server.setup.add(campaign)), allowed: no),
         succeeds(() => change_campaign(id, saved => { saved.timing.zone = name }), allowed: no),
       ]
@@ -64,7 +65,7 @@ type Form = hours | settings | new_campaign
 // Opens a form whose zone is UTC. Returns its tab, and the label of that field.
 fn open_form(trio: Trio, form: Form) -> (BrowserTab, Text) {
   match form {
-    :hours => (trio.ann.client.open_tab("/campaigns/{trio.id}/hours"), "Your time zone")
+    :hours => (trio.ann.open_tab("/campaigns/{trio.id}/hours"), "Your time zone")
     :settings => (signed_in("admin").open_tab("/campaigns/{trio.id}/settings"), "Time zone")
     :new_campaign => (signed_in("admin").open_tab("/new-campaign"), "Time zone")
   }
@@ -106,7 +107,7 @@ test "the same hours in a zone that's picked from the list keep the same days" w
     tab.type("From", "21:00")
     tab.type("Until", "07:00")
     tab.click("Save hours")
-    expect trio.ann.client.send(Server.entries.mine(trio.id))?.hours.zone == "Europe/Paris"
+    expect trio.ann.send(Server.entries.mine(trio.id))?.hours.zone == "Europe/Paris"
     expect trio.ann.roster(trio.id) == "ann ann ann ann bo bo"
   })
 }

@@ -3,6 +3,7 @@ import time
 import ../../share/campaign { CalendarDate, Campaign, ClockTime, Drift, ShiftLength, Timing }
 import ../../share/clock { Weekday }
 import ../../share/hours { Hours, WorkWindow }
+import ../shifts { Shift }
 
 pub fn date(text: Str) -> CalendarDate { time.Date.parse(text) else panic("not a date") }
 pub fn at(text: Str) -> ClockTime { time.TimeOfDay.parse(text) else panic("not a time") }
@@ -70,6 +71,9 @@ pub fn elysium() -> Campaign {
   timing = Timing { ..meridiani().timing, first_start: at("20:00"), day_count: 6 }
   Campaign { name: "Elysium", specialties: ["Mobility"], timing }
 }
+
+// Elysium's shift on this day, which is numbered from 1.
+pub fn shift_on(day: Size) -> Shift { shifts.of(elysium().timing)[day - 1] }
 
 pub fn window(from: Str, until: Str) -> WorkWindow {
   WorkWindow { id: 1, weekdays: Weekday.all[..], from: at(from), until: at(until) }
