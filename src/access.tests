@@ -9,16 +9,16 @@ import ./entries { Entry }
 import ./helpers/accounts { signed_in }
 import ./helpers/member { Member, invited }
 import ./helpers/samples { daily, date, gusev, jezero }
+import ./helpers/teams { Team, gusev_team, jezero_team, paired_team }
 import ./main { play }
-import ./matches { Team, mobility_team }
-import ./partnerships { paired_team }
+import ./partnerships
 import ./people
 import ./reset
 import ./rosters
 import ./setup
 import ./shifts
 import ./shifts_off
-import ./stand_ins { AskedDay, Crew, gusev_crew }
+import ./stand_ins { AskedDay }
 
 // This fails if a user can see or change what's another's, or use what's only for staff. It finds
 // each export by itself. What the app is meant to share is listed here.
@@ -62,7 +62,7 @@ test "nobody learns more of a planner's hours than which days they could work" w
   holiday = TimeOff { id: 1, first: date("2027-03-08"), last: date("2027-03-20") }
   in_madrid = Hours { ..daily("09:30", "23:00"), zone: "Europe/Madrid", time_off: [holiday] }
   two_worlds.run(play, worlds => {
-    Team { id, ann, bo, cy } = if has_partner { paired_team() } else { mobility_team() }
+    Team { id, ann, bo, cy } = if has_partner { paired_team() } else { jezero_team() }
     lead = signed_in("admin")
     was = ann.send(Server.entries.mine(id))
     savings = [daily("08:00", "21:00"), copy in_madrid].map(
@@ -110,7 +110,7 @@ test "nobody can tell a shift off from other time off" with scenarios {
 test "only the two planners can tell that one has asked the other" with scenarios {
   set_time_limit(5m)
   two_worlds.run(play, worlds => {
-    Team { id, ann, bo, cy } = mobility_team()
+    Team { id, ann, bo, cy } = jezero_team()
     lead = signed_in("admin")
     asking = Server.partnerships.ask(id, ann.offer(id, bo))
     _ = worlds.secretly(
@@ -128,7 +128,7 @@ test "only the two planners can tell that one has asked the other" with scenario
 test "only the pair and the colleague can tell that they've been asked to stand in" with scenarios {
   set_time_limit(5m)
   two_worlds.run(play, worlds => {
-    Crew { id, ann, bo, cy, di, eve } = gusev_crew()
+    (Team { id, ann, bo, cy }, di, eve) = gusev_team()
     di.pairs_with(id, eve)
     lead = signed_in("admin")
     asking = Server.stand_ins.ask(id, bo.id, cy.id, [3])
@@ -151,7 +151,7 @@ test "only the pair and the colleague can tell that they've been asked to stand 
 test "a colleague who is asked learns nothing of the rest of the roster" with scenarios {
   set_time_limit(5m)
   two_worlds.run(play, worlds => {
-    Crew { id, ann, bo, cy, .. } = gusev_crew()
+    (Team { id, ann, bo, cy }, ..) = gusev_team()
     ann.asks(id, cy, [6])
     was = bo.send(Server.entries.mine(id))
     savings = [daily("12:00", "21:00"), daily("12:00", "22:00")].map(

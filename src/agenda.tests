@@ -4,9 +4,8 @@ import ../share/campaign { Campaign }
 import ../share/hours { Hours }
 import ./helpers/lead { add_campaign }
 import ./helpers/samples { at, daily, jezero }
+import ./helpers/teams { Team, paired_team }
 import ./main { play }
-import ./matches { Team }
-import ./partnerships { paired_team }
 
 with scenarios
 

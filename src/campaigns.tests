@@ -5,8 +5,8 @@ import ./helpers/accounts { signed_in }
 import ./helpers/lead { add_jezero }
 import ./helpers/member { invited }
 import ./helpers/samples { jezero }
+import ./helpers/teams { Team, jezero_team }
 import ./main { play }
-import ./matches { Team, mobility_team }
 import ./setup
 
 with scenarios
@@ -41,7 +41,7 @@ test "the table and the chart show each shift, even across midnight" with test_t
 
 test "the list of campaigns tells each planner where they stand" with test_tabs {
   play(() => {
-    Team { id, ann, bo, cy } = mobility_team()
+    Team { id, ann, bo, cy } = jezero_team()
     expect invited("di").open_tab("/").is_visible("You haven't joined")
     tab = ann.open_tab("/")
     expect tab.is_visible("Mobility, no partner yet") and tab.is_visible("Not started")

@@ -9,9 +9,9 @@ import ./helpers/member { entered }
 import ./helpers/old_accounts { disable_the_old_way, play_with_old_accounts }
 import ./helpers/samples { daily, date, jezero, window }
 import ./helpers/scenes { tones }
+import ./helpers/teams { Team, paired_team }
 import ./main { play }
-import ./matches { Team }
-import ./partnerships { paired_team }
+import ./matches
 import ./people
 import ./rosters { roster_text }
 import ./setup

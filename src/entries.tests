@@ -4,9 +4,8 @@ import ./helpers/lead { add_jezero, change_campaign, who_covers }
 import ./helpers/member { entered, invited }
 import ./helpers/samples { daily, day_numbers }
 import ./helpers/scenes { wait_until }
+import ./helpers/teams { Team, meridiani_team }
 import ./main { play }
-import ./matches { Team }
-import ./worked_days { meridiani_team }
 
 with scenarios
 

@@ -5,9 +5,9 @@ import ./campaigns
 import ./helpers/member { Member, entered }
 import ./helpers/samples { daily, shift_on }
 import ./helpers/scenes { succeeds }
+import ./helpers/teams { Team, elysium_team }
 import ./main { play }
 import ./partnerships
-import ./shifts_off { Trio, elysium_trio }
 import ./stand_ins { AskedDay }
 
 with scenarios
@@ -25,9 +25,9 @@ table Kind      | reader: Str | ending: Str {
 }
 
 // Sets up Elysium so that this can happen on each of Ann's four days. Also returns Di.
-fn ready_for(kind: Kind) -> (Trio, Member) {
-  trio = elysium_trio()
-  (Trio { id, ann, cy, .. }, days) = (copy trio, [Size(1), 2, 3, 4])
+fn ready_for(kind: Kind) -> (Team, Member) {
+  team = elysium_team()
+  (Team { id, ann, cy, .. }, days) = (copy team, [Size(1), 2, 3, 4])
   di = entered(id, "di", daily("09:00", "17:00"))
   if kind.ending.ends_with(" on") {
     for day in days { ann.takes_off(id, day) }
@@ -36,11 +36,11 @@ fn ready_for(kind: Kind) -> (Trio, Member) {
   }
 
   wait(10m)
-  (trio, di)
+  (team, di)
 }
 
-fn make_happen(trio: Trio, di: Member, kind: Kind, day: Size) {
-  Trio { id, ann, bo, cy } = trio
+fn make_happen(team: Team, di: Member, kind: Kind, day: Size) {
+  Team { id, ann, bo, cy } = team
   match kind {
     :partner_asked => {
       di.send(Server.partnerships.withdraw(id, cy.id))
@@ -76,7 +76,7 @@ test "news is mailed once, five minutes after the first change that no mail has 
 ) {
   set_time_limit(5m)
   play(() => {
-    ((trio, di), since) = (ready_for(kind), checkpoint())
+    ((team, di), since) = (ready_for(kind), checkpoint())
     set_peer("smtp", :slow(40s * to_confirm))
     var expected = List<Expected>()
     for i, gap in [0, gaps.0, gaps.1, gaps.2] {
@@ -86,7 +86,7 @@ test "news is mailed once, five minutes after the first change that no mail has 
         expected.push(Expected { due_ms: now_ms + 300_000, days: [] })
       }
 
-      make_happen(trio, di, kind, i + 1)
+      make_happen(team, di, kind, i + 1)
       expected[expected.size - 1].days.push(i + 1)
     }
 
@@ -103,10 +103,10 @@ test "news is mailed once, five minutes after the first change that no mail has 
 test "news that builds up while the relay is down makes one mail" {
   kind = each(Kind.all)
   play(() => {
-    (trio, di) = ready_for(kind)
+    (team, di) = ready_for(kind)
     set_peer("smtp", :down)
     for day in 1..=3 {
-      make_happen(trio, di, kind, day)
+      make_happen(team, di, kind, day)
       wait(7m)
     }
 
@@ -122,8 +122,8 @@ test "news that builds up while the relay is down makes one mail" {
 test "news is still mailed if the server crashes as it falls due" {
   kind = each(Kind.roster, :asked)
   play(() => {
-    ((trio, di), since) = (ready_for(kind), checkpoint())
-    make_happen(trio, di, kind, 1)
+    ((team, di), since) = (ready_for(kind), checkpoint())
+    make_happen(team, di, kind, 1)
     wait(299s)
     simulate(only: [:crash], () => wait(5s))
     wait(10m)
@@ -161,7 +161,7 @@ test "a colleague is mailed and shown just the days that they can still accept" 
   is_relay_down: Bool,
 ) {
   play(() => {
-    Trio { id, ann, bo, cy } = elysium_trio()
+    Team { id, ann, bo, cy } = elysium_team()
     asked = [Size(1), 2, 3, 4, 5, 6].filter(day => day == days.0 or day == days.1)
     for day in asked {
       planner = if day <= 4 { ann } else { bo }
@@ -186,7 +186,7 @@ test "a planner is mailed and shown a request to be partners only if they can st
   is_relay_down: Bool,
 ) {
   play(() => {
-    Trio { id, ann, bo, cy } = elysium_trio()
+    Team { id, ann, bo, cy } = elysium_team()
     bo.send(Server.partnerships.end(id, ann.id))
     lines = mail_for_request(day, minutes_before, is_relay_down, () => ann.asks_to_pair(id, cy))
     counted = cy.send(Server.campaigns.one(id)).my_place?.requests_waiting

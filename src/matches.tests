@@ -1,31 +1,18 @@
 import test_tabs { css }
 import server/scenarios { wait }
 import ./helpers/lead { add_jezero }
-import ./helpers/member { Member, entered, invited }
+import ./helpers/member { entered, invited }
 import ./helpers/samples { daily }
 import ./helpers/scenes { tones }
+import ./helpers/teams { Team, jezero_team }
 import ./main { play }
 
 with scenarios
 
-pub data Team { id: Text, ann: Member, bo: Member, cy: Member }
-
-// Three Mobility planners in Jezero. Ann can work days 1, 2 and 3, Bo 3, 4, 5 and 6, and Cy 1, 2
-// and 8. None of them can work day 7.
-pub fn mobility_team() -> Team {
-  id = add_jezero()
-  Team {
-    cy: entered(id, "cy", daily("06:00", "18:00")),
-    bo: entered(id, "bo", daily("15:00", "06:00")),
-    ann: entered(id, "ann", daily("09:00", "21:00")),
-    id,
-  }
-}
-
 test "partners of the same specialty are ranked by the days that the two could cover"
     with test_tabs {
   play(() => {
-    Team { id, ann, .. } = mobility_team()
+    Team { id, ann, .. } = jezero_team()
     _ = entered(id, "di", daily("00:00", "00:00"), "Arm")
     _ = entered(add_jezero(), "ed", daily("00:00", "00:00"))
     tab = ann.open_tab("/campaigns/{id}/partner")
@@ -44,7 +31,7 @@ test "partners of the same specialty are ranked by the days that the two could c
 
 test "the ranking changes as days pass" {
   play(() => {
-    Team { id, ann, .. } = mobility_team()
+    Team { id, ann, .. } = jezero_team()
     wait(7 * 24h)
     ranked = ann.send(Server.matches.list(id)).map(it => "{it.name} {it.offer.days_together}")
     expect ranked == ["cy 1", "bo 0"]
@@ -54,7 +41,7 @@ test "the ranking changes as days pass" {
 test "someone who hasn't joined sees no planners, and nor does the only one of a specialty"
     with test_tabs {
   play(() => {
-    id = mobility_team().id
+    id = jezero_team().id
     stranger = invited("mal")
     expect stranger.send(Server.matches.list(id)).is_empty()
     expect stranger.open_tab("/campaigns/{id}/partner").is_visible("Give your hours")

@@ -3,17 +3,16 @@ import server/scenarios { checkpoint, kill, set_peer, start, wait }
 import ./campaigns
 import ./helpers/lead { change_campaign }
 import ./helpers/scenes { mail_to, wait_until }
+import ./helpers/teams { Team, elysium_team, jezero_team, paired_team }
 import ./main { play }
-import ./matches { Team, mobility_team }
-import ./partnerships { paired_team }
+import ./partnerships
 import ./rosters
-import ./shifts_off { Trio, elysium_trio }
 
 with scenarios
 
 test "a request is mailed, even across a restart, unless it's withdrawn first" {
   play(() => {
-    (Team { id, ann, bo, cy }, since) = (mobility_team(), checkpoint())
+    (Team { id, ann, bo, cy }, since) = (jezero_team(), checkpoint())
     for asked in [copy bo, copy cy] { ann.asks_to_pair(id, asked) }
     ann.send(Server.partnerships.withdraw(id, cy.id))
     kill()
@@ -54,7 +53,7 @@ test "both partners hear that the shifts have changed, even if no day changes ha
 test "a change gets a mail of its own if the relay has yet to confirm the last one" {
   (gap, count) = each((310s, 2), (4m, 1))
   play(() => {
-    (Trio { id, ann, .. }, since) = (elysium_trio(), checkpoint())
+    (Team { id, ann, .. }, since) = (elysium_team(), checkpoint())
     set_peer("smtp", :slow(40s))
     ann.takes_off(id, 2)
     wait(gap)
@@ -69,7 +68,7 @@ test "a change gets a mail of its own if the relay has yet to confirm the last o
 test "a request to be partners isn't mailed or counted once the campaign has finished"
     with test_tabs {
   play(() => {
-    Trio { id, ann, bo, cy } = elysium_trio()
+    Team { id, ann, bo, cy } = elysium_team()
     bo.send(Server.partnerships.end(id, ann.id))
     wait_until(15, "23:17")
     since = checkpoint()

@@ -5,17 +5,11 @@ import ./entries
 import ./helpers/accounts { signed_in }
 import ./helpers/member { Member, invited }
 import ./helpers/samples { daily }
+import ./helpers/teams { Team, jezero_team, paired_team }
 import ./main { play }
-import ./matches { Team, mobility_team }
+import ./matches
 
 with scenarios
-
-// The Mobility team, once Ann and Bo are partners.
-pub fn paired_team() -> Team {
-  team = mobility_team()
-  team.ann.pairs_with(team.id, team.bo)
-  team
-}
 
 fn standings(id: Str, planner: Member) -> List<Text> {
   planner.send(Server.matches.list(id)).map(it => "{it.name} {it.standing.name}").sorted()
@@ -23,7 +17,7 @@ fn standings(id: Str, planner: Member) -> List<Text> {
 
 test "only the planner who was asked can accept, and only while the request stands" {
   play(() => {
-    Team { id, ann, bo, cy } = mobility_team()
+    Team { id, ann, bo, cy } = jezero_team()
     ann.asks_to_pair(id, bo)
     expect ann.agrees_to_pair(id, bo) fails e and e.message.contains("isn't open")
     expect cy.agrees_to_pair(id, ann) fails e and e.message.contains("isn't open")
@@ -39,7 +33,7 @@ test "only the planner who was asked can accept, and only while the request stan
 
 test "nobody can ask themselves, another specialty, or someone who has left" {
   play(() => {
-    Team { id, ann, bo, cy } = mobility_team()
+    Team { id, ann, bo, cy } = jezero_team()
     asking_bo = Server.partnerships.ask(id, ann.offer(id, bo))
     ann.send(asking_bo)
     expect bo.send(asking_bo) fails e and e.message == "You can't be your own partner."
@@ -54,7 +48,7 @@ test "nobody can ask themselves, another specialty, or someone who has left" {
 
 test "a request isn't accepted if the days have changed, or the campaign has finished" {
   play(() => {
-    Team { id, ann, bo, .. } = mobility_team()
+    Team { id, ann, bo, .. } = jezero_team()
     ann.asks_to_pair(id, bo)
     accepting = Server.partnerships.accept(id, bo.offer(id, ann))
     ann.saves_hours(id, daily("09:00", "10:00"))
@@ -77,7 +71,7 @@ test "partners are out of the rankings and keep their specialty, until one of th
 
 test "a request from before a partnership doesn't come back when that ends" {
   play(() => {
-    Team { id, ann, bo, cy } = mobility_team()
+    Team { id, ann, bo, cy } = jezero_team()
     for (asker, asked) in [(ann, cy), (bo, cy), (ann, bo)] { asker.asks_to_pair(id, asked) }
     bo.agrees_to_pair(id, ann)
     ann.send(Server.partnerships.end(id, bo.id))
@@ -90,7 +84,7 @@ type Detour = change_specialty | leave | pair_up
 test "a request stays declined, whatever either planner does in between" {
   (name, detour) = (each("ann", "bo"), each(Detour.all))
   play(() => {
-    Team { id, ann, bo, cy } = mobility_team()
+    Team { id, ann, bo, cy } = jezero_team()
     ann.asks_to_pair(id, bo)
     bo.send(Server.partnerships.decline(id, ann.id))
 
@@ -111,7 +105,7 @@ test "a request stays declined, whatever either planner does in between" {
 
 test "three planners who ask in a ring all accept at once, and one pair forms" {
   play(() => {
-    Team { id, ann, bo, cy } = mobility_team()
+    Team { id, ann, bo, cy } = jezero_team()
     planners = [ann, bo, cy]
     for i in 0..3 { planners[i].asks_to_pair(id, planners[(i + 1) % 3]) }
     offers = List.filled_by(3, i => planners[i].offer(id, planners[(i + 2) % 3]))
@@ -125,7 +119,7 @@ test "three planners who ask in a ring all accept at once, and one pair forms" {
 
 test "two planners who ask each other at once are partners" {
   play(() => {
-    Team { id, ann, bo, cy } = mobility_team()
+    Team { id, ann, bo, cy } = jezero_team()
     asks = [(copy ann, ann.offer(id, bo)), (copy bo, bo.offer(id, ann))]
     simulate(only: [], () => {
       _ = tasks.map_index(2, i => asks[i].0.send(Server.partnerships.ask(id, asks[i].1)))
@@ -138,7 +132,7 @@ test "two planners who ask each other at once are partners" {
 
 test "one planner asks, the other accepts, and either can end it" with test_tabs {
   play(() => {
-    Team { id, ann, bo, .. } = mobility_team()
+    Team { id, ann, bo, .. } = jezero_team()
     (anns, bos) = (ann.open_tab("/campaigns/{id}/partner"), bo.open_tab("/campaigns/{id}/partner"))
     anns.click("Ask bo to pair up")
     wait(5s)
@@ -159,7 +153,7 @@ test "one planner asks, the other accepts, and either can end it" with test_tabs
 
 test "after a request is declined, only the one who declined can ask" with test_tabs {
   play(() => {
-    Team { id, ann, bo, .. } = mobility_team()
+    Team { id, ann, bo, .. } = jezero_team()
     ann.asks_to_pair(id, bo)
     tab = bo.open_tab("/campaigns/{id}/partner")
     tab.click("Decline ann")
@@ -178,7 +172,7 @@ test "after a request is declined, only the one who declined can ask" with test_
 
 test "of two planners who accept the same asker, the second is told why they can't" with test_tabs {
   play(() => {
-    Team { id, ann, bo, cy } = mobility_team()
+    Team { id, ann, bo, cy } = jezero_team()
     for asked in [copy bo, copy cy] { ann.asks_to_pair(id, asked) }
     tab = cy.open_tab("/campaigns/{id}/partner")
     tab.set_network(:late_request(2s))

@@ -7,8 +7,9 @@ import ./helpers/accounts { signed_in }
 import ./helpers/lead { takers_in }
 import ./helpers/member { Member }
 import ./helpers/samples { Slot, between, jezero }
+import ./helpers/teams { Team, jezero_team }
 import ./main { play }
-import ./matches { Offer, Team, mobility_team }
+import ./matches { Offer }
 import ./partnerships
 import ./rosters
 import ./shifts
@@ -113,7 +114,7 @@ test "whatever the planners do, their rankings and rosters fit their hours" (ste
     with scenarios {
   set_time_limit(5m)
   play(() => {
-    Team { id, ann, bo, cy } = mobility_team()
+    Team { id, ann, bo, cy } = jezero_team()
     var people: List<Person> = [
       Person { member: ann, from: 3, until: 7 },
       Person { member: bo, from: 5, until: 2 },

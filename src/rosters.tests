@@ -4,9 +4,9 @@ import server/scenarios { kill, start, wait }
 import ./helpers/member { Member }
 import ./helpers/samples { Slot, between, daily }
 import ./helpers/scenes { tones }
+import ./helpers/teams { Team, jezero_team, paired_team }
 import ./main { play }
-import ./matches { Team, mobility_team }
-import ./partnerships { paired_team }
+import ./partnerships
 
 with scenarios
 
@@ -46,7 +46,7 @@ test "new hours pass a day to the partner, open one and fill one, but leave the 
 
 test "a pair that forms late isn't given the days that have passed" {
   play(() => {
-    Team { id, ann, bo, .. } = mobility_team()
+    Team { id, ann, bo, .. } = jezero_team()
     wait(52h)
     ann.pairs_with(id, bo)
     expect roster_text(id, ann) == "..MPPP.."
@@ -55,7 +55,7 @@ test "a pair that forms late isn't given the days that have passed" {
 
 test "a partnership and its roster are saved together, even if the server crashes" {
   play(() => {
-    Team { id, ann, bo, .. } = mobility_team()
+    Team { id, ann, bo, .. } = jezero_team()
     ann.asks_to_pair(id, bo)
     accepting = Server.partnerships.accept(id, bo.offer(id, ann))
     same_call = bo.client.with_header("idempotency-key", "accept")
@@ -85,7 +85,7 @@ test "a day can't go to someone who can't work it, or change once it has begun" 
 
 test "evening out undoes a swap, and leaves the other days alone" {
   play(() => {
-    Team { id, ann, bo, .. } = mobility_team()
+    Team { id, ann, bo, .. } = jezero_team()
     for planner in [copy ann, copy bo] { planner.saves_hours(id, daily("00:00", "00:00")) }
     ann.pairs_with(id, bo)
     (agreed, bo_id) = (roster_text(id, ann), ann.partner_id(id))
@@ -104,7 +104,7 @@ test "with no swaps to undo, evening out changes nothing, whoever asked and whoe
 ) {
   set_time_limit(2m)
   play(() => {
-    Team { id, ann, bo, .. } = mobility_team()
+    Team { id, ann, bo, .. } = jezero_team()
     ann.saves_hours(id, between(anns.0, anns.1))
     bo.saves_hours(id, between(bos.0, bos.1))
     if does_ann_ask { ann.asks_to_pair(id, bo) }

@@ -8,11 +8,10 @@ import ./helpers/lead { change_campaign }
 import ./helpers/member { invited }
 import ./helpers/samples { at, daily, date, jezero }
 import ./helpers/scenes { wait_until }
+import ./helpers/teams { Team, elysium_team, paired_team, team_with_a_stand_in }
 import ./main { play }
-import ./matches { Team }
-import ./partnerships { paired_team }
+import ./partnerships
 import ./rosters { roster_text }
-import ./shifts_off { Trio, elysium_trio }
 import ./stand_ins
 
 with scenarios
@@ -194,20 +193,10 @@ fn save_start(id: Str, time: Str, zone: Str, day_count: DayCount = 6) {
   })
 }
 
-// Ann has taken days 2 and 3 off. Cy stands in on day 3, and day 2 is waiting for him.
-fn trio_with_a_stand_in() -> Trio {
-  trio = elysium_trio()
-  for day in [2, 3] { trio.ann.takes_off(trio.id, day) }
-  trio.ann.asks(trio.id, trio.cy, [2, 3])
-  trio.cy.accepts(trio.id, [3])
-  wait(10m)
-  trio
-}
-
 test "the same start in another zone keeps the stand-ins and waiting days, and mails nobody" {
   is_restarted = each(false, true)
   play(() => {
-    (Trio { id, ann, cy, .. }, since) = (trio_with_a_stand_in(), checkpoint())
+    (Team { id, ann, cy, .. }, since) = (team_with_a_stand_in(), checkpoint())
     seen = cy.sees(id, [2])
     save_start(id, "21:00", "Europe/Paris")
     if is_restarted {
@@ -225,7 +214,7 @@ test "the same start in another zone keeps the stand-ins and waiting days, and m
 
 test "the same clock time in another zone is a correction" {
   play(() => {
-    Trio { id, ann, cy, .. } = trio_with_a_stand_in()
+    Team { id, ann, cy, .. } = team_with_a_stand_in()
     save_start(id, "20:00", "Europe/Paris")
     expect ann.roster(id) == ". . . ann ann ." and cy.waiting_days(id).is_empty()
   })
@@ -234,7 +223,7 @@ test "the same clock time in another zone is a correction" {
 test "the same start with fewer days keeps the swaps, but is refused once a shift is worked" {
   has_split = each(false, true)
   play(() => {
-    Trio { id, ann, bo, .. } = elysium_trio()
+    Team { id, ann, bo, .. } = elysium_team()
     bo.saves_hours(id, daily("20:00", "08:00"))
     ann.send(Server.rosters.assign(id, bo.id, 0, false))
     expect ann.roster(id) == "bo ann ann ann bo bo"

@@ -9,6 +9,7 @@ import ./helpers/lead { add_campaign, change_campaign, who_covers }
 import ./helpers/member { Member, entered }
 import ./helpers/samples { daily, date, day_numbers, elysium, shift_on }
 import ./helpers/scenes { mail_to, wait_until }
+import ./helpers/teams { Team, elysium_team, team_with_day_3_off }
 import ./main { play }
 import ./matches
 import ./partnerships
@@ -16,33 +17,9 @@ import ./rosters
 
 with scenarios
 
-pub data Trio { id: Text, ann: Member, bo: Member, cy: Member }
-
-// The ticket's campaign. Ann has days 1 to 4, and her partner Bo has 5 and 6. Cy can work them all.
-pub fn elysium_trio() -> Trio {
-  id = add_campaign(elysium())
-  trio = Trio {
-    ann: entered(id, "ann", daily("20:00", "06:00")),
-    bo: entered(id, "bo", daily("22:40", "08:00")),
-    cy: entered(id, "cy", daily("20:00", "08:00")),
-    id,
-  }
-
-  trio.ann.pairs_with(trio.id, trio.bo)
-  wait(10m)
-  trio
-}
-
-// The ticket's first case.
-pub fn trio_with_day_3_off() -> Trio {
-  trio = elysium_trio()
-  trio.ann.takes_off(trio.id, 3)
-  trio
-}
-
 test "a day that's taken off is open for everyone who sees it, and only the partner is mailed" {
   play(() => {
-    (Trio { id, ann, bo, .. }, since) = (elysium_trio(), checkpoint())
+    (Team { id, ann, bo, .. }, since) = (elysium_team(), checkpoint())
     ann.takes_off(id, 3)
     expect [ann.roster(id), bo.roster(id), who_covers(id)].all(it => it == "ann ann . ann bo bo")
     expect ann.listed_days(id) == [1, 2, 4]
@@ -54,7 +31,7 @@ test "a day that's taken off is open for everyone who sees it, and only the part
 
 test "a shift off isn't given back by a swap, by evening out or by a restart" {
   play(() => {
-    Trio { id, ann, bo, .. } = trio_with_day_3_off()
+    Team { id, ann, bo, .. } = team_with_day_3_off()
     expect ann.send(Server.rosters.assign(id, bo.id, 2, true)) fails e and e.kind is :invalid
     expect bo.send(Server.rosters.assign(id, ann.id, 2, false)) fails e and e.kind is :invalid
     bo.send(Server.rosters.even_out(id, ann.id))
@@ -68,7 +45,7 @@ test "a shift off isn't given back by a swap, by evening out or by a restart" {
 // Bo's longer hours contain every shift, so sharing the days out afresh would move another.
 test "a day that's taken off goes to a partner who can work it, and no other day moves" {
   play(() => {
-    Trio { id, ann, bo, .. } = elysium_trio()
+    Team { id, ann, bo, .. } = elysium_team()
     bo.saves_hours(id, daily("20:00", "08:00"))
     ann.send(Server.rosters.assign(id, bo.id, 0, false))
     ann.takes_off(id, 3)
@@ -80,7 +57,7 @@ test "a day that's taken off goes to a partner who can work it, and no other day
 
 test "only a day of your own can be taken off" {
   play(() => {
-    Trio { id, ann, cy, .. } = elysium_trio()
+    Team { id, ann, cy, .. } = elysium_team()
     expect ann.takes_off(id, 5) fails e and e.message == "Day 5 isn't yours."
     expect cy.takes_off(id, 3) fails e and e.message == "Day 3 isn't yours."
     expect signed_in("admin").send(Server.shifts_off.take_off(id, 2, shift_on(3))) fails e
@@ -100,7 +77,7 @@ test "only a day of your own can be taken off" {
 
 test "a day can be taken off until it begins" {
   play(() => {
-    Trio { id, ann, .. } = elysium_trio()
+    Team { id, ann, .. } = elysium_team()
     if each(false, true) {
       wait_until(11, "20:39")
       ann.takes_off(id, 2)
@@ -114,7 +91,7 @@ test "a day can be taken off until it begins" {
 
 test "saving hours leaves a shift off alone, even from an older form and with a new zone" {
   play(() => {
-    Trio { id, ann, .. } = elysium_trio()
+    Team { id, ann, .. } = elysium_team()
     opened = ann.send(Server.entries.mine(id))
     ann.takes_off(id, 3)
     hours = Hours { ..daily("21:00", "07:00"), zone: "Europe/Paris" }
@@ -131,7 +108,7 @@ fn ranking_for(id: Str, planner: Member) -> List<Text> {
 
 test "a shift off outlasts a partnership and counts in a ranking, until its planner leaves" {
   play(() => {
-    Trio { id, ann, bo, .. } = trio_with_day_3_off()
+    Team { id, ann, bo, .. } = team_with_day_3_off()
     bo.send(Server.partnerships.end(id, ann.id))
     expect ranking_for(id, bo) == ["cy 6", "ann 5"]
     ann.send(Server.entries.leave(id))
@@ -144,7 +121,7 @@ test "a shift off outlasts a partnership and counts in a ranking, until its plan
 
 test "a shift off keeps its time when the lead corrects the times, and a stale screen is refused" {
   play(() => {
-    Trio { id, ann, .. } = trio_with_day_3_off()
+    Team { id, ann, .. } = team_with_day_3_off()
     change_campaign(id, campaign => { campaign.timing.first_date = date("2027-03-09") })
     expect ann.roster(id) == "ann ann ann . bo bo"
     expect ann.takes_off(id, 2) fails e
@@ -159,7 +136,7 @@ test "a shift off is in one campaign alone, and isn't one of the 40 stretches of
   })
 
   play(() => {
-    Trio { id, ann, bo, .. } = elysium_trio()
+    Team { id, ann, bo, .. } = elysium_team()
     other_id = add_campaign(Campaign { ..elysium(), name: "Gale" })
     for it in [copy id, copy other_id] {
       ann.saves_hours(it, Hours { ..daily("20:00", "06:00"), time_off })
@@ -176,7 +153,7 @@ test "a shift off is in one campaign alone, and isn't one of the 40 stretches of
 // Di's hours contain no shift, so Cy has every day of their roster.
 test "someone who has taken a shift off isn't offered as a stand-in for it" {
   play(() => {
-    Trio { id, ann, cy, .. } = trio_with_day_3_off()
+    Team { id, ann, cy, .. } = team_with_day_3_off()
     cy.pairs_with(id, entered(id, "di", daily("09:00", "10:00")))
     cy.takes_off(id, 3)
     expect ann.offered(id).is_empty() and cy.offered(id).is_empty()
@@ -186,7 +163,7 @@ test "someone who has taken a shift off isn't offered as a stand-in for it" {
 
 test "a partner who gets the day is released from standing in on it" {
   play(() => {
-    Trio { id, ann, cy, .. } = trio_with_day_3_off()
+    Team { id, ann, cy, .. } = team_with_day_3_off()
     ann.asks(id, cy, [3])
     cy.accepts(id, [3])
     di = entered(id, "di", daily("20:00", "08:00"))
@@ -199,7 +176,7 @@ test "a partner who gets the day is released from standing in on it" {
 
 test "shifts off that race with each other, a swap and new hours are all kept" {
   play(() => {
-    Trio { id, ann, bo, .. } = elysium_trio()
+    Team { id, ann, bo, .. } = elysium_team()
     bo.saves_hours(id, daily("22:00", "08:00"))
     simulate(only: [], () => {
       _ = tasks.map_index(4, i => match i {
@@ -218,7 +195,7 @@ test "shifts off that race with each other, a swap and new hours are all kept" {
 
 test "a planner's list has their own shifts off that haven't begun, with the soonest first" {
   play(() => {
-    Trio { id, ann, bo, cy } = trio_with_day_3_off()
+    Team { id, ann, bo, cy } = team_with_day_3_off()
     ann.takes_off(id, 2)
     bo.takes_off(id, 6)
     wait_until(11, "20:39")
@@ -232,7 +209,7 @@ test "a planner's list has their own shifts off that haven't begun, with the soo
 
 test "canceling a shift off takes the day back, and its stand-in is released and mailed" {
   play(() => {
-    Trio { id, ann, cy, .. } = trio_with_day_3_off()
+    Team { id, ann, cy, .. } = team_with_day_3_off()
     expect ann.offered(id) == ["cy 3"]
     ann.asks(id, cy, [3])
     cy.accepts(id, [3])
@@ -248,7 +225,7 @@ test "canceling a shift off takes the day back, and its stand-in is released and
 
 test "canceling one shift off leaves the others, and takes no day back from the partner" {
   play(() => {
-    Trio { id, ann, bo, .. } = trio_with_day_3_off()
+    Team { id, ann, bo, .. } = team_with_day_3_off()
     bo.saves_hours(id, daily("22:00", "08:00"))
     ann.takes_off(id, 4)
     ann.cancels_off(id, 4)
@@ -260,7 +237,7 @@ test "canceling one shift off leaves the others, and takes no day back from the 
 
 test "nobody else cancels a shift off, not even the partner or a lead" {
   play(() => {
-    Trio { id, ann, bo, cy } = trio_with_day_3_off()
+    Team { id, ann, bo, cy } = team_with_day_3_off()
     for other in [bo, cy] {
       expect other.cancels_off(id, 3) fails e and e.message.starts_with("You don't have that")
     }
@@ -273,7 +250,7 @@ test "nobody else cancels a shift off, not even the partner or a lead" {
 
 test "a shift off can be canceled after the shifts have moved, with or without a partner" {
   play(() => {
-    Trio { id, ann, bo, .. } = trio_with_day_3_off()
+    Team { id, ann, bo, .. } = team_with_day_3_off()
     change_campaign(id, campaign => { campaign.timing.first_date = date("2027-03-09") })
     if each(false, true) { bo.send(Server.partnerships.end(id, ann.id)) }
     expect ann.listed_off(id) == [shift_on(3)]

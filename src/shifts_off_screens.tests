@@ -3,8 +3,8 @@ import server/scenarios { wait }
 import ./helpers/lead { change_campaign }
 import ./helpers/samples { daily, date }
 import ./helpers/scenes { tones, wait_until }
+import ./helpers/teams { Team, elysium_team, team_with_day_3_off }
 import ./main { play }
-import ./shifts_off { Trio, elysium_trio, trio_with_day_3_off }
 
 with scenarios, test_tabs
 
@@ -14,7 +14,7 @@ fn days_to_take_off(tab: BrowserTab) -> List<Int> {
 
 test "a planner takes one of their own days to come off, and can then ask for a stand-in" {
   play(() => {
-    Trio { id, ann, .. } = elysium_trio()
+    Team { id, ann, .. } = elysium_team()
     wait_until(10, "20:00")
     tab = ann.open_tab("/campaigns/{id}/partner")
     tab.click("Show past days")
@@ -28,7 +28,7 @@ test "a planner takes one of their own days to come off, and can then ask for a 
 
 test "a planner is told when the day that they take off goes to their partner" {
   play(() => {
-    Trio { id, ann, bo, .. } = elysium_trio()
+    Team { id, ann, bo, .. } = elysium_team()
     bo.saves_hours(id, daily("22:00", "08:00"))
     tab = ann.open_tab("/campaigns/{id}/partner")
     expect tab.is_visible("Hand over day 4")
@@ -41,7 +41,7 @@ test "a planner is told when the day that they take off goes to their partner" {
 
 test "a press that arrives after the lead has moved the shift is refused, with the reason" {
   play(() => {
-    Trio { id, ann, .. } = elysium_trio()
+    Team { id, ann, .. } = elysium_team()
     tab = ann.open_tab("/campaigns/{id}/partner")
     tab.set_network(:late_request(5s))
     tab.click("Take off day 2")
@@ -54,7 +54,7 @@ test "a press that arrives after the lead has moved the shift is refused, with t
 
 test "the hours screen lists shifts off, and canceling one updates the preview" {
   play(() => {
-    Trio { id, ann, .. } = trio_with_day_3_off()
+    Team { id, ann, .. } = team_with_day_3_off()
     ann.takes_off(id, 1)
     tab = ann.open_tab("/campaigns/{id}/hours")
     expect tab.texts(css(".shifts-off td:nth-child(1)")) == ["Wed, Mar 10", "Fri, Mar 12"]
@@ -71,7 +71,7 @@ test "the hours screen lists shifts off, and canceling one updates the preview" 
 
 test "a form that was open as a shift was taken off saves a new zone, in which it's then listed" {
   play(() => {
-    Trio { id, ann, .. } = elysium_trio()
+    Team { id, ann, .. } = elysium_team()
     tab = ann.open_tab("/campaigns/{id}/hours")
     tab.type("Your time zone", "paris")
     tab.click("Europe/Paris")
@@ -90,7 +90,7 @@ test "a form that was open as a shift was taken off saves a new zone, in which i
 test "a shift off isn't shaded as part of the planner's hours" {
   screen = each("", "/hours", "/partner")
   play(() => {
-    Trio { id, ann, .. } = trio_with_day_3_off()
+    Team { id, ann, .. } = team_with_day_3_off()
     ann.takes_off(id, 1)
     tab = ann.open_tab("/campaigns/{id}{screen}")
     heights = List.filled_by(

@@ -1,11 +1,13 @@
 import server/scenarios { Checkpoint, checkpoint, kill, start, wait }
-import ./helpers/member { entered }
+import ./helpers/member { Member, entered }
 import ./helpers/samples { daily }
 import ./helpers/scenes { mail_to, news_for, wait_until }
+import ./helpers/teams {
+  Change, Team, covered_team, gusev_team, make_change, take_14_march_off, team_with_day_3_off,
+}
 import ./main { play }
 import ./partnerships
-import ./shifts_off { Trio, trio_with_day_3_off }
-import ./stand_ins { Change, Crew, covered_crew, gusev_crew, make_change, take_14_march_off }
+import ./stand_ins
 
 with scenarios
 
@@ -15,15 +17,11 @@ fn mailed(since: Checkpoint) -> Text {
   ["ann", "bo", "cy", "di", "eve"].filter(name => mail_to(name, since).0 > 0).join(" ")
 }
 
-fn quiet_crew() -> (Crew, Checkpoint) {
-  crew = gusev_crew()
-  wait(10m)
-  (crew, checkpoint())
-}
-
 test "each colleague gets one mail five minutes after they're asked, even across a restart" {
   play(() => {
-    (Crew { id, ann, bo, cy, di, .. }, since) = quiet_crew()
+    (Team { id, ann, bo, cy }, di, _) = gusev_team()
+    wait(10m)
+    since = checkpoint()
     ann.asks(id, cy, [4])
     bo.asks(id, di, [4, 5])
     kill()
@@ -41,7 +39,7 @@ test "each colleague gets one mail five minutes after they're asked, even across
 test "a day that's withdrawn within five minutes isn't mailed, even if an older one is waiting" {
   has_older = each(false, true)
   play(() => {
-    Crew { id, ann, bo, cy, .. } = gusev_crew()
+    (Team { id, ann, bo, cy }, ..) = gusev_team()
     if has_older { ann.asks(id, cy, [5]) }
     wait(10m)
     since = checkpoint()
@@ -54,7 +52,7 @@ test "a day that's withdrawn within five minutes isn't mailed, even if an older 
 
 test "both partners get one mail about the days that were accepted and declined" {
   play(() => {
-    Crew { id, ann, bo, cy, di, .. } = gusev_crew()
+    (Team { id, ann, bo, cy }, di, _) = gusev_team()
     ann.asks(id, cy, [4, 5, 6])
     bo.asks(id, di, [4, 5])
     wait(10m)
@@ -73,7 +71,8 @@ test "both partners get one mail about the days that were accepted and declined"
 
 test "a day that's released and accepted again within five minutes isn't said to be lost" {
   play(() => {
-    (Crew { id, ann, cy, .. }, since) = (covered_crew(), checkpoint())
+    (Team { id, ann, cy, .. }, ..) = covered_team()
+    since = checkpoint()
     for day in [4, 6] { ann.releases(id, cy, day) }
     ann.asks(id, cy, [4])
     cy.accepts(id, [4])
@@ -86,20 +85,20 @@ test "a day that's released and accepted again within five minutes isn't said to
 }
 
 // In Elysium, Cy stands in for Ann on day 3. Di and Eve can work no day, and have no partners.
-fn crew_with_cy_on_day_3() -> Crew {
-  Trio { id, ann, bo, cy } = trio_with_day_3_off()
+fn team_with_cy_on_day_3() -> (Team, Member, Member) {
+  Team { id, ann, bo, cy } = team_with_day_3_off()
   (di, eve) =
     (entered(id, "di", daily("09:00", "17:00")), entered(id, "eve", daily("09:00", "17:00")))
   ann.asks(id, cy, [3])
   cy.accepts(id, [3])
   wait(10m)
-  Crew { id, ann, bo, cy, di, eve }
+  (Team { id, ann, bo, cy }, di, eve)
 }
 
 test "a stand-in who's released isn't told so if he has taken that day for another pair" {
   is_asked_again = each(true, false)
   play(() => {
-    Crew { id, ann, cy, di, eve, .. } = crew_with_cy_on_day_3()
+    (Team { id, ann, cy, .. }, di, eve) = team_with_cy_on_day_3()
     di.pairs_with(id, eve)
     wait(10m)
     since = checkpoint()
@@ -124,7 +123,8 @@ test "a stand-in who's released isn't told so if he has taken that day for anoth
 
 test "a stand-in whose pair splits isn't told so if he has taken that day for a new pair" {
   play(() => {
-    (Crew { id, ann, bo, cy, di, .. }, since) = (crew_with_cy_on_day_3(), checkpoint())
+    (Team { id, ann, bo, cy }, di, _) = team_with_cy_on_day_3()
+    since = checkpoint()
     bo.send(Server.partnerships.end(id, ann.id))
     ann.pairs_with(id, di)
     ann.asks(id, cy, [3])
@@ -135,7 +135,7 @@ test "a stand-in whose pair splits isn't told so if he has taken that day for a 
 
 test "a stand-in isn't told that he's off a shift that he's working, though its pair has split" {
   play(() => {
-    Crew { id, ann, cy, di, eve, .. } = crew_with_cy_on_day_3()
+    (Team { id, ann, cy, .. }, di, eve) = team_with_cy_on_day_3()
     di.pairs_with(id, eve)
     wait_until(12, "21:18")
     since = checkpoint()
@@ -159,15 +159,16 @@ table told_of(change: Change) -> Str {
 test "those whom a release affects are mailed, apart from whoever made the change" {
   change = each(Change.all)
   play(() => {
-    (crew, since) = (covered_crew(), checkpoint())
-    make_change(crew, change)
+    (team, ..) = covered_team()
+    since = checkpoint()
+    make_change(team, change)
     expect mailed(since) == told_of(change)
   })
 }
 
 test "the pair and the stand-in are told when her own seat comes first" {
   play(() => {
-    Crew { id, di, eve, .. } = covered_crew()
+    (Team { id, .. }, di, eve) = covered_team()
     di.pairs_with(id, eve)
     wait(10m)
     since = checkpoint()
@@ -180,7 +181,7 @@ test "the pair and the stand-in are told when her own seat comes first" {
 
 test "when a partnership ends, its stand-ins are told of just the days that they lose" {
   play(() => {
-    Crew { id, ann, bo, .. } = covered_crew()
+    (Team { id, ann, bo, .. }, ..) = covered_team()
     wait_until(13, "14:00")
     since = checkpoint()
     bo.send(Server.partnerships.end(id, ann.id))
@@ -193,7 +194,7 @@ test "when a partnership ends, its stand-ins are told of just the days that they
 
 test "an accepted day and its mail are saved together, even if the server crashes" {
   play(() => {
-    Crew { id, ann, cy, .. } = gusev_crew()
+    (Team { id, ann, cy, .. }, ..) = gusev_team()
     ann.asks(id, cy, [4, 6])
     wait(10m)
     (since, accepting) = (checkpoint(), Server.stand_ins.accept(id, cy.sees(id, [4, 6])))
@@ -213,7 +214,7 @@ test "a request's mail leaves out a day that has begun, and isn't sent if that w
   )
 
   play(() => {
-    Trio { id, ann, cy, .. } = trio_with_day_3_off()
+    Team { id, ann, cy, .. } = team_with_day_3_off()
     ann.takes_off(id, 4)
     wait_until(12, time)
     since = checkpoint()

@@ -105,25 +105,25 @@ fn Model.seated(self, day: Slot) -> List<Who> {
     + @accepted.filter(it => it.day == day).map(it => it.colleague)
 }
 
-fn Model.ask(edit self, id: Str, crew: [Member], who: Who, colleague: Who, days: List<Size>) {
+fn Model.ask(edit self, id: Str, planners: [Member], who: Who, colleague: Who, days: List<Size>) {
   partner = @partners[who] else return
   favors = days.map(day => Favor { colleague, day, asker: who })
-  call = Server.stand_ins.ask(id, crew[partner].id, crew[colleague].id, days)
-  is_done = succeeds(() => crew[who].send(call))
+  call = Server.stand_ins.ask(id, planners[partner].id, planners[colleague].id, days)
+  is_done = succeeds(() => planners[who].send(call))
   expect is_done == favors.all(it => @qualifies(it))
   for favor in favors {
     if is_done and not @waiting.any(it => @is_same(it, favor)) { @waiting.push(favor) }
   }
 }
 
-fn asked_day(crew: [Member], favor: Favor) -> AskedDay {
+fn asked_day(planners: [Member], favor: Favor) -> AskedDay {
   shift = shifts.of(jezero().timing)[favor.day]
-  AskedDay { asker_id: crew[favor.asker].id, day: favor.day, shift }
+  AskedDay { asker_id: planners[favor.asker].id, day: favor.day, shift }
 }
 
-fn Model.accept(edit self, id: Str, crew: [Member], who: Who, favors: [Favor]) {
-  call = Server.stand_ins.accept(id, favors.map(it => asked_day(crew, it)))
-  is_done = succeeds(() => crew[who].send(call))
+fn Model.accept(edit self, id: Str, planners: [Member], who: Who, favors: [Favor]) {
+  call = Server.stand_ins.accept(id, favors.map(it => asked_day(planners, it)))
+  is_done = succeeds(() => planners[who].send(call))
   expect is_done
     == (favors.all(it => @waiting.has(it)) and Set.of(favors.map(it => it.day)).size == favors.size)
   if is_done { @accepted.extend(favors) }
@@ -144,8 +144,8 @@ fn Model.take_off(edit self, id: Str, me: Member, who: Who, day: Slot) {
 }
 
 // The lead does this, and nobody's days change.
-fn Model.respell_start(edit self, id: Str, crew: [Member], spelling: Spelling) {
-  (was, lead) = (crew.map(it => it.roster(id)), signed_in("admin"))
+fn Model.respell_start(edit self, id: Str, planners: [Member], spelling: Spelling) {
+  (was, lead) = (planners.map(it => it.roster(id)), signed_in("admin"))
   saved = lead.send(Server.setup.to_edit(id))
   var typed = copy saved
   typed.timing.zone = spelling.zone
@@ -153,32 +153,34 @@ fn Model.respell_start(edit self, id: Str, crew: [Member], spelling: Spelling) {
   typed.timing.first_start = samples.at(spelling.time)
   is_done = succeeds(() => _ = lead.send(Server.setup.update(id, Edit.of(saved, typed))))
   expect is_done == (spelling == @spelling or @worked.all(seated => seated.is_empty()))
-  expect crew.map(it => it.roster(id)) == was
+  expect planners.map(it => it.roster(id)) == was
   if is_done { @spelling = spelling }
 }
 
-fn Model.take_step(edit self, id: Str, crew: [Member], step: Step) {
+fn Model.take_step(edit self, id: Str, planners: [Member], step: Step) {
   Step { who, other, action } = step
-  (me, partner) = (crew[who], @partners[who])
-  partner_id = crew[partner else who].id
+  (me, partner) = (planners[who], @partners[who])
+  partner_id = planners[partner else who].id
   match action {
-    :ask(one, two) => @ask(id, crew, who, other, [one, two])
+    :ask(one, two) => @ask(id, planners, who, other, [one, two])
     :ask_for_all => for colleague in everyone {
       days = all_days.filter(day => @qualifies(Favor { colleague, day, asker: who }))
-      if not days.is_empty() { @ask(id, crew, who, colleague, days.map(day => Size(day))) }
+      if not days.is_empty() {
+        @ask(id, planners, who, colleague, days.map(day => Size(day)))
+      }
     }
     :withdraw(day) => {
-      withdrawing = Server.stand_ins.withdraw(id, partner_id, crew[other].id, [day])
+      withdrawing = Server.stand_ins.withdraw(id, partner_id, planners[other].id, [day])
       _ = succeeds(() => me.send(withdrawing))
       @waiting =
         @waiting.filter(it => not @is_same(it, Favor { colleague: other, day, asker: who }))
     }
     :accept(one, two) =>
-      @accept(id, crew, who, [one, two].map(day => Favor { colleague: who, day, asker: other }))
-    :accept_all => @accept(id, crew, who, @waiting.filter(it => it.colleague == who))
+      @accept(id, planners, who, [one, two].map(day => Favor { colleague: who, day, asker: other }))
+    :accept_all => @accept(id, planners, who, @waiting.filter(it => it.colleague == who))
     :decline(day) => {
       favor = Favor { colleague: who, day, asker: other }
-      me.send(Server.stand_ins.decline(id, [asked_day(crew, favor)]))
+      me.send(Server.stand_ins.decline(id, [asked_day(planners, favor)]))
       @waiting.retain(it => it != favor)
     }
     :release(day) => {
@@ -186,7 +188,7 @@ fn Model.take_step(edit self, id: Str, crew: [Member], step: Step) {
         it.colleague == other and it.day == day and (who == other or @is_for(it, who))
       })
 
-      is_done = succeeds(() => me.send(Server.stand_ins.release(id, crew[other].id, day)))
+      is_done = succeeds(() => me.send(Server.stand_ins.release(id, planners[other].id, day)))
       expect is_done == (at is not none and day >= @begun)
       if is_done { _ = @accepted.remove(at else never) }
     }
@@ -195,7 +197,7 @@ fn Model.take_step(edit self, id: Str, crew: [Member], step: Step) {
       @accepted = @accepted.filter(favor => not @is_for(favor, who))
       (@partners[who], @partners[it]) = (none, none)
     } else if other != who and @partners[other] is none {
-      crew[who].pairs_with(id, crew[other])
+      planners[who].pairs_with(id, planners[other])
       (@partners[who], @partners[other]) = (other, who)
     }
     :even_out => _ = succeeds(() => me.send(Server.rosters.even_out(id, partner_id)))
@@ -212,7 +214,7 @@ fn Model.take_step(edit self, id: Str, crew: [Member], step: Step) {
       expect is_done == (@days_off.has((who, day)) and day >= @begun)
       if is_done { @days_off.retain(it => it != (who, day)) }
     }
-    :respell_start(spelling) => @respell_start(id, crew, spelling)
+    :respell_start(spelling) => @respell_start(id, planners, spelling)
 
     // The campaign would finish with its last shift.
     :let_a_day_pass => if @begun < 7 {
@@ -222,11 +224,11 @@ fn Model.take_step(edit self, id: Str, crew: [Member], step: Step) {
     }
   }
 
-  @catch_up(id, crew)
+  @catch_up(id, planners)
 }
 
-fn Model.catch_up(edit self, id: Str, crew: [Member]) {
-  @own_days = crew.map(it => {
+fn Model.catch_up(edit self, id: Str, planners: [Member]) {
+  @own_days = planners.map(it => {
     roster = it.send(Server.rosters.mine(id))
     all_days.map(day => roster?.days[day].taker == :first)
   })
@@ -243,8 +245,8 @@ fn Model.catch_up(edit self, id: Str, crew: [Member]) {
   @waiting = @waiting.filter(it => @qualifies(it))
 }
 
-fn Model.check_what_is_shown(self, id: Str, crew: [Member], who: Who) {
-  me = crew[who]
+fn Model.check_what_is_shown(self, id: Str, planners: [Member], who: Who) {
+  me = planners[who]
   offered = everyone.filter_map(colleague => {
     favors = all_days.map(day => Favor { colleague, day, asker: who }).filter(it => @qualifies(it))
     days = favors.map(favor => {
@@ -294,7 +296,7 @@ test "whatever the planners do, the stand-ins are those of a simple model" (step
       partners: List.filled<Who?>(5, none),
     }
 
-    crew = everyone.map(who => {
+    planners = everyone.map(who => {
       (from, until) = model.hours[who]
       entered(id, names[who], between(from, until))
     })
@@ -307,8 +309,8 @@ test "whatever the planners do, the stand-ins are those of a simple model" (step
     ]
 
     for step in opening + steps {
-      model.take_step(id, crew, step)
-      for who in everyone { model.check_what_is_shown(id, crew, who) }
+      model.take_step(id, planners, step)
+      for who in everyone { model.check_what_is_shown(id, planners, who) }
       model.check_the_leads_screen(id, lead)
     }
   })

@@ -4,8 +4,8 @@ import ../share/hours { Hours }
 import ./helpers/accounts { signed_in }
 import ./helpers/samples { daily }
 import ./helpers/scenes { tones, wait_until }
+import ./helpers/teams { Team, covered_team, gusev_team }
 import ./main { play }
-import ./stand_ins { Crew, covered_crew, gusev_crew }
 
 with scenarios, test_tabs
 
@@ -15,7 +15,7 @@ fn tick(tab: BrowserTab, table: Str, rows: [Int]) {
 
 test "a pair sees who qualifies for each open day, asks for several, and withdraws one" {
   play(() => {
-    Crew { id, ann, bo, di, .. } = gusev_crew()
+    (Team { id, ann, bo, .. }, di, _) = gusev_team()
     tab = ann.open_tab("/campaigns/{id}/partner")
     expect tab.texts(css(".finder td:nth-child(2)")) == ["Day 4", "Day 5", "Day 6"]
     expect tab.texts(css(".finder td:nth-child(5)")) == ["cy, di", "cy, di, eve", "cy, eve"]
@@ -35,7 +35,7 @@ test "a pair sees who qualifies for each open day, asks for several, and withdra
 
 test "a pair's roster names its stand-ins, and either partner releases a day to come" {
   play(() => {
-    Crew { id, bo, .. } = covered_crew()
+    (Team { id, bo, .. }, ..) = covered_team()
     tab = bo.open_tab("/campaigns/{id}/partner")
     expect tones(tab, "g.shift") == "theirs theirs mine stand_in stand_in stand_in"
     expect tab.texts(css(".roster td:nth-child(4)"))
@@ -57,7 +57,7 @@ test "a pair's roster names its stand-ins, and either partner releases a day to 
 
 test "a colleague sees who asks and the shifts on their own clocks, and answers many at once" {
   play(() => {
-    Crew { id, ann, bo, cy, .. } = gusev_crew()
+    (Team { id, ann, bo, cy }, ..) = gusev_team()
     cy.saves_hours(id, Hours { ..daily("23:00", "11:00"), zone: "Asia/Tokyo" })
     tab = cy.open_tab("/campaigns/{id}/standing-in")
     expect tab.has_text(css(".empty"), "When a pair asks you")
@@ -87,7 +87,7 @@ test "a colleague sees who asks and the shifts on their own clocks, and answers 
 
 test "a stand-in downloads their days, and releases one that's to come" {
   play(() => {
-    Crew { id, ann, cy, .. } = covered_crew()
+    (Team { id, ann, cy, .. }, ..) = covered_team()
     wait_until(13, "14:00")
     tab = cy.open_tab("/")
     tab.click("Gusev, day 6")
@@ -104,7 +104,7 @@ test "a stand-in downloads their days, and releases one that's to come" {
 
 test "a lead sees who stands in for each pair, and no gap on those days" {
   play(() => {
-    id = covered_crew().id
+    (Team { id, .. }, ..) = covered_team()
     tab = signed_in("admin").open_tab("/campaigns/{id}/coverage")
     expect tab.texts(css(".overview .line small")) == ["6 of 6 days", "0 of 6 days"]
     expect tab.is_visible("No day to come is open.")

@@ -1,59 +1,25 @@
 import calls { Seen }
 import tasks
-import server/scenarios { kill, start, stored_rows, wait }
-import ../share/hours { Hours, TimeOff }
+import server/scenarios { kill, start, stored_rows }
 import ./agenda
-import ./coverage
 import ./entries
 import ./helpers/accounts { signed_in }
 import ./helpers/lead { add_campaign, change_campaign, who_covers }
 import ./helpers/member { Member, entered }
 import ./helpers/samples { at, daily, date, gusev }
 import ./helpers/scenes { wait_until }
+import ./helpers/teams { Change, Team, covered_team, gusev_team, make_change, take_14_march_off }
 import ./main { play }
 import ./matches
 import ./partnerships
-import ./people
 import ./rosters { roster_text }
 import ./setup
 
 with scenarios
 
-pub data Crew { id: Text, ann: Member, bo: Member, cy: Member, di: Member, eve: Member }
-
-// Mobility planners in Gusev. Ann has days 1 and 2, and her partner Bo has day 3. Cy can work days
-// 4, 5 and 6, Di 4 and 5, and Eve 5 and 6.
-pub fn gusev_crew() -> Crew {
-  id = add_campaign(gusev())
-  crew = Crew {
-    ann: entered(id, "ann", daily("08:00", "18:00")),
-    bo: entered(id, "bo", daily("12:00", "20:00")),
-    cy: entered(id, "cy", daily("14:00", "02:00")),
-    di: entered(id, "di", daily("14:00", "01:59")),
-    eve: entered(id, "eve", daily("16:00", "02:00")),
-    id,
-  }
-
-  crew.ann.pairs_with(crew.id, crew.bo)
-  crew
-}
-
-// The ticket's second case. Cy stands in on days 4 and 6, and Di on day 5.
-pub fn covered_crew() -> Crew {
-  crew = gusev_crew()
-  Crew { id, ann, bo, cy, di, .. } = copy crew
-  ann.asks(id, cy, [4, 5, 6])
-  bo.asks(id, di, [4, 5])
-  cy.accepts(id, [4, 6])
-  cy.declines(id, [5])
-  di.accepts(id, [5])
-  wait(10m)
-  crew
-}
-
 test "a pair is offered those of their specialty whose hours contain an open day's shift" {
   play(() => {
-    Crew { id, ann, bo, cy, .. } = gusev_crew()
+    (Team { id, ann, bo, cy }, ..) = gusev_team()
     _ = entered(id, "fay", daily("00:00", "00:00"), "Arm")
     _ = entered(id, "gus", daily("08:00", "20:00"))
     expect ann.offered(id) == ["cy 4 5 6", "di 4 5", "eve 5 6"]
@@ -65,7 +31,7 @@ test "a pair is offered those of their specialty whose hours contain an open day
 
 test "asking is refused whole, with the reason, if the colleague doesn't qualify for a day" {
   play(() => {
-    Crew { id, ann, bo, cy, di, .. } = gusev_crew()
+    (Team { id, ann, bo, cy }, di, _) = gusev_team()
     fay = entered(id, "fay", daily("00:00", "00:00"))
     expect ann.asks(id, di, [5, 6]) fails e and e.message.starts_with("di isn't free on day 6.")
     expect ann.asks(id, fay, [4, 3]) fails e and e.message == "Day 3 isn't open."
@@ -83,7 +49,7 @@ test "asking is refused whole, with the reason, if the colleague doesn't qualify
 
 test "either partner asks, and either withdraws" {
   play(() => {
-    Crew { id, ann, bo, cy, di, .. } = gusev_crew()
+    (Team { id, ann, bo, cy }, di, _) = gusev_team()
     ann.asks(id, cy, [4, 5, 6])
     bo.asks(id, di, [4, 5])
     bo.asks(id, cy, [4, 4])
@@ -94,7 +60,7 @@ test "either partner asks, and either withdraws" {
 
 test "nobody asks or withdraws for a pair that they aren't in, not even a lead" {
   play(() => {
-    Crew { id, ann, bo, cy, di, .. } = gusev_crew()
+    (Team { id, ann, bo, cy }, di, _) = gusev_team()
     ann.asks(id, cy, [4])
     for outsider in [di.client, signed_in("admin")] {
       expect outsider.send(Server.stand_ins.ask(id, bo.id, cy.id, [4])) fails e
@@ -110,7 +76,7 @@ type Lapse = new_hours | new_specialty | own_seat | pair_can | pair_splits | day
 test "a waiting day lapses for good once its colleague doesn't qualify" {
   lapse = each(Lapse.all)
   play(() => {
-    Crew { id, ann, bo, cy, di, .. } = gusev_crew()
+    (Team { id, ann, bo, cy }, di, _) = gusev_team()
     ann.asks(id, cy, [6])
     match lapse {
       :new_hours => for until in ["01:59", "02:00"] { cy.saves_hours(id, daily("14:00", until)) }
@@ -140,7 +106,7 @@ test "a waiting day lapses for good once its colleague doesn't qualify" {
 
 test "a waiting day outlasts changes that leave its colleague qualified" {
   play(() => {
-    Crew { id, ann, bo, cy, .. } = gusev_crew()
+    (Team { id, ann, bo, cy }, ..) = gusev_team()
     ann.asks(id, cy, [4, 5, 6])
     cy.saves_hours(id, daily("14:00", "01:59"))
     ann.send(Server.rosters.even_out(id, bo.id))
@@ -153,7 +119,7 @@ test "a waiting day outlasts changes that leave its colleague qualified" {
 
 test "the first colleague to accept a day gets it, and an old screen is refused whole" {
   play(() => {
-    Crew { id, ann, bo, cy, di, .. } = gusev_crew()
+    (Team { id, ann, bo, cy }, di, _) = gusev_team()
     ann.asks(id, cy, [4, 5, 6])
     bo.asks(id, di, [4, 5])
     ann.asks(id, di, [4])
@@ -176,7 +142,7 @@ test "the first colleague to accept a day gets it, and an old screen is refused 
 
 test "nobody accepts a day that wasn't asked of them, or that has been withdrawn" {
   play(() => {
-    Crew { id, ann, bo, cy, di, .. } = gusev_crew()
+    (Team { id, ann, bo, cy }, di, _) = gusev_team()
     ann.asks(id, cy, [4])
     accepting = Server.stand_ins.accept(id, cy.sees(id, [4]))
     expect di.send(accepting) fails e and e.message.contains("isn't waiting for you")
@@ -192,7 +158,7 @@ test "nobody accepts a day that wasn't asked of them, or that has been withdrawn
 test "accepting is refused with the reason, if the day no longer suits the colleague" {
   reason = each("Your hours", "You already have a seat", "Day 4 has already", "The time of day 4")
   play(() => {
-    Crew { id, ann, cy, eve, .. } = gusev_crew()
+    (Team { id, ann, cy, .. }, _, eve) = gusev_team()
     ann.asks(id, cy, [4])
     old_screen = cy.sees(id, [4])
     match reason {
@@ -213,7 +179,7 @@ test "accepting is refused with the reason, if the day no longer suits the colle
 
 test "a colleague whom two pairs ask for one day can stand in for only one" {
   play(() => {
-    Crew { id, ann, cy, .. } = gusev_crew()
+    (Team { id, ann, cy, .. }, ..) = gusev_team()
     gus = entered(id, "gus", daily("08:00", "18:00"))
     gus.pairs_with(id, entered(id, "hal", daily("12:00", "20:00")))
     for asker in [copy ann, copy gus] { asker.asks(id, cy, [4]) }
@@ -229,7 +195,7 @@ test "a colleague whom two pairs ask for one day can stand in for only one" {
 
 test "if two colleagues accept a day at the same moment, exactly one gets it" {
   play(() => {
-    Crew { id, ann, di, eve, .. } = gusev_crew()
+    (Team { id, ann, .. }, di, eve) = gusev_team()
     colleagues = [di, eve]
     for colleague in colleagues { ann.asks(id, colleague, [5]) }
     accepting = Server.stand_ins.accept(id, colleagues[0].sees(id, [5]))
@@ -245,7 +211,7 @@ test "if two colleagues accept a day at the same moment, exactly one gets it" {
 test "the stand-in or either partner releases a day, and old requests don't come back" {
   who = each(0..3)
   play(() => {
-    Crew { id, ann, bo, cy, di, .. } = covered_crew()
+    (Team { id, ann, bo, cy }, di, _) = covered_team()
     expect di.releases(id, cy, 4) fails e and e.message.contains("isn't yours to release")
     expect signed_in("admin").send(Server.stand_ins.release(id, cy.id, 3)) fails e
       and e.kind is :forbidden
@@ -256,7 +222,7 @@ test "the stand-in or either partner releases a day, and old requests don't come
 
 test "a day can't be released once its shift has begun" {
   play(() => {
-    Crew { id, ann, cy, .. } = covered_crew()
+    (Team { id, ann, cy, .. }, ..) = covered_team()
     wait_until(13, "14:00")
     for planner in [ann, copy cy] {
       expect planner.releases(id, cy, 4) fails e and e.message == "Day 4 has already begun."
@@ -266,16 +232,11 @@ test "a day can't be released once its shift has begun" {
 
 // ## The stand-in's own roster
 
-pub fn take_14_march_off(id: Str, eve: Member) {
-  day_off = TimeOff { id: 1, first: date("2027-03-14"), last: date("2027-03-14") }
-  eve.saves_hours(id, Hours { ..daily("16:00", "02:00"), time_off: [day_off] })
-}
-
 // Whichever of the two stands in, the totals alone would give day 5 to one of them.
 test "a stand-in's own roster gives that day to their partner, and it can't be swapped" {
   does_di_stand_in = each(true, false)
   play(() => {
-    Crew { id, ann, di, eve, .. } = gusev_crew()
+    (Team { id, ann, .. }, di, eve) = gusev_team()
     (stand_in, partner) = if does_di_stand_in { (copy di, copy eve) } else { (copy eve, copy di) }
     ann.asks(id, stand_in, [5])
     stand_in.accepts(id, [5])
@@ -295,7 +256,7 @@ test "a stand-in's own roster gives that day to their partner, and it can't be s
 
 test "if only the stand-in can work their own pair's day, that seat comes first" {
   play(() => {
-    Crew { id, ann, di, eve, .. } = covered_crew()
+    (Team { id, ann, .. }, di, eve) = covered_team()
     di.pairs_with(id, eve)
     take_14_march_off(id, eve)
     expect roster_text(id, di) == "...MMP" and ann.offered(id) == ["cy 5"]
@@ -305,7 +266,7 @@ test "if only the stand-in can work their own pair's day, that seat comes first"
 
 test "a colleague who has a partner qualifies on the days that they don't have, until they take one" {
   play(() => {
-    Crew { id, ann, di, eve, .. } = gusev_crew()
+    (Team { id, ann, .. }, di, eve) = gusev_team()
     di.pairs_with(id, eve)
     di.send(Server.rosters.assign(id, eve.id, 4, false))
     ann.asks(id, di, [5])
@@ -317,7 +278,7 @@ test "a colleague who has a partner qualifies on the days that they don't have, 
 
 test "if two who stand in on the same day pair up, just one of them is released" {
   play(() => {
-    Crew { id, ann, di, eve, .. } = covered_crew()
+    (Team { id, ann, .. }, di, eve) = covered_team()
     gus = entered(id, "gus", daily("08:00", "18:00"))
     gus.pairs_with(id, entered(id, "hal", daily("12:00", "20:00")))
     gus.asks(id, eve, [5])
@@ -331,7 +292,7 @@ test "if two who stand in on the same day pair up, just one of them is released"
 
 test "days as a stand-in count in no ranking, and in no totals that are evened out" {
   play(() => {
-    Crew { id, cy, .. } = covered_crew()
+    (Team { id, cy, .. }, ..) = covered_team()
     expect cy.send(Server.matches.list(id)).map(it => it.offer.days_together) == [3, 3]
 
     // Cy's partner has to take days 4 and 6, so Cy gets one more of the four that both can work.
@@ -349,7 +310,7 @@ test "days as a stand-in count in no ranking, and in no totals that are evened o
 test "the pair and the lead see who stands in, and the days are on the stand-in's list" {
   then = each("nothing", "restart", "even out")
   play(() => {
-    Crew { id, ann, bo, cy, di, eve } = covered_crew()
+    (Team { id, ann, bo, cy }, di, eve) = covered_team()
     if then == "even out" { bo.send(Server.rosters.even_out(id, ann.id)) }
     if then == "restart" {
       kill()
@@ -366,40 +327,11 @@ test "the pair and the lead see who stands in, and the days are on the stand-in'
 
 test "a day that's only waiting is still open" {
   play(() => {
-    Crew { id, ann, cy, .. } = gusev_crew()
+    (Team { id, ann, cy, .. }, ..) = gusev_team()
     ann.asks(id, cy, [4, 5, 6])
     expect ann.roster(id) == "ann ann bo . . ." and who_covers(id) == "ann ann bo . . ."
     expect cy.listed_days(id).is_empty() and cy.roster(id) == ""
   })
-}
-
-pub type Change =
-  | cy_releases_day_4
-  | cy_ends_earlier
-  | bo_ends_later
-  | cy_joins_arm
-  | cy_leaves
-  | cy_is_disabled
-  | cy_is_removed
-  | day_6_is_dropped
-  | shifts_are_shorter
-
-pub fn make_change(crew: Crew, change: Change) {
-  (Crew { id, bo, cy, .. }, lead) = (copy crew, signed_in("admin"))
-  match change {
-    :cy_releases_day_4 => cy.releases(id, cy, 4)
-    :cy_ends_earlier => cy.saves_hours(id, daily("14:00", "01:59"))
-    :bo_ends_later => bo.saves_hours(id, daily("12:00", "22:00"))
-    :cy_joins_arm => cy.saves_hours(id, daily("14:00", "02:00"), "Arm")
-    :cy_leaves => cy.send(Server.entries.leave(id))
-    :cy_is_disabled => lead.send(Server.people.set_disabled(cy.id, true))
-    :cy_is_removed => lead.send(Server.coverage.remove_planner(id, cy.id))
-    :day_6_is_dropped => {
-      change_campaign(id, campaign => { campaign.timing.day_count = 5 })
-      change_campaign(id, campaign => { campaign.timing.day_count = 6 })
-    }
-    :shifts_are_shorter => change_campaign(id, campaign => { campaign.timing.length.hours = 7 })
-  }
 }
 
 table roster_after(change: Change) -> Str {
@@ -413,10 +345,10 @@ table roster_after(change: Change) -> Str {
 test "a change releases just the days that it spoils" {
   change = each(Change.all)
   play(() => {
-    crew = covered_crew()
-    make_change(crew, change)
-    expect crew.ann.roster(crew.id) == roster_after(change)
-    expect who_covers(crew.id) == roster_after(change)
+    (team, ..) = covered_team()
+    make_change(team, change)
+    expect team.ann.roster(team.id) == roster_after(change)
+    expect who_covers(team.id) == roster_after(change)
   })
 }
 
@@ -426,7 +358,7 @@ test "a day as a stand-in clashes with a shift in another campaign that it overl
   gale.timing.first_start = at("17:00")
   gale.timing.day_count = 1
   play(() => {
-    Crew { ann, cy, .. } = covered_crew()
+    (Team { ann, cy, .. }, ..) = covered_team()
     id = add_campaign(gale)
     ann.saves_hours(id, daily("08:00", "18:00"))
     cy.saves_hours(id, daily("14:00", "02:00"))
@@ -442,7 +374,7 @@ test "a day as a stand-in clashes with a shift in another campaign that it overl
 test "a partnership's end keeps a stand-in's shift that has begun, and releases the rest" {
   (time, day_4, listed) = each<(Str, Str, List<Int>)>(("13:59", ".", []), ("14:00", "cy", [4]))
   play(() => {
-    Crew { id, ann, bo, cy, di, .. } = covered_crew()
+    (Team { id, ann, bo, cy }, di, _) = covered_team()
     wait_until(13, time)
     bo.send(Server.partnerships.end(id, ann.id))
     expect who_covers(id) == "ann ann bo {day_4} . ." and di.listed_days(id).is_empty()
@@ -460,10 +392,10 @@ test "a partnership's end keeps a stand-in's shift that has begun, and releases 
 test "a stand-in's shift that has begun stays under its specialty, whatever becomes of them" {
   change = each<Change>(:cy_joins_arm, :cy_leaves, :cy_is_disabled, :cy_is_removed)
   play(() => {
-    crew = covered_crew()
-    Crew { id, ann, bo, .. } = copy crew
+    (team, ..) = covered_team()
+    Team { id, ann, bo, .. } = copy team
     wait_until(13, "14:00")
-    make_change(crew, change)
+    make_change(team, change)
     expect ann.roster(id) == "ann ann bo cy di ." and who_covers(id) == ann.roster(id)
     bo.send(Server.partnerships.end(id, ann.id))
     expect who_covers(id) == "ann ann bo cy . ." and who_covers(id, specialty: 1) == ". . . . . ."
@@ -472,7 +404,7 @@ test "a stand-in's shift that has begun stays under its specialty, whatever beco
 
 test "new hours don't take away a stand-in's shift that has begun" {
   play(() => {
-    Crew { id, ann, bo, cy, .. } = covered_crew()
+    (Team { id, ann, bo, cy }, ..) = covered_team()
     wait_until(13, "14:00")
     bo.saves_hours(id, daily("12:00", "22:00"))
     cy.saves_hours(id, daily("18:00", "02:00"))
@@ -483,7 +415,7 @@ test "new hours don't take away a stand-in's shift that has begun" {
 test "a stand-in's shift fixes the campaign's times, even if the pair has worked none" {
   does_pair_split = each(false, true)
   play(() => {
-    Crew { id, ann, bo, cy, .. } = gusev_crew()
+    (Team { id, ann, bo, cy }, ..) = gusev_team()
     for planner in [copy ann, copy bo] { planner.saves_hours(id, daily("02:00", "03:00")) }
     ann.asks(id, cy, [4])
     cy.accepts(id, [4])
@@ -498,7 +430,7 @@ test "a stand-in's shift fixes the campaign's times, even if the pair has worked
 
 test "a stand-in doesn't get a worked day by a correction that moves their shift into the past" {
   play(() => {
-    id = covered_crew().id
+    (Team { id, .. }, ..) = covered_team()
     change_campaign(id, campaign => { campaign.timing.first_date = date("2027-02-24") })
     expect who_covers(id) == ". . . . . ." and stored_rows("worked").is_empty()
   })
@@ -506,19 +438,19 @@ test "a stand-in doesn't get a worked day by a correction that moves their shift
 
 test "a stand-in who is disabled after the campaign has no hours, but is still named" {
   play(() => {
-    crew = covered_crew()
+    (team, ..) = covered_team()
     wait_until(17, "12:00")
-    make_change(crew, :cy_is_disabled)
-    expect stored_rows("hours").all(row => not row.key.contains(crew.cy.id))
+    make_change(team, :cy_is_disabled)
+    expect stored_rows("hours").all(row => not row.key.contains(team.cy.id))
     expect stored_rows("hours").size == 4
-    expect crew.ann.roster(crew.id) == "ann ann bo cy di cy"
-    expect who_covers(crew.id) == "ann ann bo cy di cy"
+    expect team.ann.roster(team.id) == "ann ann bo cy di cy"
+    expect who_covers(team.id) == "ann ann bo cy di cy"
   })
 }
 
 test "deleting a campaign deletes its stand-ins and its waiting days" {
   play(() => {
-    Crew { id, ann, cy, eve, .. } = covered_crew()
+    (Team { id, ann, cy, .. }, _, eve) = covered_team()
     cy.releases(id, cy, 6)
     ann.asks(id, eve, [6])
     wait_until(13, "14:00")

@@ -2,12 +2,11 @@ import server/scenarios { checkpoint, kill, move_clock, set_disk_fault, start, s
 import ./helpers/lead { who_covers }
 import ./helpers/samples { Slot, between, daily }
 import ./helpers/scenes { mail_to, wait_until }
+import ./helpers/teams {
+  Team, covered_team, gusev_team, meridiani_team, paired_team, take_14_march_off,
+}
 import ./main { play }
-import ./matches { Team }
-import ./partnerships { paired_team }
 import ./rosters { roster_text }
-import ./stand_ins { Crew, covered_crew, gusev_crew, take_14_march_off }
-import ./worked_days { meridiani_team }
 
 with scenarios
 
@@ -115,7 +114,7 @@ test "a stand-in who no longer fits is released as the server starts, and the ot
   (whose_hours, covered) =
     each(("cy", "ann ann bo . di cy"), ("bo", "ann ann bo bo di cy"), ("eve", "ann ann bo cy . cy"))
   play(() => {
-    Crew { id, ann, bo, cy, di, eve } = covered_crew()
+    (Team { id, ann, bo, cy }, di, eve) = covered_team()
     if whose_hours == "eve" { di.pairs_with(id, eve) }
     wait_until(13, "00:00")
     stop_with_stale_rosters(48h, () => match whose_hours {
@@ -138,7 +137,7 @@ test "a stand-in who no longer fits is released as the server starts, and the ot
 
 test "the server still starts on a full disk, if a day began while it was waiting" {
   play(() => {
-    Crew { id, ann, cy, .. } = gusev_crew()
+    (Team { id, ann, cy, .. }, ..) = gusev_team()
     ann.asks(id, cy, [4, 5, 6])
     cy.accepts(id, [6])
     wait_until(13, "14:00")

@@ -6,32 +6,18 @@ import ../share/campaign { Specialties }
 import ./coverage
 import ./entries
 import ./helpers/accounts { signed_in }
-import ./helpers/lead { add_campaign, change_campaign, who_covers }
-import ./helpers/member { entered }
+import ./helpers/lead { change_campaign, who_covers }
 import ./helpers/old_accounts { disable_the_old_way, play_with_old_accounts }
 import ./helpers/samples { daily, meridiani }
 import ./helpers/scenes { tones, wait_until }
+import ./helpers/teams { Team, meridiani_team }
 import ./main { play }
-import ./matches { Team }
 import ./partnerships
 import ./people
 import ./rosters { roster_text }
 import ./setup
 
 with scenarios
-
-// Three Mobility planners who can work all of Meridiani. Bo has days 1 and 4, and his partner Ann
-// has days 2 and 3.
-pub fn meridiani_team() -> Team {
-  (id, hours) = (add_campaign(meridiani()), daily("06:00", "22:00"))
-  (ann, bo, cy) = (entered(id, "ann", hours), entered(id, "bo", hours), entered(id, "cy", hours))
-  ann.pairs_with(id, bo)
-  for day, is_anns in [false, true, true, false] {
-    ann.send(Server.rosters.assign(id, ann.partner_id(id), day, is_anns))
-  }
-
-  Team { id, ann, bo, cy }
-}
 
 type Ending = bo_ends_it | bo_leaves | bo_is_disabled | lead_splits_them
 

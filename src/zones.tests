@@ -8,9 +8,9 @@ import ./helpers/lead { add_jezero, change_campaign }
 import ./helpers/member { invited }
 import ./helpers/samples { daily, jezero }
 import ./helpers/scenes { Refusal, succeeds }
+import ./helpers/teams { Team, elysium_team }
 import ./main { play }
 import ./setup
-import ./shifts_off { Trio, elysium_trio }
 
 with scenarios
 
@@ -63,10 +63,10 @@ test "a form shows no figures, and no error, while its zone is half typed" with 
 type Form = hours | settings | new_campaign
 
 // Opens a form whose zone is UTC. Returns its tab, and the label of that field.
-fn open_form(trio: Trio, form: Form) -> (BrowserTab, Text) {
+fn open_form(team: Team, form: Form) -> (BrowserTab, Text) {
   match form {
-    :hours => (trio.ann.open_tab("/campaigns/{trio.id}/hours"), "Your time zone")
-    :settings => (signed_in("admin").open_tab("/campaigns/{trio.id}/settings"), "Time zone")
+    :hours => (team.ann.open_tab("/campaigns/{team.id}/hours"), "Your time zone")
+    :settings => (signed_in("admin").open_tab("/campaigns/{team.id}/settings"), "Time zone")
     :new_campaign => (signed_in("admin").open_tab("/new-campaign"), "Time zone")
   }
 }
@@ -80,8 +80,8 @@ test "Enter keeps what was typed, and saves nothing, until a zone is offered" wi
   form = each(Form.all)
   (typed, is_emptied) = each(("paris", false), ("paris", true), ("Europe/Paris", false))
   play(() => {
-    trio = elysium_trio()
-    (tab, label) = open_form(trio, form)
+    team = elysium_team()
+    (tab, label) = open_form(team, form)
     saved = (stored_rows("hours"), stored_rows("campaigns"))
     if is_emptied { tab.type(label, "") }
     hold_searches(tab)
@@ -100,15 +100,15 @@ test "Enter keeps what was typed, and saves nothing, until a zone is offered" wi
 
 test "the same hours in a zone that's picked from the list keep the same days" with test_tabs {
   play(() => {
-    trio = elysium_trio()
-    (tab, label) = open_form(trio, :hours)
+    team = elysium_team()
+    (tab, label) = open_form(team, :hours)
     tab.type(label, "paris")
     tab.press("enter")
     tab.type("From", "21:00")
     tab.type("Until", "07:00")
     tab.click("Save hours")
-    expect trio.ann.send(Server.entries.mine(trio.id))?.hours.zone == "Europe/Paris"
-    expect trio.ann.roster(trio.id) == "ann ann ann ann bo bo"
+    expect team.ann.send(Server.entries.mine(team.id))?.hours.zone == "Europe/Paris"
+    expect team.ann.roster(team.id) == "ann ann ann ann bo bo"
   })
 }
 
