@@ -13,7 +13,6 @@ import ./helpers/teams { Team, paired_team }
 import ./main { play }
 import ./matches
 import ./people
-import ./rosters { roster_text }
 import ./setup
 
 with scenarios
@@ -81,7 +80,7 @@ test "a planner who is disabled gives up their seat and their hours, even in a f
     Team { id, ann, .. } = paired_team()
     wait(delay)
     signed_in("admin").send(Server.people.set_disabled(ann.partner_id(id), true))
-    expect roster_text(id, ann) == "" and who_covers(id) == covered
+    expect ann.roster(id) == "" and who_covers(id) == covered
     expect stored_rows("hours").size == 2
   })
 }
@@ -93,10 +92,10 @@ test "an account that an earlier release disabled stays in a finished campaign, 
     disable_the_old_way(ann.partner_id(id))
     signed_in("admin").send(Server.people.set_disabled(ann.partner_id(id), true))
     change_campaign(id, campaign => { campaign.name = "Gale" })
-    expect roster_text(id, ann) == "MMMPPP.."
+    expect ann.roster(id) == "ann ann ann bo bo bo . ."
 
     change_campaign(id, campaign => { campaign.timing.day_count = 16 })
-    expect roster_text(id, ann) == ""
+    expect ann.roster(id) == ""
     expect ann.send(Server.matches.list(id)).map(it => it.name) == ["cy"]
   })
 }
@@ -110,7 +109,7 @@ test "a finished campaign's times stay fixed, even if one of its pair has been d
       campaign.timing.first_date = date("2027-04-01")
     }) fails e and e.message.contains("the times are fixed")
 
-    expect roster_text(id, ann) == "MMMPPP.."
+    expect ann.roster(id) == "ann ann ann bo bo bo . ."
   })
 }
 

@@ -1,7 +1,6 @@
 import tasks
 import test_tabs { css }
 import server/scenarios { kill, start, wait }
-import ./helpers/member { Member }
 import ./helpers/samples { Slot, between, daily }
 import ./helpers/scenes { tones }
 import ./helpers/teams { Team, jezero_team, paired_team }
@@ -10,25 +9,13 @@ import ./partnerships
 
 with scenarios
 
-// A planner's roster, with M for a day of their own, P for their partner's and a dot for an open
-// one.
-pub fn roster_text(id: Str, planner: Member) -> Text {
-  days = planner.send(Server.rosters.mine(id))?.days else []
-  days.map(day => letter_for(day.taker)).join("")
-}
-
-table letter_for(taker: Taker) -> Text {
-  :first  => "M"
-  :second => "P"
-  :nobody => "."
-}
-
 test "both partners see the same roster, even after a restart, and nobody else gets it" {
   play(() => {
     Team { id, ann, bo, cy } = paired_team()
     kill()
     start([])
-    expect roster_text(id, ann) == "MMMPPP.." and roster_text(id, bo) == "PPPMMM.."
+    expect ann.roster(id) == "ann ann ann bo bo bo . ."
+      and bo.roster(id) == "ann ann ann bo bo bo . ."
     expect cy.send(Server.rosters.mine(id)) is none
   })
 }
@@ -38,9 +25,9 @@ test "new hours pass a day to the partner, open one and fill one, but leave the 
     Team { id, ann, .. } = paired_team()
     wait(25h)
     ann.saves_hours(id, daily("06:00", "12:00"))
-    expect roster_text(id, ann) == "M.PPPP.M"
+    expect ann.roster(id) == "ann . bo bo bo bo . ann"
     wait(10 * 24h)
-    expect roster_text(id, ann) == "M.PPPP.M"
+    expect ann.roster(id) == "ann . bo bo bo bo . ann"
   })
 }
 
@@ -49,7 +36,7 @@ test "a pair that forms late isn't given the days that have passed" {
     Team { id, ann, bo, .. } = jezero_team()
     wait(52h)
     ann.pairs_with(id, bo)
-    expect roster_text(id, ann) == "..MPPP.."
+    expect ann.roster(id) == ". . ann bo bo bo . ."
   })
 }
 
@@ -62,7 +49,7 @@ test "a partnership and its roster are saved together, even if the server crashe
     _ = simulate(() => same_call.post_call(accepting))
     same_call.send(accepting)
     wait(52h)
-    expect roster_text(id, ann) == "MMMPPP.."
+    expect ann.roster(id) == "ann ann ann bo bo bo . ."
   })
 }
 
@@ -88,11 +75,11 @@ test "evening out undoes a swap, and leaves the other days alone" {
     Team { id, ann, bo, .. } = jezero_team()
     for planner in [copy ann, copy bo] { planner.saves_hours(id, daily("00:00", "00:00")) }
     ann.pairs_with(id, bo)
-    (agreed, bo_id) = (roster_text(id, ann), ann.partner_id(id))
-    ann.send(Server.rosters.assign(id, bo_id, 7, agreed.ends_with("P")))
-    expect roster_text(id, ann) != agreed
+    (agreed, bo_id) = (ann.roster(id), ann.partner_id(id))
+    ann.send(Server.rosters.assign(id, bo_id, 7, agreed.ends_with("bo")))
+    expect ann.roster(id) != agreed
     ann.send(Server.rosters.even_out(id, bo_id))
-    expect roster_text(id, ann) == agreed
+    expect ann.roster(id) == agreed
   })
 }
 
@@ -111,11 +98,11 @@ test "with no swaps to undo, evening out changes nothing, whoever asked and whoe
     bo.asks_to_pair(id, ann)
     if not does_ann_ask { ann.asks_to_pair(id, bo) }
 
-    agreed = roster_text(id, ann)
+    agreed = ann.roster(id)
     wait(27h * days_passed)
     for planner in [copy ann, copy bo] {
       planner.send(Server.rosters.even_out(id, planner.partner_id(id)))
-      expect roster_text(id, ann) == agreed
+      expect ann.roster(id) == agreed
     }
   })
 }
@@ -144,7 +131,7 @@ test "a day that's handed over just as the partner gives up those hours isn't le
       })
 
       wait(4 * 24h)
-      expect roster_text(id, ann) == "MMMPPP.."
+      expect ann.roster(id) == "ann ann ann bo bo bo . ."
     })
   })
 }
@@ -175,14 +162,14 @@ test "partners swap the one day that both can work, and even out again" with tes
     expect tab.texts(css("tbody button")) == ["Take off", "Take off", "Take off", "Hand over"]
     tab.click("Hand over day 3")
     bo.saves_hours(id, daily("15:00", "07:00"))
-    expect roster_text(id, bo) == "PPMMMM.."
+    expect bo.roster(id) == "ann ann bo bo bo bo . ."
 
     wait(1s)
     for button in each<List<Text>>(["Take day 3"], ["Even out", "Share them out"]) {
       tab.click(button)
     }
 
-    expect roster_text(id, bo) == "PPPMMM.."
+    expect bo.roster(id) == "ann ann ann bo bo bo . ."
   })
 }
 

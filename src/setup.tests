@@ -11,7 +11,7 @@ import ./helpers/scenes { wait_until }
 import ./helpers/teams { Team, elysium_team, paired_team, team_with_a_stand_in }
 import ./main { play }
 import ./partnerships
-import ./rosters { roster_text }
+import ./rosters
 import ./stand_ins
 
 with scenarios
@@ -105,7 +105,7 @@ test "moving the shifts shares each pair's days out afresh" with test_tabs {
     tab = signed_in("admin").open_tab("/campaigns/{id}/settings")
     tab.type("First start time", "15:00")
     tab.click("Save changes")
-    expect roster_text(id, ann) == "MPPP..MM"
+    expect ann.roster(id) == "ann bo bo bo . . ann ann"
   })
 }
 
@@ -113,7 +113,7 @@ test "moving the shifts into the past doesn't say that anyone worked them" {
   play(() => {
     Team { id, ann, .. } = paired_team()
     change_campaign(id, campaign => { campaign.timing.first_date = date("2027-02-28") })
-    expect roster_text(id, ann) == ".MMPPP.."
+    expect ann.roster(id) == ". ann ann bo bo bo . ."
   })
 }
 
@@ -127,9 +127,9 @@ test "once a pair has worked, only the number of days can change, and their swap
     expect change_campaign(id, campaign => { campaign.timing.day_count = 1 }) fails e
       and e.message.contains("have passed")
     change_campaign(id, campaign => { campaign.timing.day_count = 4 })
-    expect roster_text(id, ann) == "MMPP"
+    expect ann.roster(id) == "ann ann bo bo"
     change_campaign(id, campaign => { campaign.timing.day_count = 10 })
-    expect roster_text(id, ann) == "MMPPPP..MM"
+    expect ann.roster(id) == "ann ann bo bo bo bo . . ann ann"
   })
 }
 

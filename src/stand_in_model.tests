@@ -130,7 +130,7 @@ fn Model.accept(edit self, id: Str, planners: [Member], who: Who, favors: [Favor
 }
 
 fn Model.take_off(edit self, id: Str, me: Member, who: Who, day: Slot) {
-  was = me.roster(id)
+  var takers = me.takers(id)
   call = Server.shifts_off.take_off(id, day, shifts.of(jezero().timing)[day])
   is_done = succeeds(() => me.send(call))
   expect is_done == (@own_days[who][day] and day >= @begun)
@@ -138,9 +138,8 @@ fn Model.take_off(edit self, id: Str, me: Member, who: Who, day: Slot) {
 
   @days_off.push((who, day))
   partner = @partners[who] else never
-  var takers = was.split(' ').list().map(name => Text(name))
   takers[day] = if @can_work(partner, day) { copy names[partner] } else { "." }
-  expect me.roster(id) == takers.join(" ")
+  expect me.takers(id) == takers
 }
 
 // The lead does this, and nobody's days change.

@@ -12,7 +12,7 @@ import ./helpers/teams { Change, Team, covered_team, gusev_team, make_change, ta
 import ./main { play }
 import ./matches
 import ./partnerships
-import ./rosters { roster_text }
+import ./rosters
 import ./setup
 
 with scenarios
@@ -241,10 +241,10 @@ test "a stand-in's own roster gives that day to their partner, and it can't be s
     ann.asks(id, stand_in, [5])
     stand_in.accepts(id, [5])
     di.pairs_with(id, eve)
-    roster = if does_di_stand_in { "...MPP" } else { "...MMP" }
-    expect roster_text(id, di) == roster
+    roster = if does_di_stand_in { ". . . di eve eve" } else { ". . . di di eve" }
+    expect di.roster(id) == roster
     di.send(Server.rosters.even_out(id, eve.id))
-    expect roster_text(id, di) == roster
+    expect di.roster(id) == roster
 
     expect stand_in.send(Server.rosters.assign(id, partner.id, 4, true)) fails e
       and e.message == "You're standing in for another pair that day."
@@ -259,7 +259,7 @@ test "if only the stand-in can work their own pair's day, that seat comes first"
     (Team { id, ann, .. }, di, eve) = covered_team()
     di.pairs_with(id, eve)
     take_14_march_off(id, eve)
-    expect roster_text(id, di) == "...MMP" and ann.offered(id) == ["cy 5"]
+    expect di.roster(id) == ". . . di di eve" and ann.offered(id) == ["cy 5"]
     expect ann.roster(id) == "ann ann bo cy . cy" and di.listed_days(id) == [4, 5]
   })
 }
@@ -284,8 +284,8 @@ test "if two who stand in on the same day pair up, just one of them is released"
     gus.asks(id, eve, [5])
     eve.accepts(id, [5])
     di.pairs_with(id, eve)
-    is_dis = roster_text(id, di) == "...MMP"
-    expect is_dis or roster_text(id, di) == "...MPP"
+    is_dis = di.roster(id) == ". . . di di eve"
+    expect is_dis or di.roster(id) == ". . . di eve eve"
     expect ann.offered(id).has("cy 5") == is_dis and gus.offered(id).has("cy 5") != is_dis
   })
 }
@@ -300,8 +300,8 @@ test "days as a stand-in count in no ranking, and in no totals that are evened o
     cy.saves_hours(id, daily("00:00", "00:00"))
     cy.pairs_with(id, gus)
     cy.send(Server.rosters.even_out(id, gus.id))
-    roster = roster_text(id, cy)
-    expect roster[3] == 'P' and roster[5] == 'P' and roster.bytes.count(it => it == 'M') == 3
+    takers = cy.takers(id)
+    expect takers[3] == "gus" and takers[5] == "gus" and takers.count(it => it == "cy") == 3
   })
 }
 

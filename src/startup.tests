@@ -6,7 +6,6 @@ import ./helpers/teams {
   Team, covered_team, gusev_team, meridiani_team, paired_team, take_14_march_off,
 }
 import ./main { play }
-import ./rosters { roster_text }
 
 with scenarios
 
@@ -57,21 +56,21 @@ test "whatever no longer fits, the roster that's shown after a start is the one 
   play(() => {
     Team { id, ann, bo, .. } = paired_team()
     wait(27h * begun)
-    var saved = ""
+    var saved = List<Text>()
     stop_with_stale_rosters(27h * (7 - begun), () => {
       ann.saves_hours(id, between(anns.0, anns.1))
       bo.saves_hours(id, between(bos.0, bos.1))
-      saved = roster_text(id, ann)
+      saved = ann.takers(id)
     })
 
     since = checkpoint()
     start([])
-    shown = roster_text(id, ann)
+    shown = ann.takers(id)
     for day in 0..8 {
       (ann_can, bo_can) = (contain(anns, day), contain(bos, day))
       fits = [saved, shown].map(roster => match roster[day] {
-        'M' => ann_can
-        'P' => bo_can
+        "ann" => ann_can
+        "bo" => bo_can
         else => not ann_can and not bo_can
       })
 
@@ -79,7 +78,7 @@ test "whatever no longer fits, the roster that's shown after a start is the one 
     }
 
     wait(9 * 24h)
-    expect roster_text(id, ann) == shown
+    expect ann.takers(id) == shown
     for name in ["ann", "bo"] {
       expect mail_to(name, since).0 == if shown == saved { 0 } else { 1 }
     }
@@ -105,7 +104,7 @@ test "the server still starts on a full disk, if its rosters fit" {
     kill()
     set_disk_fault(:full)
     start([])
-    expect roster_text(id, ann) == "MMMPPP.."
+    expect ann.roster(id) == "ann ann ann bo bo bo . ."
   })
 }
 

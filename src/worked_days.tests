@@ -14,7 +14,7 @@ import ./helpers/teams { Team, meridiani_team }
 import ./main { play }
 import ./partnerships
 import ./people
-import ./rosters { roster_text }
+import ./rosters
 import ./setup
 
 with scenarios
@@ -109,9 +109,9 @@ test "a new pair starts afresh, even if it's the same two, and their days are ke
     partner = if name == "cy" { cy } else { bo }
     wait_until(11, "13:00")
     ann.pairs_with(id, partner)
-    roster = roster_text(id, ann)
-    expect roster == "..MP" or roster == "..PM"
-    (third, fourth) = if roster == "..MP" { ("ann", name) } else { (name, "ann") }
+    roster = ann.roster(id)
+    expect roster == ". . ann {name}" or roster == ". . {name} ann"
+    (third, fourth) = if roster == ". . ann {name}" { ("ann", name) } else { (name, "ann") }
     expect ann.listed_days(id) == [2, if third == "ann" { 3 } else { 4 }]
     expect who_covers(id) == "bo ann {third} {fourth}"
 
@@ -130,7 +130,7 @@ test "evening out ignores the days from earlier partnerships" {
     end_partnership(team)
     ann.pairs_with(id, cy)
     ann.send(Server.rosters.even_out(id, ann.partner_id(id)))
-    expect roster_text(id, ann) == "...MP"
+    expect ann.roster(id) == ". . . ann cy"
   })
 }
 

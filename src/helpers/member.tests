@@ -89,16 +89,17 @@ pub fn Member.partner_id(self, id: Str) -> Text {
 }
 
 // Who has each day of this planner's roster, with a dot for one that's open.
-pub fn Member.roster(self, id: Str) -> Text {
-  roster = @send(Server.rosters.mine(id)) else return ""
-  names = List.filled_by(roster.days.size, day => match roster.days[day].taker {
+pub fn Member.takers(self, id: Str) -> List<Text> {
+  roster = @send(Server.rosters.mine(id)) else return []
+  List.filled_by(roster.days.size, day => match roster.days[day].taker {
     :first => copy @name
     :second => copy roster.partner_name
     :nobody => roster.stand_ins[day]?.name else "."
   })
-
-  names.join(" ")
 }
+
+// The same in one text, such as "ann . bo". It's empty if they have no partner.
+pub fn Member.roster(self, id: Str) -> Text { @takers(id).join(" ") }
 
 // The days on this planner's list, which have to be those in their calendar file too.
 pub fn Member.listed_days(self, id: Str) -> List<Int> {
