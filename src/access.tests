@@ -4,6 +4,8 @@ import server/scenarios { TestClient, anonymous, move_clock, wait }
 import server/two_worlds
 import ../share/campaign { Campaign }
 import ../share/hours { Hours, TimeOff }
+import ./agenda
+import ./campaigns
 import ./coverage
 import ./entries { Entry }
 import ./helpers/accounts { signed_in }
@@ -11,6 +13,7 @@ import ./helpers/member { Member, invited }
 import ./helpers/samples { daily, date, gusev, jezero }
 import ./helpers/teams { Team, gusev_team, jezero_team, paired_team }
 import ./main { play }
+import ./matches
 import ./partnerships
 import ./people
 import ./reset
@@ -122,6 +125,8 @@ test "only the two planners can tell that one has asked the other" with scenario
     for outsider in [cy.client, lead] {
       probe(outsider, id, ann.id, bo.id, [daily("09:00", "21:00")])
     }
+
+    read_until_mail_has_gone([cy.client, lead], id)
   })
 }
 
@@ -139,11 +144,7 @@ test "only the pair and the colleague can tell that they've been asked to stand 
     )
 
     for outsider in [di.client, lead] { probe_stand_ins(outsider, id, ann.id, bo.id, cy.id) }
-
-    // With Cy's mail waiting, its queue disturbs the simulated random numbers about six seconds
-    // after the request. An id that's made at that instant differs between the two worlds, so this
-    // moves the calls off it.
-    wait(1ms)
+    read_until_mail_has_gone([di.client, lead], id)
   })
 }
 
@@ -166,6 +167,28 @@ test "a colleague who is asked learns nothing of the rest of the roster" with sc
 
     probe_stand_ins(cy.client, id, ann.id, bo.id, cy.id)
   })
+}
+
+// End a scene with this if only one of its worlds has mail waiting. A waiting queue draws simulated
+// random numbers, so the id of a campaign that a lead then adds could differ between the worlds.
+// Reads make no ids, so the campaign's are compared while the mail waits too.
+fn read_until_mail_has_gone(outsiders: [TestClient], id: Str) {
+  for outsider in outsiders {
+    _ = outsider.post_call(Server.agenda.mine())
+    _ = outsider.post_call(Server.agenda.calendar_file(id))
+    _ = outsider.post_call(Server.campaigns.list())
+    _ = outsider.post_call(Server.campaigns.one(id))
+    _ = outsider.post_call(Server.coverage.by_specialty(id))
+    _ = outsider.post_call(Server.entries.mine(id))
+    _ = outsider.post_call(Server.entries.my_fit(id))
+    _ = outsider.post_call(Server.matches.list(id))
+    _ = outsider.post_call(Server.rosters.mine(id))
+    _ = outsider.post_call(Server.shifts_off.mine(id))
+    _ = outsider.post_call(Server.stand_ins.offered(id))
+    _ = outsider.post_call(Server.stand_ins.waiting(id))
+  }
+
+  wait(10m)
 }
 
 // Each call about Cy and day 4.
