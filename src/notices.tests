@@ -2,7 +2,7 @@ import test_tabs { css }
 import server/scenarios { checkpoint, kill, set_peer, start, wait }
 import ./campaigns
 import ./helpers/lead { change_campaign }
-import ./helpers/scenes { mail_to, wait_until }
+import ./helpers/scenes { mail_to, subjects_for, wait_until }
 import ./helpers/teams { Team, elysium_team, jezero_team, paired_team }
 import ./main { play }
 import ./partnerships
@@ -79,5 +79,24 @@ test "a request to be partners isn't mailed or counted once the campaign has fin
     expect cy.send(Server.campaigns.one(id)).my_place?.requests_waiting == 0
     wait(10m)
     expect tab.texts(css(".subnav .badge")).is_empty() and mail_to("cy", since).0 == 0
+  })
+}
+
+test "resuming a campaign brings a request back, but not a mail that was dropped" with test_tabs {
+  (resumed_at, mails) = each(("23:30", 0), ("23:21", 1))
+  play(() => {
+    Team { id, ann, bo, cy } = elysium_team()
+    bo.send(Server.partnerships.end(id, ann.id))
+    wait_until(15, "23:17")
+    since = checkpoint()
+    ann.asks_to_pair(id, cy)
+    wait_until(15, resumed_at)
+    change_campaign(id, campaign => { campaign.timing.day_count = 7 })
+    wait(10m)
+    expect subjects_for("cy", since).map(((subject, _)) => copy subject)
+      == List.filled<Text>(mails, "Elysium: ann would like to share a seat with you")
+    expect cy.open_tab("/campaigns/{id}").texts(css(".subnav .badge")) == ["1 asked"]
+    cy.agrees_to_pair(id, ann)
+    expect cy.roster(id) == ". . . . . . cy"
   })
 }

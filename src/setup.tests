@@ -1,6 +1,6 @@
 import test_tabs { BrowserTab, css }
 import server/scenarios { anonymous, checkpoint, kill, start, wait }
-import ../share/campaign { DayCount }
+import ../share/campaign { DayCount, Specialty }
 import ./campaigns
 import ./entries
 import ./helpers/accounts { signed_in }
@@ -151,6 +151,33 @@ test "a specialty can be removed only if it has no planners" {
     expect change_campaign(id, campaign => { campaign.specialties = ["Arm"] }) fails e
       and e.message == "Mobility has planners, so it can't be removed."
     change_campaign(id, campaign => { campaign.specialties = ["Mobility"] })
+  })
+}
+
+test "a save with several faults is refused for the first, once a shift has been worked" {
+  play(() => {
+    Team { id, ann, bo, cy } = elysium_team()
+    wait_until(10, "21:00")
+    expect save_shorter_shifts(id, "Mobility") fails e and e.message == times_are_fixed
+    expect save_shorter_shifts(id, "Driving") fails e
+      and e.message == "Mobility has planners, so it can't be removed."
+    expect change_campaign(id, campaign => { campaign.timing.zone = "EST" }) fails e
+      and e.message == "Choose a time zone from the list."
+    expect change_campaign(id, campaign => {
+      campaign.timing.first_date = date("2027-03-01")
+    }) fails e and e.message.starts_with("All of those shifts have passed.")
+
+    for planner in [ann, bo, cy] { planner.send(Server.entries.leave(id)) }
+    expect save_shorter_shifts(id, "Mobility") fails e and e.message == times_are_fixed
+    expect save_shorter_shifts(id, "Driving") fails e
+      and e.message == "Shifts have been worked in Mobility, so it can't be removed or renamed."
+  })
+}
+
+fn save_shorter_shifts(id: Str, specialty: Specialty) {
+  change_campaign(id, campaign => {
+    campaign.timing.length.hours = 7
+    campaign.specialties = [specialty]
   })
 }
 

@@ -1,12 +1,17 @@
+import calls { Seen }
 import server/scenarios { Checkpoint, checkpoint, kill, start, wait }
+import ./helpers/accounts { signed_in }
 import ./helpers/member { Member, entered }
-import ./helpers/samples { daily }
-import ./helpers/scenes { mail_to, news_for, wait_until }
+import ./helpers/samples { daily, elysium }
+import ./helpers/scenes { mail_to, news_for, subjects_for, wait_until }
 import ./helpers/teams {
-  Change, Team, covered_team, gusev_team, make_change, take_14_march_off, team_with_day_3_off,
+  Change, Team, covered_team, elysium_team, gusev_team, make_change, take_14_march_off,
+  team_with_day_3_off,
 }
 import ./main { play }
 import ./partnerships
+import ./people
+import ./setup
 import ./stand_ins
 
 with scenarios
@@ -223,5 +228,73 @@ test "a request's mail leaves out a day that has begun, and isn't sent if that w
     expect news_for("cy", since) == sentences
     wait(10m)
     expect news_for("cy", since) == sentences
+  })
+}
+
+// ## Beside the mail about partnerships
+
+test "a new roster and a stand-in each get a mail, which links to the roster" {
+  play(() => {
+    (Team { id, ann, cy, .. }, since) = (elysium_team(), checkpoint())
+    ann.takes_off(id, 3)
+    ann.asks(id, cy, [3])
+    cy.accepts(id, [3])
+    expect mailed(since) == "ann bo"
+    expect subjects_for("ann", since) == [("Elysium: cy will stand in on day 3", "partner")]
+    expect subjects_for("bo", since).sorted() == [
+      ("Elysium: cy will stand in on day 3", "partner"),
+      ("Elysium: you have a new roster with ann", "partner"),
+    ]
+  })
+}
+
+test "a lost day and a request make one mail, which links to Standing in" {
+  play(() => {
+    Team { id, ann, cy, .. } = team_with_day_3_off()
+    ann.takes_off(id, 2)
+    ann.asks(id, cy, [3])
+    cy.accepts(id, [3])
+    wait(10m)
+    since = checkpoint()
+    ann.releases(id, cy, 3)
+    ann.asks(id, cy, [2])
+    wait(10m)
+    expect subjects_for("cy", since) == [("Elysium: news about stand-ins", "standing-in")]
+    expect since.outgoing_calls("MAIL cy@")[0].body.lines() == [
+      "Elysium: you're no longer standing in on day 3.",
+      "Elysium: ann would like you to stand in on day 2.",
+      "",
+      "https://app.example/campaigns/{id}/standing-in",
+    ]
+  })
+}
+
+test "deleting a campaign mails the pair and their stand-in once each" {
+  play(() => {
+    Team { id, ann, cy, .. } = team_with_day_3_off()
+    ann.asks(id, cy, [3])
+    cy.accepts(id, [3])
+    wait(10m)
+    since = checkpoint()
+    signed_in("admin").send(Server.setup.delete(id, Seen.of(elysium())))
+    wait(10m)
+    expect ["ann", "bo", "cy"].map(name => subjects_for(name, since)) == [
+      [("A deleted campaign: your partnership with bo has ended", "partner")],
+      [("A deleted campaign: your partnership with ann has ended", "partner")],
+      [("A deleted campaign: you're no longer standing in on day 3", "standing-in")],
+    ]
+  })
+}
+
+test "if a partner is disabled while mail waits, only the other is told, and only of that" {
+  play(() => {
+    (Team { id, ann, bo, cy }, since) = (elysium_team(), checkpoint())
+    ann.takes_off(id, 3)
+    ann.asks(id, cy, [3])
+    wait(1m)
+    signed_in("admin").send(Server.people.set_disabled(bo.id, true))
+    expect mailed(since) == "ann"
+    expect subjects_for("ann", since)
+      == [("Elysium: your partnership with bo has ended", "partner")]
   })
 }

@@ -33,6 +33,14 @@ pub fn mail_to(name: Str, since: Checkpoint) -> (Int, Text) {
   if sent.is_empty() { (0, "") } else { (sent.size, last_as_reply(sent).body.lines()[0]) }
 }
 
+// The subject of each mail that someone has had, and the screen that it links to.
+pub fn subjects_for(name: Str, since: Checkpoint) -> List<(Text, Text)> {
+  since.outgoing_calls("MAIL {name}@example.com").map(mail => {
+    link = mail.body.trim().lines().last() else panic("the mail is empty")
+    (mail.header("subject"), Text(link.cut_last('/').1 else ""))
+  })
+}
+
 // The sentences of the one mail that someone has had, or none if they've had no mail.
 pub fn news_for(name: Str, since: Checkpoint) -> List<Text> {
   sent = since.outgoing_calls("MAIL {name}@example.com")
