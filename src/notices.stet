@@ -1,16 +1,13 @@
-// Mail that tells a planner when someone else has changed their plans.
-import error
+// Mail that tells a planner when someone else has asked them to pair up, changed their roster or
+// ended their partnership. delayed_mail.stet says when it's sent.
 import json { Json }
-import smtp
-import tasks
 import server/backend { Tx }
 import server/jobs
-import server/mail
 import ./access
 import ./account
-import ./mail_settings { Mailer }
+import ./delayed_mail { Letter, Mailable }
 import ./shifts
-import ./state { database, State }
+import ./state { PairKey, State }
 
 type Topic = asked | roster | ended
 
@@ -19,11 +16,28 @@ data Notice { topic: Topic, campaign_id: Text, to_id: Text, other_id: Text }
 
 Notice is Json { is_saved = true }
 
-// A notice waits here, and later changes may count on it. It moves to the outbox before its mail is
-// written, so nothing counts on a mail that has already gone.
-data Notices {}
+Notice is Mailable {
+  fn reader_id(self) -> Text { @to_id }
+  fn merge_key(self) -> Text { "{@topic.name}/{@campaign_id}/{@to_id}/{@other_id}" }
 
-Notices is jobs.Queue {
+  // The key has all that's in a notice, so there's nothing to add.
+  fn add_earlier(edit self, _earlier: Notice) {}
+  fn began(self) -> Moment? { none }
+
+  fn letter(self, db: State, now: Moment) -> Letter? {
+    sentence = try sentence_of(db, self, now)
+    Letter {
+      campaign_id: @campaign_id,
+      subject: sentence,
+      sentences: [sentence],
+      screen: "partner",
+    }
+  }
+}
+
+data Pending {}
+
+Pending is jobs.Queue {
   name = "notices"
   Value = Notice
 }
@@ -35,20 +49,14 @@ Outbox is jobs.Queue {
   Value = Notice
 }
 
-fn Notice.owner(self) -> Text { "{@topic.name}/{@campaign_id}/{@to_id}/{@other_id}" }
-
-// A notice waits this long, so that a run of swaps makes one mail, and a withdrawn request none.
-const delay = 5m
+pub fn send_all() { delayed_mail.send_all(Pending {}, Outbox {}) }
 
 // This sees every change, so no mutation has to remember to tell anyone.
 pub fn queue_for_change(before: State, after: State, edit tx: Tx) {
   for notice in notices_for(before, after) {
     invariant tx.now == old tx.now
 
-    owner = notice.owner()
-    if notice.to_id != tx.user_id and Notices {}.count_for(tx, owner) == 0 {
-      Notices {}.add(edit tx, owner, notice)
-    }
+    delayed_mail.queue(Pending {}, edit tx, notice)
   }
 }
 
@@ -81,7 +89,7 @@ fn notices_for(before: State, after: State) -> List<Notice> {
   notices
 }
 
-fn to_both(pair: state.PairKey, topic: Topic) -> List<Notice> {
+fn to_both(pair: PairKey, topic: Topic) -> List<Notice> {
   (campaign_id, first_id, second_id) = pair
   [
     Notice { topic, campaign_id, to_id: first_id, other_id: second_id },
@@ -90,68 +98,16 @@ fn to_both(pair: state.PairKey, topic: Topic) -> List<Notice> {
 }
 
 // This is none for news that's no longer true.
-fn subject_of(db: State, notice: Notice, now: Moment) -> Text? {
+fn sentence_of(db: State, notice: Notice, now: Moment) -> Text? {
   Notice { topic, campaign_id, to_id, other_id } = notice
-  campaign = campaign_name(db, campaign_id)
   name = account.name_of(db, other_id)
   are_partners = db.partners.get((campaign_id, to_id)) == other_id
   is_waiting = db.requests.get((campaign_id, other_id, to_id)) == :waiting
   match topic {
     :asked if is_waiting and not access.has_finished(db, campaign_id, now) =>
-      "{campaign}: {name} would like to share a seat with you"
-    :roster if are_partners => "{campaign}: you have a new roster with {name}"
-    :ended if not are_partners => "{campaign}: your partnership with {name} has ended"
+      "{name} would like to share a seat with you"
+    :roster if are_partners => "you have a new roster with {name}"
+    :ended if not are_partners => "your partnership with {name} has ended"
     else => none
   }
-}
-
-pub fn campaign_name(db: State, id: Str) -> Text {
-  db.campaigns.get(id)?.details.name else "A deleted campaign"
-}
-
-// Sends the notices until the server stops. account_mail.stet logs what's wrong with the settings.
-pub fn send_all() {
-  (mailer, site_url) = (mail_settings.mailer(), mail_settings.site_url()) catch _ { return }
-  _ = tasks.all(
-    () => Notices {}.run(database, :exact, job => check_due(job.added_at), move_to_outbox),
-    () => Outbox {}.run_calls(database, :one_peer, job => send(mailer, site_url, job)),
-  )
-}
-
-// This takes the place of a mail that the relay wouldn't take, so that an outage ends in one mail.
-fn move_to_outbox(edit _db: State, edit tx: Tx, notice: Notice, _due: ()) {
-  owner = notice.owner()
-  if Outbox {}.first_for(tx, owner) is some(earlier) and earlier.earlier_tries > 0 {
-    Outbox {}.cancel(edit tx, earlier)
-  }
-
-  Outbox {}.add(edit tx, owner, notice)
-}
-
-fn send(mailer: Mailer, site_url: Href, job: jobs.Job<Notice>) {
-  subject = subject_of(database.state(), job.value, Clock.now()) else return
-  link: Href = "{site_url}/campaigns/{job.value.campaign_id}/partner"
-  mail_to_member(mailer, job.idempotency_key, job.value.to_id, subject, "{subject}.\n\n{link}\n")
-}
-
-// Puts a job off until its news has waited long enough.
-pub fn check_due(since: Moment) {
-  waited = Clock.now() - since
-  if waited < delay { fail jobs.again_in(delay - waited) }
-}
-
-pub fn mail_to_member(mailer: Mailer, idempotency_key: Str, to_id: Str, subject: Str, text: Str) {
-  member = database.members().get(to_id) else return
-  if member.disabled { return }
-  address =
-    smtp.Address.parse_international(member.name) else fail jobs.give_up(error.other("bad address"))
-  message = smtp.Mail {
-    sender: smtp.Mailbox { name: "", address: mailer.sender },
-    to: [smtp.Mailbox { name: "", address }],
-    // A name may have a line break, but a subject can't.
-    subject: subject.words().list().join(" "),
-    text,
-  }
-
-  with mail.Transport = mailer.relay { jobs.require_sent(mail.try_send(idempotency_key, message)) }
 }

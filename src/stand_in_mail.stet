@@ -1,16 +1,14 @@
-// Mail about stand-ins. All of a planner's news about one campaign waits in one job, as long as a
-// notice does, and then makes one mail.
+// Mail about stand-ins. All of a planner's news about one campaign makes one mail, and
+// delayed_mail.stet says when that's sent.
 import json { Json }
-import tasks
 import server/backend { Tx }
 import server/jobs
 import ../share/day_lists
 import ./account
-import ./mail_settings { Mailer }
-import ./notices
+import ./delayed_mail { Letter, Mailable }
 import ./qualifying
 import ./stand_in_rules
-import ./state { database, Post, State }
+import ./state { Post, State }
 import ./worked_rules
 
 // The first two are for the colleague, and the others for the pair.
@@ -23,18 +21,33 @@ data News { campaign_id: Text, to_id: Text, since: Moment, items: List<Item> }
 
 News is Json { is_saved = true }
 
-fn News.owner(self) -> Text { "{@campaign_id}/{@to_id}" }
+News is Mailable {
+  fn reader_id(self) -> Text { @to_id }
+  fn merge_key(self) -> Text { "{@campaign_id}/{@to_id}" }
 
-fn News.add_earlier(edit self, earlier: News) {
-  is_repeated = Set.of(@items)
-  @since = earlier.since
-  @items = earlier.items.filter(item => not is_repeated.has(item)) + @items
+  fn add_earlier(edit self, earlier: News) {
+    is_repeated = Set.of(@items)
+    @since = earlier.since
+    @items = earlier.items.filter(item => not is_repeated.has(item)) + @items
+  }
+
+  fn began(self) -> Moment? { @since }
+
+  fn letter(self, db: State, now: Moment) -> Letter? {
+    sentences = sentences_of(db, @items, qualifying.count_begun(db, @campaign_id, now))
+    if sentences.is_empty() { return none }
+    Letter {
+      campaign_id: @campaign_id,
+      subject: if sentences.size == 1 { copy sentences[0] } else { "news about stand-ins" },
+      sentences,
+      screen: if @items.any(item => item.is_for_colleague()) { "standing-in" } else { "partner" },
+    }
+  }
 }
 
-// News is added to while it waits here. Like a notice, it then moves to an outbox.
-data NewsQueue {}
+data Pending {}
 
-NewsQueue is jobs.Queue {
+Pending is jobs.Queue {
   name = "stand_in_news"
   Value = News
 }
@@ -45,6 +58,8 @@ Outbox is jobs.Queue {
   name = "stand_in_news_outbox"
   Value = News
 }
+
+pub fn send_all() { delayed_mail.send_all(Pending {}, Outbox {}) }
 
 // This sees every change, so no mutation has to remember to tell anyone.
 pub fn queue_for_change(before: State, after: State, edit tx: Tx) {
@@ -79,8 +94,8 @@ fn items_for(before: State, after: State, now: Moment) -> List<Item> {
 
 fn Item.is_for_colleague(self) -> Bool { @happening is :asked | :lost }
 
-// By campaign and planner. Nobody is told about their own change.
-fn by_reader(items: [Item], author_id: Str) -> Map<(Text, Text), List<Item>> {
+// By campaign and planner.
+fn by_reader(items: [Item]) -> Map<(Text, Text), List<Item>> {
   var found = Map<(Text, Text), List<Item>>()
   for item in items {
     (id, colleague_id, _, first_id, second_id) = item.post
@@ -90,28 +105,22 @@ fn by_reader(items: [Item], author_id: Str) -> Map<(Text, Text), List<Item>> {
       [first_id, second_id]
     }
 
-    for to_id in readers {
-      if to_id != author_id { found.get_or_insert((id, to_id), []).push(item) }
-    }
+    for to_id in readers { found.get_or_insert((id, to_id), []).push(item) }
   }
 
   found
 }
 
 fn queue(edit tx: Tx, items: [Item]) {
-  for (campaign_id, to_id), latest in by_reader(items, tx.user_id) {
+  for (campaign_id, to_id), latest in by_reader(items) {
     invariant tx.now == old tx.now
 
-    var news = News { campaign_id, to_id, since: tx.now, items: latest }
-    owner = news.owner()
-
-    // A job that this release can't read is left for the one that wrote it.
-    if (NewsQueue {}.first_for(tx, owner) catch _ { none }) is some(earlier) {
-      news.add_earlier(earlier.value)
-      NewsQueue {}.remove_for(edit tx, owner)
-    }
-
-    NewsQueue {}.add(edit tx, owner, news)
+    delayed_mail.queue(Pending {}, edit tx, News {
+      campaign_id,
+      to_id,
+      since: tx.now,
+      items: latest,
+    })
   }
 }
 
@@ -160,44 +169,4 @@ fn sentences_of(db: State, items: [Item], begun: Size) -> List<Text> {
   }
 
   days.map((opening, its_days) => "{opening} {day_lists.in_a_sentence(its_days)}")
-}
-
-// Sends the news until the server stops. account_mail.stet logs what's wrong with the settings.
-pub fn send_all() {
-  (mailer, site_url) = (mail_settings.mailer(), mail_settings.site_url()) catch _ { return }
-  _ = tasks.all(
-    () => NewsQueue {}.run(
-      database,
-      :exact,
-      job => notices.check_due(job.value.since),
-      move_to_outbox,
-    ),
-    () => Outbox {}.run_calls(database, :one_peer, job => send(mailer, site_url, job)),
-  )
-}
-
-// This takes in a mail that the relay wouldn't take, so that an outage ends in one mail.
-fn move_to_outbox(edit _db: State, edit tx: Tx, latest: News, _due: ()) {
-  var news = copy latest
-  owner = news.owner()
-  if Outbox {}.first_for(tx, owner) is some(earlier) and earlier.earlier_tries > 0 {
-    news.add_earlier(earlier.value)
-    Outbox {}.cancel(edit tx, earlier)
-  }
-
-  Outbox {}.add(edit tx, owner, news)
-}
-
-fn send(mailer: Mailer, site_url: Href, job: jobs.Job<News>) {
-  News { campaign_id, to_id, items, .. } = job.value
-  campaign = notices.campaign_name(database.state(), campaign_id)
-  begun = qualifying.count_begun(database.state(), campaign_id, Clock.now())
-  lines = sentences_of(database.state(), items, begun).map(sentence => "{campaign}: {sentence}")
-  if lines.is_empty() { return }
-
-  screen = if items.any(item => item.is_for_colleague()) { "standing-in" } else { "partner" }
-  link: Href = "{site_url}/campaigns/{campaign_id}/{screen}"
-  subject: Text = if lines.size == 1 { copy lines[0] } else { "{campaign}: news about stand-ins" }
-  text: Text = "{lines.join(".\n")}.\n\n{link}\n"
-  notices.mail_to_member(mailer, job.idempotency_key, to_id, subject, text)
 }

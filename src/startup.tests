@@ -2,7 +2,9 @@ import server/scenarios { checkpoint, kill, move_clock, set_disk_fault, start, s
 import ./helpers/lead { who_covers }
 import ./helpers/samples { Slot, between, daily }
 import ./helpers/scenes { mail_to, wait_until }
-import ./helpers/teams { Team, covered_team, gusev_team, meridiani_team, paired_team, take_14_march_off }
+import ./helpers/teams {
+  Team, covered_team, gusev_team, meridiani_team, paired_team, take_14_march_off,
+}
 import ./main { play }
 
 with scenarios
