@@ -317,7 +317,7 @@ pub spec fn saved_hours(db: State, campaign_id: Str, planner_id: Str) -> SavedHo
 
 pub spec fn can_work(db: State, campaign_id: Str, planner_id: Str, shift: Shift) -> Bool {
   saved_hours(db, campaign_id, planner_id) is some(hours)
-    and availability.contain_all_of(hours, shift)
+    and availability.is_workable_spec(hours, shift)
 }
 
 pub spec fn are_workable_days(
@@ -352,5 +352,5 @@ pub fn workable_days(db: State, schedule: Schedule, planner_id: Str) -> List<Boo
 pub spec fn days_for(saved: SavedHours?, all: [Shift]) -> [Bool] {
   opaque
 
-  all.map(shift => saved is some(hours) and availability.contain_all_of(hours, shift))
+  all.map(shift => saved is some(hours) and availability.is_workable_spec(hours, shift))
 }

@@ -8,7 +8,7 @@ import ./zones
 
 // The brief's main rule: at every instant of the shift, the planner's own clocks show a time at
 // which they're free, and they aren't in a shift that they've taken off.
-pub spec fn contain_all_of(saved: SavedHours, shift: Shift) -> Bool {
+pub spec fn is_workable_spec(saved: SavedHours, shift: Shift) -> Bool {
   opaque
 
   is_free_throughout(saved.details, shift)
@@ -24,7 +24,7 @@ spec fn is_free_throughout(hours: Hours, shift: Shift) -> Bool {
 // For each day, whether these hours contain its entire shift.
 pub fn workable_days(saved: SavedHours, all_shifts: [Shift]) -> List<Bool> {
   claim result.size == all_shifts.size
-  claim every day in 0..result.size { result[day] == contain_all_of(saved, all_shifts[day]) }
+  claim every day in 0..result.size { result[day] == is_workable_spec(saved, all_shifts[day]) }
 
   place = zones.saved(saved.details.zone)
   var days = List<Bool>()
@@ -34,7 +34,7 @@ pub fn workable_days(saved: SavedHours, all_shifts: [Shift]) -> List<Bool> {
 
 fn is_workable(saved: SavedHours, place: Zone, shift: Shift) -> Bool {
   proved require identical(tzdata.load(saved.details.zone), some(place))
-  claim result == contain_all_of(saved, shift)
+  claim result == is_workable_spec(saved, shift)
 
   saved.details.contain(shift.on_clocks(place))
     and not saved.shifts_off.any(off => shift.overlaps(off))

@@ -1,12 +1,12 @@
 // Releases the stand-ins, and drops the waiting days, that a change has made impossible.
-import ./qualifying { is_begun, post_of, qualifies, stands_in, suits }
+import ./qualifying { is_begun, post_of, qualifies, stands_in_spec, suits }
 import ./rules { Author }
 import ./stand_in_rules
 import ./state { EntryKey, PairKey, Post, StandInKey, State }
 import ./worked_rules
 
 // Each stand-in suits their day to come, and each colleague qualifies for their waiting day.
-pub spec fn is_settled(db: State, id: Str, now: Moment) -> Bool {
+pub spec fn is_settled_spec(db: State, id: Str, now: Moment) -> Bool {
   (every post: Post {
     if post.0 == id and db.waiting_days.row(post) is not none { qualifies(db, post, now) }
   }) and do_stand_ins_fit(db, id, now)
@@ -53,7 +53,7 @@ pub spec fn has_same_posts(before: State, after: State, id: Str) -> Bool {
 }
 
 // And all that qualifying depends on is the same too.
-pub spec fn is_untouched(before: State, after: State, id: Str) -> Bool {
+pub spec fn is_untouched_spec(before: State, after: State, id: Str) -> Bool {
   has_same_posts(before, after, id)
     and after.campaigns.row(id) == before.campaigns.row(id)
     and (every key: PairKey {
@@ -82,7 +82,9 @@ pub spec fn is_each_change_settled(before: State, after: State, now: Moment) -> 
   opaque
 
   every id: Text {
-    after.campaigns.row(id) is none or is_untouched(before, after, id) or is_settled(after, id, now)
+    after.campaigns.row(id) is none
+      or is_untouched_spec(before, after, id)
+      or is_settled_spec(after, id, now)
   }
 }
 
@@ -92,10 +94,11 @@ pub spec fn keeps_what_suits(before: State, after: State, id: Str, now: Moment) 
 
   every post: Post {
     if post.0 == id and suits(after, post, now) {
-      (if stands_in(before, post) { stands_in(after, post) })
-        and if before.waiting_days.row(post) is not none and qualifying.is_vacant(before, post) {
-          after.waiting_days.row(post) is not none
-        }
+      (if stands_in_spec(before, post) { stands_in_spec(after, post) })
+        and if before.waiting_days.row(post) is not none
+            and qualifying.is_vacant_spec(before, post) {
+              after.waiting_days.row(post) is not none
+            }
     }
   }
 }
@@ -109,7 +112,7 @@ pub fn drop_for_change(before: State, edit after: State, now: Moment) {
   claim every id: Text {
     every author: Author {
       if keeps_what_suits(before, old after, id, now) {
-        stand_in_rules.spares_what_fits(before, after, author, id, now)
+        stand_in_rules.keeps_posts_that_fit_spec(before, after, author, id, now)
       }
     }
   }
@@ -119,7 +122,7 @@ pub fn drop_for_change(before: State, edit after: State, now: Moment) {
     invariant drops_only_lapses(old after, after, now)
     invariant every other_id: Text {
       if ids[..done].has(other_id) {
-        is_settled(after, other_id, now)
+        is_settled_spec(after, other_id, now)
       } else {
         has_same_posts(old after, after, other_id)
       }
@@ -134,15 +137,15 @@ pub fn touched_campaigns(before: State, after: State) -> List<Text> {
   claim if is_edit_of(before, after) {
     every id: Text {
       result.has(id)
-        == (after.campaigns.row(id) is not none and not is_untouched(before, after, id))
+        == (after.campaigns.row(id) is not none and not is_untouched_spec(before, after, id))
     }
   }
 
-  after.campaigns.all().keys().filter(id => not has_no_changes(before, after, id))
+  after.campaigns.all().keys().filter(id => not is_untouched(before, after, id))
 }
 
-fn has_no_changes(before: State, after: State, id: Str) -> Bool {
-  claim if is_edit_of(before, after) { result == is_untouched(before, after, id) }
+fn is_untouched(before: State, after: State, id: Str) -> Bool {
+  claim if is_edit_of(before, after) { result == is_untouched_spec(before, after, id) }
 
   after.campaigns.all_changes(before.campaigns, (key, _, _) => key != id)
     and after.specialties.all_changes(before.specialties, (key, _, _) => key.0 != id)
@@ -172,7 +175,7 @@ pub fn has_lapses(db: State, id: Str, now: Moment) -> Bool {
 }
 
 pub fn drop(edit db: State, id: Str, now: Moment) {
-  claim drops_only_lapses(old db, db, now) and is_settled(db, id, now)
+  claim drops_only_lapses(old db, db, now) and is_settled_spec(db, id, now)
   claim every other_id: Text { other_id == id or has_same_posts(old db, db, other_id) }
 
   release_stand_ins(edit db, id, now)

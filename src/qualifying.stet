@@ -23,13 +23,13 @@ pub spec fn is_begun(db: State, id: Str, day: Size, now: Moment) -> Bool {
     and shift.starts <= now
 }
 
-pub spec fn stands_in(db: State, post: Post) -> Bool {
+pub spec fn stands_in_spec(db: State, post: Post) -> Bool {
   db.stand_ins.row((post.0, post.1, post.2)) is some(row)
     and row.first_id == post.3
     and row.second_id == post.4
 }
 
-pub spec fn is_on_own_roster(db: State, id: Str, planner_id: Str, day: Size) -> Bool {
+pub spec fn has_own_seat_spec(db: State, id: Str, planner_id: Str, day: Size) -> Bool {
   partner_id = db.partners.row((id, planner_id)) else return false
   if planner_id < partner_id {
     rosters.taker_on(db, (id, planner_id, partner_id), day) == :first
@@ -51,18 +51,19 @@ pub spec fn suits(db: State, post: Post, now: Moment) -> Bool {
     and planner_id != second_id
     and db.specialties.row((id, planner_id)) == specialty
     and access.can_work(db, id, planner_id, shift)
-    and not is_on_own_roster(db, id, planner_id, day)
+    and not has_own_seat_spec(db, id, planner_id, day)
 }
 
 // Nobody stands in for the pair that day, and the colleague stands in for no pair.
-pub spec fn is_vacant(db: State, post: Post) -> Bool {
+pub spec fn is_vacant_spec(db: State, post: Post) -> Bool {
   (id, planner_id, day, first_id, second_id) = post
-  db.stand_ins.row((id, planner_id, day)) is none
-    and every other_id: Text { not stands_in(db, (id, other_id, day, first_id, second_id)) }
+  db.stand_ins.row((id, planner_id, day)) is none and every other_id: Text {
+    not stands_in_spec(db, (id, other_id, day, first_id, second_id))
+  }
 }
 
 pub spec fn qualifies(db: State, post: Post, now: Moment) -> Bool {
-  suits(db, post, now) and is_vacant(db, post)
+  suits(db, post, now) and is_vacant_spec(db, post)
 }
 
 // ## Testing many days at once
@@ -74,7 +75,7 @@ pub fn which_qualify(db: State, id: Str, posts: [Post], now: Moment) -> List<Boo
   claim every i in 0..posts.size { result[i] == qualifies(db, posts[i], now) }
 
   do_suit = which_suit(db, id, posts, now)
-  List.filled_by(posts.size, i => do_suit[i] and is_unfilled(db, posts[i]))
+  List.filled_by(posts.size, i => do_suit[i] and is_vacant(db, posts[i]))
 }
 
 pub fn which_suit(db: State, id: Str, posts: [Post], now: Moment) -> List<Bool> {
@@ -125,21 +126,21 @@ pub fn is_left_open(db: State, pair: PairKey, day: Size) -> Bool {
 }
 
 pub fn has_own_seat(db: State, id: Str, planner_id: Str, day: Size) -> Bool {
-  claim result == is_on_own_roster(db, id, planner_id, day)
+  claim result == has_own_seat_spec(db, id, planner_id, day)
 
   partner_id = db.partners.get((id, planner_id)) else return false
   mine = if planner_id < partner_id { Taker.first } else { Taker.second }
   db.rosters.get(rosters.key_of(id, planner_id, partner_id))?.takers.get(day) == mine
 }
 
-pub fn is_unfilled(db: State, post: Post) -> Bool {
-  claim result == is_vacant(db, post)
+pub fn is_vacant(db: State, post: Post) -> Bool {
+  claim result == is_vacant_spec(db, post)
 
   not db.stand_ins.has((post.0, post.1, post.2)) and stand_in_on(db, pair_of(post), post.2) is none
 }
 
-pub fn is_filled(db: State, post: Post) -> Bool {
-  claim result == stands_in(db, post)
+pub fn stands_in(db: State, post: Post) -> Bool {
+  claim result == stands_in_spec(db, post)
 
   key = (post.0, post.1, post.2)
   db.stand_ins.get(key) is some(row) and post_of(key, row) == post
@@ -148,9 +149,9 @@ pub fn is_filled(db: State, post: Post) -> Bool {
 // The id of whoever stands in on this pair's day.
 pub fn stand_in_on(db: State, pair: PairKey, day: Size) -> Text? {
   claim if result is some(planner_id) {
-    stands_in(db, post_for(pair, planner_id, day))
+    stands_in_spec(db, post_for(pair, planner_id, day))
   } else {
-    every planner_id: Text { not stands_in(db, post_for(pair, planner_id, day)) }
+    every planner_id: Text { not stands_in_spec(db, post_for(pair, planner_id, day)) }
   }
 
   keys_on(db, pair, day).first()?.1
@@ -159,7 +160,7 @@ pub fn stand_in_on(db: State, pair: PairKey, day: Size) -> Text? {
 pub fn keys_on(db: State, pair: PairKey, day: Size) -> List<StandInKey> {
   claim every key: StandInKey {
     result.has(key)
-      == (key.0 == pair.0 and key.2 == day and stands_in(db, post_for(pair, key.1, day)))
+      == (key.0 == pair.0 and key.2 == day and stands_in_spec(db, post_for(pair, key.1, day)))
   }
 
   db.stand_ins.all_with_key(it => it.seat, (pair.0, pair.1, pair.2, day)).keys()
@@ -168,7 +169,8 @@ pub fn keys_on(db: State, pair: PairKey, day: Size) -> List<StandInKey> {
 // The campaign's stand-ins, on the days that haven't begun.
 pub fn filled_posts(db: State, id: Str, now: Moment) -> List<Post> {
   claim every post: Post {
-    result.has(post) == (post.0 == id and stands_in(db, post) and not is_begun(db, id, post.2, now))
+    result.has(post)
+      == (post.0 == id and stands_in_spec(db, post) and not is_begun(db, id, post.2, now))
   }
 
   begun = count_begun(db, id, now)
@@ -177,7 +179,9 @@ pub fn filled_posts(db: State, id: Str, now: Moment) -> List<Post> {
   for done, key in keys {
     invariant every post: Post {
       posts.has(post)
-        == (keys[..done].has((post.0, post.1, post.2)) and stands_in(db, post) and post.2 >= begun)
+        == (keys[..done].has((post.0, post.1, post.2))
+          and stands_in_spec(db, post)
+          and post.2 >= begun)
     }
 
     if key.2 >= begun and db.stand_ins.get(key) is some(row) { posts.push(post_of(key, row)) }

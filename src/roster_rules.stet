@@ -27,14 +27,14 @@ pub spec fn worked_on(db: State, key: PairKey, day: Size, now: Moment) -> (Shift
   if shift.starts <= now { (shift, taker) } else { none }
 }
 
-pub spec fn is_past_kept(before: State, after: State, key: PairKey, now: Moment) -> Bool {
+pub spec fn is_past_kept_spec(before: State, after: State, key: PairKey, now: Moment) -> Bool {
   every day: Size {
     worked_on(before, key, day, now) == worked_on(after, key, day, now)
   }
 }
 
 // `timing` has each shift that this pair has worked, on the same day and at the same time.
-pub spec fn keeps_worked_shifts(timing: Timing, db: State, key: PairKey, now: Moment) -> Bool {
+pub spec fn keeps_worked_shifts_spec(timing: Timing, db: State, key: PairKey, now: Moment) -> Bool {
   every day: Size {
     if worked_on(db, key, day, now) is some((shift, _)) { shifts.on_day(timing, day) == shift }
   }
@@ -82,19 +82,19 @@ pub fn days_fit_hours(before: State, after: State, now: Moment) -> Bool {
 }
 
 pub fn past_is_fixed(before: State, after: State, now: Moment) -> Bool {
-  all_affected(before, after, key => has_same_past(before, after, key, now))
+  all_affected(before, after, key => is_past_kept(before, after, key, now))
 }
 
 // This goes by the rosters from before the change, so deleting them is no way round it.
 pub fn worked_shifts_stay_put(before: State, after: State, now: Moment) -> Bool {
   after.campaigns.all_changes(before.campaigns, (id, _, campaign) => {
     timing = campaign?.details.timing else return true
-    before.rosters.all().under(id).keys().all(key => has_worked_shifts(timing, before, key, now))
+    before.rosters.all().under(id).keys().all(key => keeps_worked_shifts(timing, before, key, now))
   })
 }
 
-fn has_worked_shifts(timing: Timing, db: State, key: PairKey, now: Moment) -> Bool {
-  claim result == keeps_worked_shifts(timing, db, key, now)
+fn keeps_worked_shifts(timing: Timing, db: State, key: PairKey, now: Moment) -> Bool {
+  claim result == keeps_worked_shifts_spec(timing, db, key, now)
 
   all = shifts.of(timing)
   for day, past in worked(db, key, now) {
@@ -107,7 +107,7 @@ fn has_worked_shifts(timing: Timing, db: State, key: PairKey, now: Moment) -> Bo
 // Each of this pair's days stays with its planner, if they can still work it.
 pub fn keeps_days_that_fit(before: State, after: State, key: PairKey, now: Moment) -> Bool {
   claim if access.find_schedule(before, key.0, now) returns planned {
-    result == rosters.spares_what_fits(before, after, planned, key)
+    result == rosters.keeps_days_that_fit_spec(before, after, planned, key)
   }
 
   schedule = access.find_schedule(before, key.0, now) catch _ { return false }
@@ -160,8 +160,8 @@ pub fn fits(db: State, key: PairKey, now: Moment) -> Bool {
   true
 }
 
-fn has_same_past(before: State, after: State, key: PairKey, now: Moment) -> Bool {
-  claim result == is_past_kept(before, after, key, now)
+fn is_past_kept(before: State, after: State, key: PairKey, now: Moment) -> Bool {
+  claim result == is_past_kept_spec(before, after, key, now)
 
   (was, is_now) = (worked(before, key, now), worked(after, key, now))
   for day in 0..max(was.size, is_now.size) {

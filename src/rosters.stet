@@ -50,10 +50,10 @@ export query mine(user: User, now: Now, db: State, id: Text) -> Roster? {
 pub spec fn names_stand_ins(db: State, key: PairKey, stand_ins: [Named?]) -> Bool {
   every day in 0..stand_ins.size {
     if stand_ins[day] is some(it) {
-      qualifying.stands_in(db, qualifying.post_for(key, it.id, day))
+      qualifying.stands_in_spec(db, qualifying.post_for(key, it.id, day))
     } else {
       every id: Text {
-        not qualifying.stands_in(db, qualifying.post_for(key, id, day))
+        not qualifying.stands_in_spec(db, qualifying.post_for(key, id, day))
       }
     }
   }
@@ -142,8 +142,8 @@ pub spec fn takers_fit(
   opaque
 
   takers.size == all.size and every day in begun..all.size {
-    first_can = first is some(hours) and availability.contain_all_of(hours, all[day])
-    second_can = second is some(hours) and availability.contain_all_of(hours, all[day])
+    first_can = first is some(hours) and availability.is_workable_spec(hours, all[day])
+    second_can = second is some(hours) and availability.is_workable_spec(hours, all[day])
     match takers[day] {
       :first => first_can
       :second => second_can
@@ -173,7 +173,7 @@ pub spec fn is_saved_to_fit(db: State, schedule: Schedule, key: PairKey) -> Bool
 }
 
 // A day that was saved for someone who can work it is still theirs.
-pub spec fn spares_what_fits(
+pub spec fn keeps_days_that_fit_spec(
   before: State,
   after: State,
   schedule: Schedule,
@@ -271,7 +271,7 @@ pub fn replan_all(edit db: State, schedule: Schedule) {
     every day in 0..schedule.begun { taker_on(db, key, day) == taker_on(old db, key, day) }
   }
 
-  claim every key: PairKey { spares_what_fits(old db, db, schedule, key) }
+  claim every key: PairKey { keeps_days_that_fit_spec(old db, db, schedule, key) }
   claim every key: PairKey {
     key.0 == schedule.campaign_id or identical(db.rosters.row(key), (old db).rosters.row(key))
   }
@@ -293,7 +293,7 @@ pub fn replan_all(edit db: State, schedule: Schedule) {
       every day in 0..schedule.begun { taker_on(db, key, day) == taker_on(old db, key, day) }
     }
 
-    invariant every key: PairKey { spares_what_fits(old db, db, schedule, key) }
+    invariant every key: PairKey { keeps_days_that_fit_spec(old db, db, schedule, key) }
     invariant every key: PairKey {
       key.0 == schedule.campaign_id or identical(db.rosters.row(key), (old db).rosters.row(key))
     }

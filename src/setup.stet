@@ -65,9 +65,9 @@ fn save_changes(edit db: State, tx: Tx, id: Str, campaign: Campaign) {
   claim if succeeds {
     (old db).campaigns.row(id) is some(was)
       and db.campaigns.row(id)?.details == campaign
-      and worked_rules.has_place_for_all(was.details, campaign, db, id)
+      and worked_rules.has_place_for_all_spec(was.details, campaign, db, id)
       and every key: PairKey {
-        key.0 != id or roster_rules.keeps_worked_shifts(campaign.timing, old db, key, tx.now)
+        key.0 != id or roster_rules.keeps_worked_shifts_spec(campaign.timing, old db, key, tx.now)
       }
   }
 
@@ -75,7 +75,7 @@ fn save_changes(edit db: State, tx: Tx, id: Str, campaign: Campaign) {
   claim if has_changed { keeps_rosters_right(old db, db, id, tx.now) }
   claim if has_changed {
     every key: PairKey {
-      db.rosters.row(key) is none or roster_rules.is_past_kept(old db, db, key, tx.now)
+      db.rosters.row(key) is none or roster_rules.is_past_kept_spec(old db, db, key, tx.now)
     }
   }
 
@@ -112,7 +112,7 @@ fn save_changes(edit db: State, tx: Tx, id: Str, campaign: Campaign) {
   }
 
   prove every key: PairKey {
-    key.0 != id or roster_rules.keeps_worked_shifts(campaign.timing, old db, key, tx.now)
+    key.0 != id or roster_rules.keeps_worked_shifts_spec(campaign.timing, old db, key, tx.now)
   }
 
   spec was = saved.details
@@ -136,13 +136,13 @@ fn save_changes(edit db: State, tx: Tx, id: Str, campaign: Campaign) {
     every key: PairKey {
       key.0 != id
         or db.rosters.row(key) is none
-        or roster_rules.is_past_kept(old db, db, key, tx.now)
+        or roster_rules.is_past_kept_spec(old db, db, key, tx.now)
     }
   }
 
   prove lapses.is_edit_of(old db, db)
   prove if rules.is_sound(old db) { rules.is_sound(db) }
-  prove worked_rules.has_place_for_all(was, campaign, db, id)
+  prove worked_rules.has_place_for_all_spec(was, campaign, db, id)
   prove if rules.is_sound(old db) {
     every key: WorkKey {
       every day: Size {
@@ -153,7 +153,9 @@ fn save_changes(edit db: State, tx: Tx, id: Str, campaign: Campaign) {
   }
 
   prove if rules.is_sound(old db) {
-    every key: PairKey { roster_rules.is_past_kept(without_disabled, db, key, tx.now) }
+    every key: PairKey {
+      roster_rules.is_past_kept_spec(without_disabled, db, key, tx.now)
+    }
   }
 
   proof if rules.is_sound(old db) {
@@ -167,7 +169,7 @@ spec fn keeps_rosters_right(before: State, after: State, id: Str, now: Moment) -
       true
     } else if key.0 == id {
       roster_rules.is_fitting(after, key, now)
-        and roster_rules.is_past_kept(before, after, key, now)
+        and roster_rules.is_past_kept_spec(before, after, key, now)
     } else {
       after.rosters.row(key) == before.rosters.row(key)
         and after.hours.row((key.0, key.1)) == before.hours.row((key.0, key.1))
@@ -218,7 +220,7 @@ spec fn takes_no_day(before: State, after: State, id: Str, now: Moment) -> Bool 
       if after.rosters.row(key) is none {
         before.campaigns.row(id)?.details.timing.day_count != schedule.shifts.size
       } else {
-        rosters.spares_what_fits(before, after, schedule, key)
+        rosters.keeps_days_that_fit_spec(before, after, schedule, key)
       }
     }
   }
@@ -313,14 +315,14 @@ const times_are_fixed = "Someone has already worked a shift, so the times are fi
 
 // The same for partnerships that have ended, whose days also keep their specialty.
 fn check_worked_days_stay(db: State, id: Str, was: Campaign, campaign: Campaign) {
-  claim if succeeds { worked_rules.has_place_for_all(was, campaign, db, id) }
+  claim if succeeds { worked_rules.has_place_for_all_spec(was, campaign, db, id) }
 
   proof shifts.day_count_moves_no_shift(was.timing, campaign.timing)
   keys = db.worked.all().under(id).keys()
   for done, key in keys {
     invariant every other in keys[..done] {
       db.worked.row(other) is some(kept)
-        and worked_rules.has_place_for(was, campaign, other.2, kept.days)
+        and worked_rules.has_place_for_spec(was, campaign, other.2, kept.days)
     }
 
     if not campaign.specialties.any(name => name == key.2) {

@@ -5,7 +5,7 @@ import server/backend { Now, Tx, User }
 import server/private_rows { Private }
 import ../share/clock { LocalShift }
 import ./access { Schedule }
-import ./availability { contain_all_of }
+import ./availability { is_workable_spec }
 import ./lapses
 import ./qualifying
 import ./roster_rules
@@ -36,7 +36,7 @@ pub proof fn shift_off_is_never_given(
   require db.campaigns.row(id) is some(campaign)
     and shifts.on_day(campaign.details.timing, day) is some(shift)
     and now < shift.starts <= moment < shift.ends
-  claim not qualifying.is_on_own_roster(db, id, planner_id, day)
+  claim not qualifying.has_own_seat_spec(db, id, planner_id, day)
   claim db.stand_ins.row((id, planner_id, day)) is none
 }
 
@@ -87,7 +87,7 @@ export mutation take_off(
       == ((old db).specialties.has((id, my_id))
         and planned.begun <= day < planned.shifts.size
         and planned.shifts[day] == shown
-        and qualifying.is_on_own_roster(old db, id, my_id, day)
+        and qualifying.has_own_seat_spec(old db, id, my_id, day)
         and (old db).stand_ins.row((id, my_id, day)) is none)
   }
 
@@ -131,7 +131,7 @@ proof fn spares_other_days(was: SavedHours, saved: SavedHours, all: [Shift], day
   require shifts.are_in_order(all) and day < all.size
   require identical(saved.details, was.details) and saved.shifts_off == was.shifts_off + [all[day]]
   claim every other in 0..all.size {
-    other == day or contain_all_of(saved, all[other]) == contain_all_of(was, all[other])
+    other == day or is_workable_spec(saved, all[other]) == is_workable_spec(was, all[other])
   }
 
   prove every other in 0..all.size { other == day or not all[other].overlaps(all[day]) }

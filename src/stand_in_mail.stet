@@ -125,7 +125,7 @@ fn queue(edit tx: Tx, items: [Item]) {
 }
 
 // They stand in on this day for some pair, or worked it before a partnership ended.
-spec fn is_relied_on(db: State, id: Str, planner_id: Str, day: Size) -> Bool {
+spec fn is_relied_on_spec(db: State, id: Str, planner_id: Str, day: Size) -> Bool {
   db.stand_ins.row((id, planner_id, day)) is not none
     or any specialty: Text { worked_rules.is_kept(db, (id, planner_id, specialty), day) }
 }
@@ -135,25 +135,25 @@ spec fn is_relied_on(db: State, id: Str, planner_id: Str, day: Size) -> Bool {
 fn opening_of(db: State, item: Item, begun: Size) -> Text? {
   // A colleague is told of each day that they've lost, unless anyone relies on them for it.
   claim if item.happening is :lost {
-    (result is none) == is_relied_on(db, item.post.0, item.post.1, item.post.2)
+    (result is none) == is_relied_on_spec(db, item.post.0, item.post.1, item.post.2)
   }
 
   Item { happening, post } = item
-  (asker_id, is_filled) = (db.waiting_days.get(post), qualifying.is_filled(db, post))
+  (asker_id, stands_in) = (db.waiting_days.get(post), qualifying.stands_in(db, post))
   if not item.is_for_colleague() and not db.rosters.has(qualifying.pair_of(post)) { return none }
   name = account.name_of(db, post.1)
   match happening {
     :asked if post.2 >= begun => "{account.name_of(db, try asker_id)} would like you to stand in on"
-    :lost if not has_the_day(db, post) => "you're no longer standing in on"
-    :accepted if is_filled => "{name} will stand in on"
-    :declined if asker_id is none and not is_filled => "{name} has declined to stand in on"
-    :released if not is_filled => "{name} is no longer standing in on"
+    :lost if not is_relied_on(db, post) => "you're no longer standing in on"
+    :accepted if stands_in => "{name} will stand in on"
+    :declined if asker_id is none and not stands_in => "{name} has declined to stand in on"
+    :released if not stands_in => "{name} is no longer standing in on"
     else => none
   }
 }
 
 // The mail names no pair, so it makes no difference which one the colleague has this day for.
-fn has_the_day(db: State, post: Post) -> Bool {
+fn is_relied_on(db: State, post: Post) -> Bool {
   (id, planner_id, day, _, _) = post
   db.stand_ins.has((id, planner_id, day))
     or db.worked.all()

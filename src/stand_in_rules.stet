@@ -2,7 +2,7 @@
 import ../share/campaign { Timing }
 import ./access
 import ./lapses
-import ./qualifying { is_begun, post_of, qualifies, stands_in, suits }
+import ./qualifying { is_begun, post_of, qualifies, stands_in_spec, suits }
 import ./roster_rules
 import ./rosters
 import ./rules { Author }
@@ -15,7 +15,7 @@ import ./state { Post, StandInKey, State }
 // seats. The table's key has room for only one pair a day.
 pub proof fn stand_in_is_needed_and_free(db: State, post: Post, shift: Shift, now: Moment) {
   require rules.is_sound(db) and lapses.do_stand_ins_fit(db, post.0, now)
-  require stands_in(db, post) and roster_rules.is_fitting(db, qualifying.pair_of(post), now)
+  require stands_in_spec(db, post) and roster_rules.is_fitting(db, qualifying.pair_of(post), now)
   require db.campaigns.row(post.0) is some(it) and shifts.on_day(it.details.timing, post.2) == shift
   require now < shift.starts
   claim access.can_work(db, post.0, post.1, shift)
@@ -24,10 +24,10 @@ pub proof fn stand_in_is_needed_and_free(db: State, post: Post, shift: Shift, no
   claim db.specialties.row((post.0, post.1)) is some(specialty)
     and db.specialties.row((post.0, post.3)) == specialty
     and db.specialties.row((post.0, post.4)) == specialty
-  claim not qualifying.is_on_own_roster(db, post.0, post.1, post.2)
+  claim not qualifying.has_own_seat_spec(db, post.0, post.1, post.2)
   claim rosters.taker_on(db, qualifying.pair_of(post), post.2) == :nobody
   claim every other_id: Text {
-    other_id == post.1 or not stands_in(db, (post.0, other_id, post.2, post.3, post.4))
+    other_id == post.1 or not stands_in_spec(db, (post.0, other_id, post.2, post.3, post.4))
   }
 }
 
@@ -40,7 +40,7 @@ pub proof fn only_a_change_spoils_a_day(
   later: Moment,
 ) {
   require lapses.do_all_fit(before, id, now)
-    and lapses.is_untouched(before, after, id)
+    and lapses.is_untouched_spec(before, after, id)
     and now <= later
   claim lapses.do_all_fit(after, id, later)
 }
@@ -124,11 +124,11 @@ pub fn none_has_lapsed(before: State, after: State, now: Moment) -> Bool {
     result == lapses.is_each_change_settled(before, after, now)
   }
 
-  lapses.touched_campaigns(before, after).all(id => has_no_lapses(after, id, now))
+  lapses.touched_campaigns(before, after).all(id => is_settled(after, id, now))
 }
 
-fn has_no_lapses(db: State, id: Str, now: Moment) -> Bool {
-  claim result == lapses.is_settled(db, id, now)
+fn is_settled(db: State, id: Str, now: Moment) -> Bool {
+  claim result == lapses.is_settled_spec(db, id, now)
 
   waiting = db.waiting_days.all().under(id).keys()
   not qualifying.which_qualify(db, id, waiting, now).has(false)
@@ -146,16 +146,16 @@ pub fn only_those_three_drop_a_day(
     result == every id: Text {
       after.campaigns.row(id) is none
         or are_times_corrected(before, after, id)
-        or spares_what_fits(before, after, author, id, now)
+        or keeps_posts_that_fit_spec(before, after, author, id, now)
     }
   }
 
   lapses.touched_campaigns(before, after).all(id => {
-    are_times_corrected(before, after, id) or has_spared(before, after, author, id, now)
+    are_times_corrected(before, after, id) or keeps_posts_that_fit(before, after, author, id, now)
   })
 }
 
-pub spec fn spares_what_fits(
+pub spec fn keeps_posts_that_fit_spec(
   before: State,
   after: State,
   author: Author,
@@ -165,21 +165,21 @@ pub spec fn spares_what_fits(
   every post: Post {
     if post.0 == id and author.id != post.1 and author.id != post.3 and author.id != post.4 {
       (if before.waiting_days.row(post) is not none
-          and qualifying.is_vacant(before, post)
+          and qualifying.is_vacant_spec(before, post)
           and qualifies(after, post, now) {
         after.waiting_days.row(post) is not none
       })
-        and if stands_in(before, post)
+        and if stands_in_spec(before, post)
             and not is_begun(before, id, post.2, now)
             and suits(after, post, now) {
-              stands_in(after, post)
+              stands_in_spec(after, post)
             }
     }
   }
 }
 
-fn has_spared(before: State, after: State, author: Author, id: Str, now: Moment) -> Bool {
-  claim result == spares_what_fits(before, after, author, id, now)
+fn keeps_posts_that_fit(before: State, after: State, author: Author, id: Str, now: Moment) -> Bool {
+  claim result == keeps_posts_that_fit_spec(before, after, author, id, now)
 
   waiting = before.waiting_days.all().under(id).keys()
   var dropped = List<Post>()
@@ -189,15 +189,15 @@ fn has_spared(before: State, after: State, author: Author, id: Str, now: Moment)
         == (waiting[..done].has(other)
           and after.waiting_days.row(other) is none
           and not is_party(author, other)
-          and qualifying.is_vacant(before, other))
+          and qualifying.is_vacant_spec(before, other))
     }
 
     if after.waiting_days.has(post) or is_party(author, post) { continue }
-    if qualifying.is_unfilled(before, post) { dropped.push(post) }
+    if qualifying.is_vacant(before, post) { dropped.push(post) }
   }
 
   released = qualifying.filled_posts(before, id, now)
-    .filter(post => not qualifying.is_filled(after, post) and not is_party(author, post))
+    .filter(post => not qualifying.stands_in(after, post) and not is_party(author, post))
   not qualifying.which_qualify(after, id, dropped, now).has(true)
     and not qualifying.which_suit(after, id, released, now).has(true)
 }

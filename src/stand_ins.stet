@@ -104,29 +104,29 @@ fn picked(days: [Size], is_picked: [Bool]) -> List<Size> {
 
 fn open_days_of(db: State, pair: PairKey, day_count: Size) -> List<Size> {
   claim every day: Size {
-    result.has(day) == (day < day_count and has_nobody(db, pair, day))
+    result.has(day) == (day < day_count and is_open_day_spec(db, pair, day))
   }
 
   var days = List<Size>()
   for day in 0..day_count {
     invariant every other: Size {
-      days.has(other) == (other < day and has_nobody(db, pair, other))
+      days.has(other) == (other < day and is_open_day_spec(db, pair, other))
     }
 
-    if is_open(db, pair, day) { days.push(day) }
+    if is_open_day(db, pair, day) { days.push(day) }
   }
 
   days
 }
 
-spec fn has_nobody(db: State, pair: PairKey, day: Size) -> Bool {
+spec fn is_open_day_spec(db: State, pair: PairKey, day: Size) -> Bool {
   qualifying.is_left_open(db, pair, day) and every planner_id: Text {
-    not qualifying.stands_in(db, post_for(pair, planner_id, day))
+    not qualifying.stands_in_spec(db, post_for(pair, planner_id, day))
   }
 }
 
-fn is_open(db: State, pair: PairKey, day: Size) -> Bool {
-  claim result == has_nobody(db, pair, day)
+fn is_open_day(db: State, pair: PairKey, day: Size) -> Bool {
+  claim result == is_open_day_spec(db, pair, day)
 
   qualifying.is_left_open(db, pair, day) and qualifying.stand_in_on(db, pair, day) is none
 }
@@ -211,7 +211,7 @@ fn check_each_day(
 ) {
   for i, day in days {
     schedule.check_to_come(day)
-    if not is_open(db, pair, day) { fail calls.invalid("Day {day + 1} isn't open.") }
+    if not is_open_day(db, pair, day) { fail calls.invalid("Day {day + 1} isn't open.") }
     if not do_qualify[i] {
       fail calls.invalid(
         "{account.name_of(db, colleague_id)} isn't free on day {day + 1}. It's outside their hours, or they have another seat."
@@ -230,7 +230,7 @@ export mutation withdraw(
 ) {
   pair = access.own_pair(db, tx, id, partner_id)
   posts = days.map(day => post_for(pair, colleague_id, day))
-  if posts.first_where(post => qualifying.is_filled(db, post)) is some((_, _, day, _, _)) {
+  if posts.first_where(post => qualifying.stands_in(db, post)) is some((_, _, day, _, _)) {
     fail calls.invalid("{account.name_of(db, colleague_id)} has already accepted day {day + 1}.")
   }
 
@@ -280,7 +280,7 @@ export mutation accept(edit db: State, edit tx: Tx, id: Text, days: List<AskedDa
 
   claim if succeeds {
     every asked in days {
-      post_asked(old db, id, my_id, asked) is some(post) and qualifying.stands_in(db, post)
+      post_asked(old db, id, my_id, asked) is some(post) and qualifying.stands_in_spec(db, post)
     }
   }
 
@@ -346,7 +346,7 @@ spec fn has_filled(before: State, after: State, posts: [Post], specialty: Str) -
       after.waiting_days.row(post)
         == if posts.has(post) { none } else { before.waiting_days.row(post) }
     })
-    and (every post in posts { qualifying.stands_in(after, post) })
+    and (every post in posts { qualifying.stands_in_spec(after, post) })
     and every key: StandInKey {
       identical(after.stand_ins.row(key), before.stand_ins.row(key))
         or (after.stand_ins.row(key) is some(row)
@@ -389,7 +389,7 @@ fn check_can_accept(
   }
 
   if access.waiting_for(db, me, asked.asker_id, day) is some(post)
-      and is_open(db, qualifying.pair_of(post), day)
+      and is_open_day(db, qualifying.pair_of(post), day)
       and access.is_colleague(db, qualifying.pair_of(post), me.id) {
     return post
   }

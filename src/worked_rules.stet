@@ -51,7 +51,7 @@ pub proof fn same_past_is_same_work(before: State, after: State, now: Moment) {
   require identical(after.worked, before.worked)
   require identical(after.partners, before.partners)
   require identical(after.specialties, before.specialties)
-  require every key: PairKey { roster_rules.is_past_kept(before, after, key, now) }
+  require every key: PairKey { roster_rules.is_past_kept_spec(before, after, key, now) }
   require every key: WorkKey {
     every day: Size {
       has_stood_in(after, key, day, now) == has_stood_in(before, key, day, now)
@@ -81,7 +81,12 @@ pub spec fn only_ends_pairs(before: State, after: State, now: Moment) -> Bool {
 }
 
 // `campaign` has the specialty in which these days were worked, and their shifts as they were.
-pub spec fn has_place_for(was: Campaign, campaign: Campaign, specialty: Str, days: [Size]) -> Bool {
+pub spec fn has_place_for_spec(
+  was: Campaign,
+  campaign: Campaign,
+  specialty: Str,
+  days: [Size],
+) -> Bool {
   opaque
 
   campaign.specialties.any(name => name == specialty) and every day in days {
@@ -91,10 +96,10 @@ pub spec fn has_place_for(was: Campaign, campaign: Campaign, specialty: Str, day
   }
 }
 
-pub spec fn has_place_for_all(was: Campaign, campaign: Campaign, db: State, id: Str) -> Bool {
+pub spec fn has_place_for_all_spec(was: Campaign, campaign: Campaign, db: State, id: Str) -> Bool {
   every key: WorkKey {
     if key.0 == id and db.worked.row(key) is some(kept) {
-      has_place_for(was, campaign, key.2, kept.days)
+      has_place_for_spec(was, campaign, key.2, kept.days)
     }
   }
 }
@@ -176,20 +181,20 @@ pub fn days_keep_their_place(before: State, after: State) -> Bool {
   after.campaigns.all_changes(before.campaigns, (id, old_row, row) => {
     was = old_row?.details else return true
     campaign = row?.details else return after.worked.count_under(id) == 0
-    are_all_unmoved(was, campaign, after, id)
+    has_place_for_all(was, campaign, after, id)
   })
 }
 
-fn are_all_unmoved(was: Campaign, campaign: Campaign, db: State, id: Str) -> Bool {
-  claim result == has_place_for_all(was, campaign, db, id)
+fn has_place_for_all(was: Campaign, campaign: Campaign, db: State, id: Str) -> Bool {
+  claim result == has_place_for_all_spec(was, campaign, db, id)
 
   db.worked.all().under(id).keys().all(key => {
-    is_unmoved(was, campaign, key.2, (db.worked.get(key) else never).days)
+    has_place_for(was, campaign, key.2, (db.worked.get(key) else never).days)
   })
 }
 
-fn is_unmoved(was: Campaign, campaign: Campaign, specialty: Str, days: [Size]) -> Bool {
-  claim result == has_place_for(was, campaign, specialty, days)
+fn has_place_for(was: Campaign, campaign: Campaign, specialty: Str, days: [Size]) -> Bool {
+  claim result == has_place_for_spec(was, campaign, specialty, days)
 
   (old_shifts, new_shifts) = (shifts.of(was.timing), shifts.of(campaign.timing))
   campaign.specialties.any(name => name == specialty)
