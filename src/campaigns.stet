@@ -13,7 +13,7 @@ pub data Listed { key id: Text, campaign: Campaign, begun: Int, my_place: Place?
 export query list(user: User, now: Now, db: State) -> List<Listed> {
   listed = db.campaigns.all().reversed().map(row => {
     (id, campaign) = (row.key(), row.value().details)
-    begun = shifts.count_begun(shifts.of(campaign.timing), now)
+    begun = count_begun(db, id, now)
     Listed {
       my_place: place_of(db, user, id, begun, campaign.timing.day_count),
       id,
@@ -54,4 +54,27 @@ fn place_of(db: State, user: User, id: Str, begun: Size, day_count: Size) -> Pla
     requests_waiting: others.count(other_id => access.standing(db, me, other_id) is :they_asked),
     days_asked: Set.of(access.own_waiting_days(db, user, id, begun).map(it => it.0)).size,
   }
+}
+
+// ## Which days have begun
+
+pub spec fn has_begun_spec(db: State, id: Str, day: Size, now: Moment) -> Bool {
+  db.campaigns.row(id) is some(campaign)
+    and shifts.on_day(campaign.details.timing, day) is some(shift)
+    and shift.starts <= now
+}
+
+pub fn has_begun(db: State, id: Str, day: Size, now: Moment) -> Bool {
+  claim result == has_begun_spec(db, id, day, now)
+
+  day < count_begun(db, id, now)
+}
+
+// This is also the number of the first day that's still to come. A campaign that has been deleted
+// has no shifts.
+pub fn count_begun(db: State, id: Str, now: Moment) -> Size {
+  claim every day: Size { (day < result) == has_begun_spec(db, id, day, now) }
+
+  campaign = db.campaigns.get(id) else return 0
+  shifts.count_begun(shifts.of(campaign.details.timing), now)
 }

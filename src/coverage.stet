@@ -101,7 +101,7 @@ pub fn cover_of(
   }
 
   (partners, singles) = sort_out(db, schedule.campaign_id, planner_ids)
-  pairs = partners.map(((first, second)) => pair_of(db, schedule, first, second))
+  pairs = partners.map(((first, second)) => shown_pair(db, schedule, first, second))
   unpaired = singles.map(planner => Unpaired {
     planner,
     workable: access.workable_days(db, schedule, planner.id),
@@ -111,7 +111,7 @@ pub fn cover_of(
   Cover { specialty, covered, pairs, unpaired, worked }
 }
 
-pub fn pair_of(db: State, schedule: Schedule, first: Named, second: Named) -> Pair {
+pub fn shown_pair(db: State, schedule: Schedule, first: Named, second: Named) -> Pair {
   key = rosters.key_of(schedule.campaign_id, first.id, second.id)
   Pair {
     first,

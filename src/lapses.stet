@@ -1,5 +1,6 @@
 // Releases the stand-ins, and drops the waiting days, that a change has made impossible.
-import ./qualifying { is_begun, post_of, qualifies, stands_in_spec, suits }
+import ./campaigns { has_begun_spec }
+import ./qualifying { post_of, qualifies, stands_in_spec, suits }
 import ./rules { Author }
 import ./stand_in_rules
 import ./state { EntryKey, PairKey, Post, StandInKey, State }
@@ -15,19 +16,19 @@ pub spec fn is_settled_spec(db: State, id: Str, now: Moment) -> Bool {
 pub spec fn do_stand_ins_fit(db: State, id: Str, now: Moment) -> Bool {
   every key: StandInKey {
     if key.0 == id and db.stand_ins.row(key) is some(row) {
-      is_begun(db, id, key.2, now) or suits(db, post_of(key, row), now)
+      has_begun_spec(db, id, key.2, now) or suits(db, post_of(key, row), now)
     }
   }
 }
 
 // Nothing else differs, and nothing that still fits has gone.
 pub spec fn drops_only_lapses(before: State, after: State, now: Moment) -> Bool {
-  are_all_that_differ(before, after)
+  only_posts_differ(before, after)
     and (every key: StandInKey {
       identical(after.stand_ins.row(key), before.stand_ins.row(key))
         or (after.stand_ins.row(key) is none
           and before.stand_ins.row(key) is some(row)
-          and not is_begun(after, key.0, key.2, now)
+          and not has_begun_spec(after, key.0, key.2, now)
           and not suits(after, post_of(key, row), now))
     })
     and every post: Post {
@@ -36,7 +37,7 @@ pub spec fn drops_only_lapses(before: State, after: State, now: Moment) -> Bool 
     }
 }
 
-pub spec fn are_all_that_differ(before: State, after: State) -> Bool {
+pub spec fn only_posts_differ(before: State, after: State) -> Bool {
   identical(after, State { ..before, stand_ins: after.stand_ins, waiting_days: after.waiting_days })
     and after.stand_ins.has_same_origin(before.stand_ins)
     and after.waiting_days.has_same_origin(before.waiting_days)
@@ -160,7 +161,7 @@ fn is_untouched(before: State, after: State, id: Str) -> Bool {
 pub spec fn do_all_fit(db: State, id: Str, now: Moment) -> Bool {
   do_stand_ins_fit(db, id, now) and every post: Post {
     if post.0 == id and db.waiting_days.row(post) is not none {
-      is_begun(db, id, post.2, now) or qualifies(db, post, now)
+      has_begun_spec(db, id, post.2, now) or qualifies(db, post, now)
     }
   }
 }
@@ -168,7 +169,7 @@ pub spec fn do_all_fit(db: State, id: Str, now: Moment) -> Bool {
 pub fn has_lapses(db: State, id: Str, now: Moment) -> Bool {
   claim result == not do_all_fit(db, id, now)
 
-  begun = qualifying.count_begun(db, id, now)
+  begun = campaigns.count_begun(db, id, now)
   waiting = db.waiting_days.all().under(id).keys().filter(post => post.2 >= begun)
   qualifying.which_qualify(db, id, waiting, now).has(false)
     or qualifying.which_suit(db, id, qualifying.filled_posts(db, id, now), now).has(false)
@@ -183,12 +184,12 @@ pub fn drop(edit db: State, id: Str, now: Moment) {
 }
 
 fn release_stand_ins(edit db: State, id: Str, now: Moment) {
-  claim are_all_that_differ(old db, db) and identical(db.waiting_days, old db.waiting_days)
+  claim only_posts_differ(old db, db) and identical(db.waiting_days, old db.waiting_days)
   claim every key: StandInKey {
     was = (old db).stand_ins.row(key)
     is_lapsed = key.0 == id
       and was is some(row)
-      and not is_begun(db, id, key.2, now)
+      and not has_begun_spec(db, id, key.2, now)
       and not suits(db, post_of(key, row), now)
     identical(db.stand_ins.row(key), if is_lapsed { none } else { was })
   }
@@ -209,7 +210,7 @@ fn release_stand_ins(edit db: State, id: Str, now: Moment) {
 }
 
 fn drop_waiting_days(edit db: State, id: Str, now: Moment) {
-  claim are_all_that_differ(old db, db) and identical(db.stand_ins, old db.stand_ins)
+  claim only_posts_differ(old db, db) and identical(db.stand_ins, old db.stand_ins)
   claim every post: Post {
     db.waiting_days.row(post)
       == if post.0 == id and not qualifies(db, post, now) {
@@ -233,7 +234,7 @@ fn drop_waiting_days(edit db: State, id: Str, now: Moment) {
 
 // Drops whatever the campaign has from this day on, whether or not it fits.
 pub fn drop_from(edit db: State, id: Str, first_day: Size) {
-  claim are_all_that_differ(old db, db)
+  claim only_posts_differ(old db, db)
   claim every key: StandInKey {
     is_dropped = key.0 == id and key.2 >= first_day
     identical(db.stand_ins.row(key), if is_dropped { none } else { (old db).stand_ins.row(key) })
@@ -261,7 +262,7 @@ pub fn drop_from(edit db: State, id: Str, first_day: Size) {
 
 // Removes these waiting days.
 pub fn forget(edit db: State, take posts: List<Post>) {
-  claim are_all_that_differ(old db, db) and identical(db.stand_ins, old db.stand_ins)
+  claim only_posts_differ(old db, db) and identical(db.stand_ins, old db.stand_ins)
   claim every post: Post {
     db.waiting_days.row(post)
       == if posts.has(post) { none } else { (old db).waiting_days.row(post) }

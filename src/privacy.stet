@@ -206,8 +206,8 @@ pub fn coverage_hides(db: State, secret: Secret, lead: Staff, now: Now, id: Text
   if outcome(db, it => access.find_schedule(it, id, now)) is :replied(schedule) {
     prove every first: Named {
       every second: Named {
-        if coverage.pair_of(db, schedule, first, second) returns one
-            and coverage.pair_of(other, schedule, first, second) returns two {
+        if coverage.shown_pair(db, schedule, first, second) returns one
+            and coverage.shown_pair(other, schedule, first, second) returns two {
           identical(one, two)
         }
       }

@@ -1,5 +1,6 @@
 // Who qualifies to stand in on a pair's open day.
 import ./access { Schedule }
+import ./campaigns { has_begun_spec }
 import ./rosters
 import ./sharing { Taker }
 import ./shifts
@@ -16,12 +17,6 @@ pub fn post_of(key: StandInKey, row: StandIn) -> Post {
 pub fn pair_of(post: Post) -> PairKey { (post.0, post.3, post.4) }
 
 // ## What it means to qualify
-
-pub spec fn is_begun(db: State, id: Str, day: Size, now: Moment) -> Bool {
-  db.campaigns.row(id) is some(campaign)
-    and shifts.on_day(campaign.details.timing, day) is some(shift)
-    and shift.starts <= now
-}
 
 pub spec fn stands_in_spec(db: State, post: Post) -> Bool {
   db.stand_ins.row((post.0, post.1, post.2)) is some(row)
@@ -170,10 +165,10 @@ pub fn keys_on(db: State, pair: PairKey, day: Size) -> List<StandInKey> {
 pub fn filled_posts(db: State, id: Str, now: Moment) -> List<Post> {
   claim every post: Post {
     result.has(post)
-      == (post.0 == id and stands_in_spec(db, post) and not is_begun(db, id, post.2, now))
+      == (post.0 == id and stands_in_spec(db, post) and not has_begun_spec(db, id, post.2, now))
   }
 
-  begun = count_begun(db, id, now)
+  begun = campaigns.count_begun(db, id, now)
   keys = db.stand_ins.all().under(id).keys()
   var posts = List<Post>()
   for done, key in keys {
@@ -188,12 +183,4 @@ pub fn filled_posts(db: State, id: Str, now: Moment) -> List<Post> {
   }
 
   posts
-}
-
-// A campaign that has been deleted has no shifts.
-pub fn count_begun(db: State, id: Str, now: Moment) -> Size {
-  claim every day: Size { (day < result) == is_begun(db, id, day, now) }
-
-  campaign = db.campaigns.get(id) else return 0
-  shifts.count_begun(shifts.of(campaign.details.timing), now)
 }

@@ -10,7 +10,7 @@ import ./state { PairKey, State }
 // ## For the proofs
 
 // This pair has a roster, whose days to come fit the hours that they've saved.
-pub spec fn is_fitting(db: State, key: PairKey, now: Moment) -> Bool {
+pub spec fn is_fitting_spec(db: State, key: PairKey, now: Moment) -> Bool {
   roster = db.rosters.row(key) else return false
   campaign = db.campaigns.row(key.0) else return false
   all = shifts.of(campaign.details.timing)
@@ -59,8 +59,8 @@ pub fn is_passed_over(before: State, after: State, key: PairKey) -> Bool {
 }
 
 pub proof fn time_spoils_no_roster(db: State, key: PairKey, now: Moment, later: Moment) {
-  require is_fitting(db, key, now) and now <= later
-  claim is_fitting(db, key, later)
+  require is_fitting_spec(db, key, now) and now <= later
+  claim is_fitting_spec(db, key, later)
 }
 
 // Any roster that's left is as it was, and so are its planners' hours.
@@ -78,7 +78,7 @@ pub spec fn only_removes(before: State, after: State) -> Bool {
 // state.stet proves that every change passes them.
 
 pub fn days_fit_hours(before: State, after: State, now: Moment) -> Bool {
-  all_affected(before, after, key => fits(after, key, now))
+  all_affected(before, after, key => is_fitting(after, key, now))
 }
 
 pub fn past_is_fixed(before: State, after: State, now: Moment) -> Bool {
@@ -137,8 +137,8 @@ fn all_affected(before: State, after: State, holds: fn(PairKey) -> Bool) -> Bool
         .all(key => before.campaigns.get(key.0) == after.campaigns.get(key.0) or holds(key)))
 }
 
-pub fn fits(db: State, key: PairKey, now: Moment) -> Bool {
-  claim result == is_fitting(db, key, now)
+pub fn is_fitting(db: State, key: PairKey, now: Moment) -> Bool {
+  claim result == is_fitting_spec(db, key, now)
 
   (id, first_id, second_id) = key
   schedule = access.find_schedule(db, id, now) catch _ { return false }
@@ -171,7 +171,7 @@ fn is_past_kept(before: State, after: State, key: PairKey, now: Moment) -> Bool 
   true
 }
 
-pub fn has_worked(db: State, key: PairKey, now: Moment) -> Bool {
+pub fn has_pair_worked(db: State, key: PairKey, now: Moment) -> Bool {
   claim result == any day: Size { worked_on(db, key, day, now) is not none }
 
   worked(db, key, now).any(day => day is not none)

@@ -116,7 +116,7 @@ export mutation assign(
 
   days[day].taker = if to_me { :first } else { :second }
   store(edit db, schedule, me.id, partner_id, days.map(it => it.taker))
-  prove roster_rules.is_fitting(db, key_of(id, me.id, partner_id), tx.now)
+  prove roster_rules.is_fitting_spec(db, key_of(id, me.id, partner_id), tx.now)
 }
 
 // Shares out the days to come afresh, which undoes any swaps.
@@ -266,7 +266,7 @@ pub fn replan(edit db: State, schedule: Schedule, planner_id: Str) {
 
 // The same for every pair in the campaign.
 pub fn replan_all(edit db: State, schedule: Schedule) {
-  claim are_all_that_differ(old db, db)
+  claim only_rosters_differ(old db, db)
   claim every key: PairKey {
     every day in 0..schedule.begun { taker_on(db, key, day) == taker_on(old db, key, day) }
   }
@@ -288,7 +288,7 @@ pub fn replan_all(edit db: State, schedule: Schedule) {
 
   keys = db.partners.all().under(schedule.campaign_id).keys()
   for done, (_, planner_id) in keys {
-    invariant are_all_that_differ(old db, db)
+    invariant only_rosters_differ(old db, db)
     invariant every key: PairKey {
       every day in 0..schedule.begun { taker_on(db, key, day) == taker_on(old db, key, day) }
     }
@@ -312,7 +312,7 @@ pub fn replan_all(edit db: State, schedule: Schedule) {
   }
 }
 
-pub spec fn are_all_that_differ(before: State, after: State) -> Bool {
+pub spec fn only_rosters_differ(before: State, after: State) -> Bool {
   identical(after, State { ..before, rosters: after.rosters })
     and after.rosters.has_same_origin(before.rosters)
 }
@@ -360,7 +360,7 @@ fn store(
   }
 
   claim every day in 0..schedule.begun { taker_on(db, key, day) == taker_on(old db, key, day) }
-  claim are_all_that_differ(old db, db) and db.rosters.differs_only_at(old db.rosters, key)
+  claim only_rosters_differ(old db, db) and db.rosters.differs_only_at(old db.rosters, key)
   claim is_saved_to_fit(db, schedule, key)
   claim if first_id < second_id { db.rosters.row(key)?.takers == takers }
 

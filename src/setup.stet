@@ -5,6 +5,7 @@ import server/backend { Now, Staff, Tx }
 import ../share/calendar { Calendar }
 import ../share/campaign { Campaign, Specialties, Timing }
 import ./access
+import ./campaigns
 import ./entries
 import ./lapses
 import ./qualifying
@@ -128,7 +129,7 @@ fn save_changes(edit db: State, tx: Tx, id: Str, campaign: Campaign) {
 
   prove if rules.is_sound(old db) {
     every key: PairKey {
-      key.0 != id or db.rosters.row(key) is none or roster_rules.is_fitting(db, key, tx.now)
+      key.0 != id or db.rosters.row(key) is none or roster_rules.is_fitting_spec(db, key, tx.now)
     }
   }
 
@@ -168,7 +169,7 @@ spec fn keeps_rosters_right(before: State, after: State, id: Str, now: Moment) -
     if after.rosters.row(key) is none {
       true
     } else if key.0 == id {
-      roster_rules.is_fitting(after, key, now)
+      roster_rules.is_fitting_spec(after, key, now)
         and roster_rules.is_past_kept_spec(before, after, key, now)
     } else {
       after.rosters.row(key) == before.rosters.row(key)
@@ -192,7 +193,7 @@ spec fn keeps_stand_ins(before: State, after: State, id: Str, now: Moment) -> Bo
   (every key: StandInKey {
     key.0 != id
       or before.stand_ins.row(key) is none
-      or stand_in_rules.is_unmoved(after, key, was, timing, now)
+      or stand_in_rules.shift_stays_put(after, key, was, timing, now)
   })
     and every other_id: Text {
       (other_id == id and shifts.are_moved(was, timing))
@@ -297,15 +298,17 @@ fn check_none_worked(db: State, id: Str, now: Moment) {
 
   claim if succeeds {
     every key: StandInKey {
-      key.0 != id or db.stand_ins.row(key) is none or not qualifying.is_begun(db, id, key.2, now)
+      key.0 != id
+        or db.stand_ins.row(key) is none
+        or not campaigns.has_begun_spec(db, id, key.2, now)
     }
   }
 
-  if db.rosters.all().under(id).keys().any(key => roster_rules.has_worked(db, key, now)) {
+  if db.rosters.all().under(id).keys().any(key => roster_rules.has_pair_worked(db, key, now)) {
     fail calls.invalid(times_are_fixed)
   }
 
-  begun = qualifying.count_begun(db, id, now)
+  begun = campaigns.count_begun(db, id, now)
   if db.stand_ins.all().under(id).keys().any(key => key.2 < begun) {
     fail calls.invalid(times_are_fixed)
   }
@@ -342,7 +345,7 @@ fn check_worked_days_stay(db: State, id: Str, was: Campaign, campaign: Campaign)
 }
 
 fn clear_rosters(edit db: State, id: Str) {
-  claim rosters.are_all_that_differ(old db, db)
+  claim rosters.only_rosters_differ(old db, db)
   claim every key: PairKey {
     db.rosters.row(key) == if key.0 == id { none } else { (old db).rosters.row(key) }
   }

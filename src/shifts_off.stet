@@ -28,7 +28,7 @@ pub proof fn shift_off_is_never_given(
 ) {
   require rules.is_sound(db) and lapses.do_stand_ins_fit(db, id, now)
   require every key: PairKey {
-    key.0 != id or db.rosters.row(key) is none or roster_rules.is_fitting(db, key, now)
+    key.0 != id or db.rosters.row(key) is none or roster_rules.is_fitting_spec(db, key, now)
   }
 
   require access.saved_hours(db, id, planner_id) is some(saved) and saved.shifts_off.has(off)
@@ -100,7 +100,7 @@ export mutation take_off(
       and user.id == my_id
       and (old db).partners.row((id, my_id)) is some(partner_id) {
     pair = rosters.key_of(id, my_id, partner_id)
-    if roster_rules.is_fitting(old db, pair, old tx.now) {
+    if roster_rules.is_fitting_spec(old db, pair, old tx.now) {
       every other: Size {
         other == day or rosters.taker_on(db, pair, other) == rosters.taker_on(old db, pair, other)
       }

@@ -5,6 +5,7 @@ import server/backend { Tx }
 import server/jobs
 import ../share/day_lists
 import ./account
+import ./campaigns
 import ./delayed_mail { Letter, Mailable }
 import ./qualifying
 import ./stand_in_rules
@@ -34,7 +35,7 @@ News is Mailable {
   fn began(self) -> Moment? { @since }
 
   fn letter(self, db: State, now: Moment) -> Letter? {
-    sentences = sentences_of(db, @items, qualifying.count_begun(db, @campaign_id, now))
+    sentences = sentences_of(db, @items, campaigns.count_begun(db, @campaign_id, now))
     if sentences.is_empty() { return none }
     Letter {
       campaign_id: @campaign_id,
@@ -81,7 +82,7 @@ fn items_for(before: State, after: State, now: Moment) -> List<Item> {
   _ = after.stand_ins.all_changes(before.stand_ins, (key, old_row, new_row) => {
     if new_row is some(row) {
       items.push(Item { happening: :accepted, post: qualifying.post_of(key, row) })
-    } else if old_row is some(row) and not stand_in_rules.has_begun(before, key, now) {
+    } else if old_row is some(row) and not campaigns.has_begun(before, key.0, key.2, now) {
       post = qualifying.post_of(key, row)
       items.append([Item { happening: :lost, post }, Item { happening: :released, post }])
     }

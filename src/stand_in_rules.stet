@@ -1,8 +1,9 @@
 // What the rules about stand-ins in state.stet mean.
 import ../share/campaign { Timing }
 import ./access
+import ./campaigns { has_begun_spec }
 import ./lapses
-import ./qualifying { is_begun, post_of, qualifies, stands_in_spec, suits }
+import ./qualifying { post_of, qualifies, stands_in_spec, suits }
 import ./roster_rules
 import ./rosters
 import ./rules { Author }
@@ -15,7 +16,8 @@ import ./state { Post, StandInKey, State }
 // seats. The table's key has room for only one pair a day.
 pub proof fn stand_in_is_needed_and_free(db: State, post: Post, shift: Shift, now: Moment) {
   require rules.is_sound(db) and lapses.do_stand_ins_fit(db, post.0, now)
-  require stands_in_spec(db, post) and roster_rules.is_fitting(db, qualifying.pair_of(post), now)
+  require stands_in_spec(db, post)
+    and roster_rules.is_fitting_spec(db, qualifying.pair_of(post), now)
   require db.campaigns.row(post.0) is some(it) and shifts.on_day(it.details.timing, post.2) == shift
   require now < shift.starts
   claim access.can_work(db, post.0, post.1, shift)
@@ -63,14 +65,8 @@ pub fn stand_ins_accept(before: State, after: State, author: Author, now: Moment
       and author.id == key.1
       and before.waiting_days.has(post_of(key, row))
       and after.specialties.get((key.0, key.1)) == row.specialty
-      and not has_begun(after, key, now)
+      and not campaigns.has_begun(after, key.0, key.2, now)
   })
-}
-
-pub fn has_begun(db: State, key: StandInKey, now: Moment) -> Bool {
-  claim result == is_begun(db, key.0, key.2, now)
-
-  key.2 < qualifying.count_begun(db, key.0, now)
 }
 
 pub fn shifts_stay_put(before: State, after: State, now: Moment) -> Bool {
@@ -90,13 +86,15 @@ fn has_same_shifts(
   now: Moment,
 ) -> Bool {
   claim result == every key: StandInKey {
-    key.0 != id or before.stand_ins.row(key) is none or is_unmoved(after, key, was, timing, now)
+    key.0 != id
+      or before.stand_ins.row(key) is none
+      or shift_stays_put(after, key, was, timing, now)
   }
 
   (old_shifts, new_shifts) = (shifts.of(was), shifts.of(timing))
   keys = before.stand_ins.all().under(id).keys()
   for done, key in keys {
-    invariant every other in keys[..done] { is_unmoved(after, other, was, timing, now) }
+    invariant every other in keys[..done] { shift_stays_put(after, other, was, timing, now) }
 
     shift = old_shifts.get(key.2) else continue
     if new_shifts.get(key.2) != shift and (shift.starts <= now or after.stand_ins.has(key)) {
@@ -108,7 +106,7 @@ fn has_same_shifts(
 }
 
 // A shift that's to come may move if its stand-in is released.
-pub spec fn is_unmoved(
+pub spec fn shift_stays_put(
   after: State,
   key: StandInKey,
   was: Timing,
@@ -170,7 +168,7 @@ pub spec fn keeps_posts_that_fit_spec(
         after.waiting_days.row(post) is not none
       })
         and if stands_in_spec(before, post)
-            and not is_begun(before, id, post.2, now)
+            and not has_begun_spec(before, id, post.2, now)
             and suits(after, post, now) {
               stands_in_spec(after, post)
             }

@@ -162,7 +162,7 @@ export mutation ask(
 }
 
 spec fn has_added(before: State, after: State, posts: [Post], asker_id: Str) -> Bool {
-  lapses.are_all_that_differ(before, after)
+  lapses.only_posts_differ(before, after)
     and identical(after.stand_ins, before.stand_ins)
     and every post: Post {
       was = before.waiting_days.row(post)
@@ -341,7 +341,7 @@ pub fn check_answers(db: State, me: Planner, days: [AskedDay], now: Moment) -> L
 }
 
 spec fn has_filled(before: State, after: State, posts: [Post], specialty: Str) -> Bool {
-  lapses.are_all_that_differ(before, after)
+  lapses.only_posts_differ(before, after)
     and (every post: Post {
       after.waiting_days.row(post)
         == if posts.has(post) { none } else { before.waiting_days.row(post) }

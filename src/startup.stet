@@ -17,29 +17,29 @@ pub fn mend_rosters() {
   }
 }
 
-spec fn do_all_fit(db: State, id: Str, now: Moment) -> Bool {
+spec fn is_mended(db: State, id: Str, now: Moment) -> Bool {
   lapses.do_all_fit(db, id, now) and every key: PairKey {
-    key.0 != id or db.rosters.row(key) is none or roster_rules.is_fitting(db, key, now)
+    key.0 != id or db.rosters.row(key) is none or roster_rules.is_fitting_spec(db, key, now)
   }
 }
 
 pub fn needs_mending(db: State, id: Str, now: Moment) -> Bool {
-  claim if succeeds and rules.is_sound(db) { result == not do_all_fit(db, id, now) }
+  claim if succeeds and rules.is_sound(db) { result == not is_mended(db, id, now) }
 
   if lapses.has_lapses(db, id, now) { return true }
   if access.find_schedule(db, id, now).is_finished() { return false }
   keys = db.rosters.all().under(id).keys()
   for done, key in keys {
-    invariant every other in keys[..done] { roster_rules.is_fitting(db, other, now) }
+    invariant every other in keys[..done] { roster_rules.is_fitting_spec(db, other, now) }
 
-    if not roster_rules.fits(db, key, now) { return true }
+    if not roster_rules.is_fitting(db, key, now) { return true }
   }
 
   false
 }
 
 fn mend(edit db: State, id: Str, now: Moment) {
-  claim if succeeds and rules.is_sound(old db) { do_all_fit(db, id, now) }
+  claim if succeeds and rules.is_sound(old db) { is_mended(db, id, now) }
   claim lapses.is_edit_of(old db, db)
   claim every other_id: Text { lapses.keeps_what_suits(old db, db, other_id, now) }
 

@@ -1,4 +1,5 @@
 // The days that planners and stand-ins worked in partnerships that have ended.
+import ./campaigns
 import ./qualifying
 import ./rosters
 import ./sharing { Taker }
@@ -21,14 +22,13 @@ pub fn keep(edit db: State, id: Str, planner_id: Str, now: Moment) {
   }
 
   partner_id = db.partners.get((id, planner_id)) else panic("a planner's partner has a partner")
-  campaign = db.campaigns.get(id) else panic("a pair has a campaign")
   specialty = db.specialties.get((id, planner_id)) else panic("a partner has a specialty")
   roster =
     db.rosters.get(rosters.key_of(id, planner_id, partner_id)) else panic("a pair has a roster")
   mine = if planner_id < partner_id { Taker.first } else { Taker.second }
   key = (id, planner_id, specialty)
   var days = db.worked.get(key)?.days else []
-  for day in 0..shifts.count_begun(shifts.of(campaign.details.timing), now) {
+  for day in 0..campaigns.count_begun(db, id, now) {
     invariant every other: Size {
       days.has(other)
         == (is_kept(db, key, other) or (other < day and is_on_roster(db, key, other, now)))
@@ -53,7 +53,7 @@ pub fn keep_for_stand_ins(edit db: State, pair: PairKey, now: Moment) {
   claim moves_stand_ins_days(old db, db, pair.0, now)
 
   (id, first_id, second_id) = pair
-  begun = qualifying.count_begun(db, id, now)
+  begun = campaigns.count_begun(db, id, now)
   keys = db.stand_ins.all().under(id).keys()
   for done, key in keys {
     invariant moves_stand_ins_days(old db, db, id, now)

@@ -1,6 +1,7 @@
 // What the rules about worked days in state.stet mean. While a partnership lasts, its roster and
 // its stand-ins say who worked each day. After that, `State.worked` does.
 import ../share/campaign { Campaign }
+import ./campaigns
 import ./qualifying
 import ./roster_rules
 import ./rosters
@@ -25,11 +26,11 @@ pub spec fn is_on_roster(db: State, key: WorkKey, day: Size, now: Moment) -> Boo
 
 pub spec fn has_stood_in(db: State, key: WorkKey, day: Size, now: Moment) -> Bool {
   db.stand_ins.row((key.0, key.1, day))?.specialty == key.2
-    and qualifying.is_begun(db, key.0, day, now)
+    and campaigns.has_begun_spec(db, key.0, day, now)
 }
 
 // This planner has worked this day, in this specialty, with any partner or for any pair.
-pub spec fn has_worked(db: State, key: WorkKey, day: Size, now: Moment) -> Bool {
+pub spec fn has_worked_day(db: State, key: WorkKey, day: Size, now: Moment) -> Bool {
   opaque
 
   claim if db.partners.row((key.0, key.1)) is none {
@@ -42,7 +43,7 @@ pub spec fn has_worked(db: State, key: WorkKey, day: Size, now: Moment) -> Bool 
 pub spec fn has_same_work(before: State, after: State, now: Moment) -> Bool {
   every key: WorkKey {
     every day: Size {
-      has_worked(after, key, day, now) == has_worked(before, key, day, now)
+      has_worked_day(after, key, day, now) == has_worked_day(before, key, day, now)
     }
   }
 }
@@ -117,7 +118,7 @@ pub fn days_stay_with_planners(before: State, after: State, now: Moment) -> Bool
     })
     and after.stand_ins.all_changes(before.stand_ins, (key, old_row, _) => {
       specialty = old_row?.specialty else return true
-      not stand_in_rules.has_begun(before, key, now)
+      not campaigns.has_begun(before, key.0, key.2, now)
         or has_same_days(before, after, (key.0, key.1, specialty), now)
     })
 }
@@ -126,7 +127,7 @@ fn has_same_days(before: State, after: State, key: WorkKey, now: Moment) -> Bool
   claim result
     == if after.campaigns.has(key.0) {
       every day: Size {
-        has_worked(before, key, day, now) == has_worked(after, key, day, now)
+        has_worked_day(before, key, day, now) == has_worked_day(after, key, day, now)
       }
     } else {
       after.worked.row(key) is none
@@ -138,7 +139,7 @@ fn has_same_days(before: State, after: State, key: WorkKey, now: Moment) -> Bool
 }
 
 fn days_worked(db: State, key: WorkKey, now: Moment) -> List<Size> {
-  claim every day: Size { result.has(day) == has_worked(db, key, day, now) }
+  claim every day: Size { result.has(day) == has_worked_day(db, key, day, now) }
 
   (id, planner_id, specialty) = key
   var days = (db.worked.get(key)?.days else []) + days_stood_in(db, key, now)
@@ -165,7 +166,7 @@ fn days_stood_in(db: State, key: WorkKey, now: Moment) -> List<Size> {
 
   (id, planner_id, specialty) = key
   var days = List<Size>()
-  for day in 0..qualifying.count_begun(db, id, now) {
+  for day in 0..campaigns.count_begun(db, id, now) {
     invariant every other: Size {
       days.has(other) == (other < day and has_stood_in(db, key, other, now))
     }
