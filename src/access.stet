@@ -5,10 +5,11 @@ import server/backend { Staff, Tx, User }
 import server/private_rows
 import ./account
 import ./availability
+import ./posts { Post, post_at, post_for }
 import ./qualifying
 import ./rosters
 import ./shifts { Shift }
-import ./state { PairKey, Post, Request, SavedCampaign, SavedHours, State, WorkKey }
+import ./state { PairKey, Request, SavedCampaign, SavedHours, State, WorkKey }
 import ./worked_rules { is_kept }
 
 // ## Campaigns
@@ -224,15 +225,15 @@ pub fn own_waiting_days(db: State, user: User, id: Str, begun: Size) -> List<(Si
   db.waiting_days.all()
     .under((id, user.id))
     .to_list()
-    .filter(((post, _)) => post.2 >= begun)
-    .map(((post, asker_id)) => (post.2, asker_id))
+    .map((((_, _, day, _, _), asker_id)) => (day, asker_id))
+    .filter(((day, _)) => day >= begun)
 }
 
 // The day that this planner has asked of `me`, if it's waiting.
 pub fn waiting_for(db: State, me: Planner, asker_id: Str, day: Size) -> Post? {
   partner_id = try db.partners.get((me.campaign_id, asker_id))
-  post = qualifying.post_for(rosters.key_of(me.campaign_id, asker_id, partner_id), me.id, day)
-  if db.waiting_days.get(post) == asker_id { post } else { none }
+  post = post_for(rosters.key_of(me.campaign_id, asker_id, partner_id), me.id, day)
+  if db.waiting_days.get(post.key()) == asker_id { post } else { none }
 }
 
 // Anyone else gets the same answer whether or not there's such a stand-in.

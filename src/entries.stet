@@ -10,11 +10,12 @@ import ./access
 import ./availability
 import ./lapses
 import ./partnerships
+import ./posts { Post }
 import ./roster_rules
 import ./rosters
 import ./rules
 import ./shifts
-import ./state { EntryKey, Post, SavedHours, StandInKey, State }
+import ./state { EntryKey, SavedHours, StandInKey, State }
 import ./worked_rules
 import ./zones
 
@@ -160,8 +161,8 @@ pub spec fn adds_nobody(before: State, after: State) -> Bool {
       after.stand_ins.row(key) is none or after.stand_ins.row(key) == before.stand_ins.row(key)
     })
     and every post: Post {
-      after.waiting_days.row(post) is none
-        or after.waiting_days.row(post) == before.waiting_days.row(post)
+      after.waiting_days.row(post.key()) is none
+        or after.waiting_days.row(post.key()) == before.waiting_days.row(post.key())
     }
 }
 

@@ -1,15 +1,18 @@
 // Releases the stand-ins, and drops the waiting days, that a change has made impossible.
 import ./campaigns { has_begun_spec }
-import ./qualifying { post_of, qualifies, stands_in_spec, suits }
+import ./posts { Post, post_of, waiting_posts }
+import ./qualifying { qualifies, stands_in_spec, suits }
 import ./rules { Author }
 import ./stand_in_rules
-import ./state { EntryKey, PairKey, Post, StandInKey, State }
+import ./state { EntryKey, PairKey, StandInKey, State }
 import ./worked_rules
 
 // Each stand-in suits their day to come, and each colleague qualifies for their waiting day.
 pub spec fn is_settled_spec(db: State, id: Str, now: Moment) -> Bool {
   (every post: Post {
-    if post.0 == id and db.waiting_days.row(post) is not none { qualifies(db, post, now) }
+    if post.campaign_id == id and db.waiting_days.row(post.key()) is not none {
+      qualifies(db, post, now)
+    }
   }) and do_stand_ins_fit(db, id, now)
 }
 
@@ -32,8 +35,8 @@ pub spec fn drops_only_lapses(before: State, after: State, now: Moment) -> Bool 
           and not suits(after, post_of(key, row), now))
     })
     and every post: Post {
-      after.waiting_days.row(post) == before.waiting_days.row(post)
-        or (after.waiting_days.row(post) is none and not qualifies(after, post, now))
+      after.waiting_days.row(post.key()) == before.waiting_days.row(post.key())
+        or (after.waiting_days.row(post.key()) is none and not qualifies(after, post, now))
     }
 }
 
@@ -49,7 +52,8 @@ pub spec fn has_same_posts(before: State, after: State, id: Str) -> Bool {
     key.0 != id or after.stand_ins.row(key) == before.stand_ins.row(key)
   })
     and every post: Post {
-      post.0 != id or after.waiting_days.row(post) == before.waiting_days.row(post)
+      post.campaign_id != id
+        or after.waiting_days.row(post.key()) == before.waiting_days.row(post.key())
     }
 }
 
@@ -94,11 +98,11 @@ pub spec fn keeps_what_suits(before: State, after: State, id: Str, now: Moment) 
   opaque
 
   every post: Post {
-    if post.0 == id and suits(after, post, now) {
+    if post.campaign_id == id and suits(after, post, now) {
       (if stands_in_spec(before, post) { stands_in_spec(after, post) })
-        and if before.waiting_days.row(post) is not none
+        and if before.waiting_days.row(post.key()) is not none
             and qualifying.is_vacant_spec(before, post) {
-              after.waiting_days.row(post) is not none
+              after.waiting_days.row(post.key()) is not none
             }
     }
   }
@@ -153,15 +157,18 @@ fn is_untouched(before: State, after: State, id: Str) -> Bool {
     and after.hours.all_changes(before.hours, (key, _, _) => key.0 != id)
     and after.partners.all_changes(before.partners, (key, _, _) => key.0 != id)
     and after.rosters.all_changes(before.rosters, (key, _, _) => key.0 != id)
-    and after.waiting_days.all_changes(before.waiting_days, (key, _, _) => key.0 != id)
+    and after.waiting_days.all_changes(before.waiting_days, (key, _, _) => {
+      (campaign_id, ..) = key
+      campaign_id != id
+    })
     and after.stand_ins.all_changes(before.stand_ins, (key, _, _) => key.0 != id)
 }
 
 // Each stand-in and waiting day that's still to come fits.
 pub spec fn do_all_fit(db: State, id: Str, now: Moment) -> Bool {
   do_stand_ins_fit(db, id, now) and every post: Post {
-    if post.0 == id and db.waiting_days.row(post) is not none {
-      has_begun_spec(db, id, post.2, now) or qualifies(db, post, now)
+    if post.campaign_id == id and db.waiting_days.row(post.key()) is not none {
+      has_begun_spec(db, id, post.day, now) or qualifies(db, post, now)
     }
   }
 }
@@ -170,7 +177,7 @@ pub fn has_lapses(db: State, id: Str, now: Moment) -> Bool {
   claim result == not do_all_fit(db, id, now)
 
   begun = campaigns.count_begun(db, id, now)
-  waiting = db.waiting_days.all().under(id).keys().filter(post => post.2 >= begun)
+  waiting = waiting_posts(db, id).filter(post => post.day >= begun)
   qualifying.which_qualify(db, id, waiting, now).has(false)
     or qualifying.which_suit(db, id, qualifying.filled_posts(db, id, now), now).has(false)
 }
@@ -205,30 +212,31 @@ fn release_stand_ins(edit db: State, id: Str, now: Moment) {
       identical(db.stand_ins.row(key), if is_lapsed { none } else { was })
     }
 
-    if not do_suit[done] { db.stand_ins.remove((post.0, post.1, post.2)) }
+    if not do_suit[done] { db.stand_ins.remove(post.stand_in_key()) }
   }
 }
 
 fn drop_waiting_days(edit db: State, id: Str, now: Moment) {
   claim only_posts_differ(old db, db) and identical(db.stand_ins, old db.stand_ins)
   claim every post: Post {
-    db.waiting_days.row(post)
-      == if post.0 == id and not qualifies(db, post, now) {
+    db.waiting_days.row(post.key())
+      == if post.campaign_id == id and not qualifies(db, post, now) {
         none
       } else {
-        (old db).waiting_days.row(post)
+        (old db).waiting_days.row(post.key())
       }
   }
 
-  posts = db.waiting_days.all().under(id).keys()
+  posts = waiting_posts(db, id)
   do_qualify = qualifying.which_qualify(db, id, posts, now)
   for done, post in posts {
     invariant every other: Post {
       is_lapsed = posts[..done].has(other) and not qualifies(old db, other, now)
-      db.waiting_days.row(other) == if is_lapsed { none } else { (old db).waiting_days.row(other) }
+      db.waiting_days.row(other.key())
+        == if is_lapsed { none } else { (old db).waiting_days.row(other.key()) }
     }
 
-    if not do_qualify[done] { db.waiting_days.remove(post) }
+    if not do_qualify[done] { db.waiting_days.remove(post.key()) }
   }
 }
 
@@ -241,11 +249,12 @@ pub fn drop_from(edit db: State, id: Str, first_day: Size) {
   }
 
   claim every post: Post {
-    is_dropped = post.0 == id and post.2 >= first_day
-    db.waiting_days.row(post) == if is_dropped { none } else { (old db).waiting_days.row(post) }
+    is_dropped = post.campaign_id == id and post.day >= first_day
+    db.waiting_days.row(post.key())
+      == if is_dropped { none } else { (old db).waiting_days.row(post.key()) }
   }
 
-  forget(edit db, db.waiting_days.all().under(id).keys().filter(post => post.2 >= first_day))
+  forget(edit db, waiting_posts(db, id).filter(post => post.day >= first_day))
   keys = db.stand_ins.all().under(id).keys()
   for done, key in keys {
     invariant every other: StandInKey {
@@ -264,16 +273,16 @@ pub fn drop_from(edit db: State, id: Str, first_day: Size) {
 pub fn forget(edit db: State, take posts: List<Post>) {
   claim only_posts_differ(old db, db) and identical(db.stand_ins, old db.stand_ins)
   claim every post: Post {
-    db.waiting_days.row(post)
-      == if posts.has(post) { none } else { (old db).waiting_days.row(post) }
+    db.waiting_days.row(post.key())
+      == if posts.has(post) { none } else { (old db).waiting_days.row(post.key()) }
   }
 
   for done, post in posts {
     invariant every other: Post {
-      db.waiting_days.row(other)
-        == if posts[..done].has(other) { none } else { (old db).waiting_days.row(other) }
+      db.waiting_days.row(other.key())
+        == if posts[..done].has(other) { none } else { (old db).waiting_days.row(other.key()) }
     }
 
-    db.waiting_days.remove(post)
+    db.waiting_days.remove(post.key())
   }
 }

@@ -13,13 +13,14 @@ import ./coverage { Worked }
 import ./entries
 import ./matches { Offer }
 import ./partnerships
+import ./posts { Post, post_for }
 import ./qualifying
 import ./rosters
 import ./setup
 import ./shifts { Shift }
 import ./shifts_off
 import ./stand_ins { AskedDay }
-import ./state { PairKey, Post, SavedHours, State }
+import ./state { PairKey, SavedHours, State }
 
 // Hours and shifts off that a planner might have had instead.
 pub data Secret { campaign_id: Text, owner_id: Text, hours: Private<SavedHours> }
@@ -375,7 +376,7 @@ pub fn asking_days_hides(
 
   other = other_staffing(db, secret, tx.user_id, tx.now) else return proof_only(true)
   pair = rosters.key_of(id, tx.user_id, who)
-  posts = days.map(day => qualifying.post_for(pair, colleague_id, day))
+  posts = days.map(day => post_for(pair, colleague_id, day))
   do_same_qualify = agree(db, other, it => qualifying.which_qualify(it, id, posts, tx.now))
   prove do_same_qualify
   is_same_check =

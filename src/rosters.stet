@@ -4,6 +4,7 @@ import server/backend { Now, Tx, User }
 import ./access { Schedule }
 import ./account { Named }
 import ./availability
+import ./posts { post_for }
 import ./qualifying
 import ./roster_rules
 import ./rules
@@ -50,11 +51,9 @@ export query mine(user: User, now: Now, db: State, id: Text) -> Roster? {
 pub spec fn names_stand_ins(db: State, key: PairKey, stand_ins: [Named?]) -> Bool {
   every day in 0..stand_ins.size {
     if stand_ins[day] is some(it) {
-      qualifying.stands_in_spec(db, qualifying.post_for(key, it.id, day))
+      qualifying.stands_in_spec(db, post_for(key, it.id, day))
     } else {
-      every id: Text {
-        not qualifying.stands_in_spec(db, qualifying.post_for(key, id, day))
-      }
+      every id: Text { not qualifying.stands_in_spec(db, post_for(key, id, day)) }
     }
   }
 }

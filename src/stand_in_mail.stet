@@ -7,15 +7,19 @@ import ../share/day_lists
 import ./account
 import ./campaigns
 import ./delayed_mail { Letter, Mailable }
+import ./posts { Post, post_at, post_of }
 import ./qualifying
 import ./stand_in_rules
-import ./state { Post, State }
+import ./state { PostKey, State }
 import ./worked_rules
 
 // The first two are for the colleague, and the others for the pair.
 type Happening = asked | lost | accepted | declined | released
 
-data Item { happening: Happening, post: Post }
+// The post is saved as its key.
+data Item { happening: Happening, post: PostKey }
+
+fn Item.new(happening: Happening, post: Post) -> Item { Item { happening, post: post.key() } }
 
 // `since` is when the first of the items happened.
 data News { campaign_id: Text, to_id: Text, since: Moment, items: List<Item> }
@@ -41,7 +45,11 @@ News is Mailable {
       campaign_id: @campaign_id,
       subject: if sentences.size == 1 { copy sentences[0] } else { "news about stand-ins" },
       sentences,
-      screen: if @items.any(item => item.is_for_colleague()) { "standing-in" } else { "partner" },
+      screen: if @items.any(item => item.happening.is_for_colleague()) {
+        "standing-in"
+      } else {
+        "partner"
+      },
     }
   }
 }
@@ -69,7 +77,7 @@ pub fn queue_for_change(before: State, after: State, edit tx: Tx) {
 
 // A day that's declined is only removed, like one that lapses, so no change shows it.
 pub fn queue_declined(edit tx: Tx, posts: [Post]) {
-  queue(edit tx, posts.map(post => Item { happening: :declined, post }))
+  queue(edit tx, posts.map(post => Item(:declined, post)))
 }
 
 fn items_for(before: State, after: State, now: Moment) -> List<Item> {
@@ -81,10 +89,10 @@ fn items_for(before: State, after: State, now: Moment) -> List<Item> {
 
   _ = after.stand_ins.all_changes(before.stand_ins, (key, old_row, new_row) => {
     if new_row is some(row) {
-      items.push(Item { happening: :accepted, post: qualifying.post_of(key, row) })
+      items.push(Item(:accepted, post_of(key, row)))
     } else if old_row is some(row) and not campaigns.has_begun(before, key.0, key.2, now) {
-      post = qualifying.post_of(key, row)
-      items.append([Item { happening: :lost, post }, Item { happening: :released, post }])
+      post = post_of(key, row)
+      items.append([Item(:lost, post), Item(:released, post)])
     }
 
     true
@@ -93,20 +101,20 @@ fn items_for(before: State, after: State, now: Moment) -> List<Item> {
   items
 }
 
-fn Item.is_for_colleague(self) -> Bool { @happening is :asked | :lost }
+fn Happening.is_for_colleague(self) -> Bool { self is :asked | :lost }
 
 // By campaign and planner.
 fn by_reader(items: [Item]) -> Map<(Text, Text), List<Item>> {
   var found = Map<(Text, Text), List<Item>>()
   for item in items {
-    (id, colleague_id, _, first_id, second_id) = item.post
-    readers: List<Text> = if item.is_for_colleague() {
+    Post { campaign_id, colleague_id, first_id, second_id, .. } = post_at(item.post)
+    readers: List<Text> = if item.happening.is_for_colleague() {
       [colleague_id]
     } else {
       [first_id, second_id]
     }
 
-    for to_id in readers { found.get_or_insert((id, to_id), []).push(item) }
+    for to_id in readers { found.get_or_insert((campaign_id, to_id), []).push(item) }
   }
 
   found
@@ -133,18 +141,18 @@ spec fn is_relied_on_spec(db: State, id: Str, planner_id: Str, day: Size) -> Boo
 
 // What to say before the day's number, once `begun` shifts have started. This is none for news
 // that's no longer true.
-fn opening_of(db: State, item: Item, begun: Size) -> Text? {
+fn opening_of(db: State, happening: Happening, post: Post, begun: Size) -> Text? {
   // A colleague is told of each day that they've lost, unless anyone relies on them for it.
-  claim if item.happening is :lost {
-    (result is none) == is_relied_on_spec(db, item.post.0, item.post.1, item.post.2)
+  claim if happening is :lost {
+    (result is none) == is_relied_on_spec(db, post.campaign_id, post.colleague_id, post.day)
   }
 
-  Item { happening, post } = item
-  (asker_id, stands_in) = (db.waiting_days.get(post), qualifying.stands_in(db, post))
-  if not item.is_for_colleague() and not db.rosters.has(qualifying.pair_of(post)) { return none }
-  name = account.name_of(db, post.1)
+  (asker_id, stands_in) = (db.waiting_days.get(post.key()), qualifying.stands_in(db, post))
+  if not happening.is_for_colleague() and not db.rosters.has(post.pair()) { return none }
+  name = account.name_of(db, post.colleague_id)
   match happening {
-    :asked if post.2 >= begun => "{account.name_of(db, try asker_id)} would like you to stand in on"
+    :asked if post.day >= begun =>
+      "{account.name_of(db, try asker_id)} would like you to stand in on"
     :lost if not is_relied_on(db, post) => "you're no longer standing in on"
     :accepted if stands_in => "{name} will stand in on"
     :declined if asker_id is none and not stands_in => "{name} has declined to stand in on"
@@ -155,18 +163,18 @@ fn opening_of(db: State, item: Item, begun: Size) -> Text? {
 
 // The mail names no pair, so it makes no difference which one the colleague has this day for.
 fn is_relied_on(db: State, post: Post) -> Bool {
-  (id, planner_id, day, _, _) = post
-  db.stand_ins.has((id, planner_id, day))
+  db.stand_ins.has(post.stand_in_key())
     or db.worked.all()
-      .under((id, planner_id))
+      .under((post.campaign_id, post.colleague_id))
       .keys()
-      .any(key => db.worked.get(key) is some(kept) and kept.days.has(day))
+      .any(key => db.worked.get(key) is some(kept) and kept.days.has(post.day))
 }
 
 fn sentences_of(db: State, items: [Item], begun: Size) -> List<Text> {
   var days = Map<Text, List<Size>>()
   for item in items {
-    days.get_or_insert(opening_of(db, item, begun) else continue, []).push(item.post.2)
+    post = post_at(item.post)
+    days.get_or_insert(opening_of(db, item.happening, post, begun) else continue, []).push(post.day)
   }
 
   days.map((opening, its_days) => "{opening} {day_lists.in_a_sentence(its_days)}")

@@ -3,33 +3,34 @@ import ../share/campaign { Timing }
 import ./access
 import ./campaigns { has_begun_spec }
 import ./lapses
-import ./qualifying { post_of, qualifies, stands_in_spec, suits }
+import ./posts { Post, post_at, post_of, waiting_posts }
+import ./qualifying { qualifies, stands_in_spec, suits }
 import ./roster_rules
 import ./rosters
 import ./rules { Author }
 import ./shifts { Shift }
-import ./state { Post, StandInKey, State }
+import ./state { StandInKey, State }
 
 // ## The harm that they rule out
 
 // No colleague is kept for a shift that they can't work or that a partner could, or is down for two
 // seats. The table's key has room for only one pair a day.
 pub proof fn stand_in_is_needed_and_free(db: State, post: Post, shift: Shift, now: Moment) {
-  require rules.is_sound(db) and lapses.do_stand_ins_fit(db, post.0, now)
-  require stands_in_spec(db, post)
-    and roster_rules.is_fitting_spec(db, qualifying.pair_of(post), now)
-  require db.campaigns.row(post.0) is some(it) and shifts.on_day(it.details.timing, post.2) == shift
+  require rules.is_sound(db) and lapses.do_stand_ins_fit(db, post.campaign_id, now)
+  require stands_in_spec(db, post) and roster_rules.is_fitting_spec(db, post.pair(), now)
+  require db.campaigns.row(post.campaign_id) is some(it)
+    and shifts.on_day(it.details.timing, post.day) == shift
   require now < shift.starts
-  claim access.can_work(db, post.0, post.1, shift)
-  claim not access.can_work(db, post.0, post.3, shift)
-    and not access.can_work(db, post.0, post.4, shift)
-  claim db.specialties.row((post.0, post.1)) is some(specialty)
-    and db.specialties.row((post.0, post.3)) == specialty
-    and db.specialties.row((post.0, post.4)) == specialty
-  claim not qualifying.has_own_seat_spec(db, post.0, post.1, post.2)
-  claim rosters.taker_on(db, qualifying.pair_of(post), post.2) == :nobody
+  claim access.can_work(db, post.campaign_id, post.colleague_id, shift)
+  claim not access.can_work(db, post.campaign_id, post.first_id, shift)
+    and not access.can_work(db, post.campaign_id, post.second_id, shift)
+  claim db.specialties.row((post.campaign_id, post.colleague_id)) is some(specialty)
+    and db.specialties.row((post.campaign_id, post.first_id)) == specialty
+    and db.specialties.row((post.campaign_id, post.second_id)) == specialty
+  claim not qualifying.has_own_seat_spec(db, post.campaign_id, post.colleague_id, post.day)
+  claim rosters.taker_on(db, post.pair(), post.day) == :nobody
   claim every other_id: Text {
-    other_id == post.1 or not stands_in_spec(db, (post.0, other_id, post.2, post.3, post.4))
+    other_id == post.colleague_id or not stands_in_spec(db, Post { ..post, colleague_id: other_id })
   }
 }
 
@@ -51,9 +52,9 @@ pub proof fn only_a_change_spoils_a_day(
 // state.stet proves that every change passes them.
 
 pub fn pairs_ask(before: State, after: State, author: Author) -> Bool {
-  after.waiting_days.all_changes(before.waiting_days, (post, was, asker_id) => {
+  after.waiting_days.all_changes(before.waiting_days, (key, was, asker_id) => {
     asker_id is none
-      or (was is none and asker_id == author.id and (author.id == post.3 or author.id == post.4))
+      or (was is none and asker_id == author.id and post_at(key).has_partner(author.id))
   })
 }
 
@@ -63,7 +64,7 @@ pub fn stand_ins_accept(before: State, after: State, author: Author, now: Moment
     row = new_row else return true
     was is none
       and author.id == key.1
-      and before.waiting_days.has(post_of(key, row))
+      and before.waiting_days.has(post_of(key, row).key())
       and after.specialties.get((key.0, key.1)) == row.specialty
       and not campaigns.has_begun(after, key.0, key.2, now)
   })
@@ -128,7 +129,7 @@ pub fn none_has_lapsed(before: State, after: State, now: Moment) -> Bool {
 fn is_settled(db: State, id: Str, now: Moment) -> Bool {
   claim result == lapses.is_settled_spec(db, id, now)
 
-  waiting = db.waiting_days.all().under(id).keys()
+  waiting = waiting_posts(db, id)
   not qualifying.which_qualify(db, id, waiting, now).has(false)
     and not qualifying.which_suit(db, id, qualifying.filled_posts(db, id, now), now).has(false)
 }
@@ -161,14 +162,17 @@ pub spec fn keeps_posts_that_fit_spec(
   now: Moment,
 ) -> Bool {
   every post: Post {
-    if post.0 == id and author.id != post.1 and author.id != post.3 and author.id != post.4 {
-      (if before.waiting_days.row(post) is not none
+    if post.campaign_id == id
+        and author.id != post.colleague_id
+        and author.id != post.first_id
+        and author.id != post.second_id {
+      (if before.waiting_days.row(post.key()) is not none
           and qualifying.is_vacant_spec(before, post)
           and qualifies(after, post, now) {
-        after.waiting_days.row(post) is not none
+        after.waiting_days.row(post.key()) is not none
       })
         and if stands_in_spec(before, post)
-            and not has_begun_spec(before, id, post.2, now)
+            and not has_begun_spec(before, id, post.day, now)
             and suits(after, post, now) {
               stands_in_spec(after, post)
             }
@@ -179,18 +183,18 @@ pub spec fn keeps_posts_that_fit_spec(
 fn keeps_posts_that_fit(before: State, after: State, author: Author, id: Str, now: Moment) -> Bool {
   claim result == keeps_posts_that_fit_spec(before, after, author, id, now)
 
-  waiting = before.waiting_days.all().under(id).keys()
+  waiting = waiting_posts(before, id)
   var dropped = List<Post>()
   for done, post in waiting {
     invariant every other: Post {
       dropped.has(other)
         == (waiting[..done].has(other)
-          and after.waiting_days.row(other) is none
+          and after.waiting_days.row(other.key()) is none
           and not is_party(author, other)
           and qualifying.is_vacant_spec(before, other))
     }
 
-    if after.waiting_days.has(post) or is_party(author, post) { continue }
+    if after.waiting_days.has(post.key()) or is_party(author, post) { continue }
     if qualifying.is_vacant(before, post) { dropped.push(post) }
   }
 
@@ -201,7 +205,7 @@ fn keeps_posts_that_fit(before: State, after: State, author: Author, id: Str, no
 }
 
 fn is_party(author: Author, post: Post) -> Bool {
-  author.id == post.1 or author.id == post.3 or author.id == post.4
+  author.id == post.colleague_id or post.has_partner(author.id)
 }
 
 fn are_times_corrected(before: State, after: State, id: Str) -> Bool {

@@ -6,12 +6,13 @@ import ../share/clock { LocalShift }
 import ./access { Planner, Schedule }
 import ./account { Named }
 import ./lapses
-import ./qualifying { post_for, qualifies }
+import ./posts { Post, post_for, post_of }
+import ./qualifying { qualifies }
 import ./rosters
 import ./rules
 import ./shifts { Shift }
 import ./stand_in_mail
-import ./state { PairKey, Post, StandIn, StandInKey, State }
+import ./state { PairKey, StandIn, StandInKey, State }
 import ./zones
 
 // ## What a pair does
@@ -80,7 +81,7 @@ pub fn colleague_of(
 
   posts = open_days.map(day => post_for(pair, planner_id, day))
   days = picked(open_days, qualifying.which_qualify(db, pair.0, posts, now))
-  asked = days.filter(day => db.waiting_days.has(post_for(pair, planner_id, day)))
+  asked = days.filter(day => db.waiting_days.has(post_for(pair, planner_id, day).key()))
   Colleague { planner: account.named(db, planner_id), days, asked }
 }
 
@@ -152,7 +153,7 @@ export mutation ask(
 
   claim if succeeds {
     every day in days {
-      db.waiting_days.row(post_for(my_pair, colleague_id, day)) is not none
+      db.waiting_days.row(post_for(my_pair, colleague_id, day).key()) is not none
     }
   }
 
@@ -165,11 +166,11 @@ spec fn has_added(before: State, after: State, posts: [Post], asker_id: Str) -> 
   lapses.only_posts_differ(before, after)
     and identical(after.stand_ins, before.stand_ins)
     and every post: Post {
-      was = before.waiting_days.row(post)
+      was = before.waiting_days.row(post.key())
       if was is none and posts.has(post) {
-        after.waiting_days.row(post) == asker_id
+        after.waiting_days.row(post.key()) == asker_id
       } else {
-        after.waiting_days.row(post) == was
+        after.waiting_days.row(post.key()) == was
       }
     }
 }
@@ -180,7 +181,7 @@ fn add_waiting(edit db: State, posts: [Post], asker_id: Str) {
   for done, post in posts {
     invariant has_added(old db, db, posts[..done], asker_id)
 
-    if not db.waiting_days.has(post) { db.waiting_days.put(post, asker_id) }
+    if not db.waiting_days.has(post.key()) { db.waiting_days.put(post.key(), asker_id) }
   }
 }
 
@@ -230,7 +231,7 @@ export mutation withdraw(
 ) {
   pair = access.own_pair(db, tx, id, partner_id)
   posts = days.map(day => post_for(pair, colleague_id, day))
-  if posts.first_where(post => qualifying.stands_in(db, post)) is some((_, _, day, _, _)) {
+  if posts.first_where(post => qualifying.stands_in(db, post)) is some(Post { day, .. }) {
     fail calls.invalid("{account.name_of(db, colleague_id)} has already accepted day {day + 1}.")
   }
 
@@ -258,7 +259,7 @@ export query waiting(user: User, now: Now, db: State, id: Text) -> List<Waiting>
 // The day is waiting for this colleague, who qualifies for it and has seen its shift as it is.
 spec fn is_good_answer(db: State, id: Str, my_id: Str, asked: AskedDay, now: Moment) -> Bool {
   post = post_asked(db, id, my_id, asked) else return false
-  db.waiting_days.row(post) == asked.asker_id
+  db.waiting_days.row(post.key()) == asked.asker_id
     and qualifies(db, post, now)
     and db.campaigns.row(id) is some(campaign)
     and shifts.on_day(campaign.details.timing, asked.day) == asked.shift
@@ -294,8 +295,8 @@ export mutation accept(edit db: State, edit tx: Tx, id: Text, days: List<AskedDa
         and key.0 == id
         and key.1 == me.id
         and row.specialty == me.specialty
-        and (old db).waiting_days.row(qualifying.post_of(key, row)) is not none
-        and qualifies(old db, qualifying.post_of(key, row), tx.now))
+        and (old db).waiting_days.row(post_of(key, row).key()) is not none
+        and qualifies(old db, post_of(key, row), tx.now))
   }
 
   prove if rules.is_sound(old db) { rules.is_sound(db) }
@@ -314,9 +315,9 @@ pub fn check_answers(db: State, me: Planner, days: [AskedDay], now: Moment) -> L
 
   claim if succeeds {
     every post in result {
-      post.0 == id
-        and post.1 == me.id
-        and db.waiting_days.row(post) is not none
+      post.campaign_id == id
+        and post.colleague_id == me.id
+        and db.waiting_days.row(post.key()) is not none
         and qualifies(db, post, now)
     }
   }
@@ -343,28 +344,28 @@ pub fn check_answers(db: State, me: Planner, days: [AskedDay], now: Moment) -> L
 spec fn has_filled(before: State, after: State, posts: [Post], specialty: Str) -> Bool {
   lapses.only_posts_differ(before, after)
     and (every post: Post {
-      after.waiting_days.row(post)
-        == if posts.has(post) { none } else { before.waiting_days.row(post) }
+      after.waiting_days.row(post.key())
+        == if posts.has(post) { none } else { before.waiting_days.row(post.key()) }
     })
     and (every post in posts { qualifying.stands_in_spec(after, post) })
     and every key: StandInKey {
       identical(after.stand_ins.row(key), before.stand_ins.row(key))
         or (after.stand_ins.row(key) is some(row)
           and row.specialty == specialty
-          and posts.has(qualifying.post_of(key, row)))
+          and posts.has(post_of(key, row)))
     }
 }
 
 fn fill(edit db: State, posts: [Post], specialty: Str) {
-  proved require posts.all_distinct(post => post.2)
+  proved require posts.all_distinct(post => post.day)
   claim has_filled(old db, db, posts, specialty)
 
   for done, post in posts {
     invariant has_filled(old db, db, posts[..done], specialty)
 
-    (id, planner_id, day, first_id, second_id) = post
-    db.waiting_days.remove(post)
-    db.stand_ins.put((id, planner_id, day), StandIn { first_id, second_id, specialty })
+    Post { first_id, second_id, .. } = post
+    db.waiting_days.remove(post.key())
+    db.stand_ins.put(post.stand_in_key(), StandIn { first_id, second_id, specialty })
   }
 }
 
@@ -389,8 +390,8 @@ fn check_can_accept(
   }
 
   if access.waiting_for(db, me, asked.asker_id, day) is some(post)
-      and is_open_day(db, qualifying.pair_of(post), day)
-      and access.is_colleague(db, qualifying.pair_of(post), me.id) {
+      and is_open_day(db, post.pair(), day)
+      and access.is_colleague(db, post.pair(), me.id) {
     return post
   }
 

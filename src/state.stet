@@ -44,9 +44,8 @@ pub type WorkKey = (Text, Text, Text)
 // The days that a planner worked in partnerships that have ended, as a partner or a stand-in.
 pub data WorkedDays { days: List<Size> }
 
-// A colleague on a pair's day: a campaign's id, the colleague's, the day, and the two partners' ids
-// in order.
-pub type Post = (Text, Text, Size, Text, Text)
+// The parts of a `Post`, in the same order.
+pub type PostKey = (Text, Text, Size, Text, Text)
 
 // A campaign's id, a stand-in's, and the day. The key leaves no room for a second pair that day.
 pub type StandInKey = (Text, Text, Size)
@@ -83,7 +82,7 @@ pub type State {
   pub worked: store.Table<WorkKey, WorkedDays> = store.Table(),
 
   // The days on which a colleague has been asked to stand in, each with the id of who asked.
-  pub waiting_days: store.Table<Post, Text> = store.Table(),
+  pub waiting_days: store.Table<PostKey, Text> = store.Table(),
   pub stand_ins: store.Table<StandInKey, StandIn, store.InMemory, StandInIndexes> = store.Table(),
 }
 

@@ -337,7 +337,7 @@ fn force_hours(edit db: State, id: Str, until: Str) {
   db.hours.put(("c", id), Private(id, SavedHours { details: daily("09:00", until) }))
 }
 
-fn post(colleague_id: Str, day: Size = 2) -> Post { ("c", colleague_id, day, "ann", "bo") }
+fn post(colleague_id: Str, day: Size = 2) -> PostKey { ("c", colleague_id, day, "ann", "bo") }
 
 test "only one of a pair asks for a stand-in, in their own name" {
   (who, asker_id) = (each("ann", "bo", "di", "lead"), each("ann", "di"))

@@ -1,5 +1,6 @@
 // The days that planners and stand-ins worked in partnerships that have ended.
 import ./campaigns
+import ./posts { post_for }
 import ./qualifying
 import ./rosters
 import ./sharing { Taker }
@@ -45,8 +46,7 @@ pub fn keep_for_stand_ins(edit db: State, pair: PairKey, now: Moment) {
   claim identical(db, State { ..old db, worked: db.worked, stand_ins: db.stand_ins })
   claim db.worked.has_same_origin(old db.worked) and db.stand_ins.has_same_origin(old db.stand_ins)
   claim every key: StandInKey {
-    is_theirs =
-      key.0 == pair.0 and qualifying.stands_in_spec(old db, qualifying.post_for(pair, key.1, key.2))
+    is_theirs = key.0 == pair.0 and qualifying.stands_in_spec(old db, post_for(pair, key.1, key.2))
     identical(db.stand_ins.row(key), if is_theirs { none } else { (old db).stand_ins.row(key) })
   }
 
@@ -59,7 +59,7 @@ pub fn keep_for_stand_ins(edit db: State, pair: PairKey, now: Moment) {
     invariant moves_stand_ins_days(old db, db, id, now)
     invariant every other: StandInKey {
       is_theirs = keys[..done].has(other)
-        and qualifying.stands_in_spec(old db, qualifying.post_for(pair, other.1, other.2))
+        and qualifying.stands_in_spec(old db, post_for(pair, other.1, other.2))
       identical(
         db.stand_ins.row(other),
         if is_theirs { none } else { (old db).stand_ins.row(other) },
