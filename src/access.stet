@@ -134,7 +134,7 @@ fn planner_ids(db: State, campaign_id: Str, specialty: Str) -> List<Text> {
 
   keys = db.specialties.all().under(campaign_id).keys()
   var ids = List<Text>()
-  for done, key in keys {
+  for done, (_, planner_id) in keys {
     invariant ids.all_distinct(id => id)
     invariant every id: Text {
       ids.has(id)
@@ -142,7 +142,7 @@ fn planner_ids(db: State, campaign_id: Str, specialty: Str) -> List<Text> {
           and db.specialties.row((campaign_id, id)) == specialty)
     }
 
-    if db.specialties.get(key) == specialty { ids.push(key.1) }
+    if db.specialties.get(keys[done]) == specialty { ids.push(planner_id) }
   }
 
   ids
@@ -207,17 +207,19 @@ pub fn own_pair(db: State, tx: Tx, campaign_id: Str, partner_id: Str) -> PairKey
 
 // Someone else of the pair's specialty. The pair may see which open days they qualify for.
 pub fn is_colleague(db: State, pair: PairKey, planner_id: Str) -> Bool {
-  specialty = db.specialties.get((pair.0, planner_id)) else return false
-  planner_id != pair.1
-    and planner_id != pair.2
-    and db.specialties.get((pair.0, pair.1)) == specialty
+  (id, first_id, second_id) = pair
+  specialty = db.specialties.get((id, planner_id)) else return false
+  planner_id != first_id
+    and planner_id != second_id
+    and db.specialties.get((id, first_id)) == specialty
 }
 
 pub fn colleagues(db: State, pair: PairKey) -> List<Text> {
   claim every id: Text { result.has(id) == is_colleague(db, pair, id) }
 
-  specialty = db.specialties.get((pair.0, pair.1)) else return []
-  planner_ids(db, pair.0, specialty).filter(id => is_colleague(db, pair, id))
+  (campaign_id, first_id, _) = pair
+  specialty = db.specialties.get((campaign_id, first_id)) else return []
+  planner_ids(db, campaign_id, specialty).filter(id => is_colleague(db, pair, id))
 }
 
 // The days to come on which this user has been asked to stand in, each with the id of who asked.
@@ -281,8 +283,11 @@ pub fn all_worked_days(
   db.worked.all()
     .under(schedule.campaign_id)
     .keys()
-    .filter(key => key.2 == specialty)
-    .map(key => (key.1, worked_days(db, schedule, key)))
+    .filter(((_, _, worked_in)) => worked_in == specialty)
+    .map(key => {
+      (_, planner_id, _) = key
+      (planner_id, worked_days(db, schedule, key))
+    })
 }
 
 // If the server's clock has been set back, a day that was kept may not have begun.

@@ -52,7 +52,7 @@ fn place_of(db: State, user: User, id: Str, begun: Size, day_count: Size) -> Pla
     specialty: me.specialty,
     partner_name: me.partner_id.map(partner_id => account.name_of(db, partner_id)),
     requests_waiting: others.count(other_id => access.standing(db, me, other_id) is :they_asked),
-    days_asked: Set.of(access.own_waiting_days(db, user, id, begun).map(it => it.0)).size,
+    days_asked: Set.of(access.own_waiting_days(db, user, id, begun).map(((day, _)) => day)).size,
   }
 }
 

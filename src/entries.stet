@@ -15,7 +15,7 @@ import ./roster_rules
 import ./rosters
 import ./rules
 import ./shifts
-import ./state { EntryKey, SavedHours, StandInKey, State }
+import ./state { EntryKey, RequestKey, SavedHours, StandInKey, State }
 import ./worked_rules
 import ./zones
 
@@ -167,12 +167,13 @@ pub spec fn adds_nobody(before: State, after: State) -> Bool {
 }
 
 pub spec fn drops_only_leavers_requests(before: State, after: State) -> Bool {
-  every key: (Text, Text, Text) {
+  every key: RequestKey {
+    (id, asker_id, asked_id) = key
     after.requests.row(key) == before.requests.row(key)
       or (after.requests.row(key) is none
         and before.requests.row(key) == :waiting
-        and (after.specialties.row((key.0, key.1)) is none
-          or after.specialties.row((key.0, key.2)) is none))
+        and (after.specialties.row((id, asker_id)) is none
+          or after.specialties.row((id, asked_id)) is none))
   }
 }
 

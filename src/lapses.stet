@@ -4,7 +4,7 @@ import ./posts { Post, post_of, waiting_posts }
 import ./qualifying { qualifies, stands_in_spec, suits }
 import ./rules { Author }
 import ./stand_in_rules
-import ./state { EntryKey, PairKey, StandInKey, State }
+import ./state { campaign_of, EntryKey, PairKey, StandInKey, State }
 import ./worked_rules
 
 // Each stand-in suits their day to come, and each colleague qualifies for their waiting day.
@@ -18,8 +18,9 @@ pub spec fn is_settled_spec(db: State, id: Str, now: Moment) -> Bool {
 
 pub spec fn do_stand_ins_fit(db: State, id: Str, now: Moment) -> Bool {
   every key: StandInKey {
-    if key.0 == id and db.stand_ins.row(key) is some(row) {
-      has_begun_spec(db, id, key.2, now) or suits(db, post_of(key, row), now)
+    (campaign_id, _, day) = key
+    if campaign_id == id and db.stand_ins.row(key) is some(row) {
+      has_begun_spec(db, id, day, now) or suits(db, post_of(key, row), now)
     }
   }
 }
@@ -28,10 +29,11 @@ pub spec fn do_stand_ins_fit(db: State, id: Str, now: Moment) -> Bool {
 pub spec fn drops_only_lapses(before: State, after: State, now: Moment) -> Bool {
   only_posts_differ(before, after)
     and (every key: StandInKey {
+      (id, _, day) = key
       identical(after.stand_ins.row(key), before.stand_ins.row(key))
         or (after.stand_ins.row(key) is none
           and before.stand_ins.row(key) is some(row)
-          and not has_begun_spec(after, key.0, key.2, now)
+          and not has_begun_spec(after, id, day, now)
           and not suits(after, post_of(key, row), now))
     })
     and every post: Post {
@@ -49,7 +51,7 @@ pub spec fn only_posts_differ(before: State, after: State) -> Bool {
 // This campaign has the same stand-ins and waiting days in both.
 pub spec fn has_same_posts(before: State, after: State, id: Str) -> Bool {
   (every key: StandInKey {
-    key.0 != id or after.stand_ins.row(key) == before.stand_ins.row(key)
+    campaign_of(key) != id or after.stand_ins.row(key) == before.stand_ins.row(key)
   })
     and every post: Post {
       post.campaign_id != id
@@ -62,10 +64,11 @@ pub spec fn is_untouched_spec(before: State, after: State, id: Str) -> Bool {
   has_same_posts(before, after, id)
     and after.campaigns.row(id) == before.campaigns.row(id)
     and (every key: PairKey {
-      key.0 != id or after.rosters.row(key) == before.rosters.row(key)
+      campaign_of(key) != id or after.rosters.row(key) == before.rosters.row(key)
     })
     and every key: EntryKey {
-      key.0 != id
+      (campaign_id, _) = key
+      campaign_id != id
         or (after.specialties.row(key) == before.specialties.row(key)
           and after.hours.row(key) == before.hours.row(key)
           and after.partners.row(key) == before.partners.row(key))
@@ -152,16 +155,16 @@ pub fn touched_campaigns(before: State, after: State) -> List<Text> {
 fn is_untouched(before: State, after: State, id: Str) -> Bool {
   claim if is_edit_of(before, after) { result == is_untouched_spec(before, after, id) }
 
-  after.campaigns.all_changes(before.campaigns, (key, _, _) => key != id)
-    and after.specialties.all_changes(before.specialties, (key, _, _) => key.0 != id)
-    and after.hours.all_changes(before.hours, (key, _, _) => key.0 != id)
-    and after.partners.all_changes(before.partners, (key, _, _) => key.0 != id)
-    and after.rosters.all_changes(before.rosters, (key, _, _) => key.0 != id)
-    and after.waiting_days.all_changes(before.waiting_days, (key, _, _) => {
-      (campaign_id, ..) = key
-      campaign_id != id
-    })
-    and after.stand_ins.all_changes(before.stand_ins, (key, _, _) => key.0 != id)
+  after.campaigns.all_changes(before.campaigns, (other_id, _, _) => other_id != id)
+    and after.specialties.all_changes(before.specialties, ((other_id, _), _, _) => other_id != id)
+    and after.hours.all_changes(before.hours, ((other_id, _), _, _) => other_id != id)
+    and after.partners.all_changes(before.partners, ((other_id, _), _, _) => other_id != id)
+    and after.rosters.all_changes(before.rosters, ((other_id, ..), _, _) => other_id != id)
+    and after.waiting_days.all_changes(
+      before.waiting_days,
+      ((other_id, ..), _, _) => other_id != id,
+    )
+    and after.stand_ins.all_changes(before.stand_ins, ((other_id, ..), _, _) => other_id != id)
 }
 
 // Each stand-in and waiting day that's still to come fits.
@@ -194,9 +197,10 @@ fn release_stand_ins(edit db: State, id: Str, now: Moment) {
   claim only_posts_differ(old db, db) and identical(db.waiting_days, old db.waiting_days)
   claim every key: StandInKey {
     was = (old db).stand_ins.row(key)
-    is_lapsed = key.0 == id
+    (campaign_id, _, day) = key
+    is_lapsed = campaign_id == id
       and was is some(row)
-      and not has_begun_spec(db, id, key.2, now)
+      and not has_begun_spec(db, id, day, now)
       and not suits(db, post_of(key, row), now)
     identical(db.stand_ins.row(key), if is_lapsed { none } else { was })
   }
@@ -244,7 +248,8 @@ fn drop_waiting_days(edit db: State, id: Str, now: Moment) {
 pub fn drop_from(edit db: State, id: Str, first_day: Size) {
   claim only_posts_differ(old db, db)
   claim every key: StandInKey {
-    is_dropped = key.0 == id and key.2 >= first_day
+    (campaign_id, _, day) = key
+    is_dropped = campaign_id == id and day >= first_day
     identical(db.stand_ins.row(key), if is_dropped { none } else { (old db).stand_ins.row(key) })
   }
 
@@ -258,14 +263,16 @@ pub fn drop_from(edit db: State, id: Str, first_day: Size) {
   keys = db.stand_ins.all().under(id).keys()
   for done, key in keys {
     invariant every other: StandInKey {
-      is_dropped = keys[..done].has(other) and other.2 >= first_day
+      (_, _, other_day) = other
+      is_dropped = keys[..done].has(other) and other_day >= first_day
       identical(
         db.stand_ins.row(other),
         if is_dropped { none } else { (old db).stand_ins.row(other) },
       )
     }
 
-    if key.2 >= first_day { db.stand_ins.remove(key) }
+    (_, _, day) = key
+    if day >= first_day { db.stand_ins.remove(key) }
   }
 }
 

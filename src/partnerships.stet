@@ -6,7 +6,7 @@ import ./account
 import ./matches { Offer }
 import ./rosters
 import ./rules
-import ./state { State }
+import ./state { campaign_of, RequestKey, State }
 import ./worked_days
 import ./worked_rules
 
@@ -125,22 +125,27 @@ pub fn split_up(edit db: State, id: Str, planner_id: Str, now: Moment) {
   db.rosters.remove(rosters.key_of(id, planner_id, partner_id))
 }
 
+spec fn is_to_or_from(key: RequestKey, planner_id: Str) -> Bool {
+  (_, asker_id, asked_id) = key
+  asker_id == planner_id or asked_id == planner_id
+}
+
 // Removes the unanswered requests to and from a planner. A declined one stays, or else its asker
 // could ask again.
 pub fn drop_waiting_requests(edit db: State, id: Str, planner_id: Str) {
   claim identical(db, State { ..old db, requests: db.requests })
   claim db.requests.has_same_origin(old db.requests)
-  claim every key: (Text, Text, Text) {
+  claim every key: RequestKey {
     was = (old db).requests.row(key)
-    is_theirs = key.0 == id and (key.1 == planner_id or key.2 == planner_id)
+    is_theirs = campaign_of(key) == id and is_to_or_from(key, planner_id)
     db.requests.row(key) == if is_theirs and was == :waiting { none } else { was }
   }
 
   keys = db.requests.all().under(id).keys()
   for done, key in keys {
-    invariant every other: (Text, Text, Text) {
+    invariant every other: RequestKey {
       was = (old db).requests.row(other)
-      is_seen = keys[..done].has(other) and (other.1 == planner_id or other.2 == planner_id)
+      is_seen = keys[..done].has(other) and is_to_or_from(other, planner_id)
       db.requests.row(other) == if is_seen and was == :waiting { none } else { was }
     }
 

@@ -5,7 +5,7 @@ import ./posts { Post, post_for, post_of }
 import ./rosters
 import ./sharing { Taker }
 import ./shifts
-import ./state { PairKey, StandIn, StandInKey, State }
+import ./state { campaign_of, PairKey, StandIn, StandInKey, State }
 
 // ## What it means to qualify
 
@@ -141,16 +141,20 @@ pub fn stand_in_on(db: State, pair: PairKey, day: Size) -> Text? {
     every planner_id: Text { not stands_in_spec(db, post_for(pair, planner_id, day)) }
   }
 
-  keys_on(db, pair, day).first()?.1
+  keys_on(db, pair, day).first().map(((_, colleague_id, _)) => colleague_id)
 }
 
 pub fn keys_on(db: State, pair: PairKey, day: Size) -> List<StandInKey> {
   claim every key: StandInKey {
+    (its_campaign, colleague_id, its_day) = key
     result.has(key)
-      == (key.0 == pair.0 and key.2 == day and stands_in_spec(db, post_for(pair, key.1, day)))
+      == (its_campaign == campaign_of(pair)
+        and its_day == day
+        and stands_in_spec(db, post_for(pair, colleague_id, day)))
   }
 
-  db.stand_ins.all_with_key(it => it.seat, (pair.0, pair.1, pair.2, day)).keys()
+  (id, first_id, second_id) = pair
+  db.stand_ins.all_with_key(it => it.seat, (id, first_id, second_id, day)).keys()
 }
 
 // The campaign's stand-ins, on the days that haven't begun.
@@ -173,7 +177,8 @@ pub fn filled_posts(db: State, id: Str, now: Moment) -> List<Post> {
           and post.day >= begun)
     }
 
-    if key.2 >= begun and db.stand_ins.get(key) is some(row) { posts.push(post_of(key, row)) }
+    (_, _, day) = key
+    if day >= begun and db.stand_ins.get(key) is some(row) { posts.push(post_of(key, row)) }
   }
 
   posts

@@ -5,16 +5,17 @@ import ./rosters
 import ./rules
 import ./sharing { Taker }
 import ./shifts { Shift }
-import ./state { PairKey, State }
+import ./state { campaign_of, PairKey, State }
 
 // ## For the proofs
 
 // This pair has a roster, whose days to come fit the hours that they've saved.
 pub spec fn is_fitting_spec(db: State, key: PairKey, now: Moment) -> Bool {
+  (id, first_id, second_id) = key
   roster = db.rosters.row(key) else return false
-  campaign = db.campaigns.row(key.0) else return false
+  campaign = db.campaigns.row(id) else return false
   all = shifts.of(campaign.details.timing)
-  (first, second) = (access.saved_hours(db, key.0, key.1), access.saved_hours(db, key.0, key.2))
+  (first, second) = (access.saved_hours(db, id, first_id), access.saved_hours(db, id, second_id))
   rosters.takers_fit(roster.takers, all, shifts.count_begun(all, now), first, second)
 }
 
@@ -22,7 +23,7 @@ pub spec fn is_fitting_spec(db: State, key: PairKey, now: Moment) -> Bool {
 pub spec fn worked_on(db: State, key: PairKey, day: Size, now: Moment) -> (Shift, Taker)? {
   taker = rosters.taker_on(db, key, day)
   if taker == :nobody { return none }
-  campaign = try db.campaigns.row(key.0)
+  campaign = try db.campaigns.row(campaign_of(key))
   shift = try shifts.on_day(campaign.details.timing, day)
   if shift.starts <= now { (shift, taker) } else { none }
 }
@@ -49,10 +50,11 @@ pub fn is_passed_over(before: State, after: State, key: PairKey) -> Bool {
       and after.campaigns.has_same_origin(before.campaigns)
       and rules.is_sound(after)
       and after.rosters.row(key) is not none {
+    (id, first_id, second_id) = key
     after.rosters.row(key) == before.rosters.row(key)
-      and after.campaigns.row(key.0) == before.campaigns.row(key.0)
-      and after.hours.row((key.0, key.1)) == before.hours.row((key.0, key.1))
-      and after.hours.row((key.0, key.2)) == before.hours.row((key.0, key.2))
+      and after.campaigns.row(id) == before.campaigns.row(id)
+      and after.hours.row((id, first_id)) == before.hours.row((id, first_id))
+      and after.hours.row((id, second_id)) == before.hours.row((id, second_id))
   }
 
   all_affected(before, after, tested => tested != key)
@@ -67,9 +69,10 @@ pub proof fn time_spoils_no_roster(db: State, key: PairKey, now: Moment, later: 
 pub spec fn only_removes(before: State, after: State) -> Bool {
   every key: PairKey {
     if after.rosters.row(key) is not none {
+      (id, first_id, second_id) = key
       identical(after.rosters.row(key), before.rosters.row(key))
-        and identical(after.hours.row((key.0, key.1)), before.hours.row((key.0, key.1)))
-        and identical(after.hours.row((key.0, key.2)), before.hours.row((key.0, key.2)))
+        and identical(after.hours.row((id, first_id)), before.hours.row((id, first_id)))
+        and identical(after.hours.row((id, second_id)), before.hours.row((id, second_id)))
     }
   }
 }
@@ -106,15 +109,16 @@ fn keeps_worked_shifts(timing: Timing, db: State, key: PairKey, now: Moment) -> 
 
 // Each of this pair's days stays with its planner, if they can still work it.
 pub fn keeps_days_that_fit(before: State, after: State, key: PairKey, now: Moment) -> Bool {
-  claim if access.find_schedule(before, key.0, now) returns planned {
+  claim if access.find_schedule(before, campaign_of(key), now) returns planned {
     result == rosters.keeps_days_that_fit_spec(before, after, planned, key)
   }
 
-  schedule = access.find_schedule(before, key.0, now) catch _ { return false }
+  (id, first_id, second_id) = key
+  schedule = access.find_schedule(before, id, now) catch _ { return false }
   was = before.rosters.get(key)?.takers else []
   is_now = after.rosters.get(key)?.takers else []
-  first_can = access.workable_days(before, schedule, key.1)
-  second_can = access.workable_days(before, schedule, key.2)
+  first_can = access.workable_days(before, schedule, first_id)
+  second_can = access.workable_days(before, schedule, second_id)
   for day in 0..schedule.shifts.size {
     taker = was.get(day) else :nobody
     does_fit = (taker == :first and first_can[day]) or (taker == :second and second_can[day])
@@ -132,9 +136,10 @@ fn all_affected(before: State, after: State, holds: fn(PairKey) -> Bool) -> Bool
       holds(rosters.key_of(id, planner_id, partner_id))
     })
     and (after.campaigns.all_changes(before.campaigns, (_, _, _) => false)
-      or after.rosters.all()
-        .keys()
-        .all(key => before.campaigns.get(key.0) == after.campaigns.get(key.0) or holds(key)))
+      or after.rosters.all().keys().all(key => {
+        (id, ..) = key
+        before.campaigns.get(id) == after.campaigns.get(id) or holds(key)
+      }))
 }
 
 pub fn is_fitting(db: State, key: PairKey, now: Moment) -> Bool {
@@ -181,7 +186,7 @@ pub fn worked(db: State, key: PairKey, now: Moment) -> List<(Shift, Taker)?> {
   claim every day: Size { (result.get(day) else none) == worked_on(db, key, day, now) }
 
   roster = db.rosters.get(key) else return []
-  campaign = db.campaigns.get(key.0) else return []
+  campaign = db.campaigns.get(campaign_of(key)) else return []
   all = shifts.of(campaign.details.timing)
   List.filled_by(all.size, day => {
     taker = roster.takers.get(day) else :nobody

@@ -10,7 +10,7 @@ import ./roster_rules
 import ./rules
 import ./sharing { Day, Taker }
 import ./shifts { Shift }
-import ./state { PairKey, SavedHours, SavedRoster, State }
+import ./state { campaign_of, PairKey, SavedHours, SavedRoster, State }
 
 // In `days`, the planner who asked for this is `first`, and their partner is `second`. `stand_ins`
 // has whoever stands in on each day, which neither of them then takes.
@@ -166,9 +166,10 @@ pub spec fn fit_hours(
 
 // The same of a pair's saved roster.
 pub spec fn is_saved_to_fit(db: State, schedule: Schedule, key: PairKey) -> Bool {
+  (_, first_id, second_id) = key
   db.rosters.row(key) is some(roster)
     and roster.takers.size == schedule.shifts.size
-    and fit_hours(db, schedule, key.1, key.2, roster.takers)
+    and fit_hours(db, schedule, first_id, second_id, roster.takers)
 }
 
 // A day that was saved for someone who can work it is still theirs.
@@ -178,10 +179,11 @@ pub spec fn keeps_days_that_fit_spec(
   schedule: Schedule,
   key: PairKey,
 ) -> Bool {
+  (id, first_id, second_id) = key
   every day in 0..schedule.shifts.size {
     taker = taker_on(before, key, day)
-    if (taker == :first and access.can_work(before, key.0, key.1, schedule.shifts[day]))
-        or (taker == :second and access.can_work(before, key.0, key.2, schedule.shifts[day])) {
+    if (taker == :first and access.can_work(before, id, first_id, schedule.shifts[day]))
+        or (taker == :second and access.can_work(before, id, second_id, schedule.shifts[day])) {
       taker_on(after, key, day) == taker
     }
   }
@@ -234,7 +236,7 @@ fn preferred_takers(db: State, schedule: Schedule, first_id: Str, second_id: Str
 // For each day, whether this planner stands in for a pair.
 pub fn days_standing_in(db: State, schedule: Schedule, planner_id: Str) -> List<Bool> {
   keys = db.stand_ins.all().under((schedule.campaign_id, planner_id)).keys()
-  List.filled_by(schedule.shifts.size, day => keys.any(key => key.2 == day))
+  List.filled_by(schedule.shifts.size, day => keys.any(((_, _, its_day)) => its_day == day))
 }
 
 fn mend(
@@ -272,12 +274,13 @@ pub fn replan_all(edit db: State, schedule: Schedule) {
 
   claim every key: PairKey { keeps_days_that_fit_spec(old db, db, schedule, key) }
   claim every key: PairKey {
-    key.0 == schedule.campaign_id or identical(db.rosters.row(key), (old db).rosters.row(key))
+    campaign_of(key) == schedule.campaign_id
+      or identical(db.rosters.row(key), (old db).rosters.row(key))
   }
 
   claim if rules.are_all_pairs_sound(old db) {
     every key: PairKey {
-      if key.0 == schedule.campaign_id and rules.is_pair(db, key) {
+      if campaign_of(key) == schedule.campaign_id and rules.is_pair(db, key) {
         is_saved_to_fit(db, schedule, key)
       } else {
         db.rosters.row(key) == (old db).rosters.row(key)
@@ -294,13 +297,15 @@ pub fn replan_all(edit db: State, schedule: Schedule) {
 
     invariant every key: PairKey { keeps_days_that_fit_spec(old db, db, schedule, key) }
     invariant every key: PairKey {
-      key.0 == schedule.campaign_id or identical(db.rosters.row(key), (old db).rosters.row(key))
+      campaign_of(key) == schedule.campaign_id
+        or identical(db.rosters.row(key), (old db).rosters.row(key))
     }
 
     invariant if rules.are_all_pairs_sound(old db) {
       every key: PairKey {
-        if key.0 == schedule.campaign_id and rules.is_pair(db, key) {
-          if keys[..done].has((key.0, key.1)) { is_saved_to_fit(db, schedule, key) }
+        if campaign_of(key) == schedule.campaign_id and rules.is_pair(db, key) {
+          (id, first_id, _) = key
+          if keys[..done].has((id, first_id)) { is_saved_to_fit(db, schedule, key) }
         } else {
           db.rosters.row(key) == (old db).rosters.row(key)
         }

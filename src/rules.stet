@@ -2,7 +2,7 @@
 // change with the data after it.
 import ./qualifying
 import ./roster_rules
-import ./state { EntryKey, PairKey, StandInKey, State }
+import ./state { campaign_of, EntryKey, PairKey, StandInKey, State }
 
 // Whoever is making the change. The id is "" if that's the server itself.
 pub data Author { id: Text, is_lead: Bool }
@@ -27,18 +27,20 @@ pub fn leads_run_campaigns(before: State, after: State, author: Author) -> Bool 
 pub fn entries_are_own(before: State, after: State, author: Author) -> Bool {
   after.specialties.all_changes(
     before.specialties,
-    (key, _, specialty) => key.1 == author.id or (author.is_lead and specialty is none),
+    ((_, planner_id), _, specialty) => planner_id == author.id
+      or (author.is_lead and specialty is none),
   )
     and after.hours.all_changes(
       before.hours,
-      (key, _, hours) => key.1 == author.id or (author.is_lead and hours is none),
+      ((_, planner_id), _, hours) => planner_id == author.id or (author.is_lead and hours is none),
     )
 }
 
 // So nobody's hours are kept once they've left, or the campaign is deleted.
 fn is_entry_whole(db: State, key: EntryKey) -> Bool {
   if not db.specialties.has(key) { return not db.hours.has(key) }
-  db.campaigns.has(key.0) and db.hours.get(key)?.owner == key.1
+  (id, planner_id) = key
+  db.campaigns.has(id) and db.hours.get(key)?.owner == planner_id
 }
 
 pub fn changed_entries_are_whole(before: State, after: State) -> Bool {
@@ -54,7 +56,8 @@ pub spec fn are_all_entries_whole(db: State) -> Bool {
     if db.specialties.row(key) is none {
       db.hours.row(key) is none
     } else {
-      db.campaigns.row(key.0) is not none and db.hours.row(key)?.owner == key.1
+      (id, planner_id) = key
+      db.campaigns.row(id) is not none and db.hours.row(key)?.owner == planner_id
     }
   }
 }
@@ -140,8 +143,9 @@ pub spec fn are_all_pairs_sound(db: State) -> Bool {
 // The server itself may only share out the days that no longer fit.
 pub fn rosters_are_own(before: State, after: State, author: Author, now: Moment) -> Bool {
   after.rosters.all_changes(before.rosters, (key, _, _) => {
-    author.id == key.1
-      or author.id == key.2
+    (_, first_id, second_id) = key
+    author.id == first_id
+      or author.id == second_id
       or author.is_lead
       or (author.id == "" and roster_rules.keeps_days_that_fit(before, after, key, now))
   })
@@ -164,7 +168,8 @@ pub fn changed_rosters_are_matched(before: State, after: State) -> Bool {
 }
 
 pub spec fn is_pair(db: State, key: PairKey) -> Bool {
-  key.1 < key.2 and db.partners.row((key.0, key.1)) == key.2
+  (id, first_id, second_id) = key
+  first_id < second_id and db.partners.row((id, first_id)) == second_id
 }
 
 pub spec fn are_all_rosters_matched(db: State) -> Bool {
@@ -174,14 +179,14 @@ pub spec fn are_all_rosters_matched(db: State) -> Bool {
 // It has a place for each of the campaign's days, and no more.
 fn is_roster_full(db: State, key: PairKey) -> Bool {
   roster = db.rosters.get(key) else return true
-  db.campaigns.get(key.0) is some(campaign)
+  db.campaigns.get(campaign_of(key)) is some(campaign)
     and campaign.details.timing.day_count == roster.takers.size
 }
 
 pub spec fn are_all_rosters_full(db: State) -> Bool {
   every key: PairKey {
     if db.rosters.row(key) is some(roster) {
-      db.campaigns.row(key.0) is some(campaign)
+      db.campaigns.row(campaign_of(key)) is some(campaign)
         and campaign.details.timing.day_count == roster.takers.size
     }
   }
@@ -192,27 +197,31 @@ pub spec fn are_all_rosters_full(db: State) -> Bool {
 // It's on a day of a pair's roster, and nobody else stands in there.
 fn is_stand_in_sound(db: State, key: StandInKey) -> Bool {
   row = db.stand_ins.get(key) else return true
-  pair = (key.0, row.first_id, row.second_id)
+  (id, _, day) = key
+  pair = (id, row.first_id, row.second_id)
   db.rosters.get(pair) is some(roster)
-    and key.2 < roster.takers.size
-    and qualifying.keys_on(db, pair, key.2).all(other => other == key)
+    and day < roster.takers.size
+    and qualifying.keys_on(db, pair, day).all(other => other == key)
 }
 
 pub spec fn are_all_stand_ins_sound(db: State) -> Bool {
   (every key: StandInKey {
     if db.stand_ins.row(key) is some(row) {
-      db.rosters.row((key.0, row.first_id, row.second_id)) is some(roster)
-        and key.2 < roster.takers.size
+      (id, _, day) = key
+      db.rosters.row((id, row.first_id, row.second_id)) is some(roster) and day < roster.takers.size
     }
   }) and are_seats_unshared(db)
 }
 
 pub spec fn are_seats_unshared(db: State) -> Bool {
   every key: StandInKey {
+    (id, colleague_id, day) = key
     every other_id: Text {
       if db.stand_ins.row(key) is some(row)
-          and db.stand_ins.row((key.0, other_id, key.2)) is some(other) {
-        other_id == key.1 or other.first_id != row.first_id or other.second_id != row.second_id
+          and db.stand_ins.row((id, other_id, day)) is some(other) {
+        other_id == colleague_id
+          or other.first_id != row.first_id
+          or other.second_id != row.second_id
       }
     }
   }
@@ -242,11 +251,14 @@ pub fn has_sound_rows(db: State) -> Bool {
 
   db.specialties.all().keys().all(key => is_entry_whole(db, key))
     and db.hours.all().keys().all(key => is_entry_whole(db, key))
-    and db.rosters.all().keys().all(key => is_roster_matched(db, key.0, key.1, key.2))
+    and db.rosters.all()
+      .keys()
+      .all(((id, first_id, second_id)) => is_roster_matched(db, id, first_id, second_id))
     and db.rosters.all().keys().all(key => is_roster_full(db, key))
     and db.stand_ins.all().keys().all(key => is_stand_in_sound(db, key))
     and db.partners.all().keys().all(key => {
-      is_pair_sound(db, key.0, key.1)
-        and is_roster_matched(db, key.0, key.1, db.partners.get(key) else key.1)
+      (id, planner_id) = key
+      is_pair_sound(db, id, planner_id)
+        and is_roster_matched(db, id, planner_id, db.partners.get(key) else planner_id)
     })
 }

@@ -14,7 +14,9 @@ import ./rosters
 import ./rules
 import ./shifts
 import ./stand_in_rules
-import ./state { EntryKey, PairKey, SavedCampaign, StandInKey, State, WorkKey }
+import ./state {
+  campaign_of, EntryKey, PairKey, RequestKey, SavedCampaign, StandInKey, State, WorkKey,
+}
 import ./worked_rules
 import ./zones
 
@@ -68,7 +70,8 @@ fn save_changes(edit db: State, tx: Tx, id: Str, campaign: Campaign) {
       and db.campaigns.row(id)?.details == campaign
       and worked_rules.has_place_for_all_spec(was.details, campaign, db, id)
       and every key: PairKey {
-        key.0 != id or roster_rules.keeps_worked_shifts_spec(campaign.timing, old db, key, tx.now)
+        campaign_of(key) != id
+          or roster_rules.keeps_worked_shifts_spec(campaign.timing, old db, key, tx.now)
       }
   }
 
@@ -113,7 +116,8 @@ fn save_changes(edit db: State, tx: Tx, id: Str, campaign: Campaign) {
   }
 
   prove every key: PairKey {
-    key.0 != id or roster_rules.keeps_worked_shifts_spec(campaign.timing, old db, key, tx.now)
+    campaign_of(key) != id
+      or roster_rules.keeps_worked_shifts_spec(campaign.timing, old db, key, tx.now)
   }
 
   spec was = saved.details
@@ -129,13 +133,15 @@ fn save_changes(edit db: State, tx: Tx, id: Str, campaign: Campaign) {
 
   prove if rules.is_sound(old db) {
     every key: PairKey {
-      key.0 != id or db.rosters.row(key) is none or roster_rules.is_fitting_spec(db, key, tx.now)
+      campaign_of(key) != id
+        or db.rosters.row(key) is none
+        or roster_rules.is_fitting_spec(db, key, tx.now)
     }
   }
 
   prove if rules.is_sound(old db) {
     every key: PairKey {
-      key.0 != id
+      campaign_of(key) != id
         or db.rosters.row(key) is none
         or roster_rules.is_past_kept_spec(old db, db, key, tx.now)
     }
@@ -166,15 +172,16 @@ fn save_changes(edit db: State, tx: Tx, id: Str, campaign: Campaign) {
 
 spec fn keeps_rosters_right(before: State, after: State, id: Str, now: Moment) -> Bool {
   every key: PairKey {
+    (campaign_id, first_id, second_id) = key
     if after.rosters.row(key) is none {
       true
-    } else if key.0 == id {
+    } else if campaign_id == id {
       roster_rules.is_fitting_spec(after, key, now)
         and roster_rules.is_past_kept_spec(before, after, key, now)
     } else {
       after.rosters.row(key) == before.rosters.row(key)
-        and after.hours.row((key.0, key.1)) == before.hours.row((key.0, key.1))
-        and after.hours.row((key.0, key.2)) == before.hours.row((key.0, key.2))
+        and after.hours.row((campaign_id, first_id)) == before.hours.row((campaign_id, first_id))
+        and after.hours.row((campaign_id, second_id)) == before.hours.row((campaign_id, second_id))
     }
   }
 }
@@ -182,7 +189,7 @@ spec fn keeps_rosters_right(before: State, after: State, id: Str, now: Moment) -
 spec fn keeps_worked_days(before: State, after: State, now: Moment) -> Bool {
   worked_rules.has_same_work(before, after, now) and every key: WorkKey {
     identical(after.worked.row(key), before.worked.row(key))
-      or after.campaigns.row(key.0) is not none
+      or after.campaigns.row(campaign_of(key)) is not none
   }
 }
 
@@ -191,7 +198,7 @@ spec fn keeps_stand_ins(before: State, after: State, id: Str, now: Moment) -> Bo
   was = before.campaigns.row(id)?.details.timing else return false
   timing = after.campaigns.row(id)?.details.timing else return false
   (every key: StandInKey {
-    key.0 != id
+    campaign_of(key) != id
       or before.stand_ins.row(key) is none
       or stand_in_rules.shift_stays_put(after, key, was, timing, now)
   })
@@ -217,7 +224,7 @@ spec fn takes_no_day(before: State, after: State, id: Str, now: Moment) -> Bool 
 
   schedule = access.find_schedule(after, id, now) catch _ { return false }
   lapses.keeps_what_suits(before, after, id, now) and every key: PairKey {
-    if key.0 == id and before.rosters.row(key) is not none {
+    if campaign_of(key) == id and before.rosters.row(key) is not none {
       if after.rosters.row(key) is none {
         before.campaigns.row(id)?.details.timing.day_count != schedule.shifts.size
       } else {
@@ -229,7 +236,7 @@ spec fn takes_no_day(before: State, after: State, id: Str, now: Moment) -> Bool 
 
 export mutation delete(_lead: Staff, edit db: State, edit tx: Tx, id: Text, seen: Seen<Campaign>) {
   claim if succeeds {
-    every key: (Text, Text, Text) { key.0 != id or db.requests.row(key) is none }
+    every key: RequestKey { campaign_of(key) != id or db.requests.row(key) is none }
   }
 
   seen.check_unchanged(access.find_campaign(db, id).details)
@@ -237,7 +244,8 @@ export mutation delete(_lead: Staff, edit db: State, edit tx: Tx, id: Text, seen
   keys = db.specialties.all().under(id).keys()
   for done, (_, planner_id) in keys {
     invariant every key: EntryKey {
-      if key.0 == id and db.specialties.row(key) is not none { keys[done..].has(key) }
+      (campaign_id, _) = key
+      if campaign_id == id and db.specialties.row(key) is not none { keys[done..].has(key) }
     }
 
     invariant lapses.is_edit_of(old db, db)
@@ -245,15 +253,19 @@ export mutation delete(_lead: Staff, edit db: State, edit tx: Tx, id: Text, seen
     invariant if rules.is_sound(old db) { rules.is_sound(db) }
     invariant if rules.is_sound(old db) { roster_rules.only_removes(old db, db) }
     invariant every key: WorkKey {
-      key.0 == id or identical(db.worked.row(key), (old db).worked.row(key))
+      campaign_of(key) == id or identical(db.worked.row(key), (old db).worked.row(key))
     }
 
     invariant every key: StandInKey {
-      identical(db.stand_ins.row(key), if key.0 == id { none } else { (old db).stand_ins.row(key) })
+      identical(
+        db.stand_ins.row(key),
+        if campaign_of(key) == id { none } else { (old db).stand_ins.row(key) },
+      )
     }
 
     invariant every key: EntryKey {
-      key.0 == id or db.partners.row(key) == (old db).partners.row(key)
+      (campaign_id, _) = key
+      campaign_id == id or db.partners.row(key) == (old db).partners.row(key)
     }
 
     entries.remove(edit db, id, planner_id, tx.now)
@@ -267,13 +279,13 @@ export mutation delete(_lead: Staff, edit db: State, edit tx: Tx, id: Text, seen
 fn clear_requests(edit db: State, id: Str) {
   claim identical(db, State { ..old db, requests: db.requests })
   claim db.requests.has_same_origin(old db.requests)
-  claim every key: (Text, Text, Text) {
-    db.requests.row(key) == if key.0 == id { none } else { (old db).requests.row(key) }
+  claim every key: RequestKey {
+    db.requests.row(key) == if campaign_of(key) == id { none } else { (old db).requests.row(key) }
   }
 
   keys = db.requests.all().under(id).keys()
   for done, key in keys {
-    invariant every other: (Text, Text, Text) {
+    invariant every other: RequestKey {
       db.requests.row(other)
         == if keys[..done].has(other) { none } else { (old db).requests.row(other) }
     }
@@ -291,16 +303,17 @@ fn check_none_worked(db: State, id: Str, now: Moment) {
   claim if succeeds {
     every key: PairKey {
       every day: Size {
-        key.0 != id or roster_rules.worked_on(db, key, day, now) is none
+        campaign_of(key) != id or roster_rules.worked_on(db, key, day, now) is none
       }
     }
   }
 
   claim if succeeds {
     every key: StandInKey {
-      key.0 != id
+      (campaign_id, _, day) = key
+      campaign_id != id
         or db.stand_ins.row(key) is none
-        or not campaigns.has_begun_spec(db, id, key.2, now)
+        or not campaigns.has_begun_spec(db, id, day, now)
     }
   }
 
@@ -309,7 +322,7 @@ fn check_none_worked(db: State, id: Str, now: Moment) {
   }
 
   begun = campaigns.count_begun(db, id, now)
-  if db.stand_ins.all().under(id).keys().any(key => key.2 < begun) {
+  if db.stand_ins.all().under(id).keys().any(((_, _, day)) => day < begun) {
     fail calls.invalid(times_are_fixed)
   }
 }
@@ -324,13 +337,15 @@ fn check_worked_days_stay(db: State, id: Str, was: Campaign, campaign: Campaign)
   keys = db.worked.all().under(id).keys()
   for done, key in keys {
     invariant every other in keys[..done] {
+      (_, _, its_specialty) = other
       db.worked.row(other) is some(kept)
-        and worked_rules.has_place_for_spec(was, campaign, other.2, kept.days)
+        and worked_rules.has_place_for_spec(was, campaign, its_specialty, kept.days)
     }
 
-    if not campaign.specialties.any(name => name == key.2) {
+    (_, _, specialty) = key
+    if not campaign.specialties.any(name => name == specialty) {
       fail calls.invalid(
-        "Shifts have been worked in {key.2}, so it can't be removed or renamed.",
+        "Shifts have been worked in {specialty}, so it can't be removed or renamed.",
         field: "specialties",
       )
     }
@@ -347,7 +362,7 @@ fn check_worked_days_stay(db: State, id: Str, was: Campaign, campaign: Campaign)
 fn clear_rosters(edit db: State, id: Str) {
   claim rosters.only_rosters_differ(old db, db)
   claim every key: PairKey {
-    db.rosters.row(key) == if key.0 == id { none } else { (old db).rosters.row(key) }
+    db.rosters.row(key) == if campaign_of(key) == id { none } else { (old db).rosters.row(key) }
   }
 
   keys = db.rosters.all().under(id).keys()

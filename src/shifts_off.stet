@@ -12,7 +12,7 @@ import ./roster_rules
 import ./rosters
 import ./rules
 import ./shifts { Shift }
-import ./state { PairKey, SavedHours, State }
+import ./state { campaign_of, PairKey, SavedHours, State }
 import ./zones
 
 // Nobody is down for a day to come that has any instant in one of their shifts off, on their own
@@ -28,7 +28,9 @@ pub proof fn shift_off_is_never_given(
 ) {
   require rules.is_sound(db) and lapses.do_stand_ins_fit(db, id, now)
   require every key: PairKey {
-    key.0 != id or db.rosters.row(key) is none or roster_rules.is_fitting_spec(db, key, now)
+    campaign_of(key) != id
+      or db.rosters.row(key) is none
+      or roster_rules.is_fitting_spec(db, key, now)
   }
 
   require access.saved_hours(db, id, planner_id) is some(saved) and saved.shifts_off.has(off)
@@ -176,10 +178,11 @@ fn save(edit db: State, schedule: Schedule, planner_id: Str, saved: SavedHours) 
 
 // A day changes hands only if it's to come, and doesn't fit the hours that are saved afterwards.
 spec fn moves_only_misfits(before: State, after: State, schedule: Schedule, key: PairKey) -> Bool {
+  (id, first_id, second_id) = key
   after.rosters.row(key)?.takers.size == schedule.shifts.size
     and every day in 0..schedule.shifts.size {
-      first_can = access.can_work(after, key.0, key.1, schedule.shifts[day])
-      second_can = access.can_work(after, key.0, key.2, schedule.shifts[day])
+      first_can = access.can_work(after, id, first_id, schedule.shifts[day])
+      second_can = access.can_work(after, id, second_id, schedule.shifts[day])
       taker = rosters.taker_on(before, key, day)
       does_fit = match taker {
         :first => first_can

@@ -88,9 +88,10 @@ fn items_for(before: State, after: State, now: Moment) -> List<Item> {
   })
 
   _ = after.stand_ins.all_changes(before.stand_ins, (key, old_row, new_row) => {
+    (id, _, day) = key
     if new_row is some(row) {
       items.push(Item(:accepted, post_of(key, row)))
-    } else if old_row is some(row) and not campaigns.has_begun(before, key.0, key.2, now) {
+    } else if old_row is some(row) and not campaigns.has_begun(before, id, day, now) {
       post = post_of(key, row)
       items.append([Item(:lost, post), Item(:released, post)])
     }

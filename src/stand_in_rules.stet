@@ -9,7 +9,7 @@ import ./roster_rules
 import ./rosters
 import ./rules { Author }
 import ./shifts { Shift }
-import ./state { StandInKey, State }
+import ./state { campaign_of, StandInKey, State }
 
 // ## The harm that they rule out
 
@@ -62,11 +62,12 @@ pub fn pairs_ask(before: State, after: State, author: Author) -> Bool {
 pub fn stand_ins_accept(before: State, after: State, author: Author, now: Moment) -> Bool {
   after.stand_ins.all_changes(before.stand_ins, (key, was, new_row) => {
     row = new_row else return true
+    (id, colleague_id, day) = key
     was is none
-      and author.id == key.1
+      and author.id == colleague_id
       and before.waiting_days.has(post_of(key, row).key())
-      and after.specialties.get((key.0, key.1)) == row.specialty
-      and not campaigns.has_begun(after, key.0, key.2, now)
+      and after.specialties.get((id, colleague_id)) == row.specialty
+      and not campaigns.has_begun(after, id, day, now)
   })
 }
 
@@ -87,7 +88,7 @@ fn has_same_shifts(
   now: Moment,
 ) -> Bool {
   claim result == every key: StandInKey {
-    key.0 != id
+    campaign_of(key) != id
       or before.stand_ins.row(key) is none
       or shift_stays_put(after, key, was, timing, now)
   }
@@ -97,8 +98,9 @@ fn has_same_shifts(
   for done, key in keys {
     invariant every other in keys[..done] { shift_stays_put(after, other, was, timing, now) }
 
-    shift = old_shifts.get(key.2) else continue
-    if new_shifts.get(key.2) != shift and (shift.starts <= now or after.stand_ins.has(key)) {
+    (_, _, day) = key
+    shift = old_shifts.get(day) else continue
+    if new_shifts.get(day) != shift and (shift.starts <= now or after.stand_ins.has(key)) {
       return false
     }
   }
@@ -114,8 +116,9 @@ pub spec fn shift_stays_put(
   timing: Timing,
   now: Moment,
 ) -> Bool {
-  shift = shifts.on_day(was, key.2) else return true
-  shifts.on_day(timing, key.2) == shift or (now < shift.starts and after.stand_ins.row(key) is none)
+  (_, _, day) = key
+  shift = shifts.on_day(was, day) else return true
+  shifts.on_day(timing, day) == shift or (now < shift.starts and after.stand_ins.row(key) is none)
 }
 
 pub fn none_has_lapsed(before: State, after: State, now: Moment) -> Bool {

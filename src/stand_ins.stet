@@ -12,7 +12,7 @@ import ./rosters
 import ./rules
 import ./shifts { Shift }
 import ./stand_in_mail
-import ./state { PairKey, StandIn, StandInKey, State }
+import ./state { campaign_of, PairKey, StandIn, StandInKey, State }
 import ./zones
 
 // ## What a pair does
@@ -58,7 +58,7 @@ fn in_order(colleagues: [Colleague]) -> List<Colleague> {
 }
 
 pub fn colleagues_of(db: State, pair: PairKey, day_count: Size, now: Moment) -> List<Colleague> {
-  claim if db.campaigns.row(pair.0)?.details.timing.day_count == day_count {
+  claim if db.campaigns.row(campaign_of(pair))?.details.timing.day_count == day_count {
     are_all_who_qualify(db, pair, result, now)
   }
 
@@ -80,7 +80,7 @@ pub fn colleague_of(
   }
 
   posts = open_days.map(day => post_for(pair, planner_id, day))
-  days = picked(open_days, qualifying.which_qualify(db, pair.0, posts, now))
+  days = picked(open_days, qualifying.which_qualify(db, campaign_of(pair), posts, now))
   asked = days.filter(day => db.waiting_days.has(post_for(pair, planner_id, day).key()))
   Colleague { planner: account.named(db, planner_id), days, asked }
 }
@@ -189,7 +189,7 @@ fn add_waiting(edit db: State, posts: [Post], asker_id: Str) {
 // colleague's hours or another seat that's in the way.
 pub fn check_can_ask(db: State, pair: PairKey, colleague_id: Str, days: [Size], now: Moment) {
   claim succeeds
-    == (db.campaigns.has(pair.0)
+    == (db.campaigns.has(campaign_of(pair))
       and access.is_colleague(db, pair, colleague_id)
       and every day in days { qualifies(db, post_for(pair, colleague_id, day), now) })
 
@@ -198,8 +198,15 @@ pub fn check_can_ask(db: State, pair: PairKey, colleague_id: Str, days: [Size], 
   }
 
   posts = days.map(day => post_for(pair, colleague_id, day))
-  do_qualify = qualifying.which_qualify(db, pair.0, posts, now)
-  check_each_day(db, access.find_schedule(db, pair.0, now), pair, colleague_id, days, do_qualify)
+  do_qualify = qualifying.which_qualify(db, campaign_of(pair), posts, now)
+  check_each_day(
+    db,
+    access.find_schedule(db, campaign_of(pair), now),
+    pair,
+    colleague_id,
+    days,
+    do_qualify,
+  )
 }
 
 fn check_each_day(
@@ -289,11 +296,12 @@ export mutation accept(edit db: State, edit tx: Tx, id: Text, days: List<AskedDa
   posts = check_answers(db, me, days, tx.now)
   fill(edit db, posts, me.specialty)
   prove every key: StandInKey {
+    (campaign_id, colleague_id, _) = key
     identical(db.stand_ins.row(key), (old db).stand_ins.row(key))
       or ((old db).stand_ins.row(key) is none
         and db.stand_ins.row(key) is some(row)
-        and key.0 == id
-        and key.1 == me.id
+        and campaign_id == id
+        and colleague_id == me.id
         and row.specialty == me.specialty
         and (old db).waiting_days.row(post_of(key, row).key()) is not none
         and qualifies(old db, post_of(key, row), tx.now))
@@ -413,13 +421,14 @@ export mutation decline(edit db: State, edit tx: Tx, id: Text, days: List<AskedD
 // With no `stand_in_id`, the day is the caller's own.
 export mutation release(edit db: State, edit tx: Tx, id: Text, stand_in_id: Text?, day: Size) {
   spec my_id = old tx.user_id
-  spec key = (id, stand_in_id else my_id, day)
+  spec colleague_id = stand_in_id else my_id
+  spec key = (id, colleague_id, day)
   claim if access.find_schedule(old db, id, old tx.now) returns planned {
     succeeds
       == ((old db).specialties.has((id, my_id))
         and planned.begun <= day < planned.shifts.size
         and (old db).stand_ins.row(key) is some(row)
-        and (my_id == key.1 or my_id == row.first_id or my_id == row.second_id))
+        and (my_id == colleague_id or my_id == row.first_id or my_id == row.second_id))
   }
 
   claim if succeeds { db.stand_ins.row(key) is none }

@@ -5,7 +5,7 @@ import ./lapses
 import ./roster_rules
 import ./rosters
 import ./rules
-import ./state { database, PairKey, State }
+import ./state { campaign_of, database, PairKey, State }
 
 // A release may bring new time zone rules, which change the days that a planner's hours contain.
 // Call this before serving, so that a day isn't shown with one planner and saved with another.
@@ -19,7 +19,9 @@ pub fn mend_rosters() {
 
 spec fn is_mended(db: State, id: Str, now: Moment) -> Bool {
   lapses.do_all_fit(db, id, now) and every key: PairKey {
-    key.0 != id or db.rosters.row(key) is none or roster_rules.is_fitting_spec(db, key, now)
+    campaign_of(key) != id
+      or db.rosters.row(key) is none
+      or roster_rules.is_fitting_spec(db, key, now)
   }
 }
 

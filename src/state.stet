@@ -25,8 +25,15 @@ pub type UserName = Text
 pub data SavedCampaign { details: Campaign, added_by: Text }
 pub data SavedHours { details: Hours, shifts_off: List<Shift> = [] }
 
+// The keys are tuples, since the store can only walk those by their first parts. Each begins with a
+// campaign's id. Take one apart with a pattern, or call this, and don't read it by position.
+pub fn campaign_of<A, B>(key: (Text, A, B)) -> Str { key.0 }
+
 // A campaign's id, and a planner's.
 pub type EntryKey = (Text, Text)
+
+// A campaign's id, the id of the planner who asked, and that of the one who was asked.
+pub type RequestKey = (Text, Text, Text)
 
 // A request to be partners. One that's accepted or withdrawn is removed. One that's declined stays
 // until the other planner asks, even if either leaves the campaign.
@@ -58,7 +65,8 @@ pub data StandInIndexes { seat: store.Index<(Text, Text, Text, Size)> }
 
 pub StandInIndexes is store.Indexes<StandInKey, StandIn> {
   fn add_keys(edit self, key: StandInKey, row: StandIn) {
-    @seat.add((key.0, row.first_id, row.second_id, key.2))
+    (id, _, day) = key
+    @seat.add((id, row.first_id, row.second_id, day))
   }
 }
 
@@ -71,8 +79,7 @@ pub type State {
   pub specialties: store.Table<EntryKey, Specialty> = store.Table(),
   pub hours: store.Table<EntryKey, Private<SavedHours>> = store.Table(),
 
-  // By campaign, the planner who asked, and the one who was asked.
-  pub requests: store.Table<(Text, Text, Text), Request> = store.Table(),
+  pub requests: store.Table<RequestKey, Request> = store.Table(),
 
   // The id of each planner's partner. The key leaves no room for a second one.
   pub partners: store.Table<EntryKey, Text> = store.Table(),

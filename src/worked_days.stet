@@ -5,7 +5,7 @@ import ./qualifying
 import ./rosters
 import ./sharing { Taker }
 import ./shifts
-import ./state { PairKey, StandInKey, State, WorkKey, WorkedDays }
+import ./state { campaign_of, PairKey, StandInKey, State, WorkKey, WorkedDays }
 import ./worked_rules { has_stood_in, is_kept, is_on_roster }
 
 // Keeps the shifts that have begun on this planner's roster, which is about to be deleted.
@@ -13,7 +13,8 @@ pub fn keep(edit db: State, id: Str, planner_id: Str, now: Moment) {
   claim identical(db, State { ..old db, worked: db.worked })
   claim db.worked.has_same_origin(old db.worked)
   claim every key: WorkKey {
-    if key.0 == id and key.1 == planner_id {
+    (campaign_id, worker_id, _) = key
+    if campaign_id == id and worker_id == planner_id {
       every day: Size {
         is_kept(db, key, day) == (is_kept(old db, key, day) or is_on_roster(old db, key, day, now))
       }
@@ -46,11 +47,13 @@ pub fn keep_for_stand_ins(edit db: State, pair: PairKey, now: Moment) {
   claim identical(db, State { ..old db, worked: db.worked, stand_ins: db.stand_ins })
   claim db.worked.has_same_origin(old db.worked) and db.stand_ins.has_same_origin(old db.stand_ins)
   claim every key: StandInKey {
-    is_theirs = key.0 == pair.0 and qualifying.stands_in_spec(old db, post_for(pair, key.1, key.2))
+    (campaign_id, colleague_id, day) = key
+    is_theirs = campaign_id == campaign_of(pair)
+      and qualifying.stands_in_spec(old db, post_for(pair, colleague_id, day))
     identical(db.stand_ins.row(key), if is_theirs { none } else { (old db).stand_ins.row(key) })
   }
 
-  claim moves_stand_ins_days(old db, db, pair.0, now)
+  claim moves_stand_ins_days(old db, db, campaign_of(pair), now)
 
   (id, first_id, second_id) = pair
   begun = campaigns.count_begun(db, id, now)
@@ -58,8 +61,9 @@ pub fn keep_for_stand_ins(edit db: State, pair: PairKey, now: Moment) {
   for done, key in keys {
     invariant moves_stand_ins_days(old db, db, id, now)
     invariant every other: StandInKey {
+      (_, other_id, other_day) = other
       is_theirs = keys[..done].has(other)
-        and qualifying.stands_in_spec(old db, post_for(pair, other.1, other.2))
+        and qualifying.stands_in_spec(old db, post_for(pair, other_id, other_day))
       identical(
         db.stand_ins.row(other),
         if is_theirs { none } else { (old db).stand_ins.row(other) },
@@ -68,17 +72,19 @@ pub fn keep_for_stand_ins(edit db: State, pair: PairKey, now: Moment) {
 
     row = db.stand_ins.get(key) else continue
     if row.first_id != first_id or row.second_id != second_id { continue }
-    if key.2 < begun { keep_day(edit db, (id, key.1, row.specialty), key.2) }
+    (_, colleague_id, day) = key
+    if day < begun { keep_day(edit db, (id, colleague_id, row.specialty), day) }
     db.stand_ins.remove(key)
   }
 }
 
 spec fn moves_stand_ins_days(before: State, after: State, id: Str, now: Moment) -> Bool {
   every key: WorkKey {
-    (key.0 == id or identical(after.worked.row(key), before.worked.row(key))) and every day: Size {
-      (is_kept(after, key, day) or has_stood_in(after, key, day, now))
-        == (is_kept(before, key, day) or has_stood_in(before, key, day, now))
-    }
+    (campaign_of(key) == id or identical(after.worked.row(key), before.worked.row(key)))
+      and every day: Size {
+        (is_kept(after, key, day) or has_stood_in(after, key, day, now))
+          == (is_kept(before, key, day) or has_stood_in(before, key, day, now))
+      }
   }
 }
 

@@ -7,7 +7,7 @@ import ./roster_rules
 import ./rosters
 import ./shifts
 import ./stand_in_rules
-import ./state { EntryKey, PairKey, StandInKey, State, WorkKey }
+import ./state { campaign_of, EntryKey, PairKey, StandInKey, State, WorkKey }
 
 // ## For the proofs
 
@@ -25,15 +25,21 @@ pub spec fn is_on_roster(db: State, key: WorkKey, day: Size, now: Moment) -> Boo
 }
 
 pub spec fn has_stood_in(db: State, key: WorkKey, day: Size, now: Moment) -> Bool {
-  db.stand_ins.row((key.0, key.1, day))?.specialty == key.2
-    and campaigns.has_begun_spec(db, key.0, day, now)
+  (id, planner_id, specialty) = key
+  db.stand_ins.row((id, planner_id, day))?.specialty == specialty
+    and campaigns.has_begun_spec(db, id, day, now)
+}
+
+spec fn has_no_partner(db: State, key: WorkKey) -> Bool {
+  (id, planner_id, _) = key
+  db.partners.row((id, planner_id)) is none
 }
 
 // This planner has worked this day, in this specialty, with any partner or for any pair.
 pub spec fn has_worked_day(db: State, key: WorkKey, day: Size, now: Moment) -> Bool {
   opaque
 
-  claim if db.partners.row((key.0, key.1)) is none {
+  claim if has_no_partner(db, key) {
     result == (is_kept(db, key, day) or has_stood_in(db, key, day, now))
   }
 
@@ -71,13 +77,13 @@ pub spec fn only_ends_pairs(before: State, after: State, now: Moment) -> Bool {
     })
     and (every key: WorkKey {
       identical(after.worked.row(key), before.worked.row(key))
-        or before.campaigns.row(key.0) is not none
+        or before.campaigns.row(campaign_of(key)) is not none
     })
     and every key: StandInKey {
       identical(after.stand_ins.row(key), before.stand_ins.row(key))
         or (after.stand_ins.row(key) is none
           and before.stand_ins.row(key) is some(row)
-          and after.rosters.row((key.0, row.first_id, row.second_id)) is none)
+          and after.rosters.row((campaign_of(key), row.first_id, row.second_id)) is none)
     }
 }
 
@@ -99,8 +105,9 @@ pub spec fn has_place_for_spec(
 
 pub spec fn has_place_for_all_spec(was: Campaign, campaign: Campaign, db: State, id: Str) -> Bool {
   every key: WorkKey {
-    if key.0 == id and db.worked.row(key) is some(kept) {
-      has_place_for_spec(was, campaign, key.2, kept.days)
+    (campaign_id, _, specialty) = key
+    if campaign_id == id and db.worked.row(key) is some(kept) {
+      has_place_for_spec(was, campaign, specialty, kept.days)
     }
   }
 }
@@ -118,14 +125,15 @@ pub fn days_stay_with_planners(before: State, after: State, now: Moment) -> Bool
     })
     and after.stand_ins.all_changes(before.stand_ins, (key, old_row, _) => {
       specialty = old_row?.specialty else return true
-      not campaigns.has_begun(before, key.0, key.2, now)
-        or has_same_days(before, after, (key.0, key.1, specialty), now)
+      (id, colleague_id, day) = key
+      not campaigns.has_begun(before, id, day, now)
+        or has_same_days(before, after, (id, colleague_id, specialty), now)
     })
 }
 
 fn has_same_days(before: State, after: State, key: WorkKey, now: Moment) -> Bool {
   claim result
-    == if after.campaigns.has(key.0) {
+    == if after.campaigns.has(campaign_of(key)) {
       every day: Size {
         has_worked_day(before, key, day, now) == has_worked_day(after, key, day, now)
       }
@@ -133,7 +141,7 @@ fn has_same_days(before: State, after: State, key: WorkKey, now: Moment) -> Bool
       after.worked.row(key) is none
     }
 
-  if not after.campaigns.has(key.0) { return not after.worked.has(key) }
+  if not after.campaigns.has(campaign_of(key)) { return not after.worked.has(key) }
   (was, is_now) = (days_worked(before, key, now), days_worked(after, key, now))
   was.all(day => is_now.has(day)) and is_now.all(day => was.has(day))
 }
@@ -190,7 +198,8 @@ fn has_place_for_all(was: Campaign, campaign: Campaign, db: State, id: Str) -> B
   claim result == has_place_for_all_spec(was, campaign, db, id)
 
   db.worked.all().under(id).keys().all(key => {
-    has_place_for(was, campaign, key.2, (db.worked.get(key) else never).days)
+    (_, _, specialty) = key
+    has_place_for(was, campaign, specialty, (db.worked.get(key) else never).days)
   })
 }
 
