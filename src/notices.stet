@@ -79,7 +79,7 @@ fn notices_for(before: State, after: State) -> List<Notice> {
   _ = after.campaigns.all_changes(before.campaigns, (id, was, now) => {
     if was is some(old_row)
         and now is some(row)
-        and shifts.are_changed(old_row.details.timing, row.details.timing) {
+        and shifts.is_correction_or_new_day_count(old_row.details.timing, row.details.timing) {
       for key in after.rosters.all().under(id).keys() { notices.append(to_both(key, :roster)) }
     }
 

@@ -61,46 +61,6 @@ pub spec fn on_day(timing: Timing, day: Size) -> Shift? {
   if starts < ends { Shift { starts, ends } } else { none }
 }
 
-// Whether this change is a correction. Adding days, or dropping some from the end, leaves the
-// others where they are, and so does writing the same instant in another zone.
-pub fn are_moved(was: Timing, timing: Timing) -> Bool {
-  claim if on_day(was, 0) is some(first) {
-    result == (on_day(timing, 0) != first or was.drift != timing.drift)
-  }
-
-  first_showing(was.zone, was.first_date, was.first_start)
-      != first_showing(timing.zone, timing.first_date, timing.first_start)
-    or was.drift != timing.drift
-    or was.length != timing.length
-}
-
-// The same, or the number of days has changed.
-pub fn are_changed(was: Timing, timing: Timing) -> Bool {
-  was.day_count != timing.day_count or are_moved(was, timing)
-}
-
-// Changing the number of days moves no shift. If one is still to come, it drops none that has
-// begun.
-pub proof fn day_count_spares_the_past(was: Timing, timing: Timing, now: Moment) {
-  require not are_moved(was, timing)
-  require on_day(timing, timing.day_count - 1) is some(last) and now < last.starts
-  claim every day in 0..was.day_count {
-    if day < timing.day_count {
-      on_day(was, day) == on_day(timing, day)
-    } else if on_day(was, day) is some(dropped) {
-      now < dropped.starts
-    }
-  }
-}
-
-pub proof fn day_count_moves_no_shift(was: Timing, timing: Timing) {
-  claim if not are_moved(was, timing) {
-    every day in 0..timing.day_count {
-      on_day(was, day) is none or on_day(was, day) == on_day(timing, day)
-    }
-  }
-}
-
 // Each start is rounded by itself, so that the error doesn't grow from day to day.
 fn minutes_after_first(day: Size, drift_seconds: Size) -> Int {
   claim -30 <= result * 60 - day * (24 * 60 * 60 + drift_seconds) <= 30
@@ -147,6 +107,54 @@ pub fn calendar_in(zone_name: Str, shifts: [Shift], now: Moment) -> Calendar {
     zone: zone_name,
     shifts: shifts.map(shift => shift.on_clocks(place)),
     begun: count_begun(shifts, now),
+  }
+}
+
+// ## Changes to a campaign's timing
+
+// Any time is written differently, even if no shift moves. That's refused once one has been worked.
+pub fn edits_more_than_day_count(was: Timing, timing: Timing) -> Bool {
+  Timing { ..was, day_count: timing.day_count } != timing
+}
+
+// The first instant, the drift or the length changes, so the rosters start afresh. Writing the same
+// instant in another zone isn't a correction, and nor is adding days or dropping some from the end.
+pub fn is_correction(was: Timing, timing: Timing) -> Bool {
+  claim if on_day(was, 0) is some(first) {
+    result == (on_day(timing, 0) != first or was.drift != timing.drift)
+  }
+
+  first_showing(was.zone, was.first_date, was.first_start)
+      != first_showing(timing.zone, timing.first_date, timing.first_start)
+    or was.drift != timing.drift
+    or was.length != timing.length
+}
+
+// The list of shifts changes in any way, so partners are mailed, and a finished campaign may
+// resume.
+pub fn is_correction_or_new_day_count(was: Timing, timing: Timing) -> Bool {
+  was.day_count != timing.day_count or is_correction(was, timing)
+}
+
+// A new day count or a rewritten start leaves the days that remain where they were.
+pub proof fn only_a_correction_moves_a_shift(was: Timing, timing: Timing) {
+  claim if not is_correction(was, timing) {
+    every day in 0..timing.day_count {
+      on_day(was, day) is none or on_day(was, day) == on_day(timing, day)
+    }
+  }
+}
+
+// If a shift is still to come, it also drops none that has begun.
+pub proof fn only_a_correction_changes_the_past(was: Timing, timing: Timing, now: Moment) {
+  require not is_correction(was, timing)
+  require on_day(timing, timing.day_count - 1) is some(last) and now < last.starts
+  claim every day in 0..was.day_count {
+    if day < timing.day_count {
+      on_day(was, day) == on_day(timing, day)
+    } else if on_day(was, day) is some(dropped) {
+      now < dropped.starts
+    }
   }
 }
 

@@ -214,5 +214,5 @@ fn is_party(author: Author, post: Post) -> Bool {
 fn are_times_corrected(before: State, after: State, id: Str) -> Bool {
   before.campaigns.get(id) is some(was)
     and after.campaigns.get(id) is some(campaign)
-    and shifts.are_moved(was.details.timing, campaign.details.timing)
+    and shifts.is_correction(was.details.timing, campaign.details.timing)
 }
