@@ -10,12 +10,11 @@ import ./access
 import ./availability
 import ./lapses
 import ./partnerships
-import ./posts { Post }
 import ./roster_rules
 import ./rosters
 import ./rules
 import ./shifts
-import ./state { EntryKey, RequestKey, SavedHours, StandInKey, State }
+import ./state { EntryKey, PostKey, RequestKey, SavedHours, StandInKey, State }
 import ./worked_rules
 import ./zones
 
@@ -160,9 +159,9 @@ pub spec fn adds_nobody(before: State, after: State) -> Bool {
     and (every key: StandInKey {
       after.stand_ins.row(key) is none or after.stand_ins.row(key) == before.stand_ins.row(key)
     })
-    and every post: Post {
-      after.waiting_days.row(post.key()) is none
-        or after.waiting_days.row(post.key()) == before.waiting_days.row(post.key())
+    and every key: PostKey {
+      after.waiting_days.row(key) is none
+        or after.waiting_days.row(key) == before.waiting_days.row(key)
     }
 }
 

@@ -1,10 +1,10 @@
 // Releases the stand-ins, and drops the waiting days, that a change has made impossible.
 import ./campaigns { has_begun_spec }
-import ./posts { Post, post_of, waiting_posts }
+import ./posts { Post, post_at, post_of, waiting_posts }
 import ./qualifying { qualifies, stands_in_spec, suits }
 import ./rules { Author }
 import ./stand_in_rules
-import ./state { campaign_of, EntryKey, PairKey, StandInKey, State }
+import ./state { campaign_of, EntryKey, PairKey, PostKey, StandInKey, State }
 import ./worked_rules
 
 // Each stand-in suits their day to come, and each colleague qualifies for their waiting day.
@@ -36,9 +36,9 @@ pub spec fn drops_only_lapses(before: State, after: State, now: Moment) -> Bool 
           and not has_begun_spec(after, id, day, now)
           and not suits(after, post_of(key, row), now))
     })
-    and every post: Post {
-      after.waiting_days.row(post.key()) == before.waiting_days.row(post.key())
-        or (after.waiting_days.row(post.key()) is none and not qualifies(after, post, now))
+    and every key: PostKey {
+      after.waiting_days.row(key) == before.waiting_days.row(key)
+        or (after.waiting_days.row(key) is none and not qualifies(after, post_at(key), now))
     }
 }
 
@@ -53,9 +53,9 @@ pub spec fn has_same_posts(before: State, after: State, id: Str) -> Bool {
   (every key: StandInKey {
     campaign_of(key) != id or after.stand_ins.row(key) == before.stand_ins.row(key)
   })
-    and every post: Post {
-      post.campaign_id != id
-        or after.waiting_days.row(post.key()) == before.waiting_days.row(post.key())
+    and every key: PostKey {
+      (campaign_id, ..) = key
+      campaign_id != id or after.waiting_days.row(key) == before.waiting_days.row(key)
     }
 }
 
@@ -222,22 +222,17 @@ fn release_stand_ins(edit db: State, id: Str, now: Moment) {
 
 fn drop_waiting_days(edit db: State, id: Str, now: Moment) {
   claim only_posts_differ(old db, db) and identical(db.stand_ins, old db.stand_ins)
-  claim every post: Post {
-    db.waiting_days.row(post.key())
-      == if post.campaign_id == id and not qualifies(db, post, now) {
-        none
-      } else {
-        (old db).waiting_days.row(post.key())
-      }
+  claim every key: PostKey {
+    is_lapsed = post_at(key).campaign_id == id and not qualifies(db, post_at(key), now)
+    db.waiting_days.row(key) == if is_lapsed { none } else { (old db).waiting_days.row(key) }
   }
 
   posts = waiting_posts(db, id)
   do_qualify = qualifying.which_qualify(db, id, posts, now)
   for done, post in posts {
-    invariant every other: Post {
-      is_lapsed = posts[..done].has(other) and not qualifies(old db, other, now)
-      db.waiting_days.row(other.key())
-        == if is_lapsed { none } else { (old db).waiting_days.row(other.key()) }
+    invariant every key: PostKey {
+      is_lapsed = posts[..done].has(post_at(key)) and not qualifies(old db, post_at(key), now)
+      db.waiting_days.row(key) == if is_lapsed { none } else { (old db).waiting_days.row(key) }
     }
 
     if not do_qualify[done] { db.waiting_days.remove(post.key()) }
@@ -253,10 +248,10 @@ pub fn drop_from(edit db: State, id: Str, first_day: Size) {
     identical(db.stand_ins.row(key), if is_dropped { none } else { (old db).stand_ins.row(key) })
   }
 
-  claim every post: Post {
-    is_dropped = post.campaign_id == id and post.day >= first_day
-    db.waiting_days.row(post.key())
-      == if is_dropped { none } else { (old db).waiting_days.row(post.key()) }
+  claim every key: PostKey {
+    (campaign_id, _, day, ..) = key
+    is_dropped = campaign_id == id and day >= first_day
+    db.waiting_days.row(key) == if is_dropped { none } else { (old db).waiting_days.row(key) }
   }
 
   forget(edit db, waiting_posts(db, id).filter(post => post.day >= first_day))
@@ -279,15 +274,15 @@ pub fn drop_from(edit db: State, id: Str, first_day: Size) {
 // Removes these waiting days.
 pub fn forget(edit db: State, take posts: List<Post>) {
   claim only_posts_differ(old db, db) and identical(db.stand_ins, old db.stand_ins)
-  claim every post: Post {
-    db.waiting_days.row(post.key())
-      == if posts.has(post) { none } else { (old db).waiting_days.row(post.key()) }
+  claim every key: PostKey {
+    db.waiting_days.row(key)
+      == if posts.has(post_at(key)) { none } else { (old db).waiting_days.row(key) }
   }
 
   for done, post in posts {
-    invariant every other: Post {
-      db.waiting_days.row(other.key())
-        == if posts[..done].has(other) { none } else { (old db).waiting_days.row(other.key()) }
+    invariant every key: PostKey {
+      db.waiting_days.row(key)
+        == if posts[..done].has(post_at(key)) { none } else { (old db).waiting_days.row(key) }
     }
 
     db.waiting_days.remove(post.key())

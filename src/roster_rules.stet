@@ -85,6 +85,12 @@ pub fn days_fit_hours(before: State, after: State, now: Moment) -> Bool {
 }
 
 pub fn past_is_fixed(before: State, after: State, now: Moment) -> Bool {
+  claim if rules.is_sound(after) and every key: PairKey {
+    after.rosters.row(key) is none or is_past_kept_spec(before, after, key, now)
+  } {
+    result
+  }
+
   all_affected(before, after, key => is_past_kept(before, after, key, now))
 }
 

@@ -12,7 +12,7 @@ import ./qualifying
 import ./roster_rules
 import ./rosters
 import ./rules
-import ./shifts
+import ./shifts { Shift }
 import ./stand_in_rules
 import ./state {
   campaign_of, EntryKey, PairKey, RequestKey, SavedCampaign, StandInKey, State, WorkKey,
@@ -160,11 +160,13 @@ fn save_changes(edit db: State, tx: Tx, id: Str, campaign: Campaign) {
   // Taking a planner out ends their partnership, which moves the days worked in it from the roster
   // to `db.worked`. So the rosters are checked before that, and `db.worked` after it.
   check_ended_pairs_work(db, id, saved.details, campaign)
-  proof if rules.is_sound(old db) {
+  proof if rules.is_sound(old db) and can_retime(old db, id, campaign.timing, tx.now) {
     removals_spoil_no_check(old db, db, id, campaign.timing, tx.now)
   }
 
+  spec was = saved.details.timing
   replace_campaign(edit db, id, SavedCampaign { ..saved, details: campaign }, tx.now)
+  prove if has_same_times(old db, db, id) { not shifts.is_correction(was, campaign.timing) }
 }
 
 // A correction starts every roster afresh, and drops every stand-in and waiting day. Any other save
@@ -395,6 +397,16 @@ proof fn removals_spoil_no_check(
   require identical(after.campaigns, before.campaigns) and entries.adds_nobody(before, after)
   require roster_rules.only_removes(before, after) and can_retime(before, id, timing, now)
   claim can_retime(after, id, timing, now)
+  claim every key: PairKey {
+    (campaign_id, first_id, second_id) = key
+    after.rosters.row(key) is none or every shift: Shift {
+      access.can_work(after, campaign_id, first_id, shift)
+          == access.can_work(before, campaign_id, first_id, shift)
+        and access.can_work(after, campaign_id, second_id, shift)
+          == access.can_work(before, campaign_id, second_id, shift)
+    }
+  }
+
   claim every key: PairKey {
     after.rosters.row(key) is none or roster_rules.is_past_kept_spec(before, after, key, now)
   }

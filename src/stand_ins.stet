@@ -6,13 +6,13 @@ import ../share/clock { LocalShift }
 import ./access { Planner, Schedule }
 import ./account { Named }
 import ./lapses
-import ./posts { Post, post_for, post_of }
+import ./posts { Post, post_at, post_for, post_of }
 import ./qualifying { qualifies }
 import ./rosters
 import ./rules
 import ./shifts { Shift }
 import ./stand_in_mail
-import ./state { campaign_of, PairKey, StandIn, StandInKey, State }
+import ./state { campaign_of, PairKey, PostKey, StandIn, StandInKey, State }
 import ./zones
 
 // ## What a pair does
@@ -158,6 +158,10 @@ export mutation ask(
   }
 
   pair = access.own_pair(db, tx, id, partner_id)
+  prove if days.first() is some(day) and qualifies(db, post_for(pair, colleague_id, day), tx.now) {
+    access.is_colleague(db, pair, colleague_id)
+  }
+
   check_can_ask(db, pair, colleague_id, days, tx.now)
   add_waiting(edit db, days.map(day => post_for(pair, colleague_id, day)), tx.user_id)
 }
@@ -165,12 +169,12 @@ export mutation ask(
 spec fn has_added(before: State, after: State, posts: [Post], asker_id: Str) -> Bool {
   lapses.only_posts_differ(before, after)
     and identical(after.stand_ins, before.stand_ins)
-    and every post: Post {
-      was = before.waiting_days.row(post.key())
-      if was is none and posts.has(post) {
-        after.waiting_days.row(post.key()) == asker_id
+    and every key: PostKey {
+      was = before.waiting_days.row(key)
+      if was is none and posts.has(post_at(key)) {
+        after.waiting_days.row(key) == asker_id
       } else {
-        after.waiting_days.row(post.key()) == was
+        after.waiting_days.row(key) == was
       }
     }
 }
@@ -331,12 +335,34 @@ pub fn check_answers(db: State, me: Planner, days: [AskedDay], now: Moment) -> L
   }
 
   schedule = access.find_schedule(db, me.campaign_id, now)
-  workable = access.workable_days(db, schedule, me.id)
+  check_each_answer(db, schedule, me, access.workable_days(db, schedule, me.id), days)
+}
+
+// This reads nobody's hours, which is how privacy.stet knows that its refusals tell nothing of
+// them.
+fn check_each_answer(
+  db: State,
+  schedule: Schedule,
+  me: Planner,
+  workable: [Bool],
+  days: [AskedDay],
+) -> List<Post> {
+  claim succeeds
+    == (days.all_distinct(asked => asked.day) and every asked in days {
+      check_can_accept(db, schedule, me, workable, asked) returns _
+    })
+
+  claim if succeeds {
+    result.size == days.size and every i in 0..days.size {
+      check_can_accept(db, schedule, me, workable, days[i]) returns post and post == result[i]
+    }
+  }
+
   var posts = List<Post>()
   for done, asked in days {
     invariant posts.size == done and days[..done].all_distinct(it => it.day)
     invariant every i in 0..done {
-      post_asked(db, id, me.id, days[i]) == posts[i] and is_good_answer(db, id, me.id, days[i], now)
+      check_can_accept(db, schedule, me, workable, days[i]) returns post and post == posts[i]
     }
 
     if days[..done].any(earlier => earlier.day == asked.day) {
@@ -351,9 +377,9 @@ pub fn check_answers(db: State, me: Planner, days: [AskedDay], now: Moment) -> L
 
 spec fn has_filled(before: State, after: State, posts: [Post], specialty: Str) -> Bool {
   lapses.only_posts_differ(before, after)
-    and (every post: Post {
-      after.waiting_days.row(post.key())
-        == if posts.has(post) { none } else { before.waiting_days.row(post.key()) }
+    and (every key: PostKey {
+      after.waiting_days.row(key)
+        == if posts.has(post_at(key)) { none } else { before.waiting_days.row(key) }
     })
     and (every post in posts { qualifying.stands_in_spec(after, post) })
     and every key: StandInKey {
