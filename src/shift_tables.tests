@@ -48,6 +48,7 @@ test "open days, requests and a stand-in's days sort too, and each row stays wit
     anns = ann.open_tab("/campaigns/{id}/partner")
     sort_by_day_in_reverse(anns, ".finder")
     expect anns.texts(css(".finder td:nth-child(2)")) == List.filled_by(5, i => "Day {12 - i}")
+    expect anns.name_of(css(".finder tbody tr:first-child input")) == "Select 12"
     for row in 2..=4 { anns.click(css(".finder tbody tr:nth-child({row}) input")) }
     anns.click("Ask cy for 3 days")
 

@@ -10,7 +10,7 @@ import ./campaign_layout { CampaignLayout }
 import ./day_strip { DayStrip }
 import ./drift_chart { Mark }
 import ./open_days { OpenDays }
-import ./roster_view { taker_mark }
+import ./roster_marks { taker_mark }
 import ./tones { Legend }
 import ./words
 

@@ -7,7 +7,8 @@ import ../../src/rosters
 import ../../src/stand_ins
 import ./campaign_layout { CampaignLayout, JoinPrompt }
 import ./match_list { MatchList }
-import ./roster_view { DownloadButton, RosterView }
+import ./download_button { DownloadButton }
+import ./roster_view { RosterView }
 import ./words
 
 view PartnerScreen(id: Text) at "/campaigns/{id}/partner" in CampaignLayout {

@@ -6,11 +6,11 @@ import ../../share/calendar { Calendar }
 import ../../src/rosters { Roster }
 import ../../src/shifts_off
 import ./release_button { ReleaseButton }
-import ./roster_view { mark_on }
+import ./roster_marks { mark_on }
 import ./tones { Tone }
-import ./words
+import ./shift_columns { Day, When, day_at, when_of }
 
-data RosterRow { day: Int, date: Text, times: Text, who: Text, tone: Tone, can_swap: Bool }
+data RosterRow { day: Day, when: When, who: Text, tone: Tone, can_swap: Bool }
 
 RosterRow is fields.Fields
 
@@ -20,9 +20,8 @@ fn roster_rows(calendar: Calendar, roster: Roster, first_day: Int) -> List<Roste
     (shift, day) = (calendar.shifts[i], roster.days[i])
     mark = mark_on(roster, i)
     rows.push(RosterRow {
-      day: i + 1,
-      date: words.shift_date(shift),
-      times: words.shift_times(shift),
+      day: day_at(i),
+      when: when_of(shift),
       who: mark.note,
       tone: mark.tone,
       can_swap: i >= calendar.begun and day.first_can and day.second_can,
@@ -34,15 +33,12 @@ fn roster_rows(calendar: Calendar, roster: Roster, first_day: Int) -> List<Roste
 
 pub view RosterTable(id: Text, calendar: Calendar, roster: Roster) {
   var shows_past = calendar.days_left() == 0
-  live columns = [
-    data_table.column("day", "Day", width: 96),
-    data_table.column("date", "Date", sortable: false),
-    data_table.column("times", "Shift", sortable: false),
+  live columns = shift_columns.with_day_and_when([
     data_table.column("who", "Taken by", filter: true),
     data_table.actions_column("Swap, take off or release", width: 208),
-  ]
+  ])
   live rows = roster_rows(calendar, roster, if @shows_past { 0 } else { calendar.begun })
-  live table = data_table.table(@rows, row => "{row.day}", @columns)
+  live table = data_table.table(@rows, row => "{row.day.index}", @columns)
 
   <data_table.DataTable table={@table} label="Roster" class="roster">
     view filters() {
@@ -52,13 +48,13 @@ pub view RosterTable(id: Text, calendar: Calendar, roster: Roster) {
     }
     view cell(row, field) {
       match field {
-        "day" => "Day {row.day}"
+        "day.number" => "Day {row.day.number}"
         "who" => <span><i class="swatch tone-{row.tone.name}"></i>{row.who}</span>
-        "actions" => if row.day > calendar.begun {
+        "actions" => if row.day.index >= calendar.begun {
           if row.tone is :mine {
-            <TakeOffButton id={id} roster={roster} day={row.day - 1}/>
-          } else if roster.stand_ins.get(row.day - 1) is some(some(it)) {
-            <ReleaseButton id={id} stand_in_id={it.id} day={row.day - 1}/>
+            <TakeOffButton id={id} roster={roster} day={row.day.index}/>
+          } else if roster.stand_ins.get(row.day.index) is some(some(it)) {
+            <ReleaseButton id={id} stand_in_id={it.id} day={row.day.index}/>
           }
 
           // This is last, so that taking a day doesn't put Take off under the pointer.
@@ -78,8 +74,8 @@ view SwapButton(id: Text, partner_id: Text, row: RosterRow) {
 
   <button
     class="small"
-    aria-label="{@verb} day {row.day}"
-    on.click={await Server.rosters.assign(id, partner_id, row.day - 1, @to_me)}
+    aria-label="{@verb} day {row.day.number}"
+    on.click={await Server.rosters.assign(id, partner_id, row.day.index, @to_me)}
   >
     {@verb}
   </button>

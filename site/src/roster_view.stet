@@ -1,18 +1,16 @@
 // What an agreed pair sees: who takes each day, and which days are open.
-import browser
 import icons { Icon }
 import widgets/dialog
 import widgets/toasts
 import ../../share/calendar { Calendar }
-import ../../src/account { Named }
-import ../../src/agenda
 import ../../src/entries { Fit }
 import ../../src/partnerships
 import ../../src/rosters { Roster }
-import ../../src/sharing { Taker }
 import ../../src/stand_ins { Colleague }
-import ./drift_chart { DriftChart, Mark }
+import ./download_button { DownloadButton }
+import ./drift_chart { DriftChart }
 import ./open_days { OpenDays }
+import ./roster_marks { mark_on, open_days_of }
 import ./roster_table { RosterTable }
 import ./stand_in_finder { StandInFinder }
 import ./tones { Legend }
@@ -72,34 +70,6 @@ view Totals(calendar: Calendar, roster: Roster) {
     if @stood_in > 0 { <div><dt>"Stand-ins take"</dt><dd>{@stood_in}</dd></div> }
     <div><dt>"Still open"</dt><dd>{calendar.count_to_come(open_days_of(roster), true)}</dd></div>
   </dl>
-}
-
-pub fn open_days_of(roster: Roster) -> List<Bool> {
-  List.filled_by(roster.days.size, day => mark_on(roster, day).tone is :open)
-}
-
-pub fn mark_on(roster: Roster, day: Size) -> Mark {
-  taker_mark(roster.days[day].taker, roster.stand_ins[day], "You", roster.partner_name)
-}
-
-pub fn taker_mark(taker: Taker, stand_in: Named?, first_name: Str, second_name: Str) -> Mark {
-  match taker {
-    :first => Mark { tone: :mine, note: first_name }
-    :second => Mark { tone: :theirs, note: second_name }
-    :nobody if stand_in is some(it) => Mark { tone: :stand_in, note: "{it.name} (stand-in)" }
-    :nobody => Mark { tone: :open, note: "Open" }
-  }
-}
-
-pub view DownloadButton(id: Text) {
-  <button class="ghost" on.click={await download_shifts(id)}>
-    <Icon name={icons.calendar_plus}/>"Download my shifts"
-  </button>
-}
-
-fn download_shifts(id: Text) {
-  text = await Server.agenda.calendar_file(id)
-  Files.download(File([text], "shifts.ics"))
 }
 
 fn even_out(id: Text, roster: Roster) {

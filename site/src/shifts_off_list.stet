@@ -4,24 +4,16 @@ import extra/data_table
 import widgets/toasts
 import ../../src/shifts { Shift }
 import ../../src/shifts_off { ShiftOff }
+import ./shift_columns { When, when_of }
 import ./words
 
-data OffRow { date: Text, times: Text, shift: Shift }
+data OffRow { when: When, shift: Shift }
 
 OffRow is fields.Fields
 
 pub view ShiftsOffList(id: Text, listed: [ShiftOff], zone: Str) {
-  live columns = [
-    data_table.column("date", "Date", sortable: false),
-    data_table.column("times", "Shift", sortable: false),
-    data_table.actions_column("Cancel", width: 128),
-  ]
-  live rows = listed.map(it => OffRow {
-    date: words.shift_date(it.local),
-    times: words.shift_times(it.local),
-    shift: it.shift,
-  })
-
+  live columns = shift_columns.with_when([data_table.actions_column("Cancel", width: 128)])
+  live rows = listed.map(it => OffRow { when: when_of(it.local), shift: it.shift })
   live table = data_table.table(@rows, row => "{row.shift.starts}", @columns)
 
   <div class="card stack shifts-off">
@@ -41,7 +33,7 @@ pub view ShiftsOffList(id: Text, listed: [ShiftOff], zone: Str) {
           if field == "actions" {
             <button
               class="small"
-              aria-label="Cancel {row.date}, {row.times}"
+              aria-label="Cancel {row.when.date}, {row.when.times}"
               on.click={await cancel(id, row.shift)}
             >
               "Cancel"

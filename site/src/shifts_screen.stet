@@ -7,6 +7,7 @@ import ../../src/entries
 import ./campaign_layout { CampaignLayout, JoinPrompt }
 import ./drift_chart { DriftChart }
 import ./fit_chart { FitChart, fit_mark }
+import ./shift_columns { Day, When, day_at, when_of }
 import ./words
 
 view ShiftsScreen(id: Text) at "/campaigns/{id}" in CampaignLayout {
@@ -31,28 +32,26 @@ view ShiftsScreen(id: Text) at "/campaigns/{id}" in CampaignLayout {
   <ShiftTable calendar={@calendar} workable={@fit?.workable else []}/>
 }
 
-data ShiftRow { day: Int, date: Text, times: Text, fit: Text }
+data ShiftRow { day: Day, when: When, fit: Text }
 
 ShiftRow is fields.Fields
 
 fn shift_rows(calendar: Calendar, workable: [Bool]) -> List<ShiftRow> {
   List.filled_by(calendar.shifts.size, day => ShiftRow {
-    day: day + 1,
-    date: words.shift_date(calendar.shifts[day]),
-    times: words.shift_times(calendar.shifts[day]),
+    day: day_at(day),
+    when: when_of(calendar.shifts[day]),
     fit: if day < calendar.begun { "Passed" } else { fit_mark(workable.get(day) == true).note },
   })
 }
 
 // `workable` is empty for someone who hasn't joined.
 view ShiftTable(calendar: Calendar, workable: [Bool]) {
-  live columns = [
-    data_table.column("day", "Day", width: 80),
-    data_table.column("date", "Date", sortable: false),
-    data_table.column("times", "Shift", sortable: false),
-    data_table.column("fit", "Fit", filter: true),
-  ].filter(column => column.field != "fit" or not workable.is_empty())
-  live table = data_table.table(shift_rows(calendar, workable), row => "{row.day}", @columns)
+  live columns = shift_columns.with_day_and_when(
+    if workable.is_empty() { [] } else { [data_table.column("fit", "Fit", filter: true)] },
+    day_width: 80,
+  )
+  live rows = shift_rows(calendar, workable)
+  live table = data_table.table(@rows, row => "{row.day.index}", @columns)
 
   <data_table.DataTable table={@table} label="Shifts" cards={false}/>
 }

@@ -4,10 +4,11 @@ import extra/data_table
 import ../../share/calendar { Calendar }
 import ../../src/rosters { Roster }
 import ../../src/stand_ins { Colleague }
-import ./roster_view { open_days_of }
+import ./roster_marks { open_days_of }
+import ./shift_columns { Day, When, day_at, when_of }
 import ./words
 
-data OpenRow { day: Size, date: Text, times: Text, who: Text }
+data OpenRow { day: Day, when: When, who: Text }
 
 OpenRow is fields.Fields
 
@@ -20,9 +21,8 @@ fn open_rows(calendar: Calendar, roster: Roster, colleagues: [Colleague]) -> Lis
       .filter(it => it.days.has(day))
       .map(it => "{it.planner.name}{if it.asked.has(day) { " (asked)" } else { "" }}")
     rows.push(OpenRow {
-      day,
-      date: words.shift_date(calendar.shifts[day]),
-      times: words.shift_times(calendar.shifts[day]),
+      day: day_at(day),
+      when: when_of(calendar.shifts[day]),
       who: if names.is_empty() { "Nobody" } else { names.join(", ") },
     })
   }
@@ -31,15 +31,12 @@ fn open_rows(calendar: Calendar, roster: Roster, colleagues: [Colleague]) -> Lis
 }
 
 pub view StandInFinder(id: Text, calendar: Calendar, roster: Roster, colleagues: [Colleague]) {
-  live columns = [
-    data_table.column("day", "Day", width: 96, searchable: false),
-    data_table.column("date", "Date", sortable: false),
-    data_table.column("times", "Shift", sortable: false),
+  live columns = shift_columns.with_day_and_when([
     data_table.column("who", "Could stand in", sortable: false, cell_class: "wrap"),
-  ]
+  ])
   live rows = open_rows(calendar, roster, colleagues)
-  live table = data_table.table(@rows, row => "{row.day}", @columns, selectable: true)
-  live ticked = @table.selected_rows().map(row => row.day)
+  live table = data_table.table(@rows, row => "{row.day.index}", @columns, selectable: true)
+  live ticked = @table.selected_rows().map(row => row.day.index)
 
   if @rows.is_empty() { return }
 
@@ -57,7 +54,11 @@ pub view StandInFinder(id: Text, calendar: Calendar, roster: Roster, colleagues:
     if not colleagues.is_empty() {
       <data_table.Table table={@table} label="Open days" style.max-height="22rem">
         view cell(row, field) {
-          if field == "day" { "Day {row.day + 1}" } else { "{@table.cell_text(row, field)}" }
+          if field == "day.number" {
+            "Day {row.day.number}"
+          } else {
+            "{@table.cell_text(row, field)}"
+          }
         }
       </data_table.Table>
       <data_table.Footer table={@table} label="Pages of open days"/>

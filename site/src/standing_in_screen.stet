@@ -6,8 +6,9 @@ import ../../src/campaigns
 import ../../src/entries
 import ../../src/stand_ins { AskedDay, Waiting }
 import ./campaign_layout { CampaignLayout, JoinPrompt }
+import ./download_button { DownloadButton }
 import ./release_button { ReleaseButton }
-import ./roster_view { DownloadButton }
+import ./shift_columns { Day, When, day_at, when_of }
 import ./words
 
 view StandingInScreen(id: Text) at "/campaigns/{id}/standing-in" in CampaignLayout {
@@ -32,21 +33,15 @@ view StandingInScreen(id: Text) at "/campaigns/{id}/standing-in" in CampaignLayo
   }
 }
 
-data RequestRow { day: Size, date: Text, times: Text, who: Text, asked: AskedDay }
+data RequestRow { day: Day, when: When, who: Text, asked: AskedDay }
 
 RequestRow is fields.Fields
 
 view Requests(id: Text, waiting: [Waiting], zone: Str) {
-  live columns = [
-    data_table.column("day", "Day", width: 96),
-    data_table.column("date", "Date", sortable: false),
-    data_table.column("times", "Shift", sortable: false),
-    data_table.column("who", "Asked by"),
-  ]
+  live columns = shift_columns.with_day_and_when([data_table.column("who", "Asked by")])
   live rows = waiting.map(it => RequestRow {
-    day: it.asked.day,
-    date: words.shift_date(it.local),
-    times: words.shift_times(it.local),
+    day: day_at(it.asked.day),
+    when: when_of(it.local),
     who: it.asker_name,
     asked: it.asked,
   })
@@ -62,7 +57,11 @@ view Requests(id: Text, waiting: [Waiting], zone: Str) {
     </hgroup>
     <data_table.Table table={@table} label="Requests">
       view cell(row, field) {
-        if field == "day" { "Day {row.day + 1}" } else { "{@table.cell_text(row, field)}" }
+        if field == "day.number" {
+          "Day {row.day.number}"
+        } else {
+          "{@table.cell_text(row, field)}"
+        }
       }
     </data_table.Table>
     <data_table.Footer table={@table} label="Pages of requests"/>
@@ -95,25 +94,19 @@ fn id_of(asked: AskedDay) -> Text {
   "{asked.asker_id}/{asked.day}/{asked.shift.starts}/{asked.shift.ends}"
 }
 
-data DayRow { day: Int, date: Text, times: Text, has_clash: Bool }
+data DayRow { day: Day, when: When, has_clash: Bool }
 
 DayRow is fields.Fields
 
 view Accepted(id: Text, duties: [Duty], begun: Size, zone: Str) {
-  live columns = [
-    data_table.column("day", "Day", width: 96),
-    data_table.column("date", "Date", sortable: false),
-    data_table.column("times", "Shift", sortable: false),
-    data_table.actions_column("Release", width: 128),
-  ]
+  live columns = shift_columns.with_day_and_when([data_table.actions_column("Release", width: 128)])
   live rows = duties.map(duty => DayRow {
-    day: duty.day,
-    date: words.shift_date(duty.local),
-    times: words.shift_times(duty.local),
+    day: day_at(duty.day),
+    when: when_of(duty.local),
     has_clash: duty.has_clash,
   })
 
-  live table = data_table.table(@rows, row => "{row.day}", @columns)
+  live table = data_table.table(@rows, row => "{row.day.index}", @columns)
 
   <div class="card stack accepted">
     <header class="row">
@@ -128,12 +121,12 @@ view Accepted(id: Text, duties: [Duty], begun: Size, zone: Str) {
     <data_table.Table table={@table} label="Your days as a stand-in">
       view cell(row, field) {
         match field {
-          "day" => "Day {row.day + 1}"
-          "times" => {
-            {row.times}
+          "day.number" => "Day {row.day.number}"
+          "when.times" => {
+            {row.when.times}
             if row.has_clash { " " <span class="badge warning">"Clash"</span> }
           }
-          "actions" => if row.day >= begun { <ReleaseButton id={id} day={row.day}/> }
+          "actions" => if row.day.index >= begun { <ReleaseButton id={id} day={row.day.index}/> }
           else => "{@table.cell_text(row, field)}"
         }
       }
