@@ -42,5 +42,15 @@ pub fn waiting_posts(db: State, id: Str) -> List<Post> {
     result.has(post) == (post.campaign_id == id and db.waiting_days.row(post.key()) is not none)
   }
 
-  db.waiting_days.all().under(id).keys().map(post_at)
+  // Each change walks all of these, so this moves the keys' texts, where `post_at` would copy them.
+  keys = db.waiting_days.all().under(id).keys()
+  spec all_keys = keys
+  var posts = List<Post>()
+  for done, (campaign_id, colleague_id, day, first_id, second_id) in take keys {
+    invariant every post: Post { posts.has(post) == all_keys[..done].has(post.key()) }
+
+    posts.push(Post { campaign_id, colleague_id, day, first_id, second_id })
+  }
+
+  posts
 }

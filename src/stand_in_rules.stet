@@ -186,19 +186,20 @@ pub spec fn keeps_posts_that_fit_spec(
 fn keeps_posts_that_fit(before: State, after: State, author: Author, id: Str, now: Moment) -> Bool {
   claim result == keeps_posts_that_fit_spec(before, after, author, id, now)
 
-  waiting = waiting_posts(before, id)
+  keys = before.waiting_days.all().under(id).keys()
   var dropped = List<Post>()
-  for done, post in waiting {
+  for done, key in keys {
     invariant every other: Post {
       dropped.has(other)
-        == (waiting[..done].has(other)
+        == (keys[..done].has(other.key())
           and after.waiting_days.row(other.key()) is none
           and not is_party(author, other)
           and qualifying.is_vacant_spec(before, other))
     }
 
-    if after.waiting_days.has(post.key()) or is_party(author, post) { continue }
-    if qualifying.is_vacant(before, post) { dropped.push(post) }
+    if after.waiting_days.has(key) { continue }
+    post = post_at(key)
+    if not is_party(author, post) and qualifying.is_vacant(before, post) { dropped.push(post) }
   }
 
   released = qualifying.filled_posts(before, id, now)
